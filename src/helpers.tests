@@ -1,0 +1,55 @@
+// A plain scan, and ways to build files, for the tests of every module.
+import ./runs { Encoding, Run }
+
+fn has_char_at(file: [u8], at: Int, encoding: Encoding) -> Bool {
+  if file.get(at) is not some(0x20..=0x7e | 0x09) { return false }
+  encoding is :narrow or file.get(at + 1) == 0
+}
+
+// Tries each encoding at each offset, a character at a time. It shares no code with the scanner.
+pub fn plain_scan(file: [u8], min_length: Int) -> List<Run> {
+  var found = List<Run>()
+  for start in 0..file.size {
+    for (encoding, step) in [(Encoding.narrow, 1), (Encoding.wide, 2)] {
+      if has_char_at(file, start - step, encoding) { continue }
+      var end = start
+      while has_char_at(file, end, encoding) { end += step }
+      if (end - start) / step >= min_length { found.push(Run { start, end, encoding }) }
+    }
+  }
+
+  found
+}
+
+pub fn wide(text: [u8]) -> List<u8> { text.flat_map(byte => [byte, 0]) }
+
+pub type ShortLength = Int where 2 <= it <= 9
+
+// Random bytes seldom hold wide text or long runs, so generated files are made of these pieces.
+pub type Piece = byte(u8) | zero | narrow(Sample) | wide(Sample) | letters(u8) | wide_letters(u8)
+
+pub table Sample | text: Str {
+  letter         | "e"
+  pair           | "ok"
+  word           | "file"
+  message        | "cannot open file"
+  unix_path      | "/home/ann/src/main.c"
+  windows_path   | `C:\Users\ann`
+  junk           | "x$9^k"
+}
+
+pub fn file_of(pieces: [Piece]) -> List<u8> {
+  var file = List<u8>()
+  for piece in pieces {
+    match piece {
+      :byte(byte) => file.push(byte)
+      :zero => file.push(0)
+      :narrow(sample) => file.extend(sample.text)
+      :wide(sample) => file.append(wide(sample.text))
+      :letters(count) => file.extend("a".repeat(count))
+      :wide_letters(count) => file.append(wide("a".repeat(count)))
+    }
+  }
+
+  file
+}

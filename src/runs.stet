@@ -1,0 +1,41 @@
+// A run is a stretch of a file that reads as text in one encoding.
+
+// A narrow character is a printable byte. A wide one is a printable byte and then a zero.
+pub table Encoding | width: Width {
+  narrow           | 1
+  wide             | 2
+}
+
+pub type Width = Int where 1 <= it <= 2
+
+// The fewest characters that count as a run. It can't be 1, since each character of a wide run
+// would then be a narrow run too.
+pub type MinLength = Int where it >= 2, "must be at least 2"
+
+// The bytes from `start` up to but not including `end`.
+pub data Run { start: Size, end: Size, encoding: Encoding }
+
+pub fn Run.byte_count(self) -> Int { @end - @start }
+
+pub fn Run.char_count(self) -> Int {
+  if @encoding is :wide { @byte_count() / 2 } else { @byte_count() }
+}
+
+// Appends the run's characters to `out`, a byte for each.
+pub fn Run.copy_text(self, file: [u8], edit out: List<u8>) {
+  require @start <= @end <= file.size
+
+  bytes = file[@start..@end]
+  match @encoding {
+    :narrow => out.extend(bytes)
+    :wide => for i in 0..bytes.size / 2 { out.push(bytes[2 * i]) }
+  }
+}
+
+test "a run's text leaves out the zeros of wide characters" {
+  file = "ab\0c\0d\0".bytes
+  var text = List<u8>()
+  Run { start: 0, end: 2, encoding: :narrow }.copy_text(file, edit text)
+  Run { start: 3, end: 7, encoding: :wide }.copy_text(file, edit text)
+  expect text == "abcd".bytes
+}
