@@ -1,11 +1,11 @@
 // The command: it reads the arguments and the files, and prints the report.
 import cli
 import io
+import ./findings
 import ./report
 import ./runs { MinLength }
-import ./scanner
 
-// Lists the readable strings in a compiled file.
+// Lists the readable strings in a compiled file, with the likeliest first.
 data Options {
   file: cli.FileOrDash,       // the file to search, or - for standard input
   min_length: MinLength = 4,  // the fewest characters in a string
@@ -21,10 +21,9 @@ fn main() -> u8 {
   options = cli.read<Options>("readable") catch e { return cli.report(e) }
   file = read_input(options.file) catch e { return io.report(2, "readable: {e}") }
 
-  var out = List<u8>()
-  for run in scanner.find_candidates(file, options.min_length) {
-    report.add_line(edit out, file, run)
-  }
+  var found = findings.find_all(file, options.min_length), out = List<u8>()
+  findings.rank(edit found)
+  for finding in found { report.add_line(edit out, file, finding) }
 
   io.with_stdout(print => print(out)) catch e {
     return io.report(3, "readable: the report is incomplete: {e}")

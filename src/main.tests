@@ -10,19 +10,36 @@ fn with_app(bytes: [u8], scene: fn()) {
   })
 }
 
-test "lists narrow and wide strings" with scenarios {
-  with_app(concat(["\0first message\0\0\0", wide("second one"), "\0ok"]), () => {
-    expect run_command("app") == CommandResult {
-      stdout: "0x00000001\t13\tnarrow\tfirst message\n0x00000011\t20\twide\tsecond one\n",
-    }
+// Runs the command, which has to succeed, and returns the last column of its report.
+fn texts(arguments: Str) -> List<Text> {
+  result = run_command(arguments)
+  expect result.exit_code == 0 and result.stderr == ""
+  result.stdout.lines().map(line => copy line.cut_last('\t').1 else panic("a line has tabs"))
+}
 
-    expect run_command("app -n 11").stdout == "0x00000001\t13\tnarrow\tfirst message\n"
+test "lists narrow and wide strings above noise" with scenarios {
+  with_app(concat(["D$HH\0first message\0\0", wide("second one"), "\0ok"]), () => {
+    lines = [
+      "0x00000005\t13\t62\twords\tnarrow\tfirst message\n",
+      "0x00000014\t20\t52\twords\twide\tsecond one\n",
+      "0x00000000\t4\t0\tnoise\tnarrow\tD$HH\n",
+    ]
+    expect run_command("app") == CommandResult { stdout: lines.join("") }
+    expect texts("app -n 11") == ["first message"]
+    expect texts("app -n 2").has("ok")
+  })
+}
+
+test "equal scores are listed in the order of the file" with scenarios {
+  with_app("x$9^k\0miss cache\0D$HH\0cache miss", () => {
+    expect texts("app") == ["miss cache", "cache miss", "x$9^k", "D$HH"]
   })
 }
 
 test "reads standard input, and has nothing to say of an empty file" with scenarios {
   with_app([], () => {
-    expect run_command("-", input: "message").stdout == "0x00000000\t7\tnarrow\tmessage\n"
+    expect run_command("-", input: "message").stdout
+      == "0x00000000\t7\t36\twords\tnarrow\tmessage\n"
     expect run_command("app") == CommandResult {}
   })
 }
