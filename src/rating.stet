@@ -1,21 +1,26 @@
 // Decides what a run resembles, and how strongly.
+import ./path_shapes
 import ./runs { Run }
 import ./words
 
-pub type Kind = words | noise
+pub type Kind = words | path | noise
 
 pub data Rating { score: Int, kind: Kind }
 
 // About one run in 200 of random bytes scores this much, and nine in ten of a program's strings do.
 pub const min_real_score = 12
 
+// A text that has a path anywhere in it counts as a path, since that's what a reader looks for. The
+// path's points come on top of the text's.
 pub fn rate(text: [u8]) -> Rating {
   // So ranking by score puts all noise last.
   claim (result.kind is :noise) == (result.score < min_real_score)
   claim result.score >= 0
 
-  score = max(words.points(text), 0)
-  Rating { score, kind: if score < min_real_score { :noise } else { :words } }
+  as_words = max(words.points(text), 0)
+  as_path = path_shapes.points(text)
+  if as_path >= min_real_score { return Rating { score: as_words + as_path, kind: :path } }
+  Rating { score: as_words, kind: if as_words < min_real_score { :noise } else { :words } }
 }
 
 pub fn rate_run(file: [u8], run: Run) -> Rating {

@@ -1,3 +1,4 @@
+import codec
 import random
 import ./helpers { wide }
 import ./scanner
@@ -10,6 +11,7 @@ test "messages and names are words" {
     "[dbg] x=%d y=%d",
     "%s: %d",
     "password",
+    "read/write error",
     "GetProcAddress",
     "pthread_mutex_lock",
     "token=Zx9Qk2Jv7Wq0Xz8Kj3Vb6Qw1 was rejected",
@@ -17,11 +19,33 @@ test "messages and names are words" {
   expect rate(text).kind == :words
 }
 
+test "a text with a path in it is a path, even if the names aren't words" {
+  text = each(
+    "/tmp",
+    "/home/ann/src/main.c",
+    "/home/jx/zq",
+    "/tmp/x7Kq9Zp2/a.o",
+    "/nix/store/9zq0xk3j7vw2b8hy5g1mqx4zk6jv0wq3-zlib/lib",
+    "~/.ssh/id_rsa",
+    "../lib/x.h",
+    "src/main.c",
+    "-I/home/ann/include",
+    `C:\jx`,
+    `C:\Program Files\Acme\app.pdb`,
+    `\\fs01\builds`,
+    "assertion failed at /srv/ci/job.c:12",
+  )
+  expect rate(text).kind == :path
+}
+
 test "machine code, padding and encoded data are noise" {
   text = each(
     "AWAVAUATUSH",
     `[]A\A]A^A_`,
     "D$HH",
+    `\$0H`,
+    "////////////////",
+    "/0/1/2/3/4/5/6/7",
     "ffffff.",
     "                    ",
     "eeeeeeeeeeeeeeeeeeee",
@@ -43,3 +67,10 @@ test "under one run in a hundred of random bytes passes for real text" {
   expect ratings.count(rating => rating.kind is not :noise) * 100 < ratings.size
   expect ratings.all(rating => rating.score < rate("cannot open file").score)
 }
+
+test "a long stretch of base64 is noise, for all its slashes" {
+  var rng = random.new(2)
+  expect rate(codec.base64(List.filled_by(3000, _ => u8(rng.below(256))))).kind == :noise
+}
+
+test "any bytes can be rated" (text: List<u8>) { _ = rate(text) }

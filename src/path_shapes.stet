@@ -1,0 +1,87 @@
+// Finds the part of a text that's most like a path, for Unix or Windows, and scores it.
+import ./words
+
+const separators = ascii_set(`/\`)
+
+const path_chars = ascii_set_where(
+  c => c is 'a'..='z' | 'A'..='Z' | '0'..='9' | '.' | '_' | '-' | '+' | '@' | '~' | '/' | '\\'
+)
+
+// What may come just before the slash of an absolute path. It leaves out the < of a closing tag.
+const openers = ascii_set(" \t\"'`=:,;([")
+
+const drive_points = 16
+const root_points = 6
+const name_points = 6
+const extension_points = 4
+
+// Returns the points for how `path` begins, or 0 if it has no root. `before` is the text up to it.
+fn points_for_root(before: [u8], path: [u8]) -> Int {
+  if before is [.., letter, ':'] and letter.is_letter() and path is ['/' | '\\', ..] {
+    is_alone = before.size == 2 or not path_chars.has(before[before.size - 3])
+    if is_alone { return drive_points }
+  }
+
+  if before.last() is some(last) and not openers.has(last) { return 0 }
+  if ["/", "./", "../", "~/", `\\`, `.\`, `..\`].any(root => path.starts_with(root)) {
+    return root_points
+  }
+
+  0
+}
+
+fn points_for_name(name: [u8]) -> Int {
+  // A table of 16-bit numbers can look like /a/b/c/d.
+  if name.size < 2 or name == ".." { return 0 }
+
+  // A short name may well be someone's initials. A long one that isn't words is likelier to be the
+  // stretch between two slashes of base64.
+  name_points + max(words.points(name), -name.size / 2)
+}
+
+fn has_extension(name: [u8]) -> Bool {
+  (stem, some(extension)) = name.cut_last('.') else return false
+  stem.size > 0 and 1 <= extension.size <= 5 and extension[0].is_letter()
+}
+
+// Returns 0 unless `path` has a root, three names, or two and an extension, which "and/or" hasn't.
+fn points_for_path(before: [u8], path: [u8]) -> Int {
+  var name_count = 0, total = 0, is_file = false, at: Size = 0
+  while at < path.size {
+    name = path[at..][..path[at..].find_in_or_end(separators)]
+    at = path.skip(at + name.size, separators)
+    if name.is_empty() { continue }
+    name_count += 1
+    total += points_for_name(name)
+    is_file = has_extension(name)
+  }
+
+  root = points_for_root(before, path)
+  is_path = name_count >= if root > 0 { 1 } else if is_file { 2 } else { 3 }
+  if is_path {
+    root + total + if is_file { extension_points } else { 0 }
+  } else {
+    0
+  }
+}
+
+// Returns the points of the best path in the text, or 0 if there's none.
+pub fn points(text: [u8]) -> Int {
+  var best = 0, at: Size = 0
+  while text[at..].find_in(separators) is some(distance) {
+    var start = at + distance
+    while start > at and path_chars.has(text[start - 1]) { start -= 1 }
+    at = text.skip(at + distance, path_chars)
+    best = max(best, points_for_path(text[..start], text[start..at]))
+  }
+
+  best
+}
+
+expect points("read/write") == 0
+expect points("</section>") == 0
+expect points("/a/b/c/d/e/f/g/h") == root_points
+expect points("see src/main.c or /home/ann/src/main.c") == points("/home/ann/src/main.c")
+
+expect points(`C:\Users\ann`)
+  == points(`eC:\Users\ann`) + drive_points + points_for_name("Users") + points_for_name("ann")
