@@ -1,5 +1,6 @@
 // Turns a file into the strings to report.
 import parallel
+import ./overlaps
 import ./rating { Rating }
 import ./runs { MinLength, Run }
 import ./scanner
@@ -8,16 +9,20 @@ pub data Finding { run: Run, rating: Rating }
 
 // Returns the file's strings, in the order of the file.
 pub fn find_all(file: [u8], min_length: MinLength) -> List<Finding> {
-  candidates = scanner.find_candidates(file, min_length)
-  parallel.map(candidates, run => Finding { run, rating: rating.rate_run(file, run) })
+  claim every j in 0..result.size, i in 0..j { result[i].run.end <= result[j].run.start }
+  claim every finding in result {
+    (finding.rating.kind is :noise) == (finding.rating.score < rating.min_real_score)
+  }
+
+  var found = scanner.find_candidates(file, min_length)
+  overlaps.settle(file, edit found, min_length)
+  parallel.map(found, run => Finding { run, rating: rating.rate_run(file, run) })
 }
 
 // Puts the best score first. Equal scores stay in the order that they were in.
 pub fn rank(edit findings: [Finding]) {
   claim is_permutation(findings, old findings)
-  claim every i in 0..findings.size, j in i..findings.size {
-    findings[i].rating.score >= findings[j].rating.score
-  }
+  claim every i in 1..findings.size { findings[i - 1].rating.score >= findings[i].rating.score }
 
   findings.sort_by_int(finding => -finding.rating.score)
 }

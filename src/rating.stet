@@ -5,7 +5,7 @@ import ./words
 
 pub type Kind = words | path | noise
 
-pub data Rating { score: Int, kind: Kind }
+pub data Rating { score: Size, kind: Kind }
 
 // About one run in 200 of random bytes scores this much, and nine in ten of a program's strings do.
 pub const min_real_score = 12
@@ -15,7 +15,6 @@ pub const min_real_score = 12
 pub fn rate(text: [u8]) -> Rating {
   // So ranking by score puts all noise last.
   claim (result.kind is :noise) == (result.score < min_real_score)
-  claim result.score >= 0
 
   as_words = max(words.points(text), 0)
   as_path = path_shapes.points(text)

@@ -21,9 +21,21 @@ pub fn Run.char_count(self) -> Int {
   if @encoding is :wide { @byte_count() / 2 } else { @byte_count() }
 }
 
+// The run lies in the file, and its bytes are whole characters of its encoding.
+pub spec fn Run.is_text_in(self, file: [u8]) -> Bool {
+  @start <= @end <= file.size
+    and (@encoding is :narrow or (@end - @start) % 2 == 0)
+    and every at in @start..@end {
+      is_second_half = @encoding is :wide and (at - @start) % 2 == 1
+      if is_second_half { file[at] == 0 } else { file[at] is ' '..='~' | '\t' }
+    }
+}
+
 // Appends the run's characters to `out`, a byte for each.
 pub fn Run.copy_text(self, file: [u8], edit out: List<u8>) {
   require @start <= @end <= file.size
+  claim out.size == old out.size + @char_count() and (old out).is_prefix_of(out)
+  claim every i in 0..@char_count() { out[old out.size + i] == file[@start + i * @encoding.width] }
 
   bytes = file[@start..@end]
   match @encoding {

@@ -87,6 +87,8 @@ inline fn Scanner.scan_block(edit self, start: Size, window: [u8], edit found: L
 // Returns every run that has at least `min_length` characters and can't be made longer, in the
 // order of the file.
 pub simd fn find_candidates(file: [u8], min_length: MinLength) -> List<Run> {
+  tested claim every run in result { run.is_text_in(file) and run.char_count() >= min_length }
+
   var scanner = Scanner { min_length }, found = List<Run>(), at: Size = 0
   while at + block_size < file.size {
     scanner.scan_block(at, file[at..at + block_size + 1], edit found)

@@ -1,0 +1,57 @@
+import ./helpers { Piece, ShortLength, file_of, plain_scan, wide }
+
+fn settled_texts(file: [u8]) -> List<Text> {
+  var found = plain_scan(file, 4)
+  settle(file, edit found, 4)
+  found.map(run => {
+    var text = List<u8>()
+    run.copy_text(file, edit text)
+    text.utf8_lossy()
+  })
+}
+
+test "a narrow string keeps its last character when a wide one follows its zero" {
+  first = each("cannot open file", "hello", "Done.", "failed: %d", "/home/ann/src", "DEBUG")
+  second = each(`C:\Users\ann`, "Press any key to continue, or wait a while", "debug build")
+  expect settled_texts(concat([first, "\0", wide(second)])) == [first, second]
+}
+
+test "a wide string keeps its first character when it directly follows narrow text" {
+  first = each("cannot open file", "x$9^k", "D$HH")
+  second = each(`C:\Users\ann`, "Press any key to continue", "/home/ann/src")
+  expect settled_texts(concat([first, wide(second)])) == [first, second]
+}
+
+test "a loser that's left too short is dropped" {
+  expect settled_texts(concat(["D$H", wide("[debug] start")])) == ["[debug] start"]
+  expect settled_texts(concat(["cannot open file\0", wide("$9^")])) == ["cannot open file"]
+}
+
+test "a tie goes to the narrow run" {
+  expect settled_texts(concat(["x$9^k\0", wide("$9^k")])) == ["x$9^k", "$9^k"]
+  expect winner(Bid { whole: 30, trimmed: 25 }, Bid { whole: 90, trimmed: 77 }) == :narrow
+  expect winner(Bid { whole: 30, trimmed: 25 }, Bid { whole: 90, trimmed: 76 }) == :wide
+}
+
+test "each byte of a candidate is in exactly one string, unless its run became too short" (
+  pieces: List<Piece>,
+  length: ShortLength,
+) {
+  file = file_of(pieces)
+  candidates = plain_scan(file, length)
+  var found = copy candidates, owners = List.filled(file.size, 0)
+  settle(file, edit found, length)
+  for run in found {
+    for at in run.start..run.end { owners[at] += 1 }
+  }
+
+  expect owners.all(count => count <= 1)
+  for run in candidates {
+    is_shared =
+      candidates.any(other => other != run and other.start < run.end and run.start < other.end)
+    if not is_shared { expect found.has(run) }
+    if run.char_count() > length {
+      for at in run.start..run.end { expect owners[at] == 1 or file[at] == 0 }
+    }
+  }
+}
