@@ -2,6 +2,7 @@
 import cli
 import io
 import ./findings
+import ./rating { Kind }
 import ./report
 import ./runs { MinLength }
 
@@ -9,9 +10,12 @@ import ./runs { MinLength }
 data Options {
   file: cli.FileOrDash,       // the file to search, or - for standard input
   min_length: MinLength = 4,  // the fewest characters in a string
+  kinds: List<Kind>,          // show only this kind, or these if it's repeated
 }
 
-Options is cli.Cli { file as "FILE", min_length as "-n --min-length N" }
+Options is cli.Cli {
+  file as "FILE", min_length as "-n --min-length N", kinds as "-k --kind"
+}
 
 fn read_input(file: cli.FileOrDash) -> List<u8> {
   if file.path() is some(path) { io.read(path) } else { io.read_stdin() }
@@ -22,6 +26,10 @@ fn main() -> u8 {
   file = read_input(options.file) catch e { return io.report(2, "readable: {e}") }
 
   var found = findings.find_all(file, options.min_length), out = List<u8>()
+  if not options.kinds.is_empty() {
+    found.retain(finding => options.kinds.has(finding.rating.kind))
+  }
+
   findings.rank(edit found)
   for finding in found { report.add_line(edit out, file, finding) }
 

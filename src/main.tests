@@ -36,6 +36,15 @@ test "equal scores are listed in the order of the file" with scenarios {
   })
 }
 
+test "--kind chooses what to show" with scenarios {
+  with_app("D$HH\0cache miss\0/home/ann/src/main.c", () => {
+    expect texts("app --kind path") == ["/home/ann/src/main.c"]
+    expect texts("app -k words -k path") == ["/home/ann/src/main.c", "cache miss"]
+    expect texts("app -k noise") == ["D$HH"]
+    expect run_command("app -k wide").exit_code == 2
+  })
+}
+
 test "reads standard input, and has nothing to say of an empty file" with scenarios {
   with_app([], () => {
     expect run_command("-", input: "message").stdout
