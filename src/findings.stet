@@ -8,15 +8,22 @@ import ./scanner
 pub data Finding { run: Run, rating: Rating }
 
 // Returns the file's strings, in the order of the file.
-pub fn find_all(file: [u8], min_length: MinLength) -> List<Finding> {
-  claim every j in 0..result.size, i in 0..j { result[i].run.end <= result[j].run.start }
-  claim every finding in result {
-    (finding.rating.kind is :noise) == (finding.rating.score < rating.min_real_score)
+pub fn find_strings(file: [u8], min_length: MinLength) -> List<Run> {
+  claim overlaps.are_apart(result)
+
+  var strings = scanner.find_candidates(file, min_length)
+  overlaps.settle(file, edit strings, min_length)
+  strings
+}
+
+pub fn rate_all(file: [u8], strings: [Run]) -> List<Finding> {
+  claim result.size == strings.size
+  claim every i, finding in result {
+    finding.run == strings[i]
+      and (finding.rating.kind is :noise) == (finding.rating.score < rating.min_real_score)
   }
 
-  var found = scanner.find_candidates(file, min_length)
-  overlaps.settle(file, edit found, min_length)
-  parallel.map(found, run => Finding { run, rating: rating.rate_run(file, run) })
+  parallel.map(strings, run => Finding { run, rating: rating.rate_run(file, run) })
 }
 
 // Puts the best score first. Equal scores stay in the order that they were in.

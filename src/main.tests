@@ -45,6 +45,28 @@ test "--kind chooses what to show" with scenarios {
   })
 }
 
+test "--since shows what's new, and not what has moved, changed width or gone" with scenarios {
+  app = concat([
+    "\0\0\0cache miss\0\0",
+    wide("cannot open"),
+    "\0DEBUG: on\0cache\0Cache miss\0DEBUG: on",
+  ])
+  with_app(app, () => {
+    write_file("old", "cannot open\0cache miss\0removed since")
+    expect texts("app --since old").sorted() == ["Cache miss", "DEBUG: on", "DEBUG: on", "cache"]
+    expect texts("app --since app") == []
+    write_file("empty", "")
+    expect texts("app --since empty") == texts("app")
+  })
+}
+
+test "a previous build that can't be read is an error, and not an empty one" with scenarios {
+  with_app("message", () => {
+    expect run_command("app --since x")
+      == CommandResult { exit_code: 2, stderr: "readable: \"x\": no such file or folder\n" }
+  })
+}
+
 test "reads standard input, and has nothing to say of an empty file" with scenarios {
   with_app([], () => {
     expect run_command("-", input: "message").stdout

@@ -3,11 +3,7 @@ import ./helpers { Piece, ShortLength, file_of, plain_scan, wide }
 fn settled_texts(file: [u8]) -> List<Text> {
   var found = plain_scan(file, 4)
   settle(file, edit found, 4)
-  found.map(run => {
-    var text = List<u8>()
-    run.copy_text(file, edit text)
-    text.utf8_lossy()
-  })
+  found.map(run => run.text(file).utf8_lossy())
 }
 
 test "a narrow string keeps its last character when a wide one follows its zero" {

@@ -25,8 +25,5 @@ pub fn rate(text: [u8]) -> Rating {
 pub fn rate_run(file: [u8], run: Run) -> Rating {
   require run.start <= run.end <= file.size
 
-  if run.encoding is :narrow { return rate(file[run.start..run.end]) }
-  var text = List<u8>()
-  run.copy_text(file, edit text)
-  rate(text)
+  if run.encoding is :narrow { rate(file[run.start..run.end]) } else { rate(run.text(file)) }
 }

@@ -44,6 +44,12 @@ pub fn Run.copy_text(self, file: [u8], edit out: List<u8>) {
   }
 }
 
+pub fn Run.text(self, file: [u8]) -> List<u8> {
+  var text = List<u8>()
+  @copy_text(file, edit text)
+  text
+}
+
 test "a run's text leaves out the zeros of wide characters" {
   file = "ab\0c\0d\0".bytes
   var text = List<u8>()
