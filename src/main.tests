@@ -1,6 +1,6 @@
 // These tests run the real main on a simulated machine.
 import server/scenarios { CommandResult, run_command, start_command, write_file }
-import ./helpers { wide }
+import ./helpers { Piece, ShortLength, file_of, plain_scan, wide }
 
 // Runs a test's commands on a machine whose file "app" has these bytes.
 fn with_app(bytes: [u8], scene: fn()) {
@@ -90,5 +90,33 @@ test "a reader that goes away ends the tool with 141" with scenarios {
     process = start_command("app")
     process.close_output()
     expect process.wait_for_exit(1m) == 141
+  })
+}
+
+test "each line reads back from the file, no byte is in two, and the best come first" (
+  pieces: List<Piece>,
+  length: ShortLength,
+) with scenarios {
+  file = file_of(pieces)
+  with_app(file, () => {
+    result = run_command("app -n {length}")
+    expect result.exit_code == 0
+    var claimed = Set<Int>(), previous_score = Int.max_value()
+    for line in result.stdout.lines() {
+      [offset, size, points, _, encoding, text] = line.bytes.split_n('\t', 6) else panic("{line}")
+      start = offset[2..].parse_digits(16) else panic("{line}")
+      end = start + (size.to_int() else panic("{line}"))
+      expect file[start..end] == if encoding == "wide".bytes { wide(text) } else { copy text }
+      expect text.size >= length
+
+      for at in start..end { expect claimed.add(at) }
+
+      score = points.to_int() else panic("{line}")
+      expect score <= previous_score
+      previous_score = score
+    }
+
+    // A run with a character to spare can't be dropped, so its second character is reported.
+    for run in plain_scan(file, length + 1) { expect claimed.has(run.start + run.encoding.width) }
   })
 }
