@@ -48,10 +48,8 @@ fn main() -> u8 {
     return io.report(2, "readable: {e}")
   }
 
-  var out = List<u8>()
-  for finding in search(file, previous_build, options) { report.add_line(edit out, file, finding) }
-
-  io.with_stdout(print => print(out)) catch e {
+  found = search(file, previous_build, options)
+  io.with_stdout(print => report.write(file, found, print)) catch e {
     return io.report(3, "readable: the report is incomplete: {e}")
   }
 
