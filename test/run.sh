@@ -23,6 +23,16 @@ expect_exit 0 "$PROGRAM" app
 expect_text out 'first message'
 expect_text out 'wide'
 
+# A pipe has no size to go by, whether it's standard input or has a name.
+cat app | "$PROGRAM" - | diff out -
+cat app | "$PROGRAM" /dev/stdin | diff out -
+
+if [ -w /dev/full ]; then
+  expect_exit 3 sh -c '"$PROGRAM" app > /dev/full'
+  expect_text err 'the report is incomplete'
+fi
+
+expect_exit 2 "$PROGRAM" .
 expect_exit 2 "$PROGRAM" missing
 expect_text err 'no such file or folder'
 

@@ -1,0 +1,64 @@
+#!/usr/bin/env python3
+"""Runs the built program on large files, and checks its report against regular expressions."""
+import os
+import random
+import re
+import subprocess
+
+MESSAGE = b"DEBUG: remove this message before the release"
+PATH = rb"C:\Users\ann\private\app.pdb"
+
+
+def wide(text):
+    return text.decode().encode("utf-16-le")
+
+
+def report(file, *options):
+    with open("app", "wb") as out:
+        out.write(file)
+    command = [os.environ["PROGRAM"], "app", *options]
+    lines = subprocess.run(command, stdout=subprocess.PIPE, check=True, timeout=60).stdout
+    rows = (line.split(b"\t", 5) for line in lines.splitlines())
+    return [(int(at, 16), int(size), int(score), *rest) for at, size, score, *rest in rows]
+
+
+def check(file):
+    rows = report(file)
+    assert rows == sorted(rows, key=lambda row: (-row[2], row[0])), "not ranked"
+    for at, size, _, _, encoding, text in rows:
+        assert file[at : at + size] == (wide(text) if encoding == b"wide" else text), at
+
+    spans = sorted((at, at + size) for at, size, *_ in rows)
+    assert all(a[1] <= b[0] for a, b in zip(spans, spans[1:])), "a byte is in two strings"
+
+    # Each candidate is reported whole, apart from exactly one of each pair that overlaps.
+    narrows = {m.end() - 1: m.span() for m in re.finditer(rb"[\t -~]{4,}", file)}
+    wides = {m.start(): m.span() for m in re.finditer(rb"(?:[\t -~]\0){4,}", file)}
+    reported, expected = set(spans), {*narrows.values(), *wides.values()}
+    for shared in narrows.keys() & wides.keys():
+        narrow_won = narrows[shared] in reported
+        start, end = loser = wides[shared] if narrow_won else narrows[shared]
+        expected.remove(loser)
+        if end - start > (8 if narrow_won else 4):
+            expected.add((start + 2, end) if narrow_won else (start, end - 1))
+    assert reported == expected, sorted(reported ^ expected)[:5]
+    return rows
+
+
+rng = random.Random(1)
+
+# Two planted strings come first among some 400,000 accidental ones, and only they are new.
+before, after = rng.randbytes(16_000_001) + b"\1\1", b"\1\1" + rng.randbytes(16_000_000)
+planted = before + MESSAGE + b"\0" + wide(PATH) + after
+assert {row[5] for row in check(planted)[:2]} == {MESSAGE, PATH}
+with open("old", "wb") as old:
+    old.write(after + before)
+assert {row[5] for row in report(planted, "--since", "old")} == {MESSAGE, PATH}
+
+# Letters and zeros at random are dense with wide runs and overlaps.
+check(bytes(rng.choices(b"\0\0\0\0eatn/ \1", k=3_000_000)))
+
+# One string of 8 MB must not take quadratic time, whatever it's made of.
+for pattern in [b"a", b"/", b"ab/", b"a/ ", b"C:\\"]:
+    assert len(report(pattern * (8_000_000 // len(pattern)))) == 1
+assert len(report(b"a" * 4_000_000 + b"a\0" * 2_000_000)) == 2
