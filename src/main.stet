@@ -11,7 +11,7 @@ import ./runs { MinLength }
 data Options {
   file: cli.FileOrDash,       // the file to search, or - for standard input
   min_length: MinLength = 4,  // the fewest characters in a string
-  kinds: List<Kind>,          // show only this kind, or these if it's repeated
+  kinds: List<Kind>,          // show only strings of this kind
   since: cli.File?,           // show only the strings that this earlier build didn't have
 }
 
