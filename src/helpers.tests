@@ -1,4 +1,6 @@
-// A plain scan, and ways to build files, for the tests of every module.
+// A plain version of the command, and ways to build files, for the tests of every module.
+import ./overlaps
+import ./rating { Kind }
 import ./runs { Encoding, Run }
 
 fn has_char_at(file: [u8], at: Int, encoding: Encoding) -> Bool {
@@ -19,6 +21,28 @@ pub fn plain_scan(file: [u8], min_length: Int) -> List<Run> {
   }
 
   found
+}
+
+pub fn plain_strings(file: [u8], min_length: Int) -> List<Run> {
+  var strings = plain_scan(file, min_length)
+  overlaps.settle(file, edit strings, min_length)
+  strings
+}
+
+// Works on the whole file at once, and on one string at a time.
+pub fn plain_report(file: [u8], previous: [u8], min_length: Int, kinds: [Kind]) -> Text {
+  known = Set.of(plain_strings(previous, min_length).map(run => run.text(previous)))
+  var lines = List<(Int, Text)>()
+  for run in plain_strings(file, min_length) {
+    text = run.text(file)
+    (score, kind) = (rating.rate(text).score, rating.rate(text).kind)
+    if known.has(text) or not kinds.has(kind) { continue }
+    place = "0x{run.start.hex(8)}\t{run.end - run.start}"
+    line = "{place}\t{score}\t{kind.name}\t{run.encoding.name}\t{text.utf8_lossy()}\n"
+    lines.push((score, line))
+  }
+
+  lines.sorted_by(line => -line.0).map(line => copy line.1).join("")
 }
 
 pub fn wide(text: [u8]) -> List<u8> { text.flat_map(byte => [byte, 0]) }

@@ -1,6 +1,6 @@
 // These tests run the real main on a simulated machine.
 import server/scenarios { CommandResult, run_command, start_command, write_file }
-import ./helpers { Piece, ShortLength, file_of, plain_scan, wide }
+import ./helpers { Piece, ShortLength, file_of, plain_report, plain_scan, wide }
 
 // Runs a test's commands on a machine whose file "app" has these bytes.
 fn with_app(bytes: [u8], scene: fn()) {
@@ -118,5 +118,22 @@ test "each line reads back from the file, no byte is in two, and the best come f
 
     // A run with a character to spare can't be dropped, so its second character is reported.
     for run in plain_scan(file, length + 1) { expect claimed.has(run.start + run.encoding.width) }
+  })
+}
+
+test "prints what the plain version does" (
+  pieces: List<Piece>,
+  previous_pieces: List<Piece>,
+  length: ShortLength,
+  kind: Kind,
+) with scenarios {
+  (file, previous) = (file_of(pieces), file_of(previous_pieces))
+  with_app(file, () => {
+    write_file("old", previous)
+    expect run_command("app -n {length}").stdout == plain_report(file, [], length, Kind.all)
+    expect run_command("app -n {length} -k {kind.name}").stdout
+      == plain_report(file, [], length, [kind])
+    expect run_command("app -n {length} --since old").stdout
+      == plain_report(file, previous, length, Kind.all)
   })
 }
