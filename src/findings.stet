@@ -1,11 +1,8 @@
 // Turns a file into the strings to report.
-import parallel
 import ./overlaps
-import ./rating { Rating }
+import ./rating { Kind, Rating }
 import ./runs { MinLength, Run }
 import ./scanner
-
-pub data Finding { run: Run, rating: Rating }
 
 // Returns the file's strings, in the order of the file.
 pub fn find_strings(file: [u8], min_length: MinLength) -> List<Run> {
@@ -18,20 +15,19 @@ pub fn find_strings(file: [u8], min_length: MinLength) -> List<Run> {
   strings
 }
 
-pub fn rate_all(file: [u8], strings: [Run]) -> List<Finding> {
-  claim result.size == strings.size
-  claim every i, finding in result {
-    finding.run == strings[i]
-      and (finding.rating.kind is :noise) == (finding.rating.score < rating.min_real_score)
+// Returns a rating for each of the strings, after dropping those that aren't of these kinds.
+pub fn rate_wanted(file: [u8], edit strings: List<Run>, kinds: [Kind]) -> List<Rating> {
+  var ratings = strings.map(run => rating.rate_run(file, run))
+  if Kind.all.all(kind => kinds.has(kind)) { return ratings }
+
+  var kept: Size = 0
+  for i in 0..strings.size {
+    is_wanted = kinds.has(ratings[i].kind)
+    (strings[kept], ratings[kept]) = (strings[i], ratings[i])
+    kept += Int(is_wanted)
   }
 
-  parallel.map(strings, run => Finding { run, rating: rating.rate_run(file, run) })
-}
-
-// Puts the best score first. Equal scores stay in the order that they were in.
-pub fn rank(edit findings: [Finding]) {
-  claim is_permutation(findings, old findings)
-  claim every i in 1..findings.size { findings[i - 1].rating.score >= findings[i].rating.score }
-
-  findings.sort_by_int(finding => -finding.rating.score)
+  strings.truncate(kept)
+  ratings.truncate(kept)
+  ratings
 }

@@ -1,11 +1,16 @@
 // The command: it reads the arguments and the files, and prints the report.
 import cli
+import cores
 import io
-import ./comparison
-import ./findings { Finding }
+import ./ranking { Ranking }
 import ./rating { Kind }
 import ./report
 import ./runs { MinLength }
+import ./search
+import ./sections
+
+// What a shell shows for a C program whose reader has gone, as after `| head`.
+const closed_pipe_code = 141
 
 // Lists the readable strings in a compiled file, with the likeliest first.
 data Options {
@@ -23,21 +28,15 @@ fn read_input(file: cli.FileOrDash) -> List<u8> {
   if file.path() is some(path) { io.read(path) } else { io.read_stdin() }
 }
 
-// Returns the findings that the options ask for, in the order of the report.
-fn search(file: [u8], previous_build: [u8]?, options: Options) -> List<Finding> {
-  var strings = findings.find_strings(file, options.min_length)
-  if previous_build is some(previous) {
-    previous_strings = findings.find_strings(previous, options.min_length)
-    strings = comparison.only_new(file, strings, previous, previous_strings)
-  }
-
-  var found = findings.rate_all(file, strings)
-  if not options.kinds.is_empty() {
-    found.retain(finding => options.kinds.has(finding.rating.kind))
-  }
-
-  findings.rank(edit found)
-  found
+// Each batch is written while the next ones are being formatted.
+fn print_report(ranked: Ranking) {
+  _ = cores.fold(
+    report.batches(ranked),
+    :in_order,
+    0,
+    batch => report.format(ranked, batch),
+    (edit _, take lines) => io.write_stdout(lines),
+  )
 }
 
 fn main() -> u8 {
@@ -48,8 +47,14 @@ fn main() -> u8 {
     return io.report(2, "readable: {e}")
   }
 
-  found = search(file, previous_build, options)
-  io.with_stdout(print => report.write(file, found, print)) catch e {
+  query = search.Query {
+    min_length: options.min_length,
+    kinds: if options.kinds.is_empty() { copy Kind.all } else { copy options.kinds },
+    section_size: sections.usual_size,
+  }
+
+  print_report(search.search(file, previous_build, query)) catch e {
+    if e.reason is :closed { return closed_pipe_code }
     return io.report(3, "readable: the report is incomplete: {e}")
   }
 

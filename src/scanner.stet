@@ -5,14 +5,12 @@
 // of set bits. That holds for wide text at either alignment, because two wide runs can't touch: if
 // one began where another ended, they would be the same run.
 import masks
-import ./runs { Encoding, MinLength, Run, Width }
+import ./runs { Encoding, MinLength, Run, Width, is_printable }
 
 const block_size = 64
 
 // Pads the last block. It's neither printable nor zero, so it ends every run.
 const padding: u8 = 0xff
-
-inline fn is_printable(byte: u8) -> Bool { ((byte -% ' ') <= '~' - ' ') | (byte == '\t') }
 
 // Follows one encoding's mask from block to block.
 type Track {
