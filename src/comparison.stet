@@ -3,10 +3,8 @@
 // Only the text counts, since nearly every offset changes from one build to the next.
 import ./runs { Run }
 
-pub fn texts_of(file: [u8], strings: [Run]) -> Set<List<u8>> {
-  var known = Set<List<u8>>()
+pub fn add_texts(edit known: Set<List<u8>>, file: [u8], strings: [Run]) {
   for run in strings { known.add(run.text(file)) }
-  known
 }
 
 // Returns the strings whose text isn't known.

@@ -2,6 +2,7 @@
 import cli
 import cores
 import io
+import ./input
 import ./ranking { Ranking }
 import ./rating { Kind }
 import ./report
@@ -24,8 +25,14 @@ Options is cli.Cli {
   file as "FILE", min_length as "-n --min-length N", kinds as "-k --kind", since as "-s --since OLD"
 }
 
-fn read_input(file: cli.FileOrDash) -> List<u8> {
-  if file.path() is some(path) { io.read(path) } else { io.read_stdin() }
+fn search_files(options: Options) -> Ranking {
+  file = if options.file.path() is some(path) { input.open(path) } else { input.open_stdin() }
+  previous_build = options.since.map(previous => input.open(previous.path()))
+  search.search(file, previous_build, search.Query {
+    min_length: options.min_length,
+    kinds: if options.kinds.is_empty() { copy Kind.all } else { copy options.kinds },
+    section_size: sections.usual_size,
+  })
 }
 
 // Each batch is written while the next ones are being formatted.
@@ -41,19 +48,8 @@ fn print_report(ranked: Ranking) {
 
 fn main() -> u8 {
   options = cli.read<Options>("readable") catch e { return cli.report(e) }
-  (file, previous_build) = {
-    (read_input(options.file), options.since.map(previous => io.read(previous.path())))
-  } catch e {
-    return io.report(2, "readable: {e}")
-  }
-
-  query = search.Query {
-    min_length: options.min_length,
-    kinds: if options.kinds.is_empty() { copy Kind.all } else { copy options.kinds },
-    section_size: sections.usual_size,
-  }
-
-  print_report(search.search(file, previous_build, query)) catch e {
+  ranked = search_files(options) catch e { return io.report(2, "readable: {e}") }
+  print_report(ranked) catch e {
     if e.reason is :closed { return closed_pipe_code }
     return io.report(3, "readable: the report is incomplete: {e}")
   }

@@ -1,26 +1,67 @@
 // Searches a file's sections on all cores.
-import parallel
+import cores
+import io
 import ./comparison
 import ./findings
-import ./ranking { Ranking }
+import ./input { Input }
+import ./ranking { Packed, Ranking }
 import ./rating { Kind }
 import ./runs { MinLength }
 import ./sections { SectionSize }
 
 pub data Query { min_length: MinLength, kinds: List<Kind>, section_size: SectionSize }
 
-// Returns the strings that the query asks for, apart from any that the previous build had.
-pub fn search(file: [u8], previous_build: [u8]?, query: Query) -> Ranking {
-  known = previous_build.map(previous => {
-    comparison.texts_of(previous, findings.find_strings(previous, query.min_length))
+// A job is some sections in a row, which share their scratch space. With this many, the cores
+// finish at nearly the same time.
+const max_jobs = 256
+
+// Returns the number of each job's first section, and of the section after its last.
+fn jobs_for(file: Input, query: Query) -> List<(Size, Size)> {
+  count = file.section_count(query.section_size)
+  job_count = min(count, max_jobs)
+  List.filled_by(job_count, job => (job * count / job_count, (job + 1) * count / job_count))
+}
+
+fn texts_of(previous: Input, query: Query) -> Set<List<u8>> {
+  var known = Set<List<u8>>(), buffer = List<u8>()
+  for number in 0..previous.section_count(query.section_size) {
+    previous.with_section(number, query.section_size, edit buffer, (_, section) => {
+      comparison.add_texts(edit known, section, findings.find_strings(section, query.min_length))
+    })
+  }
+
+  previous.check_unchanged()
+  known
+}
+
+fn search_once(file: Input, previous_build: Input?, query: Query) -> Ranking {
+  known = previous_build.map(previous => texts_of(previous, query))
+  by_job = cores.map(jobs_for(file, query), ((first, end)) => {
+    var buffer = List<u8>(), packed = List<Packed>()
+    for number in first..end {
+      file.with_section(number, query.section_size, edit buffer, (offset, section) => {
+        var strings = findings.find_strings(section, query.min_length)
+        if known is some(texts) { strings = comparison.only_new(section, strings, texts) }
+        ratings = findings.rate_wanted(section, edit strings, query.kinds)
+        packed.push(ranking.pack(number, offset, section, strings, ratings))
+      })
+    }
+
+    packed
   })
 
-  Ranking.new(parallel.filled_by(file.size.ceil_div(query.section_size), number => {
-    (start, end) = sections.find(file, number * query.section_size, query.section_size)
-    section = file[start..end]
-    var strings = findings.find_strings(section, query.min_length)
-    if known is some(texts) { strings = comparison.only_new(section, strings, texts) }
-    ratings = findings.rate_wanted(section, edit strings, query.kinds)
-    ranking.pack(number, start, section, strings, ratings)
-  }))
+  file.check_unchanged()
+  var in_order = List<Packed>()
+  for packed in take by_job { in_order.append(packed) }
+  Ranking.new(in_order)
+}
+
+// Returns the strings that the query asks for, apart from any that the previous build had. If a
+// file is rewritten meanwhile, it starts again, so that a report never mixes two versions.
+pub fn search(take file: Input, take previous_build: Input?, query: Query) -> Ranking {
+  search_once(file, previous_build, query) catch io.Error { reason: :changed, .. } {
+    file.load()
+    if edit previous_build is some(previous) { previous.load() }
+    search_once(file, previous_build, query)
+  }
 }

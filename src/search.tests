@@ -1,5 +1,8 @@
+import system { FakeDisk }
 import ./helpers { Piece, ShortLength, file_of, plain_report }
 import ./report
+
+with Fs, Disk, FileInfo, FileControl = FakeDisk.new()
 
 fn report_of(ranked: Ranking) -> List<u8> {
   report.batches(ranked).flat_map(batch => report.format(ranked, batch))
@@ -13,6 +16,19 @@ test "the size of the sections doesn't change the report" (
 ) {
   (file, previous) = (file_of(pieces), file_of(previous_pieces))
   query = Query { min_length, kinds: copy Kind.all, section_size: Int(size) + 1 }
-  expect report_of(search(file, previous, query))
+  expect report_of(search(:loaded(file), some(:loaded(previous)), query))
     == plain_report(file, previous, min_length, Kind.all).bytes
+}
+
+test "a file that's rewritten after it was opened is searched as it is now" {
+  io.save("app", "first message")
+  file = io.open("app")
+  stat = file.stat()
+  now = each("short", "first message, and a second")
+  io.open_to_write("app").resize(0)
+  io.open_to_write("app").add(now)
+
+  query = Query { min_length: 4, kinds: copy Kind.all, section_size: 8 }
+  expect report_of(search(:on_disk(file, stat), none, query))
+    == plain_report(now, [], 4, Kind.all).bytes
 }

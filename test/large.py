@@ -55,6 +55,11 @@ with open("old", "wb") as old:
     old.write(after + before)
 assert {row[5] for row in report(planted, "--since", "old")} == {MESSAGE, PATH}
 
+# A file is read in sections and a pipe all at once, but the report is the same.
+with open("app", "rb") as app:
+    ways = [({}, "app"), ({"stdin": app}, "-"), ({"input": planted}, "-")]
+    assert len({subprocess.check_output([os.environ["PROGRAM"], name], **how) for how, name in ways}) == 1
+
 # Letters and zeros at random are dense with wide runs and overlaps.
 check(bytes(rng.choices(b"\0\0\0\0eatn/ \1", k=3_000_000)))
 

@@ -1,0 +1,96 @@
+// A file to search, which is read a section at a time if it's large and has offsets to read at.
+import io
+import ./sections { SectionSize }
+
+// A stat from before the first read shows whether the file has changed since.
+pub type Input = loaded(List<u8>) | on_disk(io.File, io.Stat)
+
+// How much to read on each side of a section's stretch. Its last break is nearly always that close.
+const margin = 1024
+
+// The files in /proc and /sys don't have the sizes that they state, but those are small.
+fn is_read_in_sections(stat: io.Stat) -> Bool {
+  stat.kind is :file and stat.size > sections.usual_size
+}
+
+fn of_file(take file: io.File) -> Input {
+  stat = file.stat()
+  if is_read_in_sections(stat) { :on_disk(file, stat) } else { :loaded(file.read_all()) }
+}
+
+pub fn open(path: Path) -> Input {
+  // A named pipe can only be opened once, so look first. Reading reports whatever is wrong.
+  stat = io.stat(path) catch _ { none }
+  if stat is some(found) and is_read_in_sections(found) { return of_file(io.open(path)) }
+  :loaded(io.read(path))
+}
+
+pub fn open_stdin() -> Input {
+  match take io.open_stdin() {
+    some(file) => of_file(file)
+    none => :loaded(io.read_stdin())
+  }
+}
+
+// Reads all of the file into memory, where it can't change.
+pub fn Input.load(edit self) {
+  if self is :on_disk(file, _) { self = :loaded(file.read_all()) }
+}
+
+// Fails with `changed` if the sections that were read may be from different versions of the file.
+pub fn Input.check_unchanged(self) {
+  if self is :on_disk(file, stat) and file.stat() != stat { fail file.error(:changed) }
+}
+
+pub fn Input.section_count(self, size: SectionSize) -> Size {
+  match self {
+    :loaded(bytes) => bytes.size.ceil_div(size)
+    :on_disk(_, stat) => stat.size.ceil_div(size)
+  }
+}
+
+// Reads the section that begins in `from..from + size`. Returns where the buffer starts in the
+// file, and where the section starts and ends in the buffer.
+fn read_section(
+  file: io.File,
+  file_size: Size,
+  from: Size,
+  size: SectionSize,
+  edit buffer: List<u8>,
+) -> (Size, Size, Size) {
+  base = max(from - margin, 0)
+  var filled: Size = 0, wanted = from - base + size + margin
+  loop {
+    wanted = min(wanted, file_size - base)
+    buffer.grow_to(wanted, 0)
+    if file.read_at(base + filled, edit buffer[filled..wanted]) < wanted - filled {
+      fail file.error(:changed)
+    }
+
+    (start, end) = sections.find(buffer[..wanted], from - base, size)
+    if end < wanted or base + wanted == file_size { return (base, start, end) }
+
+    // The last string goes on past what has been read.
+    (filled, wanted) = (wanted, wanted + wanted / 2)
+  }
+}
+
+// Passes a section's offset and bytes to `visit`. `buffer` is only scratch space.
+pub inline fn Input.with_section(
+  self,
+  number: Size,
+  size: SectionSize,
+  edit buffer: List<u8>,
+  visit: fn(Size, [u8]),
+) {
+  match self {
+    :loaded(bytes) => {
+      (start, end) = sections.find(bytes, number * size, size)
+      visit(start, bytes[start..end])
+    }
+    :on_disk(file, stat) => {
+      (base, start, end) = read_section(file, stat.size, number * size, size, edit buffer)
+      visit(base + start, buffer[start..end])
+    }
+  }
+}

@@ -1,0 +1,46 @@
+import system { FakeDisk }
+import ./helpers { Piece, file_of }
+
+// Opens a file to be read in sections, however small it is.
+fn on_disk(bytes: [u8]) -> Input {
+  io.save("app", bytes)
+  file = io.open("app")
+  stat = file.stat()
+  :on_disk(file, stat)
+}
+
+fn all_sections(input: Input, size: SectionSize) -> List<(Size, List<u8>)> {
+  var found = List<(Size, List<u8>)>(), buffer = List<u8>()
+  for number in 0..input.section_count(size) {
+    input.with_section(
+      number,
+      size,
+      edit buffer,
+      (offset, bytes) => found.push((offset, copy bytes)),
+    )
+  }
+
+  found
+}
+
+with Fs, Disk, FileInfo, FileControl = FakeDisk.new()
+
+test "a file on disk has the sections that it would have in memory" (
+  pieces: List<Piece>,
+  long_size: u16,
+  size: u8,
+) {
+  file = concat([file_of(pieces), "a".repeat(long_size % (4 * margin)), file_of(pieces)])
+  expect all_sections(on_disk(file), 64 + Int(size)) == all_sections(:loaded(file), 64 + Int(size))
+}
+
+test "a file that changes meanwhile is noticed, and can then be loaded" {
+  var input = on_disk("first message")
+  input.check_unchanged()
+  io.open_to_write("app").resize(5)
+  expect all_sections(input, 4) fails io.Error { reason: :changed, .. }
+  expect input.check_unchanged() fails io.Error { reason: :changed, .. }
+
+  input.load()
+  expect all_sections(input, 100) == [(0, copy "first".bytes)]
+}
