@@ -2,10 +2,10 @@
 import ./overlaps
 import ./rating { Kind, Rating }
 import ./runs { MinLength, Run }
-import ./scanner
+import ./scanner { Scanner }
 
 // Returns the file's strings, in the order of the file.
-pub fn find_strings(file: [u8], min_length: MinLength) -> List<Run> {
+pub fn find_strings(edit scanner: Scanner, file: [u8], min_length: MinLength) -> List<Run> {
   claim overlaps.are_apart(result)
 
   var strings = scanner.find_candidates(file, min_length)

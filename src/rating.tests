@@ -1,7 +1,7 @@
 import codec
 import random
 import ./helpers { wide }
-import ./scanner
+import ./scanner { Scanner }
 
 test "messages and names are words" {
   text = each(
@@ -62,6 +62,7 @@ test "wide text is rated as the same narrow text is" {
 test "under one run in a hundred of random bytes passes for real text" {
   var rng = random.new(1)
   file = List.filled_by(200_000, _ => u8(rng.below(256)))
+  var scanner = Scanner.new()
   ratings = scanner.find_candidates(file, 4).map(run => rate_run(file, run))
   expect ratings.size > 2000
   expect ratings.count(rating => rating.kind is not :noise) * 100 < ratings.size

@@ -1,5 +1,10 @@
 import ./helpers { Piece, ShortLength, file_of, plain_scan, wide }
 
+fn find_candidates(file: [u8], min_length: MinLength) -> List<Run> {
+  var scanner = Scanner.new()
+  scanner.find_candidates(file, min_length)
+}
+
 expect find_candidates([], 4) == []
 expect find_candidates("abc\0abcd", 4) == [Run { start: 4, end: 8, encoding: :narrow }]
 expect find_candidates("\0a\0b\0c\0d\0", 4) == [Run { start: 1, end: 9, encoding: :wide }]
@@ -48,5 +53,28 @@ test "agrees with the plain scan on every mix of eight bytes across a block's ed
     expected = plain_scan(file, 2)
     expect find_candidates(file, 2) == expected
     expect find_candidates(file, 3) == expected.filter(run => run.char_count() >= 3)
+  }
+}
+
+test "agrees with the plain scan across a slab's edge, whatever it scanned before" (
+  pieces: List<Piece>,
+  length: ShortLength,
+  before_edge: u8,
+) {
+  var scanner = Scanner.new()
+  _ = scanner.find_candidates(concat(["abcd\0".repeat(99), wide("abcd\n".repeat(99))]), 2)
+  (start, text) = (slab_size - Int(before_edge), file_of(pieces))
+  expect scanner.find_candidates(concat([List.filled(start, u8(1)), text]), length)
+    == plain_scan(text, length)
+      .map(run => Run { ..run, start: start + run.start, end: start + run.end })
+}
+
+test "finds the last run of a file that ends near a slab's edge, however many came before" {
+  set_time_limit(120s)
+  for size in slab_size - 2..=slab_size + 2 {
+    for pattern in ["a", "a\0", "ab\0", "ab\0c\0"] {
+      file = pattern.repeat(size).bytes[..size]
+      expect find_candidates(file, 2) == plain_scan(file, 2)
+    }
   }
 }

@@ -7,6 +7,7 @@ import ./input { Input }
 import ./ranking { Packed, Ranking }
 import ./rating { Kind }
 import ./runs { MinLength }
+import ./scanner { Scanner }
 import ./sections { SectionSize }
 
 pub data Query { min_length: MinLength, kinds: List<Kind>, section_size: SectionSize }
@@ -23,10 +24,14 @@ fn jobs_for(file: Input, query: Query) -> List<(Size, Size)> {
 }
 
 fn texts_of(previous: Input, query: Query) -> Set<List<u8>> {
-  var known = Set<List<u8>>(), buffer = List<u8>()
+  var known = Set<List<u8>>(), buffer = List<u8>(), scanner = Scanner.new()
   for number in 0..previous.section_count(query.section_size) {
     previous.with_section(number, query.section_size, edit buffer, (_, section) => {
-      comparison.add_texts(edit known, section, findings.find_strings(section, query.min_length))
+      comparison.add_texts(
+        edit known,
+        section,
+        findings.find_strings(edit scanner, section, query.min_length),
+      )
     })
   }
 
@@ -37,10 +42,10 @@ fn texts_of(previous: Input, query: Query) -> Set<List<u8>> {
 fn search_once(file: Input, previous_build: Input?, query: Query) -> Ranking {
   known = previous_build.map(previous => texts_of(previous, query))
   by_job = cores.map(jobs_for(file, query), ((first, end)) => {
-    var buffer = List<u8>(), packed = List<Packed>()
+    var buffer = List<u8>(), scanner = Scanner.new(), packed = List<Packed>()
     for number in first..end {
       file.with_section(number, query.section_size, edit buffer, (offset, section) => {
-        var strings = findings.find_strings(section, query.min_length)
+        var strings = findings.find_strings(edit scanner, section, query.min_length)
         if known is some(texts) { strings = comparison.only_new(section, strings, texts) }
         ratings = findings.rate_wanted(section, edit strings, query.kinds)
         packed.push(ranking.pack(number, offset, section, strings, ratings))
