@@ -1,6 +1,6 @@
 // Turns a file into the strings to report.
 import ./overlaps
-import ./rating { Kind, Rating }
+import ./rating { Kind, Rater, Rating }
 import ./runs { MinLength, Run }
 import ./scanner { Scanner }
 
@@ -16,8 +16,13 @@ pub fn find_strings(edit scanner: Scanner, file: [u8], min_length: MinLength) ->
 }
 
 // Returns a rating for each of the strings, after dropping those that aren't of these kinds.
-pub fn rate_wanted(file: [u8], edit strings: List<Run>, kinds: [Kind]) -> List<Rating> {
-  var ratings = strings.map(run => rating.rate_run(file, run))
+pub fn rate_wanted(
+  edit rater: Rater,
+  file: [u8],
+  edit strings: List<Run>,
+  kinds: [Kind],
+) -> List<Rating> {
+  var ratings = rater.rate_all(file, strings)
   if Kind.all.all(kind => kinds.has(kind)) { return ratings }
 
   var kept: Size = 0

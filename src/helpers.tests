@@ -2,6 +2,7 @@
 import ./overlaps
 import ./rating { Kind }
 import ./runs { Encoding, Run }
+import ./sheets { Sheet }
 
 fn has_char_at(file: [u8], at: Int, encoding: Encoding) -> Bool {
   if file.get(at) is not some(0x20..=0x7e | 0x09) { return false }
@@ -76,4 +77,19 @@ pub fn file_of(pieces: [Piece]) -> List<u8> {
   }
 
   file
+}
+
+// Lays the texts out as a file has them, and returns a sheet of them.
+pub fn sheet_of(texts: [Text]) -> Sheet {
+  var file = List<u8>(), strings = List<Run>(), sheet = Sheet.new()
+  for text in texts {
+    strings.push(Run { start: file.size, end: file.size + text.size, encoding: :narrow })
+    file.extend(text)
+  }
+
+  // What a sheet had before must leave no trace.
+  stale = "a/b  ".repeat(100)
+  sheet.fill(stale, [Run { start: 0, end: stale.size, encoding: :narrow }])
+  sheet.fill(file, strings)
+  sheet
 }

@@ -5,7 +5,7 @@ import ./comparison
 import ./findings
 import ./input { Input }
 import ./ranking { Packed, Ranking }
-import ./rating { Kind }
+import ./rating { Kind, Rater }
 import ./runs { MinLength }
 import ./scanner { Scanner }
 import ./sections { SectionSize }
@@ -42,12 +42,13 @@ fn texts_of(previous: Input, query: Query) -> Set<List<u8>> {
 fn search_once(file: Input, previous_build: Input?, query: Query) -> Ranking {
   known = previous_build.map(previous => texts_of(previous, query))
   by_job = cores.map(jobs_for(file, query), ((first, end)) => {
-    var buffer = List<u8>(), scanner = Scanner.new(), packed = List<Packed>()
+    var buffer = List<u8>(), scanner = Scanner.new(), rater = Rater.new()
+    var packed = List<Packed>()
     for number in first..end {
       file.with_section(number, query.section_size, edit buffer, (offset, section) => {
         var strings = findings.find_strings(edit scanner, section, query.min_length)
         if known is some(texts) { strings = comparison.only_new(section, strings, texts) }
-        ratings = findings.rate_wanted(section, edit strings, query.kinds)
+        ratings = findings.rate_wanted(edit rater, section, edit strings, query.kinds)
         packed.push(ranking.pack(number, offset, section, strings, ratings))
       })
     }

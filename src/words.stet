@@ -9,10 +9,10 @@ const pair_digits: [u8] = embed "pairs.txt"
 const neutral_digit = 24
 
 // A word can't cost more than this, so that a hash or a key doesn't sink the message around it.
-const max_word_cost = 12
+pub const max_word_cost = 12
 
 // Past this a word earns a quarter as much, so that a sentence outranks a long mangled name.
-const full_word_points = 40
+pub const full_word_points = 40
 
 inline fn pair_index(first: u8, second: u8) -> u16 { (u16(first) << 8) | u16(second) }
 
@@ -29,6 +29,8 @@ fn read_pairs() -> [i8; 1 << 16] {
 
   points
 }
+
+pub fn points_for_pair(first: u8, second: u8) -> Int { pair_points[pair_index(first, second)] }
 
 // Limits what one word adds to a score.
 inline fn word_points(points: Int) -> Int {

@@ -1,0 +1,71 @@
+// A sheet is many texts laid end to end, with a zero after each. Vectors can then work through all
+// of them in one loop, though most have only a few characters.
+import masks
+import ./runs { Run, copy_step }
+
+pub const block_size = 64
+
+// There's a block of zeros before the first text, and at least one after the last. So a loop can
+// read whole blocks, and look a few bytes to either side.
+pub const margin = block_size
+
+// The texts are in `bytes[margin..end]`. Whatever comes after their margin is spare room.
+pub type Sheet {
+  pub readonly bytes: List<u8> = [],
+  pub readonly end: Size = margin,
+  pub readonly text_count: Size = 0,
+}
+
+pub fn Sheet.new() -> Sheet { Sheet {} }
+
+// Replaces the texts with those of the runs.
+pub simd fn Sheet.fill(edit self, file: [u8], strings: [Run]) {
+  var at: Size = margin
+  for run in strings {
+    if at + run.byte_count() + 3 * margin > @bytes.size {
+      @bytes.grow_to(at + run.byte_count() + 3 * margin + 16 * 1024, 0)
+    }
+
+    at = run.write_text(file, edit @bytes, at)
+    @bytes[at] = 0
+    at += 1
+  }
+
+  @bytes.grow_to(at + 2 * margin, 0)
+  @bytes[..margin].fill(0)
+  @bytes[at..at + 2 * margin].fill(0)
+  (@end, @text_count) = (at, strings.size)
+}
+
+// A block, with the bytes on each side of it. Lane k of the block is at `reach + k`.
+pub const reach = 8
+pub const window_size = reach + block_size + reach
+
+pub inline fn Sheet.window(self, block_start: Size) -> [u8] {
+  require block_start >= margin
+
+  @bytes[block_start - reach..][..window_size]
+}
+
+// Returns a mask of the lanes from `first` on.
+inline fn lanes_from(first: Int) -> u64 {
+  (u64.max_value() <<% first.clamp(0, block_size - 1)) * u64(first < block_size)
+}
+
+// Calls `visit` with the number of the text and the offset of each byte that `mark` sets a bit for
+// when it's given a window. `visit` returns where to go on from.
+pub inline fn Sheet.each_marked(self, mark: fn([u8]) -> u64, visit: fn(Size, Size) -> Size) {
+  var texts_before: Size = 0, from: Size = 0
+  for start in margin..@end by block_size {
+    window = @window(start)
+    ends = masks.bitmask_x64(k => window[reach + k] == 0)
+    var marked = mark(window) & lanes_from(from - start)
+    while marked != 0 {
+      bit = masks.first_set_bit(marked)
+      from = visit(texts_before + (ends & ~lanes_from(bit)).count_ones(), start + bit)
+      marked = masks.clear_first_set_bit(marked) & lanes_from(from - start)
+    }
+
+    texts_before += ends.count_ones()
+  }
+}
