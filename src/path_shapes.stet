@@ -3,7 +3,7 @@ import ./words
 
 const separators = ascii_set(`/\`)
 
-const path_chars = ascii_set_where(
+pub const path_chars = ascii_set_where(
   c => c is 'a'..='z' | 'A'..='Z' | '0'..='9' | '.' | '_' | '-' | '+' | '@' | '~' | '/' | '\\'
 )
 
@@ -11,12 +11,12 @@ const path_chars = ascii_set_where(
 const openers = ascii_set(" \t\"'`=:,;([")
 
 const drive_points = 16
-const root_points = 6
-const name_points = 6
-const extension_points = 4
+pub const root_points = 6
+pub const name_points = 6
+pub const extension_points = 4
 
 // Returns the points for how `path` begins, or 0 if it has no root. `before` is the text up to it.
-fn points_for_root(before: [u8], path: [u8]) -> Int {
+pub fn points_for_root(before: [u8], path: [u8]) -> Int {
   if before is [.., letter, ':'] and letter.is_letter() and path is ['/' | '\\', ..] {
     is_alone = before.size == 2 or not path_chars.has(before[before.size - 3])
     if is_alone { return drive_points }

@@ -1,6 +1,7 @@
 // Decides what a run resembles, and how strongly.
 import ./path_shapes
 import ./runs { Run }
+import ./sheet_paths
 import ./sheet_words
 import ./sheets { Sheet }
 import ./words
@@ -36,11 +37,11 @@ pub fn rate_run(file: [u8], run: Run) -> Rating {
 }
 
 // Rates many strings at once. It has only scratch space, so that one can serve for many sections.
-pub type Rater { texts: Sheet = Sheet.new() }
+pub type Rater { texts: Sheet = Sheet.new(), names: Sheet = Sheet.new() }
 
 pub fn Rater.new() -> Rater { Rater {} }
 
-pub fn Rater.rate_all(edit self, file: [u8], strings: [Run]) -> List<Rating> {
+fn Rater.rate_all(edit self, file: [u8], strings: [Run]) -> List<Rating> {
   tested claim if every run in strings { run.is_text_in(file) } {
     result == strings.map(run => rate_run(file, run))
   }
@@ -48,14 +49,48 @@ pub fn Rater.rate_all(edit self, file: [u8], strings: [Run]) -> List<Rating> {
   if file.size > sheet_words.max_text_size { return strings.map(run => rate_run(file, run)) }
   @texts.fill(file, strings)
   as_words = sheet_words.points(@texts)
-  List.filled_by(strings.size, i => {
-    run = strings[i]
-    as_path = if run.encoding is :narrow {
-      path_shapes.points(file[run.start..run.end])
-    } else {
-      path_shapes.points(run.text(file))
-    }
+  var ratings = as_words.map(points => rating_of(points, 0))
+  for path in sheet_paths.find(@texts, min_real_score, edit @names) {
+    ratings[path.text] = rating_of(as_words[path.text], path.points)
+  }
 
-    rating_of(as_words[i], as_path)
-  })
+  ratings
+}
+
+// Drops the strings that aren't paths, without scoring their words, and rates the rest.
+fn Rater.rate_paths(edit self, file: [u8], edit strings: List<Run>) -> List<Rating> {
+  require file.size <= sheet_words.max_text_size
+
+  @texts.fill(file, strings)
+  paths = sheet_paths.find(@texts, min_real_score, edit @names)
+  strings = paths.map(path => strings[path.text])
+  @texts.fill(file, strings)
+  as_words = sheet_words.points(@texts)
+  List.filled_by(paths.size, i => rating_of(as_words[i], paths[i].points))
+}
+
+// Returns a rating for each of the strings, after dropping those that aren't of these kinds.
+pub fn Rater.rate_wanted(
+  edit self,
+  file: [u8],
+  edit strings: List<Run>,
+  kinds: [Kind],
+) -> List<Rating> {
+  if kinds == [Kind.path] and file.size <= sheet_words.max_text_size {
+    return @rate_paths(file, edit strings)
+  }
+
+  var ratings = @rate_all(file, strings)
+  if Kind.all.all(kind => kinds.has(kind)) { return ratings }
+
+  var kept: Size = 0
+  for i in 0..strings.size {
+    is_wanted = kinds.has(ratings[i].kind)
+    (strings[kept], ratings[kept]) = (strings[i], ratings[i])
+    kept += Int(is_wanted)
+  }
+
+  strings.truncate(kept)
+  ratings.truncate(kept)
+  ratings
 }

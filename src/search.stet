@@ -48,7 +48,7 @@ fn search_once(file: Input, previous_build: Input?, query: Query) -> Ranking {
       file.with_section(number, query.section_size, edit buffer, (offset, section) => {
         var strings = findings.find_strings(edit scanner, section, query.min_length)
         if known is some(texts) { strings = comparison.only_new(section, strings, texts) }
-        ratings = findings.rate_wanted(edit rater, section, edit strings, query.kinds)
+        ratings = rater.rate_wanted(section, edit strings, query.kinds)
         packed.push(ranking.pack(number, offset, section, strings, ratings))
       })
     }

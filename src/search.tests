@@ -13,11 +13,12 @@ test "the size of the sections doesn't change the report" (
   previous_pieces: List<Piece>,
   min_length: ShortLength,
   size: u8,
+  kinds: List<Kind>,
 ) {
   (file, previous) = (file_of(pieces), file_of(previous_pieces))
-  query = Query { min_length, kinds: copy Kind.all, section_size: Int(size) + 1 }
+  query = Query { min_length, kinds, section_size: Int(size) + 1 }
   expect report_of(search(:loaded(file), some(:loaded(previous)), query))
-    == plain_report(file, previous, min_length, Kind.all).bytes
+    == plain_report(file, previous, min_length, kinds).bytes
 }
 
 test "a file that's rewritten after it was opened is searched as it is now" {

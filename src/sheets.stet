@@ -1,6 +1,7 @@
 // A sheet is many texts laid end to end, with a zero after each. Vectors can then work through all
 // of them in one loop, though most have only a few characters.
 import masks
+import ./bit_lists
 import ./runs { Run, copy_step }
 
 pub const block_size = 64
@@ -35,6 +36,26 @@ pub simd fn Sheet.fill(edit self, file: [u8], strings: [Run]) {
   @bytes[..margin].fill(0)
   @bytes[at..at + 2 * margin].fill(0)
   (@end, @text_count) = (at, strings.size)
+}
+
+// Divides the texts at each separator. Returns the offset of the zero before the first text, and
+// then of the zero after each.
+pub inline fn Sheet.split(edit self, is_separator: fn(u8) -> Bool) -> List<Size> {
+  var ends: List<Size> = [margin - 1], count: Size = 1
+  for start in margin..@end by block_size {
+    edit block = @bytes[start..start + block_size]
+    for k in 0..block_size {
+      block[k] = if is_separator(block[k]) { 0 } else { block[k] }
+    }
+
+    zeros = masks.bitmask_x64(k => block[k] == 0) & ~lanes_from(@end - start)
+    if count + block_size + bit_lists.step > ends.size { ends.grow_by(4 * block_size, 0) }
+    count = bit_lists.add(zeros, start, edit ends, count)
+  }
+
+  ends.truncate(count)
+  @text_count = count - 1
+  ends
 }
 
 // A block, with the bytes on each side of it. Lane k of the block is at `reach + k`.

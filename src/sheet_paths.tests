@@ -1,0 +1,69 @@
+import random
+import ./helpers { sheet_of }
+import ./rating { min_real_score }
+
+fn agrees_with_plain(texts: [Text]) -> Bool {
+  var names = Sheet.new()
+  plain =
+    List.filled_by(texts.size, text => Match { text, points: path_shapes.points(texts[text]) })
+  find(sheet_of(texts), min_real_score, edit names)
+    == plain.filter(path => path.points >= min_real_score)
+}
+
+expect agrees_with_plain([])
+
+test "a drive with no name after it isn't a path" {
+  expect agrees_with_plain(["%s://%s", `'c:\\'`, "c:/a", "c://a"])
+}
+
+test "a path doesn't borrow from the texts beside it" {
+  expect agrees_with_plain(["c", ":/a", "c:", "/a", "x", "/home", "src/", "main.c", "c:/", "a"])
+}
+
+test "agrees with the plain score on every short mix of the characters that matter" {
+  set_time_limit(120s)
+  alphabet = "e/.: "
+  expect agrees_with_plain(List.filled_by(alphabet.size.pow(6), mix => {
+    List
+      .filled_by(6, place => alphabet[mix / alphabet.size.pow(place) % alphabet.size])
+      .utf8_lossy()
+  }))
+}
+
+test "agrees with the plain score on texts that are made of the parts of paths" (seed: u64) {
+  parts = [
+    "/",
+    "/",
+    "/",
+    `\`,
+    `\`,
+    ".",
+    "..",
+    "~",
+    ":",
+    "C:",
+    " ",
+    "<",
+    "=",
+    "a",
+    "7",
+    "in",
+    "home",
+    ".c",
+    ".class",
+    ".config",
+    "x7Kq9Zp2",
+    "configuration_of_the_compiler_for_this_machine_and_some_others",
+  ]
+
+  var rng = random.new(seed)
+  expect agrees_with_plain(List.filled_by(rng.below(200), _ => {
+    List.filled_by(rng.below(12), _ => copy parts[rng.below(parts.size)]).join("")
+  }))
+}
+
+test "agrees with the plain version on which bytes a path may have" {
+  for byte in 0..256 {
+    expect is_path_char(u8(byte)) == path_shapes.path_chars.has(u8(byte))
+  }
+}
