@@ -1,7 +1,7 @@
 // Searches a file's sections on all cores.
 import cores
 import io
-import ./comparison
+import ./comparison { Collector, Filter, Known, Shards }
 import ./findings
 import ./input { Input }
 import ./ranking { Packed, Ranking }
@@ -23,31 +23,39 @@ fn jobs_for(file: Input, query: Query) -> List<(Size, Size)> {
   List.filled_by(job_count, job => (job * count / job_count, (job + 1) * count / job_count))
 }
 
-fn texts_of(previous: Input, query: Query) -> Set<List<u8>> {
-  var known = Set<List<u8>>(), buffer = List<u8>(), scanner = Scanner.new()
-  for number in 0..previous.section_count(query.section_size) {
-    previous.with_section(number, query.section_size, edit buffer, (_, section) => {
-      comparison.add_texts(
-        edit known,
-        section,
-        findings.find_strings(edit scanner, section, query.min_length),
-      )
+fn texts_of(previous: Input, query: Query) -> Known {
+  seed = Random.bytes(8).load_le64(0)
+  var shards = comparison.empty_shards()
+  with Shards = edit shards {
+    _ = cores.map(jobs_for(previous, query), ((first, end)) => {
+      var buffer = List<u8>(), scanner = Scanner.new(), collector = Collector.new(seed)
+      for number in first..end {
+        previous.with_section(number, query.section_size, edit buffer, (_, section) => {
+          collector.add(
+            number,
+            section,
+            findings.find_strings(edit scanner, section, query.min_length),
+          )
+        })
+      }
+
+      0
     })
   }
 
   previous.check_unchanged()
-  known
+  Known.new(shards, seed)
 }
 
 fn search_once(file: Input, previous_build: Input?, query: Query) -> Ranking {
   known = previous_build.map(previous => texts_of(previous, query))
   by_job = cores.map(jobs_for(file, query), ((first, end)) => {
     var buffer = List<u8>(), scanner = Scanner.new(), rater = Rater.new()
-    var packed = List<Packed>()
+    var filter = Filter.new(), packed = List<Packed>()
     for number in first..end {
       file.with_section(number, query.section_size, edit buffer, (offset, section) => {
         var strings = findings.find_strings(edit scanner, section, query.min_length)
-        if known is some(texts) { strings = comparison.only_new(section, strings, texts) }
+        if known is some(texts) { strings = filter.only_new(section, strings, texts) }
         ratings = rater.rate_wanted(section, edit strings, query.kinds)
         packed.push(ranking.pack(number, offset, section, strings, ratings))
       })

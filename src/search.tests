@@ -1,5 +1,6 @@
+import random
 import system { FakeDisk }
-import ./helpers { Piece, ShortLength, file_of, plain_report }
+import ./helpers { Piece, ShortLength, file_of, plain_report, wide }
 import ./report
 
 with Fs, Disk, FileInfo, FileControl = FakeDisk.new()
@@ -32,4 +33,27 @@ test "a file that's rewritten after it was opened is searched as it is now" {
   query = Query { min_length: 4, kinds: copy Kind.all, section_size: 8 }
   expect report_of(search(:on_disk(file, stat), none, query))
     == plain_report(now, [], 4, Kind.all).bytes
+}
+
+test "cores that add the same texts at once lose none, and make none up" {
+  var rng = random.new(3)
+  (file, previous) = (similar_strings(edit rng), similar_strings(edit rng))
+  query = Query { min_length: 4, kinds: copy Kind.all, section_size: 200 }
+  expected = plain_report(file, previous, 4, Kind.all)
+  simulate(() => {
+    expect report_of(search(:loaded(file), some(:loaded(previous)), query)) == expected.bytes
+  })
+}
+
+// Returns strings on both sides of the size at which they count as long. Many differ only in their
+// last character, their size or their encoding.
+fn similar_strings(edit rng: random.Rng) -> List<u8> {
+  var file = List<u8>()
+  for _ in 0..60 {
+    text = "a".repeat(5 + rng.below(7)) + "{rng.below(6)}"
+    if rng.below(4) == 0 { file.append(wide(text)) } else { file.extend(text) }
+    file.push('\n')
+  }
+
+  file
 }

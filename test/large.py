@@ -63,6 +63,14 @@ with open("app", "rb") as app:
 # Letters and zeros at random are dense with wide runs and overlaps.
 check(bytes(rng.choices(b"\0\0\0\0eatn/ \1", k=3_000_000)))
 
+# All cores add the same texts at once, and --since shows just the lines whose text isn't one.
+names = [b"%x" % rng.getrandbits(16) * rng.randrange(1, 30) for _ in range(100_000)]
+previous, current = (b"\n".join(rng.choices(names, k=150_000)) for _ in range(2))
+known = set(previous.split())
+with open("old", "wb") as old:
+    old.write(previous)
+assert report(current, "--since", "old") == [row for row in report(current) if row[5] not in known]
+
 # One string of 8 MB must not take quadratic time, whatever it's made of.
 for pattern in [b"a", b"/", b"ab/", b"a/ ", b"C:\\"]:
     assert len(report(pattern * (8_000_000 // len(pattern)))) == 1
