@@ -2,7 +2,8 @@
 //
 // Only the text counts, since nearly every offset changes from one build to the next. The previous
 // build's texts are divided by their hashes among several sets, so that all cores can add to them.
-import ./runs { Run }
+import arrays
+import ./spans { Span }
 import ./text_sets { Seed, TextSet, max_short_size }
 
 const shard_bits = 5
@@ -18,93 +19,62 @@ const lookahead = 16
 // A string's key, and its index among the section's strings.
 data Keyed { key: u64, index: Size }
 
-// Returns the run's text, which is put together in `scratch` if it's wide.
-inline fn with_text<R: Plain>(
-  file: [u8],
-  run: Run,
-  edit scratch: List<u8>,
-  use: fn([u8]) -> R,
-) -> R {
-  if run.encoding is :narrow { return use(file[run.start..run.end]) }
-  scratch.clear()
-  run.copy_text(file, edit scratch)
-  use(scratch)
-}
-
-// Returns the run's first characters, padded with zeros.
-inline fn first_characters(file: [u8], run: Run) -> u64 {
-  count = min(run.char_count(), max_short_size)
-  if run.encoding is :narrow and run.start + 8 <= file.size {
-    return file.load_le64(run.start) & (u64.max_value() >> (64 - 8 * count))
-  }
-
-  var characters: u64 = 0
-  for i in 0..count {
-    characters |= u64(file[run.start + i * run.encoding.width]) << (8 * i)
-  }
-
-  characters
-}
-
 // The keys of one section's strings. The lists are reused, so they have spare items at their ends.
 type Keys {
   short: List<Keyed> = [],
   short_count: Size = 0,
   long: List<Keyed> = [],
   long_count: Size = 0,
-  scratch: List<u8> = [],
 }
 
-simd fn Keys.fill(edit self, file: [u8], strings: [Run], seed: Seed) {
+simd fn Keys.fill(edit self, bytes: [u8], strings: [Span], seed: Seed) {
   @short.grow_to(strings.size, Keyed { key: 0, index: 0 })
   @long.grow_to(strings.size, Keyed { key: 0, index: 0 })
+  edit short = @short[..strings.size]
+  edit long = @long[..strings.size]
 
   // Each string is written to both lists and counted in one, since a branch would be a poor guess.
   var short_count: Size = 0
-  for index, run in strings {
-    key = key_of(text_sets.short_hash(first_characters(file, run), seed))
-    @long[index - short_count].index = index
-    @short[short_count] = Keyed { key, index }
-    short_count += Int(run.char_count() <= max_short_size)
+  for index, span in strings {
+    invariant short_count <= index
+
+    characters = bytes.load_le64(span.start) & low_bytes[min(span.size, max_short_size)]
+    long[index - short_count].index = index
+    short[short_count] = Keyed { key: key_of(text_sets.short_hash(characters, seed)), index }
+    short_count += Int(span.size <= max_short_size)
+  }
+
+  for edit keyed in long[..strings.size - short_count] {
+    keyed.key = text_sets.long_hash(strings[keyed.index].text(bytes), seed)
   }
 
   (@short_count, @long_count) = (short_count, strings.size - short_count)
-  for edit keyed in @long[..@long_count] {
-    keyed.key =
-      with_text(file, strings[keyed.index], edit @scratch, text => text_sets.long_hash(text, seed))
-  }
 }
+
+// A mask for each number of a u64's lowest bytes.
+const low_bytes: [u64; 9] = arrays.filled_by(count => u64((i128(1) << (8 * count)) - 1))
 
 // The sets while they're being filled. The first argument picks one.
 pub port Shards {
-  add(shard: Int, file: [u8], strings: [Run], short: [u64], long: [Keyed])
+  add(shard: Int, bytes: [u8], strings: [Span], short: [u64], long: [Keyed])
 }
 
 pub locked type Shard { texts: TextSet = TextSet.new() }
 
 pub Shard is Shards {
-  fn add(edit self, _shard: Int, file: [u8], strings: [Run], short: [u64], long: [Keyed]) {
-    add_texts(edit @texts, file, strings, short, long)
+  fn add(edit self, _shard: Int, bytes: [u8], strings: [Span], short: [u64], long: [Keyed]) {
+    add_texts(edit @texts, bytes, strings, short, long)
   }
 }
 
-simd fn add_texts(edit texts: TextSet, file: [u8], strings: [Run], short: [u64], long: [Keyed]) {
+simd fn add_texts(edit texts: TextSet, bytes: [u8], strings: [Span], short: [u64], long: [Keyed]) {
   texts.reserve(short.size, long.size)
   for keyed in long { texts.prefetch_long(keyed.key) }
   for key in short { texts.prefetch_short(key) }
-  for keyed in long {
-    texts.prefetch_text(keyed.key, strings[keyed.index].char_count())
-  }
+  for keyed in long { texts.prefetch_text(keyed.key, strings[keyed.index].size) }
 
   for key in short { texts.add_short(key) }
-
-  var scratch = List<u8>()
-  for keyed in long {
-    _ = with_text(file, strings[keyed.index], edit scratch, text => {
-      texts.add_long(keyed.key, text)
-      0
-    })
-  }
+  for keyed in long { texts.add_long(keyed.key, strings[keyed.index].text(bytes)) }
 }
 
 pub fn empty_shards() -> List<Shard> { List.filled_by(shard_count, _ => Shard {}) }
@@ -123,8 +93,8 @@ pub type Collector {
 
 pub fn Collector.new(seed: Seed) -> Collector { Collector { seed } }
 
-simd fn Collector.deal(edit self, file: [u8], strings: [Run]) {
-  @keys.fill(file, strings, @seed)
+simd fn Collector.deal(edit self, bytes: [u8], strings: [Span]) {
+  @keys.fill(bytes, strings, @seed)
   edit short = @keys.short[..@keys.short_count]
   edit recent = @recent[..recent_count]
   var unseen: Size = 0
@@ -139,11 +109,11 @@ simd fn Collector.deal(edit self, file: [u8], strings: [Run]) {
 }
 
 // Sections begin at different shards, by their number, so that cores don't queue behind each other.
-pub fn Collector.add(edit self, number: Size, file: [u8], strings: [Run]) {
-  @deal(file, strings)
+pub fn Collector.add(edit self, number: Size, bytes: [u8], strings: [Span]) {
+  @deal(bytes, strings)
   for turn in 0..shard_count {
     shard = (number + turn) % shard_count
-    Shards.add(shard, file, strings, @short_by_shard[shard], @long_by_shard[shard])
+    Shards.add(shard, bytes, strings, @short_by_shard[shard], @long_by_shard[shard])
     @short_by_shard[shard].clear()
     @long_by_shard[shard].clear()
   }
@@ -166,10 +136,10 @@ pub type Filter { keys: Keys = Keys {} }
 pub fn Filter.new() -> Filter { Filter {} }
 
 // Returns the strings whose text isn't known.
-pub simd fn Filter.only_new(edit self, file: [u8], strings: [Run], known: Known) -> List<Run> {
-  @keys.fill(file, strings, known.seed)
+pub simd fn Filter.only_new(edit self, bytes: [u8], strings: [Span], known: Known) -> List<Span> {
+  @keys.fill(bytes, strings, known.seed)
   (short, long) = (@keys.short[..@keys.short_count], @keys.long[..@keys.long_count])
-  var new = List<Size>(), scratch = List<u8>()
+  var new = List<Size>()
   for i, keyed in short {
     if short.get(i + 2 * lookahead) is some(later) {
       known.set_of(later.key).prefetch_short(later.key)
@@ -184,16 +154,11 @@ pub simd fn Filter.only_new(edit self, file: [u8], strings: [Run], known: Known)
     }
 
     if long.get(i + lookahead) is some(soon) {
-      known.set_of(soon.key).prefetch_text(soon.key, strings[soon.index].char_count())
+      known.set_of(soon.key).prefetch_text(soon.key, strings[soon.index].size)
     }
 
     keyed = long.get(i) else continue
-    is_known = with_text(
-      file,
-      strings[keyed.index],
-      edit scratch,
-      text => known.set_of(keyed.key).has_long(keyed.key, text),
-    )
+    is_known = known.set_of(keyed.key).has_long(keyed.key, strings[keyed.index].text(bytes))
     if not is_known { new.push(keyed.index) }
   }
 

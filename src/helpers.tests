@@ -3,6 +3,7 @@ import ./overlaps
 import ./rating { Kind }
 import ./runs { Encoding, Run }
 import ./sheets { Sheet }
+import ./spans { Span }
 
 fn has_char_at(file: [u8], at: Int, encoding: Encoding) -> Bool {
   if file.get(at) is not some(0x20..=0x7e | 0x09) { return false }
@@ -81,15 +82,16 @@ pub fn file_of(pieces: [Piece]) -> List<u8> {
 
 // Lays the texts out as a file has them, and returns a sheet of them.
 pub fn sheet_of(texts: [Text]) -> Sheet {
-  var file = List<u8>(), strings = List<Run>(), sheet = Sheet.new()
+  var file = List<u8>(), strings = List<Span>(), sheet = Sheet.new()
   for text in texts {
-    strings.push(Run { start: file.size, end: file.size + text.size, encoding: :narrow })
+    strings.push(Span { start: file.size, size: text.size })
     file.extend(text)
   }
 
   // What a sheet had before must leave no trace.
   stale = "a/b  ".repeat(100)
-  sheet.fill(stale, [Run { start: 0, end: stale.size, encoding: :narrow }])
+  sheet.fill(stale, [Span { start: 0, size: stale.size }])
+  file.grow_by(spans.copy_step, '/')
   sheet.fill(file, strings)
   sheet
 }

@@ -1,6 +1,7 @@
 // A file to search, which is read a section at a time if it's large and has offsets to read at.
 import io
 import ./sections { SectionSize }
+import ./spans { copy_step }
 
 // A stat from before the first read shows whether the file has changed since.
 pub type Input = loaded(List<u8>) | on_disk(io.File, io.Stat)
@@ -62,7 +63,7 @@ fn read_section(
   var filled: Size = 0, wanted = from - base + size + margin
   loop {
     wanted = min(wanted, file_size - base)
-    buffer.grow_to(wanted, 0)
+    buffer.grow_to(wanted + copy_step, 0)
     if file.read_at(base + filled, edit buffer[filled..wanted]) < wanted - filled {
       fail file.error(:changed)
     }
@@ -75,22 +76,32 @@ fn read_section(
   }
 }
 
-// Passes a section's offset and bytes to `visit`. `buffer` is only scratch space.
+// Does the same for a file that's in memory.
+fn copy_section(
+  bytes: [u8],
+  from: Size,
+  size: SectionSize,
+  edit buffer: List<u8>,
+) -> (Size, Size, Size) {
+  (start, end) = sections.find(bytes, from, size)
+  buffer.grow_to(end - start + copy_step, 0)
+  buffer[..end - start].copy_from(bytes[start..end])
+  (start, 0, end - start)
+}
+
+// Passes `visit` a section's offset, and a copy of its bytes with `copy_step` spare ones after
+// them. `buffer` is only scratch space.
 pub inline fn Input.with_section(
   self,
   number: Size,
   size: SectionSize,
   edit buffer: List<u8>,
-  visit: fn(Size, [u8]),
+  visit: fn(Size, edit [u8]),
 ) {
-  match self {
-    :loaded(bytes) => {
-      (start, end) = sections.find(bytes, number * size, size)
-      visit(start, bytes[start..end])
-    }
-    :on_disk(file, stat) => {
-      (base, start, end) = read_section(file, stat.size, number * size, size, edit buffer)
-      visit(base + start, buffer[start..end])
-    }
+  (base, start, end) = match self {
+    :loaded(bytes) => copy_section(bytes, number * size, size, edit buffer)
+    :on_disk(file, stat) => read_section(file, stat.size, number * size, size, edit buffer)
   }
+
+  visit(base + start, edit buffer[start..end + copy_step])
 }

@@ -12,12 +12,9 @@ fn on_disk(bytes: [u8]) -> Input {
 fn all_sections(input: Input, size: SectionSize) -> List<(Size, List<u8>)> {
   var found = List<(Size, List<u8>)>(), buffer = List<u8>()
   for number in 0..input.section_count(size) {
-    input.with_section(
-      number,
-      size,
-      edit buffer,
-      (offset, bytes) => found.push((offset, copy bytes)),
-    )
+    input.with_section(number, size, edit buffer, (offset, edit bytes) => {
+      found.push((offset, copy bytes[..bytes.size - copy_step]))
+    })
   }
 
   found

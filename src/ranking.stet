@@ -2,8 +2,10 @@
 //
 // Each section's strings are packed with their texts, in a *group* for each score. Only the groups
 // are ranked after that, so a text never moves again, and the report reads each group in one sweep.
-import ./rating { Kind, Rating }
-import ./runs { Encoding, Run, copy_step }
+import hint
+import masks
+import ./bit_lists
+import ./spans { Span, Style, copy_step }
 
 // A record is a 32-bit header and then the text, with a byte for each character. From its lowest
 // bit, the header has the number of characters, the style, and where it starts in the section.
@@ -19,27 +21,12 @@ const long_header_size = header_size + 16
 // Scores below this are sorted by counting. A string that scores more gets a group to itself.
 const counted_scores = 512
 
-// Two bits that, with the score, give a string's kind and encoding.
-pub type Style = Int where 0 <= it < 4
-
-inline fn style_of(kind: Kind, encoding: Encoding) -> Style {
-  2 * Int(kind is :path) + Int(encoding is :wide)
-}
-
-pub inline fn encoding_of(style: Style) -> Encoding {
-  if style % 2 == 1 { :wide } else { :narrow }
-}
-
-pub fn kind_of(style: Style, score: Size) -> Kind {
-  if style >= 2 { :path } else if score < rating.min_real_score { :noise } else { :words }
-}
-
 pub data Header { start: Size, char_count: Size, style: Style, text_at: Size }
 
 // Reads the header of the record at `at`.
 pub inline fn read_header(records: [u8], at: Size) -> Header {
   bits = Int(records.load_le32(at))
-  style = (bits >> style_shift) & 3
+  style = u8((bits >> style_shift) & 3)
   char_count = bits & long_form
   if char_count != long_form {
     return Header { start: bits >> start_shift, char_count, style, text_at: at + header_size }
@@ -53,24 +40,22 @@ pub inline fn read_header(records: [u8], at: Size) -> Header {
   }
 }
 
-inline fn has_long_form(run: Run) -> Bool {
-  (run.char_count() >= long_form) | (run.start > max_start)
-}
+inline fn has_long_form(span: Span) -> Bool { span.size >= long_form or span.start > max_start }
 
 // Writes a record at `at`, and returns where it ends.
-inline fn write_record(section: [u8], run: Run, kind: Kind, edit records: [u8], at: Size) -> Size {
-  style = style_of(kind, run.encoding) << style_shift
-  var text_at = at + header_size
-  if has_long_form(run) {
+inline fn write_record(bytes: [u8], span: Span, edit records: [u8], at: Size) -> Size {
+  style = Int(span.style) << style_shift
+  if has_long_form(span) {
     records.store_le32(at, u32(style | long_form))
-    records.store_le64(at + header_size, u64(run.start))
-    records.store_le64(at + header_size + 8, u64(run.char_count()))
-    text_at = at + long_header_size
-  } else {
-    records.store_le32(at, u32((run.start << start_shift) | style | run.char_count()))
+    records.store_le64(at + header_size, u64(span.start))
+    records.store_le64(at + header_size + 8, u64(span.size))
+    records[at + long_header_size..][..span.size].copy_from(span.text(bytes))
+    return at + long_header_size + span.size
   }
 
-  run.write_text(section, edit records, text_at)
+  spans.copy_in_steps(bytes, span.start, span.size, edit records, at + header_size)
+  records.store_le32(at, u32((span.start << start_shift) + style + span.size))
+  at + header_size + span.size
 }
 
 // `count` records that have one score, in the order of the file, at `start..end` in a section's.
@@ -80,16 +65,16 @@ pub data Group { score: Size, section: Size, start: Size, end: Size, count: Size
 // `copy_step` spare bytes at its end.
 pub data Packed { offset: Size, records: List<u8>, groups: List<Group> }
 
-// Returns the strings' indexes by rising score, and then in the order of the file. Those past
-// `counted_scores` come last, just in the order of the file.
-fn order_by_score(ratings: [Rating]) -> List<Size> {
-  var next = [Size(0); counted_scores + 1], total: Size = 0
-  for rating in ratings { next[min(rating.score, counted_scores)] += 1 }
+// Returns the indexes by rising score. Equal scores stay in the order that they were in, and so do
+// all those from `counted_scores` up, which come last.
+fn order_by_score(indexes: [Size], scores: [Size]) -> List<Size> {
+  var next = [0; counted_scores + 1], total = 0
+  for i in indexes { next[min(scores[i], counted_scores)] += 1 }
   for edit count in next { (count, total) = (total, total + count) }
 
-  var order = List<Size>.filled(ratings.size, 0)
-  for i, rating in ratings {
-    edit place = next[min(rating.score, counted_scores)]
+  var order = List<Size>.filled(indexes.size, 0)
+  for i in indexes {
+    edit place = next[min(scores[i], counted_scores)]
     order[place] = i
     place += 1
   }
@@ -97,28 +82,67 @@ fn order_by_score(ratings: [Rating]) -> List<Size> {
   order
 }
 
+// Returns a mask of which of the first 64 scores are zero, and one of the others.
+inline fn split_zeros(scores: [Size]) -> (u64, u64) {
+  if scores.size >= 64 {
+    zeros = masks.bitmask_x64(k => scores[k] == 0)
+    return (zeros, ~zeros)
+  }
+
+  var zeros: u64 = 0
+  for k, score in scores { zeros |= u64(score == 0) << k }
+  (zeros, ~zeros & ((u64(1) << scores.size) - 1))
+}
+
 // Packs the strings of the section that has this number, and is at this offset in the file.
 pub simd fn pack(
   number: Size,
   offset: Size,
-  section: [u8],
-  strings: [Run],
-  ratings: [Rating],
+  bytes: [u8],
+  strings: [Span],
+  scores: [Size],
 ) -> Packed {
-  require ratings.size == strings.size
+  require scores.size == strings.size
 
-  size = strings.sum(run => {
-    run.char_count() + if has_long_form(run) { long_header_size } else { header_size }
-  })
+  var size = strings.size * header_size + copy_step
+  for span in strings {
+    size += span.size
+    if has_long_form(span) {
+      hint.cold_path()
+      size += long_header_size - header_size
+    }
+  }
 
-  order = order_by_score(ratings)
-  var records = List.filled(size + copy_step, u8(0)), groups = List<Group>()
-  var at: Size = 0, next: Size = 0
+  // Most strings score nothing, so they're written without being sorted.
+  var records = List.filled(size, u8(0)), groups = List<Group>(), at: Size = 0
+  var others = List<Size>(), other_count: Size = 0
+  for first in 0..strings.size by 64 {
+    (zeros, rest) = split_zeros(scores[first..])
+    others.grow_to(other_count + 64 + bit_lists.step, 0)
+    other_count = bit_lists.add(rest, first, edit others, other_count)
+    var left = zeros
+    while left != 0 {
+      at = write_record(bytes, strings[first + masks.first_set_bit(left)], edit records, at)
+      left = masks.clear_first_set_bit(left)
+    }
+  }
+
+  if at > 0 {
+    groups.push(Group {
+      score: 0,
+      section: number,
+      start: 0,
+      end: at,
+      count: strings.size - other_count,
+    })
+  }
+
+  order = order_by_score(others[..other_count], scores)
+  var next: Size = 0
   while next < order.size {
-    (start, first, score) = (at, next, ratings[order[next]].score)
-    while next < order.size and ratings[order[next]].score == score {
-      i = order[next]
-      at = write_record(section, strings[i], ratings[i].kind, edit records, at)
+    (start, first, score) = (at, next, scores[order[next]])
+    while next < order.size and scores[order[next]] == score {
+      at = write_record(bytes, strings[order[next]], edit records, at)
       next += 1
     }
 

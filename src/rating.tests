@@ -63,7 +63,11 @@ test "under one run in a hundred of random bytes passes for real text" {
   var rng = random.new(1)
   file = List.filled_by(200_000, _ => u8(rng.below(256)))
   var scanner = Scanner.new()
-  ratings = scanner.find_candidates(file, 4).map(run => rate_run(file, run))
+  scanner.scan(file, 4)
+  ratings = [scanner.narrow, scanner.wide].flat_map(runs => {
+    List.filled_by(runs.size(), number => rate_run(file, runs.run(number)))
+  })
+
   expect ratings.size > 2000
   expect ratings.count(rating => rating.kind is not :noise) * 100 < ratings.size
   expect ratings.all(rating => rating.score < rate("cannot open file").score)

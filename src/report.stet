@@ -3,8 +3,8 @@
 // Each column is stored at a fixed size, and the next one overwrites what it didn't need.
 import arrays
 import hint
-import ./ranking { Group, Packed, Ranking, Style }
-import ./runs { copy_step }
+import ./ranking { Group, Packed, Ranking }
+import ./spans { Style, copy_step }
 
 // Lines are formatted on all cores, a batch at a time, so the whole report is never in memory.
 const record_bytes_per_batch = 96 * 1024
@@ -17,7 +17,7 @@ type Label { bytes: [u8; max_label_size], size: Int } where 0 <= size <= max_lab
 const max_columns_size = 18 + 1 + 17 + max_label_size + 1
 
 fn label_of(score: Size, style: Style) -> Label {
-  text = "\t{score}\t{ranking.kind_of(style, score).name}\t{ranking.encoding_of(style).name}\t"
+  text = "\t{score}\t{spans.kind_of(style, score).name}\t{spans.encoding_of(style).name}\t"
   var bytes = [u8(0); max_label_size]
   bytes[..text.size].copy_from(text)
   Label { bytes, size: text.size }
@@ -79,13 +79,13 @@ inline fn write_lines(
   var at = from, next = group.start
   while next < group.end {
     header = ranking.read_header(records, next)
-    byte_count = header.char_count * ranking.encoding_of(header.style).width
+    byte_count = header.char_count * spans.encoding_of(header.style).width
     edit columns = out[at..at + max_columns_size]
     place_size = write_place(offset + header.start, byte_count, edit columns)
     columns[place_size..place_size + max_label_size].copy_from(labels[header.style].bytes)
     at += place_size + labels[header.style].size
 
-    runs.copy_in_steps(records, header.text_at, header.char_count, edit out, at)
+    spans.copy_in_steps(records, header.text_at, header.char_count, edit out, at)
     at += header.char_count
     out[at] = '\n'
     at += 1
@@ -113,7 +113,7 @@ pub simd fn format(ranked: Ranking, batch: [Group]) -> List<u8> {
   room = batch.sum(group => group.end - group.start + group.count * max_columns_size)
   var out = List.filled(room + copy_step, u8(0)), at: Size = 0
   for groups in batch.chunks_by(group => group.score) {
-    labels: [Label; 4] = arrays.filled_by(style => label_of(groups[0].score, style))
+    labels: [Label; 4] = arrays.filled_by(style => label_of(groups[0].score, u8(style)))
     for i, group in groups {
       // Most groups are small, and each is somewhere else in memory.
       if groups.get(i + 2) is some(later) {

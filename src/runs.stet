@@ -52,31 +52,6 @@ pub fn Run.text(self, file: [u8]) -> List<u8> {
   text
 }
 
-// Most texts are shorter than this, so one step copies them, with no branch on their size.
-pub const copy_step = 32
-
-// Copies `size` bytes, and up to `copy_step` more. Both slices need room for those.
-pub inline fn copy_in_steps(source: [u8], from: Size, size: Size, edit out: [u8], to: Size) {
-  var done: Size = 0
-  loop {
-    out[to + done..][..copy_step].copy_from(source[from + done..][..copy_step])
-    done += copy_step
-    if done >= size { break }
-  }
-}
-
-// Writes the run's characters at `at`, and returns where they end. It may overwrite `copy_step`
-// bytes after that.
-pub inline fn Run.write_text(self, file: [u8], edit out: [u8], at: Size) -> Size {
-  if @encoding is :narrow and @end + copy_step <= file.size {
-    copy_in_steps(file, @start, @byte_count(), edit out, at)
-    return at + @byte_count()
-  }
-
-  for i in 0..@char_count() { out[at + i] = file[@start + i * @encoding.width] }
-  at + @char_count()
-}
-
 test "a run's text leaves out the zeros of wide characters" {
   file = "ab\0c\0d\0".bytes
   var text = List<u8>()

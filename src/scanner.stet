@@ -1,6 +1,6 @@
 // Finds the runs of printable characters in a file, by SIMD masks with a bit for each byte.
 //
-// One mask marks the narrow characters, and another the first byte of each wide one. Shifts then
+// One mask marks the narrow characters, and another the zero of each wide one. Shifts then
 // turn each into a mask of *edges*, which has two bits for each run that's long enough, and none
 // for the many that aren't. Wide text needs just one mask for both alignments, because a wide run
 // can't overlap another: one's zeros would be the other's letters.
@@ -16,6 +16,8 @@ const block_size = 64
 const blocks_per_slab = 256
 const slab_size = blocks_per_slab * block_size
 
+const room_per_slab = slab_size + bit_lists.step
+
 // Pads the last block. It's neither printable nor zero, so it ends every run.
 const padding: u8 = 0xff
 
@@ -25,41 +27,68 @@ type Filter = Int where 2 <= it <= 4
 // A mask for each block of a slab, after one for the block before the slab.
 type Masks = [u64; blocks_per_slab + 1]
 
-// Where one encoding's runs are. Each has two offsets in turn: the last of its first `Filter`
-// characters, and its end. Only the first `count` are in use.
-type Edges { offsets: List<Size> = [], count: Size = 0 }
-
-// It has only scratch space, so that one scanner can serve for many sections.
-pub type Scanner { narrow: Edges = Edges {}, wide: Edges = Edges {} }
-
-pub fn Scanner.new() -> Scanner { Scanner {} }
-
-// `window` is a block and the byte after it.
-inline fn mark_block(window: [u8], block: Size, edit narrow: Masks, edit wide: Masks) {
-  require window.size == block_size + 1, block < blocks_per_slab
-
-  printable = masks.bitmask_x64(k => is_printable(window[k]))
-  narrow[block + 1] = printable
-  wide[block + 1] = printable & masks.bitmask_x64(k => window[k + 1] == 0)
+// One encoding's runs, in the order of the file. Only the first `edge_count` edges are in use.
+pub type Candidates {
+  encoding: Encoding,
+  filter: Filter = 4,
+  edges: List<Size> = [],
+  edge_count: Size = 0,
 }
 
-// Marks the characters in the slab at the start of `rest`, and returns how many blocks it has. A
-// run that reaches the end of the file has its edge just past that, so there's a block for it.
-inline fn mark_slab(rest: [u8], edit narrow: Masks, edit wide: Masks) -> Size {
+pub inline fn Candidates.size(self) -> Size { @edge_count / 2 }
+
+// A character is marked at its last byte. So a run's first edge is at the last byte of its first
+// `filter` characters, and its second is at the last byte of the character that would come next.
+pub inline fn Candidates.run(self, number: Size) -> Run {
+  (pair, width) = (@edges[2 * number..2 * number + 2], @encoding.width)
+  Run { start: pair[0] - (@filter * width - 1), end: pair[1] - (width - 1), encoding: @encoding }
+}
+
+fn Candidates.drop_shorter(edit self, min_length: MinLength) {
+  var kept: Size = 0
+  for number in 0..@size() {
+    is_long_enough = @run(number).char_count() >= min_length
+    @edges.copy_items(2 * number, kept, 2)
+    kept += 2 * Int(is_long_enough)
+  }
+
+  @edge_count = kept
+}
+
+// The result of the last scan. One scanner can serve for many sections.
+pub type Scanner { pub readonly narrow: Candidates, pub readonly wide: Candidates }
+
+pub fn Scanner.new() -> Scanner {
+  Scanner { narrow: Candidates { encoding: :narrow }, wide: Candidates { encoding: :wide } }
+}
+
+inline fn mark_block(bytes: [u8], block: Size, edit printable: Masks, edit zeros: Masks) {
+  require bytes.size == block_size, block < blocks_per_slab
+
+  printable[block + 1] = masks.bitmask_x64(k => is_printable(bytes[k]))
+  zeros[block + 1] = masks.bitmask_x64(k => bytes[k] == 0)
+}
+
+// Marks the characters in the slab at the start of `rest`, which is padded if it's too short.
+inline fn mark_slab(rest: [u8], edit narrow: Masks, edit wide: Masks) {
   (narrow[0], wide[0]) = (narrow[blocks_per_slab], wide[blocks_per_slab])
-  whole_blocks = min(max(rest.size - 1, 0) / block_size, blocks_per_slab)
+  whole_blocks = min(rest.size / block_size, blocks_per_slab)
   for block in 0..whole_blocks {
-    mark_block(rest[block * block_size..][..block_size + 1], block, edit narrow, edit wide)
+    mark_block(rest[block * block_size..][..block_size], block, edit narrow, edit wide)
   }
 
-  block_count = min(rest.size / block_size + 1, blocks_per_slab)
-  for block in whole_blocks..block_count {
-    var window = [padding; block_size + 1]
-    window[..rest.size - block * block_size].copy_from(rest[block * block_size..])
-    mark_block(window, block, edit narrow, edit wide)
+  if whole_blocks < blocks_per_slab {
+    narrow[whole_blocks + 1..].fill(0)
+    wide[whole_blocks + 1..].fill(0)
+    var last = [padding; block_size]
+    last[..rest.size % block_size].copy_from(rest[whole_blocks * block_size..])
+    mark_block(last, whole_blocks, edit narrow, edit wide)
   }
 
-  block_count
+  // A zero ends a wide character if the byte before it is printable.
+  for block in 0..blocks_per_slab {
+    wide[block + 1] &= behind(narrow[block], narrow[block + 1], 1)
+  }
 }
 
 // Returns a mask whose bit k is the bit of the byte that's `distance` before byte k.
@@ -78,17 +107,14 @@ inline fn edges_of(previous_mask: u64, mask: u64, width: Width, filter: Filter) 
 }
 
 // Adds the edges in the slab that starts at `slab_start`. `edges` is scratch space.
-inline fn Edges.add_slab(
+inline fn Candidates.add_slab(
   edit self,
   characters: Masks,
   slab_start: Size,
-  block_count: Size,
   width: Width,
-  filter: Filter,
   edit edges: [u64; blocks_per_slab],
 ) {
-  require block_count <= blocks_per_slab
-
+  filter = @filter
   var any_edge: u64 = 0
   for block in 0..blocks_per_slab {
     edges[block] = edges_of(characters[block], characters[block + 1], width, filter)
@@ -96,9 +122,11 @@ inline fn Edges.add_slab(
   }
 
   if any_edge == 0 { return }
-  edges[block_count..].fill(0)
-  @offsets.grow_to(@count + slab_size + bit_lists.step, 0)
-  edit offsets = @offsets[@count..@count + slab_size + bit_lists.step]
+  if @edges.size < @edge_count + room_per_slab {
+    @edges.grow_to(@edge_count + room_per_slab + 1024, 0)
+  }
+
+  edit offsets = @edges[@edge_count..@edge_count + room_per_slab]
   var count: Size = 0
   for first in 0..blocks_per_slab by 64 {
     var busy = masks.bitmask_x64(k => edges[first + k] != 0)
@@ -109,50 +137,35 @@ inline fn Edges.add_slab(
     }
   }
 
-  @count += count
+  @edge_count += count
 }
 
-inline fn Edges.run(self, number: Size, encoding: Encoding, filter: Filter) -> Run {
-  start = @offsets[2 * number] - (filter - 1) * encoding.width
-  Run { start, end: @offsets[2 * number + 1], encoding }
+spec fn Candidates.are_text_in(self, file: [u8], min_length: MinLength) -> Bool {
+  every number in 0..@size() {
+    @run(number).is_text_in(file) and @run(number).char_count() >= min_length
+  }
 }
 
-// Returns every run that has at least `min_length` characters and can't be made longer, in the
-// order of the file.
-pub simd fn Scanner.find_candidates(edit self, file: [u8], min_length: MinLength) -> List<Run> {
-  tested claim every run in result { run.is_text_in(file) and run.char_count() >= min_length }
+// Finds every run that has at least `min_length` characters and can't be made longer.
+pub simd fn Scanner.scan(edit self, file: [u8], min_length: MinLength) {
+  tested claim @narrow.are_text_in(file, min_length) and @wide.are_text_in(file, min_length)
 
   simd512.enable()
   filter = min(min_length, 4)
+  @narrow = Candidates { encoding: :narrow, filter, edges: @narrow.edges.take() }
+  @wide = Candidates { encoding: :wide, filter, edges: @wide.edges.take() }
   var narrow: Masks = [0; blocks_per_slab + 1], wide: Masks = [0; blocks_per_slab + 1]
   var edges = [u64(0); blocks_per_slab]
-  (@narrow.count, @wide.count) = (0, 0)
-  for start in 0..=file.size by slab_size {
-    block_count = mark_slab(file[start..], edit narrow, edit wide)
-    @narrow.add_slab(narrow, start, block_count, 1, filter, edit edges)
-    @wide.add_slab(wide, start, block_count, 2, filter, edit edges)
+
+  // A wide run that reaches the end of the file has its second edge a byte past that.
+  for start in 0..=file.size + 1 by slab_size {
+    mark_slab(file[min(start, file.size)..], edit narrow, edit wide)
+    @narrow.add_slab(narrow, start, 1, edit edges)
+    @wide.add_slab(wide, start, 2, edit edges)
   }
 
-  var found = List.filled_by(@narrow.count / 2, i => @narrow.run(i, :narrow, filter))
-  if @wide.count > 0 {
-    merge(edit found, @wide.count / 2, i => @wide.run(i, :wide, filter))
-  }
-
-  if min_length > filter { found.retain(run => run.char_count() >= min_length) }
-  found
-}
-
-// Merges `count` more runs into `found`, from the back, so that nothing before them has to move.
-inline fn merge(edit found: List<Run>, count: Size, more: fn(Size) -> Run) {
-  var unmoved = found.size
-  found.grow_by(count, Run { start: 0, end: 0, encoding: :wide })
-  for i in reverse 0..count {
-    run = more(i)
-    while unmoved > 0 and found[unmoved - 1].start > run.start {
-      found[unmoved + i] = found[unmoved - 1]
-      unmoved -= 1
-    }
-
-    found[unmoved + i] = run
+  if min_length > filter {
+    @narrow.drop_shorter(min_length)
+    @wide.drop_shorter(min_length)
   }
 }

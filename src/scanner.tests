@@ -1,5 +1,13 @@
 import ./helpers { Piece, ShortLength, file_of, plain_scan, wide }
 
+fn Scanner.find_candidates(edit self, file: [u8], min_length: MinLength) -> List<Run> {
+  @scan(file, min_length)
+  narrow_runs = List.filled_by(@narrow.size(), number => @narrow.run(number))
+  wide_runs = List.filled_by(@wide.size(), number => @wide.run(number))
+  expect narrow_runs.is_sorted_by(run => run.start) and wide_runs.is_sorted_by(run => run.start)
+  (narrow_runs + wide_runs).sorted_by(run => run.start)
+}
+
 fn find_candidates(file: [u8], min_length: MinLength) -> List<Run> {
   var scanner = Scanner.new()
   scanner.find_candidates(file, min_length)

@@ -5,7 +5,8 @@ import ./comparison { Collector, Filter, Known, Shards }
 import ./findings
 import ./input { Input }
 import ./ranking { Packed, Ranking }
-import ./rating { Kind, Rater }
+import ./rater { Rater }
+import ./rating { Kind }
 import ./runs { MinLength }
 import ./scanner { Scanner }
 import ./sections { SectionSize }
@@ -30,12 +31,9 @@ fn texts_of(previous: Input, query: Query) -> Known {
     _ = cores.map(jobs_for(previous, query), ((first, end)) => {
       var buffer = List<u8>(), scanner = Scanner.new(), collector = Collector.new(seed)
       for number in first..end {
-        previous.with_section(number, query.section_size, edit buffer, (_, section) => {
-          collector.add(
-            number,
-            section,
-            findings.find_strings(edit scanner, section, query.min_length),
-          )
+        previous.with_section(number, query.section_size, edit buffer, (_, edit section) => {
+          strings = findings.find_strings(edit scanner, edit section, query.min_length)
+          collector.add(number, section, strings)
         })
       }
 
@@ -53,11 +51,11 @@ fn search_once(file: Input, previous_build: Input?, query: Query) -> Ranking {
     var buffer = List<u8>(), scanner = Scanner.new(), rater = Rater.new()
     var filter = Filter.new(), packed = List<Packed>()
     for number in first..end {
-      file.with_section(number, query.section_size, edit buffer, (offset, section) => {
-        var strings = findings.find_strings(edit scanner, section, query.min_length)
+      file.with_section(number, query.section_size, edit buffer, (offset, edit section) => {
+        var strings = findings.find_strings(edit scanner, edit section, query.min_length)
         if known is some(texts) { strings = filter.only_new(section, strings, texts) }
-        ratings = rater.rate_wanted(section, edit strings, query.kinds)
-        packed.push(ranking.pack(number, offset, section, strings, ratings))
+        scores = rater.rate_wanted(section, edit strings, query.kinds)
+        packed.push(ranking.pack(number, offset, section, strings, scores))
       })
     }
 

@@ -6,9 +6,9 @@ import arrays
 import masks
 import cpu/simd512
 import ./path_shapes
-import ./runs { Run }
 import ./sheet_words
 import ./sheets { Sheet, reach, window_size }
+import ./spans { Span }
 
 // The points of one path, and the number of the text that it's in.
 pub data Match { text: Size, points: Int }
@@ -53,7 +53,7 @@ inline fn path_chars_at(window: [u8], distance: Int) -> u64 {
 }
 
 // Returns the whole row of a path's characters that `at` is in.
-inline fn stretch_around(bytes: [u8], at: Size) -> Run {
+inline fn stretch_around(bytes: [u8], at: Size) -> Span {
   var start = at, end = at
   loop {
     before = bytes[start - 64..start]
@@ -69,15 +69,15 @@ inline fn stretch_around(bytes: [u8], at: Size) -> Run {
     if count < 64 { break }
   }
 
-  Run { start, end, encoding: :narrow }
+  Span { start, size: end - start }
 }
 
 // The names of all the stretches, in order, with an empty one between any two separators.
 data Names { bytes: [u8], ends: [Size], word_points: [i32] }
 
 // Scores the stretch whose first name has the number `next`, and moves that on past its last.
-inline fn points_for_stretch(bytes: [u8], stretch: Run, names: Names, edit next: Size) -> Int {
-  end = names.ends[next] + 1 + stretch.byte_count()
+inline fn points_for_stretch(bytes: [u8], stretch: Span, names: Names, edit next: Size) -> Int {
+  end = names.ends[next] + 1 + stretch.size
   var name_count = 0, total = 0, last = next
   while names.ends[next] < end {
     (start, size) = (names.ends[next] + 1, names.ends[next + 1] - names.ends[next] - 1)
@@ -90,7 +90,7 @@ inline fn points_for_stretch(bytes: [u8], stretch: Run, names: Names, edit next:
   }
 
   before = if bytes[stretch.start - 1] == 0 { bytes[..0] } else { bytes[..stretch.start] }
-  root = path_shapes.points_for_root(before, bytes[stretch.start..stretch.end])
+  root = path_shapes.points_for_root(before, stretch.text(bytes))
   if name_count < if root > 0 { 1 } else { 2 } { return 0 }
   is_file = has_extension(names.bytes, names.ends[last] + 1, names.ends[last + 1])
   if root == 0 and name_count < 3 and not is_file { return 0 }
@@ -111,12 +111,12 @@ pub simd fn find(sheet: Sheet, min_points: Int, edit names: Sheet) -> List<Match
   require min_points > path_shapes.root_points + path_shapes.extension_points
 
   simd512.enable()
-  var stretches = List<Run>(), owners = List<Size>()
+  var stretches = List<Span>(), owners = List<Size>()
   sheet.each_marked(likely_separators, (text, at) => {
     stretch = stretch_around(sheet.bytes, at)
     stretches.push(stretch)
     owners.push(text)
-    stretch.end
+    stretch.start + stretch.size
   })
 
   names.fill(sheet.bytes, stretches)

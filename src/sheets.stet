@@ -2,13 +2,15 @@
 // of them in one loop, though most have only a few characters.
 import masks
 import ./bit_lists
-import ./runs { Run, copy_step }
+import ./spans { Span }
 
 pub const block_size = 64
 
 // There's a block of zeros before the first text, and at least one after the last. So a loop can
 // read whole blocks, and look a few bytes to either side.
 pub const margin = block_size
+
+const growth = 16 * 1024
 
 // The texts are in `bytes[margin..end]`. Whatever comes after their margin is spare room.
 pub type Sheet {
@@ -19,17 +21,14 @@ pub type Sheet {
 
 pub fn Sheet.new() -> Sheet { Sheet {} }
 
-// Replaces the texts with those of the runs.
-pub simd fn Sheet.fill(edit self, file: [u8], strings: [Run]) {
+// Replaces the texts with these.
+pub simd fn Sheet.fill(edit self, source: [u8], strings: [Span]) {
   var at: Size = margin
-  for run in strings {
-    if at + run.byte_count() + 3 * margin > @bytes.size {
-      @bytes.grow_to(at + run.byte_count() + 3 * margin + 16 * 1024, 0)
-    }
-
-    at = run.write_text(file, edit @bytes, at)
-    @bytes[at] = 0
-    at += 1
+  for span in strings {
+    if at + span.size + 3 * margin > @bytes.size { @bytes.grow_to(at + span.size + growth, 0) }
+    spans.copy_in_steps(source, span.start, span.size, edit @bytes, at)
+    @bytes[at + span.size] = 0
+    at += span.size + 1
   }
 
   @bytes.grow_to(at + 2 * margin, 0)

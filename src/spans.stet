@@ -1,0 +1,64 @@
+// A span is a string whose text has been made narrow where it lies, so that later steps needn't
+// ask about its encoding. The bytes that spans refer to have `copy_step` spare ones at their end.
+import ./rating { Kind }
+import ./runs { Encoding, Run }
+
+// Two bits that, with the score, give a string's kind and encoding.
+pub type Style = u8 where it < 4
+
+const wide_style: Style = 1
+const path_style: Style = 2
+
+pub inline fn encoding_of(style: Style) -> Encoding {
+  if (style & wide_style) != 0 { :wide } else { :narrow }
+}
+
+pub fn kind_of(style: Style, score: Size) -> Kind {
+  if (style & path_style) != 0 { :path } else { rating.kind_unless_path(score) }
+}
+
+// `size` is the number of characters.
+pub data Span { start: Size, size: Size, style: Style = 0 }
+
+pub inline fn Span.text(self, bytes: [u8]) -> [u8] { bytes[@start..@start + @size] }
+
+pub inline fn Span.mark_as_path(edit self) { @style |= path_style }
+
+pub inline fn of_narrow(run: Run) -> Span { Span { start: run.start, size: run.byte_count() } }
+
+// Moves a wide run's characters together, at its start.
+pub inline fn of_run(edit bytes: [u8], run: Run) -> Span {
+  if run.encoding is :narrow { return of_narrow(run) }
+  edit text = bytes[run.start..run.end]
+  for i in 1..text.size / 2 { text[i] = text[2 * i] }
+  Span { start: run.start, size: text.size / 2, style: wide_style }
+}
+
+// Most texts are shorter than this, so one step copies them, with no branch on their size.
+pub const copy_step = 32
+
+// Copies `size` bytes, and up to `copy_step` more. Both slices need room for those.
+pub inline fn copy_in_steps(source: [u8], from: Size, size: Size, edit out: [u8], to: Size) {
+  out[to..to + copy_step].copy_from(source[from..from + copy_step])
+  if size > copy_step {
+    copy_rest(source[from..from + size], edit out[to..to + size])
+  }
+}
+
+// Copies all but the first step. The last one overlaps the one before it.
+inline fn copy_rest(text: [u8], edit out: [u8]) {
+  require out.size == text.size > copy_step
+
+  last = text.size - copy_step
+  for at in copy_step..last by copy_step {
+    out[at..at + copy_step].copy_from(text[at..at + copy_step])
+  }
+
+  out[last..].copy_from(text[last..last + copy_step])
+}
+
+test "a wide run's span has the same text" {
+  var bytes = copy "ab\0c\0d\0e\0".bytes
+  span = of_run(edit bytes, Run { start: 3, end: 9, encoding: :wide })
+  expect span.text(bytes) == "cde".bytes and encoding_of(span.style) == :wide
+}
