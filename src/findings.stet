@@ -15,8 +15,8 @@ pub simd fn find_strings(
 
   // No byte is in two strings.
   tested claim every i in 1..result.size {
-    result[i - 1].start + result[i - 1].size * spans.encoding_of(result[i - 1].style).width
-      <= result[i].start
+    before = result[i - 1]
+    before.start + spans.byte_count(before.size, before.style) <= result[i].start
   }
 
   scanner.scan(bytes[..bytes.size - copy_step], min_length)

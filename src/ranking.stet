@@ -9,7 +9,7 @@ import ./spans { Span, Style, copy_step }
 
 // A record is a 32-bit header and then the text, with a byte for each character. From its lowest
 // bit, the header has the number of characters, the style, and where it starts in the section.
-const header_size = 4
+pub const header_size = 4
 const style_shift = 10
 const start_shift = 12
 const max_start = (1 << (32 - start_shift)) - 1

@@ -9,86 +9,111 @@ import ./spans { Style, copy_step }
 // Lines are formatted on all cores, a batch at a time, so the whole report is never in memory.
 const record_bytes_per_batch = 96 * 1024
 
-// The columns between the length and the text, with their tabs. A Size has at most 17 digits.
+// Some columns of a line, which are copied as a whole `bytes` and then cut to `size`.
 const max_label_size = 32
 type Label { bytes: [u8; max_label_size], size: Int } where 0 <= size <= max_label_size
 
-// All of a line but its text, at its longest: the offset, a tab, the length, a label and a newline.
-const max_columns_size = 18 + 1 + 17 + max_label_size + 1
-
-fn label_of(score: Size, style: Style) -> Label {
-  text = "\t{score}\t{spans.kind_of(style, score).name}\t{spans.encoding_of(style).name}\t"
+fn Label.new(text: Str) -> Label {
   var bytes = [u8(0); max_label_size]
   bytes[..text.size].copy_from(text)
   Label { bytes, size: text.size }
 }
 
-// Returns eight hex digits, with the first in the highest byte.
-inline fn hex_digits(number: u32) -> u64 {
-  halves = (u64(number) | (u64(number) << 16)) & 0x0000_ffff_0000_ffff
-  bytes = (halves | (halves << 8)) & 0x00ff_00ff_00ff_00ff
-  digits = (bytes | (bytes << 4)) & 0x0f0f_0f0f_0f0f_0f0f
-  letters = ((digits + 0x0606_0606_0606_0606) >> 4) & 0x0101_0101_0101_0101
-  digits + 0x3030_3030_3030_3030 + letters * ('a' - '0' - 10)
+// The columns between the length and the text, with their tabs. A Size has at most 17 digits.
+fn middle_columns(score: Size, style: Style) -> Label {
+  Label("\t{score}\t{spans.kind_of(style, score).name}\t{spans.encoding_of(style).name}\t")
 }
+
+// An offset's last six digits come from a table. Those before them seldom change from line to line.
+const low_offset_bits = 24
+
+type OffsetPrefix { high: Int, label: Label }
+
+fn OffsetPrefix.new(high: Int) -> OffsetPrefix {
+  var bytes = [u8(0); max_label_size]
+  size = 2 + max(u64(high).bit_width().ceil_div(4), 2)
+  bytes[..2].copy_from("0x")
+  for at in 2..size {
+    bytes[at] = "0123456789abcdef"[(high >> (4 * (size - 1 - at))) & 15]
+  }
+
+  OffsetPrefix { high, label: Label { bytes, size } }
+}
+
+// Three hex digits and a tab, with the first lowest.
+const hex_triples: [u32; 1 << 12] = arrays.filled_by(n => "{n.hex(3)}\t".bytes.load_le32(0))
 
 // The digits of each small number, with the first lowest, and how many they are in the top byte.
 const decimals: [u32; 1000] = arrays.filled_by(n => {
   u32("{n}".bytes.load_le64_padded()) | (u32("{n}".size) << 24)
 })
 
-// Writes the offset and the length of a string that's past 4 GiB, or has 1,000 bytes or more.
-fn write_large_place(offset: Size, byte_count: Size, edit columns: [u8]) -> Size {
+fn large_decimal(number: Int) -> Label {
   hint.no_inline()
-  text = "0x{offset.hex(8)}\t{byte_count}"
-  columns[..text.size].copy_from(text)
-  text.size
+  Label("{number}")
 }
 
-// Writes the offset and the length, and returns their size.
-inline fn write_place(offset: Size, byte_count: Size, edit columns: [u8]) -> Size {
-  require columns.size == max_columns_size
+// Room to store the prefix, the rest of the offset, the length and the middle columns.
+const columns_room = 3 * max_label_size + 7
 
-  if byte_count >= decimals.size or offset >= 1 << 40 {
-    return write_large_place(offset, byte_count, edit columns)
+// A line is at most this much longer than its record, apart from its middle columns. It has an
+// offset, a tab, a length and a newline in place of the header. A length of more than four digits
+// takes no more room than its long header did.
+const max_growth = 17 + 1 + 4 + 1 - ranking.header_size
+
+// Writes a line's columns before its text, and returns their size.
+inline fn write_columns(
+  prefix: Label,
+  offset: Int,
+  byte_count: Int,
+  middle: Label,
+  edit columns: [u8],
+) -> Size {
+  require columns.size == columns_room
+
+  columns[..max_label_size].copy_from(prefix.bytes)
+  columns.store_le32(prefix.size, hex_triples[(offset >> 12) & 0xfff])
+  columns.store_le32(prefix.size + 3, hex_triples[offset & 0xfff])
+  var at = prefix.size + 7
+  if byte_count < decimals.size {
+    columns.store_le32(at, decimals[byte_count])
+    at += Int(decimals[byte_count] >> 24) & 3
+  } else {
+    length = large_decimal(byte_count)
+    columns[at..at + max_label_size].copy_from(length.bytes)
+    at += length.size
   }
 
-  columns[..2].copy_from("0x")
-  var at = 2
-  if offset >= 1 << 32 {
-    at += if offset >= 1 << 36 { 2 } else { 1 }
-    columns.store_be64(2, hex_digits(u32(offset >> 32)) <<% (8 * (10 - at)))
-  }
-
-  columns.store_be64(at, hex_digits(u32.wrap(offset)))
-  columns[at + 8] = '\t'
-  columns.store_le32(at + 9, decimals[byte_count])
-  at + 9 + Int(decimals[byte_count] >> 24)
+  columns[at..at + max_label_size].copy_from(middle.bytes)
+  at + middle.size
 }
 
 // Writes a group's lines at `from`, and returns where they end. The text comes last, since it may
 // have tabs of its own.
-inline fn write_lines(
+simd fn write_lines(
   section: Packed,
   group: Group,
-  labels: [Label; 4],
+  middles: [Label; 4],
+  edit prefix: OffsetPrefix,
   edit out: [u8],
   from: Size,
 ) -> Size {
-  (offset, records) = (section.offset, section.records[..])
+  (base, records, end) = (section.offset, section.records[..], group.end)
   var at = from, next = group.start
-  while next < group.end {
+  while next < end {
     header = ranking.read_header(records, next)
-    byte_count = header.char_count * spans.encoding_of(header.style).width
-    edit columns = out[at..at + max_columns_size]
-    place_size = write_place(offset + header.start, byte_count, edit columns)
-    columns[place_size..place_size + max_label_size].copy_from(labels[header.style].bytes)
-    at += place_size + labels[header.style].size
+    offset = base + header.start
+    if (offset >> low_offset_bits) != prefix.high {
+      hint.cold_path()
+      prefix = OffsetPrefix(offset >> low_offset_bits)
+    }
 
+    byte_count = spans.byte_count(header.char_count, header.style)
+    middle = middles[header.style]
+    at += write_columns(prefix.label, offset, byte_count, middle, edit out[at..at + columns_room])
     spans.copy_in_steps(records, header.text_at, header.char_count, edit out, at)
-    at += header.char_count
-    out[at] = '\n'
-    at += 1
+    out[at + header.char_count] = '\n'
+    at += header.char_count + 1
     next = header.text_at + header.char_count
   }
 
@@ -109,20 +134,26 @@ pub fn batches(ranked: Ranking) -> List<[Group]> {
   found
 }
 
-pub simd fn format(ranked: Ranking, batch: [Group]) -> List<u8> {
-  room = batch.sum(group => group.end - group.start + group.count * max_columns_size)
-  var out = List.filled(room + copy_step, u8(0)), at: Size = 0
+// Returns the most bytes that a group's lines can take, if their middle columns have this size.
+fn max_size(group: Group, middle_size: Int) -> Int {
+  group.end - group.start + group.count * (max_growth + middle_size)
+}
+
+pub fn format(ranked: Ranking, batch: [Group]) -> List<u8> {
+  var out = List<u8>(), at: Size = 0, prefix = OffsetPrefix(0)
+  out.reserve_exact(batch.sum(group => max_size(group, max_label_size)) + columns_room + copy_step)
   for groups in batch.chunks_by(group => group.score) {
-    labels: [Label; 4] = arrays.filled_by(style => label_of(groups[0].score, u8(style)))
+    middles: [Label; 4] = arrays.filled_by(style => middle_columns(groups[0].score, u8(style)))
+    middle_size = max(max(middles[0].size, middles[1].size), max(middles[2].size, middles[3].size))
     for i, group in groups {
       // Most groups are small, and each is somewhere else in memory.
-      if groups.get(i + 2) is some(later) {
-        for line in 0..4 {
-          ranked.sections[later.section].records.prefetch(later.start + 64 * line)
-        }
+      if groups.get(i + 3) is some(later) {
+        records = ranked.sections[later.section].records[later.start..later.end]
+        for line in 0..min(records.size, 1024) by 64 { records.prefetch(line) }
       }
 
-      at = write_lines(ranked.sections[group.section], group, labels, edit out, at)
+      out.grow_to(at + max_size(group, middle_size) + columns_room + copy_step, 0)
+      at = write_lines(ranked.sections[group.section], group, middles, edit prefix, edit out, at)
     }
   }
 

@@ -13,6 +13,11 @@ pub inline fn encoding_of(style: Style) -> Encoding {
   if (style & wide_style) != 0 { :wide } else { :narrow }
 }
 
+// Returns how many bytes of the file a string has.
+pub inline fn byte_count(char_count: Size, style: Style) -> Int {
+  char_count << Int(style & wide_style)
+}
+
 pub fn kind_of(style: Style, score: Size) -> Kind {
   if (style & path_style) != 0 { :path } else { rating.kind_unless_path(score) }
 }
