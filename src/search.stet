@@ -13,15 +13,20 @@ import ./sections { SectionSize }
 
 pub data Query { min_length: MinLength, kinds: List<Kind>, section_size: SectionSize }
 
-// A job is some sections in a row, which share their scratch space. With this many, the cores
-// finish at nearly the same time.
-const max_jobs = 256
-
+// A job is some sections in a row, which share their scratch space. The first jobs are long, so
+// that little of that is made, and the last are short, so that the cores finish together.
+//
 // Returns the number of each job's first section, and of the section after its last.
 fn jobs_for(file: Input, query: Query) -> List<(Size, Size)> {
   count = file.section_count(query.section_size)
-  job_count = min(count, max_jobs)
-  List.filled_by(job_count, job => (job * count / job_count, (job + 1) * count / job_count))
+  var jobs = List<(Size, Size)>(), first: Size = 0
+  while first < count {
+    end = first + (count - first).ceil_div(3 * cores.count())
+    jobs.push((first, end))
+    first = end
+  }
+
+  jobs
 }
 
 fn texts_of(previous: Input, query: Query) -> Known {
