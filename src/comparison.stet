@@ -1,167 +1,266 @@
 // Tells which strings are new since the previous build.
 //
-// Only the text counts, since nearly every offset changes from one build to the next. The previous
-// build's texts are divided by their hashes among several sets, so that all cores can add to them.
+// Only the text counts, since nearly every offset changes from one build to the next. A short text
+// is known by its key alone. A long one is kept and compared whole, so two are never taken for one.
+//
+// Each core first lists the previous build's keys by their *shard*. Then each shard's table is
+// built on one core, where it fits in the cache, so no core ever waits for another's lock.
 import arrays
-import ./spans { Span }
-import ./text_sets { Seed, TextSet, max_short_size }
+import masks
+import parallel
+import ./hash_tables { Entry, Table }
+import ./spans { Span, copy_step }
+import ./text_hashes { Seed, max_short_size }
 
-const shard_bits = 5
+const shard_bits = 6
 const shard_count = 1 << shard_bits
 
-// A hash's top bits choose its shard, so they're rotated away from where a set looks.
 inline fn shard_of(key: u64) -> Size { Size(key % shard_count) }
-inline fn key_of(hash: u64) -> u64 { hash.rotate_left(shard_bits) }
 
-// How many lookups ahead to prefetch.
-const lookahead = 16
+data ShortText { hash: u64 }
 
-// A string's key, and its index among the section's strings.
-data Keyed { key: u64, index: Size }
+// The text is at `start` in a page, and has a zero after it.
+data LongText { hash: u64, page: u32, start: u32 }
 
-// The keys of one section's strings. The lists are reused, so they have spare items at their ends.
-type Keys {
-  short: List<Keyed> = [],
-  short_count: Size = 0,
-  long: List<Keyed> = [],
-  long_count: Size = 0,
+ShortText is Entry {
+  fn key(self) -> u64 { @hash }
 }
 
-simd fn Keys.fill(edit self, bytes: [u8], strings: [Span], seed: Seed) {
-  @short.grow_to(strings.size, Keyed { key: 0, index: 0 })
-  @long.grow_to(strings.size, Keyed { key: 0, index: 0 })
-  edit short = @short[..strings.size]
-  edit long = @long[..strings.size]
-
-  // Each string is written to both lists and counted in one, since a branch would be a poor guess.
-  var short_count: Size = 0
-  for index, span in strings {
-    invariant short_count <= index
-
-    characters = bytes.load_le64(span.start) & low_bytes[min(span.size, max_short_size)]
-    long[index - short_count].index = index
-    short[short_count] = Keyed { key: key_of(text_sets.short_hash(characters, seed)), index }
-    short_count += Int(span.size <= max_short_size)
-  }
-
-  for edit keyed in long[..strings.size - short_count] {
-    keyed.key = text_sets.long_hash(strings[keyed.index].text(bytes), seed)
-  }
-
-  (@short_count, @long_count) = (short_count, strings.size - short_count)
+LongText is Entry {
+  fn key(self) -> u64 { @hash }
 }
+
+const no_short_text = ShortText { hash: 0 }
+const no_long_text = LongText { hash: 0, page: 0, start: 0 }
 
 // A mask for each number of a u64's lowest bytes.
 const low_bytes: [u64; 9] = arrays.filled_by(count => u64((i128(1) << (8 * count)) - 1))
 
-// The sets while they're being filled. The first argument picks one.
-pub port Shards {
-  add(shard: Int, bytes: [u8], strings: [Span], short: [u64], long: [Keyed])
+// A short hash's best bits are its highest, so some of those are brought round to choose the shard.
+inline fn short_key(bytes: [u8], span: Span, seed: Seed) -> u64 {
+  characters = bytes.load_le64(span.start) & low_bytes[span.size]
+  text_hashes.short_hash(characters, seed).rotate_left(shard_bits)
 }
 
-pub locked type Shard { texts: TextSet = TextSet.new() }
+// One bit is always set, since a key can't be zero.
+inline fn long_key(text: [u8], seed: Seed) -> u64 {
+  text_hashes.long_hash(text, seed) | shard_count
+}
 
-pub Shard is Shards {
-  fn add(edit self, _shard: Int, bytes: [u8], strings: [Span], short: [u64], long: [Keyed]) {
-    add_texts(edit @texts, bytes, strings, short, long)
+// Strings are taken in batches, with a mask of the short ones and a mask of the long ones. That
+// saves a branch for each, which would often be guessed wrong.
+const batch_size = 64
+
+inline fn short_and_long(batch: [Span]) -> (u64, u64) {
+  require 0 < batch.size <= batch_size
+
+  var short: u64 = 0
+  for span in reverse batch { short = (short <<% 1) | u64(span.size <= max_short_size) }
+  (short, ~short & (u64.max_value() >> (batch_size - batch.size)))
+}
+
+inline fn each_bit(mask: u64, visit: fn(masks.Lane64)) {
+  var left = mask
+  while left != 0 {
+    visit(masks.first_set_bit(left))
+    left = masks.clear_first_set_bit(left)
   }
 }
 
-simd fn add_texts(edit texts: TextSet, bytes: [u8], strings: [Span], short: [u64], long: [Keyed]) {
-  texts.reserve(short.size, long.size)
-  for keyed in long { texts.prefetch_long(keyed.key) }
-  for key in short { texts.prefetch_short(key) }
-  for keyed in long { texts.prefetch_text(keyed.key, strings[keyed.index].size) }
+// Machine code has the same few short runs over and over, so each core remembers the latest keys,
+// in a table that's small enough for its own cache.
+const recent_count = 1 << 14
 
-  for key in short { texts.add_short(key) }
-  for keyed in long { texts.add_long(keyed.key, strings[keyed.index].text(bytes)) }
+inline fn recent_slot(key: u64) -> Size { Size(key.mul_high(recent_count)) }
+
+// Works out the keys of a batch's short strings, and returns a mask of those that aren't recent.
+inline fn short_keys(
+  bytes: [u8],
+  batch: [Span],
+  short: u64,
+  seed: Seed,
+  recent: [u64],
+  edit keys: [u64; batch_size],
+) -> u64 {
+  require recent.size == recent_count
+
+  var unseen: u64 = 0
+  each_bit(short, i => {
+    keys[i] = short_key(bytes, batch[i], seed)
+    unseen |= u64(recent[recent_slot(keys[i])] != keys[i]) << i
+  })
+
+  unseen
 }
 
-pub fn empty_shards() -> List<Shard> { List.filled_by(shard_count, _ => Shard {}) }
+// A page is finished once it has this many bytes.
+const page_size = 64 * 1024
 
-// Machine code has the same few short runs over and over, so each core remembers the latest.
-const recent_count = 1 << 13
-
-// Adds the previous build's strings to the shards, for one core.
+// Collects some of the previous build's texts, on one core.
 pub type Collector {
   seed: Seed,
-  keys: Keys = Keys {},
   recent: List<u64> = List.filled(recent_count, 0),
-  short_by_shard: List<List<u64>> = List.filled(shard_count, []),
-  long_by_shard: List<List<Keyed>> = List.filled(shard_count, []),
+  open_page: List<u8> = [],
+  open_size: Size = 0,
+  found: Collected = Collected {},
+}
+
+// The lists are by shard. A page has `copy_step` spare bytes at its end.
+pub type Collected {
+  short: List<List<ShortText>> = List.filled(shard_count, []),
+  long: List<List<LongText>> = List.filled(shard_count, []),
+  pages: List<List<u8>> = [],
 }
 
 pub fn Collector.new(seed: Seed) -> Collector { Collector { seed } }
 
-simd fn Collector.deal(edit self, bytes: [u8], strings: [Span]) {
-  @keys.fill(bytes, strings, @seed)
-  edit short = @keys.short[..@keys.short_count]
-  edit recent = @recent[..recent_count]
-  var unseen: Size = 0
-  for i in 0..short.size {
-    key = short[i].key
-    short[unseen].key = key
-    unseen += Int(replace(edit recent[Int(key.mul_high(recent_count))], key) != key)
-  }
-
-  for keyed in short[..unseen] { @short_by_shard[shard_of(keyed.key)].push(keyed.key) }
-  for keyed in @keys.long[..@keys.long_count] { @long_by_shard[shard_of(keyed.key)].push(keyed) }
+fn Collector.finish_page(edit self) {
+  @found.pages.push(copy @open_page[..@open_size + copy_step])
+  @open_size = 0
 }
 
-// Sections begin at different shards, by their number, so that cores don't queue behind each other.
-pub fn Collector.add(edit self, number: Size, bytes: [u8], strings: [Span]) {
-  @deal(bytes, strings)
-  for turn in 0..shard_count {
-    shard = (number + turn) % shard_count
-    Shards.add(shard, bytes, strings, @short_by_shard[shard], @long_by_shard[shard])
-    @short_by_shard[shard].clear()
-    @long_by_shard[shard].clear()
+inline fn Collector.add_long(edit self, key: u64, bytes: [u8], span: Span) {
+  (start, end) = (@open_size, @open_size + span.size)
+  if end + 1 + copy_step > @open_page.size { @open_page.grow_to(end + 4096, 0) }
+  spans.copy_in_steps(bytes, span.start, span.size, edit @open_page, start)
+  @open_page[end] = 0
+  @open_size = end + 1
+  @found.long[shard_of(key)].push(LongText {
+    hash: key,
+    page: u32(@found.pages.size),
+    start: u32(start),
+  })
+
+  if @open_size >= page_size { @finish_page() }
+}
+
+pub simd fn Collector.add(edit self, bytes: [u8], strings: [Span]) {
+  seed = @seed
+  var keys = [u64(0); batch_size]
+  for batch in strings.chunks(batch_size) {
+    (short, long) = short_and_long(batch)
+    each_bit(short_keys(bytes, batch, short, seed, @recent, edit keys), i => {
+      @recent[recent_slot(keys[i])] = keys[i]
+      @found.short[shard_of(keys[i])].push(ShortText { hash: keys[i] })
+    })
+
+    each_bit(long, i => @add_long(long_key(batch[i].text(bytes), seed), bytes, batch[i]))
   }
 }
+
+pub fn Collector.finish(take self) -> Collected {
+  if @open_size > 0 { @finish_page() }
+  for edit list in @found.short { list.shrink_to_fit() }
+  for edit list in @found.long { list.shrink_to_fit() }
+  take @found
+}
+
+type Shard { short: Table<ShortText>, long: Table<LongText> }
 
 // All of the previous build's texts.
-pub type Known { seed: Seed, sets: List<TextSet> } where sets.size == shard_count
+pub type Known { seed: Seed, shards: List<Shard>, pages: List<List<u8>> }
+  where shards.size == shard_count
 
-fn Shard.take_texts(edit self) -> TextSet { replace(edit @texts, TextSet.new()) }
+// One shard's lists from every collector.
+type ShardLists { short: List<List<ShortText>> = [], long: List<List<LongText>> = [] }
 
-pub fn Known.new(take shards: List<Shard>, seed: Seed) -> Known {
-  Known { seed, sets: List.filled_by(shards.size, i => shards[i].take_texts()) }
+pub fn Known.new(take parts: List<Collected>, seed: Seed) -> Known {
+  var by_shard = List.filled(shard_count, ShardLists {}), pages = List<List<u8>>()
+  var first_pages = List<u32>()
+  for edit part in parts {
+    first_pages.push(u32(pages.size))
+    pages.append(part.pages.take())
+    for shard, edit lists in by_shard {
+      lists.short.push(part.short[shard].take())
+      lists.long.push(part.long[shard].take())
+    }
+  }
+
+  // Each shard's lists are dropped as soon as it has its tables.
+  bounds = List.filled_by(shard_count + 1, shard => shard)
+  shards = parallel.map_parts(edit by_shard, bounds, (_, edit one) => {
+    var lists = replace(edit one[0], ShardLists {})
+    for part, edit list in lists.long {
+      for edit text in list { text.page += first_pages[part] }
+    }
+
+    Shard {
+      short: Table.new(lists.short, no_short_text),
+      long: Table.new(lists.long, no_long_text),
+    }
+  })
+
+  Known { seed, shards, pages }
 }
 
-inline fn Known.set_of(self, key: u64) -> read TextSet { @sets[shard_of(key)] }
+// Says whether the span has the text that's at the start of `kept`.
+inline fn is_same_text(bytes: [u8], span: Span, kept: [u8]) -> Bool {
+  var same: Size = 0
+  loop {
+    (ours, theirs) = (bytes[span.start + same..][..copy_step], kept[same..same + copy_step])
+    differences = masks.bitmask_x32(k => ours[k] != theirs[k])
+    same += differences.trailing_zeros()
+    if same >= span.size { return kept[span.size] == 0 }
+    if differences != 0 { return false }
+  }
+}
 
-// It has only scratch space, so that one filter can serve for many sections.
-pub type Filter { keys: Keys = Keys {} }
+// A table keeps one text for each key, so in the rare case that two have the same key, this looks
+// through all of them.
+fn Known.search_pages(self, text: [u8]) -> Bool {
+  @pages.any(page => page[..page.size - copy_step].split(0).has(text))
+}
+
+// `entry` is what the table has for the span's key.
+inline fn Known.has_long(self, bytes: [u8], span: Span, entry: LongText) -> Bool {
+  entry.hash != 0
+    and (is_same_text(bytes, span, @pages[entry.page][Int(entry.start)..])
+      or @search_pages(span.text(bytes)))
+}
+
+// Compares strings with one `Known`, on one core. Its recent keys are all known ones.
+pub type Filter { recent: List<u64> = List.filled(recent_count, 0) }
 
 pub fn Filter.new() -> Filter { Filter {} }
 
 // Returns the strings whose text isn't known.
+//
+// Nearly every lookup of a long text misses the cache twice. So each step is done for a whole
+// batch, and prefetches what a later step needs.
 pub simd fn Filter.only_new(edit self, bytes: [u8], strings: [Span], known: Known) -> List<Span> {
-  @keys.fill(bytes, strings, known.seed)
-  (short, long) = (@keys.short[..@keys.short_count], @keys.long[..@keys.long_count])
-  var new = List<Size>()
-  for i, keyed in short {
-    if short.get(i + 2 * lookahead) is some(later) {
-      known.set_of(later.key).prefetch_short(later.key)
-    }
+  (seed, shards) = (known.seed, known.shards[..shard_count])
+  var found = List<Span>(), keys = [u64(0); batch_size], entries = [no_long_text; batch_size]
+  for batch in strings.chunks(batch_size) {
+    (short, long) = short_and_long(batch)
+    each_bit(long, i => {
+      keys[i] = long_key(batch[i].text(bytes), seed)
+      shards[shard_of(keys[i])].long.prefetch(keys[i])
+    })
 
-    if not known.set_of(keyed.key).has_short(keyed.key) { new.push(keyed.index) }
+    unseen = short_keys(bytes, batch, short, seed, @recent, edit keys)
+    each_bit(unseen, i => shards[shard_of(keys[i])].short.prefetch(keys[i]))
+
+    each_bit(long, i => {
+      entries[i] = shards[shard_of(keys[i])].long.find(keys[i])
+      if known.pages.get(entries[i].page) is some(page) {
+        page.prefetch(entries[i].start)
+        page.prefetch(Int(entries[i].start) + batch[i].size)
+      }
+    })
+
+    var new: u64 = 0
+    each_bit(unseen, i => {
+      known_key = shards[shard_of(keys[i])].short.find(keys[i]).hash
+      @recent[recent_slot(known_key)] = known_key
+      new |= u64(known_key == 0) << i
+    })
+
+    each_bit(long, i => {
+      new |= u64(not known.has_long(bytes, batch[i], entries[i])) << i
+    })
+
+    each_bit(new, i => found.push(batch[i]))
   }
 
-  for i in -2 * lookahead..long.size {
-    if long.get(i + 2 * lookahead) is some(later) {
-      known.set_of(later.key).prefetch_long(later.key)
-    }
-
-    if long.get(i + lookahead) is some(soon) {
-      known.set_of(soon.key).prefetch_text(soon.key, strings[soon.index].size)
-    }
-
-    keyed = long.get(i) else continue
-    is_known = known.set_of(keyed.key).has_long(keyed.key, strings[keyed.index].text(bytes))
-    if not is_known { new.push(keyed.index) }
-  }
-
-  new.sort_by_int(index => index)
-  new.map(index => strings[index])
+  found
 }

@@ -1,7 +1,7 @@
 // Searches a file's sections on all cores.
 import cores
 import io
-import ./comparison { Collector, Filter, Known, Shards }
+import ./comparison { Collector, Filter, Known }
 import ./findings
 import ./input { Input }
 import ./ranking { Packed, Ranking }
@@ -31,23 +31,20 @@ fn jobs_for(file: Input, query: Query) -> List<(Size, Size)> {
 
 fn texts_of(previous: Input, query: Query) -> Known {
   seed = Random.bytes(8).load_le64(0)
-  var shards = comparison.empty_shards()
-  with Shards = edit shards {
-    _ = cores.map(jobs_for(previous, query), ((first, end)) => {
-      var buffer = List<u8>(), scanner = Scanner.new(), collector = Collector.new(seed)
-      for number in first..end {
-        previous.with_section(number, query.section_size, edit buffer, (_, edit section) => {
-          strings = findings.find_strings(edit scanner, edit section, query.min_length)
-          collector.add(number, section, strings)
-        })
-      }
+  parts = cores.map(jobs_for(previous, query), ((first, end)) => {
+    var buffer = List<u8>(), scanner = Scanner.new(), collector = Collector.new(seed)
+    for number in first..end {
+      previous.with_section(number, query.section_size, edit buffer, (_, edit section) => {
+        strings = findings.find_strings(edit scanner, edit section, query.min_length)
+        collector.add(section, strings)
+      })
+    }
 
-      0
-    })
-  }
+    collector.finish()
+  })
 
   previous.check_unchanged()
-  Known.new(shards, seed)
+  Known.new(parts, seed)
 }
 
 fn search_once(file: Input, previous_build: Input?, query: Query) -> Ranking {

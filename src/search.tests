@@ -35,7 +35,7 @@ test "a file that's rewritten after it was opened is searched as it is now" {
     == plain_report(now, [], 4, Kind.all).bytes
 }
 
-test "cores that add the same texts at once lose none, and make none up" {
+test "cores that collect the same texts at once lose none, and make none up" {
   var rng = random.new(3)
   (file, previous) = (similar_strings(edit rng), similar_strings(edit rng))
   query = Query { min_length: 4, kinds: copy Kind.all, section_size: 200 }

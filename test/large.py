@@ -63,7 +63,7 @@ with open("app", "rb") as app:
 # Letters and zeros at random are dense with wide runs and overlaps.
 check(bytes(rng.choices(b"\0\0\0\0eatn/ \1", k=3_000_000)))
 
-# All cores add the same texts at once, and --since shows just the lines whose text isn't one.
+# All cores collect the same texts at once, and --since shows just the lines whose text isn't one.
 names = [b"%x" % rng.getrandbits(16) * rng.randrange(1, 30) for _ in range(100_000)]
 previous, current = (b"\n".join(rng.choices(names, k=150_000)) for _ in range(2))
 known = set(previous.split())
