@@ -9,6 +9,7 @@ import arrays
 import masks
 import parallel
 import ./hash_tables { Entry, Table }
+import ./pages { Pages }
 import ./spans { Span, copy_step }
 import ./text_hashes { Seed, max_short_size }
 
@@ -93,45 +94,42 @@ inline fn short_keys(
   unseen
 }
 
-// A page is finished once it has this many bytes.
-const page_size = 64 * 1024
+// One shard's entries. They're in lists of a fixed size, so that none is copied as it grows.
+type Entries<T: Plain> { full: List<List<T>> = [], latest: List<T> = [] }
+
+const entries_per_list = 1024
+
+inline fn Entries.push(edit self, entry: T) {
+  if @latest.size == entries_per_list {
+    @full.push(@latest.take())
+    @latest.reserve_exact(entries_per_list)
+  }
+
+  @latest.push(entry)
+}
+
+fn Entries.take_lists(edit self) -> List<List<T>> {
+  @full.push(@latest.take())
+  @full.take()
+}
 
 // Collects some of the previous build's texts, on one core.
 pub type Collector {
   seed: Seed,
   recent: List<u64> = List.filled(recent_count, 0),
-  open_page: List<u8> = [],
-  open_size: Size = 0,
-  found: Collected = Collected {},
-}
-
-// The lists are by shard. A page has `copy_step` spare bytes at its end.
-pub type Collected {
-  short: List<List<ShortText>> = List.filled(shard_count, []),
-  long: List<List<LongText>> = List.filled(shard_count, []),
-  pages: List<List<u8>> = [],
+  short: List<Entries<ShortText>> = List.filled(shard_count, Entries {}),
+  long: List<Entries<LongText>> = List.filled(shard_count, Entries {}),
+  pages: Pages = Pages.new(),
 }
 
 pub fn Collector.new(seed: Seed) -> Collector { Collector { seed } }
 
-fn Collector.finish_page(edit self) {
-  @found.pages.push(copy @open_page[..@open_size + copy_step])
-  @open_size = 0
-}
-
 inline fn Collector.add_long(edit self, key: u64, bytes: [u8], span: Span) {
-  (start, end) = (@open_size, @open_size + span.size)
-  if end + 1 + copy_step > @open_page.size { @open_page.grow_to(end + 4096, 0) }
-  spans.copy_in_steps(bytes, span.start, span.size, edit @open_page, start)
-  @open_page[end] = 0
-  @open_size = end + 1
-  @found.long[shard_of(key)].push(LongText {
-    hash: key,
-    page: u32(@found.pages.size),
-    start: u32(start),
-  })
-
-  if @open_size >= page_size { @finish_page() }
+  (page, start) = @pages.allot(span.size + 1)
+  edit kept = @pages.page(page)
+  spans.copy_in_steps(bytes, span.start, span.size, edit kept, start)
+  kept[start + span.size] = 0
+  @long[shard_of(key)].push(LongText { hash: key, page: u32(page), start: u32(start) })
 }
 
 pub simd fn Collector.add(edit self, bytes: [u8], strings: [Span]) {
@@ -141,18 +139,11 @@ pub simd fn Collector.add(edit self, bytes: [u8], strings: [Span]) {
     (short, long) = short_and_long(batch)
     each_bit(short_keys(bytes, batch, short, seed, @recent, edit keys), i => {
       @recent[recent_slot(keys[i])] = keys[i]
-      @found.short[shard_of(keys[i])].push(ShortText { hash: keys[i] })
+      @short[shard_of(keys[i])].push(ShortText { hash: keys[i] })
     })
 
     each_bit(long, i => @add_long(long_key(batch[i].text(bytes), seed), bytes, batch[i]))
   }
-}
-
-pub fn Collector.finish(take self) -> Collected {
-  if @open_size > 0 { @finish_page() }
-  for edit list in @found.short { list.shrink_to_fit() }
-  for edit list in @found.long { list.shrink_to_fit() }
-  take @found
 }
 
 type Shard { short: Table<ShortText>, long: Table<LongText> }
@@ -161,27 +152,31 @@ type Shard { short: Table<ShortText>, long: Table<LongText> }
 pub type Known { seed: Seed, shards: List<Shard>, pages: List<List<u8>> }
   where shards.size == shard_count
 
-// One shard's lists from every collector.
-type ShardLists { short: List<List<ShortText>> = [], long: List<List<LongText>> = [] }
+// One shard's lists from every collector. Each long list counts pages from its collector's first.
+type ShardLists {
+  short: List<List<ShortText>> = [],
+  long: List<List<LongText>> = [],
+  first_pages: List<u32> = [],
+}
 
-pub fn Known.new(take parts: List<Collected>, seed: Seed) -> Known {
+pub fn Known.new(take collectors: List<Collector>, seed: Seed) -> Known {
   var by_shard = List.filled(shard_count, ShardLists {}), pages = List<List<u8>>()
-  var first_pages = List<u32>()
-  for edit part in parts {
-    first_pages.push(u32(pages.size))
-    pages.append(part.pages.take())
+  for edit collector in collectors {
     for shard, edit lists in by_shard {
-      lists.short.push(part.short[shard].take())
-      lists.long.push(part.long[shard].take())
+      lists.short.append(collector.short[shard].take_lists())
+      lists.long.append(collector.long[shard].take_lists())
+      lists.first_pages.grow_to(lists.long.size, u32(pages.size))
     }
+
+    pages.append(replace(edit collector.pages, Pages.new()).into_list())
   }
 
   // Each shard's lists are dropped as soon as it has its tables.
   bounds = List.filled_by(shard_count + 1, shard => shard)
   shards = parallel.map_parts(edit by_shard, bounds, (_, edit one) => {
     var lists = replace(edit one[0], ShardLists {})
-    for part, edit list in lists.long {
-      for edit text in list { text.page += first_pages[part] }
+    for i, edit list in lists.long {
+      for edit text in list { text.page += lists.first_pages[i] }
     }
 
     Shard {

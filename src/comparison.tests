@@ -5,7 +5,7 @@ fn padded(text: Str) -> (Text, Span) {
 
 test "long texts are told apart even if their keys are the same" {
   set_time_limit(120s)
-  sizes = [9, 10, 31, 32, 33, 64, page_size - 200, page_size - 1, page_size, 2 * page_size, 11]
+  sizes = [9, 10, 31, 32, 33, 64, 3800, 4095, 4096, 40_000, 11]
   count = each(1..=sizes.size)
   var collector = Collector.new(1)
   for size in sizes[..count] {
@@ -13,7 +13,7 @@ test "long texts are told apart even if their keys are the same" {
     collector.add_long(7, bytes, span)
   }
 
-  known = Known.new([collector.finish()], 1)
+  known = Known.new([collector], 1)
   entry = known.shards[shard_of(7)].long.find(7)
   for i, size in sizes {
     (bytes, span) = padded("a".repeat(size))

@@ -5,7 +5,8 @@
 import hint
 import masks
 import ./bit_lists
-import ./spans { Span, Style, copy_step }
+import ./pages { Pages }
+import ./spans { Span, Style }
 
 // A record is a 32-bit header and then the text, with a byte for each character. From its lowest
 // bit, the header has the number of characters, the style, and where it starts in the section.
@@ -58,12 +59,17 @@ inline fn write_record(bytes: [u8], span: Span, edit records: [u8], at: Size) ->
   at + header_size + span.size
 }
 
-// `count` records that have one score, in the order of the file, at `start..end` in a section's.
-pub data Group { score: Size, section: Size, start: Size, end: Size, count: Size }
+// `count` records that have one score, in the order of the file, at `start..end` in their section's
+// page.
+pub data Group { score: Size, section: u32 = 0, count: u32, start: Size, end: Size }
 
-// One section's strings. `offset` is where the section is in the file, and `records` has
-// `copy_step` spare bytes at its end.
-pub data Packed { offset: Size, records: List<u8>, groups: List<Group> }
+// `offset` is where the section is in the file, and `page` is the number of its records' page.
+pub data Section { offset: Size, page: Size }
+
+// The strings of the sections that one core has searched. A group's section has no number yet.
+pub type Packer { pages: Pages = Pages.new(), sections: List<(Section, List<Group>)> = [] }
+
+pub fn Packer.new() -> Packer { Packer {} }
 
 // Returns the indexes by rising score. Equal scores stay in the order that they were in, and so do
 // all those from `counted_scores` up, which come last.
@@ -94,17 +100,12 @@ inline fn split_zeros(scores: [Size]) -> (u64, u64) {
   (zeros, ~zeros & ((u64(1) << scores.size) - 1))
 }
 
-// Packs the strings of the section that has this number, and is at this offset in the file.
-pub simd fn pack(
-  number: Size,
-  offset: Size,
-  bytes: [u8],
-  strings: [Span],
-  scores: [Size],
-) -> Packed {
+// Packs the strings of the section that's at this offset in the file.
+pub simd fn Packer.pack(edit self, offset: Size, bytes: [u8], strings: [Span], scores: [Size]) {
   require scores.size == strings.size
 
-  var size = strings.size * header_size + copy_step
+  if strings.is_empty() { return }
+  var size = strings.size * header_size
   for span in strings {
     size += span.size
     if has_long_form(span) {
@@ -114,8 +115,9 @@ pub simd fn pack(
   }
 
   // Most strings score nothing, so they're written without being sorted.
-  var records = List.filled(size, u8(0)), groups = List<Group>(), at: Size = 0
-  var others = List<Size>(), other_count: Size = 0
+  (page, base) = @pages.allot(size)
+  edit records = @pages.page(page)
+  var groups = List<Group>(), at = base, others = List<Size>(), other_count: Size = 0
   for first in 0..strings.size by 64 {
     (zeros, rest) = split_zeros(scores[first..])
     others.grow_to(other_count + 64 + bit_lists.step, 0)
@@ -127,14 +129,8 @@ pub simd fn pack(
     }
   }
 
-  if at > 0 {
-    groups.push(Group {
-      score: 0,
-      section: number,
-      start: 0,
-      end: at,
-      count: strings.size - other_count,
-    })
+  if at > base {
+    groups.push(Group { score: 0, count: u32(strings.size - other_count), start: base, end: at })
   }
 
   order = order_by_score(others[..other_count], scores)
@@ -146,10 +142,11 @@ pub simd fn pack(
       next += 1
     }
 
-    groups.push(Group { score, section: number, start, end: at, count: next - first })
+    groups.push(Group { score, count: u32(next - first), start, end: at })
   }
 
-  Packed { offset, records, groups }
+  groups.shrink_to_fit()
+  @sections.push((Section { offset, page }, groups))
 }
 
 // Puts the best score first. Equal scores stay in the order that they were in.
@@ -161,12 +158,31 @@ fn rank(edit groups: [Group]) {
 }
 
 // A whole file's strings, with the groups in the order of the report.
-pub type Ranking { pub readonly sections: List<Packed>, pub readonly groups: List<Group> }
-
-pub fn Ranking.new(take sections: List<Packed>) -> Ranking {
-  var groups = List<Group>()
-  groups.reserve_exact(sections.sum(section => section.groups.size))
-  for edit section in sections { groups.append(section.groups.take()) }
-  rank(edit groups)
-  Ranking { sections, groups }
+pub type Ranking {
+  pub readonly pages: List<List<u8>>,
+  pub readonly sections: List<Section>,
+  pub readonly groups: List<Group>,
 }
+
+pub fn Ranking.new(take packers: List<Packer>) -> Ranking {
+  var pages = List<List<u8>>(), packed = List<(Section, List<Group>)>()
+  for edit packer in packers {
+    for edit entry in packer.sections { entry.0.page += pages.size }
+    packed.append(packer.sections.take())
+    pages.append(replace(edit packer.pages, Pages.new()).into_list())
+  }
+
+  packed.sort_by(entry => entry.0.offset)
+  var sections = List<Section>(), groups = List<Group>()
+  groups.reserve_exact(packed.sum(entry => entry.1.size))
+  for entry in take packed {
+    for group in entry.1 { groups.push(Group { ..group, section: u32(sections.size) }) }
+    sections.push(entry.0)
+  }
+
+  rank(edit groups)
+  Ranking { pages, sections, groups }
+}
+
+// Returns the page that has a group's records.
+pub inline fn Ranking.page_of(self, group: Group) -> [u8] { @pages[@sections[group.section].page] }

@@ -3,7 +3,7 @@
 // Each column is stored at a fixed size, and the next one overwrites what it didn't need.
 import arrays
 import hint
-import ./ranking { Group, Packed, Ranking }
+import ./ranking { Group, Ranking }
 import ./spans { Style, copy_step }
 
 // Lines are formatted on all cores, a batch at a time, so the whole report is never in memory.
@@ -91,14 +91,14 @@ inline fn write_columns(
 // Writes a group's lines at `from`, and returns where they end. The text comes last, since it may
 // have tabs of its own.
 simd fn write_lines(
-  section: Packed,
+  ranked: Ranking,
   group: Group,
   middles: [Label; 4],
   edit prefix: OffsetPrefix,
   edit out: [u8],
   from: Size,
 ) -> Size {
-  (base, records, end) = (section.offset, section.records[..], group.end)
+  (base, records, end) = (ranked.sections[group.section].offset, ranked.page_of(group), group.end)
   var at = from, next = group.start
   while next < end {
     header = ranking.read_header(records, next)
@@ -136,7 +136,7 @@ pub fn batches(ranked: Ranking) -> List<[Group]> {
 
 // Returns the most bytes that a group's lines can take, if their middle columns have this size.
 fn max_size(group: Group, middle_size: Int) -> Int {
-  group.end - group.start + group.count * (max_growth + middle_size)
+  group.end - group.start + Int(group.count) * (max_growth + middle_size)
 }
 
 pub fn format(ranked: Ranking, batch: [Group]) -> List<u8> {
@@ -148,12 +148,12 @@ pub fn format(ranked: Ranking, batch: [Group]) -> List<u8> {
     for i, group in groups {
       // Most groups are small, and each is somewhere else in memory.
       if groups.get(i + 3) is some(later) {
-        records = ranked.sections[later.section].records[later.start..later.end]
+        records = ranked.page_of(later)[later.start..later.end]
         for line in 0..min(records.size, 1024) by 64 { records.prefetch(line) }
       }
 
       out.grow_to(at + max_size(group, middle_size) + columns_room + copy_step, 0)
-      at = write_lines(ranked.sections[group.section], group, middles, edit prefix, edit out, at)
+      at = write_lines(ranked, group, middles, edit prefix, edit out, at)
     }
   }
 

@@ -1,8 +1,15 @@
+import ./ranking { Packer }
 import ./spans { Span }
 
-fn whole_report(take sections: List<Packed>) -> List<u8> {
-  ranked = Ranking.new(sections)
+fn whole_report(take packers: List<Packer>) -> List<u8> {
+  ranked = Ranking.new(packers)
   batches(ranked).flat_map(batch => format(ranked, batch))
+}
+
+fn packed(offset: Size, bytes: [u8], strings: [Span], scores: [Size]) -> Packer {
+  var packer = Packer.new()
+  packer.pack(offset, bytes, strings, scores)
+  packer
 }
 
 test "the lines stay whole and in order across batches" {
@@ -17,7 +24,7 @@ test "the lines stay whole and in order across batches" {
     expected.add("0x{i.hex(8)}\t2\t{scores[i]}\twords\tnarrow\t{file[i..i + 2].utf8_lossy()}\n")
   }
 
-  expect whole_report([ranking.pack(0, 0, file, strings, scores)]) == expected.bytes
+  expect whole_report([packed(0, file, strings, scores)]) == expected.bytes
 }
 
 test "a line is right on each side of every size at which it's stored or printed another way" {
@@ -26,9 +33,9 @@ test "a line is right on each side of every size at which it's stored or printed
   for offset in [0, 0x89ab_cdef, (1 << 32) - 1, (1 << 36) - 1, (1 << 40) - 1, 1 << 55] {
     for start in [0, 1, (1 << 20) - 1, 1 << 20] {
       for size in [2, 9, 10, 32, 33, 99, 100, 999, 1000, 1022, 1023, 1024] {
-        packed = ranking.pack(0, offset, section, [Span { start, size }], [1 << 56])
+        packer = packed(offset, section, [Span { start, size }], [1 << 56])
         place = "0x{(offset + start).hex(8)}\t{size}"
-        expect whole_report([packed])
+        expect whole_report([packer])
           == "{place}\t{1 << 56}\twords\tnarrow\t{"a".repeat(size)}\n".bytes
       }
     }
@@ -42,9 +49,9 @@ test "equal scores are in the order of the file, within a section and across the
   scores = choices.repeat(3).map(choice => some_scores[Int(choice) % some_scores.size])
   strings = List.filled_by(scores.size, i => Span { start: 2 * i, size: 2 })
   section = "ab".repeat(strings.size + copy_step)
-  var lines = List<(Int, Text)>(), sections = List<Packed>()
+  var lines = List<(Int, Text)>(), sections = List<Packer>()
   for number in 0..2 {
-    sections.push(ranking.pack(number, number * section.size, section, strings, scores))
+    sections.insert(0, packed(number * section.size, section, strings, scores))
     for i, score in scores {
       (offset, kind) = (number * section.size + 2 * i, if score < 12 { "noise" } else { "words" })
       lines.push((score, "0x{offset.hex(8)}\t2\t{score}\t{kind}\tnarrow\tab\n"))

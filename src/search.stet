@@ -4,70 +4,92 @@ import io
 import ./comparison { Collector, Filter, Known }
 import ./findings
 import ./input { Input }
-import ./ranking { Packed, Ranking }
+import ./ranking { Packer, Ranking }
 import ./rater { Rater }
 import ./rating { Kind }
 import ./runs { MinLength }
 import ./scanner { Scanner }
 import ./sections { SectionSize }
+import ./spans { Span }
 
 pub data Query { min_length: MinLength, kinds: List<Kind>, section_size: SectionSize }
 
-// A job is some sections in a row, which share their scratch space. The first jobs are long, so
-// that little of that is made, and the last are short, so that the cores finish together.
-//
-// Returns the number of each job's first section, and of the section after its last.
-fn jobs_for(file: Input, query: Query) -> List<(Size, Size)> {
+// Hands out the numbers of a file's sections, each to one core.
+type Numbers { count: Size, taken: Size = 0 }
+
+fn Numbers.next(edit self) -> Size? {
+  if @taken == @count { return none }
+  @taken += 1
+  @taken - 1
+}
+
+locked port SectionNumbers = Numbers { next }
+
+// Gives each core a state of its own from `start`, and calls `visit` with it and each section that
+// the core takes, with the section's offset and its strings. Returns what `finish` makes of each.
+inline fn on_all_cores<S: Owned, R: Owned + Copy>(
+  file: Input,
+  query: Query,
+  start: concurrent fn() -> S,
+  visit: concurrent fn(edit S, Size, [u8], take List<Span>),
+  finish: concurrent fn(take S) -> R,
+) -> List<R> {
   count = file.section_count(query.section_size)
-  var jobs = List<(Size, Size)>(), first: Size = 0
-  while first < count {
-    end = first + (count - first).ceil_div(3 * cores.count())
-    jobs.push((first, end))
-    first = end
+  results = with SectionNumbers = Numbers { count } {
+    cores.map(List.filled(min(count, cores.count()), 0), _ => {
+      var state = start(), buffer = List<u8>(), scanner = Scanner.new()
+      while SectionNumbers.next() is some(number) {
+        file.with_section(number, query.section_size, edit buffer, (offset, edit section) => {
+          strings = findings.find_strings(edit scanner, edit section, query.min_length)
+          visit(edit state, offset, section, strings)
+        })
+      }
+
+      finish(state)
+    })
   }
 
-  jobs
+  file.check_unchanged()
+  results
 }
+
+// From about this many sections, the tables of a build's texts are worth putting in huge pages.
+const sections_for_huge_pages = 256
 
 fn texts_of(previous: Input, query: Query) -> Known {
+  if previous.section_count(query.section_size) >= sections_for_huge_pages {
+    cores.use_huge_pages()
+  }
+
   seed = Random.bytes(8).load_le64(0)
-  parts = cores.map(jobs_for(previous, query), ((first, end)) => {
-    var buffer = List<u8>(), scanner = Scanner.new(), collector = Collector.new(seed)
-    for number in first..end {
-      previous.with_section(number, query.section_size, edit buffer, (_, edit section) => {
-        strings = findings.find_strings(edit scanner, edit section, query.min_length)
-        collector.add(section, strings)
-      })
-    }
+  collectors = on_all_cores(
+    previous,
+    query,
+    () => Collector.new(seed),
+    (edit collector, _, section, take strings) => collector.add(section, strings),
+    (take collector) => collector,
+  )
 
-    collector.finish()
-  })
-
-  previous.check_unchanged()
-  Known.new(parts, seed)
+  Known.new(collectors, seed)
 }
+
+type Searcher { filter: Filter, rater: Rater, packer: Packer }
 
 fn search_once(file: Input, previous_build: Input?, query: Query) -> Ranking {
   known = previous_build.map(previous => texts_of(previous, query))
-  by_job = cores.map(jobs_for(file, query), ((first, end)) => {
-    var buffer = List<u8>(), scanner = Scanner.new(), rater = Rater.new()
-    var filter = Filter.new(), packed = List<Packed>()
-    for number in first..end {
-      file.with_section(number, query.section_size, edit buffer, (offset, edit section) => {
-        var strings = findings.find_strings(edit scanner, edit section, query.min_length)
-        if known is some(texts) { strings = filter.only_new(section, strings, texts) }
-        scores = rater.rate_wanted(section, edit strings, query.kinds)
-        packed.push(ranking.pack(number, offset, section, strings, scores))
-      })
-    }
-
-    packed
-  })
-
-  file.check_unchanged()
-  var in_order = List<Packed>()
-  for packed in take by_job { in_order.append(packed) }
-  Ranking.new(in_order)
+  Ranking.new(
+    on_all_cores(
+      file,
+      query,
+      () => Searcher { filter: Filter.new(), rater: Rater.new(), packer: Packer.new() },
+      (edit searcher, offset, section, take strings) => {
+        if known is some(texts) { strings = searcher.filter.only_new(section, strings, texts) }
+        scores = searcher.rater.rate_wanted(section, edit strings, query.kinds)
+        searcher.packer.pack(offset, section, strings, scores)
+      },
+      (take searcher) => take searcher.packer,
+    )
+  )
 }
 
 // Returns the strings that the query asks for, apart from any that the previous build had. If a
