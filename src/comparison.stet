@@ -190,13 +190,16 @@ pub fn Known.new(take collectors: List<Collector>, seed: Seed) -> Known {
 
 // Says whether the span has the text that's at the start of `kept`.
 inline fn is_same_text(bytes: [u8], span: Span, kept: [u8]) -> Bool {
-  var same: Size = 0
+  var at: Size = 0
   loop {
-    (ours, theirs) = (bytes[span.start + same..][..copy_step], kept[same..same + copy_step])
+    (ours, theirs) = (bytes[span.start + at..][..copy_step], kept[at..at + copy_step])
     differences = masks.bitmask_x32(k => ours[k] != theirs[k])
-    same += differences.trailing_zeros()
-    if same >= span.size { return kept[span.size] == 0 }
+    if at + copy_step >= span.size {
+      return at + differences.trailing_zeros() >= span.size and kept[span.size] == 0
+    }
+
     if differences != 0 { return false }
+    at += copy_step
   }
 }
 
@@ -238,8 +241,9 @@ pub simd fn Filter.only_new(edit self, bytes: [u8], strings: [Span], known: Know
     each_bit(long, i => {
       entries[i] = shards[shard_of(keys[i])].long.find(keys[i])
       if known.pages.get(entries[i].page) is some(page) {
-        page.prefetch(entries[i].start)
-        page.prefetch(Int(entries[i].start) + batch[i].size)
+        for at in [0, 64, 128, 192] {
+          page.prefetch(Int(entries[i].start) + min(at, batch[i].size))
+        }
       }
     })
 

@@ -20,31 +20,52 @@ inline fn Table.place_of(self, key: u64) -> Size {
   at
 }
 
-// Makes a table that's half full. Of the entries that have the same key, it keeps any one.
-pub simd fn Table.new<T: Entry + Plain>(lists: [List<T>], free_slot: T) -> Table<T> {
-  require free_slot.key() == 0
-
-  // Most entries are often repeats, so a first table finds out how large the second has to be.
-  var first = Table { slots: List.filled(lists.sum(list => list.size) * 5 / 4 + 1, free_slot) }
+// Most entries are often repeats. This counts the distinct keys, though a few will share a bit.
+inline fn count_roughly<T: Entry + Plain>(lists: [List<T>]) -> Int {
+  var seen = List.filled(lists.sum(list => list.size) / 4 + 1, u64(0))
   for list in lists {
-    for i, entry in list {
-      if list.get(i + 16) is some(later) { first.prefetch(later.key()) }
-      first.slots[first.place_of(entry.key())] = entry
+    for entry in list {
+      bit = Int(entry.key().mul_high(64 * u64(seen.size)))
+      seen[bit >> 6] |= u64(1) << (bit & 63)
     }
   }
 
-  var distinct = take first.slots, kept: Size = 0
-  for i in 0..distinct.size {
-    distinct[kept] = distinct[i]
-    kept += Int(distinct[i].key() != 0)
-  }
-
-  var table = Table { slots: List.filled(2 * kept + 1, free_slot) }
-  for entry in distinct[..kept] { table.slots[table.place_of(entry.key())] = entry }
-  table
+  seen.sum(bits => bits.count_ones())
 }
 
-pub inline fn Table.prefetch(self, key: u64) { @slots.prefetch(@home(key)) }
+// Returns false if the table would be more than three quarters full.
+inline fn Table.fill(edit self, lists: [List<T>]) -> Bool {
+  var room = 3 * @slots.size / 4
+  for list in lists {
+    for i, entry in list {
+      if list.get(i + 16) is some(later) { @slots.prefetch(@home(later.key())) }
+      edit slot = @slots[@place_of(entry.key())]
+      room -= Int(slot.key() == 0)
+      if room < 0 { return false }
+      slot = entry
+    }
+  }
+
+  true
+}
+
+// Makes a table that's about half full. Of the entries that have the same key, it keeps any one.
+pub simd fn Table.new<T: Entry + Plain>(lists: [List<T>], free_slot: T) -> Table<T> {
+  require free_slot.key() == 0
+
+  var size = 2 * count_roughly(lists) + 1
+  loop {
+    var table = Table { slots: List.filled(size, free_slot) }
+    if table.fill(lists) { return table }
+    size *= 2
+  }
+}
+
+// A search often goes on for a few slots, which may be in the next cache line.
+pub inline fn Table.prefetch(self, key: u64) {
+  @slots.prefetch(@home(key))
+  @slots.prefetch(@home(key) + 2)
+}
 
 // Returns the entry that has this key, or else a free slot.
 pub inline fn Table.find(self, key: u64) -> T { @slots[@place_of(key)] }

@@ -14,3 +14,10 @@ test "a table has just the keys that it was given" (lists: List<List<u64>>, othe
     if not keys.flatten().has(key) { expect table.find(key).key() == 0 }
   }
 }
+
+test "a table grows if its keys are too close together to be counted" {
+  entries = List.filled_by(100, i => Pair { hash: u64(i + 1), value: i })
+  table = Table.new([copy entries], Pair { hash: 0, value: 0 })
+  for entry in entries { expect table.find(entry.key()) == entry }
+  expect table.find(101).key() == 0
+}
