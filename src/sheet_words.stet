@@ -23,11 +23,15 @@ const slab_size = 32 * block_size
 // Set on a character that continues a pattern. No printable one has this bit.
 const repeat_flag: u8 = 0x80
 
-// It's twice the points, which leaves the lowest bit of a sum free to say that a text ends there.
-fn doubled_points(first: u8, flagged_second: u8) -> Int {
-  second = flagged_second & ~repeat_flag
+// A tab, and the zero after a text, read as a space.
+inline fn as_read(byte: u8) -> u8 { max(byte, ' ') }
+
+// Returns twice the pair's points, and one more if it ends a text. So the sum of a word's pairs is
+// odd just if it's the last of its text.
+fn doubled_points(first_byte: u8, flagged_byte: u8) -> Int {
+  (first, second) = (as_read(first_byte), as_read(flagged_byte & ~repeat_flag))
   points = if first == ' ' and second == ' ' { 0 } else { words.points_for_pair(first, second) }
-  2 * if second == flagged_second { points } else { min(points, 0) }
+  if flagged_byte >= repeat_flag { 2 * min(points, 0) } else { 2 * points + Int(flagged_byte == 0) }
 }
 
 // A byte for each pair, indexed by its first character and then its flagged second. A gather can
@@ -57,11 +61,11 @@ inline fn look_up(flagged: [u8]) -> Row {
   row
 }
 
-// Returns the character that's `distance` before a lane. A tab or a text's end reads as a space.
+// Returns the character that's `distance` before a lane.
 inline fn behind(window: [u8], lane: masks.Lane64, distance: Int) -> u8 {
   require window.size == window_size, 0 <= distance <= reach
 
-  max(window[reach + lane - distance], ' ')
+  as_read(window[reach + lane - distance])
 }
 
 // Says whether the pair that ends in this lane is also one of the four before it in its text.
@@ -97,30 +101,19 @@ inline fn running_sums(row: Row, edit carried: Row) -> Row {
   own = shifted_sum(shifted_sum(shifted_sum(shifted_sum(row, 1), 2), 4), 8)
   var sums = [u32(0); lanes]
   for k in 0..lanes { sums[k] = own[k] +% carried[k] }
-  for k in 0..lanes { carried[k] = carried[k] +% own[lanes - 1] }
+  for k in 0..lanes { carried[k] = sums[lanes - 1] }
   sums
 }
 
 // Writes the sum at the end of each word in a block from `at` on, and returns where those end.
-inline fn sum_pairs(
-  window: [u8],
-  pairs: [u32],
-  edit carried: Row,
-  edit sums: [u32],
-  at: Size,
-) -> Size {
-  require window.size == window_size, pairs.size == block_size
+// `flagged` is the block and the byte before it.
+inline fn sum_pairs(flagged: [u8], edit carried: Row, edit sums: [u32], at: Size) -> Size {
+  require flagged.size == 1 + block_size
 
-  word_ends = masks.bitmask_x64(k => window[reach + k] <= ' ')
+  word_ends = masks.bitmask_x64(k => (flagged[1 + k] & ~repeat_flag) <= ' ')
   var end = at
   for first in 0..block_size by lanes {
-    var row = [u32(0); lanes]
-    for k in 0..lanes { row[k] = pairs[first + k] }
-    row = running_sums(row, edit carried)
-    for k in 0..lanes {
-      row[k] |= if window[reach + first + k] == 0 { 1 } else { 0 }
-    }
-
+    row = running_sums(look_up(flagged[first..first + lanes + 1]), edit carried)
     end = filters.append_selected_u32(row, (word_ends >> first) & 0xffff, edit sums, end)
   }
 
@@ -138,15 +131,16 @@ inline fn sum_words(
 ) -> Size {
   require pair_sums.size == lanes + 1, count <= lanes
 
-  var row = [u32(0); lanes]
+  var doubled = [u32(0); lanes], row = [u32(0); lanes]
+  for k in 0..lanes { doubled[k] = pair_sums[k + 1] -% pair_sums[k] }
   for k in 0..lanes {
-    points = i32.wrap((pair_sums[k + 1] >> 1 << 1) -% (pair_sums[k] >> 1 << 1)) >> 1
+    points = i32.wrap(doubled[k]) >> 1
     excess = u32(max(points - words.full_word_points, 0))
     limited = u32.wrap(max(points, -words.max_word_cost)) -% excess * 3 / 4
     row[k] = if u32(k) < u32(count) { limited } else { 0 }
   }
 
-  text_ends = u64(masks.bitmask_x16(k => (pair_sums[k + 1] & 1) == 1)) & ((u64(1) << count) - 1)
+  text_ends = u64(masks.bitmask_x16(k => (doubled[k] & 1) == 1)) & ((u64(1) << count) - 1)
   filters.append_selected_u32(running_sums(row, edit carried), text_ends, edit sums, at)
 }
 
@@ -167,31 +161,24 @@ pub simd fn points(sheet: Sheet) -> List<i32> {
   simd512.enable()
   simd.enable_gathers()
   var flagged = [u8(0); 1 + slab_size]
-  var pairs = [u32(0); slab_size]
   var pair_sums = [u32(0); 1 + slab_size + lanes]
   var word_sums = List.filled(1 + sheet.text_count + margin + lanes, u32(0)), text_end: Size = 1
   var pairs_so_far = [u32(0); lanes], words_so_far = [u32(0); lanes]
   for slab in margin..sheet.end by slab_size {
     size = min(sheet.end - slab, slab_size).round_up(block_size)
-    flagged[0] = max(sheet.bytes[slab - 1], ' ')
+    flagged[0] = sheet.bytes[slab - 1]
     for block in 0..size by block_size {
       window = sheet.window(slab + block)
       edit out = flagged[1 + block..1 + block + block_size]
       for k in 0..block_size {
-        out[k] = behind(window, k, 0) | if is_repeat(window, k) { repeat_flag } else { 0 }
+        out[k] = window[reach + k] | if is_repeat(window, k) { repeat_flag } else { 0 }
       }
-    }
-
-    for first in 0..size by lanes {
-      row = look_up(flagged[first..first + lanes + 1])
-      for k in 0..lanes { pairs[first + k] = row[k] }
     }
 
     var word_end: Size = 1
     for block in 0..size by block_size {
       word_end = sum_pairs(
-        sheet.window(slab + block),
-        pairs[block..block + block_size],
+        flagged[block..block + 1 + block_size],
         edit pairs_so_far,
         edit pair_sums,
         word_end,

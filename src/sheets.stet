@@ -79,7 +79,8 @@ pub inline fn Sheet.each_marked(self, mark: fn([u8]) -> u64, visit: fn(Size, Siz
   for start in margin..@end by block_size {
     window = @window(start)
     ends = masks.bitmask_x64(k => window[reach + k] == 0)
-    var marked = mark(window) & lanes_from(from - start)
+    var marked = mark(window)
+    if marked != 0 { marked &= lanes_from(from - start) }
     while marked != 0 {
       bit = masks.first_set_bit(marked)
       from = visit(texts_before + (ends & ~lanes_from(bit)).count_ones(), start + bit)
