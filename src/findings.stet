@@ -40,6 +40,8 @@ pub simd fn find_strings(
     contested.clear()
     contested.extend([narrow.run(next), run])
     next += 1
+
+    // allow(slow-guard): The scanner isn't proved, so the shape of each pair is checked.
     overlaps.settle(bytes, edit contested, min_length)
     for settled in contested { strings.push(spans.of_run(edit bytes, settled)) }
   }

@@ -10,6 +10,7 @@ pub type Rater { texts: Sheet = Sheet.new(), names: Sheet = Sheet.new() }
 
 pub fn Rater.new() -> Rater { Rater {} }
 
+// For a section that has a huge string.
 fn rate_one_by_one(bytes: [u8], edit strings: [Span]) -> List<Size> {
   List.filled_by(strings.size, i => {
     found = rating.rate(strings[i].text(bytes))

@@ -1,8 +1,8 @@
-import ./helpers { Piece, ShortLength, file_of, plain_scan }
+import ./helpers { Piece, file_of, plain_scan }
 import ./runs { Run }
 
-test "the sections hold each byte once, and cut no run" (pieces: List<Piece>, size: ShortLength) {
-  file = file_of(pieces)
+test "the sections hold each byte once, and cut no run" (pieces: List<Piece>, one_less: u8) {
+  (file, size) = (file_of(pieces), Int(one_less) + 1)
   var joined = List<u8>(), found = List<Run>()
   for from in 0..file.size by size {
     (start, end) = find(file, from, size)

@@ -11,8 +11,8 @@ import cpu/simd512
 import ./sheets { Sheet, block_size, margin, reach, window_size }
 import ./words
 
-// A longer text's points might not fit in the sums.
-pub const max_text_size = 1 << 20
+// A pair's doubled points are under 64 either way, so the sums of a text this long fit in 32 bits.
+pub const max_text_size = 1 << 22
 
 const lanes = 16
 type Row = [u32; lanes]

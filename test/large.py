@@ -74,4 +74,17 @@ assert report(current, "--since", "old") == [row for row in report(current) if r
 # One string of 8 MB must not take quadratic time, whatever it's made of.
 for pattern in [b"a", b"/", b"ab/", b"a/ ", b"C:\\"]:
     assert len(report(pattern * (8_000_000 // len(pattern)))) == 1
+assert len(report(b"a\0" * 4_000_000)) == 1
 assert len(report(b"a" * 4_000_000 + b"a\0" * 2_000_000)) == 2
+
+# Strings are scored together in vectors, unless a huge one is beside them. The scores are the same.
+strings = b"\1".join([MESSAGE, PATH, wide(PATH), b"x$9^k" * 20_000, b"usr/local " * 20_000, b""])
+assert report(strings + b"$" * 8_000_000)[:-1] == report(strings)
+
+# An offset past 4 GiB has a ninth digit. The file is nearly all one hole, so it takes no room.
+with open("app", "wb") as app:
+    for at in [0, (1 << 32) - 10, (1 << 32) + 1000]:
+        app.seek(at)
+        app.write(MESSAGE)
+lines = subprocess.check_output([os.environ["PROGRAM"], "app"], timeout=60).splitlines()
+assert [line.split()[0] for line in lines] == [b"0x00000000", b"0xfffffff6", b"0x1000003e8"]
