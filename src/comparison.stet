@@ -5,13 +5,13 @@
 //
 // Each core first lists the previous build's keys by their *shard*. Then each shard's table is
 // built on one core, where it fits in the cache, so no core ever waits for another's lock.
-import arrays
 import masks
 import parallel
 import ./hash_tables { Entry, Table }
 import ./pages { Pages }
 import ./spans { Span, copy_step }
 import ./text_hashes { Seed, max_short_size }
+import ./tables
 
 const shard_bits = 6
 const shard_count = 1 << shard_bits
@@ -35,7 +35,7 @@ const no_short_text = ShortText { hash: 0 }
 const no_long_text = LongText { hash: 0, page: 0, start: 0 }
 
 // A mask for each number of a u64's lowest bytes.
-const low_bytes: [u64; 9] = arrays.filled_by(count => u64((i128(1) << (8 * count)) - 1))
+const low_bytes: [u64; 9] = tables.filled_by(count => u64((i128(1) << (8 * count)) - 1))
 
 // A short hash's best bits are its highest, so some of those are brought round to choose the shard.
 inline fn short_key(bytes: [u8], span: Span, seed: Seed) -> u64 {

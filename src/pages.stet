@@ -2,7 +2,6 @@
 //
 // It's taken in large pages, since the system clears those only as they're used, and maps them
 // 2 MB at a time. Pages never move, so nothing is copied as it grows.
-import hint
 import ./spans { copy_step }
 
 // The pages grow from the first size to the last, so that a small file takes little.
@@ -19,7 +18,6 @@ fn Pages.trim_last_page(edit self) {
 }
 
 fn Pages.add_page(edit self, size: Size) {
-  hint.no_inline()
   @trim_last_page()
   @pages.push(List.filled(max(@next_size, size), 0))
   (@used, @next_size) = (0, min(8 * @next_size, last_page_size))

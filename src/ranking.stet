@@ -2,7 +2,6 @@
 //
 // Each section's strings are packed with their texts, in a *group* for each score. Only the groups
 // are ranked after that, so a text never moves again, and the report reads each group in one sweep.
-import hint
 import masks
 import ./bit_lists
 import ./pages { Pages }
@@ -108,10 +107,7 @@ pub simd fn Packer.pack(edit self, offset: Size, bytes: [u8], strings: [Span], s
   var size = strings.size * header_size
   for span in strings {
     size += span.size
-    if has_long_form(span) {
-      hint.cold_path()
-      size += long_header_size - header_size
-    }
+    if has_long_form(span) { size += long_header_size - header_size }
   }
 
   // Most strings score nothing, so they're written without being sorted.
@@ -121,7 +117,7 @@ pub simd fn Packer.pack(edit self, offset: Size, bytes: [u8], strings: [Span], s
   for first in 0..strings.size by 64 {
     (zeros, rest) = split_zeros(scores[first..])
     others.grow_to(other_count + 64 + bit_lists.step, 0)
-    other_count = bit_lists.add(rest, first, edit others, other_count)
+    other_count = bit_lists.add(rest, edit others, other_count, bit => first + bit)
     var left = zeros
     while left != 0 {
       at = write_record(bytes, strings[first + masks.first_set_bit(left)], edit records, at)

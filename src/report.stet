@@ -1,10 +1,9 @@
 // Formats the report: a line for each string, with a tab between its columns.
 //
 // Each column is stored at a fixed size, and the next one overwrites what it didn't need.
-import arrays
-import hint
 import ./ranking { Group, Ranking }
 import ./spans { Style, copy_step }
+import ./tables
 
 // Lines are formatted on all cores, a batch at a time, so the whole report is never in memory.
 const record_bytes_per_batch = 96 * 1024
@@ -41,17 +40,14 @@ fn OffsetPrefix.new(high: Int) -> OffsetPrefix {
 }
 
 // Three hex digits and a tab, with the first lowest.
-const hex_triples: [u32; 1 << 12] = arrays.filled_by(n => "{n.hex(3)}\t".bytes.load_le32(0))
+const hex_triples: [u32; 1 << 12] = tables.filled_by(n => "{n.hex(3)}\t".bytes.load_le32(0))
 
 // The digits of each small number, with the first lowest, and how many they are in the top byte.
-const decimals: [u32; 1000] = arrays.filled_by(n => {
+const decimals: [u32; 1000] = tables.filled_by(n => {
   u32("{n}".bytes.load_le64_padded()) | (u32("{n}".size) << 24)
 })
 
-fn large_decimal(number: Int) -> Label {
-  hint.no_inline()
-  Label("{number}")
-}
+fn large_decimal(number: Int) -> Label { Label("{number}") }
 
 // Room to store the prefix, the rest of the offset, the length and the middle columns.
 const columns_room = 3 * max_label_size + 7
@@ -104,7 +100,6 @@ simd fn write_lines(
     header = ranking.read_header(records, next)
     offset = base + header.start
     if (offset >> low_offset_bits) != prefix.high {
-      hint.cold_path()
       prefix = OffsetPrefix(offset >> low_offset_bits)
     }
 
@@ -143,7 +138,7 @@ pub fn format(ranked: Ranking, batch: [Group]) -> List<u8> {
   var out = List<u8>(), at: Size = 0, prefix = OffsetPrefix(0)
   out.reserve_exact(batch.sum(group => max_size(group, max_label_size)) + columns_room + copy_step)
   for groups in batch.chunks_by(group => group.score) {
-    middles: [Label; 4] = arrays.filled_by(style => middle_columns(groups[0].score, u8(style)))
+    middles: [Label; 4] = tables.filled_by(style => middle_columns(groups[0].score, u8(style)))
     middle_size = max(max(middles[0].size, middles[1].size), max(middles[2].size, middles[3].size))
     for i, group in groups {
       // Most groups are small, and each is somewhere else in memory.

@@ -8,7 +8,6 @@
 // Each step is a loop of its own over a slab of the file, so that the first two are all vector
 // instructions, and none has a branch for each run.
 import masks
-import cpu/simd512
 import ./bit_lists
 import ./runs { Encoding, MinLength, Run, Width, is_printable }
 
@@ -133,7 +132,8 @@ inline fn Candidates.add_slab(
     while busy != 0 {
       block = first + masks.first_set_bit(busy)
       busy = masks.clear_first_set_bit(busy)
-      count = bit_lists.add(edges[block], slab_start + block * block_size, edit offsets, count)
+      block_start = slab_start + block * block_size
+      count = bit_lists.add(edges[block], edit offsets, count, bit => block_start + bit)
     }
   }
 
@@ -150,7 +150,6 @@ spec fn Candidates.are_text_in(self, file: [u8], min_length: MinLength) -> Bool 
 pub simd fn Scanner.scan(edit self, file: [u8], min_length: MinLength) {
   tested claim @narrow.are_text_in(file, min_length) and @wide.are_text_in(file, min_length)
 
-  simd512.enable()
   filter = min(min_length, 4)
   @narrow = Candidates { encoding: :narrow, filter, edges: @narrow.edges.take() }
   @wide = Candidates { encoding: :wide, filter, edges: @wide.edges.take() }

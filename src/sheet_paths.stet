@@ -2,13 +2,12 @@
 //
 // Masks pick out the few separators that could be in a path. The names around those then go on a
 // sheet of their own, so that all of them are scored at once.
-import arrays
 import masks
-import cpu/simd512
 import ./path_shapes
 import ./sheet_words
 import ./sheets { Sheet, reach, window_size }
 import ./spans { Span }
+import ./tables
 
 // The points of one path, and the number of the text that it's in.
 pub data Match { text: Size, points: Int }
@@ -16,7 +15,7 @@ pub data Match { text: Size, points: Int }
 inline fn is_separator(byte: u8) -> Bool { (byte == '/') | (byte == '\\') }
 
 // For each low half of a byte, a bit for each high half that makes it a path's character.
-const path_char_bits: [u8; 16] = arrays.filled_by(low => {
+const path_char_bits: [u8; 16] = tables.filled_by(low => {
   var bits: u8 = 0
   for high in 0..8 {
     bits |= u8(path_shapes.path_chars.has(u8(16 * high + low))) << high
@@ -110,7 +109,6 @@ inline fn has_extension(bytes: [u8], start: Size, end: Size) -> Bool {
 pub simd fn find(sheet: Sheet, min_points: Int, edit names: Sheet) -> List<Match> {
   require min_points > path_shapes.root_points + path_shapes.extension_points
 
-  simd512.enable()
   var stretches = List<Span>(), owners = List<Size>()
   sheet.each_marked(likely_separators, (text, at) => {
     stretch = stretch_around(sheet.bytes, at)

@@ -49,7 +49,7 @@ pub inline fn Sheet.split(edit self, is_separator: fn(u8) -> Bool) -> List<Size>
 
     zeros = masks.bitmask_x64(k => block[k] == 0) & ~lanes_from(@end - start)
     if count + block_size + bit_lists.step > ends.size { ends.grow_by(4 * block_size, 0) }
-    count = bit_lists.add(zeros, start, edit ends, count)
+    count = bit_lists.add(zeros, edit ends, count, bit => start + bit)
   }
 
   ends.truncate(count)
