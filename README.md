@@ -26,23 +26,38 @@ $ readable v2.bin --kind path
 The columns are the offset, the length in bytes, the score, the kind, the encoding and the text, with a tab between them. The best score comes first, and equal scores are in the order of the file. It exits with 0 whatever it finds, with 2 for a wrong option or a file that it can't read, and with 3 if the report couldn't be written.
 
 ## How it works
+The file is read in sections of about 512 KB, cut where no run crosses, and each core takes one section at a time through these steps (src/search.stet).
 1. **Scan** (src/scanner.stet). SIMD masks find the runs of printable ASCII and tabs, both narrow and wide (UTF-16LE), at even and odd offsets.
 2. **Settle** (src/overlaps.stet). Above, the `e` of `file` and its zero also read as the start of the wide path. Both readings are scored, and the run that loses gives up that character.
-3. **Score** (src/rating.stet). Pairs of characters earn points for being commoner in real messages than in machine code and random bytes, and a path earns more on top. Anything under 12 is noise. scripts/learn_pairs.py made the table of pairs, from git, bash, gdb, curl, ssh, make, tar, and the libraries of C, Python, Perl, GTK and OpenSSL.
+3. **Compare**, for `--since` (src/comparison.stet). Texts are looked up in hash tables of the previous build's. A hash alone never decides, unless no other text can have it.
+4. **Score** (src/rating.stet is the plain version, and src/rater.stet does a whole section at once). Pairs of characters earn points for being commoner in real messages than in machine code and random bytes, and a path earns more on top. Anything under 12 is noise. scripts/learn_pairs.py made the table of pairs, from git, bash, gdb, curl, ssh, make, tar, and the libraries of C, Python, Perl, GTK and OpenSSL.
+5. **Pack** (src/ranking.stet). The section's strings are kept in a group for each score. At the end the groups are ranked, and printed.
 
 The score is a guess, and knows English and x86-64 best. Short abbreviations such as `libc.so.6`, and bare keys, count as noise, so noise is listed last and not hidden.
 
-On four cores, a 117 MB library with a million strings takes 0.11 s and 180 MB, and 1 GB of random bytes takes 1.2 s. The files are held in memory. The worst case that was tried, 1 GB of nothing but tiny strings, took up to 21 s and 10 GB.
+## Speed
+These times are on four cores, for 1.9 GB of real programs with 17.8 million strings, which scripts/make_load.py joined. The files were in the system's cache, and the report went to /dev/null.
+
+| Report | Time | Memory |
+|-|-|-|
+| in full | 0.5 s, or 0.8 s to a file | 440 MB |
+| `--kind path` | 0.25 s | 100 MB |
+| `--since` a build of the same size | 0.7 s | 520 MB |
+
+Memory goes to the texts that are reported, and to the previous build's texts. A large file isn't held in memory, but whatever comes from a pipe is. A string of over 4 MB is scored by the plain version on one core, so a file that's one string of 200 MB takes 1 to 3 s.
 
 ## What's proved, and what's tested
 Proved, for calls that don't panic:
-- After settling, no byte is in two strings. That relies on the candidates being in order and overlapping only as above, which is checked on every run.
-- Settling takes a character only from the run that loses an overlap, and drops no run that's still long enough. If the candidates read back from the file as text, so do the strings.
+- After an overlap is settled, no byte is in both strings. That relies on the two runs overlapping only as above, which is checked for each pair.
+- Settling takes a character only from the run that loses an overlap, and drops no run that's still long enough. If the two runs read back from the file as text, so do the strings.
 - Given the scores, the better reading of two real strings wins, and noise never takes a character from a run that scores more. Working out those scores is only tested.
-- The comparison for `--since` keeps exactly the strings whose text isn't among the previous build's.
-- Ranking loses no string and puts higher scores first, and all noise scores less than all words and paths.
+- Ranking the groups loses none and puts higher scores first. Putting each string in the right group is only tested.
+- In the plain version of the score, all noise scores less than all words and paths.
 
 Only tested:
 - That the scanner finds exactly what a plain scan does, and so that its candidates read back. It's compared with one on generated files and at every offset in a block, and the built program is compared with regular expressions on 35 MB.
-- That the printed report keeps these rules: each line reads back at its offset and length, no byte is in two lines, and the options choose the right ones.
+- That cutting the file into sections changes nothing, and that every pair that overlaps is settled.
+- That scoring a section at once gives the plain version's scores and kinds.
+- That `--since` keeps exactly the strings whose text isn't among the previous build's, even if two texts have the same hash.
+- That the printed report keeps these rules: each line reads back at its offset and length, no byte is in two lines, and the options choose the right ones. It's also compared whole with that of a plain version of the command, in src/helpers.tests.
 - That the scores tell messages and paths from noise.

@@ -10,8 +10,8 @@ import parallel
 import ./hash_tables { Entry, Table }
 import ./pages { Pages }
 import ./spans { Span, copy_step }
-import ./text_hashes { Seed, max_short_size }
 import ./tables
+import ./text_hashes { Seed, max_short_size }
 
 const shard_bits = 6
 const shard_count = 1 << shard_bits

@@ -1,4 +1,6 @@
 // Finds the part of a text that's most like a path, for Unix or Windows, and scores it.
+//
+// This is the plain version. A change to it has to be made in sheet_paths.stet too.
 import ./words
 
 const separators = ascii_set(`/\`)

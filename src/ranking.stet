@@ -18,7 +18,7 @@ const max_start = (1 << (32 - start_shift)) - 1
 const long_form = (1 << style_shift) - 1
 const long_header_size = header_size + 16
 
-// Scores below this are sorted by counting. A string that scores more gets a group to itself.
+// Scores below this are sorted by counting. Higher ones are rare, and are left to `rank`.
 const counted_scores = 512
 
 pub data Header { start: Size, char_count: Size, style: Style, text_at: Size }

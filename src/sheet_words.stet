@@ -6,8 +6,8 @@
 import masks
 import ./bit_lists
 import ./sheets { Sheet, block_size, margin, reach, window_size }
-import ./words
 import ./tables
+import ./words
 
 // A pair's doubled points are under 64 either way, so the sums of a text this long fit in 32 bits.
 pub const max_text_size = 1 << 22

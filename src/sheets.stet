@@ -10,6 +10,7 @@ pub const block_size = 64
 // read whole blocks, and look a few bytes to either side.
 pub const margin = block_size
 
+// How much room to add at a time.
 const growth = 16 * 1024
 
 // The texts are in `bytes[margin..end]`. Whatever comes after their margin is spare room.

@@ -2,6 +2,8 @@
 //
 // Each pair of neighboring characters earns points by how much more common it is in the messages of
 // real programs than in machine code and random bytes. Two points double the odds that it's real.
+//
+// This is the plain version. A change to it has to be made in sheet_words.stet too.
 
 // A row for each first character, such as `a|…`, with a base-36 digit for each second character.
 // scripts/learn_pairs.py writes it.
