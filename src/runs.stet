@@ -33,6 +33,30 @@ pub spec fn Run.is_text_in(self, file: [u8]) -> Bool {
     }
 }
 
+// A whole character of this encoding starts at `at`.
+pub spec fn has_char_at(file: [u8], at: Int, encoding: Encoding) -> Bool {
+  0 <= at <= file.size - encoding.width
+    and file[at] is ' '..='~' | '\t'
+    and (encoding is :narrow or file[at + 1] == 0)
+}
+
+// What a plain scan finds: text that's long enough, and has no character just before or after it.
+pub spec fn Run.is_candidate_in(self, file: [u8], min_length: Int) -> Bool {
+  @is_text_in(file)
+    and @end - @start >= min_length * @encoding.width
+    and not has_char_at(file, @start - @encoding.width, @encoding)
+    and not has_char_at(file, @end, @encoding)
+}
+
+// Two candidates of one encoding have a byte between them.
+pub proof fn candidates_are_apart(a: Run, b: Run, file: [u8], min_length: Int) {
+  require min_length > 0, a.encoding == b.encoding, a.start <= b.start
+  require a.is_candidate_in(file, min_length), b.is_candidate_in(file, min_length)
+  claim a == b or a.end < b.start
+
+  cases a.encoding
+}
+
 // Appends the run's characters to `out`, a byte for each.
 pub fn Run.copy_text(self, file: [u8], edit out: List<u8>) {
   require @start <= @end <= file.size

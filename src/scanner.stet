@@ -7,9 +7,11 @@
 //
 // Each step is a loop of its own over a slab of the file, so that the first two are all vector
 // instructions, and none has a branch for each run.
+part proofs/scanner
+
 import masks
 import ./bit_lists
-import ./runs { Encoding, MinLength, Run, Width, is_printable }
+import ./runs { Encoding, MinLength, Run, Width, has_char_at, is_printable }
 
 const block_size = 64
 const blocks_per_slab = 256
@@ -33,21 +35,64 @@ pub type Candidates {
   edges: List<Size> = [],
   edge_count: Size = 0,
 }
+  claim @edge_count <= @edges.size
 
 pub inline fn Candidates.size(self) -> Size { @edge_count / 2 }
+
+// All the runs that `run` returns.
+pub spec fn Candidates.runs(self) -> [Run] {
+  opaque
+
+  runs_of(@edges[..min(@edge_count, @edges.size)], @encoding, @filter)
+}
+
+// The list has all of the file's candidates in this encoding, in order, and nothing else.
+pub spec fn are_all_candidates(
+  found: [Run],
+  file: [u8],
+  encoding: Encoding,
+  min_length: Int,
+) -> Bool {
+  opaque
+
+  (every run in found {
+    run.encoding == encoding and run.is_candidate_in(file, min_length)
+  })
+    and (every j in 0..found.size, i in 0..j { found[i].end < found[j].start })
+    and every run: Run {
+      if run.encoding == encoding and run.is_candidate_in(file, min_length) { found.has(run) }
+    }
+}
 
 // A character is marked at its last byte. So a run's first edge is at the last byte of its first
 // `filter` characters, and its second is at the last byte of the character that would come next.
 pub inline fn Candidates.run(self, number: Size) -> Run {
+  claim @runs().size == @size() and result == @runs()[number]
+  proved require number < @size()
+
   (pair, width) = (@edges[2 * number..2 * number + 2], @encoding.width)
   Run { start: pair[0] - (@filter * width - 1), end: pair[1] - (width - 1), encoding: @encoding }
 }
 
 fn Candidates.drop_shorter(edit self, min_length: MinLength) {
+  claim @runs() == (old self).runs().filter(run => is_long(run, min_length))
+
+  spec all = @runs()
   var kept: Size = 0
   for number in 0..@size() {
+    invariant kept % 2 == 0 and kept <= 2 * number and @edges.size == (old @edges).size
+    invariant every i in 2 * number..@edges.size { @edges[i] == (old @edges)[i] }
+    invariant runs_of(@edges[..kept], @encoding, @filter)
+      == all[..number].filter(run => is_long(run, min_length))
+
+    spec before = @edges[..kept]
     is_long_enough = @run(number).char_count() >= min_length
     @edges.copy_items(2 * number, kept, 2)
+    prove @edges[..kept] == before
+    prove runs_of(@edges[..kept + 2], @encoding, @filter)
+      == runs_of(before, @encoding, @filter) + [all[number]]
+    prove is_long_enough == is_long(all[number], min_length)
+    prove all[..number + 1] == all[..number] + [all[number]]
     kept += 2 * Int(is_long_enough)
   }
 
@@ -63,17 +108,43 @@ pub fn Scanner.new() -> Scanner {
 
 inline fn mark_block(bytes: [u8], block: Size, edit printable: Masks, edit zeros: Masks) {
   require bytes.size == block_size, block < blocks_per_slab
+  claim every other in 0..=blocks_per_slab {
+    other == block + 1
+      or (printable[other] == (old printable)[other] and zeros[other] == (old zeros)[other])
+  }
+
+  claim every k in 0..block_size {
+    has_bit(printable[block + 1], k) == (bytes[k] is ' '..='~' | '\t')
+  }
+
+  claim every k in 0..block_size { has_bit(zeros[block + 1], k) == (bytes[k] == 0) }
 
   printable[block + 1] = masks.bitmask_x64(k => is_printable(bytes[k]))
   zeros[block + 1] = masks.bitmask_x64(k => bytes[k] == 0)
 }
 
-// Marks the characters in the slab at the start of `rest`, which is padded if it's too short.
-inline fn mark_slab(rest: [u8], edit narrow: Masks, edit wide: Masks) {
+// Marks the characters in the slab at `start`, which is padded if the file ends first. The masks
+// come in as those of the slab before.
+inline fn mark_slab(file: [u8], start: Size, edit narrow: Masks, edit wide: Masks) {
+  proved require marks_chars(narrow[blocks_per_slab], file, :narrow, start - block_size)
+  proved require marks_chars(wide[blocks_per_slab], file, :wide, start - block_size)
+  claim marks_slab(narrow, file, :narrow, start) and marks_slab(wide, file, :wide, start)
+
+  rest = file[min(start, file.size)..]
   (narrow[0], wide[0]) = (narrow[blocks_per_slab], wide[blocks_per_slab])
   whole_blocks = min(rest.size / block_size, blocks_per_slab)
+  spec (first_narrow, first_wide) = (narrow[0], wide[0])
   for block in 0..whole_blocks {
+    invariant narrow[0] == first_narrow and wide[0] == first_wide
+    invariant every b in 1..block + 1 {
+      marks_chars(narrow[b], file, :narrow, block_start(start, b))
+    }
+
+    invariant every b in 1..block + 1 { marks_zeros(wide[b], file, block_start(start, b)) }
+
     mark_block(rest[block * block_size..][..block_size], block, edit narrow, edit wide)
+    prove marks_chars(narrow[block + 1], file, :narrow, block_start(start, block + 1))
+    prove marks_zeros(wide[block + 1], file, block_start(start, block + 1))
   }
 
   if whole_blocks < blocks_per_slab {
@@ -81,11 +152,39 @@ inline fn mark_slab(rest: [u8], edit narrow: Masks, edit wide: Masks) {
     wide[whole_blocks + 1..].fill(0)
     var last = [padding; block_size]
     last[..rest.size % block_size].copy_from(rest[whole_blocks * block_size..])
+    spec base = block_start(start, whole_blocks + 1)
+    prove every k in 0..block_size {
+      last[k] == if base + k < file.size { file[base + k] } else { padding }
+    }
+
     mark_block(last, whole_blocks, edit narrow, edit wide)
+    prove marks_chars(narrow[whole_blocks + 1], file, :narrow, base)
+    prove marks_zeros(wide[whole_blocks + 1], file, base)
+    prove every b in whole_blocks + 2..=blocks_per_slab { narrow[b] == 0 and wide[b] == 0 }
+    prove every b in whole_blocks + 2..=blocks_per_slab {
+      marks_chars(0, file, :narrow, block_start(start, b))
+        and marks_zeros(0, file, block_start(start, b))
+    } by {
+      nothing_past_the_end(file, block_start(start, b))
+    }
   }
+
+  prove marks_slab(narrow, file, :narrow, start)
 
   // A zero ends a wide character if the byte before it is printable.
   for block in 0..blocks_per_slab {
+    invariant every b in 0..block + 1 { marks_chars(wide[b], file, :wide, block_start(start, b)) }
+    invariant every b in block + 1..=blocks_per_slab {
+      marks_zeros(wide[b], file, block_start(start, b))
+    }
+
+    proof wide_from_zeros(
+      narrow[block],
+      narrow[block + 1],
+      wide[block + 1],
+      file,
+      block_start(start, block + 1),
+    )
     wide[block + 1] &= behind(narrow[block], narrow[block + 1], 1)
   }
 }
@@ -112,43 +211,101 @@ inline fn Candidates.add_slab(
   slab_start: Size,
   width: Width,
   edit edges: [u64; blocks_per_slab],
+  file: ProofOnly<List<u8>>,
 ) {
+  proved require width == @encoding.width and marks_slab(characters, file, @encoding, slab_start)
+  proved require @edges[..@edge_count] == edges_in(file, @encoding, @filter, 0, slab_start)
+  claim @edges[..@edge_count] == edges_in(file, @encoding, @filter, 0, slab_start + slab_size)
+  claim @encoding == old @encoding and @filter == old @filter
+
   filter = @filter
+  spec encoding = @encoding
   var any_edge: u64 = 0
   for block in 0..blocks_per_slab {
+    invariant every b in 0..block {
+      marks_edges(edges[b], file, encoding, filter, slab_start + b * block_size)
+    }
+
+    invariant if any_edge == 0 {
+      every b in 0..block { edges[b] == 0 }
+    }
+
+    proof edges_from_chars(
+      characters[block],
+      characters[block + 1],
+      file,
+      encoding,
+      filter,
+      slab_start + block * block_size,
+    )
     edges[block] = edges_of(characters[block], characters[block + 1], width, filter)
     any_edge |= edges[block]
   }
 
+  proof edges_join(file, encoding, filter, 0, slab_start, slab_start + slab_size)
+  proof offsets_are_edges(edges, file, encoding, filter, slab_start, blocks_per_slab)
+  proof if any_edge == 0 { skip_idle(edges, slab_start, 0, blocks_per_slab) }
   if any_edge == 0 { return }
   if @edges.size < @edge_count + room_per_slab {
     @edges.grow_to(@edge_count + room_per_slab + 1024, 0)
   }
 
   edit offsets = @edges[@edge_count..@edge_count + room_per_slab]
-  var count: Size = 0
-  for first in 0..blocks_per_slab by 64 {
-    var busy = masks.bitmask_x64(k => edges[first + k] != 0)
-    while busy != 0 {
-      block = first + masks.first_set_bit(busy)
-      busy = masks.clear_first_set_bit(busy)
-      block_start = slab_start + block * block_size
-      count = bit_lists.add(edges[block], edit offsets, count, bit => block_start + bit)
-    }
-  }
-
+  count = list_edges(edges, slab_start, edit offsets)
   @edge_count += count
 }
 
-spec fn Candidates.are_text_in(self, file: [u8], min_length: MinLength) -> Bool {
-  every number in 0..@size() {
-    @run(number).is_text_in(file) and @run(number).char_count() >= min_length
+// Writes the offset of each bit that's set in a slab's masks, and returns how many there are.
+inline fn list_edges(
+  edges: [u64; blocks_per_slab],
+  slab_start: Size,
+  edit offsets: [Size],
+) -> Size {
+  claim result <= offsets.size
+    and offsets[..result] == offsets_of(edges, slab_start, blocks_per_slab)
+
+  var count: Size = 0
+  for quarter in 0..blocks_per_slab / 64 {
+    invariant count <= offsets.size
+      and offsets[..count] == offsets_of(edges, slab_start, 64 * quarter)
+
+    first = 64 * quarter
+    var busy = masks.bitmask_x64(k => edges[first + k] != 0)
+    spec var done = 0
+    while busy != 0 {
+      invariant 0 <= done <= 64
+      invariant every k in 0..64 { has_bit(busy, k) == (k >= done and edges[first + k] != 0) }
+      invariant count <= offsets.size
+        and offsets[..count] == offsets_of(edges, slab_start, first + done)
+
+      block = first + masks.first_set_bit(busy)
+      prove every b in first + done..block { edges[b] == 0 } by {
+        prove not has_bit(busy, b - first)
+      }
+
+      proof skip_idle(edges, slab_start, first + done, block)
+      spec done = block - first + 1
+      busy = masks.clear_first_set_bit(busy)
+      start = slab_start + block * block_size
+      spec before = offsets[..count]
+      count = bit_lists.add(edges[block], edit offsets, count, bit => start + bit)
+      prove offsets[..count] == before + bit_lists.positions(edges[block]).map(k => start + k)
+    }
+
+    prove every b in first + done..first + 64 { edges[b] == 0 } by {
+      prove not has_bit(busy, b - first)
+    }
+
+    proof skip_idle(edges, slab_start, first + done, first + 64)
   }
+
+  count
 }
 
 // Finds every run that has at least `min_length` characters and can't be made longer.
 pub simd fn Scanner.scan(edit self, file: [u8], min_length: MinLength) {
-  tested claim @narrow.are_text_in(file, min_length) and @wide.are_text_in(file, min_length)
+  claim are_all_candidates(@narrow.runs(), file, :narrow, min_length)
+  claim are_all_candidates(@wide.runs(), file, :wide, min_length)
 
   filter = min(min_length, 4)
   @narrow = Candidates { encoding: :narrow, filter, edges: @narrow.edges.take() }
@@ -157,12 +314,41 @@ pub simd fn Scanner.scan(edit self, file: [u8], min_length: MinLength) {
   var edges = [u64(0); blocks_per_slab]
 
   // A wide run that reaches the end of the file has its second edge a byte past that.
-  for start in 0..=file.size + 1 by slab_size {
-    mark_slab(file[min(start, file.size)..], edit narrow, edit wide)
-    @narrow.add_slab(narrow, start, 1, edit edges)
-    @wide.add_slab(wide, start, 2, edit edges)
+  slab_count = (file.size + 1) / slab_size + 1
+  proof nothing_before_the_start(file)
+  for slab in 0..slab_count {
+    invariant @narrow.encoding is :narrow and @narrow.filter == filter
+    invariant @wide.encoding is :wide and @wide.filter == filter
+    invariant marks_chars(narrow[blocks_per_slab], file, :narrow, slab * slab_size - block_size)
+    invariant marks_chars(wide[blocks_per_slab], file, :wide, slab * slab_size - block_size)
+    invariant @narrow.edges[..@narrow.edge_count]
+      == edges_in(file, :narrow, filter, 0, slab * slab_size)
+    invariant @wide.edges[..@wide.edge_count] == edges_in(file, :wide, filter, 0, slab * slab_size)
+
+    start = slab * slab_size
+    mark_slab(file, start, edit narrow, edit wide)
+    @narrow.add_slab(narrow, start, 1, edit edges, proof_only(file))
+    @wide.add_slab(wide, start, 2, edit edges, proof_only(file))
   }
 
+  proof edges_give_candidates(
+    @narrow.edges[..@narrow.edge_count],
+    file,
+    :narrow,
+    filter,
+    slab_count * slab_size,
+  )
+  proof edges_give_candidates(
+    @wide.edges[..@wide.edge_count],
+    file,
+    :wide,
+    filter,
+    slab_count * slab_size,
+  )
+  prove are_all_candidates(@narrow.runs(), file, :narrow, filter)
+  prove are_all_candidates(@wide.runs(), file, :wide, filter)
+  proof long_ones_are_all(@narrow.runs(), file, :narrow, filter, min_length)
+  proof long_ones_are_all(@wide.runs(), file, :wide, filter, min_length)
   if min_length > filter {
     @narrow.drop_shorter(min_length)
     @wide.drop_shorter(min_length)

@@ -1,0 +1,421 @@
+// Why the scanner finds just what a plain scan does. The masks of characters give the masks of
+// edges, those give the list of edges, and each two edges in that list are the ends of one run.
+part of scanner
+
+// The last byte of a character is at `at`.
+spec fn ends_char(file: [u8], encoding: Encoding, at: Int) -> Bool {
+  has_char_at(file, at + 1 - encoding.width, encoding)
+}
+
+// Where the block that has this place in a slab's `Masks` starts.
+spec fn block_start(slab_start: Int, place: Int) -> Int { slab_start + (place - 1) * block_size }
+
+spec fn marks_chars(mask: u64, file: [u8], encoding: Encoding, base: Int) -> Bool {
+  opaque
+
+  every k in 0..64 { has_bit(mask, k) == ends_char(file, encoding, base + k) }
+}
+
+spec fn marks_zeros(mask: u64, file: [u8], base: Int) -> Bool {
+  opaque
+
+  every k in 0..64 {
+    has_bit(mask, k) == (0 <= base + k < file.size and file[base + k] == 0)
+  }
+}
+
+spec fn marks_slab(characters: Masks, file: [u8], encoding: Encoding, start: Int) -> Bool {
+  every b in 0..=blocks_per_slab {
+    marks_chars(characters[b], file, encoding, block_start(start, b))
+  }
+}
+
+proof fn nothing_before_the_start(file: [u8]) {
+  claim marks_chars(0, file, :narrow, -block_size) and marks_chars(0, file, :wide, -block_size)
+
+  zero_has_no_bits()
+}
+
+proof fn nothing_past_the_end(file: [u8], base: Int) {
+  require base >= file.size
+  claim marks_chars(0, file, :narrow, base) and marks_zeros(0, file, base)
+
+  zero_has_no_bits()
+}
+
+proof fn bit_behind(previous: u64, mask: u64, distance: Int, k: Int) {
+  require 0 < distance < 64, 0 <= k < 64
+  claim has_bit(behind(previous, mask, distance), k)
+    == if k >= distance {
+      has_bit(mask, k - distance)
+    } else {
+      has_bit(previous, k + 64 - distance)
+    }
+}
+
+proof fn bit_of_both(a: u64, b: u64, k: Int) {
+  claim has_bit(a & b, k) == (has_bit(a, k) and has_bit(b, k))
+  claim has_bit(a ^ b, k) == (has_bit(a, k) != has_bit(b, k))
+}
+
+proof fn chars_behind(
+  previous: u64,
+  mask: u64,
+  file: [u8],
+  encoding: Encoding,
+  base: Int,
+  distance: Int,
+  k: Int,
+) {
+  require 0 < distance < 64, 0 <= k < 64
+  require marks_chars(previous, file, encoding, base - 64), marks_chars(mask, file, encoding, base)
+  claim has_bit(behind(previous, mask, distance), k)
+    == ends_char(file, encoding, base + k - distance)
+
+  bit_behind(previous, mask, distance, k)
+}
+
+proof fn wide_from_zeros(previous: u64, narrow: u64, zeros: u64, file: [u8], base: Int) {
+  require marks_chars(previous, file, :narrow, base - 64), marks_chars(narrow, file, :narrow, base)
+  require marks_zeros(zeros, file, base)
+  claim marks_chars(zeros & behind(previous, narrow, 1), file, :wide, base)
+
+  prove every k in 0..64 {
+    has_bit(zeros & behind(previous, narrow, 1), k) == ends_char(file, :wide, base + k)
+  } by {
+    chars_behind(previous, narrow, file, :narrow, base, 1, k)
+    bit_of_both(zeros, behind(previous, narrow, 1), k)
+  }
+}
+
+// `filter` characters in a row end at `at`.
+spec fn ends_row(file: [u8], encoding: Encoding, filter: Filter, at: Int) -> Bool {
+  ends_char(file, encoding, at)
+    and ends_char(file, encoding, at - encoding.width)
+    and (filter < 3 or ends_char(file, encoding, at - 2 * encoding.width))
+    and (filter < 4 or ends_char(file, encoding, at - 3 * encoding.width))
+}
+
+spec fn is_edge(file: [u8], encoding: Encoding, filter: Filter, at: Int) -> Bool {
+  opaque
+
+  ends_row(file, encoding, filter, at) != ends_row(file, encoding, filter, at - encoding.width)
+}
+
+spec fn marks_edges(mask: u64, file: [u8], encoding: Encoding, filter: Filter, base: Int) -> Bool {
+  opaque
+
+  every k in 0..64 {
+    has_bit(mask, k) == is_edge(file, encoding, filter, base + k)
+  }
+}
+
+proof fn edge_bit(previous: u64, mask: u64, width: Width, filter: Filter, k: Int) {
+  require 0 <= k < 64
+  claim has_bit(edges_of(previous, mask, width, filter), k)
+    == (has_bit(behind(previous, mask, width), k)
+      and has_bit(behind(previous, mask, min(2, filter - 1) * width), k)
+      and has_bit(behind(previous, mask, (filter - 1) * width), k)
+      and has_bit(behind(previous, mask, filter * width), k) != has_bit(mask, k))
+
+  cases width, filter
+}
+
+proof fn edges_from_chars(
+  previous: u64,
+  mask: u64,
+  file: [u8],
+  encoding: Encoding,
+  filter: Filter,
+  base: Int,
+) {
+  require marks_chars(previous, file, encoding, base - 64), marks_chars(mask, file, encoding, base)
+  claim marks_edges(edges_of(previous, mask, encoding.width, filter), file, encoding, filter, base)
+
+  width = encoding.width
+  prove every k in 0..64 {
+    has_bit(edges_of(previous, mask, width, filter), k) == is_edge(file, encoding, filter, base + k)
+  } by {
+    edge_bit(previous, mask, width, filter, k)
+    chars_behind(previous, mask, file, encoding, base, width, k)
+    chars_behind(previous, mask, file, encoding, base, min(2, filter - 1) * width, k)
+    chars_behind(previous, mask, file, encoding, base, (filter - 1) * width, k)
+    chars_behind(previous, mask, file, encoding, base, filter * width, k)
+    prove has_bit(mask, k) == ends_char(file, encoding, base + k)
+    cases encoding, filter
+  }
+}
+
+spec fn edges_in(file: [u8], encoding: Encoding, filter: Filter, from: Int, to: Int) -> [Int] {
+  opaque
+
+  range_list(from, to).filter(at => is_edge(file, encoding, filter, at))
+}
+
+proof fn edges_join(
+  file: [u8],
+  encoding: Encoding,
+  filter: Filter,
+  from: Int,
+  middle: Int,
+  to: Int,
+) {
+  require from <= middle <= to
+  claim edges_in(file, encoding, filter, from, to)
+    == edges_in(file, encoding, filter, from, middle) + edges_in(file, encoding, filter, middle, to)
+
+  prove range_list(from, to) == range_list(from, middle) + range_list(middle, to)
+}
+
+// The offsets of the bits that are set in a slab's first `count` masks.
+spec fn offsets_of(edges: [u64], slab_start: Int, count: Int) -> [Int] {
+  if not 0 < count <= edges.size { return [] }
+  start = slab_start + (count - 1) * block_size
+  offsets_of(edges, slab_start, count - 1)
+    + bit_lists.positions(edges[count - 1]).map(k => start + k)
+}
+
+proof fn skip_idle(edges: [u64], slab_start: Int, from: Int, to: Int) {
+  require 0 <= from <= to <= edges.size, every b in from..to { edges[b] == 0 }
+  claim offsets_of(edges, slab_start, to) == offsets_of(edges, slab_start, from)
+
+  if from < to { skip_idle(edges, slab_start, from, to - 1) }
+}
+
+proof fn offsets_are_edges(
+  edges: [u64],
+  file: [u8],
+  encoding: Encoding,
+  filter: Filter,
+  slab_start: Int,
+  count: Int,
+) {
+  require 0 <= count <= edges.size
+  require every b in 0..count {
+    marks_edges(edges[b], file, encoding, filter, slab_start + b * block_size)
+  }
+
+  claim offsets_of(edges, slab_start, count)
+    == edges_in(file, encoding, filter, slab_start, slab_start + count * block_size)
+
+  if count > 0 {
+    start = slab_start + (count - 1) * block_size
+    offsets_are_edges(edges, file, encoding, filter, slab_start, count - 1)
+    prove marks_edges(edges[count - 1], file, encoding, filter, start)
+    bit_lists.positions_are_a_filter(
+      edges[count - 1],
+      start,
+      at => is_edge(file, encoding, filter, at),
+    )
+    prove edges_in(file, encoding, filter, start, start + 64)
+      == bit_lists.positions(edges[count - 1]).map(k => start + k)
+    edges_join(file, encoding, filter, slab_start, start, start + block_size)
+  }
+}
+
+// The run between two edges. The limits only make it a Run for any numbers.
+spec fn run_between(first: Int, second: Int, encoding: Encoding, filter: Filter) -> Run {
+  Run {
+    start: min(max(first - (filter * encoding.width - 1), 0), 1 << 56),
+    end: min(max(second - (encoding.width - 1), 0), 1 << 56),
+    encoding,
+  }
+}
+
+spec fn runs_of(edges: [Int], encoding: Encoding, filter: Filter) -> [Run] {
+  claim result.size == edges.size / 2
+  claim every i in 0..result.size {
+    result[i] == run_between(edges[2 * i], edges[2 * i + 1], encoding, filter)
+  }
+
+  range_list(0, edges.size / 2)
+    .map(i => run_between(edges[2 * i], edges[2 * i + 1], encoding, filter))
+}
+
+// A row of characters ends in the character's width before `at`, so the next edge closes a run.
+spec fn is_open(file: [u8], encoding: Encoding, filter: Filter, at: Int) -> Bool {
+  ends_row(file, encoding, filter, at - 1) or ends_row(file, encoding, filter, at - encoding.width)
+}
+
+// The run has whole characters, and none just before it.
+spec fn begins_candidate(run: Run, file: [u8], filter: Filter) -> Bool {
+  run.is_text_in(file)
+    and run.end - run.start >= filter * run.encoding.width
+    and not has_char_at(file, run.start - run.encoding.width, run.encoding)
+}
+
+// What the edges before `at` say, and nothing later can change.
+spec fn is_scanned(edges: [Int], file: [u8], encoding: Encoding, filter: Filter, at: Int) -> Bool {
+  opaque
+
+  (every edge in edges { encoding.width <= edge < at })
+    and (every i in 0..edges.size / 2 {
+      edges[2 * i] >= filter * encoding.width - 1
+        and run_between(edges[2 * i], edges[2 * i + 1], encoding, filter)
+          .is_candidate_in(file, filter)
+    })
+    and (every j in 0..edges.size, i in 0..j { edges[i] < edges[j] })
+    and (edges.size % 2 == 1) == is_open(file, encoding, filter, at)
+    and (edges.size % 2 == 0 or is_opened(edges[edges.size - 1], file, encoding, filter, at))
+}
+
+// The run that this edge opens goes on as far as the scan has got.
+spec fn is_opened(edge: Int, file: [u8], encoding: Encoding, filter: Filter, at: Int) -> Bool {
+  next = if ends_row(file, encoding, filter, at - encoding.width) { at } else { at + 1 }
+  edge >= filter * encoding.width - 1
+    and begins_candidate(run_between(edge, next, encoding, filter), file, filter)
+}
+
+proof fn edge_opens(file: [u8], encoding: Encoding, filter: Filter, at: Int) {
+  require file.size <= 1 << 48
+  require is_edge(file, encoding, filter, at), not is_open(file, encoding, filter, at)
+  claim at >= encoding.width
+    and is_open(file, encoding, filter, at + 1)
+    and is_opened(at, file, encoding, filter, at + 1)
+
+  cases encoding, filter
+}
+
+proof fn edge_closes(edge: Int, file: [u8], encoding: Encoding, filter: Filter, at: Int) {
+  require file.size <= 1 << 48
+  require is_edge(file, encoding, filter, at), is_open(file, encoding, filter, at)
+  require is_opened(edge, file, encoding, filter, at)
+  claim at >= encoding.width and not is_open(file, encoding, filter, at + 1)
+  claim run_between(edge, at, encoding, filter).is_candidate_in(file, filter)
+
+  cases encoding, filter
+}
+
+proof fn no_edge(edge: Int, file: [u8], encoding: Encoding, filter: Filter, at: Int) {
+  require file.size <= 1 << 48
+  require not is_edge(file, encoding, filter, at)
+  claim is_open(file, encoding, filter, at + 1) == is_open(file, encoding, filter, at)
+  claim if is_open(file, encoding, filter, at) and is_opened(edge, file, encoding, filter, at) {
+    is_opened(edge, file, encoding, filter, at + 1)
+  }
+
+  cases encoding, filter
+}
+
+proof fn scanned_so_far(file: [u8], encoding: Encoding, filter: Filter, at: Int) {
+  require file.size <= 1 << 48, at >= 0
+  claim is_scanned(edges_in(file, encoding, filter, 0, at), file, encoding, filter, at)
+
+  if at > 0 {
+    scanned_so_far(file, encoding, filter, at - 1)
+    edges = edges_in(file, encoding, filter, 0, at - 1)
+    edges_join(file, encoding, filter, 0, at - 1, at)
+    prove range_list(at - 1, at) == [at - 1]
+    last = edges.last() else 0
+    unfold is_scanned(edges, file, encoding, filter, at - 1)
+    if not is_edge(file, encoding, filter, at - 1) {
+      prove edges_in(file, encoding, filter, 0, at) == edges
+      no_edge(last, file, encoding, filter, at - 1)
+      prove is_scanned(edges, file, encoding, filter, at)
+    } else {
+      prove edges_in(file, encoding, filter, 0, at) == edges + [at - 1]
+      if edges.size % 2 == 0 {
+        edge_opens(file, encoding, filter, at - 1)
+        prove is_scanned(edges + [at - 1], file, encoding, filter, at)
+      } else {
+        edge_closes(last, file, encoding, filter, at - 1)
+        prove is_scanned(edges + [at - 1], file, encoding, filter, at)
+      }
+    }
+  } else {
+    prove edges_in(file, encoding, filter, 0, at).size == 0
+  }
+}
+
+proof fn candidate_has_an_edge(run: Run, file: [u8], filter: Filter) {
+  require run.is_candidate_in(file, filter)
+  claim is_edge(file, run.encoding, filter, run.start + filter * run.encoding.width - 1)
+  claim ends_char(file, run.encoding, run.start + filter * run.encoding.width - 1)
+
+  cases run.encoding, filter
+}
+
+proof fn candidate_is_listed(edges: [Int], file: [u8], filter: Filter, at: Int, run: Run) {
+  require file.size <= 1 << 48, at >= file.size + 2, run.is_candidate_in(file, filter)
+  require edges == edges_in(file, run.encoding, filter, 0, at),
+    is_scanned(edges, file, run.encoding, filter, at)
+  claim runs_of(edges, run.encoding, filter).has(run)
+
+  encoding = run.encoding
+  edge = run.start + filter * encoding.width - 1
+  candidate_has_an_edge(run, file, filter)
+  prove range_list(0, at)[edge] == edge
+  filter_is(range_list(0, at), p => is_edge(file, encoding, filter, p))
+  prove edges.has(edge)
+  unfold is_scanned(edges, file, encoding, filter, at)
+  prove edges.size % 2 == 0
+  if edges.find(edge) is some(i) {
+    found = runs_of(edges, encoding, filter)[i / 2]
+    prove found.is_candidate_in(file, filter) and found.encoding == encoding
+    prove i % 2 == 0
+    prove found.start == run.start
+    runs.candidates_are_apart(found, run, file, filter)
+  }
+}
+
+proof fn edges_give_candidates(
+  edges: [Int],
+  file: [u8],
+  encoding: Encoding,
+  filter: Filter,
+  at: Int,
+) {
+  require file.size <= 1 << 48,
+    at >= file.size + 2,
+    edges == edges_in(file, encoding, filter, 0, at)
+  claim are_all_candidates(runs_of(edges, encoding, filter), file, encoding, filter)
+
+  scanned_so_far(file, encoding, filter, at)
+  found = runs_of(edges, encoding, filter)
+  prove every run: Run {
+    if run.encoding == encoding and run.is_candidate_in(file, filter) { found.has(run) }
+  } by {
+    candidate_is_listed(edges, file, filter, at, run)
+  }
+
+  unfold is_scanned(edges, file, encoding, filter, at)
+  prove every run in found {
+    run.encoding == encoding and run.is_candidate_in(file, filter)
+  }
+
+  prove every j in 0..found.size, i in 0..j { found[i].end < found[j].start } by {
+    prove edges[2 * i] < edges[2 * j]
+    prove found[i].start < found[j].start
+    runs.candidates_are_apart(found[i], found[j], file, filter)
+  }
+}
+
+spec fn is_long(run: Run, min_length: Int) -> Bool {
+  run.end - run.start >= min_length * run.encoding.width
+}
+
+proof fn long_ones_are_all(
+  found: [Run],
+  file: [u8],
+  encoding: Encoding,
+  filter: Filter,
+  min_length: Int,
+) {
+  require are_all_candidates(found, file, encoding, filter), min_length >= filter
+  claim are_all_candidates(
+    found.filter(run => is_long(run, min_length)),
+    file,
+    encoding,
+    min_length,
+  )
+
+  unfold are_all_candidates(found, file, encoding, filter)
+  long = found.filter(run => is_long(run, min_length))
+  filter_is(found, run => is_long(run, min_length))
+  prove every j in 0..long.size, i in 0..j { long[i].end < long[j].start }
+  prove every run: Run {
+    if run.encoding == encoding and run.is_candidate_in(file, min_length) { long.has(run) }
+  } by {
+    prove run.is_candidate_in(file, filter)
+  }
+}
