@@ -1,5 +1,4 @@
 // A plain version of the command, and ways to build files, for the tests of every module.
-import ./overlaps
 import ./rating { Kind }
 import ./runs { Encoding, Run }
 import ./sheets { Sheet }
@@ -25,18 +24,46 @@ pub fn plain_scan(file: [u8], min_length: Int) -> List<Run> {
   found
 }
 
+fn plain_text(file: [u8], run: Run) -> List<u8> {
+  file[run.start..run.end].filter(byte => byte != 0)
+}
+
+fn plain_score(file: [u8], run: Run, min_length: Int) -> Int {
+  text = plain_text(file, run)
+  if text.size < min_length { 0 } else { rating.rate(text).score }
+}
+
+// Settles the overlaps as NOTES.md says. It shares only the score with the real code.
 pub fn plain_strings(file: [u8], min_length: Int) -> List<Run> {
-  var strings = plain_scan(file, min_length)
-  overlaps.settle(file, edit strings, min_length)
-  strings
+  var found = plain_scan(file, min_length)
+  for i in 1..found.size {
+    (first, second) = (found[i - 1], found[i])
+    if first.end <= second.start { continue }
+    choices = [
+      first,
+      second,
+      Run { ..first, end: first.end - 1 },
+      Run { ..second, start: second.start + 2 },
+    ]
+    scores = choices.map(run => plain_score(file, run, min_length))
+    first_wins = if scores[0] < 12 or scores[1] < 12 {
+      scores[0] >= scores[1]
+    } else {
+      scores[0] + scores[3] + 8 >= scores[2] + scores[1]
+    }
+
+    if first_wins { found[i] = choices[3] } else { found[i - 1] = choices[2] }
+  }
+
+  found.filter(run => plain_text(file, run).size >= min_length)
 }
 
 // Works on the whole file at once, and on one string at a time.
 pub fn plain_report(file: [u8], previous: [u8], min_length: Int, kinds: [Kind]) -> Text {
-  known = Set.of(plain_strings(previous, min_length).map(run => run.text(previous)))
+  known = Set.of(plain_strings(previous, min_length).map(run => plain_text(previous, run)))
   var lines = List<(Int, Text)>()
   for run in plain_strings(file, min_length) {
-    text = run.text(file)
+    text = plain_text(file, run)
     (score, kind) = (rating.rate(text).score, rating.rate(text).kind)
     if known.has(text) or not kinds.has(kind) { continue }
     place = "0x{run.start.hex(8)}\t{run.end - run.start}"

@@ -41,6 +41,8 @@ fn winner(narrow: Bid, wide: Bid) -> Encoding {
 
 // Returns the run without the character that it could share.
 fn trimmed(run: Run) -> Run {
+  claim result == without_shared_char(run)
+
   match run.encoding {
     :narrow => Run { ..run, end: run.end - 1 }
     :wide => Run { ..run, start: run.start + 2 }
@@ -56,106 +58,51 @@ fn bid(file: [u8], run: Run, min_length: MinLength) -> Bid {
   }
 }
 
-fn narrow_wins(file: [u8], narrow: Run, wide: Run, min_length: MinLength) -> Bool {
-  winner(bid(file, narrow, min_length), bid(file, wide, min_length)) is :narrow
+pub spec fn share_a_byte(narrow: Run, wide: Run) -> Bool {
+  narrow.encoding is :narrow and wide.encoding is :wide and narrow.end == wide.start + 1
 }
 
-fn share_a_byte(first: Run, second: Run) -> Bool {
-  first.encoding is :narrow and second.encoding is :wide and first.end == second.start + 1
-}
-
-// Says whether the runs have the shape that the comment at the top of this file describes.
-fn are_candidates(candidates: [Run]) -> Bool {
-  candidates.all(run => run.char_count() >= 2) and every i in 1..candidates.size {
-    candidates[i - 1].end <= candidates[i].start or share_a_byte(candidates[i - 1], candidates[i])
+pub spec fn without_shared_char(run: Run) -> Run {
+  match run.encoding {
+    :narrow => Run { ..run, end: max(run.end - 1, 0) }
+    :wide => Run { ..run, start: min(run.start + 2, 1 << 56) }
   }
 }
 
-// No byte is in two of the runs, which are in the order of the file.
-pub spec fn are_apart(settled: [Run]) -> Bool {
-  every j in 0..settled.size, i in 0..j { settled[i].end <= settled[j].start }
+spec fn score_if_reported(text: [u8], min_length: Int) -> Int {
+  if text.size < min_length { 0 } else { rating.score_of(text) }
 }
 
-// Says whether the candidate at `at` is a wide run that loses its first character.
-spec fn loses_start(file: [u8], candidates: [Run], at: Int, min_length: MinLength) -> Bool {
-  at > 0
-    and share_a_byte(candidates[at - 1], candidates[at])
-    and narrow_wins(file, candidates[at - 1], candidates[at], min_length)
+// The rule for an overlap, in terms of the two runs' whole texts. It shares only the score with the
+// code.
+pub spec fn narrow_keeps_byte(narrow: [u8], wide: [u8], min_length: Int) -> Bool {
+  opaque
+
+  if narrow.is_empty() or wide.is_empty() { return true }
+  (narrow_score, wide_score) = (rating.score_of(narrow), rating.score_of(wide))
+  if narrow_score < 12 or wide_score < 12 { return narrow_score >= wide_score }
+  narrow_score + 8 + score_if_reported(wide[1..], min_length)
+    >= score_if_reported(narrow[..narrow.size - 1], min_length) + wide_score
 }
 
-// Says whether it's a narrow run that loses its last character.
-spec fn loses_end(file: [u8], candidates: [Run], at: Int, min_length: MinLength) -> Bool {
-  at + 1 < candidates.size
-    and share_a_byte(candidates[at], candidates[at + 1])
-    and not narrow_wins(file, candidates[at], candidates[at + 1], min_length)
-}
-
-// Says whether `run` is what should be left of the candidate at `at`.
-spec fn is_left_of(
-  run: Run,
-  file: [u8],
-  candidates: [Run],
-  at: Int,
-  min_length: MinLength,
-) -> Bool {
-  was = candidates[at]
-  run.encoding == was.encoding
-    and run.start == was.start + if loses_start(file, candidates, at, min_length) { 2 } else { 0 }
-    and run.end == was.end - if loses_end(file, candidates, at, min_length) { 1 } else { 0 }
-}
-
-fn trim_losers(file: [u8], edit candidates: [Run], min_length: MinLength) {
-  require are_candidates(candidates)
-  claim are_apart(candidates)
-  claim every at, run in candidates { is_left_of(run, file, old candidates, at, min_length) }
-
-  for i in 1..candidates.size {
-    invariant every j in 0..min(i, candidates.size), k in 0..j {
-      candidates[k].end <= candidates[j].start
-    }
-
-    invariant every k in 0..i - 1 {
-      is_left_of(candidates[k], file, old candidates, k, min_length)
-    }
-
-    invariant every k in i..candidates.size { candidates[k] == (old candidates)[k] }
-    invariant if i <= candidates.size {
-      was = (old candidates)[i - 1]
-      candidates[i - 1]
-        == if loses_start(file, old candidates, i - 1, min_length) { trimmed(was) } else { was }
-    }
-
-    (first, second) = (candidates[i - 1], candidates[i])
-    if not share_a_byte(first, second) { continue }
-    if narrow_wins(file, first, second, min_length) {
-      candidates[i] = trimmed(second)
-    } else {
-      candidates[i - 1] = trimmed(first)
-    }
-  }
-}
-
-// Takes each shared byte from the run that loses it, and drops that run if it's then too short.
-pub fn settle(file: [u8], edit candidates: List<Run>, min_length: MinLength) {
-  require are_candidates(candidates)
-  claim are_apart(candidates)
-  claim if every run in old candidates { run.is_text_in(file) } {
-    every run in candidates { run.is_text_in(file) }
+// Takes the shared byte from the run that loses it, which may then be too short to report.
+pub fn settle(file: [u8], narrow: Run, wide: Run, min_length: MinLength) -> [Run; 2] {
+  proved require share_a_byte(narrow, wide)
+    and narrow.start < narrow.end
+    and wide.start + 2 <= wide.end
+  claim result[0].end <= result[1].start
+  claim if narrow_keeps_byte(narrow.text_in(file), wide.text_in(file), min_length) {
+    result[0] == narrow and result[1] == without_shared_char(wide)
+  } else {
+    result[0] == without_shared_char(narrow) and result[1] == wide
   }
 
-  // Nothing is made up, and a run that keeps enough characters is never lost.
-  claim every run in candidates {
-    any at in 0..old candidates.size { is_left_of(run, file, old candidates, at, min_length) }
+  keeper = winner(bid(file, narrow, min_length), bid(file, wide, min_length))
+  prove without_shared_char(narrow).text_in(file)
+    == narrow.text_in(file)[..narrow.end - narrow.start - 1]
+  prove without_shared_char(wide).text_in(file) == wide.text_in(file)[1..]
+  match keeper {
+    :narrow => [narrow, trimmed(wide)]
+    :wide => [trimmed(narrow), wide]
   }
-
-  claim every at, was in old candidates {
-    loses = loses_start(file, old candidates, at, min_length)
-      or loses_end(file, old candidates, at, min_length)
-    if was.char_count() - Int(loses) >= min_length {
-      any run in candidates { is_left_of(run, file, old candidates, at, min_length) }
-    }
-  }
-
-  trim_losers(file, edit candidates, min_length)
-  candidates.retain(run => run.char_count() >= min_length)
 }

@@ -1,9 +1,19 @@
-import ./helpers { Piece, ShortLength, file_of, plain_scan, wide }
+import ./findings
+import ./helpers { Piece, Sample, ShortLength, file_of, plain_scan, plain_strings, wide }
+import ./scanner { Scanner }
+import ./spans
+
+fn settled(file: [u8], min_length: MinLength) -> List<Run> {
+  var scanner = Scanner.new(), bytes = concat([file, "a".repeat(spans.copy_step)])
+  findings.find_strings(edit scanner, edit bytes, min_length).map(span => Run {
+    start: span.start,
+    end: span.start + spans.byte_count(span.size, span.style),
+    encoding: spans.encoding_of(span.style),
+  })
+}
 
 fn settled_texts(file: [u8]) -> List<Text> {
-  var found = plain_scan(file, 4)
-  settle(file, edit found, 4)
-  found.map(run => run.text(file).utf8_lossy())
+  settled(file, 4).map(run => run.text(file).utf8_lossy())
 }
 
 test "a narrow string keeps its last character when a wide one follows its zero" {
@@ -29,14 +39,22 @@ test "a tie goes to the narrow run" {
   expect winner(Bid { whole: 30, trimmed: 25 }, Bid { whole: 90, trimmed: 76 }) == :wide
 }
 
+test "each pair of samples is settled as the plain version does it" {
+  (first, second) = (each(Sample.all).text, each(Sample.all).text)
+  for between in ["", "\0", "s", "/", " \0"] {
+    file = concat([first, between, wide(second)])
+    for length in [2, 4, 5] { expect settled(file, length) == plain_strings(file, length) }
+  }
+}
+
 test "each byte of a candidate is in exactly one string, unless its run became too short" (
   pieces: List<Piece>,
   length: ShortLength,
 ) {
   file = file_of(pieces)
   candidates = plain_scan(file, length)
-  var found = copy candidates, owners = List.filled(file.size, 0)
-  settle(file, edit found, length)
+  found = settled(file, length)
+  var owners = List.filled(file.size, 0)
   for run in found {
     for at in run.start..run.end { owners[at] += 1 }
   }

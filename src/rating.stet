@@ -26,8 +26,15 @@ pub fn rate(text: [u8]) -> Rating {
   Rating { score: as_words, kind: kind_unless_path(as_words) }
 }
 
+// No real text is too long to have a score.
+pub spec fn score_of(text: [u8]) -> Int {
+  if text.size <= Size.max_items() { rate(text).score } else { 0 }
+}
+
 pub fn rate_run(file: [u8], run: Run) -> Rating {
   require run.start <= run.end <= file.size
+  claim result == rate(run.text_in(file))
 
+  prove if run.encoding is :narrow { run.text_in(file) == file[run.start..run.end] }
   if run.encoding is :narrow { rate(file[run.start..run.end]) } else { rate(run.text(file)) }
 }

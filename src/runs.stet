@@ -33,6 +33,17 @@ pub spec fn Run.is_text_in(self, file: [u8]) -> Bool {
     }
 }
 
+// The run's characters, a byte for each.
+pub spec fn Run.text_in(self, file: [u8]) -> [u8] {
+  opaque
+
+  claim result.size == max(@end - @start, 0) / @encoding.width
+  claim every i in 0..result.size { result[i] == (file.get(@start + i * @encoding.width) else 0) }
+
+  range_list(0, max(@end - @start, 0) / @encoding.width)
+    .map(i => file.get(@start + i * @encoding.width) else 0)
+}
+
 // A whole character of this encoding starts at `at`.
 pub spec fn has_char_at(file: [u8], at: Int, encoding: Encoding) -> Bool {
   0 <= at <= file.size - encoding.width
@@ -40,10 +51,14 @@ pub spec fn has_char_at(file: [u8], at: Int, encoding: Encoding) -> Bool {
     and (encoding is :narrow or file[at + 1] == 0)
 }
 
+pub spec fn Run.is_long(self, min_length: Int) -> Bool {
+  @end - @start >= min_length * @encoding.width
+}
+
 // What a plain scan finds: text that's long enough, and has no character just before or after it.
 pub spec fn Run.is_candidate_in(self, file: [u8], min_length: Int) -> Bool {
   @is_text_in(file)
-    and @end - @start >= min_length * @encoding.width
+    and @is_long(min_length)
     and not has_char_at(file, @start - @encoding.width, @encoding)
     and not has_char_at(file, @end, @encoding)
 }
@@ -71,6 +86,8 @@ pub fn Run.copy_text(self, file: [u8], edit out: List<u8>) {
 }
 
 pub fn Run.text(self, file: [u8]) -> List<u8> {
+  claim result == @text_in(file)
+
   var text = List<u8>()
   @copy_text(file, edit text)
   text

@@ -37,7 +37,11 @@ pub type Candidates {
 }
   claim @edge_count <= @edges.size
 
-pub inline fn Candidates.size(self) -> Size { @edge_count / 2 }
+pub inline fn Candidates.size(self) -> Size {
+  claim result == @runs().size
+
+  @edge_count / 2
+}
 
 // All the runs that `run` returns.
 pub spec fn Candidates.runs(self) -> [Run] {
@@ -67,7 +71,7 @@ pub spec fn are_all_candidates(
 // A character is marked at its last byte. So a run's first edge is at the last byte of its first
 // `filter` characters, and its second is at the last byte of the character that would come next.
 pub inline fn Candidates.run(self, number: Size) -> Run {
-  claim @runs().size == @size() and result == @runs()[number]
+  claim result == @runs()[number]
   proved require number < @size()
 
   (pair, width) = (@edges[2 * number..2 * number + 2], @encoding.width)
@@ -75,7 +79,7 @@ pub inline fn Candidates.run(self, number: Size) -> Run {
 }
 
 fn Candidates.drop_shorter(edit self, min_length: MinLength) {
-  claim @runs() == (old self).runs().filter(run => is_long(run, min_length))
+  claim @runs() == (old self).runs().filter(run => run.is_long(min_length))
 
   spec all = @runs()
   var kept: Size = 0
@@ -83,7 +87,7 @@ fn Candidates.drop_shorter(edit self, min_length: MinLength) {
     invariant kept % 2 == 0 and kept <= 2 * number and @edges.size == (old @edges).size
     invariant every i in 2 * number..@edges.size { @edges[i] == (old @edges)[i] }
     invariant runs_of(@edges[..kept], @encoding, @filter)
-      == all[..number].filter(run => is_long(run, min_length))
+      == all[..number].filter(run => run.is_long(min_length))
 
     spec before = @edges[..kept]
     is_long_enough = @run(number).char_count() >= min_length
@@ -91,7 +95,7 @@ fn Candidates.drop_shorter(edit self, min_length: MinLength) {
     prove @edges[..kept] == before
     prove runs_of(@edges[..kept + 2], @encoding, @filter)
       == runs_of(before, @encoding, @filter) + [all[number]]
-    prove is_long_enough == is_long(all[number], min_length)
+    prove is_long_enough == all[number].is_long(min_length)
     prove all[..number + 1] == all[..number] + [all[number]]
     kept += 2 * Int(is_long_enough)
   }

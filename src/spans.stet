@@ -27,15 +27,44 @@ pub data Span { start: Size, size: Size, style: Style = 0 }
 
 pub inline fn Span.text(self, bytes: [u8]) -> [u8] { bytes[@start..@start + @size] }
 
+// Where the string is in its section of the file.
+pub spec fn Span.run(self) -> Run {
+  encoding = encoding_of(@style)
+  Run { start: @start, end: min(@start + @size * encoding.width, 1 << 56), encoding }
+}
+
+// The string's text in `bytes` is what the file has at its offset and length.
+pub spec fn Span.reads_back(self, bytes: [u8], file: [u8]) -> Bool {
+  @run().is_text_in(file)
+    and @start + @size <= bytes.size
+    and bytes[@start..@start + @size] == @run().text_in(file)
+}
+
+pub spec fn Span.is_path(self) -> Bool { @style >= path_style }
+
 pub inline fn Span.mark_as_path(edit self) { @style |= path_style }
 
 pub inline fn of_narrow(run: Run) -> Span { Span { start: run.start, size: run.byte_count() } }
 
 // Moves a wide run's characters together, at its start.
 pub inline fn of_run(edit bytes: [u8], run: Run) -> Span {
+  proved require run.start <= run.end <= bytes.size
+    and (run.end - run.start) % run.encoding.width == 0
+  claim result.run() == run and not result.is_path()
+  claim result.text(bytes) == run.text_in(old bytes)
+  claim every at in 0..bytes.size { run.start <= at < run.end or bytes[at] == (old bytes)[at] }
+
   if run.encoding is :narrow { return of_narrow(run) }
   edit text = bytes[run.start..run.end]
-  for i in 1..text.size / 2 { text[i] = text[2 * i] }
+  spec wide = text
+  for i in 1..text.size / 2 {
+    invariant every k in 0..text.size {
+      text[k] == if k < min(i, text.size / 2) { wide[2 * k] } else { wide[k] }
+    }
+
+    text[i] = text[2 * i]
+  }
+
   Span { start: run.start, size: text.size / 2, style: wide_style }
 }
 

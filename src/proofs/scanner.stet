@@ -390,10 +390,6 @@ proof fn edges_give_candidates(
   }
 }
 
-spec fn is_long(run: Run, min_length: Int) -> Bool {
-  run.end - run.start >= min_length * run.encoding.width
-}
-
 proof fn long_ones_are_all(
   found: [Run],
   file: [u8],
@@ -402,16 +398,11 @@ proof fn long_ones_are_all(
   min_length: Int,
 ) {
   require are_all_candidates(found, file, encoding, filter), min_length >= filter
-  claim are_all_candidates(
-    found.filter(run => is_long(run, min_length)),
-    file,
-    encoding,
-    min_length,
-  )
+  claim are_all_candidates(found.filter(run => run.is_long(min_length)), file, encoding, min_length)
 
   unfold are_all_candidates(found, file, encoding, filter)
-  long = found.filter(run => is_long(run, min_length))
-  filter_is(found, run => is_long(run, min_length))
+  long = found.filter(run => run.is_long(min_length))
+  filter_is(found, run => run.is_long(min_length))
   prove every j in 0..long.size, i in 0..j { long[i].end < long[j].start }
   prove every run: Run {
     if run.encoding == encoding and run.is_candidate_in(file, min_length) { long.has(run) }
