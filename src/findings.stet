@@ -7,7 +7,7 @@ import ./scanner { Scanner, are_all_candidates }
 import ./spans { Span, copy_step }
 
 // The candidate shares a byte with another, whose reading is better.
-spec fn loses_overlap(candidate: Run, file: [u8], min_length: Int) -> Bool {
+pub spec fn loses_overlap(candidate: Run, file: [u8], min_length: Int) -> Bool {
   opaque
 
   any other: Run {
@@ -15,14 +15,14 @@ spec fn loses_overlap(candidate: Run, file: [u8], min_length: Int) -> Bool {
   }
 }
 
-spec fn loses_to(run: Run, other: Run, file: [u8], min_length: Int) -> Bool {
+pub spec fn loses_to(run: Run, other: Run, file: [u8], min_length: Int) -> Bool {
   (share_a_byte(run, other)
       and not narrow_keeps_byte(run.text_in(file), other.text_in(file), min_length))
     or (share_a_byte(other, run)
       and narrow_keeps_byte(other.text_in(file), run.text_in(file), min_length))
 }
 
-spec fn left_of(candidate: Run, file: [u8], min_length: Int) -> Run {
+pub spec fn left_of(candidate: Run, file: [u8], min_length: Int) -> Run {
   if loses_overlap(candidate, file, min_length) {
     without_shared_char(candidate)
   } else {

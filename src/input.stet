@@ -50,6 +50,23 @@ pub fn Input.section_count(self, size: SectionSize) -> Size {
   }
 }
 
+// The buffer starts at `base` in the file, and `start..end` in it is a copy of the section that
+// begins in `from..from + size`, with spare bytes after it.
+spec fn has_section(
+  buffer: [u8],
+  place: (Size, Size, Size),
+  file: [u8],
+  from: Int,
+  size: Int,
+) -> Bool {
+  (base, start, end) = place
+  start <= end
+    and end + copy_step <= buffer.size
+    and base + end <= file.size
+    and sections.is_section(base + start, base + end, file, from, size)
+    and buffer[start..end] == file[base + start..base + end]
+}
+
 // Reads the section that begins in `from..from + size`. Returns where the buffer starts in the
 // file, and where the section starts and ends in the buffer.
 fn read_section(
@@ -59,9 +76,26 @@ fn read_section(
   size: SectionSize,
   edit buffer: List<u8>,
 ) -> (Size, Size, Size) {
+  require from <= file_size
+  claim never uses files except [files.read]
+
+  // This holds if nothing changes the file meanwhile.
+  claim every contents: List<u8> {
+    if succeeds and io.holds(file.name, contents) and contents.size == file_size {
+      has_section(buffer, result, contents, from, size)
+    }
+  }
+
   base = max(from - margin, 0)
   var filled: Size = 0, wanted = from - base + size + margin
   loop {
+    invariant filled <= wanted and filled <= buffer.size and wanted > from - base
+    invariant every contents: List<u8> {
+      if io.holds(file.name, contents) and contents.size == file_size {
+        base + filled <= file_size and buffer[..filled] == contents[base..base + filled]
+      }
+    }
+
     wanted = min(wanted, file_size - base)
     buffer.grow_to(wanted + copy_step, 0)
     if file.read_at(base + filled, edit buffer[filled..wanted]) < wanted - filled {
@@ -69,6 +103,22 @@ fn read_section(
     }
 
     (start, end) = sections.find(buffer[..wanted], from - base, size)
+    prove every contents: List<u8> {
+      if io.holds(file.name, contents) and contents.size == file_size {
+        buffer[..wanted] == contents[base..base + wanted]
+      }
+    }
+
+    prove every contents: List<u8> {
+      if io.holds(file.name, contents)
+          and contents.size == file_size
+          and (end < wanted or base + wanted == file_size) {
+        sections.is_section(base + start, base + end, contents, from, size)
+      }
+    } by {
+      sections.window_has_section(contents, base, buffer[..wanted], from, size, start, end)
+    }
+
     if end < wanted or base + wanted == file_size { return (base, start, end) }
 
     // The last string goes on past what has been read.
@@ -83,6 +133,8 @@ fn copy_section(
   size: SectionSize,
   edit buffer: List<u8>,
 ) -> (Size, Size, Size) {
+  claim has_section(buffer, result, bytes, from, size)
+
   (start, end) = sections.find(bytes, from, size)
   buffer.grow_to(end - start + copy_step, 0)
   buffer[..end - start].copy_from(bytes[start..end])
