@@ -5,58 +5,11 @@
 import masks
 import ./bit_lists
 import ./pages { Pages }
-import ./spans { Span, Style }
-
-// A record is a 32-bit header and then the text, with a byte for each character. From its lowest
-// bit, the header has the number of characters, the style, and where it starts in the section.
-pub const header_size = 4
-const style_shift = 10
-const start_shift = 12
-const max_start = (1 << (32 - start_shift)) - 1
-
-// As a number of characters, this says that the start and the number follow, in 64 bits each.
-const long_form = (1 << style_shift) - 1
-const long_header_size = header_size + 16
+import ./records { write_record }
+import ./spans { Span }
 
 // Scores below this are sorted by counting. Higher ones are rare, and are left to `rank`.
 const counted_scores = 512
-
-pub data Header { start: Size, char_count: Size, style: Style, text_at: Size }
-
-// Reads the header of the record at `at`.
-pub inline fn read_header(records: [u8], at: Size) -> Header {
-  bits = Int(records.load_le32(at))
-  style = u8((bits >> style_shift) & 3)
-  char_count = bits & long_form
-  if char_count != long_form {
-    return Header { start: bits >> start_shift, char_count, style, text_at: at + header_size }
-  }
-
-  Header {
-    start: Int(records.load_le64(at + header_size)),
-    char_count: Int(records.load_le64(at + header_size + 8)),
-    style,
-    text_at: at + long_header_size,
-  }
-}
-
-inline fn has_long_form(span: Span) -> Bool { span.size >= long_form or span.start > max_start }
-
-// Writes a record at `at`, and returns where it ends.
-inline fn write_record(bytes: [u8], span: Span, edit records: [u8], at: Size) -> Size {
-  style = Int(span.style) << style_shift
-  if has_long_form(span) {
-    records.store_le32(at, u32(style | long_form))
-    records.store_le64(at + header_size, u64(span.start))
-    records.store_le64(at + header_size + 8, u64(span.size))
-    records[at + long_header_size..][..span.size].copy_from(span.text(bytes))
-    return at + long_header_size + span.size
-  }
-
-  spans.copy_in_steps(bytes, span.start, span.size, edit records, at + header_size)
-  records.store_le32(at, u32((span.start << start_shift) + style + span.size))
-  at + header_size + span.size
-}
 
 // `count` records that have one score, in the order of the file, at `start..end` in their section's
 // page.
@@ -104,15 +57,11 @@ pub simd fn Packer.pack(edit self, offset: Size, bytes: [u8], strings: [Span], s
   require scores.size == strings.size
 
   if strings.is_empty() { return }
-  var size = strings.size * header_size
-  for span in strings {
-    size += span.size
-    if has_long_form(span) { size += long_header_size - header_size }
-  }
+  size = records.total_size(strings)
 
   // Most strings score nothing, so they're written without being sorted.
   (page, base) = @pages.allot(size)
-  edit records = @pages.page(page)
+  edit out = @pages.page(page)
   var groups = List<Group>(), at = base, others = List<Size>(), other_count: Size = 0
   for first in 0..strings.size by 64 {
     (zeros, rest) = split_zeros(scores[first..])
@@ -120,7 +69,7 @@ pub simd fn Packer.pack(edit self, offset: Size, bytes: [u8], strings: [Span], s
     other_count = bit_lists.add(rest, edit others, other_count, bit => first + bit)
     var left = zeros
     while left != 0 {
-      at = write_record(bytes, strings[first + masks.first_set_bit(left)], edit records, at)
+      at = write_record(bytes, strings[first + masks.first_set_bit(left)], edit out, at)
       left = masks.clear_first_set_bit(left)
     }
   }
@@ -134,7 +83,7 @@ pub simd fn Packer.pack(edit self, offset: Size, bytes: [u8], strings: [Span], s
   while next < order.size {
     (start, first, score) = (at, next, scores[order[next]])
     while next < order.size and scores[order[next]] == score {
-      at = write_record(bytes, strings[order[next]], edit records, at)
+      at = write_record(bytes, strings[order[next]], edit out, at)
       next += 1
     }
 

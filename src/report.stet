@@ -2,6 +2,7 @@
 //
 // Each column is stored at a fixed size, and the next one overwrites what it didn't need.
 import ./ranking { Group, Ranking }
+import ./records
 import ./spans { Style, copy_step }
 import ./tables
 
@@ -55,7 +56,7 @@ const columns_room = 3 * max_label_size + 7
 // A line is at most this much longer than its record, apart from its middle columns. It has an
 // offset, a tab, a length and a newline in place of the header. A length of more than four digits
 // takes no more room than its long header did.
-const max_growth = 17 + 1 + 4 + 1 - ranking.header_size
+const max_growth = 17 + 1 + 4 + 1 - records.header_size
 
 // Writes a line's columns before its text, and returns their size.
 inline fn write_columns(
@@ -94,10 +95,10 @@ simd fn write_lines(
   edit out: [u8],
   from: Size,
 ) -> Size {
-  (base, records, end) = (ranked.sections[group.section].offset, ranked.page_of(group), group.end)
+  (base, page, end) = (ranked.sections[group.section].offset, ranked.page_of(group), group.end)
   var at = from, next = group.start
   while next < end {
-    header = ranking.read_header(records, next)
+    header = records.read_header(page, next)
     offset = base + header.start
     if (offset >> low_offset_bits) != prefix.high {
       prefix = OffsetPrefix(offset >> low_offset_bits)
@@ -106,7 +107,7 @@ simd fn write_lines(
     byte_count = spans.byte_count(header.char_count, header.style)
     middle = middles[header.style]
     at += write_columns(prefix.label, offset, byte_count, middle, edit out[at..at + columns_room])
-    spans.copy_in_steps(records, header.text_at, header.char_count, edit out, at)
+    spans.copy_in_steps(page, header.text_at, header.char_count, edit out, at)
     out[at + header.char_count] = '\n'
     at += header.char_count + 1
     next = header.text_at + header.char_count
@@ -143,8 +144,8 @@ pub fn format(ranked: Ranking, batch: [Group]) -> List<u8> {
     for i, group in groups {
       // Most groups are small, and each is somewhere else in memory.
       if groups.get(i + 3) is some(later) {
-        records = ranked.page_of(later)[later.start..later.end]
-        for line in 0..min(records.size, 1024) by 64 { records.prefetch(line) }
+        upcoming = ranked.page_of(later)[later.start..later.end]
+        for line in 0..min(upcoming.size, 1024) by 64 { upcoming.prefetch(line) }
       }
 
       out.grow_to(at + max_size(group, middle_size) + columns_room + copy_step, 0)

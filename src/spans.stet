@@ -73,6 +73,9 @@ pub const copy_step = 32
 
 // Copies `size` bytes, and up to `copy_step` more. Both slices need room for those.
 pub inline fn copy_in_steps(source: [u8], from: Size, size: Size, edit out: [u8], to: Size) {
+  claim from + size <= source.size and to + size <= out.size
+  claim out[..to] == (old out)[..to] and out[to..to + size] == source[from..from + size]
+
   out[to..to + copy_step].copy_from(source[from..from + copy_step])
   if size > copy_step {
     copy_rest(source[from..from + size], edit out[to..to + size])
@@ -82,9 +85,13 @@ pub inline fn copy_in_steps(source: [u8], from: Size, size: Size, edit out: [u8]
 // Copies all but the first step. The last one overlaps the one before it.
 inline fn copy_rest(text: [u8], edit out: [u8]) {
   require out.size == text.size > copy_step
+  proved require out[..copy_step] == text[..copy_step]
+  claim out == text
 
   last = text.size - copy_step
   for at in copy_step..last by copy_step {
+    invariant every i in 0..min(at, text.size) { out[i] == text[i] }
+
     out[at..at + copy_step].copy_from(text[at..at + copy_step])
   }
 
