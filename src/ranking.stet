@@ -2,39 +2,159 @@
 //
 // Each section's strings are packed with their texts, in a *group* for each score. Only the groups
 // are ranked after that, so a text never moves again, and the report reads each group in one sweep.
+part proofs/ranking
+
 import masks
 import ./bit_lists
 import ./pages { Pages }
-import ./records { write_record }
-import ./spans { Span }
+import ./records { record, write_record }
+import ./spans { Span, Style }
 
 // Scores below this are sorted by counting. Higher ones are rare, and are left to `rank`.
 const counted_scores = 512
 
+// All that the report says of one string.
+pub spec data Finding { offset: Int, score: Int, style: Style, text: List<u8> }
+
+// The findings of the section that's at this offset in the file.
+pub spec fn findings_of(offset: Int, bytes: [u8], strings: [Span], scores: [Size]) -> [Finding] {
+  range_list(0, strings.size).map(i => finding_at(offset, bytes, strings, scores, i))
+}
+
+spec fn finding_at(offset: Int, bytes: [u8], strings: [Span], scores: [Size], i: Int) -> Finding {
+  span = strings.get(i) else Span { start: 0, size: 0 }
+  Finding {
+    offset: offset + span.start,
+    score: scores.get(i) else 0,
+    style: span.style,
+    text: span.text_in(bytes),
+  }
+}
+
+// For each score, the two lists have the same findings, in the same order.
+pub spec fn are_same_by_score(a: [Finding], b: [Finding]) -> Bool {
+  opaque
+
+  every score: Int { with_score(a, score) == with_score(b, score) }
+}
+
+spec fn with_score(findings: [Finding], score: Int) -> [Finding] {
+  findings.filter(finding => finding.score == score)
+}
+
 // `count` records that have one score, in the order of the file, at `start..end` in their section's
 // page.
-pub data Group { score: Size, section: u32 = 0, count: u32, start: Size, end: Size }
+pub data Group {
+  score: Size,
+  section: u32 = 0,
+  count: u32,
+  start: Size,
+  end: Size,
+  findings: ProofOnly<List<Finding>>,
+}
 
 // `offset` is where the section is in the file, and `page` is the number of its records' page.
-pub data Section { offset: Size, page: Size }
+pub data Section { offset: Size, page: Size, findings: ProofOnly<List<Finding>> }
+
+// The records of a section that's at this offset.
+pub spec fn records_of(findings: [Finding], offset: Int) -> [u8] {
+  findings.flat_map(finding => record(finding.offset - offset, finding.style, finding.text))
+}
+
+// The page really has the records of the group's findings, and they all have its score.
+pub spec fn Group.is_in(self, page: [u8], offset: Int) -> Bool {
+  @start <= @end <= page.size
+    and page[@start..@end] == records_of(@findings, offset)
+    and every finding in @findings {
+      finding.score == @score and 0 <= finding.offset - offset <= 1 << 56
+    }
+}
+
+pub spec fn findings_in(groups: [Group]) -> [Finding] { groups.flat_map(group => group.findings) }
+
+// The groups have each of the section's findings once, and equal scores are still in order.
+spec fn is_packed(section: Section, groups: [Group], page: [u8]) -> Bool {
+  opaque
+
+  (every group in groups { group.is_in(page, section.offset) })
+    and are_same_by_score(findings_in(groups), section.findings)
+}
 
 // The strings of the sections that one core has searched. A group's section has no number yet.
 pub type Packer { pages: Pages = Pages.new(), sections: List<(Section, List<Group>)> = [] }
+  claim every entry in @sections {
+    entry.0.page < @pages.count() and is_packed(entry.0, entry.1, @pages.taken(entry.0.page))
+  }
 
-pub fn Packer.new() -> Packer { Packer {} }
+// A section's offset and its findings.
+pub spec data Searched { offset: Int, findings: List<Finding> }
+
+spec fn Section.searched(self) -> Searched { Searched { offset: @offset, findings: @findings } }
+
+pub spec fn Packer.searched(self) -> [Searched] { @sections.map(entry => entry.0.searched()) }
+
+pub fn Packer.new() -> Packer {
+  claim result.searched().is_empty()
+
+  Packer {}
+}
 
 // Returns the indexes by rising score. Equal scores stay in the order that they were in, and so do
 // all those from `counted_scores` up, which come last.
 fn order_by_score(indexes: [Size], scores: [Size]) -> List<Size> {
+  claim every score: Int {
+    scoring(result, scores, score) == scoring(indexes, scores, score)
+  }
+
   var next = [0; counted_scores + 1], total = 0
-  for i in indexes { next[min(scores[i], counted_scores)] += 1 }
-  for edit count in next { (count, total) = (total, total + count) }
+  for done, i in indexes {
+    invariant every b in 0..=counted_scores { next[b] == bucket(indexes[..done], scores, b).size }
+
+    proof one_more_in_bucket(indexes, scores, done)
+    next[min(scores[i], counted_scores)] += 1
+  }
+
+  for b, edit count in next {
+    invariant total == buckets(indexes, scores, b).size
+    invariant every c in 0..=counted_scores {
+      next[c]
+        == if c < b { buckets(indexes, scores, c).size } else { bucket(indexes, scores, c).size }
+    }
+
+    (count, total) = (total, total + count)
+  }
 
   var order = List<Size>.filled(indexes.size, 0)
-  for i in indexes {
+  proof buckets_have_all(indexes, scores)
+  for done, i in indexes {
+    invariant order.size == indexes.size
+    invariant every b in 0..=counted_scores { is_placed(order, indexes, scores, done, b, next[b]) }
+
+    spec (before, places) = (order, next)
     edit place = next[min(scores[i], counted_scores)]
     order[place] = i
     place += 1
+    prove every b in 0..=counted_scores {
+      is_placed(order, indexes, scores, done + 1, b, next[b])
+    } by {
+      one_more_placed(
+        before,
+        indexes,
+        scores,
+        done,
+        b,
+        places[b],
+        places[min(scores[i], counted_scores)],
+      )
+    }
+  }
+
+  proof all_are_placed(order, indexes, scores, next, counted_scores + 1)
+  prove order == buckets(indexes, scores, counted_scores + 1)
+  prove every score: Int {
+    scoring(order, scores, score) == scoring(indexes, scores, score)
+  } by {
+    buckets_keep_order(indexes, scores, counted_scores + 1, score)
   }
 
   order
@@ -42,56 +162,197 @@ fn order_by_score(indexes: [Size], scores: [Size]) -> List<Size> {
 
 // Returns a mask of which of the first 64 scores are zero, and one of the others.
 inline fn split_zeros(scores: [Size]) -> (u64, u64) {
+  claim every k in 0..64 { has_bit(result.0, k) == (k < scores.size and scores[k] == 0) }
+  claim every k in 0..64 { has_bit(result.1, k) == (k < scores.size and scores[k] != 0) }
+
   if scores.size >= 64 {
     zeros = masks.bitmask_x64(k => scores[k] == 0)
     return (zeros, ~zeros)
   }
 
   var zeros: u64 = 0
-  for k, score in scores { zeros |= u64(score == 0) << k }
+  for k, score in scores {
+    invariant every j in 0..64 { has_bit(zeros, j) == (j < k and scores[j] == 0) }
+
+    zeros |= u64(score == 0) << k
+  }
+
   (zeros, ~zeros & ((u64(1) << scores.size) - 1))
+}
+
+// Writes the records of the strings that score nothing, from `base` on. Returns where they end, and
+// the indexes of the other strings.
+inline fn write_zeros(
+  bytes: [u8],
+  strings: [Span],
+  scores: [Size],
+  edit out: [u8],
+  base: Size,
+) -> (Size, List<Size>) {
+  proved require scores.size == strings.size and base <= out.size
+  claim is_written(
+    out,
+    result.0,
+    (old out)[..base],
+    bytes,
+    strings,
+    zeros_before(scores, scores.size),
+  )
+  claim result.1 == others_before(scores, scores.size)
+
+  spec earlier = out[..base]
+  var at = base, others = List<Size>(), other_count: Size = 0
+  proof nothing_is_written(out, base, bytes, strings)
+  for batch in 0..strings.size.ceil_div(64) {
+    invariant other_count <= others.size
+      and others[..other_count] == others_before(scores, 64 * batch)
+    invariant is_written(out, at, earlier, bytes, strings, zeros_before(scores, 64 * batch))
+
+    first = 64 * batch
+    (zeros, rest) = split_zeros(scores[first..])
+    others.grow_to(other_count + 64 + bit_lists.step, 0)
+    other_count = bit_lists.add(rest, edit others, other_count, bit => first + bit)
+    proof one_more_batch(scores, first, zeros, rest)
+    prove others[..other_count]
+      == others_before(scores, first) + bit_lists.positions(rest).map(k => first + k)
+    var left = zeros
+    spec var written = zeros_before(scores, first)
+    while left != 0 {
+      invariant is_written(out, at, earlier, bytes, strings, written)
+      invariant written + bit_lists.positions(left).map(k => first + k)
+        == zeros_before(scores, first + 64)
+
+      i = first + masks.first_set_bit(left)
+      at = write_next(bytes, strings, i, edit out, at, proof_only(earlier), proof_only(written))
+      spec written = written + [i]
+      left = masks.clear_first_set_bit(left)
+    }
+  }
+
+  proof none_past_the_end(scores, 64 * strings.size.ceil_div(64))
+  others.truncate(other_count)
+  (at, others)
+}
+
+inline fn write_next(
+  bytes: [u8],
+  strings: [Span],
+  i: Size,
+  edit out: [u8],
+  at: Size,
+  earlier: ProofOnly<List<u8>>,
+  written: ProofOnly<List<Int>>,
+) -> Size {
+  proved require is_written(out, at, earlier, bytes, strings, written)
+  claim is_written(out, result, earlier, bytes, strings, written + [i])
+
+  write_record(bytes, strings[i], edit out, at)
+}
+
+// Writes the strings' records from `base` on, and returns their groups.
+inline fn write_groups(
+  offset: Size,
+  bytes: [u8],
+  strings: [Span],
+  scores: [Size],
+  edit out: [u8],
+  base: Size,
+) -> List<Group> {
+  proved require scores.size == strings.size and base <= out.size
+  spec end = base + strings.sum(span => records.size_of(span))
+  claim end <= out.size and out[..base] == (old out)[..base]
+  claim every group in result { group.is_in(out[..end], offset) }
+  claim are_same_by_score(findings_in(result), findings_of(offset, bytes, strings, scores))
+
+  // Most strings score nothing, so they're written without being sorted.
+  (zeros_end, others) = write_zeros(bytes, strings, scores, edit out, base)
+  spec job = Job { offset, bytes, strings, scores, earlier: (old out)[..base] }
+  spec zeros = zeros_before(scores, scores.size)
+  var groups = List<Group>(), at = zeros_end
+  proof no_groups_yet(job, zeros, at, out)
+  if at > base {
+    groups.push(Group {
+      score: 0,
+      count: u32(strings.size - others.size),
+      start: base,
+      end: at,
+      findings: proof_only(job.findings(zeros)),
+    })
+
+    proof one_more_group(job, [], [], zeros, groups[0], out)
+  }
+
+  order = order_by_score(others, scores)
+  var next: Size = 0
+  while next < order.size {
+    invariant next <= order.size and job.is_grouped(groups, zeros + order[..next])
+    invariant is_written(out, at, job.earlier, bytes, strings, zeros + order[..next])
+      and at == job.records(zeros + order[..next]).size
+
+    (start, first, score) = (at, next, scores[order[next]])
+    while next < order.size and scores[order[next]] == score {
+      invariant first <= next <= order.size
+        and every i in order[first..next] { scores.get(i) == score }
+      invariant is_written(out, at, job.earlier, bytes, strings, zeros + order[..next])
+
+      at = write_next(
+        bytes,
+        strings,
+        order[next],
+        edit out,
+        at,
+        proof_only(job.earlier),
+        proof_only(zeros + order[..next]),
+      )
+      prove zeros + order[..next + 1] == zeros + order[..next] + [order[next]]
+      next += 1
+    }
+
+    group = Group {
+      score,
+      count: u32(next - first),
+      start,
+      end: at,
+      findings: proof_only(job.findings(order[first..next])),
+    }
+
+    prove zeros + order[..next] == zeros + order[..first] + order[first..next]
+    proof one_more_group(job, groups, zeros + order[..first], order[first..next], group, out)
+    groups.push(group)
+  }
+
+  prove order[..next] == order
+  proof all_are_grouped(job, groups, order, at, out)
+  groups.shrink_to_fit()
+  groups
 }
 
 // Packs the strings of the section that's at this offset in the file.
 pub simd fn Packer.pack(edit self, offset: Size, bytes: [u8], strings: [Span], scores: [Size]) {
   require scores.size == strings.size
+  spec findings = findings_of(offset, bytes, strings, scores)
+  claim @searched()
+    == (old self).searched() + if strings.is_empty() { [] } else { [Searched { offset, findings }] }
 
   if strings.is_empty() { return }
-  size = records.total_size(strings)
-
-  // Most strings score nothing, so they're written without being sorted.
-  (page, base) = @pages.allot(size)
-  edit out = @pages.page(page)
-  var groups = List<Group>(), at = base, others = List<Size>(), other_count: Size = 0
-  for first in 0..strings.size by 64 {
-    (zeros, rest) = split_zeros(scores[first..])
-    others.grow_to(other_count + 64 + bit_lists.step, 0)
-    other_count = bit_lists.add(rest, edit others, other_count, bit => first + bit)
-    var left = zeros
-    while left != 0 {
-      at = write_record(bytes, strings[first + masks.first_set_bit(left)], edit out, at)
-      left = masks.clear_first_set_bit(left)
-    }
+  (page, base) = @pages.allot(records.total_size(strings))
+  groups = write_groups(offset, bytes, strings, scores, edit @pages.page(page), base)
+  prove every number: Int {
+    (old @pages).taken(number).is_prefix_of(@pages.taken(number))
   }
 
-  if at > base {
-    groups.push(Group { score: 0, count: u32(strings.size - other_count), start: base, end: at })
+  prove every entry in @sections { is_packed(entry.0, entry.1, @pages.taken(entry.0.page)) } by {
+    stays_packed(entry.0, entry.1, (old @pages).taken(entry.0.page), @pages.taken(entry.0.page))
   }
 
-  order = order_by_score(others[..other_count], scores)
-  var next: Size = 0
-  while next < order.size {
-    (start, first, score) = (at, next, scores[order[next]])
-    while next < order.size and scores[order[next]] == score {
-      at = write_record(bytes, strings[order[next]], edit out, at)
-      next += 1
-    }
-
-    groups.push(Group { score, count: u32(next - first), start, end: at })
+  section = Section {
+    offset,
+    page,
+    findings: proof_only(findings_of(offset, bytes, strings, scores)),
   }
 
-  groups.shrink_to_fit()
-  @sections.push((Section { offset, page }, groups))
+  prove is_packed(section, groups, @pages.taken(page))
+  @sections.push((section, groups))
 }
 
 // Puts the best score first. Equal scores stay in the order that they were in.
@@ -111,10 +372,13 @@ pub type Ranking {
 
 pub fn Ranking.new(take packers: List<Packer>) -> Ranking {
   var pages = List<List<u8>>(), packed = List<(Section, List<Group>)>()
-  for edit packer in packers {
-    for edit entry in packer.sections { entry.0.page += pages.size }
-    packed.append(packer.sections.take())
-    pages.append(replace(edit packer.pages, Pages.new()).into_list())
+  for packer in take packers {
+    Packer { pages: own_pages, sections: own_sections } = take packer
+    for entry in take own_sections {
+      packed.push((Section { ..entry.0, page: pages.size + entry.0.page }, take entry.1))
+    }
+
+    pages.append(own_pages.into_list())
   }
 
   packed.sort_by(entry => entry.0.offset)

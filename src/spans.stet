@@ -27,6 +27,11 @@ pub data Span { start: Size, size: Size, style: Style = 0 }
 
 pub inline fn Span.text(self, bytes: [u8]) -> [u8] { bytes[@start..@start + @size] }
 
+// The same, for a span that may not fit.
+pub spec fn Span.text_in(self, bytes: [u8]) -> [u8] {
+  bytes[min(@start, bytes.size)..min(@start + @size, bytes.size)]
+}
+
 // Where the string is in its section of the file.
 pub spec fn Span.run(self) -> Run {
   encoding = encoding_of(@style)
