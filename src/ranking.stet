@@ -14,7 +14,7 @@ import ./spans { Span, Style }
 const counted_scores = 512
 
 // All that the report says of one string.
-pub spec data Finding { offset: Int, score: Int, style: Style, text: List<u8> }
+pub spec data Finding { offset: Int, score: Size, style: Style, text: List<u8> }
 
 // The findings of the section that's at this offset in the file.
 pub spec fn findings_of(offset: Int, bytes: [u8], strings: [Span], scores: [Size]) -> [Finding] {
@@ -77,6 +77,7 @@ spec fn is_packed(section: Section, groups: [Group], page: [u8]) -> Bool {
   opaque
 
   (every group in groups { group.is_in(page, section.offset) })
+    and have_rising_starts(groups)
     and are_same_by_score(findings_in(groups), section.findings)
 }
 
@@ -91,7 +92,7 @@ pub spec data Searched { offset: Int, findings: List<Finding> }
 
 spec fn Section.searched(self) -> Searched { Searched { offset: @offset, findings: @findings } }
 
-pub spec fn Packer.searched(self) -> [Searched] { @sections.map(entry => entry.0.searched()) }
+pub spec fn Packer.searched(self) -> [Searched] { searched_in(@sections) }
 
 pub fn Packer.new() -> Packer {
   claim result.searched().is_empty()
@@ -262,6 +263,7 @@ inline fn write_groups(
   spec end = base + strings.sum(span => records.size_of(span))
   claim end <= out.size and out[..base] == (old out)[..base]
   claim every group in result { group.is_in(out[..end], offset) }
+  claim have_rising_starts(result)
   claim are_same_by_score(findings_in(result), findings_of(offset, bytes, strings, scores))
 
   // Most strings score nothing, so they're written without being sorted.
@@ -357,10 +359,20 @@ pub simd fn Packer.pack(edit self, offset: Size, bytes: [u8], strings: [Span], s
 
 // Puts the best score first. Equal scores stay in the order that they were in.
 fn rank(edit groups: [Group]) {
+  proved require are_in_file_order(groups)
   claim is_permutation(groups, old groups)
-  claim every i in 1..groups.size { groups[i - 1].score >= groups[i].score }
+  claim every j in 0..groups.size, i in 0..j { groups[i].score >= groups[j].score }
+  claim every score: Int {
+    groups_scoring(groups, score) == groups_scoring(old groups, score)
+  }
 
-  groups.sort_by_int(group => -group.score)
+  // The proof that `sort_by_int` is stable doesn't go through for a type with a proof-only field.
+  groups.sort_by(group => -group.score)
+  prove every score: Int {
+    groups_scoring(groups, score) == groups_scoring(old groups, score)
+  } by {
+    stable_sort_keeps_score(groups, old groups, score)
+  }
 }
 
 // A whole file's strings, with the groups in the order of the report.
@@ -369,28 +381,129 @@ pub type Ranking {
   pub readonly sections: List<Section>,
   pub readonly groups: List<Group>,
 }
+  claim every group in @groups { group.is_stored(@sections, @pages) }
 
-pub fn Ranking.new(take packers: List<Packer>) -> Ranking {
+  // The best score comes first.
+  claim every j in 0..@groups.size, i in 0..j { @groups[i].score >= @groups[j].score }
+
+  // Each finding is there once, and equal scores go by section, and then as each section had them.
+  claim every j in 0..@sections.size, i in 0..j { @sections[i].offset <= @sections[j].offset }
+  claim are_same_by_score(findings_in(@groups), all_findings(@sections))
+
+pub spec fn Group.is_stored(self, sections: [Section], pages: [List<u8>]) -> Bool {
+  sections.get(@section) is some(section)
+    and pages.get(section.page) is some(page)
+    and @is_in(page, section.offset)
+}
+
+pub spec fn all_findings(sections: [Section]) -> [Finding] {
+  sections.flat_map(section => section.findings)
+}
+
+// Returns all the packers' pages, and their sections with the pages numbered to match.
+fn join(take packers: List<Packer>) -> (List<List<u8>>, List<(Section, List<Group>)>) {
+  claim searched_in(result.1) == (old packers).flat_map(packer => packer.searched())
+  claim are_packed(result.1, result.0)
+
   var pages = List<List<u8>>(), packed = List<(Section, List<Group>)>()
-  for packer in take packers {
+  for done, packer in take packers {
+    invariant searched_in(packed) == (old packers)[..done].flat_map(each => each.searched())
+    invariant are_packed(packed, pages)
+
+    spec own = packer
+    spec (earlier, earlier_pages) = (packed, pages)
     Packer { pages: own_pages, sections: own_sections } = take packer
-    for entry in take own_sections {
-      packed.push((Section { ..entry.0, page: pages.size + entry.0.page }, take entry.1))
+    first_page = pages.size
+    pages.append(own_pages.into_list())
+    prove are_packed(packed, pages) by {
+      prove every number, page in earlier_pages { pages[number] == page }
     }
 
-    pages.append(own_pages.into_list())
+    for count, entry in take own_sections {
+      invariant searched_in(packed) == searched_in(earlier) + searched_in(own.sections[..count])
+      invariant are_packed(packed, pages)
+
+      section = Section { ..entry.0, page: first_page + entry.0.page }
+      prove entry == own.sections[count]
+      proof stays_packed(entry.0, entry.1, own.pages.taken(entry.0.page), pages[section.page])
+      prove is_packed(section, entry.1, pages[section.page])
+      prove own.sections[..count + 1] == own.sections[..count] + [entry]
+      packed.push((section, take entry.1))
+    }
+
+    prove (old packers)[..done + 1] == (old packers)[..done] + [own]
   }
 
+  (pages, packed)
+}
+
+pub fn Ranking.new(take packers: List<Packer>) -> Ranking {
+  // No section is lost or repeated.
+  claim is_permutation(
+    result.sections.map(section => section.searched()),
+    (old packers).flat_map(packer => packer.searched()),
+  )
+
+  var (pages, packed) = join(packers)
+  spec unsorted = packed
   packed.sort_by(entry => entry.0.offset)
+  spec sorted = packed
+  proof permutation_map(sorted, unsorted, entry => entry.0.searched())
+  prove are_packed(sorted, pages)
   var sections = List<Section>(), groups = List<Group>()
   groups.reserve_exact(packed.sum(entry => entry.1.size))
-  for entry in take packed {
-    for group in entry.1 { groups.push(Group { ..group, section: u32(sections.size) }) }
+  for done, entry in take packed {
+    invariant sections == sorted[..done].map(each => each.0)
+    invariant every group in groups { group.is_stored(sections, pages) }
+    invariant are_same_by_score(findings_in(groups), all_findings(sections))
+    invariant are_in_file_order(groups)
+
+    spec earlier = groups
+    for count, group in entry.1 {
+      invariant groups == earlier + numbered(entry.1[..count], done)
+
+      groups.push(Group { ..group, section: u32(sections.size) })
+    }
+
+    prove entry == sorted[done] and entry.1[..entry.1.size] == entry.1
+    proof one_more_section(earlier, sections, entry.0, entry.1, pages)
     sections.push(entry.0)
   }
 
+  spec unranked = groups
   rank(edit groups)
+  proof ranking_keeps_findings(groups, unranked, sections, pages)
+  prove sections.map(section => section.searched()) == searched_in(sorted)
   Ranking { pages, sections, groups }
+}
+
+// If the sections' findings were in the order of the file, so are equal scores in the report.
+pub proof fn equal_scores_keep_order(ranked: Ranking) {
+  spec found = all_findings(ranked.sections)
+  spec listed = findings_in(ranked.groups)
+
+  require every j in 0..found.size, i in 0..j { found[i].offset < found[j].offset }
+
+  claim is_permutation(listed, found)
+  claim every j in 0..listed.size, i in 0..j {
+    listed[i].score > listed[j].score
+      or (listed[i].score == listed[j].score and listed[i].offset < listed[j].offset)
+  }
+
+  prove every finding in listed + found { listed.count_of(finding) == found.count_of(finding) } by {
+    prove with_score(listed, finding.score) == with_score(found, finding.score)
+    with_score_keeps_count(listed, finding)
+    with_score_keeps_count(found, finding)
+  }
+
+  scores_fall(ranked.groups)
+  prove every j in 0..listed.size, i in 0..j {
+    listed[i].score != listed[j].score or listed[i].offset < listed[j].offset
+  } by {
+    prove with_score(listed, listed[i].score) == with_score(found, listed[i].score)
+    offsets_rise(found, listed[i].score)
+    order_shows_in_score(listed, i, j)
+  }
 }
 
 // Returns the page that has a group's records.

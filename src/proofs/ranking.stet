@@ -244,7 +244,9 @@ spec fn Job.records(self, indexes: [Int]) -> [u8] {
 spec fn Job.is_grouped(self, groups: [Group], indexes: [Int]) -> Bool {
   opaque
 
-  findings_in(groups) == @findings(indexes)
+  have_rising_starts(groups)
+    and (every group in groups { group.start < group.end })
+    and findings_in(groups) == @findings(indexes)
     and every group in groups { group.is_in(@records(indexes), @offset) }
 }
 
@@ -292,6 +294,7 @@ proof fn one_more_group(
     is_written(out, group.end, job.earlier, job.bytes, job.strings, done + added)
   require group.start == job.records(done).size, group.findings == job.findings(added)
   require every i in added { job.scores.get(i) == group.score }
+  require group.start < group.end or added.size > 0
   claim job.is_grouped(groups + [group], done + added)
     and group.end == job.records(done + added).size
 
@@ -299,6 +302,8 @@ proof fn one_more_group(
   prove page == job.records(done) + records_at(job.bytes, job.strings, added)
   findings_have_records(job, added)
   prove group.end == page.size
+  prove if added.size > 0 { added == [added[0]] + added[1..] }
+  prove group.start < group.end
   prove group.is_in(page, job.offset)
   prove every each in groups { each.is_in(page, job.offset) } by {
     stays_in(each, job.records(done), page, job.offset)
@@ -352,6 +357,7 @@ proof fn all_are_grouped(job: Job, groups: [Group], order: [Int], at: Int, out: 
   claim at == job.earlier.size + job.strings.sum(span => records.size_of(span))
   claim at <= out.size and job.earlier.is_prefix_of(out)
   claim every group in groups { group.is_in(out[..at], job.offset) }
+  claim have_rising_starts(groups)
   claim are_same_by_score(
     findings_in(groups),
     findings_of(job.offset, job.bytes, job.strings, job.scores),
@@ -375,5 +381,202 @@ proof fn all_are_grouped(job: Job, groups: [Group], order: [Int], at: Int, out: 
   } by {
     findings_by_score(job, written, score)
     findings_by_score(job, all, score)
+  }
+}
+
+spec fn searched_in(packed: [(Section, List<Group>)]) -> [Searched] {
+  packed.map(entry => entry.0.searched())
+}
+
+spec fn are_packed(packed: [(Section, List<Group>)], pages: [List<u8>]) -> Bool {
+  every entry in packed {
+    entry.0.page < pages.size and is_packed(entry.0, entry.1, pages[entry.0.page])
+  }
+}
+
+spec fn numbered(groups: [Group], section: Int) -> [Group] {
+  groups.map(group => Group { ..group, section: u32(section.floor_mod(1 << 32)) })
+}
+
+proof fn one_more_section(
+  groups: [Group],
+  sections: [Section],
+  section: Section,
+  added: [Group],
+  pages: [List<u8>],
+) {
+  spec all = groups + numbered(added, sections.size)
+
+  require added.is_empty() or sections.size < 1 << 32, are_in_file_order(groups)
+  require every group in groups { group.is_stored(sections, pages) }
+  require are_same_by_score(findings_in(groups), all_findings(sections))
+  require section.page < pages.size and is_packed(section, added, pages[section.page])
+
+  claim every group in all { group.is_stored(sections + [section], pages) }
+  claim are_same_by_score(findings_in(all), all_findings(sections + [section]))
+  claim are_in_file_order(all)
+
+  unfold is_packed(section, added, pages[section.page])
+  flat_map_same(
+    numbered(added, sections.size),
+    group => group.findings,
+    added,
+    group => group.findings,
+  )
+  prove findings_in(all) == findings_in(groups) + findings_in(added)
+  prove all_findings(sections + [section]) == all_findings(sections) + section.findings
+  same_by_score_joins(
+    findings_in(groups),
+    all_findings(sections),
+    findings_in(added),
+    section.findings,
+  )
+}
+
+proof fn same_by_score_joins(a: [Finding], b: [Finding], c: [Finding], d: [Finding]) {
+  require are_same_by_score(a, b), are_same_by_score(c, d)
+  claim are_same_by_score(a + c, b + d)
+
+  prove every score: Int { with_score(a + c, score) == with_score(b + d, score) } by {
+    prove with_score(a, score) == with_score(b, score)
+      and with_score(c, score) == with_score(d, score)
+  }
+}
+
+spec fn groups_scoring(groups: [Group], score: Int) -> [Group] {
+  groups.filter(group => group.score == score)
+}
+
+spec fn have_rising_starts(groups: [Group]) -> Bool {
+  every j in 0..groups.size, i in 0..j { groups[i].start < groups[j].start }
+}
+
+spec fn comes_before(a: Group, b: Group) -> Bool {
+  a.section < b.section or (a.section == b.section and a.start < b.start)
+}
+
+spec fn are_in_file_order(groups: [Group]) -> Bool {
+  every j in 0..groups.size, i in 0..j { comes_before(groups[i], groups[j]) }
+}
+
+proof fn stable_sort_keeps_score(ranked: [Group], groups: [Group], score: Int) {
+  require are_in_file_order(groups), keeps_ties(ranked, groups, (a, b) => -a.score < -b.score)
+  claim groups_scoring(ranked, score) == groups_scoring(groups, score)
+
+  prove every j in 0..ranked.size, i in 0..j {
+    ranked[i].score != ranked[j].score or comes_before(ranked[i], ranked[j])
+  } by {
+    tied_items_kept_order(ranked, groups, i, j, (a, b) => -a.score < -b.score)
+  }
+
+  ties_stay_in_order(ranked, score)
+  ties_stay_in_order(groups, score)
+  permutation_filter(ranked, groups, group => group.score == score)
+  same_members_sorted(
+    groups_scoring(ranked, score),
+    groups_scoring(groups, score),
+    (a, b) => comes_before(a, b),
+  )
+}
+
+proof fn ties_stay_in_order(groups: [Group], score: Int) {
+  require every j in 0..groups.size, i in 0..j {
+    groups[i].score != groups[j].score or comes_before(groups[i], groups[j])
+  }
+
+  claim are_in_file_order(groups_scoring(groups, score))
+}
+
+spec fn have_own_scores(groups: [Group]) -> Bool {
+  every group in groups {
+    every finding in group.findings { finding.score == group.score }
+  }
+}
+
+proof fn scores_are_the_groups(groups: [Group], score: Int) {
+  require have_own_scores(groups)
+  claim with_score(findings_in(groups), score) == findings_in(groups_scoring(groups, score))
+
+  if groups.last() is some(last) {
+    before = groups[..groups.size - 1]
+    scores_are_the_groups(before, score)
+    prove groups == before + [last]
+    prove with_score(last.findings, score) == if last.score == score { last.findings } else { [] }
+  }
+}
+
+proof fn ranking_keeps_findings(
+  ranked: [Group],
+  groups: [Group],
+  sections: [Section],
+  pages: [List<u8>],
+) {
+  require is_permutation(ranked, groups),
+    every score: Int {
+      groups_scoring(ranked, score) == groups_scoring(groups, score)
+    }
+
+  require every group in groups { group.is_stored(sections, pages) }
+  require are_same_by_score(findings_in(groups), all_findings(sections))
+  claim every group in ranked { group.is_stored(sections, pages) }
+  claim are_same_by_score(findings_in(ranked), all_findings(sections))
+
+  prove every group in ranked { group.is_stored(sections, pages) }
+  prove every score: Int {
+    with_score(findings_in(ranked), score) == with_score(findings_in(groups), score)
+  } by {
+    scores_are_the_groups(ranked, score)
+    scores_are_the_groups(groups, score)
+  }
+}
+
+proof fn with_score_keeps_count(findings: [Finding], finding: Finding) {
+  claim with_score(findings, finding.score).count_of(finding) == findings.count_of(finding)
+}
+
+proof fn scores_fall(groups: [Group]) {
+  spec listed = findings_in(groups)
+
+  require have_own_scores(groups),
+    every j in 0..groups.size, i in 0..j { groups[i].score >= groups[j].score }
+
+  claim every j in 0..listed.size, i in 0..j { listed[i].score >= listed[j].score }
+  claim every finding in listed {
+    groups.size > 0 and groups[groups.size - 1].score <= finding.score <= 1 << 56
+  }
+
+  if groups.last() is some(last) {
+    before = groups[..groups.size - 1]
+    scores_fall(before)
+    prove groups == before + [last]
+    prove listed == findings_in(before) + last.findings
+  }
+}
+
+spec fn have_rising_offsets(findings: [Finding]) -> Bool {
+  every j in 0..findings.size, i in 0..j { findings[i].offset < findings[j].offset }
+}
+
+proof fn offsets_rise(findings: [Finding], score: Int) {
+  require have_rising_offsets(findings)
+  claim have_rising_offsets(with_score(findings, score))
+}
+
+proof fn order_shows_in_score(findings: [Finding], i: Int, j: Int) {
+  require 0 <= i < j < findings.size
+
+  spec score = findings[i].score
+  claim if findings[j].score == score and have_rising_offsets(with_score(findings, score)) {
+    findings[i].offset < findings[j].offset
+  }
+
+  if findings[j].score == score {
+    prove findings
+      == findings[..i] + [findings[i]] + findings[i + 1..j] + [findings[j]] + findings[j + 1..]
+    (before, between) = (with_score(findings[..i], score), with_score(findings[i + 1..j], score))
+    same = with_score(findings, score)
+    prove same
+      == before + [findings[i]] + between + [findings[j]] + with_score(findings[j + 1..], score)
+    prove same[before.size] == findings[i] and same[before.size + 1 + between.size] == findings[j]
   }
 }
