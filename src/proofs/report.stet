@@ -1,0 +1,100 @@
+// Why the tables give a number's digits, and a page gives back its findings.
+part of report
+
+// The number's last `count` hex digits.
+spec fn fixed_hex(number: Int, count: Int) -> [u8] {
+  claim result.size == max(count, 0)
+  decreases count
+
+  rest = max(number, 0)
+  if count <= 0 { [] } else { fixed_hex(rest / 16, count - 1) + [hex_digit(rest % 16)] }
+}
+
+proof fn same_digits(number: Int, min_digits: Int, count: Int) {
+  require 0 <= count <= 10, min_digits <= count, 0 <= number < 1 << (4 * count)
+  require count == max(min_digits, 0) or number >= 1 << (4 * count - 4)
+  claim hex(number, min_digits) == fixed_hex(number, count)
+  decreases count
+
+  cases count
+  if count > 0 { same_digits(number / 16, min_digits - 1, count - 1) }
+}
+
+proof fn digits_fit(number: Int, count: Int) {
+  require 0 <= number < 1 << 40, count == max(u64(number).bit_width().ceil_div(4), 2)
+  claim hex(number, 2) == fixed_hex(number, count)
+
+  prove count <= 10 and number < 1 << (4 * count) and (count == 2 or number >= 1 << (4 * count - 4))
+
+  same_digits(number, 2, count)
+}
+
+proof fn last_three_digits(number: Int, min_digits: Int) {
+  require number >= 0, min_digits >= 3
+  claim hex(number, min_digits) == hex(number / 4096, min_digits - 3) + fixed_hex(number % 4096, 3)
+
+  unfold hex(number, min_digits) 3
+  unfold fixed_hex(number % 4096, 3) 4
+  prove number / 16 / 16 / 16 == number / 4096
+  prove number % 4096 % 16 == number % 16 and number % 4096 / 16 % 16 == number / 16 % 16
+  prove number % 4096 / 16 / 16 % 16 == number / 16 / 16 % 16
+}
+
+proof fn low_digits(offset: Int) {
+  require 0 <= offset <= Int.max_value()
+  claim hex(offset, 8)
+    == hex(offset >> low_offset_bits, 2)
+      + fixed_hex((offset >> 12) & 0xfff, 3)
+      + fixed_hex(offset & 0xfff, 3)
+
+  last_three_digits(offset, 8)
+  last_three_digits(offset / 4096, 5)
+}
+
+// The bytes that `store_le32` writes.
+spec fn bytes_of(word: u32) -> [u8] {
+  [u8.wrap(word), u8.wrap(word >> 8), u8.wrap(word >> 16), u8.wrap(word >> 24)]
+}
+
+proof fn triple_has_digits(n: Int) {
+  require 0 <= n < 1 << 12
+  claim bytes_of(hex_triples[n]) == fixed_hex(n, 3) + "\t".bytes
+
+  prove hex_triples[n] == hex_triple(n)
+
+  unfold fixed_hex(n, 3) 4
+}
+
+proof fn decimal_has_digits(n: Int) {
+  require 0 <= n < 1000
+  claim bytes_of(decimals[n])[..Int(decimals[n] >> 24) & 3] == signed_decimal(n)
+
+  prove decimals[n] == small_decimal(n)
+
+  unfold decimal(n) 3
+  cases n < 10, n < 100
+}
+
+proof fn first_record(page: [u8], next: Int, end: Int, findings: [Finding], done: Int, base: Int) {
+  require 0 <= next <= end <= page.size,
+    0 <= done <= findings.size,
+    next < end or done < findings.size
+  require page[next..end] == records_of(findings[done..], base)
+  claim done < findings.size
+
+  spec first =
+    records.record(findings[done].offset - base, findings[done].style, findings[done].text)
+  claim next < next + first.size <= end and appears_at(page, first, next)
+  claim page[next + first.size..end] == records_of(findings[done + 1..], base)
+
+  prove done < findings.size
+  prove findings[done..] == [findings[done]] + findings[done + 1..]
+  prove page[next..end] == first + records_of(findings[done + 1..], base)
+}
+
+proof fn one_more_group(groups: [Group], group: Group) {
+  claim lines_of(findings_in(groups + [group]))
+    == lines_of(findings_in(groups)) + lines_of(group.findings)
+
+  prove findings_in(groups + [group]) == findings_in(groups) + group.findings
+}
