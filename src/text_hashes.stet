@@ -1,4 +1,5 @@
 // Hashes texts quickly. A short one gets a hash that no other has, so it needn't be kept.
+part proofs/text_hashes
 
 pub const max_short_size = 8
 
@@ -13,6 +14,14 @@ const odd_numbers: [u64; 3] = [0x9e37_79b9_7f4a_7c15, 0xbf58_476d_1ce4_e5b9, 0x9
 pub inline fn short_hash(characters: u64, seed: Seed) -> u64 {
   spread = characters *% (seed | 1)
   (spread ^ (spread >> 32)) *% odd_numbers[0]
+}
+
+pub proof fn short_hashes_differ(a: u64, b: u64, seed: Seed) {
+  claim (short_hash(a, seed) == short_hash(b, seed)) == (a == b)
+  claim (short_hash(a, seed) == 0) == (a == 0)
+
+  same_hash_same_text(a, b, seed)
+  same_hash_same_text(a, 0, seed)
 }
 
 inline fn mix(a: u64, b: u64) -> u64 { (a *% b) ^ a.mul_high(b) }
