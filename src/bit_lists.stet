@@ -18,6 +18,37 @@ pub spec fn positions(mask: u64) -> [Position] {
   [masks.first_set_bit(mask)] + positions(masks.clear_first_set_bit(mask))
 }
 
+// Goes through the positions of a mask's set bits. Those below `from` are done.
+pub type SetBits { left: u64, pub readonly mask: ProofOnly<u64>, pub readonly from: ProofOnly<Int> }
+  claim 0 <= @from <= 64
+    and every k in 0..64 { has_bit(@left, k) == (has_bit(@mask, k) and k >= @from) }
+
+pub inline fn set_bits(mask: u64) -> SetBits {
+  claim result.mask == mask and result.from == 0
+
+  SetBits { left: mask, mask: proof_only(mask), from: proof_only(0) }
+}
+
+pub SetBits is Iterator {
+  inline fn next(edit self) -> masks.Lane64? {
+    claim @mask == old @mask and every k in old @from..(result else 64) { not has_bit(@mask, k) }
+    claim if result is some(bit) {
+      bit >= old @from and has_bit(@mask, bit) and @from == bit + 1
+    } else {
+      @from == 64
+    }
+
+    if @left == 0 {
+      @from = proof_only(64)
+      return none
+    }
+
+    bit = masks.first_set_bit(@left)
+    (@left, @from) = (masks.clear_first_set_bit(@left), proof_only(bit + 1))
+    bit
+  }
+}
+
 // Writes an item for each set bit from `at` on, and returns where they end. It may overwrite `step`
 // items after that.
 pub inline fn add<T: Plain>(

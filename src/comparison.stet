@@ -5,10 +5,13 @@
 //
 // Each core first lists the previous build's keys by their *shard*. Then each shard's table is
 // built on one core, where it fits in the cache, so no core ever waits for another's lock.
+part proofs/comparison
+
 import masks
 import parallel
+import ./bit_lists { set_bits }
 import ./hash_tables { Entry, Table }
-import ./pages { Pages }
+import ./pages { Pages, taken_of }
 import ./spans { Span, copy_step }
 import ./tables
 import ./text_hashes { Seed, max_short_size }
@@ -39,6 +42,10 @@ const low_bytes: [u64; 9] = tables.filled_by(count => u64((i128(1) << (8 * count
 
 // A short hash's best bits are its highest, so some of those are brought round to choose the shard.
 inline fn short_key(bytes: [u8], span: Span, seed: Seed) -> u64 {
+  proved require span.size <= max_short_size
+  claim result == key_of(span.text_in(bytes), seed)
+
+  proof loads_characters(bytes, span)
   characters = bytes.load_le64(span.start) & low_bytes[span.size]
   text_hashes.short_hash(characters, seed).rotate_left(shard_bits)
 }
@@ -48,6 +55,21 @@ inline fn long_key(text: [u8], seed: Seed) -> u64 {
   text_hashes.long_hash(text, seed) | shard_count
 }
 
+inline fn long_key_at(bytes: [u8], span: Span, seed: Seed) -> u64 {
+  claim result == key_of(span.text_in(bytes), seed) and result != 0
+
+  long_key(span.text(bytes), seed)
+}
+
+// A string's text has no zeros, and isn't empty.
+pub spec fn is_text(text: [u8]) -> Bool { 0 < text.size <= Size.max_items() and not text.has(0) }
+
+pub spec fn are_texts(bytes: [u8], strings: [Span]) -> Bool {
+  every span in strings {
+    span.start + span.size <= bytes.size and is_text(span.text_in(bytes))
+  }
+}
+
 // Strings are taken in batches, with a mask of the short ones and a mask of the long ones. That
 // saves a branch for each, which would often be guessed wrong.
 const batch_size = 64
@@ -55,8 +77,18 @@ const batch_size = 64
 inline fn short_and_long(batch: [Span]) -> (u64, u64) {
   require 0 < batch.size <= batch_size
 
+  claim marks_short(result.0, batch)
+  claim every k in 0..64 {
+    has_bit(result.1, k) == (k < batch.size and batch[k].size > max_short_size)
+  }
+
   var short: u64 = 0
-  for span in reverse batch { short = (short <<% 1) | u64(span.size <= max_short_size) }
+  for at, span in reverse batch {
+    invariant marks_short(short, batch[at..])
+
+    short = (short <<% 1) | u64(span.size <= max_short_size)
+  }
+
   (short, ~short & (u64.max_value() >> (batch_size - batch.size)))
 }
 
@@ -84,14 +116,45 @@ inline fn short_keys(
   edit keys: [u64; batch_size],
 ) -> u64 {
   require recent.size == recent_count
+  proved require marks_short(short, batch)
+  claim every k in 0..64 {
+    keys[k] == if has_bit(short, k) { key_at(bytes, batch, k, seed) } else { (old keys)[k] }
+  }
+
+  claim every k in 0..64 {
+    has_bit(result, k) == (has_bit(short, k) and recent[recent_slot(keys[k])] != keys[k])
+  }
 
   var unseen: u64 = 0
-  each_bit(short, i => {
+  for i in set_bits(short) {
+    invariant _rest.mask == short
+    invariant every k in 0..64 {
+      keys[k]
+        == if has_bit(short, k) and k < _rest.from {
+          key_at(bytes, batch, k, seed)
+        } else {
+          (old keys)[k]
+        }
+    }
+
+    invariant every k in 0..64 {
+      has_bit(unseen, k)
+        == (has_bit(short, k) and k < _rest.from and recent[recent_slot(keys[k])] != keys[k])
+    }
+
     keys[i] = short_key(bytes, batch[i], seed)
-    unseen |= u64(recent[recent_slot(keys[i])] != keys[i]) << i
-  })
+    unseen = with_bit(unseen, i, recent[recent_slot(keys[i])] != keys[i])
+  }
 
   unseen
+}
+
+inline fn with_bit(mask: u64, bit: masks.Lane64, is_set: Bool) -> u64 {
+  claim every k in 0..64 {
+    has_bit(result, k) == (has_bit(mask, k) or (is_set and k == bit))
+  }
+
+  mask | (u64(is_set) << bit)
 }
 
 // One shard's entries. They're in lists of a fixed size, so that none is copied as it grows.
@@ -99,7 +162,11 @@ type Entries<T: Plain> { full: List<List<T>> = [], latest: List<T> = [] }
 
 const entries_per_list = 1024
 
+spec fn Entries.all(self) -> [T] { @full.flat_map(list => list) + @latest }
+
 inline fn Entries.push(edit self, entry: T) {
+  claim identical(@all(), (old self).all() + [entry])
+
   if @latest.size == entries_per_list {
     @full.push(@latest.take())
     @latest.reserve_exact(entries_per_list)
@@ -108,9 +175,11 @@ inline fn Entries.push(edit self, entry: T) {
   @latest.push(entry)
 }
 
-fn Entries.take_lists(edit self) -> List<List<T>> {
+fn Entries.into_lists(take self) -> List<List<T>> {
+  claim identical(result.flat_map(list => list), (old self).all())
+
   @full.push(@latest.take())
-  @full.take()
+  take @full
 }
 
 // Collects some of the previous build's texts, on one core.
@@ -120,72 +189,297 @@ pub type Collector {
   short: List<Entries<ShortText>> = List.filled(shard_count, Entries {}),
   long: List<Entries<LongText>> = List.filled(shard_count, Entries {}),
   pages: Pages = Pages.new(),
+  pub readonly texts: ProofOnly<List<List<u8>>> = proof_only([]),
+}
+  claim @short.size == shard_count and @long.size == shard_count
+  claim every text in @texts { is_text(text) }
+  claim are_known_keys(@recent, @texts, @seed)
+  claim every shard, entries in @short { lists_short(entries.all(), shard, @texts, @seed) }
+  claim every shard, entries in @long {
+    lists_long(entries.all(), shard, @texts, @seed, @pages.all_taken())
+  }
+  claim keeps_long(@pages.all_taken(), @texts)
+
+pub fn Collector.new(seed: Seed) -> Collector {
+  claim result.texts.is_empty()
+
+  Collector { seed }
 }
 
-pub fn Collector.new(seed: Seed) -> Collector { Collector { seed } }
+inline fn Collector.add_short(edit self, key: u64, text: ProofOnly<List<u8>>) {
+  proved require is_text(text) and text.size <= max_short_size and key == key_of(text, @seed)
+  claim @texts == old @texts + [text] and @seed == old @seed
 
-inline fn Collector.add_long(edit self, key: u64, bytes: [u8], span: Span) {
-  (page, start) = @pages.allot(span.size + 1)
-  edit kept = @pages.page(page)
+  @recent[recent_slot(key)] = key
+  @short[shard_of(key)].push(ShortText { hash: key })
+  @texts = proof_only(@texts + [text])
+  prove every shard, entries in @short { lists_short(entries.all(), shard, @texts, @seed) } by {
+    short_after_one_more((old @short)[shard].all(), entries.all(), shard, old @texts, text, @seed)
+  }
+
+  prove every shard, entries in @long {
+    lists_long(entries.all(), shard, @texts, @seed, @pages.all_taken())
+  } by {
+    long_after_short(entries.all(), shard, old @texts, text, @seed, @pages.all_taken())
+  }
+
+  proof recent_after_one_more(old @recent, @recent, old @texts, text, @seed)
+}
+
+// Copies a text to the end of the pages, with a zero after it.
+inline fn keep_text(edit pages: Pages, bytes: [u8], span: Span) -> (Size, Size) {
+  claim is_appended(
+    pages.all_taken(),
+    (old pages).all_taken(),
+    result.0,
+    result.1,
+    span.text_in(bytes),
+  )
+
+  (page, start) = pages.allot(span.size + 1)
+  edit kept = pages.page(page)
   spans.copy_in_steps(bytes, span.start, span.size, edit kept, start)
   kept[start + span.size] = 0
-  @long[shard_of(key)].push(LongText { hash: key, page: u32(page), start: u32(start) })
+  prove pages.taken(page) == (old pages).taken(page) + span.text_in(bytes) + [0]
+  (page, start)
+}
+
+inline fn Collector.add_long(edit self, key: u64, bytes: [u8], span: Span) {
+  spec text = span.text_in(bytes)
+  proved require is_text(text) and text.size > max_short_size and key == key_of(text, @seed)
+  claim @texts == old @texts + [text] and @seed == old @seed
+
+  (page, start) = keep_text(edit @pages, bytes, span)
+  entry = LongText { hash: key, page: u32(page), start: u32(start) }
+  @long[shard_of(key)].push(entry)
+  @texts = proof_only(@texts + [text])
+  prove every shard, entries in @short { lists_short(entries.all(), shard, @texts, @seed) } by {
+    short_after_one_more(entries.all(), entries.all(), shard, old @texts, text, @seed)
+  }
+
+  prove every shard, entries in @long {
+    lists_long(entries.all(), shard, @texts, @seed, @pages.all_taken())
+  } by {
+    long_after_long(
+      (old @long)[shard].all(),
+      entries.all(),
+      shard,
+      old @texts,
+      text,
+      @seed,
+      (old @pages).all_taken(),
+      @pages.all_taken(),
+      entry,
+    )
+  }
+
+  proof pages_after_long(
+    (old @pages).all_taken(),
+    @pages.all_taken(),
+    page,
+    start,
+    old @texts,
+    text,
+  )
+  proof recent_after_one_more(@recent, @recent, old @texts, text, @seed)
+}
+
+// The lists have the same texts, however often and in whatever order.
+pub spec fn are_same_texts(a: [List<u8>], b: [List<u8>]) -> Bool {
+  (every text in a { b.has(text) }) and every text in b { a.has(text) }
+}
+
+pub spec fn texts_of(bytes: [u8], strings: [Span]) -> [List<u8>] {
+  strings.map(span => span.text_in(bytes))
+}
+
+inline fn Collector.add_batch(edit self, bytes: [u8], batch: [Span], edit keys: [u64; batch_size]) {
+  require 0 < batch.size <= batch_size
+  proved require are_texts(bytes, batch)
+  spec all = old @texts + texts_of(bytes, batch)
+  claim are_same_texts(@texts, all) and @seed == old @seed
+
+  seed = @seed
+  (short, long) = short_and_long(batch)
+  unseen = short_keys(bytes, batch, short, seed, @recent, edit keys)
+  prove every k, span in batch {
+    has_bit(long, k) or has_bit(unseen, k) or @texts.has(span.text_in(bytes))
+  } by {
+    if has_bit(short, k) and not has_bit(unseen, k) {
+      recent_is_known(@recent, recent_slot(keys[k]), @texts, span.text_in(bytes), seed)
+    }
+  }
+
+  for i in set_bits(unseen) {
+    invariant _rest.mask == unseen and @seed == seed
+    invariant (every text in @texts { all.has(text) })
+      and every text in old @texts { @texts.has(text) }
+    invariant every k, span in batch {
+      has_bit(long, k)
+        or (has_bit(unseen, k) and k >= _rest.from)
+        or @texts.has(span.text_in(bytes))
+    }
+
+    prove i < batch.size and texts_of(bytes, batch)[i] == batch[i].text_in(bytes)
+    @add_short(keys[i], proof_only(batch[i].text_in(bytes)))
+  }
+
+  for i in set_bits(long) {
+    invariant _rest.mask == long and @seed == seed
+    invariant (every text in @texts { all.has(text) })
+      and every text in old @texts { @texts.has(text) }
+    invariant every k, span in batch {
+      (has_bit(long, k) and k >= _rest.from) or @texts.has(span.text_in(bytes))
+    }
+
+    prove i < batch.size and texts_of(bytes, batch)[i] == batch[i].text_in(bytes)
+    @add_long(long_key_at(bytes, batch[i], seed), bytes, batch[i])
+  }
 }
 
 pub simd fn Collector.add(edit self, bytes: [u8], strings: [Span]) {
-  seed = @seed
-  var keys = [u64(0); batch_size]
-  for batch in strings.chunks(batch_size) {
-    (short, long) = short_and_long(batch)
-    each_bit(short_keys(bytes, batch, short, seed, @recent, edit keys), i => {
-      @recent[recent_slot(keys[i])] = keys[i]
-      @short[shard_of(keys[i])].push(ShortText { hash: keys[i] })
-    })
+  proved require are_texts(bytes, strings)
+  claim are_same_texts(@texts, old @texts + texts_of(bytes, strings))
 
-    each_bit(long, i => @add_long(long_key(batch[i].text(bytes), seed), bytes, batch[i]))
+  var keys = [u64(0); batch_size], first: Size = 0
+  while first < strings.size {
+    invariant first <= strings.size
+      and are_same_texts(@texts, old @texts + texts_of(bytes, strings[..first]))
+
+    end = min(first + batch_size, strings.size)
+    prove texts_of(bytes, strings[..end])
+      == texts_of(bytes, strings[..first]) + texts_of(bytes, strings[first..end])
+    @add_batch(bytes, strings[first..end], edit keys)
+    first = end
   }
 }
 
 type Shard { short: Table<ShortText>, long: Table<LongText> }
 
 // All of the previous build's texts.
-pub type Known { seed: Seed, shards: List<Shard>, pages: List<List<u8>> }
-  where shards.size == shard_count
+pub type Known {
+  seed: Seed,
+  shards: List<Shard>,
+  pages: List<List<u8>>,
+  pub readonly texts: ProofOnly<List<List<u8>>>,
+} where shards.size == shard_count
+  claim every text in @texts { is_text(text) }
+  claim every number, shard in @shards { shard.finds(number, @texts, @seed, all_taken(@pages)) }
+  claim keeps_long(all_taken(@pages), @texts)
 
-// One shard's lists from every collector. Each long list counts pages from its collector's first.
-type ShardLists {
-  short: List<List<ShortText>> = [],
-  long: List<List<LongText>> = [],
-  first_pages: List<u32> = [],
+// One collector's entries for one shard. The long ones count pages from the collector's first.
+type ShardPart { short: Entries<ShortText>, long: Entries<LongText>, first_page: u32 }
+
+inline fn renumber_list(edit list: [LongText], first_page: u32) {
+  claim list == renumbered(old list, first_page)
+
+  for edit text in list { text.page += first_page }
+}
+
+fn renumber_pages(edit lists: [List<LongText>], first_page: u32) {
+  claim lists.flat_map(list => list) == renumbered((old lists).flat_map(list => list), first_page)
+
+  for done, edit list in lists {
+    invariant every i in 0..lists.size {
+      lists[i] == if i < done { renumbered((old lists)[i], first_page) } else { (old lists)[i] }
+    }
+
+    renumber_list(edit list, first_page)
+  }
+
+  proof renumbered_together(lists, old lists, first_page)
+}
+
+fn Shard.new(take parts: List<ShardPart>) -> Shard {
+  claim result.is_made_of(old parts)
+
+  var short = List<List<ShortText>>(), long = List<List<LongText>>()
+  for done, part in take parts {
+    invariant short.flat_map(list => list) == short_in((old parts)[..done])
+    invariant long.flat_map(list => list) == long_in((old parts)[..done])
+
+    prove (old parts)[..done + 1] == (old parts)[..done] + [part]
+    var lists = (take part.long).into_lists()
+    renumber_pages(edit lists, part.first_page)
+    long.append(lists)
+    short.append((take part.short).into_lists())
+  }
+
+  Shard { short: Table.new(short, no_short_text), long: Table.new(long, no_long_text) }
 }
 
 pub fn Known.new(take collectors: List<Collector>, seed: Seed) -> Known {
-  var by_shard = List.filled(shard_count, ShardLists {}), pages = List<List<u8>>()
-  for edit collector in collectors {
-    for shard, edit lists in by_shard {
-      lists.short.append(collector.short[shard].take_lists())
-      lists.long.append(collector.long[shard].take_lists())
-      lists.first_pages.grow_to(lists.long.size, u32(pages.size))
+  require collectors.all(collector => collector.seed == seed)
+  claim result.texts == (old collectors).flat_map(collector => collector.texts)
+
+  var by_shard = List.filled(shard_count, List<ShardPart>())
+  var pages = List<List<u8>>()
+  var page_count: u32 = 0
+  spec var texts = List<List<u8>>()
+  for done, collector in take collectors {
+    invariant texts == (old collectors)[..done].flat_map(each => each.texts)
+      and every text in texts { is_text(text) }
+    invariant page_count == pages.size and keeps_long(all_taken(pages), texts)
+    invariant by_shard.size == shard_count
+      and every shard, parts in by_shard { are_listed(parts, shard, texts, seed, all_taken(pages)) }
+
+    spec own = collector
+    spec (earlier, earlier_pages) = (by_shard, all_taken(pages))
+    prove (old collectors)[..done + 1] == (old collectors)[..done] + [own]
+    var Collector { short, long, pages: own_pages, .. } = take collector
+    for shard in 0..shard_count {
+      invariant by_shard.size == shard_count
+        and short.size == shard_count
+        and long.size == shard_count
+      invariant every s in shard..shard_count {
+        by_shard[s] == earlier[s] and short[s] == own.short[s] and long[s] == own.long[s]
+      }
+
+      invariant every s in 0..shard {
+        by_shard[s]
+          == earlier[s]
+            + [ShardPart { short: own.short[s], long: own.long[s], first_page: page_count }]
+      }
+
+      by_shard[shard].push(ShardPart {
+        short: replace(edit short[shard], Entries {}),
+        long: replace(edit long[shard], Entries {}),
+        first_page: page_count,
+      })
     }
 
-    pages.append(replace(edit collector.pages, Pages.new()).into_list())
+    pages.append(own_pages.into_list())
+    page_count = u32(pages.size)
+    prove all_taken(pages) == earlier_pages + own.pages.all_taken()
+    prove every shard, parts in by_shard {
+      are_listed(parts, shard, texts + own.texts, seed, all_taken(pages))
+    } by {
+      one_more_part(
+        earlier[shard],
+        parts[parts.size - 1],
+        shard,
+        texts,
+        own.texts,
+        seed,
+        earlier_pages,
+        own.pages.all_taken(),
+      )
+    }
+
+    proof pages_join(earlier_pages, own.pages.all_taken(), texts, own.texts)
+    spec texts = texts + own.texts
   }
 
   // Each shard's lists are dropped as soon as it has its tables.
+  spec listed = by_shard
   bounds = List.filled_by(shard_count + 1, shard => shard)
-  shards = parallel.map_parts(edit by_shard, bounds, (_, edit one) => {
-    var lists = replace(edit one[0], ShardLists {})
-    for i, edit list in lists.long {
-      for edit text in list { text.page += lists.first_pages[i] }
-    }
+  shards = parallel.map_parts(edit by_shard, bounds, (_, edit one) => Shard.new(one[0].take()))
+  prove every number, shard in shards { shard.is_made_of(listed[number]) }
+  prove every number, shard in shards { shard.finds(number, texts, seed, all_taken(pages)) } by {
+    shard_finds(shard, listed[number], number, texts, seed, all_taken(pages))
+  }
 
-    Shard {
-      short: Table.new(lists.short, no_short_text),
-      long: Table.new(lists.long, no_long_text),
-    }
-  })
-
-  Known { seed, shards, pages }
+  Known { seed, shards, pages, texts: proof_only(texts) }
 }
 
 // Says whether the span has the text that's at the start of `kept`.

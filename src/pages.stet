@@ -25,6 +25,10 @@ pub spec fn Pages.taken(self, number: Int) -> [u8] {
   ]
 }
 
+pub spec fn Pages.all_taken(self) -> [List<u8>] {
+  range_list(0, @pages.size).map(number => @taken(number))
+}
+
 // The same of a page that `into_list` returned.
 pub spec fn taken_of(page: [u8]) -> [u8] { page[..max(page.size - copy_step, 0)] }
 

@@ -56,7 +56,7 @@ inline fn on_all_cores<S: Owned, R: Owned + Copy>(
 // From about this many sections, the tables of a build's texts are worth putting in huge pages.
 const sections_for_huge_pages = 256
 
-fn texts_of(previous: Input, query: Query) -> Known {
+fn known_texts(previous: Input, query: Query) -> Known {
   if previous.section_count(query.section_size) >= sections_for_huge_pages {
     cores.use_huge_pages()
   }
@@ -76,7 +76,7 @@ fn texts_of(previous: Input, query: Query) -> Known {
 type Searcher { filter: Filter, rater: Rater, packer: Packer }
 
 fn search_once(file: Input, previous_build: Input?, query: Query) -> Ranking {
-  known = previous_build.map(previous => texts_of(previous, query))
+  known = previous_build.map(previous => known_texts(previous, query))
   Ranking.new(
     on_all_cores(
       file,
