@@ -92,14 +92,6 @@ inline fn short_and_long(batch: [Span]) -> (u64, u64) {
   (short, ~short & (u64.max_value() >> (batch_size - batch.size)))
 }
 
-inline fn each_bit(mask: u64, visit: fn(masks.Lane64)) {
-  var left = mask
-  while left != 0 {
-    visit(masks.first_set_bit(left))
-    left = masks.clear_first_set_bit(left)
-  }
-}
-
 // Machine code has the same few short runs over and over, so each core remembers the latest keys,
 // in a table that's small enough for its own cache.
 const recent_count = 1 << 14
@@ -484,10 +476,29 @@ pub fn Known.new(take collectors: List<Collector>, seed: Seed) -> Known {
 
 // Says whether the span has the text that's at the start of `kept`.
 inline fn is_same_text(bytes: [u8], span: Span, kept: [u8]) -> Bool {
+  claim result == appears_at(kept, span.text_in(bytes) + [0], 0)
+  proved require span.start + span.size <= bytes.size
+
   var at: Size = 0
   loop {
+    invariant at <= span.size
+      and at <= kept.size
+      and every i in 0..at { bytes[span.start + i] == kept[i] }
+
     (ours, theirs) = (bytes[span.start + at..][..copy_step], kept[at..at + copy_step])
     differences = masks.bitmask_x32(k => ours[k] != theirs[k])
+    spec same = differences.trailing_zeros()
+    prove same <= copy_step and (same == copy_step) == (differences == 0)
+    prove every k in 0..same { ours[k] == theirs[k] }
+    prove every i in at..at + same { bytes[span.start + i] == kept[i] } by {
+      prove ours[i - at] == theirs[i - at]
+    }
+
+    prove same == copy_step or ours[same] != theirs[same]
+    prove if same < copy_step and at + same < span.size {
+      kept[at + same] != (span.text_in(bytes) + [0])[at + same]
+    }
+
     if at + copy_step >= span.size {
       return at + differences.trailing_zeros() >= span.size and kept[span.size] == 0
     }
@@ -500,11 +511,30 @@ inline fn is_same_text(bytes: [u8], span: Span, kept: [u8]) -> Bool {
 // A table keeps one text for each key, so in the rare case that two have the same key, this looks
 // through all of them.
 fn Known.search_pages(self, text: [u8]) -> Bool {
-  @pages.any(page => page[..page.size - copy_step].split(0).has(text))
+  proved require text.size > max_short_size
+  claim result == @texts.has(text)
+
+  for number, page in @pages {
+    invariant every earlier in 0..number { not all_taken(@pages)[earlier].parts(0).has(text) }
+
+    is_here = page[..page.size - copy_step].split(0).has(text)
+    prove is_here == all_taken(@pages)[number].parts(0).has(text)
+    if is_here { return true }
+  }
+
+  false
 }
 
 // `entry` is what the table has for the span's key.
 inline fn Known.has_long(self, bytes: [u8], span: Span, entry: LongText) -> Bool {
+  spec text = span.text_in(bytes)
+  proved require span.start + span.size <= bytes.size
+    and is_text(text)
+    and text.size > max_short_size
+  proved require @is_entry_for(text, entry)
+  claim result == @texts.has(text)
+
+  proof if entry.hash != 0 { match_is_known(self, entry, text) }
   entry.hash != 0
     and (is_same_text(bytes, span, @pages[entry.page][Int(entry.start)..])
       or @search_pages(span.text(bytes)))
@@ -513,46 +543,210 @@ inline fn Known.has_long(self, bytes: [u8], span: Span, entry: LongText) -> Bool
 // Compares strings with one `Known`, on one core. Its recent keys are all known ones.
 pub type Filter { recent: List<u64> = List.filled(recent_count, 0) }
 
+pub spec fn Filter.is_for(self, known: Known) -> Bool {
+  are_known_keys(@recent, known.texts, known.seed)
+}
+
 pub fn Filter.new() -> Filter { Filter {} }
 
-// Returns the strings whose text isn't known.
+// Works out the keys of a batch's long strings.
+inline fn Known.long_keys(
+  self,
+  bytes: [u8],
+  batch: [Span],
+  long: u64,
+  edit keys: [u64; batch_size],
+) {
+  claim every k in 0..64 {
+    if has_bit(long, k) { keys[k] == key_at(bytes, batch, k, @seed) and keys[k] != 0 }
+  }
+
+  for i in set_bits(long) {
+    invariant _rest.mask == long
+    invariant every k in 0.._rest.from {
+      if has_bit(long, k) { keys[k] == key_at(bytes, batch, k, @seed) and keys[k] != 0 }
+    }
+
+    keys[i] = long_key_at(bytes, batch[i], @seed)
+    @shards[shard_of(keys[i])].long.prefetch(keys[i])
+  }
+}
+
+// Looks up the keys of a batch's long strings.
+inline fn Known.find_long(
+  self,
+  batch: [Span],
+  long: u64,
+  keys: [u64; batch_size],
+  edit entries: [LongText; batch_size],
+) {
+  claim every k in 0..64 {
+    if has_bit(long, k) { @is_found(keys[k], entries[k]) }
+  }
+
+  for i in set_bits(long) {
+    invariant _rest.mask == long
+    invariant every k in 0.._rest.from {
+      if has_bit(long, k) { @is_found(keys[k], entries[k]) }
+    }
+
+    entries[i] = @shards[shard_of(keys[i])].long.find(keys[i])
+    if @pages.get(entries[i].page) is some(page) {
+      for at in [0, 64, 128, 192] {
+        page.prefetch(Int(entries[i].start) + min(at, batch[i].size))
+      }
+    }
+  }
+}
+
+// Returns a mask of the `unseen` keys that aren't known, and remembers those that are.
+inline fn Filter.new_short(edit self, unseen: u64, keys: [u64; batch_size], known: Known) -> u64 {
+  proved require @is_for(known) and every k in 0..64 {
+    if has_bit(unseen, k) { keys[k] != 0 }
+  }
+
+  claim @is_for(known)
+  claim every k in 0..64 {
+    has_bit(result, k)
+      == (has_bit(unseen, k) and not is_short_key(keys[k], known.texts, known.seed))
+  }
+
+  var new: u64 = 0
+  for i in set_bits(unseen) {
+    invariant _rest.mask == unseen and @is_for(known)
+    invariant every k in 0..64 {
+      has_bit(new, k)
+        == (has_bit(unseen, k)
+          and k < _rest.from
+          and not is_short_key(keys[k], known.texts, known.seed))
+    }
+
+    proof short_lookup(known, keys[i])
+    known_key = known.shards[shard_of(keys[i])].short.find(keys[i]).hash
+    @recent[recent_slot(known_key)] = known_key
+    new = with_bit(new, i, known_key == 0)
+  }
+
+  new
+}
+
+// Returns a mask of the long strings that aren't known.
+inline fn Known.new_long(
+  self,
+  bytes: [u8],
+  batch: [Span],
+  long: u64,
+  entries: [LongText; batch_size],
+) -> u64 {
+  proved require are_texts(bytes, batch)
+  proved require every k in 0..64 {
+    if has_bit(long, k) {
+      k < batch.size
+        and batch[k].size > max_short_size
+        and @is_entry_for(batch[k].text_in(bytes), entries[k])
+    }
+  }
+
+  claim every k in 0..64 {
+    has_bit(result, k) == (has_bit(long, k) and @lacks(bytes, batch, k))
+  }
+
+  var new: u64 = 0
+  for i in set_bits(long) {
+    invariant _rest.mask == long
+    invariant every k in 0..64 {
+      has_bit(new, k) == (has_bit(long, k) and k < _rest.from and @lacks(bytes, batch, k))
+    }
+
+    new = with_bit(new, i, not @has_long(bytes, batch[i], entries[i]))
+  }
+
+  new
+}
+
+// Returns a mask of a batch's new strings. `keys` and `entries` are only scratch space.
 //
 // Nearly every lookup of a long text misses the cache twice. So each step is done for a whole
 // batch, and prefetches what a later step needs.
+inline fn Filter.mark_new(
+  edit self,
+  bytes: [u8],
+  batch: [Span],
+  known: Known,
+  edit keys: [u64; batch_size],
+  edit entries: [LongText; batch_size],
+) -> u64 {
+  require 0 < batch.size <= batch_size
+  proved require are_texts(bytes, batch) and @is_for(known)
+  claim @is_for(known) and every k in 0..64 { has_bit(result, k) == known.lacks(bytes, batch, k) }
+
+  (short, long) = short_and_long(batch)
+  known.long_keys(bytes, batch, long, edit keys)
+  unseen = short_keys(bytes, batch, short, known.seed, @recent, edit keys)
+  prove every k in 0..64 {
+    if has_bit(short, k) {
+      keys[k] != 0
+        and known.lacks(bytes, batch, k)
+          == (has_bit(unseen, k) and not is_short_key(keys[k], known.texts, known.seed))
+    }
+  } by {
+    key_decides(batch[k].text_in(bytes), known.texts, known.seed)
+    if not has_bit(unseen, k) {
+      recent_is_known(
+        @recent,
+        recent_slot(keys[k]),
+        known.texts,
+        batch[k].text_in(bytes),
+        known.seed,
+      )
+    }
+  }
+
+  for i in set_bits(unseen) { known.shards[shard_of(keys[i])].short.prefetch(keys[i]) }
+  known.find_long(batch, long, keys, edit entries)
+  prove every k in 0..64 {
+    if has_bit(long, k) { known.is_entry_for(batch[k].text_in(bytes), entries[k]) }
+  } by {
+    long_lookup(known, batch[k].text_in(bytes), entries[k])
+  }
+
+  new_short = @new_short(unseen, keys, known)
+  new_long = known.new_long(bytes, batch, long, entries)
+  prove every k in 0..64 {
+    has_bit(new_short | new_long, k) == (has_bit(new_short, k) or has_bit(new_long, k))
+  }
+
+  new_short | new_long
+}
+
+pub spec fn Known.new_among(self, bytes: [u8], strings: [Span]) -> [Span] {
+  strings.filter(span => not @texts.has(span.text_in(bytes)))
+}
+
+// Returns the strings whose text isn't known.
 pub simd fn Filter.only_new(edit self, bytes: [u8], strings: [Span], known: Known) -> List<Span> {
-  (seed, shards) = (known.seed, known.shards[..shard_count])
+  proved require are_texts(bytes, strings) and @is_for(known)
+  claim result == known.new_among(bytes, strings) and @is_for(known)
+
   var found = List<Span>(), keys = [u64(0); batch_size], entries = [no_long_text; batch_size]
-  for batch in strings.chunks(batch_size) {
-    (short, long) = short_and_long(batch)
-    each_bit(long, i => {
-      keys[i] = long_key(batch[i].text(bytes), seed)
-      shards[shard_of(keys[i])].long.prefetch(keys[i])
-    })
+  var first: Size = 0
+  while first < strings.size {
+    invariant first <= strings.size
+      and found == known.new_among(bytes, strings[..first])
+      and @is_for(known)
 
-    unseen = short_keys(bytes, batch, short, seed, @recent, edit keys)
-    each_bit(unseen, i => shards[shard_of(keys[i])].short.prefetch(keys[i]))
+    batch = strings[first..min(first + batch_size, strings.size)]
+    new = @mark_new(bytes, batch, known, edit keys, edit entries)
+    spec earlier = found
+    for i in set_bits(new) {
+      invariant _rest.mask == new and found == earlier + marked(batch, new, _rest.from)
 
-    each_bit(long, i => {
-      entries[i] = shards[shard_of(keys[i])].long.find(keys[i])
-      if known.pages.get(entries[i].page) is some(page) {
-        for at in [0, 64, 128, 192] {
-          page.prefetch(Int(entries[i].start) + min(at, batch[i].size))
-        }
-      }
-    })
+      found.push(batch[i])
+    }
 
-    var new: u64 = 0
-    each_bit(unseen, i => {
-      known_key = shards[shard_of(keys[i])].short.find(keys[i]).hash
-      @recent[recent_slot(known_key)] = known_key
-      new |= u64(known_key == 0) << i
-    })
-
-    each_bit(long, i => {
-      new |= u64(not known.has_long(bytes, batch[i], entries[i])) << i
-    })
-
-    each_bit(new, i => found.push(batch[i]))
+    proof marked_are_new(known, bytes, batch, new, 64)
+    prove strings[..first + batch.size] == strings[..first] + batch
+    first += batch.size
   }
 
   found

@@ -25,71 +25,63 @@ fn Numbers.next(edit self) -> Size? {
 
 locked port SectionNumbers = Numbers { next }
 
-// Gives each core a state of its own from `start`, and calls `visit` with it and each section that
-// the core takes, with the section's offset and its strings. Returns what `finish` makes of each.
-inline fn on_all_cores<S: Owned, R: Owned + Copy>(
-  file: Input,
-  query: Query,
-  start: concurrent fn() -> S,
-  visit: concurrent fn(edit S, Size, [u8], take List<Span>),
-  finish: concurrent fn(take S) -> R,
-) -> List<R> {
-  count = file.section_count(query.section_size)
-  results = with SectionNumbers = Numbers { count } {
-    cores.map(List.filled(min(count, cores.count()), 0), _ => {
-      var state = start(), buffer = List<u8>(), scanner = Scanner.new()
-      while SectionNumbers.next() is some(number) {
-        file.with_section(number, query.section_size, edit buffer, (offset, edit section) => {
-          strings = findings.find_strings(edit scanner, edit section, query.min_length)
-          visit(edit state, offset, section, strings)
-        })
-      }
-
-      finish(state)
-    })
-  }
-
-  file.check_unchanged()
-  results
-}
+// An item for each core that can have one of this many sections.
+fn workers(count: Size) -> List<Int> { List.filled(min(count, cores.count()), 0) }
 
 // From about this many sections, the tables of a build's texts are worth putting in huge pages.
 const sections_for_huge_pages = 256
 
 fn known_texts(previous: Input, query: Query) -> Known {
-  if previous.section_count(query.section_size) >= sections_for_huge_pages {
-    cores.use_huge_pages()
-  }
+  count = previous.section_count(query.section_size)
+  if count >= sections_for_huge_pages { cores.use_huge_pages() }
 
   seed = Random.bytes(8).load_le64(0)
-  collectors = on_all_cores(
-    previous,
-    query,
-    () => Collector.new(seed),
-    (edit collector, _, section, take strings) => collector.add(section, strings),
-    (take collector) => collector,
-  )
+  collectors = with SectionNumbers = Numbers { count } {
+    cores.map(workers(count), _ => collect_sections(previous, query, seed))
+  }
 
+  previous.check_unchanged()
   Known.new(collectors, seed)
 }
 
-type Searcher { filter: Filter, rater: Rater, packer: Packer }
+fn collect_sections(previous: Input, query: Query, seed: u64) -> Collector {
+  var collector = Collector.new(seed), scanner = Scanner.new(), buffer = List<u8>()
+  while SectionNumbers.next() is some(number) {
+    previous.with_section(number, query.section_size, edit buffer, (_, edit section) => {
+      strings = findings.find_strings(edit scanner, edit section, query.min_length)
+      collector.add(section, strings)
+    })
+  }
+
+  collector
+}
+
+fn search_sections(file: Input, known: Known?, query: Query) -> Packer {
+  var scanner = Scanner.new(), filter = Filter.new(), rater = Rater.new(), packer = Packer.new()
+  var buffer = List<u8>()
+  while SectionNumbers.next() is some(number) {
+    invariant if known is some(texts) { filter.is_for(texts) }
+
+    file.with_section(number, query.section_size, edit buffer, (offset, edit section) => {
+      var strings = findings.find_strings(edit scanner, edit section, query.min_length)
+      if known is some(texts) { strings = filter.only_new(section, strings, texts) }
+      scores = rater.rate_wanted(section, edit strings, query.kinds)
+      packer.pack(offset, section, strings, scores)
+    })
+  }
+
+  packer
+}
 
 fn search_once(file: Input, previous_build: Input?, query: Query) -> Ranking {
   known = previous_build.map(previous => known_texts(previous, query))
-  Ranking.new(
-    on_all_cores(
-      file,
-      query,
-      () => Searcher { filter: Filter.new(), rater: Rater.new(), packer: Packer.new() },
-      (edit searcher, offset, section, take strings) => {
-        if known is some(texts) { strings = searcher.filter.only_new(section, strings, texts) }
-        scores = searcher.rater.rate_wanted(section, edit strings, query.kinds)
-        searcher.packer.pack(offset, section, strings, scores)
-      },
-      (take searcher) => take searcher.packer,
-    )
-  )
+  count = file.section_count(query.section_size)
+  packers = with SectionNumbers = Numbers { count } {
+    cores.map(workers(count), _ => search_sections(file, known, query))
+  }
+
+  file.check_unchanged()
+  Ranking.new(packers)
 }
 
 // Returns the strings that the query asks for, apart from any that the previous build had. If a

@@ -454,3 +454,106 @@ proof fn shard_finds(
     prove shard.short.has_key(key) == shard.short.holds(ShortText { hash: key })
   }
 }
+
+// The batch has a string at `k`, and it's new.
+spec fn Known.lacks(self, bytes: [u8], batch: [Span], k: Int) -> Bool {
+  batch.get(k) is some(span) and not @texts.has(span.text_in(bytes))
+}
+
+spec fn Known.is_found(self, key: u64, entry: LongText) -> Bool {
+  table = @shards[shard_of(key)].long
+  if table.has_key(key) { entry.hash == key and table.holds(entry) } else { entry.hash == 0 }
+}
+
+// A free slot means that the text is new, and any other entry points to some known text.
+spec fn Known.is_entry_for(self, text: [u8], entry: LongText) -> Bool {
+  opaque
+
+  if entry.hash == 0 { not @texts.has(text) } else { is_kept(entry, @texts, all_taken(@pages)) }
+}
+
+proof fn short_lookup(known: Known, key: u64) {
+  require key != 0
+  claim known.shards[shard_of(key)].short.has_key(key) == is_short_key(key, known.texts, known.seed)
+
+  unfold known.shards[shard_of(key)].finds(
+    shard_of(key),
+    known.texts,
+    known.seed,
+    all_taken(known.pages),
+  )
+}
+
+proof fn long_lookup(known: Known, text: [u8], entry: LongText) {
+  spec key = key_of(text, known.seed)
+
+  require text.size > max_short_size, key != 0, known.is_found(key, entry)
+
+  claim known.is_entry_for(text, entry)
+
+  unfold known.shards[shard_of(key)].finds(
+    shard_of(key),
+    known.texts,
+    known.seed,
+    all_taken(known.pages),
+  )
+}
+
+proof fn match_is_known(known: Known, entry: LongText, text: [u8]) {
+  require entry.hash != 0, known.is_entry_for(text, entry), is_text(text)
+  claim entry.page < known.pages.size and entry.start <= known.pages[entry.page].size
+  claim if appears_at(known.pages[entry.page][entry.start..], text + [0], 0) {
+    known.texts.has(text)
+  }
+
+  prove is_kept(entry, known.texts, all_taken(known.pages))
+
+  kept = known.pages[entry.page][entry.start..]
+  prove every other in known.texts {
+    if points_to(entry, other, all_taken(known.pages)) and appears_at(kept, text + [0], 0) {
+      other == text
+    }
+  } by {
+    prove appears_at(kept, other + [0], 0)
+    one_text_comes_first(kept, text, other)
+  }
+}
+
+proof fn one_text_comes_first(kept: [u8], a: [u8], b: [u8]) {
+  require not a.has(0), not b.has(0), appears_at(kept, a + [0], 0), appears_at(kept, b + [0], 0)
+  claim a == b
+
+  prove kept[a.size] == 0 and kept[b.size] == 0
+  prove kept[..a.size] == a and kept[..b.size] == b
+  prove a.size == b.size
+}
+
+// The strings before `end` that the mask marks.
+spec fn marked(batch: [Span], mask: u64, end: Int) -> [Span] {
+  decreases end
+
+  if end <= 0 { return [] }
+  marked(batch, mask, end - 1)
+    + if has_bit(mask, end - 1) and end <= batch.size { [batch[end - 1]] } else { [] }
+}
+
+proof fn skips_unmarked(batch: [Span], mask: u64, from: Int, to: Int) {
+  about marked(batch, mask, from), marked(batch, mask, to)
+  claim if 0 <= from <= to and every k in from..to { not has_bit(mask, k) } {
+    marked(batch, mask, to) == marked(batch, mask, from)
+  }
+
+  decreases to - from
+
+  if 0 <= from < to { skips_unmarked(batch, mask, from, to - 1) }
+}
+
+proof fn marked_are_new(known: Known, bytes: [u8], batch: [Span], mask: u64, end: Int) {
+  require 0 <= end <= 64, every k in 0..64 { has_bit(mask, k) == known.lacks(bytes, batch, k) }
+  claim marked(batch, mask, end) == known.new_among(bytes, batch[..min(end, batch.size)])
+
+  if end > 0 {
+    marked_are_new(known, bytes, batch, mask, end - 1)
+    prove if end <= batch.size { batch[..end] == batch[..end - 1] + [batch[end - 1]] }
+  }
+}
