@@ -108,6 +108,7 @@ inline fn has_extension(bytes: [u8], start: Size, end: Size) -> Bool {
 // texts. `names` is only scratch space.
 pub simd fn find(sheet: Sheet, min_points: Int, edit names: Sheet) -> List<Match> {
   require min_points > path_shapes.root_points + path_shapes.extension_points
+  claim every path in result { path.points >= min_points }
 
   var stretches = List<Span>(), owners = List<Size>()
   sheet.each_marked(likely_separators, (text, at) => {

@@ -47,7 +47,13 @@ pub spec fn Span.reads_back(self, bytes: [u8], file: [u8]) -> Bool {
 
 pub spec fn Span.is_path(self) -> Bool { @style >= path_style }
 
-pub inline fn Span.mark_as_path(edit self) { @style |= path_style }
+pub spec fn Span.unmarked(self) -> Span { Span { ..self, style: @style % path_style } }
+
+pub inline fn Span.mark_as_path(edit self) {
+  claim @is_path() and @unmarked() == (old self).unmarked()
+
+  @style |= path_style
+}
 
 pub inline fn of_narrow(run: Run) -> Span { Span { start: run.start, size: run.byte_count() } }
 
