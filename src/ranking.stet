@@ -16,6 +16,11 @@ const counted_scores = 512
 // All that the report says of one string.
 pub spec data Finding { offset: Int, score: Size, style: Style, text: List<u8> }
 
+// How many bytes of the file the string has.
+pub spec fn Finding.length(self) -> Int {
+  if @style % 2 == 1 { 2 * @text.size } else { @text.size }
+}
+
 // The findings of the section that's at this offset in the file.
 pub spec fn findings_of(offset: Int, bytes: [u8], strings: [Span], scores: [Size]) -> [Finding] {
   range_list(0, strings.size).map(i => finding_at(offset, bytes, strings, scores, i))
@@ -93,6 +98,12 @@ pub spec data Searched { offset: Int, findings: List<Finding> }
 spec fn Section.searched(self) -> Searched { Searched { offset: @offset, findings: @findings } }
 
 pub spec fn Packer.searched(self) -> [Searched] { searched_in(@sections) }
+
+// The findings that have been packed since the packer was `earlier`.
+pub spec fn Packer.added_since(self, earlier: Packer) -> [Finding] {
+  @searched()[min(earlier.searched().size, @searched().size)..]
+    .flat_map(section => section.findings)
+}
 
 pub fn Packer.new() -> Packer {
   claim result.searched().is_empty()
@@ -335,6 +346,8 @@ pub simd fn Packer.pack(edit self, offset: Size, bytes: [u8], strings: [Span], s
   spec findings = findings_of(offset, bytes, strings, scores)
   claim @searched()
     == (old self).searched() + if strings.is_empty() { [] } else { [Searched { offset, findings }] }
+
+  claim @added_since(old self) == findings
 
   if strings.is_empty() { return }
   (page, base) = @pages.allot(records.total_size(strings))

@@ -38,11 +38,10 @@ spec fn middle_of(score: Int, style: Style) -> [u8] {
 
 // What the report has for one string.
 spec fn line_of(finding: Finding) -> [u8] {
-  length = if finding.style % 2 == 1 { 2 * finding.text.size } else { finding.text.size }
   "0x".bytes
     + hex(finding.offset, 8)
     + "\t".bytes
-    + signed_decimal(length)
+    + signed_decimal(finding.length())
     + middle_of(finding.score, finding.style)
     + finding.text
     + "\n".bytes

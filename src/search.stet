@@ -1,16 +1,14 @@
 // Searches a file's sections on all cores.
 import cores
 import io
-import ./comparison { Collector, Filter, Known }
-import ./findings
+import ./comparison { Collector, Known }
 import ./input { Input }
 import ./ranking { Packer, Ranking }
-import ./rater { Rater }
 import ./rating { Kind }
 import ./runs { MinLength }
 import ./scanner { Scanner }
+import ./searcher { Searcher }
 import ./sections { SectionSize }
-import ./spans { Span }
 
 pub data Query { min_length: MinLength, kinds: List<Kind>, section_size: SectionSize }
 
@@ -48,8 +46,7 @@ fn collect_sections(previous: Input, query: Query, seed: u64) -> Collector {
   var collector = Collector.new(seed), scanner = Scanner.new(), buffer = List<u8>()
   while SectionNumbers.next() is some(number) {
     previous.with_section(number, query.section_size, edit buffer, (_, edit section) => {
-      strings = findings.find_strings(edit scanner, edit section, query.min_length)
-      collector.add(section, strings)
+      searcher.collect_texts(edit section, query.min_length, edit scanner, edit collector)
     })
   }
 
@@ -57,16 +54,12 @@ fn collect_sections(previous: Input, query: Query, seed: u64) -> Collector {
 }
 
 fn search_sections(file: Input, known: Known?, query: Query) -> Packer {
-  var scanner = Scanner.new(), filter = Filter.new(), rater = Rater.new(), packer = Packer.new()
-  var buffer = List<u8>()
+  var worker = Searcher.new(), packer = Packer.new(), buffer = List<u8>()
   while SectionNumbers.next() is some(number) {
-    invariant if known is some(texts) { filter.is_for(texts) }
+    invariant worker.is_for(known)
 
     file.with_section(number, query.section_size, edit buffer, (offset, edit section) => {
-      var strings = findings.find_strings(edit scanner, edit section, query.min_length)
-      if known is some(texts) { strings = filter.only_new(section, strings, texts) }
-      scores = rater.rate_wanted(section, edit strings, query.kinds)
-      packer.pack(offset, section, strings, scores)
+      worker.search(offset, edit section, query.min_length, query.kinds, known, edit packer)
     })
   }
 

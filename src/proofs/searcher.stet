@@ -1,0 +1,68 @@
+// Carries what `find_strings` claims of its spans over to the findings that are made from them.
+part of searcher
+
+spec fn are_strings(strings: [Span], bytes: [u8], section: [u8], min_length: Int) -> Bool {
+  min_length >= 2
+    and bytes.size <= Size.max_items()
+    and section.size <= bytes.size
+    and every span in strings {
+      span.reads_back(bytes, section) and is_string(span.run(), section, min_length)
+    }
+}
+
+proof fn strings_are_texts(strings: [Span], bytes: [u8], section: [u8], min_length: Int) {
+  require are_strings(strings, bytes, section, min_length), findings.are_apart(runs_of(strings))
+  claim are_texts(bytes, strings) and rater.are_in_order(strings)
+  claim every span in strings {
+    span.size > 0 and span.text_in(bytes) == span.run().text_in(section)
+  }
+
+  prove every span in strings { span.size > 0 and not span.run().text_in(section).has(0) } by {
+    cases span.run().encoding
+  }
+
+  prove every j in 0..strings.size, i in 0..j { strings[i].start < strings[j].start } by {
+    prove runs_of(strings)[i].end <= runs_of(strings)[j].start
+  }
+}
+
+spec fn describes(finding: Finding, run: Run, offset: Int, section: [u8], min_length: Int) -> Bool {
+  is_at(finding, run, offset)
+    and run.start < run.end
+    and is_string(run, section, min_length)
+    and run.is_text_in(section)
+    and finding.text == run.text_in(section)
+}
+
+proof fn finding_describes(
+  finding: Finding,
+  span: Span,
+  offset: Int,
+  bytes: [u8],
+  section: [u8],
+  all: [Span],
+  min_length: Int,
+) {
+  require are_strings(all, bytes, section, min_length), all.has(span.unmarked())
+  require finding.offset == offset + span.start,
+    finding.style == span.style,
+    finding.text == span.text_in(bytes)
+  claim describes(finding, span.run(), offset, section, min_length)
+
+  prove span.run() == span.unmarked().run()
+
+  cases span.style
+}
+
+proof fn earlier_ends_first(all: [Span], first: Span, second: Span) {
+  require findings.are_apart(runs_of(all)), rater.are_in_order(all)
+  require all.has(first.unmarked()), all.has(second.unmarked()), first.start < second.start
+  claim first.run().end <= second.start
+
+  prove first.run() == first.unmarked().run()
+
+  if all.find(first.unmarked()) is some(i) and all.find(second.unmarked()) is some(j) {
+    prove i < j
+    prove runs_of(all)[i].end <= runs_of(all)[j].start
+  }
+}
