@@ -38,7 +38,6 @@ fn known_texts(previous: Input, query: Query) -> Known {
     cores.map(workers(count), _ => collect_sections(previous, query, seed))
   }
 
-  previous.check_unchanged()
   Known.new(collectors, seed)
 }
 
@@ -74,6 +73,7 @@ fn search_once(file: Input, previous_build: Input?, query: Query) -> Ranking {
   }
 
   file.check_unchanged()
+  if previous_build is some(previous) { previous.check_unchanged() }
   Ranking.new(packers)
 }
 

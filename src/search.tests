@@ -1,5 +1,6 @@
 import random
 import system { FakeDisk }
+import tasks
 import ./helpers { Piece, ShortLength, file_of, plain_report, wide }
 import ./report
 
@@ -33,6 +34,52 @@ test "a file that's rewritten after it was opened is searched as it is now" {
   query = Query { min_length: 4, kinds: copy Kind.all, section_size: 8 }
   expect report_of(search(:on_disk(file, stat), none, query))
     == plain_report(now, [], 4, Kind.all).bytes
+}
+
+// Opens a file to be read in sections, however small it is.
+fn on_disk(name: Path, bytes: [u8]) -> Input {
+  io.save(name, bytes)
+  file = io.open(name)
+  stat = file.stat()
+  :on_disk(file, stat)
+}
+
+const small_sections = Query { min_length: 4, kinds: [:words, :path, :noise], section_size: 8 }
+
+test "a previous build that's rewritten after it was opened is searched as it is now" {
+  app = "first message\0other message\0and a second\0short"
+  previous = on_disk("old", "first message")
+  now = each("short", "other message", "other message\0and a second")
+  _ = tasks.sleep(1s)
+  io.open_to_write("old").resize(0)
+  io.open_to_write("old").add(now)
+
+  expect report_of(search(on_disk("app", app), some(previous), small_sections))
+    == plain_report(app, now, 4, Kind.all).bytes
+}
+
+test "a file that's rewritten during the search gives the report of one version, and not a mix" {
+  versions = ["first\0one text\0two text\0last", "FIRST\0ONE TEXT\0TWO TEXT\0LAST"]
+  other = "first\0FIRST\0last\0LAST\0two text\0and more"
+  is_previous = each(false, true)
+  reports = versions.map(version => {
+    (app, previous) = if is_previous { (other, version) } else { (version, "two text") }
+    plain_report(app, previous, 4, Kind.all).into_bytes()
+  })
+
+  simulate(only: [], () => {
+    var file: Input? = on_disk("app", if is_previous { other } else { versions[0] })
+    var previous: Input? = on_disk("old", if is_previous { versions[0] } else { "two text" })
+    writer = io.open_to_write(if is_previous { "old" } else { "app" })
+    _ = tasks.sleep(1s)
+    (found, _) = tasks.all(
+      () => report_of(
+        search(file.take() else panic("it runs once"), previous.take(), small_sections)
+      ),
+      () => writer.write_at(0, versions[1]),
+    )
+    expect reports.has(found)
+  })
 }
 
 test "cores that collect the same texts at once lose none, and make none up" {
