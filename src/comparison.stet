@@ -52,6 +52,9 @@ inline fn short_key(bytes: [u8], span: Span, seed: Seed) -> u64 {
 
 // One bit is always set, since a key can't be zero.
 inline fn long_key(text: [u8], seed: Seed) -> u64 {
+  require text.size > max_short_size
+  claim never panics
+
   text_hashes.long_hash(text, seed) | shard_count
 }
 

@@ -10,15 +10,31 @@ test "long texts are told apart even if their keys are the same" {
   var collector = Collector.new(1)
   for size in sizes[..count] {
     (bytes, span) = padded("a".repeat(size))
-    collector.add_long(7, bytes, span)
+    collector.add(bytes, [span])
   }
 
   known = Known.new([collector], 1)
-  entry = known.shards[shard_of(7)].long.find(7)
+
+  // Each lookup is given the last text's entry, as it would be if they all had that key.
+  key = long_key("a".repeat(sizes[count - 1]), 1)
+  entry = known.shards[shard_of(key)].long.find(key)
   for i, size in sizes {
     (bytes, span) = padded("a".repeat(size))
     expect known.has_long(bytes, span, entry) == (i < count)
     (other_bytes, other) = padded("a".repeat(size - 1) + "b")
     expect not known.has_long(other_bytes, other, entry)
   }
+}
+
+test "texts whose keys really are the same are told apart" {
+  // With this seed, the second eight bytes don't count in a text that begins with eight a's.
+  seed = "aaaaaaaa".bytes.load_le64(0) ^ 0x9e37_79b9_7f4a_7c15
+  texts = ["previous", "old text", "new text"].map(middle => "aaaaaaaa{middle}and sixteen more")
+  expect texts.all(text => long_key(text, seed) == long_key(texts[0], seed))
+
+  bytes = texts.join("") + " ".repeat(copy_step)
+  strings = List.filled_by(3, i => Span { start: 32 * i, size: 32 })
+  var collector = Collector.new(seed), filter = Filter.new()
+  collector.add(bytes, strings[..2])
+  expect filter.only_new(bytes, strings, Known.new([collector], seed)) == strings[2..]
 }

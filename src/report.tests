@@ -61,3 +61,12 @@ test "equal scores are in the order of the file, within a section and across the
   expect whole_report(sections)
     == lines.sorted_by(line => -line.0).map(line => copy line.1).join("").bytes
 }
+
+test "there's room for a group whose lines are all as long as they can be" {
+  (offset, count, size) = ((1 << 56) - 100, 300, 1022)
+  section = List.filled(100 + count + size + copy_step, u8('a'))
+  strings = List.filled_by(count, i => Span { start: 100 + i, size, style: 1 })
+  line_end = "\t{2 * size}\t12\twords\twide\t{"a".repeat(size)}\n"
+  expect whole_report([packed(offset, section, strings, List.filled(count, 12))])
+    == strings.map(span => "0x{(offset + span.start).hex(8)}{line_end}").join("").bytes
+}

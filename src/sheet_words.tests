@@ -31,3 +31,7 @@ test "agrees with the plain score on texts that are longer than a slab" {
   text = each("configuration", "x$9^k", "cannot open ", "a ", "one  two")
   expect agrees_with_plain(["first", text.repeat(slab_size), "last"])
 }
+
+test "the sums of the longest text fit in 32 bits" {
+  expect pair_table.all(doubled => Int(doubled).abs() * (max_text_size + 1) < 1 << 31)
+}
