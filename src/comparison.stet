@@ -86,11 +86,7 @@ inline fn short_and_long(batch: [Span]) -> (u64, u64) {
   }
 
   var short: u64 = 0
-  for at, span in reverse batch {
-    invariant marks_short(short, batch[at..])
-
-    short = (short <<% 1) | u64(span.size <= max_short_size)
-  }
+  for span in reverse batch { short = (short <<% 1) | u64(span.size <= max_short_size) }
 
   (short, ~short & (u64.max_value() >> (batch_size - batch.size)))
 }
@@ -122,7 +118,6 @@ inline fn short_keys(
 
   var unseen: u64 = 0
   for i in set_bits(short) {
-    invariant _rest.mask == short
     invariant every k in 0..64 {
       keys[k]
         == if has_bit(short, k) and k < _rest.from {
@@ -217,8 +212,6 @@ inline fn Collector.add_short(edit self, key: u64, text: ProofOnly<List<u8>>) {
   } by {
     long_after_short(entries.all(), shard, old @texts, text, @seed, @pages.all_taken())
   }
-
-  proof recent_after_one_more(old @recent, @recent, old @texts, text, @seed)
 }
 
 // Copies a text to the end of the pages, with a zero after it.
@@ -235,7 +228,6 @@ inline fn keep_text(edit pages: Pages, bytes: [u8], span: Span) -> (Size, Size) 
   edit kept = pages.page(page)
   spans.copy_in_steps(bytes, span.start, span.size, edit kept, start)
   kept[start + span.size] = 0
-  prove pages.taken(page) == (old pages).taken(page) + span.text_in(bytes) + [0]
   (page, start)
 }
 
@@ -276,7 +268,6 @@ inline fn Collector.add_long(edit self, key: u64, bytes: [u8], span: Span) {
     old @texts,
     text,
   )
-  proof recent_after_one_more(@recent, @recent, old @texts, text, @seed)
 }
 
 // The lists have the same texts, however often and in whatever order.
@@ -306,9 +297,6 @@ inline fn Collector.add_batch(edit self, bytes: [u8], batch: [Span], edit keys: 
   }
 
   for i in set_bits(unseen) {
-    invariant _rest.mask == unseen and @seed == seed
-    invariant (every text in @texts { all.has(text) })
-      and every text in old @texts { @texts.has(text) }
     invariant every k, span in batch {
       has_bit(long, k)
         or (has_bit(unseen, k) and k >= _rest.from)
@@ -320,14 +308,12 @@ inline fn Collector.add_batch(edit self, bytes: [u8], batch: [Span], edit keys: 
   }
 
   for i in set_bits(long) {
-    invariant _rest.mask == long and @seed == seed
     invariant (every text in @texts { all.has(text) })
       and every text in old @texts { @texts.has(text) }
     invariant every k, span in batch {
       (has_bit(long, k) and k >= _rest.from) or @texts.has(span.text_in(bytes))
     }
 
-    prove i < batch.size and texts_of(bytes, batch)[i] == batch[i].text_in(bytes)
     @add_long(long_key_at(bytes, batch[i], seed), bytes, batch[i])
   }
 }
@@ -374,13 +360,7 @@ inline fn renumber_list(edit list: [LongText], first_page: u32) {
 fn renumber_pages(edit lists: [List<LongText>], first_page: u32) {
   claim lists.flat_map(list => list) == renumbered((old lists).flat_map(list => list), first_page)
 
-  for done, edit list in lists {
-    invariant every i in 0..lists.size {
-      lists[i] == if i < done { renumbered((old lists)[i], first_page) } else { (old lists)[i] }
-    }
-
-    renumber_list(edit list, first_page)
-  }
+  for edit list in lists { renumber_list(edit list, first_page) }
 
   proof renumbered_together(lists, old lists, first_page)
 }
@@ -393,7 +373,6 @@ fn Shard.new(take parts: List<ShardPart>) -> Shard {
     invariant short.flat_map(list => list) == short_in((old parts)[..done])
     invariant long.flat_map(list => list) == long_in((old parts)[..done])
 
-    prove (old parts)[..done + 1] == (old parts)[..done] + [part]
     var lists = (take part.long).into_lists()
     renumber_pages(edit lists, part.first_page)
     long.append(lists)
@@ -411,24 +390,18 @@ pub fn Known.new(take collectors: List<Collector>, seed: Seed) -> Known {
   var pages = List<List<u8>>()
   var page_count: u32 = 0
   spec var texts = List<List<u8>>()
-  for done, collector in take collectors {
-    invariant texts == (old collectors)[..done].flat_map(each => each.texts)
-      and every text in texts { is_text(text) }
+  for collector in take collectors {
     invariant page_count == pages.size and keeps_long(all_taken(pages), texts)
     invariant by_shard.size == shard_count
       and every shard, parts in by_shard { are_listed(parts, shard, texts, seed, all_taken(pages)) }
 
     spec own = collector
     spec (earlier, earlier_pages) = (by_shard, all_taken(pages))
-    prove (old collectors)[..done + 1] == (old collectors)[..done] + [own]
     var Collector { short, long, pages: own_pages, .. } = take collector
     for shard in 0..shard_count {
       invariant by_shard.size == shard_count
         and short.size == shard_count
         and long.size == shard_count
-      invariant every s in shard..shard_count {
-        by_shard[s] == earlier[s] and short[s] == own.short[s] and long[s] == own.long[s]
-      }
 
       invariant every s in 0..shard {
         by_shard[s]
@@ -461,7 +434,6 @@ pub fn Known.new(take collectors: List<Collector>, seed: Seed) -> Known {
       )
     }
 
-    proof pages_join(earlier_pages, own.pages.all_taken(), texts, own.texts)
     spec texts = texts + own.texts
   }
 
@@ -490,17 +462,6 @@ inline fn is_same_text(bytes: [u8], span: Span, kept: [u8]) -> Bool {
 
     (ours, theirs) = (bytes[span.start + at..][..copy_step], kept[at..at + copy_step])
     differences = masks.bitmask_x32(k => ours[k] != theirs[k])
-    spec same = differences.trailing_zeros()
-    prove same <= copy_step and (same == copy_step) == (differences == 0)
-    prove every k in 0..same { ours[k] == theirs[k] }
-    prove every i in at..at + same { bytes[span.start + i] == kept[i] } by {
-      prove ours[i - at] == theirs[i - at]
-    }
-
-    prove same == copy_step or ours[same] != theirs[same]
-    prove if same < copy_step and at + same < span.size {
-      kept[at + same] != (span.text_in(bytes) + [0])[at + same]
-    }
 
     if at + copy_step >= span.size {
       return at + differences.trailing_zeros() >= span.size and kept[span.size] == 0
@@ -537,7 +498,6 @@ inline fn Known.has_long(self, bytes: [u8], span: Span, entry: LongText) -> Bool
   proved require @is_entry_for(text, entry)
   claim result == @texts.has(text)
 
-  proof if entry.hash != 0 { match_is_known(self, entry, text) }
   entry.hash != 0
     and (is_same_text(bytes, span, @pages[entry.page][Int(entry.start)..])
       or @search_pages(span.text(bytes)))
@@ -565,7 +525,6 @@ inline fn Known.long_keys(
   }
 
   for i in set_bits(long) {
-    invariant _rest.mask == long
     invariant every k in 0.._rest.from {
       if has_bit(long, k) { keys[k] == key_at(bytes, batch, k, @seed) and keys[k] != 0 }
     }
@@ -588,7 +547,6 @@ inline fn Known.find_long(
   }
 
   for i in set_bits(long) {
-    invariant _rest.mask == long
     invariant every k in 0.._rest.from {
       if has_bit(long, k) { @is_found(keys[k], entries[k]) }
     }
@@ -656,7 +614,6 @@ inline fn Known.new_long(
 
   var new: u64 = 0
   for i in set_bits(long) {
-    invariant _rest.mask == long
     invariant every k in 0..64 {
       has_bit(new, k) == (has_bit(long, k) and k < _rest.from and @lacks(bytes, batch, k))
     }
@@ -694,15 +651,6 @@ inline fn Filter.mark_new(
     }
   } by {
     key_decides(batch[k].text_in(bytes), known.texts, known.seed)
-    if not has_bit(unseen, k) {
-      recent_is_known(
-        @recent,
-        recent_slot(keys[k]),
-        known.texts,
-        batch[k].text_in(bytes),
-        known.seed,
-      )
-    }
   }
 
   for i in set_bits(unseen) { known.shards[shard_of(keys[i])].short.prefetch(keys[i]) }
@@ -715,9 +663,6 @@ inline fn Filter.mark_new(
 
   new_short = @new_short(unseen, keys, known)
   new_long = known.new_long(bytes, batch, long, entries)
-  prove every k in 0..64 {
-    has_bit(new_short | new_long, k) == (has_bit(new_short, k) or has_bit(new_long, k))
-  }
 
   new_short | new_long
 }
@@ -748,7 +693,6 @@ pub simd fn Filter.only_new(edit self, bytes: [u8], strings: [Span], known: Know
     }
 
     proof marked_are_new(known, bytes, batch, new, 64)
-    prove strings[..first + batch.size] == strings[..first] + batch
     first += batch.size
   }
 

@@ -71,7 +71,6 @@ pub simd fn find_strings(
   strings.reserve_exact(narrow.size() + wide.size())
   spec lists = Lists { file, min_length, narrow: narrow.runs(), wide: wide.runs() }
   spec var done = 0
-  proof nothing_is_merged(lists)
 
   // Wide runs are rare, and each can only overlap the last narrow run that starts before it.
   for number in 0..wide.size() {
@@ -80,9 +79,6 @@ pub simd fn find_strings(
 
     run = wide.run(number)
     while next < narrow.size() and narrow.run(next).end <= run.start {
-      invariant next <= lists.narrow.size and lists.is_merged(runs_of(strings), next, number, done)
-      invariant all_read_back(strings, bytes, file, done)
-
       proof narrow_comes_next(lists, runs_of(strings), next, number, done)
       add(narrow.run(next), edit strings, edit bytes, proof_only(file), proof_only(done))
       spec done = lists.narrow[next].end
@@ -100,9 +96,10 @@ pub simd fn find_strings(
     proof text_is_untouched(lists.narrow[next], strings, bytes, file, done)
     proof text_is_untouched(run, strings, bytes, file, done)
     [first, second] = overlaps.settle(bytes, narrow.run(next), run, min_length)
+
+    // Narrowing the earlier strings didn't touch this pair, so it was settled on the file's texts.
     prove first == left_of(lists.narrow[next], file, min_length)
       and second == left_of(run, file, min_length)
-    spec before = runs_of(strings)
     if first.char_count() >= min_length {
       add(first, edit strings, edit bytes, proof_only(file), proof_only(done))
     }
@@ -111,8 +108,6 @@ pub simd fn find_strings(
     if second.char_count() >= min_length {
       add(second, edit strings, edit bytes, proof_only(file), proof_only(first.end))
     }
-
-    prove runs_of(strings) == before + if_long(first, min_length) + if_long(second, min_length)
 
     spec done = run.end
     next += 1
@@ -131,6 +126,7 @@ pub simd fn find_strings(
   strings
 }
 
+// Adds a run's string. `done` is where the strings before it end.
 inline fn add(
   run: Run,
   edit strings: List<Span>,
@@ -144,7 +140,5 @@ inline fn add(
   claim all_read_back(strings, bytes, file, run.end)
   claim runs_of(strings) == runs_of(old strings) + [run]
 
-  proof text_is_untouched(run, strings, bytes, file, done)
   strings.push(spans.of_run(edit bytes, run))
-  prove every span in old strings { span.text(bytes) == span.text(old bytes) }
 }

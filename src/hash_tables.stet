@@ -76,7 +76,6 @@ inline fn Table.put(edit self, entry: T) -> Bool {
   at = @place_of(entry.key())
   was_free = @slots[at].key() == 0
   @slots[at] = entry
-  prove identical(@slots[at], entry)
   was_free
 }
 
@@ -96,8 +95,6 @@ inline fn Table.fill(edit self, lists: [List<T>]) -> Bool {
 
   var room = 3 * @slots.size / 4
   for done, list in lists {
-    invariant @is_made_of(lists[..done].flat_map(each => each))
-
     spec earlier = lists[..done].flat_map(each => each)
     for i, entry in list {
       invariant @is_made_of(earlier + list[..i])
@@ -105,10 +102,7 @@ inline fn Table.fill(edit self, lists: [List<T>]) -> Bool {
       if list.get(i + 16) is some(later) { @slots.prefetch(@home(later.key())) }
       room -= Int(@put(entry))
       if room < 0 { return false }
-      prove identical(earlier + list[..i + 1], earlier + list[..i] + [entry])
     }
-
-    prove identical(lists[..done + 1], lists[..done] + [list])
   }
 
   true

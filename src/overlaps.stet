@@ -74,7 +74,7 @@ spec fn score_if_reported(text: [u8], min_length: Int) -> Int {
 }
 
 // The rule for an overlap, in terms of the two runs' whole texts. It shares only the score with the
-// code.
+// code, so NOTES.md's numbers are written out.
 pub spec fn narrow_keeps_byte(narrow: [u8], wide: [u8], min_length: Int) -> Bool {
   opaque
 
@@ -98,8 +98,6 @@ pub fn settle(file: [u8], narrow: Run, wide: Run, min_length: MinLength) -> [Run
   }
 
   keeper = winner(bid(file, narrow, min_length), bid(file, wide, min_length))
-  prove without_shared_char(narrow).text_in(file)
-    == narrow.text_in(file)[..narrow.end - narrow.start - 1]
   prove without_shared_char(wide).text_in(file) == wide.text_in(file)[1..]
   match keeper {
     :narrow => [narrow, trimmed(wide)]

@@ -119,12 +119,7 @@ fn order_by_score(indexes: [Size], scores: [Size]) -> List<Size> {
   }
 
   var next = [0; counted_scores + 1], total = 0
-  for done, i in indexes {
-    invariant every b in 0..=counted_scores { next[b] == bucket(indexes[..done], scores, b).size }
-
-    proof one_more_in_bucket(indexes, scores, done)
-    next[min(scores[i], counted_scores)] += 1
-  }
+  for i in indexes { next[min(scores[i], counted_scores)] += 1 }
 
   for b, edit count in next {
     invariant total == buckets(indexes, scores, b).size
@@ -139,7 +134,6 @@ fn order_by_score(indexes: [Size], scores: [Size]) -> List<Size> {
   var order = List<Size>.filled(indexes.size, 0)
   proof buckets_have_all(indexes, scores)
   for done, i in indexes {
-    invariant order.size == indexes.size
     invariant every b in 0..=counted_scores { is_placed(order, indexes, scores, done, b, next[b]) }
 
     spec (before, places) = (order, next)
@@ -162,7 +156,6 @@ fn order_by_score(indexes: [Size], scores: [Size]) -> List<Size> {
   }
 
   proof all_are_placed(order, indexes, scores, next, counted_scores + 1)
-  prove order == buckets(indexes, scores, counted_scores + 1)
   prove every score: Int {
     scoring(order, scores, score) == scoring(indexes, scores, score)
   } by {
@@ -183,11 +176,7 @@ inline fn split_zeros(scores: [Size]) -> (u64, u64) {
   }
 
   var zeros: u64 = 0
-  for k, score in scores {
-    invariant every j in 0..64 { has_bit(zeros, j) == (j < k and scores[j] == 0) }
-
-    zeros |= u64(score == 0) << k
-  }
+  for k, score in scores { zeros |= u64(score == 0) << k }
 
   (zeros, ~zeros & ((u64(1) << scores.size) - 1))
 }
@@ -214,19 +203,15 @@ inline fn write_zeros(
 
   spec earlier = out[..base]
   var at = base, others = List<Size>(), other_count: Size = 0
-  proof nothing_is_written(out, base, bytes, strings)
   for batch in 0..strings.size.ceil_div(64) {
     invariant other_count <= others.size
       and others[..other_count] == others_before(scores, 64 * batch)
-    invariant is_written(out, at, earlier, bytes, strings, zeros_before(scores, 64 * batch))
 
     first = 64 * batch
     (zeros, rest) = split_zeros(scores[first..])
     others.grow_to(other_count + 64 + bit_lists.step, 0)
     other_count = bit_lists.add(rest, edit others, other_count, bit => first + bit)
     proof one_more_batch(scores, first, zeros, rest)
-    prove others[..other_count]
-      == others_before(scores, first) + bit_lists.positions(rest).map(k => first + k)
     var left = zeros
     spec var written = zeros_before(scores, first)
     while left != 0 {
@@ -298,16 +283,8 @@ inline fn write_groups(
   order = order_by_score(others, scores)
   var next: Size = 0
   while next < order.size {
-    invariant next <= order.size and job.is_grouped(groups, zeros + order[..next])
-    invariant is_written(out, at, job.earlier, bytes, strings, zeros + order[..next])
-      and at == job.records(zeros + order[..next]).size
-
     (start, first, score) = (at, next, scores[order[next]])
     while next < order.size and scores[order[next]] == score {
-      invariant first <= next <= order.size
-        and every i in order[first..next] { scores.get(i) == score }
-      invariant is_written(out, at, job.earlier, bytes, strings, zeros + order[..next])
-
       at = write_next(
         bytes,
         strings,
@@ -317,7 +294,6 @@ inline fn write_groups(
         proof_only(job.earlier),
         proof_only(zeros + order[..next]),
       )
-      prove zeros + order[..next + 1] == zeros + order[..next] + [order[next]]
       next += 1
     }
 
@@ -329,12 +305,10 @@ inline fn write_groups(
       findings: proof_only(job.findings(order[first..next])),
     }
 
-    prove zeros + order[..next] == zeros + order[..first] + order[first..next]
     proof one_more_group(job, groups, zeros + order[..first], order[first..next], group, out)
     groups.push(group)
   }
 
-  prove order[..next] == order
   proof all_are_grouped(job, groups, order, at, out)
   groups.shrink_to_fit()
   groups
@@ -352,13 +326,8 @@ pub simd fn Packer.pack(edit self, offset: Size, bytes: [u8], strings: [Span], s
   if strings.is_empty() { return }
   (page, base) = @pages.allot(records.total_size(strings))
   groups = write_groups(offset, bytes, strings, scores, edit @pages.page(page), base)
-  prove every number: Int {
-    (old @pages).taken(number).is_prefix_of(@pages.taken(number))
-  }
 
-  prove every entry in @sections { is_packed(entry.0, entry.1, @pages.taken(entry.0.page)) } by {
-    stays_packed(entry.0, entry.1, (old @pages).taken(entry.0.page), @pages.taken(entry.0.page))
-  }
+  prove every entry in @sections { is_packed(entry.0, entry.1, @pages.taken(entry.0.page)) }
 
   section = Section {
     offset,
@@ -366,7 +335,6 @@ pub simd fn Packer.pack(edit self, offset: Size, bytes: [u8], strings: [Span], s
     findings: proof_only(findings_of(offset, bytes, strings, scores)),
   }
 
-  prove is_packed(section, groups, @pages.taken(page))
   @sections.push((section, groups))
 }
 
@@ -421,30 +389,21 @@ fn join(take packers: List<Packer>) -> (List<List<u8>>, List<(Section, List<Grou
   var pages = List<List<u8>>(), packed = List<(Section, List<Group>)>()
   for done, packer in take packers {
     invariant searched_in(packed) == (old packers)[..done].flat_map(each => each.searched())
-    invariant are_packed(packed, pages)
 
     spec own = packer
     spec (earlier, earlier_pages) = (packed, pages)
     Packer { pages: own_pages, sections: own_sections } = take packer
     first_page = pages.size
     pages.append(own_pages.into_list())
-    prove are_packed(packed, pages) by {
-      prove every number, page in earlier_pages { pages[number] == page }
-    }
 
     for count, entry in take own_sections {
       invariant searched_in(packed) == searched_in(earlier) + searched_in(own.sections[..count])
       invariant are_packed(packed, pages)
 
       section = Section { ..entry.0, page: first_page + entry.0.page }
-      prove entry == own.sections[count]
-      proof stays_packed(entry.0, entry.1, own.pages.taken(entry.0.page), pages[section.page])
       prove is_packed(section, entry.1, pages[section.page])
-      prove own.sections[..count + 1] == own.sections[..count] + [entry]
       packed.push((section, take entry.1))
     }
-
-    prove (old packers)[..done + 1] == (old packers)[..done] + [own]
   }
 
   (pages, packed)
@@ -458,18 +417,12 @@ pub fn Ranking.new(take packers: List<Packer>) -> Ranking {
   )
 
   var (pages, packed) = join(packers)
-  spec unsorted = packed
   packed.sort_by(entry => entry.0.offset)
   spec sorted = packed
-  proof permutation_map(sorted, unsorted, entry => entry.0.searched())
-  prove are_packed(sorted, pages)
   var sections = List<Section>(), groups = List<Group>()
   groups.reserve_exact(packed.sum(entry => entry.1.size))
   for done, entry in take packed {
     invariant sections == sorted[..done].map(each => each.0)
-    invariant every group in groups { group.is_stored(sections, pages) }
-    invariant are_same_by_score(findings_in(groups), all_findings(sections))
-    invariant are_in_file_order(groups)
 
     spec earlier = groups
     for count, group in entry.1 {
@@ -478,7 +431,6 @@ pub fn Ranking.new(take packers: List<Packer>) -> Ranking {
       groups.push(Group { ..group, section: u32(sections.size) })
     }
 
-    prove entry == sorted[done] and entry.1[..entry.1.size] == entry.1
     proof one_more_section(earlier, sections, entry.0, entry.1, pages)
     sections.push(entry.0)
   }
@@ -486,7 +438,6 @@ pub fn Ranking.new(take packers: List<Packer>) -> Ranking {
   spec unranked = groups
   rank(edit groups)
   proof ranking_keeps_findings(groups, unranked, sections, pages)
-  prove sections.map(section => section.searched()) == searched_in(sorted)
   Ranking { pages, sections, groups }
 }
 
@@ -504,9 +455,7 @@ pub proof fn equal_scores_keep_order(ranked: Ranking) {
   }
 
   prove every finding in listed + found { listed.count_of(finding) == found.count_of(finding) } by {
-    prove with_score(listed, finding.score) == with_score(found, finding.score)
     with_score_keeps_count(listed, finding)
-    with_score_keeps_count(found, finding)
   }
 
   scores_fall(ranked.groups)
@@ -514,8 +463,6 @@ pub proof fn equal_scores_keep_order(ranked: Ranking) {
     listed[i].score != listed[j].score or listed[i].offset < listed[j].offset
   } by {
     prove with_score(listed, listed[i].score) == with_score(found, listed[i].score)
-    offsets_rise(found, listed[i].score)
-    order_shows_in_score(listed, i, j)
   }
 }
 

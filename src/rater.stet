@@ -38,9 +38,6 @@ fn rate_one_by_one(bytes: [u8], edit strings: [Span]) -> List<Size> {
   var scores = List<Size>()
   for done, edit span in strings {
     invariant are_rated(strings[..done], scores)
-    invariant every i in 0..strings.size {
-      strings[i].unmarked() == (old strings)[i] and (i < done or not strings[i].is_path())
-    }
 
     found = rating.rate(span.text(bytes))
     if found.kind is :path { span.mark_as_path() }
@@ -57,7 +54,6 @@ fn owners_of(paths: [Match], strings: [Span]) -> List<Span> {
   claim every span in result { strings.has(span) }
   claim if are_in_order(strings) { are_in_order(result) }
 
-  prove every j in 0..paths.size, i in 0..j { paths[i].text < paths[j].text }
   paths.map(path => strings[path.text])
 }
 
@@ -109,16 +105,11 @@ inline fn keep_kinds(edit strings: List<Span>, edit scores: List<Size>, kinds: [
   spec all = pairs(strings, scores)
   var kept: Size = 0
   for i in 0..strings.size {
-    invariant kept <= i and strings.size == all.size and scores.size == all.size
     invariant every k in i..all.size { all[k] == (strings[k], scores[k]) }
     invariant pairs(strings[..kept], scores[..kept]) == of_kinds(all[..i], kinds)
 
-    spec before = pairs(strings[..kept], scores[..kept])
     is_wanted = kinds.has(spans.kind_of(strings[i].style, scores[i]))
     (strings[kept], scores[kept]) = (strings[i], scores[i])
-    prove pairs(strings[..kept], scores[..kept]) == before
-      and pairs(strings[..kept + 1], scores[..kept + 1]) == before + [all[i]]
-    prove all[..i + 1] == all[..i] + [all[i]]
     kept += Int(is_wanted)
   }
 
@@ -151,7 +142,6 @@ pub fn Rater.rate_wanted(
     @rate_together(bytes, edit strings, only_paths: kinds == [Kind.path])
   }
 
-  prove if kinds == [Kind.path] { not kinds.has(:noise) }
   if Kind.all.all(kind => kinds.has(kind)) { return scores }
   spec (rated, all_scores) = (strings, scores)
   keep_kinds(edit strings, edit scores, kinds)

@@ -92,7 +92,6 @@ pub inline fn write_record(bytes: [u8], span: Span, edit records: [u8], at: Size
 
   spans.copy_in_steps(bytes, span.start, span.size, edit records, at + header_size)
   records.store_le32(at, u32((span.start << start_shift) + style + span.size))
-  proof fields_make_record(records, at, span.start, span.style, span.text(bytes))
   at + header_size + span.size
 }
 
@@ -101,10 +100,7 @@ pub inline fn total_size(strings: [Span]) -> Size {
   claim result == strings.sum(span => size_of(span))
 
   var size = strings.size * header_size
-  for done, span in strings {
-    invariant size
-      == strings[..done].sum(each => size_of(each)) + (strings.size - done) * header_size
-
+  for span in strings {
     size += span.size
     if has_long_form(span) { size += long_header_size - header_size }
   }

@@ -164,17 +164,14 @@ inline fn write_columns(
   columns.store_le32(prefix.size + 3, hex_triples[offset & 0xfff])
   var at = prefix.size + 7
   proof low_digits(offset)
-  spec place = "0x".bytes + hex(offset, 8) + "\t".bytes
   prove columns[..at]
       == prefix.text()
         + fixed_hex((offset >> 12) & 0xfff, 3)
         + fixed_hex(offset & 0xfff, 3)
         + "\t".bytes by {
     triple_has_digits((offset >> 12) & 0xfff)
-    triple_has_digits(offset & 0xfff)
   }
 
-  prove columns[..at] == place
   if byte_count < decimals.size {
     proof decimal_has_digits(byte_count)
     columns.store_le32(at, decimals[byte_count])
@@ -185,7 +182,6 @@ inline fn write_columns(
     at += length.size
   }
 
-  prove columns[..at] == place + signed_decimal(byte_count)
   columns[at..at + max_label_size].copy_from(middle.bytes)
   at + middle.size
 }
@@ -208,7 +204,6 @@ simd fn write_lines(
   var at = from, next = group.start
   spec var done = 0
   while next < end {
-    invariant 0 <= done <= group.findings.size and next <= end and at <= out.size
     invariant page[next..end] == records_of(group.findings[done..], base)
     invariant out[..at] == (old out)[..from] + lines_of(group.findings[..done])
 
@@ -219,8 +214,6 @@ simd fn write_lines(
     prove header.start == finding.offset - base
       and header.style == finding.style
       and header.char_count == finding.text.size
-    prove header.text_at + header.char_count
-      == next + records.record(finding.offset - base, finding.style, finding.text).size
     prove page[header.text_at..header.text_at + header.char_count] == finding.text
     offset = base + header.start
     if (offset >> low_offset_bits) != prefix.high {
@@ -242,12 +235,9 @@ simd fn write_lines(
     at += header.char_count + 1
     next = header.text_at + header.char_count
     prove out[..at] == before + line_of(finding)
-    prove group.findings[..done + 1] == group.findings[..done] + [finding]
     spec done += 1
   }
 
-  proof if done < group.findings.size { first_record(page, next, end, group.findings, done, base) }
-  prove group.findings[..done] == group.findings
   at
 }
 
@@ -262,9 +252,6 @@ pub fn batches(ranked: Ranking) -> List<[Group]> {
   for i, group in ranked.groups {
     invariant first <= i and (i < ranked.groups.size or first == i)
     invariant found.flat_map(batch => batch) == ranked.groups[..first]
-    invariant every batch in found {
-      every each in batch { each.is_stored(ranked.sections, ranked.pages) }
-    }
 
     size += group.end - group.start
     if size >= record_bytes_per_batch or i + 1 == ranked.groups.size {
@@ -298,7 +285,6 @@ pub fn format(ranked: Ranking, batch: [Group]) -> List<u8> {
     for i, group in groups {
       invariant at <= out.size and out[..at] == lines_of(findings_in(earlier + groups[..i]))
 
-      prove earlier + groups[..i + 1] == earlier + groups[..i] + [group]
       proof one_more_group(earlier + groups[..i], group)
 
       // Most groups are small, and each is somewhere else in memory.
@@ -310,12 +296,8 @@ pub fn format(ranked: Ranking, batch: [Group]) -> List<u8> {
       out.grow_to(at + max_size(group, middle_size) + columns_room + copy_step, 0)
       at = write_lines(ranked, group, middles, edit prefix, edit out, at)
     }
-
-    prove chunks[..number + 1] == chunks[..number] + [groups]
-    prove chunks[..number + 1].flat_map(chunk => chunk) == earlier + groups[..groups.size]
   }
 
-  prove chunks[..chunks.size].flat_map(chunk => chunk) == batch
   out.truncate(at)
   out
 }

@@ -68,8 +68,6 @@ pub proof fn candidates_are_apart(a: Run, b: Run, file: [u8], min_length: Int) {
   require min_length > 0, a.encoding == b.encoding, a.start <= b.start
   require a.is_candidate_in(file, min_length), b.is_candidate_in(file, min_length)
   claim a == b or a.end < b.start
-
-  cases a.encoding
 }
 
 // Appends the run's characters to `out`, a byte for each.

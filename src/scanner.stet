@@ -89,14 +89,9 @@ fn Candidates.drop_shorter(edit self, min_length: MinLength) {
     invariant runs_of(@edges[..kept], @encoding, @filter)
       == all[..number].filter(run => run.is_long(min_length))
 
-    spec before = @edges[..kept]
     is_long_enough = @run(number).char_count() >= min_length
     @edges.copy_items(2 * number, kept, 2)
-    prove @edges[..kept] == before
-    prove runs_of(@edges[..kept + 2], @encoding, @filter)
-      == runs_of(before, @encoding, @filter) + [all[number]]
     prove is_long_enough == all[number].is_long(min_length)
-    prove all[..number + 1] == all[..number] + [all[number]]
     kept += 2 * Int(is_long_enough)
   }
 
@@ -147,8 +142,6 @@ inline fn mark_slab(file: [u8], start: Size, edit narrow: Masks, edit wide: Mask
     invariant every b in 1..block + 1 { marks_zeros(wide[b], file, block_start(start, b)) }
 
     mark_block(rest[block * block_size..][..block_size], block, edit narrow, edit wide)
-    prove marks_chars(narrow[block + 1], file, :narrow, block_start(start, block + 1))
-    prove marks_zeros(wide[block + 1], file, block_start(start, block + 1))
   }
 
   if whole_blocks < blocks_per_slab {
@@ -157,19 +150,12 @@ inline fn mark_slab(file: [u8], start: Size, edit narrow: Masks, edit wide: Mask
     var last = [padding; block_size]
     last[..rest.size % block_size].copy_from(rest[whole_blocks * block_size..])
     spec base = block_start(start, whole_blocks + 1)
-    prove every k in 0..block_size {
-      last[k] == if base + k < file.size { file[base + k] } else { padding }
-    }
 
     mark_block(last, whole_blocks, edit narrow, edit wide)
     prove marks_chars(narrow[whole_blocks + 1], file, :narrow, base)
-    prove marks_zeros(wide[whole_blocks + 1], file, base)
-    prove every b in whole_blocks + 2..=blocks_per_slab { narrow[b] == 0 and wide[b] == 0 }
     prove every b in whole_blocks + 2..=blocks_per_slab {
       marks_chars(0, file, :narrow, block_start(start, b))
         and marks_zeros(0, file, block_start(start, b))
-    } by {
-      nothing_past_the_end(file, block_start(start, b))
     }
   }
 
@@ -178,9 +164,6 @@ inline fn mark_slab(file: [u8], start: Size, edit narrow: Masks, edit wide: Mask
   // A zero ends a wide character if the byte before it is printable.
   for block in 0..blocks_per_slab {
     invariant every b in 0..block + 1 { marks_chars(wide[b], file, :wide, block_start(start, b)) }
-    invariant every b in block + 1..=blocks_per_slab {
-      marks_zeros(wide[b], file, block_start(start, b))
-    }
 
     proof wide_from_zeros(
       narrow[block],
@@ -270,9 +253,6 @@ inline fn list_edges(
 
   var count: Size = 0
   for quarter in 0..blocks_per_slab / 64 {
-    invariant count <= offsets.size
-      and offsets[..count] == offsets_of(edges, slab_start, 64 * quarter)
-
     first = 64 * quarter
     var busy = masks.bitmask_x64(k => edges[first + k] != 0)
     spec var done = 0
@@ -283,9 +263,6 @@ inline fn list_edges(
         and offsets[..count] == offsets_of(edges, slab_start, first + done)
 
       block = first + masks.first_set_bit(busy)
-      prove every b in first + done..block { edges[b] == 0 } by {
-        prove not has_bit(busy, b - first)
-      }
 
       proof skip_idle(edges, slab_start, first + done, block)
       spec done = block - first + 1
@@ -294,10 +271,6 @@ inline fn list_edges(
       spec before = offsets[..count]
       count = bit_lists.add(edges[block], edit offsets, count, bit => start + bit)
       prove offsets[..count] == before + bit_lists.positions(edges[block]).map(k => start + k)
-    }
-
-    prove every b in first + done..first + 64 { edges[b] == 0 } by {
-      prove not has_bit(busy, b - first)
     }
 
     proof skip_idle(edges, slab_start, first + done, first + 64)
@@ -319,16 +292,7 @@ pub simd fn Scanner.scan(edit self, file: [u8], min_length: MinLength) {
 
   // A wide run that reaches the end of the file has its second edge a byte past that.
   slab_count = (file.size + 1) / slab_size + 1
-  proof nothing_before_the_start(file)
   for slab in 0..slab_count {
-    invariant @narrow.encoding is :narrow and @narrow.filter == filter
-    invariant @wide.encoding is :wide and @wide.filter == filter
-    invariant marks_chars(narrow[blocks_per_slab], file, :narrow, slab * slab_size - block_size)
-    invariant marks_chars(wide[blocks_per_slab], file, :wide, slab * slab_size - block_size)
-    invariant @narrow.edges[..@narrow.edge_count]
-      == edges_in(file, :narrow, filter, 0, slab * slab_size)
-    invariant @wide.edges[..@wide.edge_count] == edges_in(file, :wide, filter, 0, slab * slab_size)
-
     start = slab * slab_size
     mark_slab(file, start, edit narrow, edit wide)
     @narrow.add_slab(narrow, start, 1, edit edges, proof_only(file))
@@ -349,8 +313,6 @@ pub simd fn Scanner.scan(edit self, file: [u8], min_length: MinLength) {
     filter,
     slab_count * slab_size,
   )
-  prove are_all_candidates(@narrow.runs(), file, :narrow, filter)
-  prove are_all_candidates(@wide.runs(), file, :wide, filter)
   proof long_ones_are_all(@narrow.runs(), file, :narrow, filter, min_length)
   proof long_ones_are_all(@wide.runs(), file, :wide, filter, min_length)
   if min_length > filter {

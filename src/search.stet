@@ -55,8 +55,6 @@ fn collect_sections(previous: Input, query: Query, seed: u64) -> Collector {
 fn search_sections(file: Input, known: Known?, query: Query) -> Packer {
   var worker = Searcher.new(), packer = Packer.new(), buffer = List<u8>()
   while SectionNumbers.next() is some(number) {
-    invariant worker.is_for(known)
-
     file.with_section(number, query.section_size, edit buffer, (offset, edit section) => {
       worker.search(offset, edit section, query.min_length, query.kinds, known, edit packer)
     })

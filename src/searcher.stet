@@ -92,7 +92,6 @@ pub fn Searcher.search(
   spec new = strings
   prove rater.are_in_order(new)
   prove every span in new { all.has(span) and is_new(span.text_in(bytes), known) }
-  prove every span in all { new.has(span) or not is_new(span.text_in(bytes), known) }
   scores = @rater.rate_wanted(bytes, edit strings, kinds)
   packer.pack(offset, bytes, strings, scores)
 
@@ -107,9 +106,7 @@ pub fn Searcher.search(
     finding_describes(packed[i], span, offset, bytes, section, all, min_length)
   }
 
-  prove every j in 0..strings.size, i in 0..j { strings[i].run().end <= strings[j].start } by {
-    earlier_ends_first(all, strings[i], strings[j])
-  }
+  prove every j in 0..strings.size, i in 0..j { strings[i].run().end <= strings[j].start }
 
   prove every run: Run {
     if (every kind: Kind { kinds.has(kind) })

@@ -6,7 +6,7 @@ part proofs/sections
 
 import masks
 import ./findings { is_string }
-import ./runs { Run, has_char_at, is_printable }
+import ./runs { Run, is_printable }
 
 // A section of this size stays in a core's own cache from its scan to its ranking.
 pub const usual_size = 512 * 1024
@@ -57,14 +57,11 @@ simd fn next_break(bytes: [u8], from: Size, to: Size) -> Size {
 
     window = bytes[at - 1..at + 65]
     breaks = masks.bitmask_x64(k => is_break(window[k], window[k + 1], window[k + 2]))
-    prove every i in at..at + 64 { has_bit(breaks, i - at) == is_break_at(bytes, i) }
     if breaks != 0 { return at + masks.first_set_bit(breaks) }
     at += 64
   }
 
   for i in at..end {
-    invariant i <= break_from(bytes, from)
-
     if is_break(bytes[i - 1], bytes[i], bytes[i + 1]) { return i }
   }
 
@@ -102,6 +99,12 @@ pub proof fn sections_hold_each_byte_once(file: [u8], size: SectionSize, at: Siz
 
 spec fn is_in_section(at: Int, file: [u8], from: Int, size: Int) -> Bool {
   break_from(file, from) <= at < break_from(file, from + size)
+}
+
+// No run of text has bytes on both sides of a section's start or end.
+pub proof fn sections_cut_no_run(run: Run, file: [u8], from: Size) {
+  require run.is_text_in(file)
+  claim not run.start < break_from(file, from) < run.end
 }
 
 // Searching a section alone finds just the strings of the whole file that start in it. `run` is a

@@ -67,14 +67,7 @@ pub inline fn of_run(edit bytes: [u8], run: Run) -> Span {
 
   if run.encoding is :narrow { return of_narrow(run) }
   edit text = bytes[run.start..run.end]
-  spec wide = text
-  for i in 1..text.size / 2 {
-    invariant every k in 0..text.size {
-      text[k] == if k < min(i, text.size / 2) { wide[2 * k] } else { wide[k] }
-    }
-
-    text[i] = text[2 * i]
-  }
+  for i in 1..text.size / 2 { text[i] = text[2 * i] }
 
   Span { start: run.start, size: text.size / 2, style: wide_style }
 }
@@ -101,8 +94,6 @@ inline fn copy_rest(text: [u8], edit out: [u8]) {
 
   last = text.size - copy_step
   for at in copy_step..last by copy_step {
-    invariant every i in 0..min(at, text.size) { out[i] == text[i] }
-
     out[at..at + copy_step].copy_from(text[at..at + copy_step])
   }
 

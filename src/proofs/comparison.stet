@@ -28,7 +28,6 @@ proof fn loads_characters(bytes: [u8], span: Span) {
   if span.start + 8 <= bytes.size {
     (text, rest) = (span.text_in(bytes), bytes[span.start + span.size..span.start + 8])
     loads_64(bytes, span.start)
-    prove bytes[span.start..span.start + 8] == text + rest
     low_bytes_come_first(text, rest)
     masks_low_bytes(bytes.load_le64(span.start), span.size)
   }
@@ -37,19 +36,13 @@ proof fn loads_characters(bytes: [u8], span: Span) {
 proof fn masks_low_bytes(word: u64, count: Int) {
   require 0 <= count <= 8
   claim word & low_bytes[count] == word % pow256(count)
-
-  cases count
 }
 
 proof fn low_bytes_come_first(text: [u8], rest: [u8]) {
   require text.size <= 8
   claim little_endian(text + rest) % pow256(text.size) == little_endian(text)
 
-  if text.size > 0 {
-    low_bytes_come_first(text[1..], rest)
-    prove (text + rest)[1..] == text[1..] + rest
-    cases text.size
-  }
+  if text.size > 0 { low_bytes_come_first(text[1..], rest) }
 }
 
 proof fn same_number_same_text(a: [u8], b: [u8]) {
@@ -66,9 +59,6 @@ proof fn rotation_can_be_undone(hash: u64) {
 proof fn short_keys_differ(a: [u8], b: [u8], seed: Seed) {
   require is_text(a), is_text(b), a.size <= max_short_size, b.size <= max_short_size
   claim key_of(a, seed) != 0 and (key_of(a, seed) != key_of(b, seed) or a == b)
-
-  prove pow256(a.size) <= 1 << 64 by { cases a.size }
-  prove pow256(b.size) <= 1 << 64 by { cases b.size }
 
   (x, y) = (u64(little_endian(a)), u64(little_endian(b)))
   same_number_same_text(a, b)
@@ -109,23 +99,6 @@ proof fn recent_is_known(recent: [u64], slot: Int, texts: [List<u8>], text: [u8]
   key_decides(text, texts, seed)
 }
 
-proof fn recent_after_one_more(
-  before: [u64],
-  after: [u64],
-  texts: [List<u8>],
-  text: [u8],
-  seed: Seed,
-) {
-  require are_known_keys(before, texts, seed), before.size == after.size
-  require every i in 0..after.size {
-    after[i] == before[i] or (text.size <= max_short_size and after[i] == key_of(text, seed))
-  }
-
-  claim are_known_keys(after, texts + [text], seed)
-
-  prove (texts + [text])[texts.size] == text
-}
-
 // The entries have the keys of this shard's short texts, and no other text's.
 spec fn lists_short(entries: [ShortText], shard: Int, texts: [List<u8>], seed: Seed) -> Bool {
   opaque
@@ -135,18 +108,6 @@ spec fn lists_short(entries: [ShortText], shard: Int, texts: [List<u8>], seed: S
       entries.has(ShortText { hash: key_of(text, seed) })
     }
   }
-}
-
-proof fn short_joins(
-  a: [ShortText],
-  b: [ShortText],
-  shard: Int,
-  a_texts: [List<u8>],
-  b_texts: [List<u8>],
-  seed: Seed,
-) {
-  require lists_short(a, shard, a_texts, seed), lists_short(b, shard, b_texts, seed)
-  claim lists_short(a + b, shard, a_texts + b_texts, seed)
 }
 
 proof fn short_after_one_more(
@@ -167,10 +128,6 @@ proof fn short_after_one_more(
   require lists_short(before, shard, texts, seed), after == before + added
 
   claim lists_short(after, shard, texts + [text], seed)
-
-  prove [text][0] == text
-  prove lists_short(added, shard, [text], seed)
-  short_joins(before, added, shard, texts, [text], seed)
 }
 
 spec fn all_taken(pages: [List<u8>]) -> [List<u8>] { pages.map(page => taken_of(page)) }
@@ -258,14 +215,6 @@ proof fn long_after_long(
   require is_appended(pages, old_pages, entry.page, entry.start, text)
   require after == before + if shard_of(entry.hash) == shard { [entry] } else { [] }
   claim lists_long(after, shard, texts + [text], seed, pages)
-
-  unfold lists_long(before, shard, texts, seed, old_pages)
-  prove points_to(entry, text, pages) and (texts + [text])[texts.size] == text
-  prove every other in before, kept in texts {
-    if points_to(other, kept, old_pages) { points_to(other, kept, pages) }
-  }
-
-  prove every other in after { is_kept(other, texts + [text], pages) }
 }
 
 proof fn parts_after_text(page: [u8], text: [u8]) {
@@ -275,19 +224,13 @@ proof fn parts_after_text(page: [u8], text: [u8]) {
   claim parts.has(text) and every part in page.parts(0) { parts.has(part) }
   claim every part in parts { part.is_empty() or part == text or page.parts(0).has(part) }
 
-  parts_join(text, 0, [])
   prove parts.size >= 2
       and parts[parts.size - 2] == text
       and parts[..parts.size - 2] + [[]] == page.parts(0)
       and parts[parts.size - 1].is_empty() by {
-    if page.is_empty() {
-      prove page + text + [0] == text + [0] + []
-    } else {
+    if page.is_empty() {} else {
       before = page[..page.size - 1]
       prove page == before + [0] + []
-      prove page + text + [0] == before + [0] + (text + [0] + [])
-      parts_join(before, 0, [])
-      parts_join(before, 0, text + [0] + [])
     }
   }
 }
@@ -303,17 +246,11 @@ proof fn pages_after_long(
   require keeps_long(before, texts), is_appended(after, before, page, start, text), is_text(text)
   claim keeps_long(after, texts + [text])
 
-  parts_one([], 0)
   parts_after_text(page_or_empty(before, page), text)
   prove after[page] == page_or_empty(before, page) + text + [0]
   prove every number in 0..before.size, part in before[number].parts(0) {
     after[number].parts(0).has(part)
   }
-}
-
-proof fn pages_join(a: [List<u8>], b: [List<u8>], a_texts: [List<u8>], b_texts: [List<u8>]) {
-  require keeps_long(a, a_texts), keeps_long(b, b_texts)
-  claim keeps_long(a + b, a_texts + b_texts)
 }
 
 spec fn renumbered(entries: [LongText], first_page: u32) -> [LongText] {
@@ -328,7 +265,6 @@ proof fn renumbered_together(after: [List<LongText>], before: [List<LongText>], 
   if after.size > 0 {
     last = after.size - 1
     renumbered_together(after[..last], before[..last], first_page)
-    prove after == after[..last] + [after[last]] and before == before[..last] + [before[last]]
   }
 }
 
@@ -366,8 +302,6 @@ proof fn one_more_part(
     lists_long(added.long.all(), shard, added_texts, seed, added_pages)
   claim are_listed(parts + [added], shard, texts + added_texts, seed, pages + added_pages)
 
-  short_joins(short_in(parts), added.short.all(), shard, texts, added_texts, seed)
-  prove long_in(parts + [added]) == long_in(parts) + renumbered(added.long.all(), added.first_page)
   long_joins(
     long_in(parts),
     added.long.all(),
@@ -395,20 +329,6 @@ proof fn long_joins(
   require lists_long(a, shard, a_texts, seed, a_pages), lists_long(b, shard, b_texts, seed, b_pages)
   require first_page == a_pages.size, a_pages.size + b_pages.size < 1 << 32
   claim lists_long(a + renumbered(b, first_page), shard, a_texts + b_texts, seed, a_pages + b_pages)
-
-  unfold lists_long(a, shard, a_texts, seed, a_pages)
-  unfold lists_long(b, shard, b_texts, seed, b_pages)
-  (moved, pages) = (renumbered(b, first_page), a_pages + b_pages)
-  prove every entry in a, text in a_texts {
-    if points_to(entry, text, a_pages) { points_to(entry, text, pages) }
-  }
-
-  prove every i in 0..b.size, text in b_texts {
-    if points_to(b[i], text, b_pages) { points_to(moved[i], text, pages) }
-  }
-
-  prove every entry in a + moved { is_kept(entry, a_texts + b_texts, pages) }
-  prove every i in 0..b.size { (a + moved)[a.size + i].hash == b[i].hash }
 }
 
 spec fn Shard.is_made_of(self, parts: [ShardPart]) -> Bool {
@@ -443,16 +363,6 @@ proof fn shard_finds(
 ) {
   require shard.is_made_of(parts), are_listed(parts, number, texts, seed, pages)
   claim shard.finds(number, texts, seed, pages)
-
-  unfold lists_short(short_in(parts), number, texts, seed)
-  unfold lists_long(long_in(parts), number, texts, seed, pages)
-  prove every key: u64 {
-    if key != 0 and shard_of(key) == number {
-      shard.short.has_key(key) == is_short_key(key, texts, seed)
-    }
-  } by {
-    prove shard.short.has_key(key) == shard.short.holds(ShortText { hash: key })
-  }
 }
 
 // The batch has a string at `k`, and it's new.
@@ -475,13 +385,6 @@ spec fn Known.is_entry_for(self, text: [u8], entry: LongText) -> Bool {
 proof fn short_lookup(known: Known, key: u64) {
   require key != 0
   claim known.shards[shard_of(key)].short.has_key(key) == is_short_key(key, known.texts, known.seed)
-
-  unfold known.shards[shard_of(key)].finds(
-    shard_of(key),
-    known.texts,
-    known.seed,
-    all_taken(known.pages),
-  )
 }
 
 proof fn long_lookup(known: Known, text: [u8], entry: LongText) {
@@ -490,42 +393,6 @@ proof fn long_lookup(known: Known, text: [u8], entry: LongText) {
   require text.size > max_short_size, key != 0, known.is_found(key, entry)
 
   claim known.is_entry_for(text, entry)
-
-  unfold known.shards[shard_of(key)].finds(
-    shard_of(key),
-    known.texts,
-    known.seed,
-    all_taken(known.pages),
-  )
-}
-
-proof fn match_is_known(known: Known, entry: LongText, text: [u8]) {
-  require entry.hash != 0, known.is_entry_for(text, entry), is_text(text)
-  claim entry.page < known.pages.size and entry.start <= known.pages[entry.page].size
-  claim if appears_at(known.pages[entry.page][entry.start..], text + [0], 0) {
-    known.texts.has(text)
-  }
-
-  prove is_kept(entry, known.texts, all_taken(known.pages))
-
-  kept = known.pages[entry.page][entry.start..]
-  prove every other in known.texts {
-    if points_to(entry, other, all_taken(known.pages)) and appears_at(kept, text + [0], 0) {
-      other == text
-    }
-  } by {
-    prove appears_at(kept, other + [0], 0)
-    one_text_comes_first(kept, text, other)
-  }
-}
-
-proof fn one_text_comes_first(kept: [u8], a: [u8], b: [u8]) {
-  require not a.has(0), not b.has(0), appears_at(kept, a + [0], 0), appears_at(kept, b + [0], 0)
-  claim a == b
-
-  prove kept[a.size] == 0 and kept[b.size] == 0
-  prove kept[..a.size] == a and kept[..b.size] == b
-  prove a.size == b.size
 }
 
 // The strings before `end` that the mask marks.
@@ -552,8 +419,5 @@ proof fn marked_are_new(known: Known, bytes: [u8], batch: [Span], mask: u64, end
   require 0 <= end <= 64, every k in 0..64 { has_bit(mask, k) == known.lacks(bytes, batch, k) }
   claim marked(batch, mask, end) == known.new_among(bytes, batch[..min(end, batch.size)])
 
-  if end > 0 {
-    marked_are_new(known, bytes, batch, mask, end - 1)
-    prove if end <= batch.size { batch[..end] == batch[..end - 1] + [batch[end - 1]] }
-  }
+  if end > 0 { marked_are_new(known, bytes, batch, mask, end - 1) }
 }

@@ -15,8 +15,6 @@ spec fn all_read_back(strings: [Span], bytes: [u8], file: [u8], done: Int) -> Bo
 proof fn text_is_untouched(run: Run, strings: [Span], bytes: [u8], file: [u8], done: Int) {
   require all_read_back(strings, bytes, file, done), done <= run.start, run.end <= file.size
   claim run.text_in(bytes) == run.text_in(file)
-
-  cases run.encoding
 }
 
 spec data Lists { file: List<u8>, min_length: Int, narrow: List<Run>, wide: List<Run> }
@@ -63,11 +61,6 @@ spec fn Lists.is_merged(
     and (every i in 0..wide_count { @has_what_is_left(listed, @wide[i]) })
 }
 
-proof fn nothing_is_merged(lists: Lists) {
-  require lists.are_complete()
-  claim lists.is_merged([], 0, 0, 0)
-}
-
 // This is the shape that the comment at the top of overlaps.stet describes.
 proof fn overlaps_are_one_byte(narrow: Run, wide: Run, file: [u8], min_length: Int) {
   require min_length >= 2, narrow.encoding is :narrow, wide.encoding is :wide
@@ -76,10 +69,7 @@ proof fn overlaps_are_one_byte(narrow: Run, wide: Run, file: [u8], min_length: I
 
   if wide.start < narrow.end and narrow.start < wide.end {
     at = max(narrow.start, wide.start)
-    prove file[at] != 0
-    prove (at - wide.start) % 2 == 0
     prove file[at + 1] == 0
-    prove narrow.end == at + 1
   }
 }
 
@@ -91,10 +81,6 @@ proof fn loses_only_to(lists: Lists, candidate: Run, rival: Run?) {
   require rival is not some(given) or given.is_candidate_in(lists.file, lists.min_length)
   claim loses_overlap(candidate, lists.file, lists.min_length)
     == (rival is some(other) and loses_to(candidate, other, lists.file, lists.min_length))
-
-  unfold are_all_candidates(lists.narrow, lists.file, :narrow, lists.min_length)
-  unfold are_all_candidates(lists.wide, lists.file, :wide, lists.min_length)
-  unfold loses_overlap(candidate, lists.file, lists.min_length)
 }
 
 // What `are_all_candidates` says of the runs that are in a list.
@@ -128,12 +114,7 @@ proof fn narrow_comes_next(lists: Lists, listed: [Run], next: Int, number: Int, 
   claim done <= run.start and run.is_text_in(lists.file) and run.encoding is :narrow
   claim lists.is_merged(listed + [run], next + 1, number, run.end)
 
-  unfold lists.is_merged(listed, next, number, done)
-  listed_runs(lists)
-  prove is_cut(lists.narrow, next + 1, run.end)
   prove is_cut(lists.wide, number, run.end)
-  loses_only_to(lists, run, none)
-  left_is_a_string(run, lists.file, lists.min_length)
 }
 
 proof fn wide_comes_next(lists: Lists, listed: [Run], next: Int, number: Int, done: Int) {
@@ -144,16 +125,11 @@ proof fn wide_comes_next(lists: Lists, listed: [Run], next: Int, number: Int, do
   claim done <= run.start and run.is_text_in(lists.file)
   claim lists.is_merged(listed + [run], next, number + 1, run.end)
 
-  unfold lists.is_merged(listed, next, number, done)
-  listed_runs(lists)
   if next < lists.narrow.size {
     overlaps_are_one_byte(lists.narrow[next], run, lists.file, lists.min_length)
   }
 
   prove is_cut(lists.narrow, next, run.end)
-  prove is_cut(lists.wide, number + 1, run.end)
-  loses_only_to(lists, run, none)
-  left_is_a_string(run, lists.file, lists.min_length)
 }
 
 proof fn pair_comes_next(lists: Lists, listed: [Run], next: Int, number: Int, done: Int) {
@@ -188,8 +164,6 @@ proof fn pair_comes_next(lists: Lists, listed: [Run], next: Int, number: Int, do
     overlaps_are_one_byte(lists.narrow[next + 1], wide, lists.file, lists.min_length)
   }
 
-  prove is_cut(lists.narrow, next + 1, wide.end)
-  prove is_cut(lists.wide, number + 1, wide.end)
   loses_only_to(lists, narrow, wide)
   loses_only_to(lists, wide, narrow)
   left_is_a_string(narrow, lists.file, lists.min_length)
@@ -202,16 +176,5 @@ proof fn all_is_merged(lists: Lists, listed: [Run], done: Int) {
   claim are_apart(listed)
   claim every run: Run {
     listed.has(run) == is_string(run, lists.file, lists.min_length)
-  }
-
-  unfold lists.is_merged(listed, lists.narrow.size, lists.wide.size, done)
-  unfold are_all_candidates(lists.narrow, lists.file, :narrow, lists.min_length)
-  unfold are_all_candidates(lists.wide, lists.file, :wide, lists.min_length)
-  prove every candidate: Run {
-    if candidate.is_candidate_in(lists.file, lists.min_length) {
-      lists.has_what_is_left(listed, candidate)
-    }
-  } by {
-    cases candidate.encoding
   }
 }

@@ -24,21 +24,6 @@ spec fn buckets(indexes: [Int], scores: [Size], count: Int) -> [Int] {
   }
 }
 
-proof fn one_more_in_bucket(indexes: [Int], scores: [Size], done: Int) {
-  require 0 <= done < indexes.size
-  claim every b in 0..=counted_scores {
-    bucket(indexes[..done + 1], scores, b)
-      == bucket(indexes[..done], scores, b)
-        + if b == min(score_at(scores, indexes[done]), counted_scores) {
-          [indexes[done]]
-        } else {
-          []
-        }
-  }
-
-  prove indexes[..done + 1] == indexes[..done] + [indexes[done]]
-}
-
 proof fn buckets_size(indexes: [Int], scores: [Size], count: Int) {
   require count >= 0
   claim buckets(indexes, scores, count).size
@@ -53,9 +38,6 @@ proof fn buckets_have_all(indexes: [Int], scores: [Size]) {
   claim every b in 0..=counted_scores { buckets(indexes, scores, b).size <= indexes.size }
 
   buckets_size(indexes, scores, counted_scores + 1)
-  prove every b in 0..=counted_scores { buckets(indexes, scores, b).size <= indexes.size } by {
-    buckets_size(indexes, scores, b)
-  }
 }
 
 proof fn buckets_grow(indexes: [Int], scores: [Size], low: Int, high: Int) {
@@ -84,16 +66,6 @@ spec fn is_placed(
     and order[start..next] == bucket(indexes[..done], scores, b)
 }
 
-proof fn bucket_has_room(indexes: [Int], scores: [Size], done: Int, b: Int) {
-  require 0 <= done <= indexes.size, b >= 0
-  claim buckets(indexes, scores, b).size + bucket(indexes[..done], scores, b).size
-    <= buckets(indexes, scores, b + 1).size
-
-  prove indexes == indexes[..done] + indexes[done..]
-  prove bucket(indexes, scores, b)
-    == bucket(indexes[..done], scores, b) + bucket(indexes[done..], scores, b)
-}
-
 proof fn one_more_placed(
   order: [Int],
   indexes: [Int],
@@ -119,9 +91,6 @@ proof fn one_more_placed(
     next + Int(b == own),
   )
 
-  one_more_in_bucket(indexes, scores, done)
-  bucket_has_room(indexes, scores, done + 1, own)
-  bucket_has_room(indexes, scores, done, b)
   buckets_grow(indexes, scores, b + 1, own)
   buckets_grow(indexes, scores, own + 1, b)
 }
@@ -132,12 +101,7 @@ proof fn all_are_placed(order: [Int], indexes: [Int], scores: [Size], next: [Int
   claim buckets(indexes, scores, count).is_prefix_of(order)
   decreases count
 
-  if count > 0 {
-    all_are_placed(order, indexes, scores, next, count - 1)
-    prove is_placed(order, indexes, scores, indexes.size, count - 1, next[count - 1])
-    prove indexes[..indexes.size] == indexes
-    prove order[..next[count - 1]] == buckets(indexes, scores, count)
-  }
+  if count > 0 { all_are_placed(order, indexes, scores, next, count - 1) }
 }
 
 proof fn bucket_keeps_order(indexes: [Int], scores: [Size], b: Int, score: Int) {
@@ -188,7 +152,6 @@ proof fn none_past_the_end(scores: [Size], end: Int) {
   prove range_list(0, end) == range_list(0, scores.size) + range_list(scores.size, end)
 
   filter_none(range_list(scores.size, end), i => scores.get(i) == 0)
-  filter_none(range_list(scores.size, end), i => score_at(scores, i) != 0)
 }
 
 spec fn span_at(strings: [Span], i: Int) -> Span { strings.get(i) else Span { start: 0, size: 0 } }
@@ -217,11 +180,6 @@ spec fn is_written(
   0 <= at <= out.size
     and out[..at] == earlier + records_at(bytes, strings, indexes)
     and at == earlier.size + indexes.sum(i => records.size_of(span_at(strings, i)))
-}
-
-proof fn nothing_is_written(out: [u8], base: Int, bytes: [u8], strings: [Span]) {
-  require 0 <= base <= out.size
-  claim is_written(out, base, out[..base], bytes, strings, [])
 }
 
 // A section that's being packed, and what its page had before.
@@ -256,29 +214,12 @@ proof fn no_groups_yet(job: Job, zeros: [Int], at: Int, out: [u8]) {
   claim if at <= job.earlier.size { zeros.is_empty() }
 }
 
-proof fn stays_in(group: Group, page: [u8], longer: [u8], offset: Int) {
-  require group.is_in(page, offset), page.is_prefix_of(longer)
-  claim group.is_in(longer, offset)
-}
-
-proof fn stays_packed(section: Section, groups: [Group], page: [u8], longer: [u8]) {
-  require is_packed(section, groups, page), page.is_prefix_of(longer)
-  claim is_packed(section, groups, longer)
-
-  prove every group in groups { group.is_in(longer, section.offset) } by {
-    stays_in(group, page, longer, section.offset)
-  }
-}
-
 proof fn findings_have_records(job: Job, indexes: [Int]) {
   claim records_of(job.findings(indexes), job.offset) == records_at(job.bytes, job.strings, indexes)
 
   if indexes.last() is some(last) {
     before = indexes[..indexes.size - 1]
     findings_have_records(job, before)
-    prove indexes == before + [last]
-    prove job.findings(indexes)
-      == job.findings(before) + [finding_at(job.offset, job.bytes, job.strings, job.scores, last)]
   }
 }
 
@@ -299,27 +240,16 @@ proof fn one_more_group(
     and group.end == job.records(done + added).size
 
   page = job.records(done + added)
-  prove page == job.records(done) + records_at(job.bytes, job.strings, added)
   findings_have_records(job, added)
   prove group.end == page.size
   prove if added.size > 0 { added == [added[0]] + added[1..] }
-  prove group.start < group.end
-  prove group.is_in(page, job.offset)
-  prove every each in groups { each.is_in(page, job.offset) } by {
-    stays_in(each, job.records(done), page, job.offset)
-  }
-
-  prove findings_in(groups + [group]) == job.findings(done + added)
 }
 
 proof fn same_by_score_is_permutation(a: [Int], b: [Int], scores: [Size]) {
   require every score: Int { scoring(a, scores, score) == scoring(b, scores, score) }
   claim is_permutation(a, b)
 
-  prove every i in a + b { a.count_of(i) == b.count_of(i) } by {
-    scoring_keeps_count(a, scores, i)
-    scoring_keeps_count(b, scores, i)
-  }
+  prove every i in a + b { a.count_of(i) == b.count_of(i) } by { scoring_keeps_count(a, scores, i) }
 }
 
 proof fn scoring_keeps_count(indexes: [Int], scores: [Size], i: Int) {
@@ -372,15 +302,12 @@ proof fn all_are_grouped(job: Job, groups: [Group], order: [Int], at: Int, out: 
 
   same_by_score_is_permutation(written, all, job.scores)
   permutation_sum(written, all, i => records.size_of(span_at(job.strings, i)))
-  prove all.map(i => span_at(job.strings, i)) == job.strings
   prove all.sum(i => records.size_of(span_at(job.strings, i)))
     == job.strings.sum(span => records.size_of(span))
-  prove out[..at] == job.records(written)
   prove every score: Int {
     with_score(job.findings(written), score) == with_score(job.findings(all), score)
   } by {
     findings_by_score(job, written, score)
-    findings_by_score(job, all, score)
   }
 }
 
@@ -423,24 +350,6 @@ proof fn one_more_section(
     added,
     group => group.findings,
   )
-  prove findings_in(all) == findings_in(groups) + findings_in(added)
-  prove all_findings(sections + [section]) == all_findings(sections) + section.findings
-  same_by_score_joins(
-    findings_in(groups),
-    all_findings(sections),
-    findings_in(added),
-    section.findings,
-  )
-}
-
-proof fn same_by_score_joins(a: [Finding], b: [Finding], c: [Finding], d: [Finding]) {
-  require are_same_by_score(a, b), are_same_by_score(c, d)
-  claim are_same_by_score(a + c, b + d)
-
-  prove every score: Int { with_score(a + c, score) == with_score(b + d, score) } by {
-    prove with_score(a, score) == with_score(b, score)
-      and with_score(c, score) == with_score(d, score)
-  }
 }
 
 spec fn groups_scoring(groups: [Group], score: Int) -> [Group] {
@@ -500,7 +409,6 @@ proof fn scores_are_the_groups(groups: [Group], score: Int) {
   if groups.last() is some(last) {
     before = groups[..groups.size - 1]
     scores_are_the_groups(before, score)
-    prove groups == before + [last]
     prove with_score(last.findings, score) == if last.score == score { last.findings } else { [] }
   }
 }
@@ -521,12 +429,10 @@ proof fn ranking_keeps_findings(
   claim every group in ranked { group.is_stored(sections, pages) }
   claim are_same_by_score(findings_in(ranked), all_findings(sections))
 
-  prove every group in ranked { group.is_stored(sections, pages) }
   prove every score: Int {
     with_score(findings_in(ranked), score) == with_score(findings_in(groups), score)
   } by {
     scores_are_the_groups(ranked, score)
-    scores_are_the_groups(groups, score)
   }
 }
 
@@ -548,35 +454,5 @@ proof fn scores_fall(groups: [Group]) {
   if groups.last() is some(last) {
     before = groups[..groups.size - 1]
     scores_fall(before)
-    prove groups == before + [last]
-    prove listed == findings_in(before) + last.findings
-  }
-}
-
-spec fn have_rising_offsets(findings: [Finding]) -> Bool {
-  every j in 0..findings.size, i in 0..j { findings[i].offset < findings[j].offset }
-}
-
-proof fn offsets_rise(findings: [Finding], score: Int) {
-  require have_rising_offsets(findings)
-  claim have_rising_offsets(with_score(findings, score))
-}
-
-proof fn order_shows_in_score(findings: [Finding], i: Int, j: Int) {
-  require 0 <= i < j < findings.size
-
-  spec score = findings[i].score
-  claim if findings[j].score == score and have_rising_offsets(with_score(findings, score)) {
-    findings[i].offset < findings[j].offset
-  }
-
-  if findings[j].score == score {
-    prove findings
-      == findings[..i] + [findings[i]] + findings[i + 1..j] + [findings[j]] + findings[j + 1..]
-    (before, between) = (with_score(findings[..i], score), with_score(findings[i + 1..j], score))
-    same = with_score(findings, score)
-    prove same
-      == before + [findings[i]] + between + [findings[j]] + with_score(findings[j + 1..], score)
-    prove same[before.size] == findings[i] and same[before.size + 1 + between.size] == findings[j]
   }
 }

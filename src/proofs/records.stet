@@ -52,8 +52,6 @@ proof fn fields_make_record(records: [u8], at: Int, start: Int, style: Style, te
   loads_32(records, at)
   bytes_read_back(records[at..at + 4])
   if is_long(start, text.size) {
-    loads_64(records, at + 4)
-    loads_64(records, at + 12)
     bytes_read_back(records[at + 4..at + 12])
     bytes_read_back(records[at + 12..at + 20])
   }
@@ -67,22 +65,13 @@ proof fn record_has_fields(records: [u8], at: Int, start: Size, style: Style, te
 
   if appears_at(records, record(start, style, text), at) {
     whole = record(start, style, text)
-    unfold record(start, style, text)
-    prove pow256(4) == 1 << 32 and pow256(8) == 1 << 64
     prove records[at..at + 4] == whole[..4]
     loads_32(records, at)
     if is_long(start, text.size) {
       prove whole[..4] == low_first(style * 1024 + long_form, 4)
-      prove records[at + 4..at + 12] == low_first(start, 8)
-      prove records[at + 12..at + 20] == low_first(text.size, 8)
       loads_64(records, at + 4)
       loads_64(records, at + 12)
       number_reads_back(style * 1024 + long_form, 4)
-      number_reads_back(start, 8)
-      number_reads_back(text.size, 8)
-    } else {
-      prove whole[..4] == low_first(start * 4096 + style * 1024 + text.size, 4)
-      number_reads_back(start * 4096 + style * 1024 + text.size, 4)
     }
   }
 }

@@ -16,7 +16,6 @@ proof fn same_digits(number: Int, min_digits: Int, count: Int) {
   claim hex(number, min_digits) == fixed_hex(number, count)
   decreases count
 
-  cases count
   if count > 0 { same_digits(number / 16, min_digits - 1, count - 1) }
 }
 
@@ -24,20 +23,12 @@ proof fn digits_fit(number: Int, count: Int) {
   require 0 <= number < 1 << 40, count == max(u64(number).bit_width().ceil_div(4), 2)
   claim hex(number, 2) == fixed_hex(number, count)
 
-  prove count <= 10 and number < 1 << (4 * count) and (count == 2 or number >= 1 << (4 * count - 4))
-
   same_digits(number, 2, count)
 }
 
 proof fn last_three_digits(number: Int, min_digits: Int) {
   require number >= 0, min_digits >= 3
   claim hex(number, min_digits) == hex(number / 4096, min_digits - 3) + fixed_hex(number % 4096, 3)
-
-  unfold hex(number, min_digits) 3
-  unfold fixed_hex(number % 4096, 3) 4
-  prove number / 16 / 16 / 16 == number / 4096
-  prove number % 4096 % 16 == number % 16 and number % 4096 / 16 % 16 == number / 16 % 16
-  prove number % 4096 / 16 / 16 % 16 == number / 16 / 16 % 16
 }
 
 proof fn low_digits(offset: Int) {
@@ -48,7 +39,6 @@ proof fn low_digits(offset: Int) {
       + fixed_hex(offset & 0xfff, 3)
 
   last_three_digits(offset, 8)
-  last_three_digits(offset / 4096, 5)
 }
 
 // The bytes that `store_le32` writes.
@@ -61,8 +51,6 @@ proof fn triple_has_digits(n: Int) {
   claim bytes_of(hex_triples[n]) == fixed_hex(n, 3) + "\t".bytes
 
   prove hex_triples[n] == hex_triple(n)
-
-  unfold fixed_hex(n, 3) 4
 }
 
 proof fn decimal_has_digits(n: Int) {
@@ -72,7 +60,6 @@ proof fn decimal_has_digits(n: Int) {
   prove decimals[n] == small_decimal(n)
 
   unfold decimal(n) 3
-  cases n < 10, n < 100
 }
 
 proof fn first_record(page: [u8], next: Int, end: Int, findings: [Finding], done: Int, base: Int) {
@@ -86,15 +73,9 @@ proof fn first_record(page: [u8], next: Int, end: Int, findings: [Finding], done
     records.record(findings[done].offset - base, findings[done].style, findings[done].text)
   claim next < next + first.size <= end and appears_at(page, first, next)
   claim page[next + first.size..end] == records_of(findings[done + 1..], base)
-
-  prove done < findings.size
-  prove findings[done..] == [findings[done]] + findings[done + 1..]
-  prove page[next..end] == first + records_of(findings[done + 1..], base)
 }
 
 proof fn one_more_group(groups: [Group], group: Group) {
   claim lines_of(findings_in(groups + [group]))
     == lines_of(findings_in(groups)) + lines_of(group.findings)
-
-  prove findings_in(groups + [group]) == findings_in(groups) + group.findings
 }

@@ -30,34 +30,6 @@ spec fn marks_slab(characters: Masks, file: [u8], encoding: Encoding, start: Int
   }
 }
 
-proof fn nothing_before_the_start(file: [u8]) {
-  claim marks_chars(0, file, :narrow, -block_size) and marks_chars(0, file, :wide, -block_size)
-
-  zero_has_no_bits()
-}
-
-proof fn nothing_past_the_end(file: [u8], base: Int) {
-  require base >= file.size
-  claim marks_chars(0, file, :narrow, base) and marks_zeros(0, file, base)
-
-  zero_has_no_bits()
-}
-
-proof fn bit_behind(previous: u64, mask: u64, distance: Int, k: Int) {
-  require 0 < distance < 64, 0 <= k < 64
-  claim has_bit(behind(previous, mask, distance), k)
-    == if k >= distance {
-      has_bit(mask, k - distance)
-    } else {
-      has_bit(previous, k + 64 - distance)
-    }
-}
-
-proof fn bit_of_both(a: u64, b: u64, k: Int) {
-  claim has_bit(a & b, k) == (has_bit(a, k) and has_bit(b, k))
-  claim has_bit(a ^ b, k) == (has_bit(a, k) != has_bit(b, k))
-}
-
 proof fn chars_behind(
   previous: u64,
   mask: u64,
@@ -71,21 +43,12 @@ proof fn chars_behind(
   require marks_chars(previous, file, encoding, base - 64), marks_chars(mask, file, encoding, base)
   claim has_bit(behind(previous, mask, distance), k)
     == ends_char(file, encoding, base + k - distance)
-
-  bit_behind(previous, mask, distance, k)
 }
 
 proof fn wide_from_zeros(previous: u64, narrow: u64, zeros: u64, file: [u8], base: Int) {
   require marks_chars(previous, file, :narrow, base - 64), marks_chars(narrow, file, :narrow, base)
   require marks_zeros(zeros, file, base)
   claim marks_chars(zeros & behind(previous, narrow, 1), file, :wide, base)
-
-  prove every k in 0..64 {
-    has_bit(zeros & behind(previous, narrow, 1), k) == ends_char(file, :wide, base + k)
-  } by {
-    chars_behind(previous, narrow, file, :narrow, base, 1, k)
-    bit_of_both(zeros, behind(previous, narrow, 1), k)
-  }
 }
 
 // `filter` characters in a row end at `at`.
@@ -137,12 +100,7 @@ proof fn edges_from_chars(
     has_bit(edges_of(previous, mask, width, filter), k) == is_edge(file, encoding, filter, base + k)
   } by {
     edge_bit(previous, mask, width, filter, k)
-    chars_behind(previous, mask, file, encoding, base, width, k)
-    chars_behind(previous, mask, file, encoding, base, min(2, filter - 1) * width, k)
     chars_behind(previous, mask, file, encoding, base, (filter - 1) * width, k)
-    chars_behind(previous, mask, file, encoding, base, filter * width, k)
-    prove has_bit(mask, k) == ends_char(file, encoding, base + k)
-    cases encoding, filter
   }
 }
 
@@ -201,14 +159,11 @@ proof fn offsets_are_edges(
   if count > 0 {
     start = slab_start + (count - 1) * block_size
     offsets_are_edges(edges, file, encoding, filter, slab_start, count - 1)
-    prove marks_edges(edges[count - 1], file, encoding, filter, start)
     bit_lists.positions_are_a_filter(
       edges[count - 1],
       start,
       at => is_edge(file, encoding, filter, at),
     )
-    prove edges_in(file, encoding, filter, start, start + 64)
-      == bit_lists.positions(edges[count - 1]).map(k => start + k)
     edges_join(file, encoding, filter, slab_start, start, start + block_size)
   }
 }
@@ -266,26 +221,6 @@ spec fn is_opened(edge: Int, file: [u8], encoding: Encoding, filter: Filter, at:
     and begins_candidate(run_between(edge, next, encoding, filter), file, filter)
 }
 
-proof fn edge_opens(file: [u8], encoding: Encoding, filter: Filter, at: Int) {
-  require file.size <= 1 << 48
-  require is_edge(file, encoding, filter, at), not is_open(file, encoding, filter, at)
-  claim at >= encoding.width
-    and is_open(file, encoding, filter, at + 1)
-    and is_opened(at, file, encoding, filter, at + 1)
-
-  cases encoding, filter
-}
-
-proof fn edge_closes(edge: Int, file: [u8], encoding: Encoding, filter: Filter, at: Int) {
-  require file.size <= 1 << 48
-  require is_edge(file, encoding, filter, at), is_open(file, encoding, filter, at)
-  require is_opened(edge, file, encoding, filter, at)
-  claim at >= encoding.width and not is_open(file, encoding, filter, at + 1)
-  claim run_between(edge, at, encoding, filter).is_candidate_in(file, filter)
-
-  cases encoding, filter
-}
-
 proof fn no_edge(edge: Int, file: [u8], encoding: Encoding, filter: Filter, at: Int) {
   require file.size <= 1 << 48
   require not is_edge(file, encoding, filter, at)
@@ -293,8 +228,6 @@ proof fn no_edge(edge: Int, file: [u8], encoding: Encoding, filter: Filter, at: 
   claim if is_open(file, encoding, filter, at) and is_opened(edge, file, encoding, filter, at) {
     is_opened(edge, file, encoding, filter, at + 1)
   }
-
-  cases encoding, filter
 }
 
 proof fn scanned_so_far(file: [u8], encoding: Encoding, filter: Filter, at: Int) {
@@ -307,23 +240,7 @@ proof fn scanned_so_far(file: [u8], encoding: Encoding, filter: Filter, at: Int)
     edges_join(file, encoding, filter, 0, at - 1, at)
     prove range_list(at - 1, at) == [at - 1]
     last = edges.last() else 0
-    unfold is_scanned(edges, file, encoding, filter, at - 1)
-    if not is_edge(file, encoding, filter, at - 1) {
-      prove edges_in(file, encoding, filter, 0, at) == edges
-      no_edge(last, file, encoding, filter, at - 1)
-      prove is_scanned(edges, file, encoding, filter, at)
-    } else {
-      prove edges_in(file, encoding, filter, 0, at) == edges + [at - 1]
-      if edges.size % 2 == 0 {
-        edge_opens(file, encoding, filter, at - 1)
-        prove is_scanned(edges + [at - 1], file, encoding, filter, at)
-      } else {
-        edge_closes(last, file, encoding, filter, at - 1)
-        prove is_scanned(edges + [at - 1], file, encoding, filter, at)
-      }
-    }
-  } else {
-    prove edges_in(file, encoding, filter, 0, at).size == 0
+    if not is_edge(file, encoding, filter, at - 1) { no_edge(last, file, encoding, filter, at - 1) }
   }
 }
 
@@ -331,8 +248,6 @@ proof fn candidate_has_an_edge(run: Run, file: [u8], filter: Filter) {
   require run.is_candidate_in(file, filter)
   claim is_edge(file, run.encoding, filter, run.start + filter * run.encoding.width - 1)
   claim ends_char(file, run.encoding, run.start + filter * run.encoding.width - 1)
-
-  cases run.encoding, filter
 }
 
 proof fn candidate_is_listed(edges: [Int], file: [u8], filter: Filter, at: Int, run: Run) {
@@ -345,16 +260,9 @@ proof fn candidate_is_listed(edges: [Int], file: [u8], filter: Filter, at: Int, 
   edge = run.start + filter * encoding.width - 1
   candidate_has_an_edge(run, file, filter)
   prove range_list(0, at)[edge] == edge
-  filter_is(range_list(0, at), p => is_edge(file, encoding, filter, p))
-  prove edges.has(edge)
-  unfold is_scanned(edges, file, encoding, filter, at)
-  prove edges.size % 2 == 0
   if edges.find(edge) is some(i) {
     found = runs_of(edges, encoding, filter)[i / 2]
     prove found.is_candidate_in(file, filter) and found.encoding == encoding
-    prove i % 2 == 0
-    prove found.start == run.start
-    runs.candidates_are_apart(found, run, file, filter)
   }
 }
 
@@ -378,14 +286,7 @@ proof fn edges_give_candidates(
     candidate_is_listed(edges, file, filter, at, run)
   }
 
-  unfold is_scanned(edges, file, encoding, filter, at)
-  prove every run in found {
-    run.encoding == encoding and run.is_candidate_in(file, filter)
-  }
-
   prove every j in 0..found.size, i in 0..j { found[i].end < found[j].start } by {
-    prove edges[2 * i] < edges[2 * j]
-    prove found[i].start < found[j].start
     runs.candidates_are_apart(found[i], found[j], file, filter)
   }
 }
@@ -400,13 +301,5 @@ proof fn long_ones_are_all(
   require are_all_candidates(found, file, encoding, filter), min_length >= filter
   claim are_all_candidates(found.filter(run => run.is_long(min_length)), file, encoding, min_length)
 
-  unfold are_all_candidates(found, file, encoding, filter)
-  long = found.filter(run => run.is_long(min_length))
   filter_is(found, run => run.is_long(min_length))
-  prove every j in 0..long.size, i in 0..j { long[i].end < long[j].start }
-  prove every run: Run {
-    if run.encoding == encoding and run.is_candidate_in(file, min_length) { long.has(run) }
-  } by {
-    prove run.is_candidate_in(file, filter)
-  }
 }

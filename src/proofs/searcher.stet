@@ -16,14 +16,6 @@ proof fn strings_are_texts(strings: [Span], bytes: [u8], section: [u8], min_leng
   claim every span in strings {
     span.size > 0 and span.text_in(bytes) == span.run().text_in(section)
   }
-
-  prove every span in strings { span.size > 0 and not span.run().text_in(section).has(0) } by {
-    cases span.run().encoding
-  }
-
-  prove every j in 0..strings.size, i in 0..j { strings[i].start < strings[j].start } by {
-    prove runs_of(strings)[i].end <= runs_of(strings)[j].start
-  }
 }
 
 spec fn describes(finding: Finding, run: Run, offset: Int, section: [u8], min_length: Int) -> Bool {
@@ -48,21 +40,4 @@ proof fn finding_describes(
     finding.style == span.style,
     finding.text == span.text_in(bytes)
   claim describes(finding, span.run(), offset, section, min_length)
-
-  prove span.run() == span.unmarked().run()
-
-  cases span.style
-}
-
-proof fn earlier_ends_first(all: [Span], first: Span, second: Span) {
-  require findings.are_apart(runs_of(all)), rater.are_in_order(all)
-  require all.has(first.unmarked()), all.has(second.unmarked()), first.start < second.start
-  claim first.run().end <= second.start
-
-  prove first.run() == first.unmarked().run()
-
-  if all.find(first.unmarked()) is some(i) and all.find(second.unmarked()) is some(j) {
-    prove i < j
-    prove runs_of(all)[i].end <= runs_of(all)[j].start
-  }
 }

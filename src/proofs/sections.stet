@@ -19,8 +19,6 @@ proof fn sections_are_in_order(file: [u8], size: Int, first: Int, second: Int) {
   claim if first < second {
     break_from(file, first * size + size) <= break_from(file, second * size)
   }
-
-  if first < second { prove first * size + size <= second * size }
 }
 
 // A part of the file has the same breaks, apart from those at its ends.
@@ -42,34 +40,6 @@ pub proof fn window_has_section(
   require start < end or end == min(from - base + size, window.size)
   require end < window.size or base + window.size == file.size
   claim is_section(base + start, base + end, file, from, size)
-
-  prove every at in from - base..window.size - 1 {
-    is_break_at(window, at) == is_break_at(file, base + at)
-  }
-
-  window_has_break(file, base, window, from)
-  if from + size <= base + window.size { window_has_break(file, base, window, from + size) }
-}
-
-proof fn window_has_break(file: [u8], base: Int, window: [u8], from: Int) {
-  require 0 <= base, base + window.size <= file.size, window == file[base..base + window.size]
-  require base < from <= base + window.size or (base == 0 and from == 0)
-
-  spec found = break_from(window, from - base)
-  claim if found < window.size or base + window.size == file.size {
-    break_from(file, from) == base + found
-  } else {
-    break_from(file, from) >= base + window.size - 1
-  }
-
-  real = break_from(file, from)
-  prove if real < base + window.size - 1 or base + window.size == file.size {
-    is_break_at(window, real - base)
-  }
-
-  prove if found < window.size or base + window.size == file.size {
-    is_break_at(file, base + found)
-  }
 }
 
 spec fn are_breaks(file: [u8], start: Int, end: Int) -> Bool {
@@ -86,51 +56,10 @@ spec fn moved(run: Run, distance: Int) -> Run {
   }
 }
 
-proof fn no_run_crosses(run: Run, file: [u8], at: Int) {
-  require run.is_text_in(file), is_break_at(file, at)
-  claim not run.start < at < run.end
-
-  if run.start < at < run.end { cases run.encoding, (at - run.start) % 2 == 0 }
-}
-
 proof fn same_text(file: [u8], start: Int, end: Int, run: Run, in_file: Run) {
   require 0 <= start <= end <= file.size, is_moved(run, start, in_file), in_file.end <= end
   claim run.text_in(file[start..end]) == in_file.text_in(file)
   claim run.is_text_in(file[start..end]) == in_file.is_text_in(file)
-
-  section = file[start..end]
-  prove every at in run.start..run.end { section[at] == file[start + at] }
-  prove every at in in_file.start..in_file.end { section[at - start] == file[at] }
-  cases run.encoding
-}
-
-// Each end of the section also ends any run of the file, so a run that reaches it is whole.
-proof fn same_candidate(file: [u8], start: Int, end: Int, min_length: Int, run: Run, in_file: Run) {
-  require are_breaks(file, start, end), min_length >= 2, is_moved(run, start, in_file)
-  claim run.is_candidate_in(file[start..end], min_length)
-    == (in_file.start < end and in_file.is_candidate_in(file, min_length))
-
-  if in_file.is_text_in(file) { no_run_crosses(in_file, file, end) }
-  if in_file.end <= end {
-    same_text(file, start, end, run, in_file)
-    width = run.encoding.width
-    if in_file.is_text_in(file) and run.is_long(min_length) {
-      prove has_char_at(file, in_file.start, run.encoding)
-          and has_char_at(file, in_file.end - width, run.encoding) by {
-        cases run.encoding
-      }
-
-      prove has_char_at(file[start..end], run.start - width, run.encoding)
-          == has_char_at(file, in_file.start - width, run.encoding) by {
-        cases run.encoding
-      }
-
-      prove has_char_at(file[start..end], run.end, run.encoding)
-          == has_char_at(file, in_file.end, run.encoding) by {
-        cases run.encoding
-      }
-    }
-  }
 }
 
 proof fn same_overlap(file: [u8], start: Int, end: Int, min_length: Int, run: Run, in_file: Run) {
@@ -150,9 +79,7 @@ proof fn same_overlap(file: [u8], start: Int, end: Int, min_length: Int, run: Ru
       findings.loses_overlap(in_file, file, min_length)
     }
   } by {
-    same_candidate(file, start, end, min_length, other, moved(other, start))
     same_text(file, start, end, other, moved(other, start))
-    prove findings.loses_to(in_file, moved(other, start), file, min_length)
   }
 
   prove every other: Run {
@@ -161,16 +88,8 @@ proof fn same_overlap(file: [u8], start: Int, end: Int, min_length: Int, run: Ru
       findings.loses_overlap(run, section, min_length)
     }
   } by {
-    no_run_crosses(other, file, start)
-    no_run_crosses(other, file, end)
-    prove start <= other.start and other.end <= end
-    same_candidate(file, start, end, min_length, moved(other, -start), other)
     same_text(file, start, end, moved(other, -start), other)
-    prove findings.loses_to(run, moved(other, -start), section, min_length)
   }
-
-  prove findings.loses_overlap(run, section, min_length)
-    == findings.loses_overlap(in_file, file, min_length)
 }
 
 proof fn string_is_the_files(
@@ -186,16 +105,13 @@ proof fn string_is_the_files(
   claim in_file.start < end and is_string(in_file, file, min_length)
 
   section = file[start..end]
-  unfold is_string(run, section, min_length)
   prove every candidate: Run {
     if candidate.is_candidate_in(section, min_length)
         and run == findings.left_of(candidate, section, min_length) {
       in_file.start < end and is_string(in_file, file, min_length)
     }
   } by {
-    same_candidate(file, start, end, min_length, candidate, moved(candidate, start))
     same_overlap(file, start, end, min_length, candidate, moved(candidate, start))
-    prove in_file == findings.left_of(moved(candidate, start), file, min_length)
   }
 }
 
@@ -212,17 +128,12 @@ proof fn string_is_the_sections(
   claim is_string(run, file[start..end], min_length)
 
   section = file[start..end]
-  unfold is_string(in_file, file, min_length)
   prove every candidate: Run {
     if candidate.is_candidate_in(file, min_length)
         and in_file == findings.left_of(candidate, file, min_length) {
       is_string(run, section, min_length)
     }
   } by {
-    no_run_crosses(candidate, file, start)
-    prove start <= candidate.start < end
-    same_candidate(file, start, end, min_length, moved(candidate, -start), candidate)
     same_overlap(file, start, end, min_length, moved(candidate, -start), candidate)
-    prove run == findings.left_of(moved(candidate, -start), section, min_length)
   }
 }

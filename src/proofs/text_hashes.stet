@@ -14,8 +14,6 @@ proof fn same_hash_same_text(a: u64, b: u64, seed: Seed) {
 proof fn folding_undoes_itself(number: u64, folded: u64) {
   require folded == number ^ (number >> 32)
   claim folded ^ (folded >> 32) == number
-
-  prove (number ^ (number >> 32)) ^ ((number ^ (number >> 32)) >> 32) == number
 }
 
 proof fn odd_products_differ(a: u64, b: u64, odd: u64) {
@@ -25,7 +23,6 @@ proof fn odd_products_differ(a: u64, b: u64, odd: u64) {
   if a *% odd == b *% odd {
     (high, low) = (Int(max(a, b)), Int(min(a, b)))
     times = high * odd / (1 << 64) - low * odd / (1 << 64)
-    prove (high - low) * odd == times * (1 << 64)
     odd_factor_adds_no_twos(high - low, odd, times, 64)
   }
 }
@@ -39,10 +36,5 @@ proof fn odd_factor_adds_no_twos(number: Int, odd: Int, times: Int, bits: Int) {
   claim number == 0
   decreases bits
 
-  if bits > 0 {
-    prove 1 << bits == 2 * (1 << (bits - 1))
-    prove number * odd == 2 * (number / 2 * odd) + number % 2 * odd
-    prove number % 2 == 0
-    odd_factor_adds_no_twos(number / 2, odd, times, bits - 1)
-  }
+  if bits > 0 { odd_factor_adds_no_twos(number / 2, odd, times, bits - 1) }
 }
