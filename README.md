@@ -26,12 +26,12 @@ $ readable v2.bin --kind path
 The columns are the offset, the length in bytes, the score, the kind, the encoding and the text, with a tab between them. The best score comes first, and equal scores are in the order of the file. It exits with 0 whatever it finds, with 2 for a wrong option or a file that it can't read, and with 3 if the report couldn't be written.
 
 ## How it works
-The file is read in sections of about 512 KB, cut where no run crosses, and each core takes one section at a time through these steps (src/search.stet).
+The file is read in sections of about 512 KB, cut where no run crosses, and each core takes one section at a time through these steps (src/searcher.stet).
 1. **Scan** (src/scanner.stet). SIMD masks find the runs of printable ASCII and tabs, both narrow and wide (UTF-16LE), at even and odd offsets.
 2. **Settle** (src/overlaps.stet). Above, the `e` of `file` and its zero also read as the start of the wide path. Both readings are scored, and the run that loses gives up that character.
 3. **Compare**, for `--since` (src/comparison.stet). Texts are looked up in hash tables of the previous build's. A hash alone never decides, unless no other text can have it.
 4. **Score** (src/rating.stet is the plain version, and src/rater.stet does a whole section at once). Pairs of characters earn points for being commoner in real messages than in machine code and random bytes, and a path earns more on top. Anything under 12 is noise. scripts/learn_pairs.py made the table of pairs, from git, bash, gdb, curl, ssh, make, tar, and the libraries of C, Python, Perl, GTK and OpenSSL.
-5. **Pack** (src/ranking.stet). The section's strings are kept in a group for each score. At the end the groups are ranked, and printed.
+5. **Pack** (src/ranking.stet and src/records.stet). The section's strings are kept in a group for each score. At the end the groups are ranked, and printed.
 
 The score is a guess, and knows English and x86-64 best. Short abbreviations such as `libc.so.6`, and bare keys, count as noise, so noise is listed last and not hidden.
 
@@ -47,17 +47,26 @@ These times are on four cores, for 1.9 GB of real programs with 17.8 million str
 Memory goes to the texts that are reported, and to the previous build's texts. A large file isn't held in memory, but whatever comes from a pipe is. A string of over 4 MB is scored by the plain version on one core, so a file that's one string of 200 MB takes 1 to 3 s.
 
 ## What's proved, and what's tested
-Proved, for calls that don't panic:
-- After an overlap is settled, no byte is in both strings. That relies on the two runs overlapping only as above, which is checked for each pair.
-- Settling takes a character only from the run that loses an overlap, and drops no run that's still long enough. If the two runs read back from the file as text, so do the strings.
-- Given the scores, the better reading of two real strings wins, and noise never takes a character from a run that scores more. Working out those scores is only tested.
-- Ranking the groups loses none and puts higher scores first. Putting each string in the right group is only tested.
-- In the plain version of the score, all noise scores less than all words and paths.
+The proofs are about the code that ships, vectors included, and cover the calls that return. That the command never panics is only tested. The lemmas are in src/proofs/.
+
+Proved of each section of a file (`Searcher.search` states most of these together):
+- The candidates are exactly those of a plain scan: every run that's long enough and can't be made longer, and nothing else.
+- Each string reads back at its offset and length, and no byte is in two.
+- The better reading wins an overlap, by the rule in NOTES.md, and the loser gives up just one character. The claim shares the plain score with the code, and assumes that it returns.
+- `--since` keeps exactly the strings whose text isn't among those collected from the previous build, even if long texts have the same hash. Collecting a section adds just its strings' texts, and no two short texts have one hash.
+- Each string is of a kind that was asked for, and all noise scores less than all words and paths. Without `--kind`, nothing but `--since` leaves a string out.
+
+Proved of the file and the report:
+- The sections hold each byte once and cut no run, and a section's strings are just those that the whole file has there. A section that's read from disk has the right bytes, if the file doesn't change meanwhile.
+- Packing and ranking keep each string once, with its own score and text. Higher scores come first, and equal ones go by their section's offset and then in the section's order.
+- The report's batches have one line for each ranked string, in order, with its offset, length, score, kind, encoding and text.
+
+Checked at run time:
+- For `--kind path`, that the paths were found in the order of their strings.
+- That every core hashed the previous build's texts with the same seed.
 
 Only tested:
-- That the scanner finds exactly what a plain scan does, and so that its candidates read back. It's compared with one on generated files and at every offset in a block, and the built program is compared with regular expressions on 35 MB.
-- That cutting the file into sections changes nothing, and that every pair that overlaps is settled.
-- That scoring a section at once gives the plain version's scores and kinds.
-- That `--since` keeps exactly the strings whose text isn't among the previous build's, even if two texts have the same hash.
-- That the printed report keeps these rules: each line reads back at its offset and length, no byte is in two lines, and the options choose the right ones. It's also compared whole with that of a plain version of the command, in src/helpers.tests.
+- The code that joins those parts: reading the options, giving each section to just one core along with its offset, and writing the batches in order. The whole report is compared with that of a plain version of the command (src/helpers.tests), which shares only the plain score with it. The built program is compared with regular expressions on 35 MB.
+- That scoring a section at once gives the plain version's scores and kinds, and that `--kind` leaves out no string of a kind that was asked for.
+- That a file which changes during the search, whether FILE or the previous build, is searched again.
 - That the scores tell messages and paths from noise.
