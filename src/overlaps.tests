@@ -28,6 +28,11 @@ test "a wide string keeps its first character when it directly follows narrow te
   expect settled_texts(concat([first, wide(second)])) == [first, second]
 }
 
+test "a wide string isn't spoiled by the last character of the noise before it" {
+  (noise, text) = each(("x$9^k", "DEBUG"), ("x$9^#", "/home/ann"), ("libc.so.6", "/tmp"))
+  expect settled_texts(concat([noise, "\0", wide(text)])) == [noise, text]
+}
+
 test "a loser that's left too short is dropped" {
   expect settled_texts(concat(["D$H", wide("[debug] start")])) == ["[debug] start"]
   expect settled_texts(concat(["cannot open file\0", wide("$9^")])) == ["cannot open file"]
