@@ -85,12 +85,31 @@ pub spec fn narrow_keeps_byte(narrow: [u8], wide: [u8], min_length: Int) -> Bool
     >= score_if_reported(narrow[..narrow.size - 1], min_length) + wide_score
 }
 
+// What the words and paths among these two runs would score in the report.
+spec fn real_total(first: Run, second: Run, file: [u8], min_length: Int) -> Int {
+  real_score(first.text_in(file), min_length) + real_score(second.text_in(file), min_length)
+}
+
+spec fn real_score(text: [u8], min_length: Int) -> Int {
+  score = score_if_reported(text, min_length)
+  if score < 12 { 0 } else { score }
+}
+
 // Takes the shared byte from the run that loses it, which may then be too short to report.
 pub fn settle(file: [u8], narrow: Run, wide: Run, min_length: MinLength) -> [Run; 2] {
   proved require share_a_byte(narrow, wide)
     and narrow.start < narrow.end
     and wide.start + 2 <= wide.end
   claim result[0].end <= result[1].start
+
+  // The other reading's words and paths never score over 8 more. Any one of them scores 12, so an
+  // overlap never leaves only noise where there could be a real string.
+  claim if narrow.is_long(min_length) and wide.is_long(min_length) {
+    total = real_total(result[0], result[1], file, min_length)
+    real_total(narrow, without_shared_char(wide), file, min_length) <= total
+      and real_total(without_shared_char(narrow), wide, file, min_length) <= total + 8
+  }
+
   claim if narrow_keeps_byte(narrow.text_in(file), wide.text_in(file), min_length) {
     result[0] == narrow and result[1] == without_shared_char(wide)
   } else {
