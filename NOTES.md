@@ -16,7 +16,7 @@
 - Any other byte ends a run, including a newline and a letter outside ASCII. So `/home/josé/src` is reported as `/home/jos` and `/src`.
 - The minimum length is at least 2, since each wide character is also a narrow run of one.
 - A text is printed exactly as it is, so the last column may have tabs of its own. A closing zero isn't part of a string's length.
-- In an overlap, the reading in which the narrow run keeps the byte earns 8 more points, because that run then ends in a zero. If either run is noise, the two whole runs' scores decide instead. A tie goes to the narrow run.
+- In an overlap, a reading scores the total of its words and paths, and noise counts for nothing. If the narrow run isn't noise, the reading in which it keeps the byte earns 8 more points, because that run then ends in a zero. A tie goes to the narrow run, unless that's noise and the wide run scores more.
 - A run that loses an overlap is scored again, and is dropped if it's now too short. A run that was too short to begin with doesn't compete, so a wide string after `ok` and a zero begins with a stray `k`.
 - A string is a `path` if it has one anywhere in it. That takes a root (`/`, `./`, `~/`, `C:\`, `\\`), or three names, or two names and an extension, and it has to earn 12 points. A URL counts.
 - `--since` takes the previous build itself, and scans it with the same minimum length. It compares whole texts, with case, and ignores offsets, encodings and how often a text appears. So a string is new if a different printable byte now adjoins it, as often happens in Go and Rust programs, whose strings have no zeros between them.

@@ -52,7 +52,7 @@ The proofs are about the code that ships, vectors included, and cover the calls 
 Proved of each section of a file (`Searcher.search` states most of these together):
 - The candidates are exactly those of a plain scan: every run that's long enough and can't be made longer, and nothing else.
 - Each string reads back at its offset and length, and no byte is in two.
-- The better reading wins an overlap, by the rule in NOTES.md, and the loser gives up just one character. The claim shares the plain score with the code, and assumes that it returns.
+- The better reading wins an overlap, by the rule in NOTES.md, and the loser gives up just one character. The other reading's words and paths never score over 8 more in all, so an overlap never leaves only noise where there could be a real string. These claims share the plain score with the code, and assume that it returns.
 - `--since` keeps exactly the strings whose text isn't among those collected from the previous build, even if long texts have the same hash. Collecting a section adds just its strings' texts, and no two short texts have one hash.
 - Each string is of a kind that was asked for, and all noise scores less than all words and paths. Without `--kind`, nothing but `--since` leaves a string out.
 

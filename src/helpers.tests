@@ -46,10 +46,11 @@ pub fn plain_strings(file: [u8], min_length: Int) -> List<Run> {
       Run { ..second, start: second.start + 2 },
     ]
     scores = choices.map(run => plain_score(file, run, min_length))
-    first_wins = if scores[0] < 12 or scores[1] < 12 {
-      scores[0] >= scores[1]
+    real = scores.map(score => if score < 12 { 0 } else { score })
+    first_wins = if scores[0] >= 12 {
+      real[0] + real[3] + 8 >= real[2] + real[1]
     } else {
-      scores[0] + scores[3] + 8 >= scores[2] + scores[1]
+      (real[3], scores[0]) >= (real[2] + real[1], scores[1])
     }
 
     if first_wins { found[i] = choices[3] } else { found[i - 1] = choices[2] }

@@ -10,33 +10,34 @@
 import ./rating { min_real_score }
 import ./runs { Encoding, MinLength, Run }
 
-// The reading in which the narrow run keeps the byte earns this too. Only there does that run end
-// in a zero of its own, as most narrow strings do.
+// A real narrow string earns this too if it keeps the byte. Only then does it end in a zero of its
+// own, as most narrow strings do.
 const terminator_points = 8
 
 // What a run scores if it keeps the shared byte, and if it loses it.
 data Bid { whole: Int, trimmed: Int }
 
-// Returns the encoding of the run that keeps the byte. A tie goes to the narrow run.
+// What a string adds to its reading. The few points that noise has are only chance.
+fn worth(score: Int) -> Int {
+  if score < min_real_score { 0 } else { score }
+}
+
+// Returns the encoding of the run that keeps the byte.
 fn winner(narrow: Bid, wide: Bid) -> Encoding {
-  // Between two real strings, the reading that's chosen scores at least as much as the other.
-  claim if narrow.whole >= min_real_score and wide.whole >= min_real_score {
-    (result is :narrow)
-      == (narrow.whole + wide.trimmed + terminator_points >= narrow.trimmed + wide.whole)
+  // Noise takes a character from a real string only if that string scores more without it.
+  claim if narrow.whole < min_real_score <= wide.whole and result is :narrow {
+    wide.trimmed > wide.whole
   }
 
-  // Noise never takes a character from a run that scores more than it does.
-  claim if narrow.whole < min_real_score and narrow.whole < wide.whole { result is :wide }
-  claim if wide.whole < min_real_score and wide.whole <= narrow.whole { result is :narrow }
-
-  // What noise would score without the byte means nothing, so then the two whole runs compete.
-  is_narrow = if min(narrow.whole, wide.whole) < min_real_score {
-    narrow.whole >= wide.whole
-  } else {
-    narrow.whole + wide.trimmed + terminator_points >= narrow.trimmed + wide.whole
+  claim if wide.whole < min_real_score <= narrow.whole and result is :wide {
+    narrow.trimmed > narrow.whole
   }
 
-  if is_narrow { :narrow } else { :wide }
+  is_real = narrow.whole >= min_real_score
+  if_narrow = worth(wide.trimmed) + if is_real { narrow.whole + terminator_points } else { 0 }
+  if_wide = worth(narrow.trimmed) + worth(wide.whole)
+  wins_tie = is_real or narrow.whole >= wide.whole
+  if if_narrow > if_wide or (if_narrow == if_wide and wins_tie) { :narrow } else { :wide }
 }
 
 // Returns the run without the character that it could share.
@@ -69,8 +70,10 @@ pub spec fn without_shared_char(run: Run) -> Run {
   }
 }
 
-spec fn score_if_reported(text: [u8], min_length: Int) -> Int {
-  if text.size < min_length { 0 } else { rating.score_of(text) }
+// The text's score if it would be reported as words or a path, and otherwise 0.
+spec fn real_score(text: [u8], min_length: Int) -> Int {
+  score = rating.score_of(text)
+  if text.size < min_length or score < 12 { 0 } else { score }
 }
 
 // The rule for an overlap, in terms of the two runs' whole texts. It shares only the score with the
@@ -80,9 +83,10 @@ pub spec fn narrow_keeps_byte(narrow: [u8], wide: [u8], min_length: Int) -> Bool
 
   if narrow.is_empty() or wide.is_empty() { return true }
   (narrow_score, wide_score) = (rating.score_of(narrow), rating.score_of(wide))
-  if narrow_score < 12 or wide_score < 12 { return narrow_score >= wide_score }
-  narrow_score + 8 + score_if_reported(wide[1..], min_length)
-    >= score_if_reported(narrow[..narrow.size - 1], min_length) + wide_score
+  if_narrow = real_score(narrow, min_length) + real_score(wide[1..], min_length)
+  if_wide = real_score(narrow[..narrow.size - 1], min_length) + real_score(wide, min_length)
+  if narrow_score >= 12 { return if_narrow + 8 >= if_wide }
+  if if_narrow == if_wide { narrow_score >= wide_score } else { if_narrow > if_wide }
 }
 
 // What the words and paths among these two runs would score in the report.
@@ -90,25 +94,18 @@ spec fn real_total(first: Run, second: Run, file: [u8], min_length: Int) -> Int 
   real_score(first.text_in(file), min_length) + real_score(second.text_in(file), min_length)
 }
 
-spec fn real_score(text: [u8], min_length: Int) -> Int {
-  score = score_if_reported(text, min_length)
-  if score < 12 { 0 } else { score }
-}
-
 // Takes the shared byte from the run that loses it, which may then be too short to report.
 pub fn settle(file: [u8], narrow: Run, wide: Run, min_length: MinLength) -> [Run; 2] {
   proved require share_a_byte(narrow, wide)
-    and narrow.start < narrow.end
-    and wide.start + 2 <= wide.end
+    and narrow.is_long(min_length)
+    and wide.is_long(min_length)
   claim result[0].end <= result[1].start
 
   // The other reading's words and paths never score over 8 more. Any one of them scores 12, so an
   // overlap never leaves only noise where there could be a real string.
-  claim if narrow.is_long(min_length) and wide.is_long(min_length) {
-    total = real_total(result[0], result[1], file, min_length)
-    real_total(narrow, without_shared_char(wide), file, min_length) <= total
-      and real_total(without_shared_char(narrow), wide, file, min_length) <= total + 8
-  }
+  spec total = real_total(result[0], result[1], file, min_length)
+  claim real_total(narrow, without_shared_char(wide), file, min_length) <= total
+  claim real_total(without_shared_char(narrow), wide, file, min_length) <= total + 8
 
   claim if narrow_keeps_byte(narrow.text_in(file), wide.text_in(file), min_length) {
     result[0] == narrow and result[1] == without_shared_char(wide)

@@ -34,11 +34,22 @@ test "a wide string isn't spoiled by the last character of the noise before it" 
 }
 
 test "a loser that's left too short is dropped" {
-  expect settled_texts(concat(["D$H", wide("[debug] start")])) == ["[debug] start"]
+  expect settled_texts(concat(["D$H", wide("Press any key")])) == ["Press any key"]
   expect settled_texts(concat(["cannot open file\0", wide("$9^")])) == ["cannot open file"]
 }
 
-test "a tie goes to the narrow run" {
+test "the score decides, even against a first character that belongs" {
+  expect rating.rate("debug] start").score > rating.rate("[debug] start").score
+  expect settled_texts(concat(["D$H", wide("[debug] start")])) == ["D$H[", "debug] start"]
+}
+
+test "a tie goes to the wide run if it scores more than narrow noise" {
+  expect winner(Bid { whole: 10, trimmed: 0 }, Bid { whole: 17, trimmed: 17 }) == :wide
+  expect winner(Bid { whole: 3, trimmed: 9 }, Bid { whole: 4, trimmed: 11 }) == :wide
+  expect winner(Bid { whole: 4, trimmed: 11 }, Bid { whole: 3, trimmed: 0 }) == :narrow
+}
+
+test "any other tie goes to the narrow run" {
   expect settled_texts(concat(["x$9^k\0", wide("$9^k")])) == ["x$9^k", "$9^k"]
   expect winner(Bid { whole: 30, trimmed: 25 }, Bid { whole: 90, trimmed: 77 }) == :narrow
   expect winner(Bid { whole: 30, trimmed: 25 }, Bid { whole: 90, trimmed: 76 }) == :wide
