@@ -38,6 +38,19 @@ test "a text with a path in it is a path, even if the names aren't words" {
   expect rate(text).kind == :path
 }
 
+test "a private folder is a path, though something comes just before its root" {
+  text = each(
+    `\\?\C:\Users\ann`,
+    `-IC:\Users\ann`,
+    `kC:\Users\ann`,
+    `xC:\Program Files\Acme`,
+    `#\\fs01\builds`,
+    "#/home/ann",
+    "log 2>/home/ann",
+  )
+  expect rate(text).kind == :path
+}
+
 test "machine code, padding and encoded data are noise" {
   text = each(
     "AWAVAUATUSH",
