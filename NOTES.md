@@ -18,6 +18,6 @@
 - A text is printed exactly as it is, so the last column may have tabs of its own. A closing zero isn't part of a string's length.
 - In an overlap, a reading scores the total of its words and paths, and noise counts for nothing. If the narrow run isn't noise, the reading in which it keeps the byte earns 8 more points, because that run then ends in a zero. A tie goes to the narrow run, unless that's noise and the wide run scores more.
 - A run that loses an overlap is scored again, and is dropped if it's now too short. A run that was too short to begin with doesn't compete, so a wide string after `ok` and a zero begins with a stray `k`.
-- A string is a `path` if it has one anywhere in it. That takes a root (`/`, `./`, `~/`, `C:\`, `\\`), or three names, or two names and an extension, and it has to earn 12 points. A URL counts.
+- A string is a `path` if it has one anywhere in it. That takes a root (`/`, `./`, `~/`, `C:\`, `\\`) and a name, or three names, or two names and an extension, and it has to earn 12 points. A URL counts. Unless it's a drive, a root needs two names if it directly follows anything but a blank, a quote or one of `=:,;([`. So `#/home/ann` is a path, and `</section>` and `#/tmp` aren't.
 - `--since` takes the previous build itself, and scans it with the same minimum length. It compares whole texts, with case, and ignores offsets, encodings and how often a text appears. So a string is new if a different printable byte now adjoins it, as often happens in Go and Rust programs, whose strings have no zeros between them.
 - If either file's size or time changes during the search, both are read whole and searched again, so that a report doesn't mix two versions of a file. A rewrite that keeps both the size and the time isn't noticed.

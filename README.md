@@ -69,4 +69,4 @@ Only tested:
 - The code that joins those parts: reading the options, giving each section to just one core along with its offset, and writing the batches in order. The whole report is compared with that of a plain version of the command (src/helpers.tests), which shares only the plain score with it. The built program is compared with regular expressions on 35 MB.
 - That scoring a section at once gives the plain version's scores and kinds, and that `--kind` leaves out no string of a kind that was asked for.
 - That a file which changes during the search, whether FILE or the previous build, is searched again.
-- That the scores tell messages and paths from noise.
+- That the scores tell messages and paths from noise, and that a stray character before a root and two names doesn't hide the path.

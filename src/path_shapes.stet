@@ -20,8 +20,9 @@ pub const extension_points = 4
 // Returns the points for how `path` begins, or 0 if it has no root. `before` is the text up to it.
 pub fn points_for_root(before: [u8], path: [u8]) -> Int {
   if before is [.., letter, ':'] and letter.is_letter() and path is ['/' | '\\', ..] {
+    // A letter that ends a word may be a drive, as in -IC:\src, or may not, as in Options:\n.
     is_alone = before.size == 2 or not path_chars.has(before[before.size - 3])
-    if is_alone { return drive_points }
+    return if is_alone { drive_points } else { root_points }
   }
 
   if before.last() is some(last) and not openers.has(last) { return 0 }
@@ -31,6 +32,9 @@ pub fn points_for_root(before: [u8], path: [u8]) -> Int {
 
   0
 }
+
+// Says whether `path` begins as an absolute one does, whatever comes before it.
+pub fn may_be_absolute(path: [u8]) -> Bool { path is ['/', ..] | ['\\', '/' | '\\', ..] }
 
 fn points_for_name(name: [u8]) -> Int {
   // A table of 16-bit numbers can look like /a/b/c/d.
@@ -46,7 +50,8 @@ fn has_extension(name: [u8]) -> Bool {
   stem.size > 0 and 1 <= extension.size <= 5 and extension[0].is_letter()
 }
 
-// Returns 0 unless `path` has a root, three names, or two and an extension, which "and/or" hasn't.
+// Returns 0 unless `path` has a root, three names, or two names and either an extension or a slash
+// in front, which "and/or" hasn't.
 fn points_for_path(before: [u8], path: [u8]) -> Int {
   var name_count = 0, total = 0, is_file = false, at: Size = 0
   while at < path.size {
@@ -59,7 +64,8 @@ fn points_for_path(before: [u8], path: [u8]) -> Int {
   }
 
   root = points_for_root(before, path)
-  is_path = name_count >= if root > 0 { 1 } else if is_file { 2 } else { 3 }
+  is_path = name_count
+    >= if root > 0 { 1 } else if is_file or may_be_absolute(path) { 2 } else { 3 }
   if is_path {
     root + total + if is_file { extension_points } else { 0 }
   } else {
@@ -85,5 +91,8 @@ expect points("</section>") == 0
 expect points("/a/b/c/d/e/f/g/h") == root_points
 expect points("see src/main.c or /home/ann/src/main.c") == points("/home/ann/src/main.c")
 
-expect points(`C:\Users\ann`)
-  == points(`eC:\Users\ann`) + drive_points + points_for_name("Users") + points_for_name("ann")
+expect points(`C:\Users\ann`) == drive_points + points_for_name("Users") + points_for_name("ann")
+expect points(`eC:\Users\ann`) == root_points + points_for_name("Users") + points_for_name("ann")
+expect points("#/home/ann") == points("/home/ann") - root_points
+expect points(`Options:\n`) == root_points
+expect points(`\bcrypto\b`) == 0

@@ -89,10 +89,14 @@ inline fn points_for_stretch(bytes: [u8], stretch: Span, names: Names, edit next
   }
 
   before = if bytes[stretch.start - 1] == 0 { bytes[..0] } else { bytes[..stretch.start] }
-  root = path_shapes.points_for_root(before, stretch.text(bytes))
+  path = stretch.text(bytes)
+  root = path_shapes.points_for_root(before, path)
   if name_count < if root > 0 { 1 } else { 2 } { return 0 }
   is_file = has_extension(names.bytes, names.ends[last] + 1, names.ends[last + 1])
-  if root == 0 and name_count < 3 and not is_file { return 0 }
+  if root == 0 and name_count < 3 and not (is_file or path_shapes.may_be_absolute(path)) {
+    return 0
+  }
+
   root + total + path_shapes.extension_points * Int(is_file)
 }
 
