@@ -1,4 +1,6 @@
+import file_details
 import system { FakeDisk }
+import tasks
 import ./helpers { Piece, file_of }
 
 // Opens a file to be read in sections, however small it is.
@@ -40,4 +42,16 @@ test "a file that changes meanwhile is noticed, and can then be loaded" {
 
   input.load()
   expect all_sections(input, 100) == [(0, copy "first".bytes)]
+}
+
+test "a rewrite is noticed though it keeps the size and puts the time back, as cp -p does" {
+  io.save("app", List.filled(sections.usual_size + 1, u8(0)))
+  input = open("app")
+  modified = io.open("app").stat().modified
+  _ = tasks.sleep(1s)
+  input.check_unchanged()
+
+  io.open_to_write("app").write_at(0, "other")
+  file_details.set_times("app", modified, modified)
+  expect input.check_unchanged() fails io.Error { reason: :changed, .. }
 }
