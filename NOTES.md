@@ -20,4 +20,4 @@
 - A run that loses an overlap is scored again, and is dropped if it's now too short. A run that was too short to begin with doesn't compete, so a wide string after `ok` and a zero begins with a stray `k`.
 - A string is a `path` if it has one anywhere in it. That takes a root (`/`, `./`, `~/`, `C:\`, `\\`) and a name, or three names, or two names and an extension, and it has to earn 12 points. A URL counts. Unless it's a drive, a root needs two names if it directly follows anything but a blank, a quote or one of `=:,;([`. So `#/home/ann` is a path, and `</section>` and `#/tmp` aren't.
 - `--since` takes the previous build itself, and scans it with the same minimum length. It compares whole texts, with case, and ignores offsets, encodings and how often a text appears. So a string is new if a different printable byte now adjoins it, as often happens in Go and Rust programs, whose strings have no zeros between them.
-- If either file's size or time changes during the search, both are read whole and searched again, so that a report doesn't mix two versions of a file. A rewrite that keeps both the size and the time isn't noticed.
+- If either file changes during the search, both are read whole and searched again, so that a report doesn't mix two versions of a file. A change is known by the file's size and times, so one that comes within a tick of the disk's clock, or through a memory mapping, may be missed. So may one that puts the modification time back while a file is being read whole.

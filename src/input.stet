@@ -1,10 +1,19 @@
 // A file to search, which is read a section at a time if it's large and has offsets to read at.
+import file_details
 import io
+import system { FileTime }
 import ./sections { SectionSize }
 import ./spans { copy_step }
 
-// A stat from before the first read shows whether the file has changed since.
-pub type Input = loaded(List<u8>) | on_disk(io.File, io.Stat)
+// The version from before the first read shows whether the file has changed since.
+pub type Input = loaded(List<u8>) | on_disk(io.File, Version)
+
+// A writer can put back the time in a stat, as `cp -p` does, but not the time of the last change.
+pub type Version { stat: io.Stat, changed: FileTime }
+
+fn version_of(file: io.File) -> Version {
+  Version { stat: file.stat(), changed: file_details.metadata_of(file).changed }
+}
 
 // How much to read on each side of a section's stretch. Its last break is nearly always that close.
 const margin = 1024
@@ -14,9 +23,13 @@ fn is_read_in_sections(stat: io.Stat) -> Bool {
   stat.kind is :file and stat.size > sections.usual_size
 }
 
+pub fn in_sections(take file: io.File) -> Input {
+  version = version_of(file)
+  :on_disk(file, version)
+}
+
 fn of_file(take file: io.File) -> Input {
-  stat = file.stat()
-  if is_read_in_sections(stat) { :on_disk(file, stat) } else { :loaded(file.read_all()) }
+  if is_read_in_sections(file.stat()) { in_sections(file) } else { :loaded(file.read_all()) }
 }
 
 pub fn open(path: Path) -> Input {
@@ -40,13 +53,13 @@ pub fn Input.load(edit self) {
 
 // Fails with `changed` if the sections that were read may be from different versions of the file.
 pub fn Input.check_unchanged(self) {
-  if self is :on_disk(file, stat) and file.stat() != stat { fail file.error(:changed) }
+  if self is :on_disk(file, version) and version_of(file) != version { fail file.error(:changed) }
 }
 
 pub fn Input.section_count(self, size: SectionSize) -> Size {
   match self {
     :loaded(bytes) => bytes.size.ceil_div(size)
-    :on_disk(_, stat) => stat.size.ceil_div(size)
+    :on_disk(_, version) => version.stat.size.ceil_div(size)
   }
 }
 
@@ -152,7 +165,8 @@ pub inline fn Input.with_section(
 ) {
   (base, start, end) = match self {
     :loaded(bytes) => copy_section(bytes, number * size, size, edit buffer)
-    :on_disk(file, stat) => read_section(file, stat.size, number * size, size, edit buffer)
+    :on_disk(file, version) =>
+      read_section(file, version.stat.size, number * size, size, edit buffer)
   }
 
   visit(base + start, edit buffer[start..end + copy_step])

@@ -6,9 +6,7 @@ import ./helpers { Piece, file_of }
 // Opens a file to be read in sections, however small it is.
 fn on_disk(bytes: [u8]) -> Input {
   io.save("app", bytes)
-  file = io.open("app")
-  stat = file.stat()
-  :on_disk(file, stat)
+  in_sections(io.open("app"))
 }
 
 fn all_sections(input: Input, size: SectionSize) -> List<(Size, List<u8>)> {

@@ -24,24 +24,19 @@ test "the size of the sections doesn't change the report" (
 }
 
 test "a file that's rewritten after it was opened is searched as it is now" {
-  io.save("app", "first message")
-  file = io.open("app")
-  stat = file.stat()
+  file = on_disk("app", "first message")
   now = each("short", "first message, and a second")
   io.open_to_write("app").resize(0)
   io.open_to_write("app").add(now)
 
   query = Query { min_length: 4, kinds: copy Kind.all, section_size: 8 }
-  expect report_of(search(:on_disk(file, stat), none, query))
-    == plain_report(now, [], 4, Kind.all).bytes
+  expect report_of(search(file, none, query)) == plain_report(now, [], 4, Kind.all).bytes
 }
 
 // Opens a file to be read in sections, however small it is.
 fn on_disk(name: Path, bytes: [u8]) -> Input {
   io.save(name, bytes)
-  file = io.open(name)
-  stat = file.stat()
-  :on_disk(file, stat)
+  input.in_sections(io.open(name))
 }
 
 const small_sections = Query { min_length: 4, kinds: [:words, :path, :noise], section_size: 8 }
