@@ -23,7 +23,7 @@ $ readable v2.bin --since v1.bin
 $ readable v2.bin --kind path
 0x00000032	24	70	path	wide	C:\Users\ann
 ```
-The columns are the offset, the length in bytes, the score, the kind, the encoding and the text, with a tab between them. The best score comes first, and equal scores are in the order of the file. It exits with 0 whatever it finds, with 2 for a wrong option or a file that it can't read, and with 3 if the report couldn't be written.
+The columns are the offset, the length in bytes, the score, the kind, the encoding and the text, with a tab between them. The best score comes first, and equal scores are in the order of the file. It exits with 0 whatever it finds, with 2 for a wrong option or a file that it can't read or that keeps changing, with 3 if the report couldn't be written, and quietly with 141 if its reader has gone, as after `| head`.
 
 ## How it works
 The file is read in sections of about 512 KB, cut where no run crosses, and each core takes one section at a time through these steps (src/searcher.stet).
@@ -54,7 +54,7 @@ Proved of each section of a file (`Searcher.search` states most of these togethe
 - Each string reads back at its offset and length, and no byte is in two.
 - The better reading wins an overlap, by the rule in NOTES.md, and the loser gives up just one character. The other reading's words and paths never score over 8 more in all, so an overlap never leaves only noise where there could be a real string. These claims share the plain score with the code, and assume that it returns.
 - `--since` keeps exactly the strings whose text isn't among those collected from the previous build, even if long texts have the same hash. Collecting a section adds just its strings' texts, and no two short texts have one hash.
-- Each string is of a kind that was asked for, and all noise scores less than all words and paths. Without `--kind`, nothing but `--since` leaves a string out.
+- Each string is of a kind that was asked for, and whatever is called noise scores less than all words and paths. Without `--kind`, nothing but `--since` leaves a string out.
 
 Proved of the file and the report:
 - The sections hold each byte once and cut no run, and a section's strings are just those that the whole file has there. A section that's read from disk has the right bytes, if the file doesn't change meanwhile.
