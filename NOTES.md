@@ -1,10 +1,11 @@
 # Notes
 
 ## Open questions about the spec
-- **What is a "reading" of an overlap?** A narrow string's last letter and its closing zero also look like the first character of a wide string that follows. I take the two readings to be the two ways to share out that byte, and each scores the total of its two strings. The other choice, in which the higher-scoring run takes all, would turn `cannot open file` and `C:\Users\ann` into `cannot open fil` and `eC:\Users\ann`.
+- **What is a "reading" of an overlap?** A narrow string's last letter and its closing zero also look like the first character of a wide string that follows. I take the two readings to be the two ways to share out that byte, and each scores the total of its two strings. The other choice, in which the higher-scoring run takes all, would turn `cannot open file` and `Press any key to continue` into `cannot open fil` and `ePress any key to continue`.
 - **Should a wide string be favored over noise that's just before it?** The scores decide, as the spec says, but they're a guess. So a string that scores more without its first character loses it to the noise: `[debug] start` becomes `debug] start`, and `y-MM-dd` becomes `-MM-dd`. The other choice is some extra points for staying whole. Then the worse reading would sometimes win, and more strings would begin with a stray character.
 - **May a run that's too short compete in an overlap?** It isn't a candidate, so it doesn't. A wide string after `ok` and a zero therefore begins with a stray `k`, as does one after a longer string when `--min-length` is high, and `--since` takes it for new if it had no such neighbor before. The other choice is to trim the `k`, though no candidate claims it.
 - **Should letters outside ASCII count as printable?** They end a run, so `/home/josé/src` is reported as `/home/jos` and `/src`, and `C:\Users\Émile` as `C:\Users\` and `mile`. Reading them as UTF-8 or UTF-16 would keep such names whole, but far more accidental bytes would pass for wide text.
+- **Should a score go on growing with a string's length?** It does, and only patterns of up to four characters are discounted. So a long table, such as `0123456789` fifty times over, is listed above a short message. The other choice is to limit a score, but then the longest real messages would tie with such tables.
 - **Does "either alignment" include big-endian text?** I take it to mean that wide text (a printable byte and then a zero) may start at an even or an odd offset. Big-endian text is then found one byte in, and has its last character only if a zero follows it.
 
 ## Rules that must always hold
