@@ -17,6 +17,11 @@ fn texts(arguments: Str) -> List<Text> {
   result.stdout.lines().map(line => copy line.cut_last('\t').1 else panic("a line has tabs"))
 }
 
+fn between_zeros(strings: [Str]) -> Text { "\0" + strings.join("\0") + "\0" }
+
+// The result of a command that succeeds, and prints just these lines.
+fn printing(lines: [Str]) -> CommandResult { CommandResult { stdout: lines.join("\n") + "\n" } }
+
 test "lists narrow and wide strings above noise" with scenarios {
   with_app(concat(["D$HH\0first message\0\0", wide("second one"), "\0ok"]), () => {
     lines = [
@@ -42,6 +47,57 @@ test "--kind chooses what to show" with scenarios {
     expect texts("app -k words -k path") == ["/home/ann/src/main.c", "cache miss"]
     expect texts("app -k noise") == ["D$HH"]
     expect run_command("app -k wide").exit_code == 2
+  })
+}
+
+test "--kind path finds the folders behind a compiler's flag or a long path's prefix"
+    with scenarios {
+  strings = ["-I/workspace", "-L../build", `-ID:\a\1\s`, `\\?\D:\a\1\s`, "cannot open file"]
+  with_app(between_zeros(strings), () => {
+    expect run_command("app --kind path") == printing([
+      "0x00000001\t12\t86\tpath\tnarrow\t-I/workspace",
+      "0x0000000e\t10\t85\tpath\tnarrow\t-L../build",
+      "0x00000019\t10\t16\tpath\tnarrow\t-ID:\\a\\1\\s",
+      "0x00000024\t12\t16\tpath\tnarrow\t\\\\?\\D:\\a\\1\\s",
+    ])
+  })
+}
+
+test "a flag counts in the middle of a text, and other prefixes don't count" with scenarios {
+  strings = [
+    "CFLAGS=-I/workspace",
+    "cc -O2 -L~/private -lz",
+    "use -I/--head instead",
+    "-v/--verbose",
+    "x-I/workspace",
+    "-I/O error",
+    "#/tmp",
+    `kC:\jx`,
+    `Options:\n`,
+  ]
+  with_app(between_zeros(strings), () => {
+    expect run_command("app") == printing([
+      "0x0000002c\t21\t129\tpath\tnarrow\tuse -I/--head instead",
+      "0x00000001\t19\t94\tpath\tnarrow\tCFLAGS=-I/workspace",
+      "0x00000015\t22\t67\tpath\tnarrow\tcc -O2 -L~/private -lz",
+      "0x00000042\t12\t30\twords\tnarrow\t-v/--verbose",
+      "0x0000004f\t13\t28\twords\tnarrow\tx-I/workspace",
+      "0x0000005d\t10\t21\twords\tnarrow\t-I/O error",
+      "0x00000075\t10\t17\twords\tnarrow\tOptions:\\n",
+      "0x00000068\t5\t0\tnoise\tnarrow\t#/tmp",
+      "0x0000006e\t6\t0\tnoise\tnarrow\tkC:\\jx",
+    ])
+  })
+}
+
+test "a path behind a prefix may be wide, and --since compares it whole" with scenarios {
+  app = concat(["\0", wide(`\\?\C:\jx`), "\0\0", wide("-L/builds"), "\0\0-I/workspace\0"])
+  with_app(app, () => {
+    write_file("old", "\0-L/builds\0")
+    expect run_command("app --kind path --since old") == printing([
+      "0x00000029\t12\t86\tpath\tnarrow\t-I/workspace",
+      "0x00000001\t18\t21\tpath\twide\t\\\\?\\C:\\jx",
+    ])
   })
 }
 
