@@ -1,4 +1,5 @@
 // A plain version of the command, and ways to build files, for the tests of every module.
+import random
 import ./rating { Kind }
 import ./runs { Encoding, Run }
 import ./sheets { Sheet }
@@ -106,6 +107,44 @@ pub fn file_of(pieces: [Piece]) -> List<u8> {
   }
 
   file
+}
+
+// Returns texts that are made of the parts of paths, and of what may come before one.
+pub fn path_like_texts(seed: u64) -> List<Text> {
+  parts = [
+    "/",
+    "/",
+    "/",
+    `\`,
+    `\`,
+    ".",
+    "..",
+    "~",
+    ":",
+    "C:",
+    " ",
+    "<",
+    "=",
+    "a",
+    "7",
+    "in",
+    "home",
+    ".c",
+    ".class",
+    ".config",
+    "x7Kq9Zp2",
+    "configuration_of_the_compiler_for_this_machine_and_some_others",
+    "-I",
+    " -L",
+    "-v",
+    `\\?\`,
+    `D:\`,
+  ]
+
+  var rng = random.new(seed)
+  List.filled_by(rng.below(200), _ => {
+    List.filled_by(rng.below(12), _ => copy parts[rng.below(parts.size)]).join("")
+  })
 }
 
 // Lays the texts out as a file has them, and returns a sheet of them.

@@ -1,6 +1,6 @@
 // These tests run the real main on a simulated machine.
 import server/scenarios { CommandResult, run_command, start_command, write_file }
-import ./helpers { Piece, ShortLength, file_of, plain_report, plain_scan, wide }
+import ./helpers { Piece, ShortLength, file_of, path_like_texts, plain_report, plain_scan, wide }
 
 // Runs a test's commands on a machine whose file "app" has these bytes.
 fn with_app(bytes: [u8], scene: fn()) {
@@ -98,6 +98,21 @@ test "a path behind a prefix may be wide, and --since compares it whole" with sc
       "0x00000029\t12\t86\tpath\tnarrow\t-I/workspace",
       "0x00000001\t18\t21\tpath\twide\t\\\\?\\C:\\jx",
     ])
+  })
+}
+
+test "--kind path shows exactly the lines that the full report calls paths" (seed: u64)
+    with scenarios {
+  var file = List<u8>()
+  for i, text in path_like_texts(seed) {
+    if i % 3 == 0 { file.append(wide(text)) } else { file.extend(text) }
+    file.push(0)
+  }
+
+  with_app(file, () => {
+    full = run_command("app").stdout
+    expect run_command("app --kind path").stdout.lines()
+      == full.lines().filter(line => line.split('\t').get(3) == "path")
   })
 }
 

@@ -1,5 +1,4 @@
-import random
-import ./helpers { sheet_of }
+import ./helpers { path_like_texts, sheet_of }
 import ./rating { min_real_score }
 
 fn agrees_with_plain(texts: [Text]) -> Bool {
@@ -20,6 +19,11 @@ test "a path doesn't borrow from the texts beside it" {
   expect agrees_with_plain(["c", ":/a", "c:", "/a", "x", "/home", "src/", "main.c", "c:/", "a"])
 }
 
+test "a prefix counts at the start of any text, and not from the text before" {
+  expect agrees_with_plain(["x", "-I/home", "x", "-Lc:/a", "x", `\\?\c:/a`])
+  expect agrees_with_plain(["-", "I/home", "-", "Ic:/a", `\\?`, `\c:/a`, `\`, `\?\c:/a`])
+}
+
 test "agrees with the plain score on every short mix of the characters that matter" {
   set_time_limit(120s)
   alphabet = "e/.: "
@@ -31,35 +35,7 @@ test "agrees with the plain score on every short mix of the characters that matt
 }
 
 test "agrees with the plain score on texts that are made of the parts of paths" (seed: u64) {
-  parts = [
-    "/",
-    "/",
-    "/",
-    `\`,
-    `\`,
-    ".",
-    "..",
-    "~",
-    ":",
-    "C:",
-    " ",
-    "<",
-    "=",
-    "a",
-    "7",
-    "in",
-    "home",
-    ".c",
-    ".class",
-    ".config",
-    "x7Kq9Zp2",
-    "configuration_of_the_compiler_for_this_machine_and_some_others",
-  ]
-
-  var rng = random.new(seed)
-  expect agrees_with_plain(List.filled_by(rng.below(200), _ => {
-    List.filled_by(rng.below(12), _ => copy parts[rng.below(parts.size)]).join("")
-  }))
+  expect agrees_with_plain(path_like_texts(seed))
 }
 
 test "agrees with the plain version on which bytes a path may have" {

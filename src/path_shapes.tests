@@ -1,0 +1,76 @@
+// The lists here are written out from NOTES.md, so that a slip in the code's own lists is caught.
+import ./helpers { path_like_texts }
+
+const stated_openers = " \t\"'`=:,;(["
+const stated_roots: List<Text> = ["/", "./", "../", "~/", `\\`, `.\`, `..\`]
+const drives: List<Text> = [`C:\`, "d:/", `I:\`]
+
+fn printable_chars() -> List<Text> { List.filled_by(95, i => "{Char(u8(' ' + i))}") + ["\t"] }
+
+// Puts a space between each prefix that counts and its root.
+fn spaced(text: [u8]) -> List<u8> {
+  var changed = List<u8>()
+  for at, byte in text {
+    (before, rest) = (text[..at], text[at..])
+    is_drive = rest is ['a'..='z' | 'A'..='Z', ':', '/' | '\\', ..]
+    is_root = is_drive or stated_roots.any(root => rest.starts_with(root))
+    has_flag = (before.ends_with("-I") or before.ends_with("-L"))
+      and (at == 2 or stated_openers.bytes.has(text[at - 3]))
+    if (has_flag and is_root) or (before.ends_with(`\\?\`) and is_drive) { changed.push(' ') }
+    changed.push(byte)
+  }
+
+  changed
+}
+
+expect spaced(`-I/a x-I/a =-LC:\a -Ia/b x\\?\C:\a`) == `-I /a x-I/a =-L C:\a -Ia/b x\\?\ C:\a`.bytes
+
+test "any text earns what it would with a space between each prefix and its root" (seed: u64) {
+  for text in path_like_texts(seed) { expect (text, points(text)) == (text, points(spaced(text))) }
+}
+
+test "no path that begins with a root loses a point to a prefix" (seed: u64) {
+  for rest in path_like_texts(seed).first_items(20) {
+    for root in stated_roots + drives {
+      for flag in ["-I", "-L"] {
+        expect points("{flag}{root}{rest}") == points("{root}{rest}")
+      }
+    }
+
+    for drive in drives { expect points(`\\?\` + drive + rest) == points(drive + rest) }
+  }
+}
+
+test "a flag counts only after a blank, a quote or one of =:,;([" {
+  for before in printable_chars() {
+    for flag in ["-I", "-L"] {
+      counts = stated_openers.contains(before)
+      expect points("x{before}{flag}/tmp") == if counts { points("/tmp") } else { 0 }
+      expect points("x{before}{flag}D:/a") == if counts { drive_points } else { root_points }
+    }
+  }
+}
+
+test "no two characters but -I and -L make a flag" {
+  for first in printable_chars() {
+    for second in printable_chars().filter(text => text[0].is_letter()) {
+      counts = first == "-" and (second == "I" or second == "L")
+      expect points("{first}{second}/tmp") == points(if counts { "/tmp" } else { "{first}x/tmp" })
+      expect points("{first}{second}D:/a") == if counts { drive_points } else { root_points }
+    }
+  }
+}
+
+test "the prefix of a long path counts anywhere, but only whole and before a drive" {
+  prefix = `\\?\`
+  for other in printable_chars() {
+    expect points("{other}{prefix}D:/a") == drive_points
+    for at in 0..prefix.size - 1 {
+      changed = prefix[..at] + other + prefix[at + 1..]
+      expect points("{changed}D:/a") == if changed == prefix { drive_points } else { root_points }
+    }
+  }
+
+  expect points(`\\?/D:/a`) == root_points
+  expect points("{prefix}/tmp") == 0
+}
