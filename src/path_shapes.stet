@@ -9,7 +9,7 @@ pub const path_chars = ascii_set_where(
   c => c is 'a'..='z' | 'A'..='Z' | '0'..='9' | '.' | '_' | '-' | '+' | '@' | '~' | '/' | '\\'
 )
 
-// What may come just before the slash of an absolute path. It leaves out the < of a closing tag.
+// What may come just before a root, or before its flag. It leaves out the < of a closing tag.
 const openers = ascii_set(" \t\"'`=:,;([")
 
 const drive_points = 16
@@ -17,20 +17,39 @@ pub const root_points = 6
 pub const name_points = 6
 pub const extension_points = 4
 
+fn starts_with_root(path: [u8]) -> Bool {
+  ["/", "./", "../", "~/", `\\`, `.\`, `..\`].any(root => path.starts_with(root))
+}
+
+fn is_opening(before: [u8]) -> Bool { before.is_empty() or openers.has(before[before.size - 1]) }
+
+// A flag is a compiler's -I or -L, which takes a folder with no space before it.
+const flag_size = 2
+
+fn ends_with_flag(before: [u8]) -> Bool {
+  before is [.., '-', 'I' | 'L'] and is_opening(before[..before.size - flag_size])
+}
+
+// Returns where the path begins in `text[start..]`, which is a row of a path's characters. A flag
+// is made of those too, but it's no part of a path whose root follows it.
+pub fn start_of_path(text: [u8], start: Size) -> Size {
+  root = start + flag_size
+  has_flag = root < text.size and ends_with_flag(text[..root]) and starts_with_root(text[root..])
+  if has_flag { root } else { start }
+}
+
 // Returns the points for how `path` begins, or 0 if it has no root. `before` is the text up to it.
 pub fn points_for_root(before: [u8], path: [u8]) -> Int {
   if before is [.., letter, ':'] and letter.is_letter() and path is ['/' | '\\', ..] {
-    // A letter that ends a word may be a drive, as in -IC:\src, or may not, as in Options:\n.
-    is_alone = before.size == 2 or not path_chars.has(before[before.size - 3])
-    return if is_alone { drive_points } else { root_points }
+    // A letter that ends a word may be a drive, as in kC:\src, or may not, as in Options:\n.
+    earlier = before[..before.size - 2]
+    is_alone = earlier.is_empty() or not path_chars.has(earlier[earlier.size - 1])
+    is_drive = is_alone or ends_with_flag(earlier) or earlier.ends_with(`\\?\`)
+    return if is_drive { drive_points } else { root_points }
   }
 
-  if before.last() is some(last) and not openers.has(last) { return 0 }
-  if ["/", "./", "../", "~/", `\\`, `.\`, `..\`].any(root => path.starts_with(root)) {
-    return root_points
-  }
-
-  0
+  may_have_root = is_opening(before) or ends_with_flag(before)
+  if may_have_root and starts_with_root(path) { root_points } else { 0 }
 }
 
 // Says whether `path` begins as an absolute one does, whatever comes before it.
@@ -80,6 +99,7 @@ pub fn points(text: [u8]) -> Int {
     var start = at + distance
     while start > at and path_chars.has(text[start - 1]) { start -= 1 }
     at = text.skip(at + distance, path_chars)
+    start = start_of_path(text[..at], start)
     best = max(best, points_for_path(text[..start], text[start..at]))
   }
 

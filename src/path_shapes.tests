@@ -45,7 +45,11 @@ test "a flag counts only after a blank, a quote or one of =:,;([" {
   for before in printable_chars() {
     for flag in ["-I", "-L"] {
       counts = stated_openers.contains(before)
-      expect points("x{before}{flag}/tmp") == if counts { points("/tmp") } else { 0 }
+
+      // After a separator it's just the second of three names.
+      is_name = before == "/" or before == `\`
+      otherwise = if is_name { points_for_name(flag) + points_for_name("tmp") } else { 0 }
+      expect points("x{before}{flag}/tmp") == if counts { points("/tmp") } else { otherwise }
       expect points("x{before}{flag}D:/a") == if counts { drive_points } else { root_points }
     }
   }
@@ -56,7 +60,10 @@ test "no two characters but -I and -L make a flag" {
     for second in printable_chars().filter(text => text[0].is_letter()) {
       counts = first == "-" and (second == "I" or second == "L")
       expect points("{first}{second}/tmp") == points(if counts { "/tmp" } else { "{first}x/tmp" })
-      expect points("{first}{second}D:/a") == if counts { drive_points } else { root_points }
+
+      // /AD is a path by itself.
+      otherwise = if first == "/" { points("/{second}D") } else { root_points }
+      expect points("{first}{second}D:/a") == if counts { drive_points } else { otherwise }
     }
   }
 }

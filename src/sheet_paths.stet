@@ -71,6 +71,19 @@ inline fn stretch_around(bytes: [u8], at: Size) -> Span {
   Span { start, size: end - start }
 }
 
+// Returns where the text that `at` is in begins, but looks back only 16 bytes. No rule for a root
+// needs more than the six of \\?\C:.
+inline fn context_start(bytes: [u8], at: Size) -> Size {
+  before = bytes[at - 16..at]
+  at - masks.bitmask_x16(k => before[k] == 0).leading_zeros()
+}
+
+inline fn without_flag(bytes: [u8], stretch: Span) -> Span {
+  (context, end) = (context_start(bytes, stretch.start), stretch.start + stretch.size)
+  start = context + path_shapes.start_of_path(bytes[context..end], stretch.start - context)
+  Span { start, size: end - start }
+}
+
 // The names of all the stretches, in order, with an empty one between any two separators.
 data Names { bytes: [u8], ends: [Size], word_points: [i32] }
 
@@ -88,7 +101,7 @@ inline fn points_for_stretch(bytes: [u8], stretch: Span, names: Names, edit next
     next += 1
   }
 
-  before = if bytes[stretch.start - 1] == 0 { bytes[..0] } else { bytes[..stretch.start] }
+  before = bytes[context_start(bytes, stretch.start)..stretch.start]
   path = stretch.text(bytes)
   root = path_shapes.points_for_root(before, path)
   if name_count < if root > 0 { 1 } else { 2 } { return 0 }
@@ -116,7 +129,7 @@ pub simd fn find(sheet: Sheet, min_points: Int, edit names: Sheet) -> List<Match
 
   var stretches = List<Span>(), owners = List<Size>()
   sheet.each_marked(likely_separators, (text, at) => {
-    stretch = stretch_around(sheet.bytes, at)
+    stretch = without_flag(sheet.bytes, stretch_around(sheet.bytes, at))
     stretches.push(stretch)
     owners.push(text)
     stretch.start + stretch.size

@@ -72,13 +72,14 @@ with open("old", "wb") as old:
 assert report(current, "--since", "old") == [row for row in report(current) if row[5] not in known]
 
 # One string of 8 MB must not take quadratic time, whatever it's made of.
-for pattern in [b"a", b"/", b"ab/", b"a/ ", b"C:\\"]:
+for pattern in [b"a", b"/", b"ab/", b"a/ ", b"C:\\", b"-I/a ", b"\\\\?\\C:\\"]:
     assert len(report(pattern * (8_000_000 // len(pattern)))) == 1
 assert len(report(b"a\0" * 4_000_000)) == 1
 assert len(report(b"a" * 4_000_000 + b"a\0" * 2_000_000)) == 2
 
 # Strings are scored together in vectors, unless a huge one is beside them. The scores are the same.
 strings = b"\1".join([MESSAGE, PATH, wide(PATH), b"x$9^k" * 20_000, b"usr/local " * 20_000, b""])
+strings += b"\1".join([b"-I/workspace", b"cc -L../build", rb"-ID:\a\1\s", rb"\\?\D:\a\1\s", b""])
 assert report(strings + b"$" * 8_000_000)[:-1] == report(strings)
 
 # An offset past 4 GiB has a ninth digit. The file is nearly all one hole, so it takes no room.
