@@ -101,6 +101,37 @@ test "a path behind a prefix may be wide, and --since compares it whole" with sc
   })
 }
 
+test "--kind path finds a root and one name after a blank, a quote or one of =:,;(["
+    with scenarios {
+  strings = [
+    "--prefix=/workspace",
+    `cannot open "/workspace"`,
+    "in '/builds'",
+    "see `/builds`",
+    "cwd:/builds",
+    "a,/builds",
+    "a;/builds",
+    "(/builds)",
+    "[/builds]",
+    "cwd\t/builds",
+    "</section>",
+  ]
+  with_app(between_zeros(strings), () => {
+    expect run_command("app --kind path") == printing([
+      "0x00000015\t24\t130\tpath\tnarrow\tcannot open \"/workspace\"",
+      "0x00000001\t19\t97\tpath\tnarrow\t--prefix=/workspace",
+      "0x0000002e\t12\t86\tpath\tnarrow\tin '/builds'",
+      "0x0000007d\t11\t77\tpath\tnarrow\tcwd\t/builds",
+      "0x00000055\t9\t75\tpath\tnarrow\ta,/builds",
+      "0x00000069\t9\t71\tpath\tnarrow\t(/builds)",
+      "0x00000049\t11\t70\tpath\tnarrow\tcwd:/builds",
+      "0x00000073\t9\t65\tpath\tnarrow\t[/builds]",
+      "0x0000003b\t13\t63\tpath\tnarrow\tsee `/builds`",
+      "0x0000005f\t9\t51\tpath\tnarrow\ta;/builds",
+    ])
+  })
+}
+
 test "--kind path shows exactly the lines that the full report calls paths" (seed: u64)
     with scenarios {
   var file = List<u8>()

@@ -81,3 +81,14 @@ test "the prefix of a long path counts anywhere, but only whole and before a dri
   expect points(`\\?/D:/a`) == root_points
   expect points("{prefix}/tmp") == 0
 }
+
+test "a root counts after a blank, a quote or one of =:,;([, and after nothing else" {
+  for before in printable_chars() {
+    // With a letter in place of the 1, the colon would count as a drive's.
+    if stated_openers.contains(before) {
+      for root in stated_roots { expect points("1{before}{root}tmp") == points("{root}tmp") }
+    } else {
+      expect points("1{before}/tmp") == 0
+    }
+  }
+}
