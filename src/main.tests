@@ -132,6 +132,28 @@ test "--kind path finds a root and one name after a blank, a quote or one of =:,
   })
 }
 
+test "--kind path finds one name after each kind of root" with scenarios {
+  strings = [
+    "~/private",
+    "./secrets",
+    "../secrets",
+    `.\secrets`,
+    `..\secrets`,
+    `\\buildserver`,
+    "read/write",
+  ]
+  with_app(between_zeros(strings), () => {
+    expect run_command("app --kind path") == printing([
+      "0x00000001\t9\t92\tpath\tnarrow\t~/private",
+      "0x00000015\t10\t92\tpath\tnarrow\t../secrets",
+      "0x00000035\t13\t92\tpath\tnarrow\t\\\\buildserver",
+      "0x0000000b\t9\t91\tpath\tnarrow\t./secrets",
+      "0x0000002a\t10\t71\tpath\tnarrow\t..\\secrets",
+      "0x00000020\t9\t64\tpath\tnarrow\t.\\secrets",
+    ])
+  })
+}
+
 test "--kind path shows exactly the lines that the full report calls paths" (seed: u64)
     with scenarios {
   var file = List<u8>()

@@ -92,3 +92,10 @@ test "a root counts after a blank, a quote or one of =:,;([, and after nothing e
     }
   }
 }
+
+test "each root makes a path of one name, and nothing that's only like a root does" {
+  name = points_for_name("tmp")
+  for root in stated_roots { expect points("{root}tmp") == root_points + name }
+  for drive in drives { expect points("{drive}tmp") == drive_points + name }
+  for other in [`\`, `~\`, ".../", `...\`, "~~/", "C:", `1:\`] { expect points("{other}tmp") == 0 }
+}
