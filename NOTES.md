@@ -27,6 +27,7 @@
 - A run that loses an overlap is scored again, and is dropped if it's now too short.
 - A string is a `path` if it has one anywhere in it. That takes a root and a name, or three names, or two names and an extension, and it has to earn 12 points. A URL counts. Unless it's a drive, a root needs two names if it directly follows anything but a blank, a quote or one of `=:,;([`. So `#/home/ann` is a path, and `</section>` and `#/tmp` aren't.
 - The roots are `/`, `./`, `../`, `~/`, `\\`, `.\`, `..\` and a drive, which is a letter, a colon and either slash, as in `C:\` or `d:/`.
+- An extension is what follows the last dot in a path's last name, if that dot doesn't begin the name. It has one to five characters, and begins with a letter. So `acme/Main.class` is a path, and `acme/app.config` and `and/or.5` aren't.
 - Two kinds of prefix don't hide a path. One is `-I` or `-L` directly before any root, if the flag begins the text or follows a blank, a quote or one of `=:,;([`. The other is `\\?\` directly before a drive, anywhere in the text. The text earns the path points that it would with a space between the prefix and the root, and its own points as words. No other prefix counts, so `-I/--head` is a path and `-v/--verbose` is words.
 - `--since` takes the previous build itself, and scans it with the same minimum length. It compares whole texts, with case, and ignores offsets, encodings and how often a text appears. So a string is new if a different printable byte now adjoins it, as often happens in Go and Rust programs, whose strings have no zeros between them.
 - If either file changes during the search, both are read whole and searched again, so that a report doesn't mix two versions of a file. A change is known by the file's size and times, so one that comes within a tick of the disk's clock, or through a memory mapping, may be missed. So may one that puts the modification time back while a file is being read whole.

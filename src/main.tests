@@ -154,6 +154,17 @@ test "--kind path finds one name after each kind of root" with scenarios {
   })
 }
 
+test "--kind path finds two names and an extension" with scenarios {
+  strings = ["private/notes.txt", `Debug\app.pdb`, "acme/Main.class", "acme/app.config", "and/or.5"]
+  with_app(between_zeros(strings), () => {
+    expect run_command("app --kind path") == printing([
+      "0x00000001\t17\t128\tpath\tnarrow\tprivate/notes.txt",
+      "0x00000021\t15\t119\tpath\tnarrow\tacme/Main.class",
+      "0x00000013\t13\t39\tpath\tnarrow\tDebug\\app.pdb",
+    ])
+  })
+}
+
 test "--kind path shows exactly the lines that the full report calls paths" (seed: u64)
     with scenarios {
   var file = List<u8>()

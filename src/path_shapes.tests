@@ -99,3 +99,19 @@ test "each root makes a path of one name, and nothing that's only like a root do
   for drive in drives { expect points("{drive}tmp") == drive_points + name }
   for other in [`\`, `~\`, ".../", `...\`, "~~/", "C:", `1:\`] { expect points("{other}tmp") == 0 }
 }
+
+test "an extension has one to five characters, and begins with a letter" {
+  for size in 0..8 {
+    for first in printable_chars().filter(text => not `./\`.contains(text)) {
+      name = "notes." + "{first}a2_b3c"[..size]
+      is_file = 1 <= size <= 5 and first[0] is 'a'..='z' | 'A'..='Z'
+      as_file = points_for_name("private") + points_for_name(name) + extension_points
+      expect points("private/{name}") == if is_file { as_file } else { 0 }
+    }
+  }
+}
+
+test "an extension follows the last dot of the last name, which can't begin with that dot" {
+  expect points("private/notes.2024.txt") > 0
+  expect points(each("private/notes.txt.1", "notes.txt/private", "private/.txt", "notes.txt")) == 0
+}

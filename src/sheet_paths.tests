@@ -24,6 +24,15 @@ test "a prefix counts at the start of any text, and not from the text before" {
   expect agrees_with_plain(["-", "I/home", "-", "Ic:/a", `\\?`, `\c:/a`, `\`, `\?\c:/a`])
 }
 
+test "agrees with the plain score on each size of extension, and each first character" {
+  for size in 0..8 {
+    extensions = List.filled_by(95, i => copy "{Char(u8(' ' + i))}a2_b3c"[..size])
+    for stem in ["notes", "n", ""] {
+      expect agrees_with_plain(extensions.map(extension => "private/{stem}.{extension}"))
+    }
+  }
+}
+
 test "agrees with the plain score on every short mix of the characters that matter" {
   set_time_limit(120s)
   alphabet = "e/.: "
