@@ -1,12 +1,7 @@
 # Notes
 
 ## Open questions about the spec
-- **What is a "reading" of an overlap?** A narrow string's last letter and its closing zero also look like the first character of a wide string that follows. I take the two readings to be the two ways to share out that byte, and each scores the total of its two strings. The other choice, in which the higher-scoring run takes all, would turn `cannot open file` and `Press any key to continue` into `cannot open fil` and `ePress any key to continue`.
-- **Should a wide string be favored over noise that's just before it?** The scores decide, as the spec says, but they're a guess. So a string that scores more without its first character loses it to the noise: `[debug] start` becomes `debug] start`, and `y-MM-dd` becomes `-MM-dd`. The other choice is some extra points for staying whole. Then the worse reading would sometimes win, and more strings would begin with a stray character.
-- **May a run that's too short compete in an overlap?** It isn't a candidate, so it doesn't. A wide string after `ok` and a zero therefore begins with a stray `k`, as does one after a longer string when `--min-length` is high, and `--since` takes it for new if it had no such neighbor before. The other choice is to trim the `k`, though no candidate claims it.
-- **Should letters outside ASCII count as printable?** They end a run, so `/home/josé/src` is reported as `/home/jos` and `/src`, and `C:\Users\Émile` as `C:\Users\` and `mile`. Reading them as UTF-8 or UTF-16 would keep such names whole, but far more accidental bytes would pass for wide text.
-- **Should a score go on growing with a string's length?** It does, and only patterns of up to four characters are discounted. So a long table, such as `0123456789` fifty times over, is listed above a short message. The other choice is to limit a score, but then the longest real messages would tie with such tables.
-- **Does "either alignment" include big-endian text?** I take it to mean that wide text (a printable byte and then a zero) may start at an even or an odd offset. Big-endian text is then found one byte in, and has its last character only if a zero follows it.
+None.
 
 ## Rules that must always hold
 1. Every string in the report can be read back from the file at its stated offset and length.
@@ -20,12 +15,16 @@
 9. `--kind path` shows exactly the lines that the full report calls paths.
 
 ## Other rules
-- Any byte but printable ASCII or a tab ends a run, including a newline.
+- Any byte but printable ASCII or a tab ends a run, including a newline or a letter outside ASCII. So `/home/josé/src` is reported as `/home/jos` and `/src`.
+- Wide text is little-endian (a printable byte and then a zero), at an even or an odd offset. So big-endian text is found one byte in, and has its last character only if a zero follows it.
 - The minimum length is at least 2, since each wide character is also a narrow run of one.
 - A text is printed exactly as it is, so the last column may have tabs of its own. A closing zero isn't part of a string's length.
-- In an overlap, a reading scores the total of its words and paths, and noise counts for nothing. If the narrow run isn't noise, the reading in which it keeps the byte earns 8 more points, because that run then ends in a zero. A tie goes to the narrow run, unless that's noise and the wide run scores more.
+- A score goes on growing with a string's length, and only patterns of up to four characters are discounted.
+- A narrow string's last character and its closing zero may also begin a wide run. A reading of that overlap is one way to share out the byte. It scores the total of its two strings, in which noise counts for nothing. If the narrow run isn't noise, the reading in which it keeps the byte earns 8 more points, because that run then ends in a zero. A tie goes to the narrow run, unless that's noise and the wide run scores more.
+- A wide string gets no favor over noise just before it. The scores decide, so one that scores more without its first character loses it to the noise, and `y-MM-dd` becomes `-MM-dd`.
+- A run that's too short doesn't compete in an overlap. So a wide string after `ok` and a zero begins with a stray `k`, and `--since` takes it for new if it had no such neighbor before.
 - A run that loses an overlap is scored again, and is dropped if it's now too short.
-- A string is a `path` if it has one anywhere in it. That takes a root and a name, or three names, or two names and an extension, and it has to earn 12 points. A URL counts. Unless it's a drive, a root needs two names if it directly follows anything but a blank, a quote or one of `=:,;([`. So `#/home/ann` is a path, and `</section>` and `#/tmp` aren't.
+- A string is a `path` if it has one anywhere in it. That takes a root and a name, or three names, or two names and an extension, and it has to earn 12 points. A URL counts. Unless it's a drive, a root needs two names if it directly follows anything but a blank, a quote, one of `=:,;([` or a prefix that's given below. So `#/home/ann` is a path, and `</section>` and `#/tmp` aren't.
 - The roots are `/`, `./`, `../`, `~/`, `\\`, `.\`, `..\` and a drive, which is a letter, a colon and either slash, as in `C:\` or `d:/`.
 - An extension is what follows the last dot in a path's last name, if that dot doesn't begin the name. It has one to five characters, and begins with a letter. So `acme/Main.class` is a path, and `acme/app.config` and `and/or.5` aren't.
 - Two kinds of prefix don't hide a path. One is `-I` or `-L` directly before any root, if the flag begins the text or follows a blank, a quote or one of `=:,;([`. The other is `\\?\` directly before a drive, anywhere in the text. The text earns the path points that it would with a space between the prefix and the root, and its own points as words. No other prefix counts, so `-I/--head` is a path and `-v/--verbose` is words.
