@@ -35,6 +35,12 @@ The file is read in sections of about 512 KB, cut where no run crosses, and each
 
 The score is a guess, and knows English and x86-64 best. Short abbreviations such as `libc.so.6`, and bare keys, count as noise, so noise is listed last and not hidden.
 
+## Limits
+- A wide string may gain a stray first character from the bytes before it, or lose its own to them.
+- A letter outside ASCII splits a name, so `C:\Users\Émile` is listed as `C:\Users\` and `mile`.
+- A long table, such as `0123456789` fifty times over, may outrank a short message.
+- The flags `-I` and `-L` don't hide a root, and `\\?\` doesn't hide a drive (NOTES.md has the rule). After any other prefix, a path with one name or very short names may be missed, as `#/tmp` and `kD:\a\1\s` are.
+
 ## Speed
 These times are on four cores, for 1.9 GB of real programs with 17.8 million strings, which scripts/make_load.py joined. The files were in the system's cache, and the report went to /dev/null.
 
@@ -67,6 +73,8 @@ Checked at run time:
 
 Only tested:
 - The code that joins those parts: reading the options, giving each section to just one core along with its offset, and writing the batches in order. The whole report is compared with that of a plain version of the command (src/helpers.tests), which shares only the plain score with it. The built program is compared with regular expressions on 35 MB.
-- That scoring a section at once gives the plain version's scores and kinds, and that `--kind` leaves out no string of a kind that was asked for.
+- That scoring a section at once gives the plain version's scores and kinds, and that `--kind` leaves out no string of a kind that was asked for. `--kind path` is compared with the paths in the full report.
 - That a file which changes during the search, whether FILE or the previous build, is searched again.
-- That the scores tell messages and paths from noise, and that a stray character before a root and two names doesn't hide the path.
+- That the scores tell messages and paths from noise.
+- What makes a path: each root, each character that may come before one, and each size of extension.
+- That a path behind `-I`, `-L` or `\\?\` earns what it would after a space, and that prefixes which are only like those don't count.

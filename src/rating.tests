@@ -51,7 +51,9 @@ test "a private folder is a path, though something comes just before its root" {
   expect rate(text).kind == :path
 }
 
-test "no text before a root and two names stops them from being a path" (earlier: List<u8>) {
+test "no text before a root and two ordinary names stops them from being a path" (
+  earlier: List<u8>,
+) {
   start = earlier.map(byte => ' ' + byte % 95)
   for path in ["/home/ann", "~/work/keys", `C:\Users\ann`, "d:/work/keys", `\\fs01\builds`] {
     for last in ' '..='~' {
