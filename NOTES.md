@@ -13,6 +13,9 @@ None.
 7. A path that begins with a root is still a path with `-I` or `-L` in front of it, and one that begins with a drive is still a path with `\\?\` in front of it.
 8. The rule for those prefixes changes neither the score nor the kind of a text that has none of them.
 9. `--kind path` shows exactly the lines that the full report calls paths.
+10. Without `--kind` or `--since`, a release with an unexcused hit never exits with 0, and one with none never exits with 1. Without `--rules`, nothing exits with 1.
+11. Apart from the name and the list's line number, every line is one that its file's own full report has.
+12. No file's lines mix two versions of it, even if it's rewritten during the check.
 
 ## Other rules
 - Any byte but printable ASCII or a tab ends a run, including a newline or a letter outside ASCII. So `/home/josé/src` is reported as `/home/jos` and `/src`.
@@ -28,5 +31,12 @@ None.
 - The roots are `/`, `./`, `../`, `~/`, `\\`, `.\`, `..\` and a drive, which is a letter, a colon and either slash, as in `C:\` or `d:/`.
 - An extension is what follows the last dot in a path's last name, if that dot doesn't begin the name. It has one to five characters, and begins with a letter. So `acme/Main.class` is a path, and `acme/app.config` and `and/or.5` aren't.
 - Two kinds of prefix don't hide a path. One is `-I` or `-L` directly before any root, if the flag begins the text or follows a blank, a quote or one of `=:,;([`. The other is `\\?\` directly before a drive, anywhere in the text. The text earns the path points that it would with a space between the prefix and the root, and its own points as words. No other prefix counts, so `-I/--head` is a path and `-v/--verbose` is words.
-- `--since` takes the previous build itself, and scans it with the same minimum length. It compares whole texts, with case, and ignores offsets, encodings and how often a text appears. So a string is new if a different printable byte now adjoins it, as often happens in Go and Rust programs, whose strings have no zeros between them.
-- If either file changes during the search, both are read whole and searched again, so that a report doesn't mix two versions of a file. A change is known by the file's size and times, so one that comes within a tick of the disk's clock, or through a memory mapping, may be missed. So may one that puts the modification time back while a file is being read whole.
+- `--since` takes the previous build itself, as a file or a folder, and scans it with the same minimum length. It compares whole texts, with case, and ignores offsets, encodings and how often a text appears. So a string is new if a different printable byte now adjoins it, as often happens in Go and Rust programs, whose strings have no zeros between them.
+- A file that changes during its search, in either build, is read whole and searched again, so that a report doesn't mix two versions of it. Different files may be read at different moments. A change is known by the file's size and times, so one that comes within a tick of the disk's clock, through a memory mapping, or by a single write that had already begun, may be missed.
+- A link or a pipe that's named as an argument is read, even if it's also under a folder that's named. Only those that are found under a folder are skipped.
+- Names are compared as they're spelled, so `app` and `./app` are both searched, and `app app` counts as several arguments. A name's bytes are printed as they are, apart from the three escapes, even if they aren't UTF-8.
+- A file that's removed after its folder was listed is one that can't be read. If several can't be read, just one is named.
+- A folder with no files is refused only with `--rules`, and only if no other argument has a file. An empty file counts as a file. For `--since`, a folder with no files makes every text new.
+- The list is read before any other file. An `allow` line is refused for the same reasons as a `forbid` line. Spaces at either end of a TEXT are part of it. A line of only blanks is refused, and so are a byte-order mark and a CR with no LF after it, unless that's in a comment.
+- A wide hit includes the zero after its last character, as a wide string does.
+- The list is searched like any other file if it's in the release. If `--rules` is given twice, the last one counts, as with `--since`.
