@@ -41,7 +41,7 @@ fn print_report(ranked: Ranking) {
     report.batches(ranked),
     :in_order,
     0,
-    batch => report.format(ranked, batch),
+    batch => report.format(ranked, batch, [[]]),
     (edit _, take lines) => io.write_stdout(lines),
   )
 }

@@ -13,23 +13,37 @@ import ./spans { Span, Style }
 // Scores below this are sorted by counting. Higher ones are rare, and are left to `rank`.
 const counted_scores = 512
 
+// Where a section is. Files are numbered in the order of their names.
+pub data Origin { file: Size = 0, offset: Size }
+
+pub spec fn Origin.is_no_later_than(self, other: Origin) -> Bool {
+  @file < other.file or (@file == other.file and @offset <= other.offset)
+}
+
 // All that the report says of one string.
-pub spec data Finding { offset: Int, score: Size, style: Style, text: List<u8> }
+pub spec data Finding { file: Size, offset: Int, score: Size, style: Style, text: List<u8> }
 
 // How many bytes of the file the string has.
 pub spec fn Finding.length(self) -> Int {
   if @style % 2 == 1 { 2 * @text.size } else { @text.size }
 }
 
-// The findings of the section that's at this offset in the file.
-pub spec fn findings_of(offset: Int, bytes: [u8], strings: [Span], scores: [Size]) -> [Finding] {
-  range_list(0, strings.size).map(i => finding_at(offset, bytes, strings, scores, i))
+// The findings of the section that's at `origin`.
+pub spec fn findings_of(origin: Origin, bytes: [u8], strings: [Span], scores: [Size]) -> [Finding] {
+  range_list(0, strings.size).map(i => finding_at(origin, bytes, strings, scores, i))
 }
 
-spec fn finding_at(offset: Int, bytes: [u8], strings: [Span], scores: [Size], i: Int) -> Finding {
+spec fn finding_at(
+  origin: Origin,
+  bytes: [u8],
+  strings: [Span],
+  scores: [Size],
+  i: Int,
+) -> Finding {
   span = strings.get(i) else Span { start: 0, size: 0 }
   Finding {
-    offset: offset + span.start,
+    file: origin.file,
+    offset: origin.offset + span.start,
     score: scores.get(i) else 0,
     style: span.style,
     text: span.text_in(bytes),
@@ -58,8 +72,8 @@ pub data Group {
   findings: ProofOnly<List<Finding>>,
 }
 
-// `offset` is where the section is in the file, and `page` is the number of its records' page.
-pub data Section { offset: Size, page: Size, findings: ProofOnly<List<Finding>> }
+// `page` is the number of its records' page.
+pub data Section { origin: Origin, page: Size, findings: ProofOnly<List<Finding>> }
 
 // The records of a section that's at this offset.
 pub spec fn records_of(findings: [Finding], offset: Int) -> [u8] {
@@ -67,11 +81,13 @@ pub spec fn records_of(findings: [Finding], offset: Int) -> [u8] {
 }
 
 // The page really has the records of the group's findings, and they all have its score.
-pub spec fn Group.is_in(self, page: [u8], offset: Int) -> Bool {
+pub spec fn Group.is_in(self, page: [u8], origin: Origin) -> Bool {
   @start <= @end <= page.size
-    and page[@start..@end] == records_of(@findings, offset)
+    and page[@start..@end] == records_of(@findings, origin.offset)
     and every finding in @findings {
-      finding.score == @score and 0 <= finding.offset - offset <= 1 << 56
+      finding.score == @score
+        and finding.file == origin.file
+        and 0 <= finding.offset - origin.offset <= 1 << 56
     }
 }
 
@@ -81,7 +97,7 @@ pub spec fn findings_in(groups: [Group]) -> [Finding] { groups.flat_map(group =>
 spec fn is_packed(section: Section, groups: [Group], page: [u8]) -> Bool {
   opaque
 
-  (every group in groups { group.is_in(page, section.offset) })
+  (every group in groups { group.is_in(page, section.origin) })
     and have_rising_starts(groups)
     and are_same_by_score(findings_in(groups), section.findings)
 }
@@ -92,10 +108,10 @@ pub type Packer { pages: Pages = Pages.new(), sections: List<(Section, List<Grou
     entry.0.page < @pages.count() and is_packed(entry.0, entry.1, @pages.taken(entry.0.page))
   }
 
-// A section's offset and its findings.
-pub spec data Searched { offset: Int, findings: List<Finding> }
+// A section's origin and its findings.
+pub spec data Searched { origin: Origin, findings: List<Finding> }
 
-spec fn Section.searched(self) -> Searched { Searched { offset: @offset, findings: @findings } }
+spec fn Section.searched(self) -> Searched { Searched { origin: @origin, findings: @findings } }
 
 pub spec fn Packer.searched(self) -> [Searched] { searched_in(@sections) }
 
@@ -248,7 +264,7 @@ inline fn write_next(
 
 // Writes the strings' records from `base` on, and returns their groups.
 inline fn write_groups(
-  offset: Size,
+  origin: Origin,
   bytes: [u8],
   strings: [Span],
   scores: [Size],
@@ -258,13 +274,13 @@ inline fn write_groups(
   proved require scores.size == strings.size and base <= out.size
   spec end = base + strings.sum(span => records.size_of(span))
   claim end <= out.size and out[..base] == (old out)[..base]
-  claim every group in result { group.is_in(out[..end], offset) }
+  claim every group in result { group.is_in(out[..end], origin) }
   claim have_rising_starts(result)
-  claim are_same_by_score(findings_in(result), findings_of(offset, bytes, strings, scores))
+  claim are_same_by_score(findings_in(result), findings_of(origin, bytes, strings, scores))
 
   // Most strings score nothing, so they're written without being sorted.
   (zeros_end, others) = write_zeros(bytes, strings, scores, edit out, base)
-  spec job = Job { offset, bytes, strings, scores, earlier: (old out)[..base] }
+  spec job = Job { origin, bytes, strings, scores, earlier: (old out)[..base] }
   spec zeros = zeros_before(scores, scores.size)
   var groups = List<Group>(), at = zeros_end
   proof no_groups_yet(job, zeros, at, out)
@@ -314,25 +330,25 @@ inline fn write_groups(
   groups
 }
 
-// Packs the strings of the section that's at this offset in the file.
-pub simd fn Packer.pack(edit self, offset: Size, bytes: [u8], strings: [Span], scores: [Size]) {
+// Packs the strings of the section that's at `origin`.
+pub simd fn Packer.pack(edit self, origin: Origin, bytes: [u8], strings: [Span], scores: [Size]) {
   require scores.size == strings.size
-  spec findings = findings_of(offset, bytes, strings, scores)
+  spec findings = findings_of(origin, bytes, strings, scores)
   claim @searched()
-    == (old self).searched() + if strings.is_empty() { [] } else { [Searched { offset, findings }] }
+    == (old self).searched() + if strings.is_empty() { [] } else { [Searched { origin, findings }] }
 
   claim @added_since(old self) == findings
 
   if strings.is_empty() { return }
   (page, base) = @pages.allot(records.total_size(strings))
-  groups = write_groups(offset, bytes, strings, scores, edit @pages.page(page), base)
+  groups = write_groups(origin, bytes, strings, scores, edit @pages.page(page), base)
 
   prove every entry in @sections { is_packed(entry.0, entry.1, @pages.taken(entry.0.page)) }
 
   section = Section {
-    offset,
+    origin,
     page,
-    findings: proof_only(findings_of(offset, bytes, strings, scores)),
+    findings: proof_only(findings_of(origin, bytes, strings, scores)),
   }
 
   @sections.push((section, groups))
@@ -356,7 +372,7 @@ fn rank(edit groups: [Group]) {
   }
 }
 
-// A whole file's strings, with the groups in the order of the report.
+// All the files' strings, with the groups in the order of the report.
 pub type Ranking {
   pub readonly pages: List<List<u8>>,
   pub readonly sections: List<Section>,
@@ -368,13 +384,15 @@ pub type Ranking {
   claim every j in 0..@groups.size, i in 0..j { @groups[i].score >= @groups[j].score }
 
   // Each finding is there once, and equal scores go by section, and then as each section had them.
-  claim every j in 0..@sections.size, i in 0..j { @sections[i].offset <= @sections[j].offset }
+  claim every j in 0..@sections.size, i in 0..j {
+    @sections[i].origin.is_no_later_than(@sections[j].origin)
+  }
   claim are_same_by_score(findings_in(@groups), all_findings(@sections))
 
 pub spec fn Group.is_stored(self, sections: [Section], pages: [List<u8>]) -> Bool {
   sections.get(@section) is some(section)
     and pages.get(section.page) is some(page)
-    and @is_in(page, section.offset)
+    and @is_in(page, section.origin)
 }
 
 pub spec fn all_findings(sections: [Section]) -> [Finding] {
@@ -417,7 +435,7 @@ pub fn Ranking.new(take packers: List<Packer>) -> Ranking {
   )
 
   var (pages, packed) = join(packers)
-  packed.sort_by(entry => entry.0.offset)
+  packed.sort_by(entry => (entry.0.origin.file, entry.0.origin.offset))
   spec sorted = packed
   var sections = List<Section>(), groups = List<Group>()
   groups.reserve_exact(packed.sum(entry => entry.1.size))
@@ -441,17 +459,22 @@ pub fn Ranking.new(take packers: List<Packer>) -> Ranking {
   Ranking { pages, sections, groups }
 }
 
-// If the sections' findings were in the order of the file, so are equal scores in the report.
+// One is in an earlier file than the other, or earlier in the same file.
+spec fn is_earlier(a: Finding, b: Finding) -> Bool {
+  a.file < b.file or (a.file == b.file and a.offset < b.offset)
+}
+
+// If the sections' findings were in the order of the files, so are equal scores in the report.
 pub proof fn equal_scores_keep_order(ranked: Ranking) {
   spec found = all_findings(ranked.sections)
   spec listed = findings_in(ranked.groups)
 
-  require every j in 0..found.size, i in 0..j { found[i].offset < found[j].offset }
+  require every j in 0..found.size, i in 0..j { is_earlier(found[i], found[j]) }
 
   claim is_permutation(listed, found)
   claim every j in 0..listed.size, i in 0..j {
     listed[i].score > listed[j].score
-      or (listed[i].score == listed[j].score and listed[i].offset < listed[j].offset)
+      or (listed[i].score == listed[j].score and is_earlier(listed[i], listed[j]))
   }
 
   prove every finding in listed + found { listed.count_of(finding) == found.count_of(finding) } by {
@@ -460,7 +483,7 @@ pub proof fn equal_scores_keep_order(ranked: Ranking) {
 
   scores_fall(ranked.groups)
   prove every j in 0..listed.size, i in 0..j {
-    listed[i].score != listed[j].score or listed[i].offset < listed[j].offset
+    listed[i].score != listed[j].score or is_earlier(listed[i], listed[j])
   } by {
     prove with_score(listed, listed[i].score) == with_score(found, listed[i].score)
   }
@@ -468,3 +491,5 @@ pub proof fn equal_scores_keep_order(ranked: Ranking) {
 
 // Returns the page that has a group's records.
 pub inline fn Ranking.page_of(self, group: Group) -> [u8] { @pages[@sections[group.section].page] }
+
+pub inline fn Ranking.origin_of(self, group: Group) -> Origin { @sections[group.section].origin }

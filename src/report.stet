@@ -36,9 +36,31 @@ spec fn middle_of(score: Int, style: Style) -> [u8] {
   "\t".bytes + signed_decimal(score) + "\t{kind}\t{encoding}\t".bytes
 }
 
-// What the report has for one string.
-spec fn line_of(finding: Finding) -> [u8] {
-  "0x".bytes
+// What each of a file's lines begins with. It's empty if the report names no files.
+pub type NameColumn = List<u8>
+
+pub fn name_column(name: [u8]) -> NameColumn {
+  // So no name can pass for another column or another line.
+  claim result.count_of('\t') == 1 and not result.has('\n')
+
+  var column = List<u8>()
+  for byte in name {
+    match byte {
+      '\t' => column.extend(`\t`)
+      '\n' => column.extend(`\n`)
+      '\\' => column.extend(`\\`)
+      else => column.push(byte)
+    }
+  }
+
+  column.push('\t')
+  column
+}
+
+// What the report has for one string. `names` has a column for each file.
+spec fn line_of(finding: Finding, names: [NameColumn]) -> [u8] {
+  (names.get(finding.file) else [])
+    + "0x".bytes
     + hex(finding.offset, 8)
     + "\t".bytes
     + signed_decimal(finding.length())
@@ -47,7 +69,9 @@ spec fn line_of(finding: Finding) -> [u8] {
     + "\n".bytes
 }
 
-pub spec fn lines_of(findings: [Finding]) -> [u8] { findings.flat_map(finding => line_of(finding)) }
+pub spec fn lines_of(findings: [Finding], names: [NameColumn]) -> [u8] {
+  findings.flat_map(finding => line_of(finding, names))
+}
 
 // Lines are formatted on all cores, a batch at a time, so the whole report is never in memory.
 const record_bytes_per_batch = 96 * 1024
@@ -186,11 +210,20 @@ inline fn write_columns(
   at + middle.size
 }
 
+// Returns where the bytes end.
+inline fn write_bytes(bytes: [u8], edit out: [u8], at: Size) -> Size {
+  claim result <= out.size and out[..result] == (old out)[..at] + bytes
+
+  out[at..at + bytes.size].copy_from(bytes)
+  at + bytes.size
+}
+
 // Writes a group's lines at `from`, and returns where they end. The text comes last, since it may
 // have tabs of its own.
 simd fn write_lines(
   ranked: Ranking,
   group: Group,
+  names: [NameColumn],
   middles: [Label; 4],
   edit prefix: OffsetPrefix,
   edit out: [u8],
@@ -198,14 +231,16 @@ simd fn write_lines(
 ) -> Size {
   proved require group.is_stored(ranked.sections, ranked.pages) and from <= out.size
   proved require every style in 0..4 { middles[style].text() == middle_of(group.score, u8(style)) }
-  claim result <= out.size and out[..result] == (old out)[..from] + lines_of(group.findings)
+  claim result <= out.size and out[..result] == (old out)[..from] + lines_of(group.findings, names)
 
-  (base, page, end) = (ranked.sections[group.section].offset, ranked.page_of(group), group.end)
+  origin = ranked.origin_of(group)
+  name = names[origin.file]
+  (base, page, end) = (origin.offset, ranked.page_of(group), group.end)
   var at = from, next = group.start
   spec var done = 0
   while next < end {
     invariant page[next..end] == records_of(group.findings[done..], base)
-    invariant out[..at] == (old out)[..from] + lines_of(group.findings[..done])
+    invariant out[..at] == (old out)[..from] + lines_of(group.findings[..done], names)
 
     proof first_record(page, next, end, group.findings, done, base)
     spec finding = group.findings[done]
@@ -220,11 +255,13 @@ simd fn write_lines(
       prefix = OffsetPrefix(offset >> low_offset_bits)
     }
 
+    if not name.is_empty() { at = write_bytes(name, edit out, at) }
     byte_count = spans.byte_count(header.char_count, header.style)
     middle = middles[header.style]
     at += write_columns(prefix.label, offset, byte_count, middle, edit out[at..at + columns_room])
     prove out[..at]
       == before
+        + name
         + "0x".bytes
         + hex(offset, 8)
         + "\t".bytes
@@ -234,7 +271,7 @@ simd fn write_lines(
     out[at + header.char_count] = '\n'
     at += header.char_count + 1
     next = header.text_at + header.char_count
-    prove out[..at] == before + line_of(finding)
+    prove out[..at] == before + line_of(finding, names)
     spec done += 1
   }
 
@@ -264,28 +301,31 @@ pub fn batches(ranked: Ranking) -> List<[Group]> {
 }
 
 // Returns the most bytes that a group's lines can take, if their middle columns have this size.
-fn max_size(group: Group, middle_size: Int) -> Int {
-  group.end - group.start + Int(group.count) * (max_growth + middle_size)
+fn max_size(ranked: Ranking, group: Group, names: [NameColumn], middle_size: Int) -> Int {
+  name_size = names[ranked.origin_of(group).file].size
+  group.end - group.start + Int(group.count) * (name_size + max_growth + middle_size)
 }
 
-pub fn format(ranked: Ranking, batch: [Group]) -> List<u8> {
+pub fn format(ranked: Ranking, batch: [Group], names: [NameColumn]) -> List<u8> {
   proved require every group in batch { group.is_stored(ranked.sections, ranked.pages) }
-  claim result == lines_of(findings_in(batch))
+  claim result == lines_of(findings_in(batch), names)
 
   var out = List<u8>(), at: Size = 0, prefix = OffsetPrefix(0)
-  out.reserve_exact(batch.sum(group => max_size(group, max_label_size)) + columns_room + copy_step)
+  out.reserve_exact(
+    batch.sum(group => max_size(ranked, group, names, max_label_size)) + columns_room + copy_step
+  )
   chunks = batch.chunks_by(group => group.score)
   for number, groups in chunks {
     invariant at <= out.size
-      and out[..at] == lines_of(findings_in(chunks[..number].flat_map(chunk => chunk)))
+      and out[..at] == lines_of(findings_in(chunks[..number].flat_map(chunk => chunk)), names)
 
     spec earlier = chunks[..number].flat_map(chunk => chunk)
     middles: [Label; 4] = tables.filled_by(style => middle_columns(groups[0].score, u8(style)))
     middle_size = max(max(middles[0].size, middles[1].size), max(middles[2].size, middles[3].size))
     for i, group in groups {
-      invariant at <= out.size and out[..at] == lines_of(findings_in(earlier + groups[..i]))
+      invariant at <= out.size and out[..at] == lines_of(findings_in(earlier + groups[..i]), names)
 
-      proof one_more_group(earlier + groups[..i], group)
+      proof one_more_group(earlier + groups[..i], group, names)
 
       // Most groups are small, and each is somewhere else in memory.
       if groups.get(i + 3) is some(later) {
@@ -293,8 +333,8 @@ pub fn format(ranked: Ranking, batch: [Group]) -> List<u8> {
         for line in 0..min(upcoming.size, 1024) by 64 { upcoming.prefetch(line) }
       }
 
-      out.grow_to(at + max_size(group, middle_size) + columns_room + copy_step, 0)
-      at = write_lines(ranked, group, middles, edit prefix, edit out, at)
+      out.grow_to(at + max_size(ranked, group, names, middle_size) + columns_room + copy_step, 0)
+      at = write_lines(ranked, group, names, middles, edit prefix, edit out, at)
     }
   }
 

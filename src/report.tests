@@ -1,14 +1,14 @@
-import ./ranking { Packer }
+import ./ranking { Origin, Packer }
 import ./spans { Span }
 
-fn whole_report(take packers: List<Packer>) -> List<u8> {
+fn whole_report(take packers: List<Packer>, names: [NameColumn] = [[]]) -> List<u8> {
   ranked = Ranking.new(packers)
-  batches(ranked).flat_map(batch => format(ranked, batch))
+  batches(ranked).flat_map(batch => format(ranked, batch, names))
 }
 
 fn packed(offset: Size, bytes: [u8], strings: [Span], scores: [Size]) -> Packer {
   var packer = Packer.new()
-  packer.pack(offset, bytes, strings, scores)
+  packer.pack(Origin { offset }, bytes, strings, scores)
   packer
 }
 
@@ -69,4 +69,25 @@ test "there's room for a group whose lines are all as long as they can be" {
   line_end = "\t{2 * size}\t12\twords\twide\t{"a".repeat(size)}\n"
   expect whole_report([packed(offset, section, strings, List.filled(count, 12))])
     == strings.map(span => "0x{(offset + span.start).hex(8)}{line_end}").join("").bytes
+}
+
+test "lines begin with their files' names, and equal scores go by file and then by offset" {
+  section = "ab".repeat(1 + copy_step)
+  var packer = Packer.new()
+  for (file, offset, score) in [(1, 0, 5), (0, 9, 5), (1, 7, 6), (0, 3, 5)] {
+    packer.pack(Origin { file, offset }, section, [Span { start: 0, size: 2 }], [score])
+  }
+
+  long_name = "z".repeat(5000)
+  expect whole_report([packer], [name_column("a"), name_column(long_name)]) == concat([
+    "{long_name}\t0x00000007\t2\t6\tnoise\tnarrow\tab\n",
+    "a\t0x00000003\t2\t5\tnoise\tnarrow\tab\n",
+    "a\t0x00000009\t2\t5\tnoise\tnarrow\tab\n",
+    "{long_name}\t0x00000000\t2\t5\tnoise\tnarrow\tab\n",
+  ])
+}
+
+test "only a tab, a newline and a backslash are escaped in a name" {
+  expect name_column("a\tb\nc\\d\r é") == concat([`a\tb\nc\\d`, "\r é\t"])
+  expect name_column([0xff]) == [0xff, '\t']
 }

@@ -3,7 +3,7 @@ import cores
 import io
 import ./comparison { Collector, Known }
 import ./input { Input }
-import ./ranking { Packer, Ranking }
+import ./ranking { Origin, Packer, Ranking }
 import ./rating { Kind }
 import ./runs { MinLength }
 import ./scanner { Scanner }
@@ -56,7 +56,14 @@ fn search_sections(file: Input, known: Known?, query: Query) -> Packer {
   var worker = Searcher.new(), packer = Packer.new(), buffer = List<u8>()
   while SectionNumbers.next() is some(number) {
     file.with_section(number, query.section_size, edit buffer, (offset, edit section) => {
-      worker.search(offset, edit section, query.min_length, query.kinds, known, edit packer)
+      worker.search(
+        Origin { offset },
+        edit section,
+        query.min_length,
+        query.kinds,
+        known,
+        edit packer,
+      )
     })
   }
 

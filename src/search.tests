@@ -7,7 +7,7 @@ import ./report
 with Fs, Disk, FileInfo, FileControl = FakeDisk.new()
 
 fn report_of(ranked: Ranking) -> List<u8> {
-  report.batches(ranked).flat_map(batch => report.format(ranked, batch))
+  report.batches(ranked).flat_map(batch => report.format(ranked, batch, [[]]))
 }
 
 test "the size of the sections doesn't change the report" (

@@ -4,16 +4,17 @@ part proofs/searcher
 
 import ./comparison { Collector, Filter, Known, are_texts, texts_of }
 import ./findings { is_string, runs_of }
-import ./ranking { Finding, Packer, findings_of }
+import ./ranking { Finding, Origin, Packer, findings_of }
 import ./rater { Rater }
 import ./rating { Kind, min_real_score }
 import ./runs { MinLength, Run }
 import ./scanner { Scanner }
 import ./spans { Span, copy_step }
 
-// The finding has the offset, length and encoding of this run of the section that's at `offset`.
-spec fn is_at(finding: Finding, run: Run, offset: Int) -> Bool {
-  finding.offset == offset + run.start
+// The finding has the file, origin, length and encoding of this run of the section at `origin`.
+spec fn is_at(finding: Finding, run: Run, origin: Origin) -> Bool {
+  finding.file == origin.file
+    and finding.offset == origin.offset + run.start
     and finding.length() == run.end - run.start
     and (finding.style % 2 == 1) == (run.encoding is :wide)
 }
@@ -39,11 +40,11 @@ pub spec fn Searcher.is_for(self, known: Known?) -> Bool {
   known is not some(previous) or @filter.is_for(previous)
 }
 
-// Packs the wanted strings of the section that's at `offset`. `bytes` is that section and then
+// Packs the wanted strings of the section that's at `origin`. `bytes` is that section and then
 // `copy_step` spare bytes.
 pub fn Searcher.search(
   edit self,
-  offset: Size,
+  origin: Origin,
   edit bytes: [u8],
   min_length: MinLength,
   kinds: [Kind],
@@ -58,7 +59,7 @@ pub fn Searcher.search(
   // Each finding is one of the section's strings, and reads back at its offset and length.
   claim every finding in packer.added_since(old packer) {
     any run: Run {
-      is_at(finding, run, offset)
+      is_at(finding, run, origin)
         and is_string(run, section, min_length)
         and run.is_text_in(section)
         and finding.text == run.text_in(section)
@@ -81,7 +82,7 @@ pub fn Searcher.search(
     if (every kind: Kind { kinds.has(kind) })
         and is_string(run, section, min_length)
         and is_new(run.text_in(section), known) {
-      any finding in packer.added_since(old packer) { is_at(finding, run, offset) }
+      any finding in packer.added_since(old packer) { is_at(finding, run, origin) }
     }
   }
 
@@ -93,17 +94,17 @@ pub fn Searcher.search(
   prove rater.are_in_order(new)
   prove every span in new { all.has(span) and is_new(span.text_in(bytes), known) }
   scores = @rater.rate_wanted(bytes, edit strings, kinds)
-  packer.pack(offset, bytes, strings, scores)
+  packer.pack(origin, bytes, strings, scores)
 
-  spec packed = findings_of(offset, bytes, strings, scores)
+  spec packed = findings_of(origin, bytes, strings, scores)
   prove every i, span in strings {
     all.has(span.unmarked())
       and is_new(packed[i].text, known)
-      and describes(packed[i], span.run(), offset, section, min_length)
+      and describes(packed[i], span.run(), origin, section, min_length)
       and packed[i].style == span.style
       and packed[i].score == scores[i]
   } by {
-    finding_describes(packed[i], span, offset, bytes, section, all, min_length)
+    finding_describes(packed[i], span, origin, bytes, section, all, min_length)
   }
 
   prove every j in 0..strings.size, i in 0..j { strings[i].run().end <= strings[j].start }
@@ -112,13 +113,13 @@ pub fn Searcher.search(
     if (every kind: Kind { kinds.has(kind) })
         and is_string(run, section, min_length)
         and is_new(run.text_in(section), known) {
-      any finding in packed { is_at(finding, run, offset) }
+      any finding in packed { is_at(finding, run, origin) }
     }
   } by {
     prove any span in new { span.run() == run }
     if new.find_where(span => span.run() == run) is some(i) {
       prove strings[i].unmarked() == new[i]
-      prove is_at(packed[i], run, offset)
+      prove is_at(packed[i], run, origin)
     }
   }
 }

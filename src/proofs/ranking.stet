@@ -184,7 +184,7 @@ spec fn is_written(
 
 // A section that's being packed, and what its page had before.
 spec data Job {
-  offset: Int,
+  origin: Origin,
   bytes: List<u8>,
   strings: List<Span>,
   scores: List<Size>,
@@ -192,7 +192,7 @@ spec data Job {
 }
 
 spec fn Job.findings(self, indexes: [Int]) -> [Finding] {
-  indexes.map(i => finding_at(@offset, @bytes, @strings, @scores, i))
+  indexes.map(i => finding_at(@origin, @bytes, @strings, @scores, i))
 }
 
 spec fn Job.records(self, indexes: [Int]) -> [u8] {
@@ -205,7 +205,7 @@ spec fn Job.is_grouped(self, groups: [Group], indexes: [Int]) -> Bool {
   have_rising_starts(groups)
     and (every group in groups { group.start < group.end })
     and findings_in(groups) == @findings(indexes)
-    and every group in groups { group.is_in(@records(indexes), @offset) }
+    and every group in groups { group.is_in(@records(indexes), @origin) }
 }
 
 proof fn no_groups_yet(job: Job, zeros: [Int], at: Int, out: [u8]) {
@@ -215,7 +215,8 @@ proof fn no_groups_yet(job: Job, zeros: [Int], at: Int, out: [u8]) {
 }
 
 proof fn findings_have_records(job: Job, indexes: [Int]) {
-  claim records_of(job.findings(indexes), job.offset) == records_at(job.bytes, job.strings, indexes)
+  claim records_of(job.findings(indexes), job.origin.offset)
+    == records_at(job.bytes, job.strings, indexes)
 
   if indexes.last() is some(last) {
     before = indexes[..indexes.size - 1]
@@ -286,11 +287,11 @@ proof fn all_are_grouped(job: Job, groups: [Group], order: [Int], at: Int, out: 
 
   claim at == job.earlier.size + job.strings.sum(span => records.size_of(span))
   claim at <= out.size and job.earlier.is_prefix_of(out)
-  claim every group in groups { group.is_in(out[..at], job.offset) }
+  claim every group in groups { group.is_in(out[..at], job.origin) }
   claim have_rising_starts(groups)
   claim are_same_by_score(
     findings_in(groups),
-    findings_of(job.offset, job.bytes, job.strings, job.scores),
+    findings_of(job.origin, job.bytes, job.strings, job.scores),
   )
 
   all = range_list(0, job.scores.size)

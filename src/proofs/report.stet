@@ -75,7 +75,7 @@ proof fn first_record(page: [u8], next: Int, end: Int, findings: [Finding], done
   claim page[next + first.size..end] == records_of(findings[done + 1..], base)
 }
 
-proof fn one_more_group(groups: [Group], group: Group) {
-  claim lines_of(findings_in(groups + [group]))
-    == lines_of(findings_in(groups)) + lines_of(group.findings)
+proof fn one_more_group(groups: [Group], group: Group, names: [NameColumn]) {
+  claim lines_of(findings_in(groups + [group]), names)
+    == lines_of(findings_in(groups), names) + lines_of(group.findings, names)
 }

@@ -18,8 +18,14 @@ proof fn strings_are_texts(strings: [Span], bytes: [u8], section: [u8], min_leng
   }
 }
 
-spec fn describes(finding: Finding, run: Run, offset: Int, section: [u8], min_length: Int) -> Bool {
-  is_at(finding, run, offset)
+spec fn describes(
+  finding: Finding,
+  run: Run,
+  origin: Origin,
+  section: [u8],
+  min_length: Int,
+) -> Bool {
+  is_at(finding, run, origin)
     and run.start < run.end
     and is_string(run, section, min_length)
     and run.is_text_in(section)
@@ -29,15 +35,16 @@ spec fn describes(finding: Finding, run: Run, offset: Int, section: [u8], min_le
 proof fn finding_describes(
   finding: Finding,
   span: Span,
-  offset: Int,
+  origin: Origin,
   bytes: [u8],
   section: [u8],
   all: [Span],
   min_length: Int,
 ) {
   require are_strings(all, bytes, section, min_length), all.has(span.unmarked())
-  require finding.offset == offset + span.start,
+  require finding.file == origin.file,
+    finding.offset == origin.offset + span.start,
     finding.style == span.style,
     finding.text == span.text_in(bytes)
-  claim describes(finding, span.run(), offset, section, min_length)
+  claim describes(finding, span.run(), origin, section, min_length)
 }
