@@ -28,7 +28,7 @@ pub fn in_sections(take file: io.File) -> Input {
   :on_disk(file, version)
 }
 
-fn of_file(take file: io.File) -> Input {
+pub fn of_file(take file: io.File) -> Input {
   if is_read_in_sections(file.stat()) { in_sections(file) } else { :loaded(file.read_all()) }
 }
 
