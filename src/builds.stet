@@ -6,6 +6,9 @@ import ./input { Input }
 // A file or a folder, and how the command line spelled it.
 pub data Argument { text: Text, path: Path }
 
+// One file that was named alone, or else any number of them, in the order of their names.
+pub type Build = one(Input) | many(List<Listed>)
+
 // A file that's only opened when its turn comes, since a build may have too many to keep open.
 // `below` is its path under the argument, if that's a folder.
 pub type Listed {
@@ -32,20 +35,27 @@ fn files_under(folder: Argument) -> List<Listed> {
   })
 }
 
+// If there's nothing there, opening it says why.
+fn Argument.stat(self) -> io.Stat { io.stat(@path) else io.open(@path).stat() }
+
 fn files_of(argument: Argument) -> List<Listed> {
-  // If there's nothing there, opening it says why.
-  stat = io.stat(argument.path) else io.open(argument.path).stat()
+  stat = argument.stat()
   if stat.kind is :folder { return files_under(argument) }
   name = system.raw_name_bytes(argument.text)
   [Listed { name, size: stat.size, argument: argument.path, below: none }]
 }
 
 // Returns the files by name in byte order, with each name once.
-pub fn list(arguments: [Argument]) -> List<Listed> {
+fn list(arguments: [Argument]) -> List<Listed> {
   var files = List<Listed>()
   for argument in arguments { files.append(files_of(argument)) }
 
   files.sort_by(file => file.name[..])
   files.dedup_by(file => file.name[..])
   files
+}
+
+pub fn find(arguments: [Argument]) -> Build {
+  if arguments is [only] and only.stat().kind is not :folder { return :one(input.open(only.path)) }
+  :many(list(arguments))
 }

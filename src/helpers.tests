@@ -60,20 +60,36 @@ pub fn plain_strings(file: [u8], min_length: Int) -> List<Run> {
   found.filter(run => plain_text(file, run).size >= min_length)
 }
 
-// Works on the whole file at once, and on one string at a time.
-pub fn plain_report(file: [u8], previous: [u8], min_length: Int, kinds: [Kind]) -> Text {
-  known = Set.of(plain_strings(previous, min_length).map(run => plain_text(previous, run)))
+// A file, and what each of its lines begins with.
+pub data NamedFile { column: Text = "", bytes: List<u8> }
+
+// Works on each whole file at once, and on one string at a time. The files are in order of name.
+pub fn plain_release_report(
+  files: [NamedFile],
+  previous: [List<u8>],
+  min_length: Int,
+  kinds: [Kind],
+) -> Text {
+  known = Set.of(
+    previous.flat_map(file => plain_strings(file, min_length).map(run => plain_text(file, run)))
+  )
   var lines = List<(Int, Text)>()
-  for run in plain_strings(file, min_length) {
-    text = plain_text(file, run)
-    (score, kind) = (rating.rate(text).score, rating.rate(text).kind)
-    if known.has(text) or not kinds.has(kind) { continue }
-    place = "0x{run.start.hex(8)}\t{run.end - run.start}"
-    line = "{place}\t{score}\t{kind.name}\t{run.encoding.name}\t{text.utf8_lossy()}\n"
-    lines.push((score, line))
+  for file in files {
+    for run in plain_strings(file.bytes, min_length) {
+      text = plain_text(file.bytes, run)
+      (score, kind) = (rating.rate(text).score, rating.rate(text).kind)
+      if known.has(text) or not kinds.has(kind) { continue }
+      place = "{file.column}0x{run.start.hex(8)}\t{run.end - run.start}"
+      line = "{place}\t{score}\t{kind.name}\t{run.encoding.name}\t{text.utf8_lossy()}\n"
+      lines.push((score, line))
+    }
   }
 
   lines.sorted_by(line => -line.0).map(line => copy line.1).join("")
+}
+
+pub fn plain_report(file: [u8], previous: [u8], min_length: Int, kinds: [Kind]) -> Text {
+  plain_release_report([NamedFile { bytes: file }], [copy previous], min_length, kinds)
 }
 
 pub fn wide(text: [u8]) -> List<u8> { text.flat_map(byte => [byte, 0]) }

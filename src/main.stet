@@ -2,10 +2,11 @@
 import cli
 import cores
 import io
+import ./builds { Argument, Build }
 import ./input
 import ./ranking { Ranking }
 import ./rating { Kind }
-import ./report
+import ./report { NameColumn }
 import ./runs { MinLength }
 import ./search
 import ./sections
@@ -13,43 +14,67 @@ import ./sections
 // What a shell shows for a C program whose reader has gone, as after `| head`.
 const closed_pipe_code = 141
 
-// Lists the readable strings in a compiled file, with the likeliest first.
+type Files = List<cli.FileOrDash>
+  where it.size > 0, "needs a file or a folder",
+    it.size == 1 or it.all(file => file.text() != "-"), "can't have - beside another argument"
+
+// Lists the readable strings in compiled files, with the likeliest first.
 data Options {
-  file: cli.FileOrDash,       // the file to search, or - for standard input
+  files: Files,               // the files and folders to search, or - for standard input
   min_length: MinLength = 4,  // the fewest characters in a string
   kinds: List<Kind>,          // show only strings of this kind
   since: cli.File?,           // show only the strings that this earlier build didn't have
 }
 
 Options is cli.Cli {
-  file as "FILE", min_length as "-n --min-length N", kinds as "-k --kind", since as "-s --since OLD"
+  files as "FILE",
+  min_length as "-n --min-length N",
+  kinds as "-k --kind",
+  since as "-s --since OLD"
 }
 
-fn search_files(options: Options) -> Ranking {
-  file = if options.file.path() is some(path) { input.open(path) } else { input.open_stdin() }
-  previous_build = options.since.map(previous => input.open(previous.path()))
-  search.search(file, previous_build, search.Query {
+fn argument_of(file: cli.File) -> Argument { Argument { text: file.text(), path: file.path() } }
+
+fn find_build(files: Files) -> Build {
+  named = files.filter_map(file => file.file())
+  if named.is_empty() { :one(input.open_stdin()) } else { builds.find(named.map(argument_of)) }
+}
+
+fn name_columns(build: Build) -> List<NameColumn> {
+  match build {
+    :one(_) => [[]]
+    :many(files) => files.map(file => report.name_column(file.name))
+  }
+}
+
+fn search_files(options: Options) -> (Ranking, List<NameColumn>) {
+  build = find_build(options.files)
+  names = name_columns(build)
+  previous_build = options.since.map(previous => builds.find([argument_of(previous)]))
+  ranked = search.search(build, previous_build, search.Query {
     min_length: options.min_length,
     kinds: if options.kinds.is_empty() { copy Kind.all } else { copy options.kinds },
     section_size: sections.usual_size,
   })
+
+  (ranked, names)
 }
 
 // Each batch is written while the next ones are being formatted.
-fn print_report(ranked: Ranking) {
+fn print_report(ranked: Ranking, names: [NameColumn]) {
   _ = cores.fold(
     report.batches(ranked),
     :in_order,
     0,
-    batch => report.format(ranked, batch, [[]]),
+    batch => report.format(ranked, batch, names),
     (edit _, take lines) => io.write_stdout(lines),
   )
 }
 
 fn main() -> u8 {
   options = cli.read<Options>("readable") catch e { return cli.report(e) }
-  ranked = search_files(options) catch e { return io.report(2, "readable: {e}") }
-  print_report(ranked) catch e {
+  (ranked, names) = search_files(options) catch e { return io.report(2, "readable: {e}") }
+  print_report(ranked, names) catch e {
     if e.reason is :closed { return closed_pipe_code }
     return io.report(3, "readable: the report is incomplete: {e}")
   }

@@ -272,3 +272,68 @@ test "prints what the plain version does" (
       == plain_report(file, previous, length, Kind.all)
   })
 }
+
+// Runs a test's commands on a machine that has these files.
+fn with_files(files: [(Str, Str)], scene: fn()) {
+  scenarios.run(main, autostart: false, () => {
+    for (name, contents) in files { write_file(name, contents) }
+    scene()
+  })
+}
+
+fn wide_text(text: Str) -> Text { wide(text).utf8_lossy() }
+
+test "several files and folders make one report, and no string spans two" with scenarios {
+  library = "UG\0\0{wide_text("cannot open file")}\0\0/home/ann/src\0"
+  files = [
+    ("dist/app", "\0cannot open file\0AWAVAUATUSH\0cannot open file\0DEB"),
+    ("dist/lib/z.so", library[..]),
+    ("dist/.cache", "\0\0\0cannot open file\0"),
+    ("dist/empty", ""),
+    ("notes.bin", "DEBUG: cache miss"),
+  ]
+  with_files(files, () => {
+    expect run_command("dist/ notes.bin dist/app") == printing([
+      "dist/.cache\t0x00000003\t16\t79\twords\tnarrow\tcannot open file",
+      "dist/app\t0x00000001\t16\t79\twords\tnarrow\tcannot open file",
+      "dist/app\t0x0000001e\t16\t79\twords\tnarrow\tcannot open file",
+      "dist/lib/z.so\t0x00000004\t32\t79\twords\twide\tcannot open file",
+      "notes.bin\t0x00000000\t17\t77\twords\tnarrow\tDEBUG: cache miss",
+      "dist/lib/z.so\t0x00000026\t13\t68\tpath\tnarrow\t/home/ann/src",
+      "dist/app\t0x00000012\t11\t0\tnoise\tnarrow\tAWAVAUATUSH",
+    ])
+  })
+}
+
+test "a folder or a repeated name gives lines with names, though there's one file" with scenarios {
+  with_files([("dist/app", "message"), ("odd/a\tb\n\\", "message")], () => {
+    line = "0x00000000\t7\t36\twords\tnarrow\tmessage"
+    expect run_command("dist") == printing(["dist/app\t{line}"])
+    expect run_command("dist/app dist/app") == printing(["dist/app\t{line}"])
+    expect run_command("odd") == printing([`odd/a\tb\n\\` + "\t{line}"])
+  })
+}
+
+test "--since may name a folder, and a renamed file shows nothing new" with scenarios {
+  files = [
+    ("old/bin/app", "cache miss"),
+    ("old/lib.so", "cannot open"),
+    ("new/app2", "cannot open\0cache hit\0cache miss"),
+  ]
+  with_files(files, () => {
+    expect texts("new --since old") == ["cache hit"]
+    expect run_command("new/app2 --since old").stdout.starts_with("0x0000000c\t9\t")
+    expect texts("old --since new/app2") == []
+  })
+}
+
+test "one missing file among several, or - beside another, gives no report" with scenarios {
+  with_app("message", () => {
+    expect run_command("app gone")
+      == CommandResult { exit_code: 2, stderr: "readable: \"gone\": no such file or folder\n" }
+    for arguments in ["app -", "- app", "- -"] {
+      result = run_command(arguments)
+      expect result.exit_code == 2 and result.stdout == "" and result.stderr.contains("beside")
+    }
+  })
+}

@@ -1,6 +1,7 @@
-// Searches a file's sections on all cores.
+// Searches a build's sections on all cores.
 import cores
 import io
+import ./builds { Build, Listed }
 import ./comparison { Collector, Known }
 import ./input { Input }
 import ./ranking { Origin, Packer, Ranking }
@@ -12,8 +13,10 @@ import ./sections { SectionSize }
 
 pub data Query { min_length: MinLength, kinds: List<Kind>, section_size: SectionSize }
 
-// Hands out the numbers of a file's sections, each to one core.
-type Numbers { count: Size, taken: Size = 0 }
+// Hands out the numbers of a file's sections or of a build's files, each to one core.
+type Numbers { count: Size = 0, taken: Size = 0 }
+
+fn Numbers.restart(edit self, count: Size) { self = Numbers { count } }
 
 fn Numbers.next(edit self) -> Size? {
   if @taken == @count { return none }
@@ -21,73 +24,127 @@ fn Numbers.next(edit self) -> Size? {
   @taken - 1
 }
 
-locked port SectionNumbers = Numbers { next }
+locked port Turns = Numbers { restart, next }
 
-// An item for each core that can have one of this many sections.
-fn workers(count: Size) -> List<Int> { List.filled(min(count, cores.count()), 0) }
+// Runs `work` on each core that can have one of this many numbers.
+inline fn share_out<T: Copy + Owned>(
+  count: Size,
+  work: concurrent fn() -> T fails io.Error,
+) -> List<T> {
+  Turns.restart(count)
+  cores.map(List.filled(min(count, cores.count()), 0), _ => work())
+}
+
+// What the cores share out: the sections of one file, with its number, or else a build's small
+// files.
+type Job = sections(read Input, Size) | small_files([Listed])
+
+// Below about this many sections, a file isn't worth starting the cores for.
+const sections_in_small_file = 32
+
+fn is_small(file: Listed, size: SectionSize) -> Bool { file.size / size < sections_in_small_file }
+
+// Passes `visit` each section that falls to this core, as `Input.with_section` does.
+inline fn Job.each_section(self, size: SectionSize, visit: fn(Origin, edit [u8])) {
+  var buffer = List<u8>()
+  while Turns.next() is some(turn) {
+    match self {
+      :sections(file, number) => file.with_section(
+        turn,
+        size,
+        edit buffer,
+        (offset, edit section) => { visit(Origin { file: number, offset }, edit section) },
+      )
+      :small_files(files) => if is_small(files[turn], size) {
+        // It's read whole, since what a core has found can't be taken back if the file changes.
+        var file = files[turn].open()
+        file.load()
+        for number in 0..file.section_count(size) {
+          file.with_section(number, size, edit buffer, (offset, edit section) => {
+            visit(Origin { file: turn, offset }, edit section)
+          })
+        }
+      }
+    }
+  }
+}
+
+// Shares out one file's sections. If the file is rewritten meanwhile, it starts again, so that the
+// results never mix two versions.
+fn work_on_file<T: Copy + Owned>(
+  take file: Input,
+  number: Size,
+  size: SectionSize,
+  work: concurrent fn(Job) -> T fails io.Error,
+) -> List<T> {
+  {
+    results = share_out(file.section_count(size), () => work(:sections(file, number)))
+    file.check_unchanged()
+    results
+  } catch io.Error { reason: :changed, .. } {
+    file.load()
+    share_out(file.section_count(size), () => work(:sections(file, number)))
+  }
+}
+
+// Returns the results of `work` from all cores, which have between them had each section once.
+fn work_on_build<T: Copy + Owned>(
+  take build: Build,
+  size: SectionSize,
+  work: concurrent fn(Job) -> T fails io.Error,
+) -> List<T> {
+  match take build {
+    :one(file) => work_on_file(file, 0, size, work)
+    :many(files) => {
+      var results = share_out(files.size, () => work(:small_files(files)))
+      for number, file in files {
+        if not is_small(file, size) {
+          results.append(work_on_file(file.open(), number, size, work))
+        }
+      }
+
+      results
+    }
+  }
+}
 
 // From about this many sections, the tables of a build's texts are worth putting in huge pages.
 const sections_for_huge_pages = 256
 
-fn known_texts(previous: Input, query: Query) -> Known {
-  count = previous.section_count(query.section_size)
-  if count >= sections_for_huge_pages { cores.use_huge_pages() }
-
-  seed = Random.bytes(8).load_le64(0)
-  collectors = with SectionNumbers = Numbers { count } {
-    cores.map(workers(count), _ => collect_sections(previous, query, seed))
+fn known_texts(take previous: Build, query: Query) -> Known {
+  if previous is :one(file) and file.section_count(query.section_size) >= sections_for_huge_pages {
+    cores.use_huge_pages()
   }
 
+  seed = Random.bytes(8).load_le64(0)
+  collectors =
+    work_on_build(previous, query.section_size, job => collect_sections(job, query, seed))
   Known.new(collectors, seed)
 }
 
-fn collect_sections(previous: Input, query: Query, seed: u64) -> Collector {
-  var collector = Collector.new(seed), scanner = Scanner.new(), buffer = List<u8>()
-  while SectionNumbers.next() is some(number) {
-    previous.with_section(number, query.section_size, edit buffer, (_, edit section) => {
-      searcher.collect_texts(edit section, query.min_length, edit scanner, edit collector)
-    })
-  }
+fn collect_sections(job: Job, query: Query, seed: u64) -> Collector {
+  var collector = Collector.new(seed), scanner = Scanner.new()
+  job.each_section(query.section_size, (_, edit section) => {
+    searcher.collect_texts(edit section, query.min_length, edit scanner, edit collector)
+  })
 
   collector
 }
 
-fn search_sections(file: Input, known: Known?, query: Query) -> Packer {
-  var worker = Searcher.new(), packer = Packer.new(), buffer = List<u8>()
-  while SectionNumbers.next() is some(number) {
-    file.with_section(number, query.section_size, edit buffer, (offset, edit section) => {
-      worker.search(
-        Origin { offset },
-        edit section,
-        query.min_length,
-        query.kinds,
-        known,
-        edit packer,
-      )
-    })
-  }
+fn search_sections(job: Job, known: Known?, query: Query) -> Packer {
+  var worker = Searcher.new(), packer = Packer.new()
+  job.each_section(query.section_size, (origin, edit section) => {
+    worker.search(origin, edit section, query.min_length, query.kinds, known, edit packer)
+  })
 
   packer
 }
 
-fn search_once(file: Input, previous_build: Input?, query: Query) -> Ranking {
-  known = previous_build.map(previous => known_texts(previous, query))
-  count = file.section_count(query.section_size)
-  packers = with SectionNumbers = Numbers { count } {
-    cores.map(workers(count), _ => search_sections(file, known, query))
-  }
-
-  file.check_unchanged()
-  if previous_build is some(previous) { previous.check_unchanged() }
-  Ranking.new(packers)
-}
-
-// Returns the strings that the query asks for, apart from any that the previous build had. If a
-// file is rewritten meanwhile, it starts again, so that a report never mixes two versions.
-pub fn search(take file: Input, take previous_build: Input?, query: Query) -> Ranking {
-  search_once(file, previous_build, query) catch io.Error { reason: :changed, .. } {
-    file.load()
-    if edit previous_build is some(previous) { previous.load() }
-    search_once(file, previous_build, query)
+// Returns the strings that the query asks for, apart from any that the previous build had.
+pub fn search(take build: Build, take previous_build: Build?, query: Query) -> Ranking {
+  with Turns = Numbers {} {
+    var known: Known? = none
+    if take previous_build is some(previous) { known = known_texts(previous, query) }
+    Ranking.new(work_on_build(build, query.section_size, job => search_sections(job, known, query)))
   }
 }

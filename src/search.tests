@@ -1,13 +1,16 @@
 import random
 import system { FakeDisk }
 import tasks
-import ./helpers { Piece, ShortLength, file_of, plain_report, wide }
-import ./report
+import ./builds { Argument }
+import ./helpers {
+  NamedFile, Piece, ShortLength, file_of, plain_release_report, plain_report, wide,
+}
+import ./report { NameColumn }
 
 with Fs, Disk, FileInfo, FileControl = FakeDisk.new()
 
-fn report_of(ranked: Ranking) -> List<u8> {
-  report.batches(ranked).flat_map(batch => report.format(ranked, batch, [[]]))
+fn report_of(ranked: Ranking, names: [NameColumn] = [[]]) -> List<u8> {
+  report.batches(ranked).flat_map(batch => report.format(ranked, batch, names))
 }
 
 test "the size of the sections doesn't change the report" (
@@ -19,7 +22,7 @@ test "the size of the sections doesn't change the report" (
 ) {
   (file, previous) = (file_of(pieces), file_of(previous_pieces))
   query = Query { min_length, kinds, section_size: Int(size) + 1 }
-  expect report_of(search(:loaded(file), some(:loaded(previous)), query))
+  expect report_of(search(:one(:loaded(file)), some(:one(:loaded(previous))), query))
     == plain_report(file, previous, min_length, kinds).bytes
 }
 
@@ -34,9 +37,9 @@ test "a file that's rewritten after it was opened is searched as it is now" {
 }
 
 // Opens a file to be read in sections, however small it is.
-fn on_disk(name: Path, bytes: [u8]) -> Input {
+fn on_disk(name: Path, bytes: [u8]) -> Build {
   io.save(name, bytes)
-  input.in_sections(io.open(name))
+  :one(input.in_sections(io.open(name)))
 }
 
 const small_sections = Query { min_length: 4, kinds: [:words, :path, :noise], section_size: 8 }
@@ -63,8 +66,8 @@ test "a file that's rewritten during the search gives the report of one version,
   })
 
   simulate(only: [], () => {
-    var file: Input? = on_disk("app", if is_previous { other } else { versions[0] })
-    var previous: Input? = on_disk("old", if is_previous { versions[0] } else { "two text" })
+    var file: Build? = on_disk("app", if is_previous { other } else { versions[0] })
+    var previous: Build? = on_disk("old", if is_previous { versions[0] } else { "two text" })
     writer = io.open_to_write(if is_previous { "old" } else { "app" })
     _ = tasks.sleep(1s)
     (found, _) = tasks.all(
@@ -83,7 +86,8 @@ test "cores that collect the same texts at once lose none, and make none up" {
   query = Query { min_length: 4, kinds: copy Kind.all, section_size: 200 }
   expected = plain_report(file, previous, 4, Kind.all)
   simulate(() => {
-    expect report_of(search(:loaded(file), some(:loaded(previous)), query)) == expected.bytes
+    expect report_of(search(:one(:loaded(file)), some(:one(:loaded(previous))), query))
+      == expected.bytes
   })
 }
 
@@ -98,4 +102,54 @@ fn similar_strings(edit rng: random.Rng) -> List<u8> {
   }
 
   file
+}
+
+// Saves the files in a folder, under their numbers.
+fn in_folder(folder: Path, files: [List<u8>]) -> Build {
+  io.make_folders(folder)
+  for number, bytes in files { io.save("{folder}/{number.zero_pad(3)}", bytes) }
+
+  builds.find([Argument { text: folder.display(), path: folder }])
+}
+
+fn numbered(files: [List<u8>]) -> List<NamedFile> {
+  List.filled_by(files.size, number => NamedFile { column: "{number}\t", bytes: files[number] })
+}
+
+fn numbers(count: Size) -> List<NameColumn> {
+  List.filled_by(count, number => report.name_column("{number}"))
+}
+
+test "small and large files make the plain version's report" (
+  pieces: [List<Piece>; 4],
+  previous_pieces: [List<Piece>; 2],
+  size: u8,
+) {
+  (files, previous) = (pieces.map(file_of), previous_pieces.map(file_of))
+  query = Query { ..small_sections, section_size: Int(size) % 16 + 4 }
+  ranked = search(in_folder("new", files), in_folder("old", previous), query)
+  expect report_of(ranked, numbers(files.size))
+    == plain_release_report(numbered(files), previous, 4, Kind.all).bytes
+}
+
+test "a folder's file that's rewritten during the search has the lines of one version" {
+  padding = "\0".repeat(each(1, sections_in_small_file * small_sections.section_size))
+  versions = ["first{padding}last", "FIRST{padding}LAST"]
+  releases = versions.map(version => ["before", version, "after"].map(text => copy text.bytes))
+  reports =
+    releases.map(files => plain_release_report(numbered(files), [], 4, Kind.all).into_bytes())
+
+  simulate(only: [], () => {
+    var build: Build? = in_folder("new", releases[0])
+    writer = io.open_to_write("new/001")
+    _ = tasks.sleep(1s)
+    (found, _) = tasks.all(
+      () => report_of(
+        search(build.take() else panic("it runs once"), none, small_sections),
+        numbers(3),
+      ),
+      () => writer.write_at(0, versions[1]),
+    )
+    expect reports.has(found)
+  })
 }

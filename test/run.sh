@@ -32,7 +32,16 @@ if [ -w /dev/full ]; then
   expect_text err 'the report is incomplete'
 fi
 
-expect_exit 2 "$PROGRAM" .
+# Under a folder, links and pipes are skipped, and a name needn't be UTF-8.
+mkdir -p dist/lib
+odd_name=$(printf 'dist/lib/\377')
+printf 'message' > "$odd_name"
+ln -s ../app dist/link
+ln -s .. dist/lib/loop
+mkfifo dist/pipe
+expect_exit 0 "$PROGRAM" dist
+printf '%s\t0x00000000\t7\t36\twords\tnarrow\tmessage\n' "$odd_name" | cmp out -
+
 expect_exit 2 "$PROGRAM" missing
 expect_text err 'no such file or folder'
 
