@@ -15,6 +15,25 @@ fn version_of(file: io.File) -> Version {
   Version { stat: file.stat(), changed: file_details.metadata_of(file).changed }
 }
 
+// A file that changes during this many reads in a row is one that keeps changing.
+const max_reads = 8
+
+// `read_all` starts again if a file's size or stated time changes, but misses a writer who puts
+// that time back.
+fn read_one_version(file: io.File) -> List<u8> {
+  if file.stat().kind is not :file { return file.read_all() }
+  for _ in 0..max_reads {
+    before = version_of(file)
+    bytes = file.read_all()
+    after = version_of(file)
+
+    // A log may never stop growing, and `read_all` has checked that it was only added to.
+    if after == before or after.stat.size > before.stat.size { return bytes }
+  }
+
+  fail file.error(:changed)
+}
+
 // How much to read on each side of a section's stretch. Its last break is nearly always that close.
 const margin = 1024
 
@@ -29,13 +48,13 @@ pub fn in_sections(take file: io.File) -> Input {
 }
 
 pub fn of_file(take file: io.File) -> Input {
-  if is_read_in_sections(file.stat()) { in_sections(file) } else { :loaded(file.read_all()) }
+  if is_read_in_sections(file.stat()) { in_sections(file) } else { :loaded(read_one_version(file)) }
 }
 
 pub fn open(path: Path) -> Input {
   // A named pipe can only be opened once, so look first. Reading reports whatever is wrong.
   stat = io.stat(path) catch _ { none }
-  if stat is some(found) and is_read_in_sections(found) { return of_file(io.open(path)) }
+  if stat is some(found) and found.kind is :file { return of_file(io.open(path)) }
   :loaded(io.read(path))
 }
 
@@ -48,7 +67,7 @@ pub fn open_stdin() -> Input {
 
 // Reads all of the file into memory, where it can't change.
 pub fn Input.load(edit self) {
-  if self is :on_disk(file, _) { self = :loaded(file.read_all()) }
+  if self is :on_disk(file, _) { self = :loaded(read_one_version(file)) }
 }
 
 // Fails with `changed` if the sections that were read may be from different versions of the file.

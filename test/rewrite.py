@@ -1,0 +1,30 @@
+#!/usr/bin/env python3
+"""Rewrites a release's file while the built program reads it, which a fake disk can't do in mid-read."""
+import os
+import subprocess
+import time
+
+
+def write_version(file, size, number):
+    """Writes the start and then the end, and puts the file's time back as `cp -p` does."""
+    for at, word in [(0, b"start"), (size - 20, b"end")]:
+        os.pwrite(file, b"%s %04d" % (word, number), at)
+        os.utime(file, (1, 1))
+
+
+os.mkdir("dist")
+
+# These are one section, a file that one core reads whole, and one that all cores share.
+for size in [400_000, 12_000_000, 40_000_000]:
+    file = os.open("dist/app", os.O_WRONLY | os.O_CREAT | os.O_TRUNC)
+    write_version(file, size, 0)
+    for number in range(1, 60):
+        check = subprocess.Popen([os.environ["PROGRAM"], "dist"], stdout=subprocess.PIPE)
+        time.sleep(number / 5000)
+        write_version(file, size, number)
+        lines = check.communicate(timeout=60)[0].splitlines()
+        assert check.returncode == 0
+
+        # The file never had an end that was newer than its start.
+        versions = dict(line.split(b"\t")[-1].split() for line in lines)
+        assert versions[b"start"] >= versions[b"end"], (size, versions)
