@@ -21,7 +21,14 @@ pub spec fn Origin.is_no_later_than(self, other: Origin) -> Bool {
 }
 
 // All that the report says of one string.
-pub spec data Finding { file: Size, offset: Int, score: Size, style: Style, text: List<u8> }
+pub spec data Finding {
+  file: Size,
+  offset: Int,
+  score: Size,
+  style: Style,
+  rule: u32,
+  text: List<u8>,
+}
 
 // How many bytes of the file the string has.
 pub spec fn Finding.length(self) -> Int {
@@ -46,6 +53,7 @@ spec fn finding_at(
     offset: origin.offset + span.start,
     score: scores.get(i) else 0,
     style: span.style,
+    rule: span.rule,
     text: span.text_in(bytes),
   }
 }
@@ -77,7 +85,9 @@ pub data Section { origin: Origin, page: Size, findings: ProofOnly<List<Finding>
 
 // The records of a section that's at this offset.
 pub spec fn records_of(findings: [Finding], offset: Int) -> [u8] {
-  findings.flat_map(finding => record(finding.offset - offset, finding.style, finding.text))
+  findings.flat_map(
+    finding => record(finding.offset - offset, finding.style, finding.rule, finding.text)
+  )
 }
 
 // The page really has the records of the group's findings, and they all have its score.

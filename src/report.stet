@@ -57,9 +57,14 @@ pub fn name_column(name: [u8]) -> NameColumn {
   column
 }
 
+spec fn rule_of(rule: Int) -> [u8] {
+  if rule == 0 { [] } else { signed_decimal(rule) + "\t".bytes }
+}
+
 // What the report has for one string. `names` has a column for each file.
 spec fn line_of(finding: Finding, names: [NameColumn]) -> [u8] {
   (names.get(finding.file) else [])
+    + rule_of(finding.rule)
     + "0x".bytes
     + hex(finding.offset, 8)
     + "\t".bytes
@@ -163,8 +168,8 @@ fn large_decimal(number: Int) -> Label {
 const columns_room = 3 * max_label_size + 7
 
 // A line is at most this much longer than its record, apart from its middle columns. It has an
-// offset, a tab, a length and a newline in place of the header. A length of more than four digits
-// takes no more room than its long header did.
+// offset, a tab, a length and a newline in place of the header. A rule, and a length of more than
+// four digits, take no more room than their long header did.
 const max_growth = 17 + 1 + 4 + 1 - records.header_size
 
 // Writes a line's columns before its text, and returns their size.
@@ -218,6 +223,13 @@ inline fn write_bytes(bytes: [u8], edit out: [u8], at: Size) -> Size {
   at + bytes.size
 }
 
+fn write_rule(rule: u32, edit out: [u8], at: Size) -> Size {
+  proved require rule != 0
+  claim result <= out.size and out[..result] == (old out)[..at] + rule_of(rule)
+
+  write_bytes("{Int(rule)}\t", edit out, at)
+}
+
 // Writes a group's lines at `from`, and returns where they end. The text comes last, since it may
 // have tabs of its own.
 simd fn write_lines(
@@ -248,6 +260,7 @@ simd fn write_lines(
     header = records.read_header(page, next)
     prove header.start == finding.offset - base
       and header.style == finding.style
+      and header.rule == finding.rule
       and header.char_count == finding.text.size
     prove page[header.text_at..header.text_at + header.char_count] == finding.text
     offset = base + header.start
@@ -256,12 +269,14 @@ simd fn write_lines(
     }
 
     if not name.is_empty() { at = write_bytes(name, edit out, at) }
+    if header.rule != 0 { at = write_rule(header.rule, edit out, at) }
     byte_count = spans.byte_count(header.char_count, header.style)
     middle = middles[header.style]
     at += write_columns(prefix.label, offset, byte_count, middle, edit out[at..at + columns_room])
     prove out[..at]
       == before
         + name
+        + rule_of(finding.rule)
         + "0x".bytes
         + hex(offset, 8)
         + "\t".bytes

@@ -22,8 +22,8 @@ pub fn kind_of(style: Style, score: Size) -> Kind {
   if (style & path_style) != 0 { :path } else { rating.kind_unless_path(score) }
 }
 
-// `size` is the number of characters.
-pub data Span { start: Size, size: Size, style: Style = 0 }
+// `size` is the number of characters. `rule` is the line of the list that the string breaks, or 0.
+pub data Span { start: Size, size: Size, style: Style = 0, rule: u32 = 0 }
 
 pub inline fn Span.text(self, bytes: [u8]) -> [u8] { bytes[@start..@start + @size] }
 

@@ -29,14 +29,22 @@ proof fn bytes_read_back(bytes: [u8]) {
   if bytes.size > 0 { bytes_read_back(bytes[1..]) }
 }
 
-spec fn has_fields(records: [u8], at: Int, start: Int, style: Style, text: [u8]) -> Bool {
+spec fn has_fields(
+  records: [u8],
+  at: Int,
+  start: Int,
+  style: Style,
+  rule: u32,
+  text: [u8],
+) -> Bool {
   0 <= at
     and records.size <= Size.max_items()
-    and if is_long(start, text.size) {
+    and if is_long(start, text.size, rule) {
       at + long_header_size + text.size <= records.size
         and records.load_le32(at) == style * 1024 + long_form
         and records.load_le64(at + 4) == start
         and records.load_le64(at + 12) == text.size
+        and records.load_le64(at + 20) == rule
         and records[at + long_header_size..at + long_header_size + text.size] == text
     } else {
       at + header_size + text.size <= records.size
@@ -45,32 +53,48 @@ spec fn has_fields(records: [u8], at: Int, start: Int, style: Style, text: [u8])
     }
 }
 
-proof fn fields_make_record(records: [u8], at: Int, start: Int, style: Style, text: [u8]) {
-  require has_fields(records, at, start, style, text)
-  claim records[at..at + record(start, style, text).size] == record(start, style, text)
+proof fn fields_make_record(
+  records: [u8],
+  at: Int,
+  start: Int,
+  style: Style,
+  rule: u32,
+  text: [u8],
+) {
+  require has_fields(records, at, start, style, rule, text)
+  claim records[at..at + record(start, style, rule, text).size] == record(start, style, rule, text)
 
   loads_32(records, at)
   bytes_read_back(records[at..at + 4])
-  if is_long(start, text.size) {
+  if is_long(start, text.size, rule) {
     bytes_read_back(records[at + 4..at + 12])
     bytes_read_back(records[at + 12..at + 20])
+    bytes_read_back(records[at + 20..at + 28])
   }
 }
 
-proof fn record_has_fields(records: [u8], at: Int, start: Size, style: Style, text: [u8]) {
+proof fn record_has_fields(
+  records: [u8],
+  at: Int,
+  start: Size,
+  style: Style,
+  rule: u32,
+  text: [u8],
+) {
   require records.size <= Size.max_items(), at >= 0
-  claim if appears_at(records, record(start, style, text), at) {
-    has_fields(records, at, start, style, text)
+  claim if appears_at(records, record(start, style, rule, text), at) {
+    has_fields(records, at, start, style, rule, text)
   }
 
-  if appears_at(records, record(start, style, text), at) {
-    whole = record(start, style, text)
+  if appears_at(records, record(start, style, rule, text), at) {
+    whole = record(start, style, rule, text)
     prove records[at..at + 4] == whole[..4]
     loads_32(records, at)
-    if is_long(start, text.size) {
+    if is_long(start, text.size, rule) {
       prove whole[..4] == low_first(style * 1024 + long_form, 4)
       loads_64(records, at + 4)
       loads_64(records, at + 12)
+      loads_64(records, at + 20)
       number_reads_back(style * 1024 + long_form, 4)
     }
   }

@@ -69,8 +69,12 @@ proof fn first_record(page: [u8], next: Int, end: Int, findings: [Finding], done
   require page[next..end] == records_of(findings[done..], base)
   claim done < findings.size
 
-  spec first =
-    records.record(findings[done].offset - base, findings[done].style, findings[done].text)
+  spec first = records.record(
+    findings[done].offset - base,
+    findings[done].style,
+    findings[done].rule,
+    findings[done].text,
+  )
   claim next < next + first.size <= end and appears_at(page, first, next)
   claim page[next + first.size..end] == records_of(findings[done + 1..], base)
 }
