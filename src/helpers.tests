@@ -60,6 +60,33 @@ pub fn plain_strings(file: [u8], min_length: Int) -> List<Run> {
   found.filter(run => plain_text(file, run).size >= min_length)
 }
 
+// Returns each place where the file has a text with this verb, as its start, its end and the line.
+fn plain_places(file: [u8], list: Str, verb: Str) -> List<(Int, Int, Int)> {
+  var places = List<(Int, Int, Int)>()
+  for index, line in list.lines() {
+    text = line.strip_prefix("{verb} ") else continue
+    for bytes in [copy text.bytes, wide(text)] {
+      for end in bytes.size..=file.size {
+        start = end - bytes.size
+        if file[start..end].equals_no_case_ascii(bytes) { places.push((start, end, index + 1)) }
+      }
+    }
+  }
+
+  places
+}
+
+// Tries each line of the list at each offset, and returns the strings that hold a byte of an
+// unexcused hit, with the first such line.
+pub fn plain_hit_strings(file: [u8], list: Str, min_length: Int) -> List<(Run, Int)> {
+  allowed = plain_places(file, list, "allow")
+  hits = plain_places(file, list, "forbid")
+    .filter(hit => not allowed.any(place => place.0 <= hit.0 and hit.1 <= place.1))
+  plain_strings(file, min_length).filter_map(run => {
+    hits.first_where(hit => hit.0 < run.end and run.start < hit.1).map(hit => (run, hit.2))
+  })
+}
+
 // A file, and what each of its lines begins with.
 pub data NamedFile { column: Text = "", bytes: List<u8> }
 
@@ -123,6 +150,27 @@ pub fn file_of(pieces: [Piece]) -> List<u8> {
   }
 
   file
+}
+
+fn few_letters(edit rng: random.Rng, size: Size) -> Text {
+  List.filled_by(size, _ => "tTeE".bytes[rng.below(4)]).utf8_lossy()
+}
+
+// They have just two letters, so hits, allowed places and overlaps often meet.
+pub fn dense_file_and_list(seed: u64, min_length: Int) -> (List<u8>, Text) {
+  var rng = random.new(seed), file = List<u8>(), list = ""
+  for _ in 0..rng.below(40) {
+    text = few_letters(edit rng, rng.below(8))
+    if rng.below(2) == 0 { file.extend(text) } else { file.append(wide(text)) }
+    if rng.below(3) == 0 { file.push(u8(rng.below(2))) }
+  }
+
+  for line in 0..=rng.below(10) {
+    verb = if line == 0 or rng.below(2) == 0 { "forbid" } else { "allow" }
+    list.add("{verb} {few_letters(edit rng, min_length + rng.below(3))}\n")
+  }
+
+  (file, list)
 }
 
 // Returns texts that are made of the parts of paths, and of what may come before one.

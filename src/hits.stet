@@ -1,0 +1,114 @@
+// Tells which strings hold a byte of an unexcused hit.
+//
+// Hits are looked for in the candidates and not in the strings, since an overlap may split one. All
+// the list's texts that begin at one place are the start of the longest of them, so that one says
+// all there is to know of the place.
+import ./matcher { Matcher }
+import ./rules { Rule }
+import ./runs { Run }
+import ./scanner { Candidates, Scanner }
+import ./spans { Span }
+
+// It comes after every line of the list.
+const no_line = 1 << 32
+
+// What begins where one of the list's texts does. `allowed_size` is the size of the longest allowed
+// text, and `first_lines[n]` is the first line that forbids one of more than n characters.
+data Opening { allowed_size: Size, first_lines: List<Int> }
+
+fn Opening.new(text: [u8], list: [Rule]) -> Opening {
+  var allowed_size: Size = 0, first_lines = List<Int>.filled(text.size, no_line)
+  for rule in list {
+    if not text.starts_with(rule.text) { continue }
+    match rule.verb {
+      :allow => allowed_size = max(allowed_size, rule.text.size)
+      :forbid => for n in 0..rule.text.size { first_lines[n] = min(first_lines[n], rule.line) }
+    }
+  }
+
+  Opening { allowed_size, first_lines }
+}
+
+// The list, in the form that's searched for. There's an opening for each of the matcher's needles.
+pub type Checker { matcher: Matcher, openings: List<Opening> }
+
+pub fn Checker.new(list: [Rule]) -> Checker {
+  needles = [List<u8>()] + list.map(rule => copy rule.text)
+  Checker { matcher: Matcher.new(needles), openings: needles.map(text => Opening.new(text, list)) }
+}
+
+// Returns the first line that has an unexcused hit on any of the characters `from..to`. `found` is
+// only scratch space, for as many places as are matched at a time.
+fn Checker.first_line_in_text(self, text: [u8], from: Size, to: Size, edit found: [u32]) -> Int {
+  // A hit counts only if it ends after `covered`.
+  var first: Int = no_line, covered: Int = from, done: Size = 0
+  while done < to {
+    count = min(to - done, found.size)
+    @matcher.find_longest(text[done..], edit found[..count])
+    for start in done..done + count {
+      opening = @openings[found[start - done]]
+      covered = max(covered, start + opening.allowed_size)
+      if opening.first_lines.get(covered - start) is some(line) { first = min(first, line) }
+    }
+
+    done += count
+  }
+
+  first
+}
+
+// The same for the bytes that a candidate shares with a string.
+fn Checker.first_line_in_run(
+  self,
+  file: [u8],
+  candidate: Run,
+  string: Run,
+  edit found: [u32],
+) -> Int {
+  from = max(string.start - candidate.start, 0)
+  to = min(string.end, candidate.end) - candidate.start
+  match candidate.encoding {
+    :narrow => @first_line_in_text(file[candidate.start..candidate.end], from, to, edit found)
+    :wide => @first_line_in_text(candidate.text(file), from / 2, (to + 1) / 2, edit found)
+  }
+}
+
+// The same for all of one encoding's candidates. Those before `next` end before the string.
+fn Checker.first_line_among(
+  self,
+  file: [u8],
+  candidates: Candidates,
+  edit next: Size,
+  string: Run,
+  edit found: [u32],
+) -> Int {
+  while next < candidates.size() and candidates.run(next).end <= string.start { next += 1 }
+
+  var first: Int = no_line, number = next
+  while number < candidates.size() and candidates.run(number).start < string.end {
+    first = min(first, @first_line_in_run(file, candidates.run(number), string, edit found))
+    number += 1
+  }
+
+  first
+}
+
+// Most strings are shorter than this, and so are matched all at once.
+const min_places_at_a_time = 256
+
+// Returns the strings that hold a byte of an unexcused hit, each with the first line that has one.
+// The scanner has the file's candidates.
+pub fn Checker.only_hit(self, file: [u8], scanner: Scanner, strings: [Span]) -> List<Span> {
+  var kept = List<Span>(), next_narrow: Size = 0, next_wide: Size = 0
+  var found = List.filled(max(@matcher.max_size, min_places_at_a_time), u32(0))
+  for span in strings {
+    end = span.start + spans.byte_count(span.size, span.style)
+    string = Run { start: span.start, end, encoding: spans.encoding_of(span.style) }
+    narrow_line = @first_line_among(file, scanner.narrow, edit next_narrow, string, edit found)
+    wide_line = @first_line_among(file, scanner.wide, edit next_wide, string, edit found)
+    line = min(narrow_line, wide_line)
+    if line != no_line { kept.push(Span { ..span, rule: u32(line) }) }
+  }
+
+  kept
+}
