@@ -76,12 +76,16 @@ fn plain_places(file: [u8], list: Str, verb: Str) -> List<(Int, Int, Int)> {
   places
 }
 
-// Tries each line of the list at each offset, and returns the strings that hold a byte of an
-// unexcused hit, with the first such line.
-pub fn plain_hit_strings(file: [u8], list: Str, min_length: Int) -> List<(Run, Int)> {
+// Tries each line of the list at each offset, and returns the unexcused hits.
+pub fn plain_hits(file: [u8], list: Str) -> List<(Int, Int, Int)> {
   allowed = plain_places(file, list, "allow")
-  hits = plain_places(file, list, "forbid")
+  plain_places(file, list, "forbid")
     .filter(hit => not allowed.any(place => place.0 <= hit.0 and hit.1 <= place.1))
+}
+
+// Returns the strings that hold a byte of one of those, with the first such line.
+pub fn plain_hit_strings(file: [u8], list: Str, min_length: Int) -> List<(Run, Int)> {
+  hits = plain_hits(file, list)
   plain_strings(file, min_length).filter_map(run => {
     hits.first_where(hit => hit.0 < run.end and run.start < hit.1).map(hit => (run, hit.2))
   })
@@ -96,17 +100,24 @@ pub fn plain_release_report(
   previous: [List<u8>],
   min_length: Int,
   kinds: [Kind],
+  list: Str? = none,
 ) -> Text {
   known = Set.of(
     previous.flat_map(file => plain_strings(file, min_length).map(run => plain_text(file, run)))
   )
   var lines = List<(Int, Text)>()
   for file in files {
-    for run in plain_strings(file.bytes, min_length) {
+    strings = match list {
+      some(rules) =>
+        plain_hit_strings(file.bytes, rules, min_length).map(((run, line)) => (run, "{line}\t"))
+      none => plain_strings(file.bytes, min_length).map(run => (run, Text()))
+    }
+
+    for (run, rule) in strings {
       text = plain_text(file.bytes, run)
       (score, kind) = (rating.rate(text).score, rating.rate(text).kind)
       if known.has(text) or not kinds.has(kind) { continue }
-      place = "{file.column}0x{run.start.hex(8)}\t{run.end - run.start}"
+      place = "{file.column}{rule}0x{run.start.hex(8)}\t{run.end - run.start}"
       line = "{place}\t{score}\t{kind.name}\t{run.encoding.name}\t{text.utf8_lossy()}\n"
       lines.push((score, line))
     }

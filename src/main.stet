@@ -2,11 +2,14 @@
 import cli
 import cores
 import io
+import system
 import ./builds { Argument, Build }
+import ./hits { Checker }
 import ./input
 import ./ranking { Ranking }
 import ./rating { Kind }
 import ./report { NameColumn }
+import ./rules
 import ./runs { MinLength }
 import ./search
 import ./sections
@@ -20,17 +23,19 @@ type Files = List<cli.FileOrDash>
 
 // Lists the readable strings in compiled files, with the likeliest first.
 data Options {
-  files: Files,               // the files and folders to search, or - for standard input
+  files: Files,  // the files and folders to search, or - for standard input
   min_length: MinLength = 4,  // the fewest characters in a string
-  kinds: List<Kind>,          // show only strings of this kind
-  since: cli.File?,           // show only the strings that this earlier build didn't have
+  kinds: List<Kind>,  // show only strings of this kind
+  since: cli.File?,  // show only the strings that this earlier build didn't have
+  rules: cli.File?,  // show only the strings that this list forbids, and exit with 1 if any
 }
 
 Options is cli.Cli {
   files as "FILE",
   min_length as "-n --min-length N",
   kinds as "-k --kind",
-  since as "-s --since OLD"
+  since as "-s --since OLD",
+  rules as "--rules LIST"
 }
 
 fn argument_of(file: cli.File) -> Argument { Argument { text: file.text(), path: file.path() } }
@@ -40,21 +45,30 @@ fn find_build(files: Files) -> Build {
   if named.is_empty() { :one(input.open_stdin()) } else { builds.find(named.map(argument_of)) }
 }
 
-fn name_columns(build: Build) -> List<NameColumn> {
+fn name_columns(build: Build, options: Options) -> List<NameColumn> {
   match build {
-    :one(_) => [[]]
+    :one(_) if options.rules is none => [[]]
+    :one(_) => [report.name_column(system.raw_name_bytes(options.files[0].text()))]
     :many(files) => files.map(file => report.name_column(file.name))
   }
 }
 
+fn read_list(file: cli.File, min_length: MinLength) -> Checker {
+  Checker.new(rules.parse(io.read(file.path()), min_length))
+}
+
 fn search_files(options: Options) -> (Ranking, List<NameColumn>) {
+  checker = options.rules.map(file => read_list(file, options.min_length))
   build = find_build(options.files)
-  names = name_columns(build)
+  if checker is not none and build is :many([]) { fail rules.Refusal.nothing_to_check }
+
+  names = name_columns(build, options)
   previous_build = options.since.map(previous => builds.find([argument_of(previous)]))
   ranked = search.search(build, previous_build, search.Query {
     min_length: options.min_length,
     kinds: if options.kinds.is_empty() { copy Kind.all } else { copy options.kinds },
     section_size: sections.usual_size,
+    checker,
   })
 
   (ranked, names)
@@ -79,5 +93,5 @@ fn main() -> u8 {
     return io.report(3, "readable: the report is incomplete: {e}")
   }
 
-  0
+  if options.rules is none or ranked.groups.is_empty() { 0 } else { 1 }
 }

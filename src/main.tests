@@ -1,6 +1,9 @@
 // These tests run the real main on a simulated machine.
 import server/scenarios { CommandResult, run_command, start_command, write_file }
-import ./helpers { Piece, ShortLength, file_of, path_like_texts, plain_report, plain_scan, wide }
+import ./helpers {
+  NamedFile, Piece, ShortLength, dense_file_and_list, file_of, path_like_texts,
+  plain_release_report, plain_report, plain_scan, wide,
+}
 
 // Runs a test's commands on a machine whose file "app" has these bytes.
 fn with_app(bytes: [u8], scene: fn()) {
@@ -335,5 +338,139 @@ test "one missing file among several, or - beside another, gives no report" with
       result = run_command(arguments)
       expect result.exit_code == 2 and result.stdout == "" and result.stderr.contains("beside")
     }
+  })
+}
+
+const our_list = "# Nothing of ours may ship.\nforbid debug:\nforbid /home/\nforbid C:\\Users\\\n\nallow /home/user/\n"
+
+// The result of a check that finds just these lines.
+fn failing_with(lines: [Str]) -> CommandResult { CommandResult { ..printing(lines), exit_code: 1 } }
+
+test "--rules keeps the strings with an unexcused hit, and exits with 1" with scenarios {
+  app = between_zeros([
+    "DEBUG: cache miss",
+    "cannot open file",
+    "try /home/user/a.txt",
+    "copy /home/user/a.txt to /home/ann",
+  ])
+  library = "\0" + wide_text(`c:\users\ann\ui.pdb`) + "\0\0/home/ann/x.c debug: on\0"
+  with_files([("list.txt", our_list), ("dist/app", app), ("dist/lib/ui.dll", library)], () => {
+    expect run_command("dist --rules list.txt") == failing_with([
+      "dist/app\t3\t0x00000039\t34\t142\tpath\tnarrow\tcopy /home/user/a.txt to /home/ann",
+      "dist/lib/ui.dll\t2\t0x00000029\t23\t114\tpath\tnarrow\t/home/ann/x.c debug: on",
+      "dist/lib/ui.dll\t4\t0x00000001\t38\t80\tpath\twide\tc:\\users\\ann\\ui.pdb",
+      "dist/app\t2\t0x00000001\t17\t77\twords\tnarrow\tDEBUG: cache miss",
+    ])
+  })
+}
+
+test "a release whose hits are all excused exits with 0" with scenarios {
+  app = "\0try /HOME/USER/a.txt\0debug\0: on\0\0{wide_text("see /home/user/")}\0\0"
+  with_files([("list.txt", our_list.replace("\n", "\r\n")), ("dist/app", app)], () => {
+    expect run_command("dist --rules list.txt") == CommandResult {}
+  })
+}
+
+test "standard input is named -, and noise and both parts of a split hit are shown" with scenarios {
+  input = "\0x$9^{wide_text("y-MM-dd")}\0\0QZX9\0cannot open file\0"
+  with_files([("list.txt", "forbid y-MM-dd\nforbid qzx9")], () => {
+    expect run_command("- --rules list.txt", input: input) == failing_with([
+      "-\t1\t0x00000007\t12\t21\twords\twide\t-MM-dd",
+      "-\t1\t0x00000001\t5\t0\tnoise\tnarrow\tx$9^y",
+      "-\t2\t0x00000015\t4\t0\tnoise\tnarrow\tQZX9",
+    ])
+  })
+}
+
+test "--since drops the hits that the previous release had" with scenarios {
+  with_files(
+    [
+      ("list.txt", our_list),
+      ("old/bin/app", "\0DEBUG: cache miss\0"),
+      ("old/lib.so", "\0{wide_text("/home/ann/src")}\0\0"),
+      ("new/app2", "\0/home/ann/src\0DEBUG: cache hit\0Press any key\0"),
+      ("new/lib.so", "\0DEBUG: cache miss\0"),
+    ],
+    () => {
+      expect run_command("new --since old --rules list.txt")
+        == failing_with(["new/app2\t2\t0x0000000f\t16\t70\twords\tnarrow\tDEBUG: cache hit"])
+    },
+  )
+}
+
+test "a check exits with 0 if --kind leaves no line" with scenarios {
+  app = "\0DEBUG: cache miss\0/usr/include/stdio.h\0"
+  with_files([("list.txt", our_list), ("app.bin", app)], () => {
+    expect run_command("app.bin --kind path --rules list.txt") == CommandResult {}
+  })
+}
+
+fn refused(message: Str) -> CommandResult {
+  CommandResult { exit_code: 2, stderr: "readable: {message}\n" }
+}
+
+test "a check that could miss something is refused, with no report" with scenarios {
+  with_files(
+    [
+      ("list.txt", our_list),
+      ("accent.txt", "forbid debug:\n\nforbid /home/josé\n"),
+      ("empty", ""),
+      ("app.bin", "\0DEBUG: cache miss\0"),
+    ],
+    () => {
+      expect run_command("app.bin --rules accent.txt")
+        == refused("line 3 of the list: the text may have only printable ASCII and tabs")
+      expect run_command("app.bin --rules list.txt -n 7")
+        == refused("line 2 of the list: the text is shorter than the minimum length")
+      expect run_command("app.bin --rules empty") == refused("the list forbids nothing")
+      expect run_command("app.bin --rules gone") == refused(`"gone": no such file or folder`)
+      expect run_command("app.bin gone.bin --rules list.txt")
+        == refused(`"gone.bin": no such file or folder`)
+    },
+  )
+}
+
+test "a folder with no files is refused only in a check, and an empty file isn't" with scenarios {
+  with_files([("list.txt", our_list), ("empty", "")], () => {
+    scenarios.main_host().edit_disk(disk => { disk.folders["dist"] = true })
+    expect run_command("dist --rules list.txt") == refused("there's no file to check")
+    expect run_command("dist empty --rules list.txt") == CommandResult {}
+    expect run_command("dist --since dist") == CommandResult {}
+  })
+}
+
+test "a check whose reader goes away ends with 141, and not 1" with scenarios {
+  with_files([("list.txt", our_list), ("app", "debug: on")], () => {
+    process = start_command("app --rules list.txt")
+    process.close_output()
+    expect process.wait_for_exit(1m) == 141
+  })
+}
+
+test "a check prints what the plain version does, and fails just if there's an unexcused hit" (
+  seed: u64,
+  length: ShortLength,
+  cut: u8,
+  kind: Kind,
+) with scenarios {
+  min_length = 2 + length % 4
+  (bytes, list) = dense_file_and_list(seed, min_length)
+  middle = min(cut, bytes.size)
+  files = [
+    NamedFile { column: "dist/a\t", bytes: bytes[..middle] },
+    NamedFile { column: "dist/b\t", bytes: bytes[middle..] },
+  ]
+  with_files([("list.txt", list)], () => {
+    for file in files { write_file(file.column.trim(), file.bytes) }
+
+    check = "dist --rules list.txt -n {min_length}"
+    expect run_command(check) == CommandResult {
+      exit_code: Int(files.any(file => not helpers.plain_hits(file.bytes, list).is_empty())),
+      stdout: plain_release_report(files, [], min_length, Kind.all, list),
+    }
+
+    left = plain_release_report(files, [files[0].bytes], min_length, [kind], list)
+    expect run_command("{check} -k {kind.name} --since dist/a")
+      == CommandResult { exit_code: Int(left != ""), stdout: left }
   })
 }

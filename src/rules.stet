@@ -15,13 +15,15 @@ pub table Fault | message: LogLine {
   too_short     | "the text is shorter than the minimum length"
 }
 
-pub type Refusal = line(LineNumber, Fault) | nothing_forbidden
+// Why a check could pass without having looked for what was meant.
+pub type Refusal = line(LineNumber, Fault) | nothing_forbidden | nothing_to_check
 
 pub Refusal is Shown {
   fn text(self) -> LogLine {
     match self {
       :line(number, fault) => "line {number} of the list: {fault.message}"
       :nothing_forbidden => "the list forbids nothing"
+      :nothing_to_check => "there's no file to check"
     }
   }
 }

@@ -3,6 +3,7 @@ import cores
 import io
 import ./builds { Build, Listed }
 import ./comparison { Collector, Known }
+import ./hits { Checker }
 import ./input { Input }
 import ./ranking { Origin, Packer, Ranking }
 import ./rating { Kind }
@@ -11,7 +12,12 @@ import ./scanner { Scanner }
 import ./searcher { Searcher }
 import ./sections { SectionSize }
 
-pub data Query { min_length: MinLength, kinds: List<Kind>, section_size: SectionSize }
+pub data Query {
+  min_length: MinLength,
+  kinds: List<Kind>,
+  section_size: SectionSize,
+  checker: Checker? = none,
+}
 
 // Hands out the numbers of a file's sections or of a build's files, each to one core.
 type Numbers { count: Size = 0, taken: Size = 0 }
@@ -134,7 +140,15 @@ fn collect_sections(job: Job, query: Query, seed: u64) -> Collector {
 fn search_sections(job: Job, known: Known?, query: Query) -> Packer {
   var worker = Searcher.new(), packer = Packer.new()
   job.each_section(query.section_size, (origin, edit section) => {
-    worker.search(origin, edit section, query.min_length, query.kinds, known, edit packer)
+    worker.search(
+      origin,
+      edit section,
+      query.min_length,
+      query.kinds,
+      known,
+      query.checker,
+      edit packer,
+    )
   })
 
   packer

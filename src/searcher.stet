@@ -4,6 +4,7 @@ part proofs/searcher
 
 import ./comparison { Collector, Filter, Known, are_texts, texts_of }
 import ./findings { is_string, runs_of }
+import ./hits { Checker }
 import ./ranking { Finding, Origin, Packer, findings_of }
 import ./rater { Rater }
 import ./rating { Kind, min_real_score }
@@ -49,6 +50,7 @@ pub fn Searcher.search(
   min_length: MinLength,
   kinds: [Kind],
   known: Known?,
+  checker: Checker?,
   edit packer: Packer,
 ) {
   require bytes.size >= copy_step
@@ -86,6 +88,8 @@ pub fn Searcher.search(
     }
   }
 
+  // Hits are judged on the file's own bytes, which finding the strings changes.
+  original: List<u8> = if checker is none { [] } else { copy bytes[..bytes.size - copy_step] }
   var strings = findings.find_strings(edit @scanner, edit bytes, min_length)
   spec all = strings
   proof strings_are_texts(all, bytes, section, min_length)
@@ -93,6 +97,7 @@ pub fn Searcher.search(
   spec new = strings
   prove rater.are_in_order(new)
   prove every span in new { all.has(span) and is_new(span.text_in(bytes), known) }
+  if checker is some(list) { strings = list.only_hit(original, @scanner, strings) }
   scores = @rater.rate_wanted(bytes, edit strings, kinds)
   packer.pack(origin, bytes, strings, scores)
 
