@@ -30,6 +30,8 @@ cat app | "$PROGRAM" /dev/stdin | diff out -
 if [ -w /dev/full ]; then
   expect_exit 3 sh -c '"$PROGRAM" app > /dev/full'
   expect_text err 'the report is incomplete'
+  echo 'forbid message' > list
+  expect_exit 3 sh -c '"$PROGRAM" app --rules list > /dev/full'
 fi
 
 # Under a folder, links and pipes are skipped, and a name needn't be UTF-8.
