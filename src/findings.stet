@@ -60,7 +60,9 @@ pub simd fn find_strings(
   claim are_apart(runs_of(result))
 
   // Each string reads back at its offset and length.
-  claim every span in result { span.reads_back(bytes, file) and not span.is_path() }
+  claim every span in result {
+    span.reads_back(bytes, file) and not span.is_path() and span.rule == 0
+  }
 
   // None is made up or lost, and the better reading wins each overlap.
   claim every run: Run { runs_of(result).has(run) == is_string(run, file, min_length) }

@@ -3,6 +3,7 @@
 // Hits are looked for in the candidates and not in the strings, since an overlap may split one. All
 // the list's texts that begin at one place are the start of the longest of them, so that one says
 // all there is to know of the place.
+import ./findings { are_apart, runs_of }
 import ./matcher { Matcher }
 import ./rules { Rule }
 import ./runs { Run }
@@ -99,9 +100,16 @@ const min_places_at_a_time = 256
 // Returns the strings that hold a byte of an unexcused hit, each with the first line that has one.
 // The scanner has the file's candidates.
 pub fn Checker.only_hit(self, file: [u8], scanner: Scanner, strings: [Span]) -> List<Span> {
+  proved require are_apart(runs_of(strings)) and every span in strings { span.rule == 0 }
+  claim are_apart(runs_of(result))
+    and every span in result { strings.has(Span { ..span, rule: 0 }) }
+
   var kept = List<Span>(), next_narrow: Size = 0, next_wide: Size = 0
   var found = List.filled(max(@matcher.max_size, min_places_at_a_time), u32(0))
-  for span in strings {
+  for done, span in strings {
+    invariant are_apart(runs_of(kept))
+    invariant every earlier in kept { strings[..done].has(Span { ..earlier, rule: 0 }) }
+
     end = span.start + spans.byte_count(span.size, span.style)
     string = Run { start: span.start, end, encoding: spans.encoding_of(span.style) }
     narrow_line = @first_line_among(file, scanner.narrow, edit next_narrow, string, edit found)

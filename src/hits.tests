@@ -1,4 +1,3 @@
-import ./findings
 import ./helpers { ShortLength, dense_file_and_list, plain_hit_strings, wide }
 
 // Returns where each string that has a hit starts, and the list's line.

@@ -79,9 +79,10 @@ pub fn Searcher.search(
       and (kind is :noise) == (finding.score < min_real_score)
   }
 
-  // If every kind is wanted, no new string is left out.
+  // If every kind is wanted and there's no list, no new string is left out.
   claim every run: Run {
     if (every kind: Kind { kinds.has(kind) })
+        and checker is none
         and is_string(run, section, min_length)
         and is_new(run.text_in(section), known) {
       any finding in packer.added_since(old packer) { is_at(finding, run, origin) }
@@ -97,25 +98,30 @@ pub fn Searcher.search(
   spec new = strings
   prove rater.are_in_order(new)
   prove every span in new { all.has(span) and is_new(span.text_in(bytes), known) }
+  prove findings.are_apart(runs_of(new))
   if checker is some(list) { strings = list.only_hit(original, @scanner, strings) }
+  spec hit = strings
+  prove every span in hit { new.has(Span { ..span, rule: 0 }) }
+  proof strings_are_texts(hit, bytes, section, min_length)
   scores = @rater.rate_wanted(bytes, edit strings, kinds)
   packer.pack(origin, bytes, strings, scores)
 
   spec packed = findings_of(origin, bytes, strings, scores)
   prove every i, span in strings {
-    all.has(span.unmarked())
+    hit.has(span.unmarked())
       and is_new(packed[i].text, known)
       and describes(packed[i], span.run(), origin, section, min_length)
       and packed[i].style == span.style
       and packed[i].score == scores[i]
   } by {
-    finding_describes(packed[i], span, origin, bytes, section, all, min_length)
+    finding_describes(packed[i], span, origin, bytes, section, hit, min_length)
   }
 
   prove every j in 0..strings.size, i in 0..j { strings[i].run().end <= strings[j].start }
 
   prove every run: Run {
     if (every kind: Kind { kinds.has(kind) })
+        and checker is none
         and is_string(run, section, min_length)
         and is_new(run.text_in(section), known) {
       any finding in packed { is_at(finding, run, origin) }

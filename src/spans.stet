@@ -61,7 +61,7 @@ pub inline fn of_narrow(run: Run) -> Span { Span { start: run.start, size: run.b
 pub inline fn of_run(edit bytes: [u8], run: Run) -> Span {
   proved require run.start <= run.end <= bytes.size
     and (run.end - run.start) % run.encoding.width == 0
-  claim result.run() == run and not result.is_path()
+  claim result.run() == run and not result.is_path() and result.rule == 0
   claim result.text(bytes) == run.text_in(old bytes)
   claim every at in 0..bytes.size { run.start <= at < run.end or bytes[at] == (old bytes)[at] }
 

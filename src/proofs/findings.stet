@@ -7,7 +7,10 @@ spec fn all_read_back(strings: [Span], bytes: [u8], file: [u8], done: Int) -> Bo
   0 <= done
     and file.size <= bytes.size
     and (every span in strings {
-      span.reads_back(bytes, file) and not span.is_path() and span.run().end <= done
+      span.reads_back(bytes, file)
+        and not span.is_path()
+        and span.rule == 0
+        and span.run().end <= done
     })
     and every at in done..file.size { bytes[at] == file[at] }
 }
