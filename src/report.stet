@@ -3,6 +3,7 @@
 // Each column is stored at a fixed size, and the next one overwrites what it didn't need.
 part proofs/report
 
+import hint
 import ./ranking { Finding, Group, Ranking, findings_in, records_of }
 import ./records
 import ./spans { Style, copy_step }
@@ -223,11 +224,13 @@ inline fn write_bytes(bytes: [u8], edit out: [u8], at: Size) -> Size {
   at + bytes.size
 }
 
-fn write_rule(rule: u32, edit out: [u8], at: Size) -> Size {
-  proved require rule != 0
-  claim result <= out.size and out[..result] == (old out)[..at] + rule_of(rule)
+// It's kept out of the loop over the lines, where it would slow the report of one file.
+fn write_name_and_rule(name: NameColumn, rule: u32, edit out: [u8], at: Size) -> Size {
+  claim result <= out.size and out[..result] == (old out)[..at] + name + rule_of(rule)
 
-  write_bytes("{Int(rule)}\t", edit out, at)
+  hint.no_inline()
+  end = write_bytes(name, edit out, at)
+  if rule == 0 { end } else { write_bytes("{Int(rule)}\t", edit out, end) }
 }
 
 // Writes a group's lines at `from`, and returns where they end. The text comes last, since it may
@@ -268,8 +271,11 @@ simd fn write_lines(
       prefix = OffsetPrefix(offset >> low_offset_bits)
     }
 
-    if not name.is_empty() { at = write_bytes(name, edit out, at) }
-    if header.rule != 0 { at = write_rule(header.rule, edit out, at) }
+    if not name.is_empty() or header.rule != 0 {
+      hint.cold_path()
+      at = write_name_and_rule(name, header.rule, edit out, at)
+    }
+
     byte_count = spans.byte_count(header.char_count, header.style)
     middle = middles[header.style]
     at += write_columns(prefix.label, offset, byte_count, middle, edit out[at..at + columns_room])
