@@ -39,6 +39,19 @@ pub spec fn is_string(run: Run, file: [u8], min_length: Int) -> Bool {
   }
 }
 
+// Any text that's long enough has a byte in some string, whatever an overlap takes from it. So a
+// hit always has a line to be reported on.
+pub proof fn no_text_is_hidden(text: Run, file: [u8], min_length: Int) {
+  require min_length >= 2, file.size <= 1 << 48, text.is_text_in(file), text.is_long(min_length)
+  claim any run: Run {
+    is_string(run, file, min_length) and run.start < text.end and text.start < run.end
+  }
+
+  candidate = candidate_around(text, file, min_length)
+  left_is_a_string(candidate, file, min_length)
+  if loses_overlap(candidate, file, min_length) { winner_is_a_string(candidate, file, min_length) }
+}
+
 // No byte is in two of the runs, which are in the order of the file.
 pub spec fn are_apart(found: [Run]) -> Bool {
   every j in 0..found.size, i in 0..j { found[i].end <= found[j].start }

@@ -181,3 +181,54 @@ proof fn all_is_merged(lists: Lists, listed: [Run], done: Int) {
     listed.has(run) == is_string(run, lists.file, lists.min_length)
   }
 }
+
+// Extends a text at both ends, as far as its characters go.
+spec fn candidate_around(text: Run, file: [u8], min_length: Int) -> Run {
+  require min_length >= 2, file.size <= 1 << 48, text.is_text_in(file), text.is_long(min_length)
+  decreases file.size - text.byte_count()
+  claim result.is_candidate_in(file, min_length)
+    and result.encoding == text.encoding
+    and result.start <= text.start
+    and text.end <= result.end
+
+  width = text.encoding.width
+  if runs.has_char_at(file, text.start - width, text.encoding) {
+    candidate_around(Run { ..text, start: text.start - width }, file, min_length)
+  } else if runs.has_char_at(file, text.end, text.encoding) {
+    candidate_around(Run { ..text, end: text.end + width }, file, min_length)
+  } else {
+    text
+  }
+}
+
+// The candidate that wins an overlap has no other to lose, so it stays whole.
+proof fn winner_is_a_string(loser: Run, file: [u8], min_length: Int) {
+  require min_length >= 2, file.size <= 1 << 48, loser.is_candidate_in(file, min_length)
+  require loses_overlap(loser, file, min_length)
+  claim any winner: Run {
+    is_string(winner, file, min_length)
+      and (share_a_byte(loser, winner) or share_a_byte(winner, loser))
+      and winner.is_long(min_length)
+  }
+
+  prove every winner: Run {
+    if winner.is_candidate_in(file, min_length) and loses_to(loser, winner, file, min_length) {
+      is_string(winner, file, min_length)
+    }
+  } by {
+    prove every other: Run {
+      if other.is_candidate_in(file, min_length) { not loses_to(winner, other, file, min_length) }
+    } by {
+      if other.encoding == loser.encoding {
+        if other.start <= loser.start {
+          runs.candidates_are_apart(other, loser, file, min_length)
+        } else {
+          runs.candidates_are_apart(loser, other, file, min_length)
+        }
+      }
+    }
+
+    prove not loses_overlap(winner, file, min_length)
+    left_is_a_string(winner, file, min_length)
+  }
+}
