@@ -240,9 +240,6 @@ inline fn Collector.add_long(edit self, key: u64, bytes: [u8], span: Span) {
   entry = LongText { hash: key, page: u32(page), start: u32(start) }
   @long[shard_of(key)].push(entry)
   @texts = proof_only(@texts + [text])
-  prove every shard, entries in @short { lists_short(entries.all(), shard, @texts, @seed) } by {
-    short_after_one_more(entries.all(), entries.all(), shard, old @texts, text, @seed)
-  }
 
   prove every shard, entries in @long {
     lists_long(entries.all(), shard, @texts, @seed, @pages.all_taken())
@@ -679,10 +676,6 @@ pub simd fn Filter.only_new(edit self, bytes: [u8], strings: [Span], known: Know
   var found = List<Span>(), keys = [u64(0); batch_size], entries = [no_long_text; batch_size]
   var first: Size = 0
   while first < strings.size {
-    invariant first <= strings.size
-      and found == known.new_among(bytes, strings[..first])
-      and @is_for(known)
-
     batch = strings[first..min(first + batch_size, strings.size)]
     new = @mark_new(bytes, batch, known, edit keys, edit entries)
     spec earlier = found

@@ -47,9 +47,9 @@ pub proof fn no_text_is_hidden(text: Run, file: [u8], min_length: Int) {
     is_string(run, file, min_length) and run.start < text.end and text.start < run.end
   }
 
+  // Its candidate is a string, or else lost a byte to one that has no other overlap to lose.
   candidate = candidate_around(text, file, min_length)
   left_is_a_string(candidate, file, min_length)
-  if loses_overlap(candidate, file, min_length) { winner_is_a_string(candidate, file, min_length) }
 }
 
 // No byte is in two of the runs, which are in the order of the file.

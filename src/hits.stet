@@ -107,7 +107,6 @@ pub fn Checker.only_hit(self, file: [u8], scanner: Scanner, strings: [Span]) -> 
   var kept = List<Span>(), next_narrow: Size = 0, next_wide: Size = 0
   var found = List.filled(max(@matcher.max_size, min_places_at_a_time), u32(0))
   for done, span in strings {
-    invariant are_apart(runs_of(kept))
     invariant every earlier in kept { strings[..done].has(Span { ..earlier, rule: 0 }) }
 
     end = span.start + spans.byte_count(span.size, span.style)

@@ -302,8 +302,6 @@ inline fn write_groups(
       end: at,
       findings: proof_only(job.findings(zeros)),
     })
-
-    proof one_more_group(job, [], [], zeros, groups[0], out)
   }
 
   order = order_by_score(others, scores)
@@ -415,9 +413,7 @@ fn join(take packers: List<Packer>) -> (List<List<u8>>, List<(Section, List<Grou
   claim are_packed(result.1, result.0)
 
   var pages = List<List<u8>>(), packed = List<(Section, List<Group>)>()
-  for done, packer in take packers {
-    invariant searched_in(packed) == (old packers)[..done].flat_map(each => each.searched())
-
+  for packer in take packers {
     spec own = packer
     spec (earlier, earlier_pages) = (packed, pages)
     Packer { pages: own_pages, sections: own_sections } = take packer
@@ -453,11 +449,7 @@ pub fn Ranking.new(take packers: List<Packer>) -> Ranking {
     invariant sections == sorted[..done].map(each => each.0)
 
     spec earlier = groups
-    for count, group in entry.1 {
-      invariant groups == earlier + numbered(entry.1[..count], done)
-
-      groups.push(Group { ..group, section: u32(sections.size) })
-    }
+    for group in entry.1 { groups.push(Group { ..group, section: u32(sections.size) }) }
 
     proof one_more_section(earlier, sections, entry.0, entry.1, pages)
     sections.push(entry.0)

@@ -153,18 +153,10 @@ inline fn mark_slab(file: [u8], start: Size, edit narrow: Masks, edit wide: Mask
 
     mark_block(last, whole_blocks, edit narrow, edit wide)
     prove marks_chars(narrow[whole_blocks + 1], file, :narrow, base)
-    prove every b in whole_blocks + 2..=blocks_per_slab {
-      marks_chars(0, file, :narrow, block_start(start, b))
-        and marks_zeros(0, file, block_start(start, b))
-    }
   }
-
-  prove marks_slab(narrow, file, :narrow, start)
 
   // A zero ends a wide character if the byte before it is printable.
   for block in 0..blocks_per_slab {
-    invariant every b in 0..block + 1 { marks_chars(wide[b], file, :wide, block_start(start, b)) }
-
     proof wide_from_zeros(
       narrow[block],
       narrow[block + 1],

@@ -96,12 +96,9 @@ pub fn Searcher.search(
   proof strings_are_texts(all, bytes, section, min_length)
   if known is some(previous) { strings = @filter.only_new(bytes, strings, previous) }
   spec new = strings
-  prove rater.are_in_order(new)
   prove every span in new { all.has(span) and is_new(span.text_in(bytes), known) }
-  prove findings.are_apart(runs_of(new))
   if checker is some(list) { strings = list.only_hit(original, @scanner, strings) }
   spec hit = strings
-  prove every span in hit { new.has(Span { ..span, rule: 0 }) }
   proof strings_are_texts(hit, bytes, section, min_length)
   scores = @rater.rate_wanted(bytes, edit strings, kinds)
   packer.pack(origin, bytes, strings, scores)

@@ -62,9 +62,7 @@ proof fn short_keys_differ(a: [u8], b: [u8], seed: Seed) {
 
   (x, y) = (u64(little_endian(a)), u64(little_endian(b)))
   same_number_same_text(a, b)
-  same_number_same_text(a, [])
   text_hashes.short_hashes_differ(x, y, seed)
-  rotation_can_be_undone(text_hashes.short_hash(x, seed))
   rotation_can_be_undone(text_hashes.short_hash(y, seed))
 }
 

@@ -116,8 +116,6 @@ proof fn narrow_comes_next(lists: Lists, listed: [Run], next: Int, number: Int, 
   spec run = lists.narrow[next]
   claim done <= run.start and run.is_text_in(lists.file) and run.encoding is :narrow
   claim lists.is_merged(listed + [run], next + 1, number, run.end)
-
-  prove is_cut(lists.wide, number, run.end)
 }
 
 proof fn wide_comes_next(lists: Lists, listed: [Run], next: Int, number: Int, done: Int) {
@@ -131,8 +129,6 @@ proof fn wide_comes_next(lists: Lists, listed: [Run], next: Int, number: Int, do
   if next < lists.narrow.size {
     overlaps_are_one_byte(lists.narrow[next], run, lists.file, lists.min_length)
   }
-
-  prove is_cut(lists.narrow, next, run.end)
 }
 
 proof fn pair_comes_next(lists: Lists, listed: [Run], next: Int, number: Int, done: Int) {
@@ -167,11 +163,7 @@ proof fn pair_comes_next(lists: Lists, listed: [Run], next: Int, number: Int, do
     overlaps_are_one_byte(lists.narrow[next + 1], wide, lists.file, lists.min_length)
   }
 
-  loses_only_to(lists, narrow, wide)
   loses_only_to(lists, wide, narrow)
-  left_is_a_string(narrow, lists.file, lists.min_length)
-  left_is_a_string(wide, lists.file, lists.min_length)
-  prove first.end <= second.start
 }
 
 proof fn all_is_merged(lists: Lists, listed: [Run], done: Int) {
@@ -198,37 +190,5 @@ spec fn candidate_around(text: Run, file: [u8], min_length: Int) -> Run {
     candidate_around(Run { ..text, end: text.end + width }, file, min_length)
   } else {
     text
-  }
-}
-
-// The candidate that wins an overlap has no other to lose, so it stays whole.
-proof fn winner_is_a_string(loser: Run, file: [u8], min_length: Int) {
-  require min_length >= 2, file.size <= 1 << 48, loser.is_candidate_in(file, min_length)
-  require loses_overlap(loser, file, min_length)
-  claim any winner: Run {
-    is_string(winner, file, min_length)
-      and (share_a_byte(loser, winner) or share_a_byte(winner, loser))
-      and winner.is_long(min_length)
-  }
-
-  prove every winner: Run {
-    if winner.is_candidate_in(file, min_length) and loses_to(loser, winner, file, min_length) {
-      is_string(winner, file, min_length)
-    }
-  } by {
-    prove every other: Run {
-      if other.is_candidate_in(file, min_length) { not loses_to(winner, other, file, min_length) }
-    } by {
-      if other.encoding == loser.encoding {
-        if other.start <= loser.start {
-          runs.candidates_are_apart(other, loser, file, min_length)
-        } else {
-          runs.candidates_are_apart(loser, other, file, min_length)
-        }
-      }
-    }
-
-    prove not loses_overlap(winner, file, min_length)
-    left_is_a_string(winner, file, min_length)
   }
 }

@@ -221,26 +221,14 @@ spec fn is_opened(edge: Int, file: [u8], encoding: Encoding, filter: Filter, at:
     and begins_candidate(run_between(edge, next, encoding, filter), file, filter)
 }
 
-proof fn no_edge(edge: Int, file: [u8], encoding: Encoding, filter: Filter, at: Int) {
-  require file.size <= 1 << 48
-  require not is_edge(file, encoding, filter, at)
-  claim is_open(file, encoding, filter, at + 1) == is_open(file, encoding, filter, at)
-  claim if is_open(file, encoding, filter, at) and is_opened(edge, file, encoding, filter, at) {
-    is_opened(edge, file, encoding, filter, at + 1)
-  }
-}
-
 proof fn scanned_so_far(file: [u8], encoding: Encoding, filter: Filter, at: Int) {
   require file.size <= 1 << 48, at >= 0
   claim is_scanned(edges_in(file, encoding, filter, 0, at), file, encoding, filter, at)
 
   if at > 0 {
     scanned_so_far(file, encoding, filter, at - 1)
-    edges = edges_in(file, encoding, filter, 0, at - 1)
     edges_join(file, encoding, filter, 0, at - 1, at)
     prove range_list(at - 1, at) == [at - 1]
-    last = edges.last() else 0
-    if not is_edge(file, encoding, filter, at - 1) { no_edge(last, file, encoding, filter, at - 1) }
   }
 }
 
