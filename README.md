@@ -4,9 +4,9 @@ Pulls the real messages out of a compiled file, in narrow or wide characters, an
 
 Build it with `stet release -o out/readable`, and put out/ on your PATH.
 
-    readable FILE [--since OLD] [--kind words|path|noise]... [--min-length N]
+    readable FILE... [--rules LIST] [--since OLD] [--kind words|path|noise]... [--min-length N]
 
-FILE may be `-`, for standard input. A string has at least 4 characters, unless `--min-length` says otherwise.
+FILE and OLD may be folders, which mean every regular file under them, and no link. A lone FILE may be `-`, for standard input. A string has at least 4 characters, unless `--min-length` says otherwise.
 
 ## Try it
 ```console
@@ -23,15 +23,38 @@ $ readable v2.bin --since v1.bin
 $ readable v2.bin --kind path
 0x00000032	24	70	path	wide	C:\Users\ann
 ```
-The columns are the offset, the length in bytes, the score, the kind, the encoding and the text, with a tab between them. The best score comes first, and equal scores are in the order of the file. It exits with 0 whatever it finds, with 2 for a wrong option or a file that it can't read or that keeps changing, with 3 if the report couldn't be written, and quietly with 141 if its reader has gone, as after `| head`.
+The columns are the offset, the length in bytes, the score, the kind, the encoding and the text, with a tab between them. The best score comes first, and equal scores are in the order of the file.
+
+## Check a release
+```console
+$ mkdir dist && cp v1.bin v2.bin dist
+$ printf 'forbid debug:\nforbid C:\\Users\\\nallow C:\\Users\\Public\\\n' > list.txt
+$ readable dist --rules list.txt; echo $?
+dist/v2.bin	1	0x00000003	17	77	words	narrow	DEBUG: cache miss
+dist/v2.bin	2	0x00000032	24	70	path	wide	C:\Users\ann
+1
+```
+The list has lines of `forbid TEXT` and `allow TEXT`, and skips empty lines and those that begin with `#`. A TEXT is taken literally, has only printable ASCII and tabs, and is at least the minimum length. A *hit* is a place where a file has a forbidden TEXT, narrow or wide, ignoring case. It's excused only if it lies wholly inside one place that has an allowed TEXT. The report keeps the strings that hold a byte of an unexcused hit, each with the list's first line that has one there. `--kind` and `--since` then drop lines as usual.
+
+With several arguments, a folder or `--rules`, each line begins with its file's name, in which a tab, newline or backslash is written `\t`, `\n` or `\\`. Equal scores go by name, and then by offset.
+
+## Exit codes
+| Code | When |
+|-|-|
+| 0 | `--rules` left no line, or wasn't given |
+| 1 | `--rules` left a line |
+| 2 | an option or the list is wrong, the list forbids nothing or has no file to check, or a file or folder can't be read or keeps changing. There's no report |
+| 3 | the report couldn't be written |
+| 141 | the report's reader has gone, as after `head`. There's no message |
 
 ## How it works
-The file is read in sections of about 512 KB, cut where no run crosses, and each core takes one section at a time through these steps (src/searcher.stet).
+The file is read in sections of about 512 KB, cut where no run crosses, and each core takes one section at a time through these steps (src/searcher.stet). Of several files, one under 16 MB is read whole and left to a single core.
 1. **Scan** (src/scanner.stet). SIMD masks find the runs of printable ASCII and tabs, both narrow and wide (UTF-16LE), at even and odd offsets.
 2. **Settle** (src/overlaps.stet). Above, the `e` of `file` and its zero also read as the start of the wide path. Both readings are scored, and the run that loses gives up that character.
 3. **Compare**, for `--since` (src/comparison.stet). Texts are looked up in hash tables of the previous build's. A hash alone never decides, unless no other text can have it.
-4. **Score** (src/rating.stet is the plain version, and src/rater.stet does a whole section at once). Pairs of characters earn points for being commoner in real messages than in machine code and random bytes, and a path earns more on top. Anything under 12 is noise. scripts/learn_pairs.py made the table of pairs, from git, bash, gdb, curl, ssh, make, tar, and the libraries of C, Python, Perl, GTK and OpenSSL.
-5. **Pack** (src/ranking.stet and src/records.stet). The section's strings are kept in a group for each score. At the end the groups are ranked, and printed.
+4. **Check**, for `--rules` (src/hits.stet). One automaton (src/matcher.stet) looks for all the list's texts in the runs of step 1, so settling an overlap can't hide a hit.
+5. **Score** (src/rating.stet is the plain version, and src/rater.stet does a whole section at once). Pairs of characters earn points for being commoner in real messages than in machine code and random bytes, and a path earns more on top. Anything under 12 is noise. scripts/learn_pairs.py made the table of pairs, from git, bash, gdb, curl, ssh, make, tar, and the libraries of C, Python, Perl, GTK and OpenSSL.
+6. **Pack** (src/ranking.stet and src/records.stet). The section's strings are kept in a group for each score. At the end the groups are ranked, and printed.
 
 The score is a guess, and knows English and x86-64 best. Short abbreviations such as `libc.so.6`, and bare keys, count as noise, so noise is listed last and not hidden.
 
@@ -40,6 +63,8 @@ The score is a guess, and knows English and x86-64 best. Short abbreviations suc
 - A letter outside ASCII splits a name, so `C:\Users\Émile` is listed as `C:\Users\` and `mile`.
 - A long table, such as `0123456789` fifty times over, may outrank a short message.
 - The flags `-I` and `-L` don't hide a root, and `\\?\` doesn't hide a drive (NOTES.md has the rule). After any other prefix, a path with one name or very short names may be missed, as `#/tmp` and `kD:\a\1\s` are.
+- `--rules` sees a file's own bytes, so it misses what's compressed, as in a .zip or a .jar.
+- A tree that's over 2,000 folders deep is slow to list: 2,400 take 20 s.
 
 ## Speed
 These times are on four cores, for 1.9 GB of real programs with 17.8 million strings, which scripts/make_load.py joined. The files were in the system's cache, and the report went to /dev/null.
@@ -50,7 +75,9 @@ These times are on four cores, for 1.9 GB of real programs with 17.8 million str
 | `--kind path` | 0.25 s | 100 MB |
 | `--since` a build of the same size | 0.7 s | 520 MB |
 
-Memory goes to the texts that are reported, and to the previous build's texts. A large file isn't held in memory, but whatever comes from a pipe is. A string of over 4 MB is scored by the plain version on one core, so a file that's one string of 200 MB takes 1 to 3 s.
+With 2 GB of programs cut into 50,000 files, checking a list of 500 lines takes 1.4 s and 30 MB, and the full report 1.3 s and 460 MB.
+
+Memory goes to the texts that are reported, to the previous build's texts, and to the list, at about 550 bytes for each of its characters. A large file isn't held in memory unless it changes during its search, but whatever comes from a pipe is. So is each string while it's searched, and twice over with `--rules`. A string of over 4 MB is scored by the plain version on one core, so a file that's one string of 200 MB takes 1 to 3 s.
 
 ## What's proved, and what's tested
 The proofs are about the code that ships, vectors included, and cover the calls that return. That the command never panics is only tested. The lemmas are in src/proofs/.
@@ -60,21 +87,26 @@ Proved of each section of a file (`Searcher.search` states most of these togethe
 - Each string reads back at its offset and length, and no byte is in two.
 - The better reading wins an overlap, by the rule in NOTES.md, and the loser gives up just one character. The other reading's words and paths never score over 8 more in all, so an overlap never leaves only noise where there could be a real string. These claims share the plain score with the code, and assume that it returns.
 - `--since` keeps exactly the strings whose text isn't among those collected from the previous build, even if long texts have the same hash. Collecting a section adds just its strings' texts, and no two short texts have one hash.
-- Each string is of a kind that was asked for, and whatever is called noise scores less than all words and paths. Without `--kind`, nothing but `--since` leaves a string out.
+- Each string is of a kind that was asked for, and whatever is called noise scores less than all words and paths. Without `--kind` or `--rules`, nothing but `--since` leaves a string out.
+- Any text of the minimum length has a byte in some string, so an overlap can't leave a hit with no line to be reported on. `--rules` only chooses among the strings. That it chooses the right ones is only tested.
 
-Proved of the file and the report:
+Proved of the files, the list and the report:
 - The sections hold each byte once and cut no run, and a section's strings are just those that the whole file has there. A section that's read from disk has the right bytes, if the file doesn't change meanwhile.
-- Packing and ranking keep each string once, with its own score and text. Higher scores come first, and equal ones go by their section's offset and then in the section's order.
-- The report's batches have one line for each ranked string, in order, with its offset, length, score, kind, encoding and text.
+- Packing and ranking keep each string once, with its own score and text. Higher scores come first, and equal ones go by their file's number, then by their section's offset and then in the section's order.
+- The report's batches have one line for each ranked string, in order, with its file's column, any line number from the list, and its offset, length, score, kind, encoding and text.
+- A name's column has just one tab and no newline, whatever the name is.
+- A list that's accepted forbids something, and each text that was read from it is printable and at least the minimum length. Reading its lines is only tested.
 
 Checked at run time:
 - For `--kind path`, that the paths were found in the order of their strings.
 - That every core hashed the previous build's texts with the same seed.
 
 Only tested:
-- The code that joins those parts: reading the options, giving each section to just one core along with its offset, and writing the batches in order. The whole report is compared with that of a plain version of the command (src/helpers.tests), which shares only the plain score with it. The built program is compared with regular expressions on 35 MB.
+- The code that joins those parts: reading the options, giving each section to just one core along with its file and offset, and writing the batches in order. The whole report is compared with that of a plain version of the command (src/helpers.tests), which shares only the plain score with it. The built program is compared with regular expressions on 35 MB.
+- Finding the hits, excusing them, and the exit code. A check's report and code are compared with those of a plain version that tries each line of the list at each offset. The built program is run on 50,000 files and 2 GB, with a list of 500 lines.
+- Which files a folder has, their names, escapes and order, and that one which can't be read stops the report.
 - That scoring a section at once gives the plain version's scores and kinds, and that `--kind` leaves out no string of a kind that was asked for. `--kind path` is compared with the paths in the full report.
-- That a file which changes during the search, whether FILE or the previous build, is searched again.
+- That a file which changes during the search, in either build, is searched again, so that its lines don't mix two versions.
 - That the scores tell messages and paths from noise.
 - What makes a path: each root, each character that may come before one, and each size of extension.
 - That a path behind `-I`, `-L` or `\\?\` earns what it would after a space, and that prefixes which are only like those don't count.
