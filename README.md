@@ -93,7 +93,7 @@ Proved of each section of a file (`Searcher.search` states most of these togethe
 Proved of the files, the list and the report:
 - The sections hold each byte once and cut no run, and a section's strings are just those that the whole file has there. A section that's read from disk has the right bytes, if the file doesn't change meanwhile.
 - Packing and ranking keep each string once, with its own score and text. Higher scores come first, and equal ones go by their file's number, then by their section's offset and then in the section's order.
-- The report's batches have one line for each ranked string, in order, with its file's column, any line number from the list, and its offset, length, score, kind, encoding and text.
+- The report's batches have one line for each ranked string, in order, with its offset, length, score, kind, encoding and text. If its file has a name column, that comes first, and then any line number from the list.
 - A name's column has just one tab and no newline, whatever the name is.
 - A list that's accepted forbids something, and each text that was read from it is printable and at least the minimum length. Reading its lines is only tested.
 

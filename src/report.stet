@@ -3,7 +3,6 @@
 // Each column is stored at a fixed size, and the next one overwrites what it didn't need.
 part proofs/report
 
-import hint
 import ./ranking { Finding, Group, Ranking, findings_in, records_of }
 import ./records
 import ./spans { Style, copy_step }
@@ -58,14 +57,14 @@ pub fn name_column(name: [u8]) -> NameColumn {
   column
 }
 
-spec fn rule_of(rule: Int) -> [u8] {
-  if rule == 0 { [] } else { signed_decimal(rule) + "\t".bytes }
+// The list's line comes after the name, which every line of a check has.
+spec fn name_and_rule(name: [u8], rule: Int) -> [u8] {
+  if name.is_empty() or rule == 0 { name } else { name + signed_decimal(rule) + "\t".bytes }
 }
 
 // What the report has for one string. `names` has a column for each file.
 spec fn line_of(finding: Finding, names: [NameColumn]) -> [u8] {
-  (names.get(finding.file) else [])
-    + rule_of(finding.rule)
+  name_and_rule(names.get(finding.file) else [], finding.rule)
     + "0x".bytes
     + hex(finding.offset, 8)
     + "\t".bytes
@@ -224,11 +223,10 @@ inline fn write_bytes(bytes: [u8], edit out: [u8], at: Size) -> Size {
   at + bytes.size
 }
 
-// It's kept out of the loop over the lines, where it would slow the report of one file.
-fn write_name_and_rule(name: NameColumn, rule: u32, edit out: [u8], at: Size) -> Size {
-  claim result <= out.size and out[..result] == (old out)[..at] + name + rule_of(rule)
+fn write_name_and_rule(name: [u8], rule: u32, edit out: [u8], at: Size) -> Size {
+  proved require not name.is_empty()
+  claim result <= out.size and out[..result] == (old out)[..at] + name_and_rule(name, rule)
 
-  hint.no_inline()
   end = write_bytes(name, edit out, at)
   if rule == 0 { end } else { write_bytes("{Int(rule)}\t", edit out, end) }
 }
@@ -248,9 +246,31 @@ simd fn write_lines(
   proved require every style in 0..4 { middles[style].text() == middle_of(group.score, u8(style)) }
   claim result <= out.size and out[..result] == (old out)[..from] + lines_of(group.findings, names)
 
-  origin = ranked.origin_of(group)
-  name = names[origin.file]
-  (base, page, end) = (origin.offset, ranked.page_of(group), group.end)
+  // Lines with no name get their own copy of the loop, which is faster.
+  name = names[ranked.origin_of(group).file]
+  if name.is_empty() {
+    write_lines_with([], ranked, group, proof_only(names), middles, edit prefix, edit out, from)
+  } else {
+    write_lines_with(name, ranked, group, proof_only(names), middles, edit prefix, edit out, from)
+  }
+}
+
+inline fn write_lines_with(
+  name: [u8],
+  ranked: Ranking,
+  group: Group,
+  names: ProofOnly<List<NameColumn>>,
+  middles: [Label; 4],
+  edit prefix: OffsetPrefix,
+  edit out: [u8],
+  from: Size,
+) -> Size {
+  proved require group.is_stored(ranked.sections, ranked.pages) and from <= out.size
+  proved require names.get(ranked.sections[group.section].origin.file) is some(own) and own == name
+  proved require every style in 0..4 { middles[style].text() == middle_of(group.score, u8(style)) }
+  claim result <= out.size and out[..result] == (old out)[..from] + lines_of(group.findings, names)
+
+  (base, page, end) = (ranked.origin_of(group).offset, ranked.page_of(group), group.end)
   var at = from, next = group.start
   spec var done = 0
   while next < end {
@@ -271,18 +291,13 @@ simd fn write_lines(
       prefix = OffsetPrefix(offset >> low_offset_bits)
     }
 
-    if not name.is_empty() or header.rule != 0 {
-      hint.cold_path()
-      at = write_name_and_rule(name, header.rule, edit out, at)
-    }
-
+    if not name.is_empty() { at = write_name_and_rule(name, header.rule, edit out, at) }
     byte_count = spans.byte_count(header.char_count, header.style)
     middle = middles[header.style]
     at += write_columns(prefix.label, offset, byte_count, middle, edit out[at..at + columns_room])
     prove out[..at]
       == before
-        + name
-        + rule_of(finding.rule)
+        + name_and_rule(name, finding.rule)
         + "0x".bytes
         + hex(offset, 8)
         + "\t".bytes
