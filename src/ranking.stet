@@ -422,6 +422,8 @@ fn join(take packers: List<Packer>) -> (List<List<u8>>, List<(Section, List<Grou
 
     for count, entry in take own_sections {
       invariant searched_in(packed) == searched_in(earlier) + searched_in(own.sections[..count])
+
+      // The sections that have been moved find their records under the new page numbers.
       invariant are_packed(packed, pages)
 
       section = Section { ..entry.0, page: first_page + entry.0.page }
