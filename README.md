@@ -75,7 +75,7 @@ These times are on four cores, for 1.9 GB of real programs with 17.8 million str
 | `--kind path` | 0.25 s | 100 MB |
 | `--since` a build of the same size | 0.7 s | 520 MB |
 
-With 2 GB of programs cut into 50,000 files, checking a list of 500 lines takes 1.4 s and 30 MB, and the full report 1.3 s and 460 MB.
+With 2 GB of programs cut into 50,000 files, checking a list of 500 lines takes 1.3 s and 30 MB, and the full report 1 s and 460 MB.
 
 Memory goes to the texts that are reported, to the previous build's texts, and to the list, at about 550 bytes for each of its characters. A large file isn't held in memory unless it changes during its search, but whatever comes from a pipe is. So is each string while it's searched, and twice over with `--rules`. A string of over 4 MB is scored by the plain version on one core, so a file that's one string of 200 MB takes 1 to 3 s.
 
