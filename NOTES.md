@@ -1,7 +1,7 @@
 # Notes
 
 ## Open questions about the spec
-None.
+- Should a check fail if `--max-length` leaves out all its hits? The ticket doesn't say. A check used to exit with 0 whenever it printed no line, but here that would break rule 10. So the long lines are left out, and the check still exits with 1. It does so with `--kind` or `--since` too, so that a new leak in a long string can't pass.
 
 ## Rules that must always hold
 1. Every string in the report can be read back from the file at its stated offset and length.
@@ -16,6 +16,8 @@ None.
 10. Without `--kind` or `--since`, a release with an unexcused hit never exits with 0, and one with none never exits with 1. Without `--rules`, nothing exits with 1.
 11. Apart from the name and the list's line number, every line is one that its file's own full report has.
 12. No file's lines mix two versions of it, even if it's rewritten during the check.
+13. A line that's shown with `--max-length` is exactly a line that the same command shows without it.
+14. `--max-length N` never leaves out a string of N characters or fewer.
 
 ## Other rules
 - Any byte but printable ASCII or a tab ends a run, including a newline or a letter outside ASCII. So `/home/josé/src` is reported as `/home/jos` and `/src`.
@@ -40,3 +42,4 @@ None.
 - The list is read before any other file. An `allow` line is refused for the same reasons as a `forbid` line. Spaces at either end of a TEXT are part of it. A line of only blanks is refused, and so are a byte-order mark and a CR with no LF after it, unless that's in a comment.
 - A wide hit includes the zero after its last character, as a wide string does.
 - The list is searched like any other file if it's in the release. If `--rules` is given twice, the last one counts, as with `--since`.
+- `--max-length` goes by the text that the report would have shown, after any overlap is settled. It only drops lines, so a long run still competes in an overlap. If it's given twice, the last one counts, and only that one is compared with the minimum length. Like the minimum, it has to fit in a signed 64-bit number.
