@@ -80,7 +80,7 @@ fn print_report(ranked: Ranking, names: [NameColumn]) {
     report.batches(ranked),
     :in_order,
     0,
-    batch => report.format(ranked, batch, names),
+    batch => report.format(ranked, batch, names, none),
     (edit _, take lines) => io.write_stdout(lines),
   )
 }

@@ -74,8 +74,11 @@ spec fn line_of(finding: Finding, names: [NameColumn]) -> [u8] {
     + "\n".bytes
 }
 
-pub spec fn lines_of(findings: [Finding], names: [NameColumn]) -> [u8] {
-  findings.flat_map(finding => line_of(finding, names))
+// A string has its whole line, or else none if it has more than `max_length` characters.
+pub spec fn lines_of(findings: [Finding], names: [NameColumn], max_length: Int?) -> [u8] {
+  findings.flat_map(finding => {
+    if max_length is some(most) and finding.text.size > most { [] } else { line_of(finding, names) }
+  })
 }
 
 // Lines are formatted on all cores, a batch at a time, so the whole report is never in memory.
@@ -237,6 +240,7 @@ simd fn write_lines(
   ranked: Ranking,
   group: Group,
   names: [NameColumn],
+  max_length: Int?,
   middles: [Label; 4],
   edit prefix: OffsetPrefix,
   edit out: [u8],
@@ -244,14 +248,35 @@ simd fn write_lines(
 ) -> Size {
   proved require group.is_stored(ranked.sections, ranked.pages) and from <= out.size
   proved require every style in 0..4 { middles[style].text() == middle_of(group.score, u8(style)) }
-  claim result <= out.size and out[..result] == (old out)[..from] + lines_of(group.findings, names)
+  claim result <= out.size
+    and out[..result] == (old out)[..from] + lines_of(group.findings, names, max_length)
 
-  // Lines with no name get their own copy of the loop, which is faster.
+  // Lines with no name and no ceiling get their own copy of the loop, which is faster.
   name = names[ranked.origin_of(group).file]
-  if name.is_empty() {
-    write_lines_with([], ranked, group, proof_only(names), middles, edit prefix, edit out, from)
+  if name.is_empty() and max_length is none {
+    write_lines_with(
+      [],
+      ranked,
+      group,
+      proof_only(names),
+      none,
+      middles,
+      edit prefix,
+      edit out,
+      from,
+    )
   } else {
-    write_lines_with(name, ranked, group, proof_only(names), middles, edit prefix, edit out, from)
+    write_lines_with(
+      name,
+      ranked,
+      group,
+      proof_only(names),
+      max_length,
+      middles,
+      edit prefix,
+      edit out,
+      from,
+    )
   }
 }
 
@@ -260,6 +285,7 @@ inline fn write_lines_with(
   ranked: Ranking,
   group: Group,
   names: ProofOnly<List<NameColumn>>,
+  max_length: Int?,
   middles: [Label; 4],
   edit prefix: OffsetPrefix,
   edit out: [u8],
@@ -268,14 +294,15 @@ inline fn write_lines_with(
   proved require group.is_stored(ranked.sections, ranked.pages) and from <= out.size
   proved require names.get(ranked.sections[group.section].origin.file) is some(own) and own == name
   proved require every style in 0..4 { middles[style].text() == middle_of(group.score, u8(style)) }
-  claim result <= out.size and out[..result] == (old out)[..from] + lines_of(group.findings, names)
+  claim result <= out.size
+    and out[..result] == (old out)[..from] + lines_of(group.findings, names, max_length)
 
   (base, page, end) = (ranked.origin_of(group).offset, ranked.page_of(group), group.end)
   var at = from, next = group.start
   spec var done = 0
   while next < end {
     invariant page[next..end] == records_of(group.findings[done..], base)
-    invariant out[..at] == (old out)[..from] + lines_of(group.findings[..done], names)
+    invariant out[..at] == (old out)[..from] + lines_of(group.findings[..done], names, max_length)
 
     proof first_record(page, next, end, group.findings, done, base)
     spec finding = group.findings[done]
@@ -286,6 +313,10 @@ inline fn write_lines_with(
       and header.rule == finding.rule
       and header.char_count == finding.text.size
     prove page[header.text_at..header.text_at + header.char_count] == finding.text
+    next = header.text_at + header.char_count
+    spec done += 1
+    if max_length is some(most) and header.char_count > most { continue }
+
     offset = base + header.start
     if (offset >> low_offset_bits) != prefix.high {
       prefix = OffsetPrefix(offset >> low_offset_bits)
@@ -306,9 +337,7 @@ inline fn write_lines_with(
     spans.copy_in_steps(page, header.text_at, header.char_count, edit out, at)
     out[at + header.char_count] = '\n'
     at += header.char_count + 1
-    next = header.text_at + header.char_count
     prove out[..at] == before + line_of(finding, names)
-    spec done += 1
   }
 
   at
@@ -342,9 +371,9 @@ fn max_size(ranked: Ranking, group: Group, names: [NameColumn], middle_size: Int
   group.end - group.start + Int(group.count) * (name_size + max_growth + middle_size)
 }
 
-pub fn format(ranked: Ranking, batch: [Group], names: [NameColumn]) -> List<u8> {
+pub fn format(ranked: Ranking, batch: [Group], names: [NameColumn], max_length: Int?) -> List<u8> {
   proved require every group in batch { group.is_stored(ranked.sections, ranked.pages) }
-  claim result == lines_of(findings_in(batch), names)
+  claim result == lines_of(findings_in(batch), names, max_length)
 
   var out = List<u8>(), at: Size = 0, prefix = OffsetPrefix(0)
   out.reserve_exact(
@@ -353,15 +382,17 @@ pub fn format(ranked: Ranking, batch: [Group], names: [NameColumn]) -> List<u8> 
   chunks = batch.chunks_by(group => group.score)
   for number, groups in chunks {
     invariant at <= out.size
-      and out[..at] == lines_of(findings_in(chunks[..number].flat_map(chunk => chunk)), names)
+      and out[..at]
+        == lines_of(findings_in(chunks[..number].flat_map(chunk => chunk)), names, max_length)
 
     spec earlier = chunks[..number].flat_map(chunk => chunk)
     middles: [Label; 4] = tables.filled_by(style => middle_columns(groups[0].score, u8(style)))
     middle_size = max(max(middles[0].size, middles[1].size), max(middles[2].size, middles[3].size))
     for i, group in groups {
-      invariant at <= out.size and out[..at] == lines_of(findings_in(earlier + groups[..i]), names)
+      invariant at <= out.size
+        and out[..at] == lines_of(findings_in(earlier + groups[..i]), names, max_length)
 
-      proof one_more_group(earlier + groups[..i], group, names)
+      proof one_more_group(earlier + groups[..i], group, names, max_length)
 
       // Most groups are small, and each is somewhere else in memory.
       if groups.get(i + 3) is some(later) {
@@ -370,7 +401,7 @@ pub fn format(ranked: Ranking, batch: [Group], names: [NameColumn]) -> List<u8> 
       }
 
       out.grow_to(at + max_size(ranked, group, names, middle_size) + columns_room + copy_step, 0)
-      at = write_lines(ranked, group, names, middles, edit prefix, edit out, at)
+      at = write_lines(ranked, group, names, max_length, middles, edit prefix, edit out, at)
     }
   }
 

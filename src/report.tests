@@ -1,9 +1,13 @@
 import ./ranking { Origin, Packer }
 import ./spans { Span }
 
-fn whole_report(take packers: List<Packer>, names: [NameColumn] = [[]]) -> List<u8> {
+fn whole_report(
+  take packers: List<Packer>,
+  names: [NameColumn] = [[]],
+  max_length: Int? = none,
+) -> List<u8> {
   ranked = Ranking.new(packers)
-  batches(ranked).flat_map(batch => format(ranked, batch, names))
+  batches(ranked).flat_map(batch => format(ranked, batch, names, max_length))
 }
 
 fn packed(offset: Size, bytes: [u8], strings: [Span], scores: [Size]) -> Packer {
@@ -99,5 +103,19 @@ test "a string's rule comes after its file's name, and there's room for the long
   expect whole_report([packer], [name_column("app")])
     == strings
       .map(span => "app\t{rule}\t0x{(offset + span.start).hex(8)}\t2\t0\tnoise\tnarrow\taa\n")
+      .join("").bytes
+}
+
+test "a ceiling drops just the longer strings of a group, whichever way they're stored" {
+  (name, max_length) = (each("", "app\t"), each(2, 32, 1022, 1023))
+  sizes: List<Size> = [1024, 2, 33, 1023, 32, 1022, 3]
+  strings = List.filled_by(sizes.size, i => Span { start: i, size: sizes[i], style: 1 })
+  packer = packed(0, "a".repeat(2000), strings, List.filled(sizes.size, 0))
+  expect whole_report([packer], [copy name.bytes], max_length)
+    == strings
+      .filter(span => span.size <= max_length)
+      .map(span => {
+        "{name}0x{span.start.hex(8)}\t{2 * span.size}\t0\tnoise\twide\t{"a".repeat(span.size)}\n"
+      })
       .join("").bytes
 }

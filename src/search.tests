@@ -10,7 +10,7 @@ import ./report { NameColumn }
 with Fs, Disk, FileInfo, FileControl = FakeDisk.new()
 
 fn report_of(ranked: Ranking, names: [NameColumn] = [[]]) -> List<u8> {
-  report.batches(ranked).flat_map(batch => report.format(ranked, batch, names))
+  report.batches(ranked).flat_map(batch => report.format(ranked, batch, names, none))
 }
 
 test "the size of the sections doesn't change the report" (
