@@ -101,6 +101,7 @@ pub fn plain_release_report(
   min_length: Int,
   kinds: [Kind],
   list: Str? = none,
+  max_length: Int? = none,
 ) -> Text {
   known = Set.of(
     previous.flat_map(file => plain_strings(file, min_length).map(run => plain_text(file, run)))
@@ -117,6 +118,7 @@ pub fn plain_release_report(
       text = plain_text(file.bytes, run)
       (score, kind) = (rating.rate(text).score, rating.rate(text).kind)
       if known.has(text) or not kinds.has(kind) { continue }
+      if max_length is some(most) and text.size > most { continue }
       place = "{file.column}{rule}0x{run.start.hex(8)}\t{run.end - run.start}"
       line = "{place}\t{score}\t{kind.name}\t{run.encoding.name}\t{text.utf8_lossy()}\n"
       lines.push((score, line))

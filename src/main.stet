@@ -25,14 +25,18 @@ type Files = List<cli.FileOrDash>
 data Options {
   files: Files,  // the files and folders to search, or - for standard input
   min_length: MinLength = 4,  // the fewest characters in a string
+  max_length: Int?,  // leave out the strings that have more characters than this
   kinds: List<Kind>,  // show only strings of this kind
   since: cli.File?,  // show only the strings that this earlier build didn't have
   rules: cli.File?,  // show only the strings that this list forbids, and exit with 1 if any
 }
+  where max_length is not some(most) or most >= min_length,
+    "--max-length can't be less than the minimum length"
 
 Options is cli.Cli {
   files as "FILE",
   min_length as "-n --min-length N",
+  max_length as "--max-length N",
   kinds as "-k --kind",
   since as "-s --since OLD",
   rules as "--rules LIST"
@@ -75,12 +79,12 @@ fn search_files(options: Options) -> (Ranking, List<NameColumn>) {
 }
 
 // Each batch is written while the next ones are being formatted.
-fn print_report(ranked: Ranking, names: [NameColumn]) {
+fn print_report(ranked: Ranking, names: [NameColumn], max_length: Int?) {
   _ = cores.fold(
     report.batches(ranked),
     :in_order,
     0,
-    batch => report.format(ranked, batch, names, none),
+    batch => report.format(ranked, batch, names, max_length),
     (edit _, take lines) => io.write_stdout(lines),
   )
 }
@@ -88,10 +92,11 @@ fn print_report(ranked: Ranking, names: [NameColumn]) {
 fn main() -> u8 {
   options = cli.read<Options>("readable") catch e { return cli.report(e) }
   (ranked, names) = search_files(options) catch e { return io.report(2, "readable: {e}") }
-  print_report(ranked, names) catch e {
+  print_report(ranked, names, options.max_length) catch e {
     if e.reason is :closed { return closed_pipe_code }
     return io.report(3, "readable: the report is incomplete: {e}")
   }
 
+  // This counts the strings that --max-length left out, so that it can't make a check pass.
   if options.rules is none or ranked.groups.is_empty() { 0 } else { 1 }
 }
