@@ -1,7 +1,7 @@
 # Notes
 
 ## Open questions about the spec
-- Should a check fail if `--max-length` leaves out all its hits? The ticket doesn't say. A check used to exit with 0 whenever it printed no line, but here that would break rule 10. So the long lines are left out, and the check still exits with 1. It does so with `--kind` or `--since` too, so that a new leak in a long string can't pass.
+- Should a check fail if `--max-length` leaves out all its hits? The ticket doesn't say. A check used to exit with 0 whenever it printed no line, but here that would break rule 10. So the long lines are left out, and the check still exits with 1, and says why on standard error. It does so with `--kind` or `--since` too, so that a new leak in a long string can't pass.
 
 ## Rules that must always hold
 1. Every string in the report can be read back from the file at its stated offset and length.

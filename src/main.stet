@@ -78,25 +78,30 @@ fn search_files(options: Options) -> (Ranking, List<NameColumn>) {
   (ranked, names)
 }
 
-// Each batch is written while the next ones are being formatted.
-fn print_report(ranked: Ranking, names: [NameColumn], max_length: Int?) {
-  _ = cores.fold(
+// Returns the report's size. Each batch is written while the next ones are being formatted.
+fn print_report(ranked: Ranking, names: [NameColumn], max_length: Int?) -> Int {
+  cores.fold(
     report.batches(ranked),
     :in_order,
     0,
     batch => report.format(ranked, batch, names, max_length),
-    (edit _, take lines) => io.write_stdout(lines),
+    (edit size, take lines) => {
+      io.write_stdout(lines)
+      size += lines.size
+    },
   )
 }
 
 fn main() -> u8 {
   options = cli.read<Options>("readable") catch e { return cli.report(e) }
   (ranked, names) = search_files(options) catch e { return io.report(2, "readable: {e}") }
-  print_report(ranked, names, options.max_length) catch e {
+  report_size = print_report(ranked, names, options.max_length) catch e {
     if e.reason is :closed { return closed_pipe_code }
     return io.report(3, "readable: the report is incomplete: {e}")
   }
 
   // This counts the strings that --max-length left out, so that it can't make a check pass.
-  if options.rules is none or ranked.groups.is_empty() { 0 } else { 1 }
+  if options.rules is none or ranked.groups.is_empty() { return 0 }
+  if report_size > 0 { return 1 }
+  io.report(1, "readable: the check failed, but --max-length left out every line")
 }

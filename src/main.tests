@@ -561,6 +561,11 @@ test "--max-length works on a folder, with --kind and --since" with scenarios {
   })
 }
 
+const failing_with_no_line = CommandResult {
+  exit_code: 1,
+  stderr: "readable: the check failed, but --max-length left out every line\n",
+}
+
 test "--max-length keeps a check's short lines, and never makes it pass" with scenarios {
   app = between_zeros([
     "DEBUG: cache miss",
@@ -576,8 +581,8 @@ test "--max-length keeps a check's short lines, and never makes it pass" with sc
     check = "dist --rules list.txt --max-length"
     expect run_command("{check} 20") == failing_with(lines)
     expect run_command("{check} 16") == failing_with(lines[1..])
-    expect run_command("{check} 12") == CommandResult { exit_code: 1 }
-    expect run_command("{check} 12 --kind path") == CommandResult { exit_code: 1 }
+    expect run_command("{check} 12") == failing_with_no_line
+    expect run_command("{check} 12 --kind path") == failing_with_no_line
     expect run_command("{check} 12 --since dist") == CommandResult {}
   })
 }
