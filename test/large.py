@@ -63,6 +63,11 @@ with open("app", "rb") as app:
 # Letters and zeros at random are dense with wide runs and overlaps.
 check(bytes(rng.choices(b"\0\0\0\0eatn/ \1", k=3_000_000)))
 
+# A ceiling only drops lines, even if it empties whole batches of them.
+rows = report(planted)
+for most in [4, 10, len(PATH)]:
+    assert report(planted, "--max-length", str(most)) == [row for row in rows if len(row[5]) <= most]
+
 # All cores collect the same texts at once, and --since shows just the lines whose text isn't one.
 names = [b"%x" % rng.getrandbits(16) * rng.randrange(1, 30) for _ in range(100_000)]
 previous, current = (b"\n".join(rng.choices(names, k=150_000)) for _ in range(2))

@@ -57,3 +57,8 @@ for encoding in ["ascii", "utf-16-le"]:
         file.write(text.encode(encoding))
     assert check("app", nested + ["allow " + "a" * 502]) == []
     assert check("app", nested + ["allow " + "a" * 501]) == [("app", 499, 0, text)]
+
+    # Leaving that string out doesn't make the check pass.
+    command = [os.environ["PROGRAM"], "app", "--rules", "list", "--max-length", str(len(text) - 1)]
+    result = subprocess.run(command, capture_output=True, timeout=60)
+    assert (result.returncode, result.stdout) == (1, b"") and b"--max-length" in result.stderr
