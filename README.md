@@ -4,9 +4,11 @@ Pulls the real messages out of a compiled file, in narrow or wide characters, an
 
 Build it with `stet release -o out/readable`, and put out/ on your PATH.
 
-    readable FILE... [--rules LIST] [--since OLD] [--kind words|path|noise]... [--min-length N]
+    readable FILE... [--rules LIST] [--since OLD] [--kind words|path|noise]... [--min-length N] [--max-length N]
 
 FILE and OLD may be folders, which mean every regular file under them, and no link. A lone FILE may be `-`, for standard input. A string has at least 4 characters, unless `--min-length` says otherwise.
+
+Scores grow with length, so tables and texts that run together may fill the top of a report. `--max-length N` leaves out each string of more than N characters, whole, whether it's narrow or wide. The other lines stay as they are. N is at least the minimum length, and there's no ceiling without it.
 
 ## Try it
 ```console
@@ -22,6 +24,9 @@ $ readable v2.bin --since v1.bin
 0x00000032	24	70	path	wide	C:\Users\ann
 $ readable v2.bin --kind path
 0x00000032	24	70	path	wide	C:\Users\ann
+$ readable v2.bin --max-length 12
+0x00000032	24	70	path	wide	C:\Users\ann
+0x00000015	11	0	noise	narrow	AWAVAUATUSH
 ```
 The columns are the offset, the length in bytes, the score, the kind, the encoding and the text, with a tab between them. The best score comes first, and equal scores are in the order of the file.
 
@@ -34,15 +39,15 @@ dist/v2.bin	1	0x00000003	17	77	words	narrow	DEBUG: cache miss
 dist/v2.bin	2	0x00000032	24	70	path	wide	C:\Users\ann
 1
 ```
-The list has lines of `forbid TEXT` and `allow TEXT`, and skips empty lines and those that begin with `#`. A TEXT is taken literally, has only printable ASCII and tabs, and is at least the minimum length. A *hit* is a place where a file has a forbidden TEXT, narrow or wide, ignoring case. It's excused only if it lies wholly inside one place that has an allowed TEXT. The report keeps the strings that hold a byte of an unexcused hit, each with the list's first line that has one there. `--kind` and `--since` then drop lines as usual.
+The list has lines of `forbid TEXT` and `allow TEXT`, and skips empty lines and those that begin with `#`. A TEXT is taken literally, has only printable ASCII and tabs, and is at least the minimum length. A *hit* is a place where a file has a forbidden TEXT, narrow or wide, ignoring case. It's excused only if it lies wholly inside one place that has an allowed TEXT. The report keeps the strings that hold a byte of an unexcused hit, each with the list's first line that has one there. `--kind` and `--since` then drop lines as usual. So does `--max-length`, but it never makes a check pass: if it leaves out every line, the command says so on standard error, and still exits with 1.
 
 With several arguments, a folder or `--rules`, each line begins with its file's name, in which a tab, newline or backslash is written `\t`, `\n` or `\\`. Equal scores go by name, and then by offset.
 
 ## Exit codes
 | Code | When |
 |-|-|
-| 0 | `--rules` left no line, or wasn't given |
-| 1 | `--rules` left a line |
+| 0 | `--rules` left no line, even before `--max-length`, or wasn't given |
+| 1 | `--rules` left a line, even if `--max-length` then left it out |
 | 2 | an option or the list is wrong, the list forbids nothing or has no file to check, or a file or folder can't be read or keeps changing. There's no report |
 | 3 | the report couldn't be written |
 | 141 | the report's reader has gone, as after `head`. There's no message |
@@ -54,7 +59,7 @@ The file is read in sections of about 512 KB, cut where no run crosses, and each
 3. **Compare**, for `--since` (src/comparison.stet). Texts are looked up in hash tables of the previous build's. A hash alone never decides, unless no other text can have it.
 4. **Check**, for `--rules` (src/hits.stet). One automaton (src/matcher.stet) looks for all the list's texts in the runs of step 1, so settling an overlap can't hide a hit.
 5. **Score** (src/rating.stet is the plain version, and src/rater.stet does a whole section at once). Pairs of characters earn points for being commoner in real messages than in machine code and random bytes, and a path earns more on top. Anything under 12 is noise. scripts/learn_pairs.py made the table of pairs, from git, bash, gdb, curl, ssh, make, tar, and the libraries of C, Python, Perl, GTK and OpenSSL.
-6. **Pack** (src/ranking.stet and src/records.stet). The section's strings are kept in a group for each score. At the end the groups are ranked, and printed.
+6. **Pack** (src/ranking.stet and src/records.stet). The section's strings are kept in a group for each score. At the end the groups are ranked, and printed (src/report.stet). Only then does `--max-length` drop lines.
 
 The score is a guess, and knows English and x86-64 best. Short abbreviations such as `libc.so.6`, and bare keys, count as noise, so noise is listed last and not hidden.
 
@@ -77,7 +82,7 @@ These times are on four cores, for 1.9 GB of real programs with 17.8 million str
 
 With 2 GB of programs cut into 50,000 files, checking a list of 500 lines takes 1.3 s and 30 MB, and the full report 1 s and 460 MB.
 
-Memory goes to the texts that are reported, to the previous build's texts, and to the list, at about 550 bytes for each of its characters. A large file isn't held in memory unless it changes during its search, but whatever comes from a pipe is. So is each string while it's searched, and twice over with `--rules`. A string of over 4 MB is scored by the plain version on one core, so a file that's one string of 200 MB takes 1 to 3 s.
+Memory goes to the texts that are reported or that `--max-length` leaves out, to the previous build's texts, and to the list, at about 550 bytes for each of its characters. A large file isn't held in memory unless it changes during its search, but whatever comes from a pipe is. So is each string while it's searched, and twice over with `--rules`. A string of over 4 MB is scored by the plain version on one core, so a file that's one string of 200 MB takes 1 to 3 s.
 
 ## What's proved, and what's tested
 The proofs are about the code that ships, vectors included, and cover the calls that return. That the command never panics is only tested. The lemmas are in src/proofs/.
@@ -87,13 +92,13 @@ Proved of each section of a file (`Searcher.search` states most of these togethe
 - Each string reads back at its offset and length, and no byte is in two.
 - The better reading wins an overlap, by the rule in NOTES.md, and the loser gives up just one character. The other reading's words and paths never score over 8 more in all, so an overlap never leaves only noise where there could be a real string. These claims share the plain score with the code, and assume that it returns.
 - `--since` keeps exactly the strings whose text isn't among those collected from the previous build, even if long texts have the same hash. Collecting a section adds just its strings' texts, and no two short texts have one hash.
-- Each string is of a kind that was asked for, and whatever is called noise scores less than all words and paths. Without `--kind` or `--rules`, nothing but `--since` leaves a string out.
+- Each string is of a kind that was asked for, and whatever is called noise scores less than all words and paths. Without `--kind` or `--rules`, nothing but `--since` keeps a string from being ranked.
 - Any text of the minimum length has a byte in some string, so an overlap can't leave a hit with no line to be reported on. `--rules` only chooses among the strings. That it chooses the right ones is only tested.
 
 Proved of the files, the list and the report:
 - The sections hold each byte once and cut no run, and a section's strings are just those that the whole file has there. A section that's read from disk has the right bytes, if the file doesn't change meanwhile.
 - Packing and ranking keep each string once, with its own score and text. Higher scores come first, and equal ones go by their file's number, then by their section's offset and then in the section's order.
-- The report's batches have one line for each ranked string, in order, with its offset, length, score, kind, encoding and text. If its file has a name column, that comes first, and then any line number from the list.
+- The report's batches have one line for each ranked string, in order, with its offset, length, score, kind, encoding and text. If its file has a name column, that comes first, and then any line number from the list. A ceiling drops the lines of just the strings that have more characters than it, and changes no other line.
 - A name's column has just one tab and no newline, whatever the name is.
 - A list that's accepted forbids something, and each text that was read from it is printable and at least the minimum length. Reading its lines is only tested.
 
@@ -104,6 +109,7 @@ Checked at run time:
 Only tested:
 - The code that joins those parts: reading the options, giving each section to just one core along with its file and offset, and writing the batches in order. The whole report is compared with that of a plain version of the command (src/helpers.tests), which shares only the plain score with it. The built program is compared with regular expressions on 35 MB.
 - Finding the hits, excusing them, and the exit code. A check's report and code are compared with those of a plain version that tries each line of the list at each offset. The built program is run on 50,000 files and 2 GB, with a list of 500 lines.
+- That `--max-length` is refused below the minimum, becomes the report's ceiling, and never changes a check's exit code.
 - Which files a folder has, their names, escapes and order, and that one which can't be read stops the report.
 - That scoring a section at once gives the plain version's scores and kinds, and that `--kind` leaves out no string of a kind that was asked for. `--kind path` is compared with the paths in the full report.
 - That a file which changes during the search, in either build, is searched again, so that its lines don't mix two versions.
