@@ -85,34 +85,38 @@ With 2 GB of programs cut into 50,000 files, checking a list of 500 lines takes 
 Memory goes to the texts that are reported or that `--max-length` leaves out, to the previous build's texts, and to the list, at about 550 bytes for each of its characters. A large file isn't held in memory unless it changes during its search, but whatever comes from a pipe is. So is each string while it's searched, and twice over with `--rules`. A string of over 4 MB is scored by the plain version on one core, so a file that's one string of 200 MB takes 1 to 3 s.
 
 ## What's proved, and what's tested
-The proofs are about the code that ships, vectors included, and cover the calls that return. That the command never panics is only tested. The lemmas are in src/proofs/.
+The proofs are about the code that ships, vectors included. The lemmas are in src/proofs/. Each proof covers one part of the command, and the code that joins the parts is only tested. So are the scores, that the command never panics, and **whether a check with `--rules` passes or fails**.
 
-Proved of each section of a file (`Searcher.search` states most of these together):
-- The candidates are exactly those of a plain scan: every run that's long enough and can't be made longer, and nothing else.
+Proved of finding the strings:
+- The scan finds exactly what a plain scan would: every run that's long enough and can't be made longer.
 - Each string reads back at its offset and length, and no byte is in two.
-- The better reading wins an overlap, by the rule in NOTES.md, and the loser gives up just one character. The other reading's words and paths never score over 8 more in all, so an overlap never leaves only noise where there could be a real string. These claims share the plain score with the code, and assume that it returns.
-- `--since` keeps exactly the strings whose text isn't among those collected from the previous build, even if long texts have the same hash. Collecting a section adds just its strings' texts, and no two short texts have one hash.
-- Each string is of a kind that was asked for, and whatever is called noise scores less than all words and paths. Without `--kind` or `--rules`, nothing but `--since` keeps a string from being ranked.
-- Any text of the minimum length has a byte in some string, so an overlap can't leave a hit with no line to be reported on. `--rules` only chooses among the strings. That it chooses the right ones is only tested.
+- Reading a file in sections gives the same strings as reading it whole, if the file doesn't change meanwhile.
+- The better reading wins an overlap, by the rule in NOTES.md, and the loser gives up just one character. So an overlap never leaves only noise where there could be words or a path. This takes the plain score as given.
+- An overlap never hides all of a text that has the minimum length. So every hit has a string that it could be reported on.
 
-Proved of the files, the list and the report:
-- The sections hold each byte once and cut no run, and a section's strings are just those that the whole file has there. A section that's read from disk has the right bytes, if the file doesn't change meanwhile.
-- Packing and ranking keep each string once, with its own score and text. Higher scores come first, and equal ones go by their file's number, then by their section's offset and then in the section's order.
-- The report's batches have one line for each ranked string, in order, with its offset, length, score, kind, encoding and text. If its file has a name column, that comes first, and then any line number from the list. A ceiling drops the lines of just the strings that have more characters than it, and changes no other line.
-- A name's column has just one tab and no newline, whatever the name is.
-- A list that's accepted forbids something, and each text that was read from it is printable and at least the minimum length. Reading its lines is only tested.
+Proved of choosing among them:
+- `--since` drops exactly the strings whose whole text was also a string in what was read of the previous build. Two different texts are never taken for one.
+- `--kind` lets through only the kinds that were asked for, and `--rules` never adds a string.
+- Without `--kind` or `--rules`, only `--since` and `--max-length` leave a string out.
+- `--max-length N` drops just the lines of strings that have more than N characters, and changes no other line.
+- A list is accepted only if it forbids something, and each text that was read from it is printable and has the minimum length. Reading its lines is only tested.
+
+Proved of the report:
+- Each string that's kept has one line, with its own offset, length, score, kind, encoding and text. Its file's name comes first, if names are shown, and then any line number from the list.
+- Higher scores come first, and all noise is below all words and paths. Equal scores go by file and then by offset. That the files are in the order of their names is only tested.
+- No tab or newline in a file's name can add a column or a line.
 
 Checked at run time:
 - For `--kind path`, that the paths were found in the order of their strings.
 - That every core hashed the previous build's texts with the same seed.
 
 Only tested:
-- The code that joins those parts: reading the options, giving each section to just one core along with its file and offset, and writing the batches in order. The whole report is compared with that of a plain version of the command (src/helpers.tests), which shares only the plain score with it. The built program is compared with regular expressions on 35 MB.
+- The code that joins the parts: reading the options, searching each section of both builds just once and at its right offset, and writing the lines out in order. The whole report is compared with that of a plain version of the command (src/helpers.tests), which shares only the plain score with it. The built program is compared with regular expressions on 35 MB.
 - Finding the hits, excusing them, and the exit code. A check's report and code are compared with those of a plain version that tries each line of the list at each offset. The built program is run on 50,000 files and 2 GB, with a list of 500 lines.
 - That `--max-length` is refused below the minimum, becomes the report's ceiling, and never changes a check's exit code.
 - Which files a folder has, their names, escapes and order, and that one which can't be read stops the report.
 - That scoring a section at once gives the plain version's scores and kinds, and that `--kind` leaves out no string of a kind that was asked for. `--kind path` is compared with the paths in the full report.
-- That a file which changes during the search, in either build, is searched again, so that its lines don't mix two versions.
+- That a file which changes during the search, in either build, is searched again, so that its lines don't mix two versions. A change can be missed if it's made through a memory mapping, or if the file also grows and its time is put back, and a check may then pass wrongly (REVIEWS.md).
 - That the scores tell messages and paths from noise.
 - What makes a path: each root, each character that may come before one, and each size of extension.
 - That a path behind `-I`, `-L` or `\\?\` earns what it would after a space, and that prefixes which are only like those don't count.
