@@ -1,8 +1,5 @@
 # Notes
 
-## Open questions about the spec
-- Should a check fail if `--max-length` leaves out all its hits? The ticket doesn't say. A check used to exit with 0 whenever it printed no line, but here that would break rule 10. So the long lines are left out, and the check still exits with 1, and says why on standard error. It does so with `--kind` or `--since` too, so that a new leak in a long string can't pass.
-
 ## Rules that must always hold
 1. Every string in the report can be read back from the file at its stated offset and length.
 2. No byte is claimed by two strings.
@@ -18,6 +15,7 @@
 12. No file's lines mix two versions of it, even if it's rewritten during the check.
 13. A line that's shown with `--max-length` is exactly a line that the same command shows without it.
 14. `--max-length N` never leaves out a string of N characters or fewer.
+15. `--max-length` never changes a check's exit code, and standard error says so when it leaves out every line.
 
 ## Other rules
 - Any byte but printable ASCII or a tab ends a run, including a newline or a letter outside ASCII. So `/home/josé/src` is reported as `/home/jos` and `/src`.
