@@ -602,3 +602,45 @@ test "--max-length prints what the plain version does" (
     }
   })
 }
+
+const clean = "\0cannot open file\0"
+const leak = "\0DEBUG: cache miss\0cannot open file\0"
+
+fn leak_line(name: Str) -> Text {
+  "{name}\t1\t0x00000001\t17\t77\twords\tnarrow\tDEBUG: cache miss"
+}
+
+fn with_releases(scene: fn()) {
+  files = [
+    ("list.txt", "forbid debug:\n"),
+    ("notes.bin", leak),
+    ("releases/v1/app", clean),
+    ("releases/v2/app", leak),
+    ("releases/v2/.keep", ""),
+    ("releases/v1-rc/app", leak),
+  ]
+  with_files(files, scene)
+}
+
+test "a check is refused if --since names or holds what's to be checked" with scenarios {
+  with_releases(() => {
+    for (arguments, name) in [
+      ("releases/v2 --since releases", "releases/v2"),
+      ("notes.bin ./releases/v1/app --since releases/v2/../v1/", "./releases/v1/app"),
+      ("notes.bin --since ./notes.bin", "notes.bin"),
+    ] {
+      expect run_command("{arguments} --rules list.txt")
+        == refused("--since names or holds \"{name}\", so nothing in that could be new")
+    }
+  })
+}
+
+test "--since may lie beside or under the release, and may hold it without --rules" with scenarios {
+  with_releases(() => {
+    expect run_command("releases/v1-rc --since releases/v1 --rules list.txt")
+      == failing_with([leak_line("releases/v1-rc/app")])
+    expect run_command("releases --since releases/v1 --rules list.txt")
+      == failing_with([leak_line("releases/v1-rc/app"), leak_line("releases/v2/app")])
+    expect run_command("releases/v2 --since releases") == CommandResult {}
+  })
+}
