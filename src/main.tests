@@ -1,4 +1,5 @@
 // These tests run the real main on a simulated machine.
+import file_details
 import server/scenarios { CommandResult, run_command, start_command, write_file }
 import ./helpers {
   NamedFile, Piece, ShortLength, dense_file_and_list, file_of, path_like_texts,
@@ -642,5 +643,52 @@ test "--since may lie beside or under the release, and may hold it without --rul
     expect run_command("releases --since releases/v1 --rules list.txt")
       == failing_with([leak_line("releases/v1-rc/app"), leak_line("releases/v2/app")])
     expect run_command("releases/v2 --since releases") == CommandResult {}
+  })
+}
+
+// Ways to name what `with_releases` and `add_other_names` make, and where each one leads.
+table Name    | spelling: Str             | place: Str {
+  top         | "releases"                | "releases/"
+  slash       | "./releases//"            | "releases/"
+  above_link  | "current/.."              | "releases/"
+  previous    | "releases/v1"             | "releases/v1/"
+  longer_name | "releases/v1-rc"          | "releases/v1-rc/"
+  release     | "releases/v2"             | "releases/v2/"
+  whole_path  | "/here/releases/v1/../v2" | "releases/v2/"
+  link        | "current"                 | "releases/v2/"
+  file        | "releases/v2/app"         | "releases/v2/app/"
+  below_link  | "current/app"             | "releases/v2/app/"
+  link_out    | "releases/v1/notes"       | "notes.bin/"
+  outside     | "notes.bin"               | "notes.bin/"
+  hard_link   | "twin"                    | "twin/"
+}
+
+fn add_other_names() {
+  scenarios.main_host().run_function(() => {
+    file_details.make_symlink("releases/v2", "current")
+    file_details.make_symlink("../../notes.bin", "releases/v1/notes")
+    file_details.make_hard_link("releases/v2/app", "twin")
+  })
+}
+
+fn Name.has_leak(self) -> Bool { self is not :previous }
+
+test "a check passes a leak only if some other file had it, however the two are named"
+    with scenarios {
+  (checked, since) = (each(Name.all), each(Name.all))
+  with_releases(() => {
+    add_other_names()
+    write_file("first", clean)
+    expected = if checked.place.starts_with(since.place) {
+      2
+    } else {
+      Int(checked.has_leak() and not since.has_leak())
+    }
+
+    for before in ["", "first"] {
+      result = run_command("{before} {checked.spelling} --since {since.spelling} --rules list.txt")
+      expect result.exit_code == expected and (result.stdout != "") == (expected == 1)
+      expect result.stderr.contains("--since") == (expected == 2)
+    }
   })
 }
