@@ -16,6 +16,7 @@
 13. A line that's shown with `--max-length` is exactly a line that the same command shows without it.
 14. `--max-length N` never leaves out a string of N characters or fewer.
 15. `--max-length` never changes a check's exit code, and standard error says so when it leaves out every line.
+16. A check never passes because `--since` named or held the release.
 
 ## Other rules
 - Any byte but printable ASCII or a tab ends a run, including a newline or a letter outside ASCII. So `/home/josé/src` is reported as `/home/jos` and `/src`.

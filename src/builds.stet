@@ -38,6 +38,19 @@ fn files_under(folder: Argument) -> List<Listed> {
 // If there's nothing there, opening it says why.
 fn Argument.stat(self) -> io.Stat { io.stat(@path) else io.open(@path).stat() }
 
+// It has none if it's missing, if it's a pipe from the shell, or if it's open but has been removed.
+fn Argument.has_real_path(self) -> Bool {
+  _ = io.real_path(@path) catch io.Error { reason: :missing, .. } { return false }
+  true
+}
+
+// Whether it leads to the same place as `other`, or to one below that. A hard link is another
+// place.
+pub fn Argument.is_within(self, other: Argument) -> Bool {
+  if @has_real_path() and other.has_real_path() { return io.is_within(@path, other.path) }
+  io.is_same_file(@path, other.path)
+}
+
 fn files_of(argument: Argument) -> List<Listed> {
   stat = argument.stat()
   if stat.kind is :folder { return files_under(argument) }

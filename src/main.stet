@@ -44,9 +44,15 @@ Options is cli.Cli {
 
 fn argument_of(file: cli.File) -> Argument { Argument { text: file.text(), path: file.path() } }
 
-fn find_build(files: Files) -> Build {
-  named = files.filter_map(file => file.file())
-  if named.is_empty() { :one(input.open_stdin()) } else { builds.find(named.map(argument_of)) }
+fn find_build(options: Options) -> Build {
+  named = options.files.filter_map(file => file.file()).map(argument_of)
+  if options.rules is not none and options.since.map(argument_of) is some(previous) {
+    for argument in named {
+      if argument.is_within(previous) { fail rules.Refusal.within_previous(argument.text) }
+    }
+  }
+
+  if named.is_empty() { :one(input.open_stdin()) } else { builds.find(named) }
 }
 
 fn name_columns(build: Build, options: Options) -> List<NameColumn> {
@@ -63,7 +69,7 @@ fn read_list(file: cli.File, min_length: MinLength) -> Checker {
 
 fn search_files(options: Options) -> (Ranking, List<NameColumn>) {
   checker = options.rules.map(file => read_list(file, options.min_length))
-  build = find_build(options.files)
+  build = find_build(options)
   if checker is not none and build is :many([]) { fail rules.Refusal.nothing_to_check }
 
   names = name_columns(build, options)

@@ -584,7 +584,8 @@ test "--max-length keeps a check's short lines, and never makes it pass" with sc
     expect run_command("{check} 16") == failing_with(lines[1..])
     expect run_command("{check} 12") == failing_with_no_line
     expect run_command("{check} 12 --kind path") == failing_with_no_line
-    expect run_command("{check} 12 --since dist") == CommandResult {}
+    write_file("old/app", app)
+    expect run_command("{check} 12 --since old") == CommandResult {}
   })
 }
 
@@ -631,7 +632,7 @@ test "a check is refused if --since names or holds what's to be checked" with sc
       ("notes.bin --since ./notes.bin", "notes.bin"),
     ] {
       expect run_command("{arguments} --rules list.txt")
-        == refused("--since names or holds \"{name}\", so nothing in that could be new")
+        == refused("--since names or holds {name}, so nothing in that could be new")
     }
   })
 }

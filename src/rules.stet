@@ -16,7 +16,11 @@ pub table Fault | message: LogLine {
 }
 
 // Why a check could pass without having looked for what was meant.
-pub type Refusal = line(LineNumber, Fault) | nothing_forbidden | nothing_to_check
+pub type Refusal =
+  | line(LineNumber, Fault)
+  | nothing_forbidden
+  | nothing_to_check
+  | within_previous(Text)
 
 pub Refusal is Shown {
   fn text(self) -> LogLine {
@@ -24,6 +28,7 @@ pub Refusal is Shown {
       :line(number, fault) => "line {number} of the list: {fault.message}"
       :nothing_forbidden => "the list forbids nothing"
       :nothing_to_check => "there's no file to check"
+      :within_previous(name) => "--since names or holds {name}, so nothing in that could be new"
     }
   }
 }

@@ -27,10 +27,17 @@ expect_text out 'wide'
 cat app | "$PROGRAM" - | diff out -
 cat app | "$PROGRAM" /dev/stdin | diff out -
 
+# Such a pipe lies in no folder, but it may still be what --since names. So may a removed file.
+echo 'forbid message' > list
+expect_exit 1 sh -c 'cat app | "$PROGRAM" /dev/fd/0 --since list --rules list'
+expect_exit 0 sh -c 'cat app | "$PROGRAM" app --since /dev/fd/0 --rules list'
+cp app removed
+expect_exit 2 sh -c '{ rm removed; "$PROGRAM" /dev/fd/3 --since /dev/fd/3 --rules list; } 3< removed'
+expect_text err --since
+
 if [ -w /dev/full ]; then
   expect_exit 3 sh -c '"$PROGRAM" app > /dev/full'
   expect_text err 'the report is incomplete'
-  echo 'forbid message' > list
   expect_exit 3 sh -c '"$PROGRAM" app --rules list > /dev/full'
 fi
 
