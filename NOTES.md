@@ -16,7 +16,7 @@
 13. A line that's shown with `--max-length` is exactly a line that the same command shows without it.
 14. `--max-length N` never leaves out a string of N characters or fewer.
 15. `--max-length` never changes a check's exit code, and standard error says so when it leaves out every line.
-16. A check never passes because `--since` named or held the release.
+16. A check never passes because `--since` named or held the release, or because a pipe was empty.
 
 ## Other rules
 - Any byte but printable ASCII or a tab ends a run, including a newline or a letter outside ASCII. So `/home/josé/src` is reported as `/home/jos` and `/src`.
@@ -37,7 +37,7 @@
 - A link or a pipe that's named as an argument is read, even if it's also under a folder that's named. Only those that are found under a folder are skipped.
 - Names are compared as they're spelled, so `app` and `./app` are both searched, and `app app` counts as several arguments. A name's bytes are printed as they are, apart from the three escapes, even if they aren't UTF-8.
 - A file that's removed after its folder was listed is one that can't be read. If several can't be read, just one is named.
-- A folder with no files is refused only with `--rules`, and only if no other argument has a file. An empty file counts as a file. For `--since`, a folder with no files makes every text new.
+- A folder with no files is refused only with `--rules`, and only if no other argument has a file. An empty file counts as a file, and so does a device such as `/dev/null`, unless it comes as `-`. For `--since`, a folder with no files or an empty pipe makes every text new.
 - The list is read before any other file. An `allow` line is refused for the same reasons as a `forbid` line. Spaces at either end of a TEXT are part of it. A line of only blanks is refused, and so are a byte-order mark and a CR with no LF after it, unless that's in a comment.
 - A wide hit includes the zero after its last character, as a wide string does.
 - The list is searched like any other file if it's in the release. If `--rules` is given twice, the last one counts, as with `--since`.

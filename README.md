@@ -41,7 +41,7 @@ dist/v2.bin	2	0x00000032	24	70	path	wide	C:\Users\ann
 ```
 The list has lines of `forbid TEXT` and `allow TEXT`, and skips empty lines and those that begin with `#`. A TEXT is taken literally, has only printable ASCII and tabs, and is at least the minimum length. A *hit* is a place where a file has a forbidden TEXT, narrow or wide, ignoring case. It's excused only if it lies wholly inside one place that has an allowed TEXT. The report keeps the strings that hold a byte of an unexcused hit, each with the list's first line that has one there. `--kind` and `--since` then drop lines as usual. So does `--max-length`, but it never makes a check pass: if it leaves out every line, the command says so on standard error, and still exits with 1.
 
-A check is refused if a FILE is OLD or lies under it, since none of its texts could be new. That goes by where the names lead once links, `.` and `..` are followed, so a copy or a hard link is another file, and `-` isn't compared. OLD may lie under a FILE.
+A check is refused if a FILE is OLD or lies under it, since none of its texts could be new. That goes by where the names lead once links, `.` and `..` are followed, so a copy or a hard link is another file, and `-` isn't compared. OLD may lie under a FILE. A check is also refused if `-`, or a FILE that's a pipe, gives no bytes, as when the command before it has failed.
 
 With several arguments, a folder or `--rules`, each line begins with its file's name, in which a tab, newline or backslash is written `\t`, `\n` or `\\`. Equal scores go by name, and then by offset.
 
@@ -50,7 +50,7 @@ With several arguments, a folder or `--rules`, each line begins with its file's 
 |-|-|
 | 0 | `--rules` left no line, even before `--max-length`, or wasn't given |
 | 1 | `--rules` left a line, even if `--max-length` then left it out |
-| 2 | an option or the list is wrong, the list forbids nothing or has no file to check, `--since` holds what's to be checked, or a file or folder can't be read or keeps changing. There's no report |
+| 2 | an option or the list is wrong, the list forbids nothing or has no file to check, `--since` holds what's to be checked, a pipe to be checked is empty, or a file or folder can't be read or keeps changing. There's no report |
 | 3 | the report couldn't be written |
 | 141 | the report's reader has gone, as after `head`. There's no message |
 

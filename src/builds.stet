@@ -2,9 +2,10 @@
 import io
 import system
 import ./input { Input }
+import ./rules { Refusal }
 
-// A file or a folder, and how the command line spelled it.
-pub data Argument { text: Text, path: Path }
+// A file or a folder, how the command line spelled it, and whether --rules is to check it.
+pub data Argument { text: Text, path: Path, is_checked: Bool = false }
 
 // One file that was named alone, or else any number of them, in the order of their names.
 pub type Build = one(Input) | many(List<Listed>)
@@ -16,12 +17,22 @@ pub type Listed {
   pub readonly size: Int,
   argument: Path,
   below: Text?,
+  needs_bytes: Bool = false,
+}
+
+// A stream is empty if the command that should have filled it has failed, so no check may pass it.
+fn refuse_if_empty(take file: Input, name: Str, needs_bytes: Bool) -> Input {
+  if needs_bytes and file is :loaded([]) { fail Refusal.empty_stream(name) }
+  file
 }
 
 pub fn Listed.open(self) -> Input {
   // A Folder follows no link, even one that has been put there since it was listed.
-  below = @below else return input.open(@argument)
-  input.of_file(io.Folder.open_to_read(@argument).open(below))
+  if @below is some(below) {
+    return input.of_file(io.Folder.open_to_read(@argument).open(below))
+  }
+
+  refuse_if_empty(input.open(@argument), system.decode_file_name(@name), @needs_bytes)
 }
 
 fn files_under(folder: Argument) -> List<Listed> {
@@ -51,11 +62,13 @@ pub fn Argument.is_within(self, other: Argument) -> Bool {
   io.is_same_file(@path, other.path)
 }
 
+fn Argument.needs_bytes(self, stat: io.Stat) -> Bool { @is_checked and stat.kind is :pipe }
+
 fn files_of(argument: Argument) -> List<Listed> {
   stat = argument.stat()
   if stat.kind is :folder { return files_under(argument) }
-  name = system.raw_name_bytes(argument.text)
-  [Listed { name, size: stat.size, argument: argument.path, below: none }]
+  (name, needs_bytes) = (system.raw_name_bytes(argument.text), argument.needs_bytes(stat))
+  [Listed { name, size: stat.size, argument: argument.path, below: none, needs_bytes }]
 }
 
 // Returns the files by name in byte order, with each name once.
@@ -69,6 +82,12 @@ fn list(arguments: [Argument]) -> List<Listed> {
 }
 
 pub fn find(arguments: [Argument]) -> Build {
-  if arguments is [only] and only.stat().kind is not :folder { return :one(input.open(only.path)) }
-  :many(list(arguments))
+  [only] = arguments else return :many(list(arguments))
+  stat = only.stat()
+  if stat.kind is :folder { return :many(list(arguments)) }
+  :one(refuse_if_empty(input.open(only.path), only.text, only.needs_bytes(stat)))
+}
+
+pub fn of_stdin(is_checked: Bool) -> Build {
+  :one(refuse_if_empty(input.open_stdin(), "-", is_checked))
 }

@@ -5,7 +5,6 @@ import io
 import system
 import ./builds { Argument, Build }
 import ./hits { Checker }
-import ./input
 import ./ranking { Ranking }
 import ./rating { Kind }
 import ./report { NameColumn }
@@ -42,17 +41,21 @@ Options is cli.Cli {
   rules as "--rules LIST"
 }
 
-fn argument_of(file: cli.File) -> Argument { Argument { text: file.text(), path: file.path() } }
+fn argument_of(file: cli.File, is_checked: Bool = false) -> Argument {
+  Argument { text: file.text(), path: file.path(), is_checked }
+}
 
 fn find_build(options: Options) -> Build {
-  named = options.files.filter_map(file => file.file()).map(argument_of)
-  if options.rules is not none and options.since.map(argument_of) is some(previous) {
+  is_checked = options.rules is not none
+  named = options.files.filter_map(file => file.file()).map(file => argument_of(file, is_checked))
+  if is_checked and options.since is some(since) {
+    previous = argument_of(since)
     for argument in named {
       if argument.is_within(previous) { fail rules.Refusal.within_previous(argument.text) }
     }
   }
 
-  if named.is_empty() { :one(input.open_stdin()) } else { builds.find(named) }
+  if named.is_empty() { builds.of_stdin(is_checked) } else { builds.find(named) }
 }
 
 fn name_columns(build: Build, options: Options) -> List<NameColumn> {

@@ -696,7 +696,7 @@ test "a check passes a leak only if some other file had it, however the two are 
 
 test "a check of - is refused if no bytes come, and one is enough" with scenarios {
   with_releases(() => {
-    expect run_command("- --rules list.txt") == refused("- is empty, so there's nothing to check")
+    expect run_command("- --rules list.txt") == refused(`"-" is empty, so there's nothing to check`)
     expect run_command("- --rules list.txt", input: "\0") == CommandResult {}
     expect run_command("-") == CommandResult {}
   })

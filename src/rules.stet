@@ -21,6 +21,7 @@ pub type Refusal =
   | nothing_forbidden
   | nothing_to_check
   | within_previous(Text)
+  | empty_stream(Text)
 
 pub Refusal is Shown {
   fn text(self) -> LogLine {
@@ -29,6 +30,7 @@ pub Refusal is Shown {
       :nothing_forbidden => "the list forbids nothing"
       :nothing_to_check => "there's no file to check"
       :within_previous(name) => "--since names or holds {name}, so nothing in that could be new"
+      :empty_stream(name) => "{name} is empty, so there's nothing to check"
     }
   }
 }

@@ -7,6 +7,7 @@ import ./hits { Checker }
 import ./input { Input }
 import ./ranking { Origin, Packer, Ranking }
 import ./rating { Kind }
+import ./rules { Refusal }
 import ./runs { MinLength }
 import ./scanner { Scanner }
 import ./searcher { Searcher }
@@ -35,7 +36,7 @@ locked port Turns = Numbers { restart, next }
 // Runs `work` on each core that can have one of this many numbers.
 inline fn share_out<T: Copy + Owned>(
   count: Size,
-  work: concurrent fn() -> T fails io.Error,
+  work: concurrent fn() -> T fails io.Error | Refusal,
 ) -> List<T> {
   Turns.restart(count)
   cores.map(List.filled(min(count, cores.count()), 0), _ => work())
@@ -81,7 +82,7 @@ fn work_on_file<T: Copy + Owned>(
   take file: Input,
   number: Size,
   size: SectionSize,
-  work: concurrent fn(Job) -> T fails io.Error,
+  work: concurrent fn(Job) -> T fails io.Error | Refusal,
 ) -> List<T> {
   {
     results = share_out(file.section_count(size), () => work(:sections(file, number)))
@@ -97,7 +98,7 @@ fn work_on_file<T: Copy + Owned>(
 fn work_on_build<T: Copy + Owned>(
   take build: Build,
   size: SectionSize,
-  work: concurrent fn(Job) -> T fails io.Error,
+  work: concurrent fn(Job) -> T fails io.Error | Refusal,
 ) -> List<T> {
   match take build {
     :one(file) => work_on_file(file, 0, size, work)

@@ -51,6 +51,7 @@ def run_on_named_pipe(arguments, data):
 
 save("list", b"forbid debug:\n")
 save("clean", b"all fine")
+save("old", b"all fine")
 save("blank", b"")
 os.mkfifo("fifo")
 os.symlink("fifo", "link")
@@ -65,10 +66,10 @@ for others in [[], ["clean"]]:
     ways += [(name, others, run_on_named_pipe) for name in ["fifo", "link"]]
 
 for (name, others, start), (data, code) in itertools.product(ways, CONTENTS):
-    for options in [[], ["--since", "clean"]]:
+    for options in [[], ["--since", "old"]]:
         check = start([*others, name, *options, "--rules", "list"], data)
         assert (check.returncode, bool(check.stdout)) == (code, code == 1), (data, check)
-        assert (f"{name} is empty" in check.stderr) == (code == 2), (data, check)
+        assert (f"{name} is empty" in check.stderr.replace('"', "")) == (code == 2), (data, check)
 
     report = start([*others, name], data)
     assert (report.returncode, "DEBUG" in report.stdout) == (0, code == 1), (data, report)
