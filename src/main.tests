@@ -1,5 +1,6 @@
 // These tests run the real main on a simulated machine.
 import file_details
+import sim
 import server/scenarios { CommandResult, run_command, start_command, write_file }
 import ./helpers {
   NamedFile, Piece, ShortLength, dense_file_and_list, file_of, path_like_texts,
@@ -699,5 +700,29 @@ test "a check of - is refused if no bytes come, and one is enough" with scenario
     expect run_command("- --rules list.txt") == refused(`"-" is empty, so there's nothing to check`)
     expect run_command("- --rules list.txt", input: "\0") == CommandResult {}
     expect run_command("-") == CommandResult {}
+  })
+}
+
+test "a folder that's renamed or a file that's moved at any point of a check isn't left out"
+    with scenarios {
+  (from, to, names) = each(
+    ("bin.new", "bin", ["dist/bin.new/app", "dist/bin/app"]),
+    ("bin.new/app", "a/app", ["dist/bin.new/app", "dist/a/app"]),
+  )
+  files = [("list.txt", "forbid debug:\n"), ("dist/a/lib", clean), ("dist/bin.new/app", leak)]
+  with_files(files, () => {
+    operation = each(1..=100)
+    (result, rename) = sim.pause_at_file_operation(
+      operation,
+      1m,
+      () => run_command("dist --rules list.txt"),
+      _ => scenarios.main_host()
+        .run_function(() => io.Folder.open_to_edit("dist").rename(from, to)),
+    )
+
+    if operation == 100 { expect rename is none }  // So no operation was left out.
+    expect names.any(name => result == failing_with([leak_line(name)]))
+      or result == refused(`"dist/bin.new": no such file or folder`)
+      or result == refused(`"dist/bin.new/app": no such file or folder`)
   })
 }
