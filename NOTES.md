@@ -17,6 +17,7 @@
 14. `--max-length N` never leaves out a string of N characters or fewer.
 15. `--max-length` never changes a check's exit code, and standard error says so when it leaves out every line.
 16. A check never passes because `--since` named or held the release, or because a pipe was empty.
+17. Renaming or moving a file within a build never leaves it out silently.
 
 ## Other rules
 - Any byte but printable ASCII or a tab ends a run, including a newline or a letter outside ASCII. So `/home/josé/src` is reported as `/home/jos` and `/src`.
@@ -36,7 +37,8 @@
 - A file that changes during its search, in either build, is read whole and searched again, so that a report doesn't mix two versions of it. Different files may be read at different moments. A change is known by the file's size and times, so one that comes within a tick of the disk's clock, through a memory mapping, or by a single write that had already begun, may be missed.
 - A link or a pipe that's named as an argument is read, even if it's also under a folder that's named. Only those that are found under a folder are skipped.
 - Names are compared as they're spelled, so `app` and `./app` are both searched, and `app app` counts as several arguments. A name's bytes are printed as they are, apart from the three escapes, even if they aren't UTF-8.
-- A file that's removed after its folder was listed is one that can't be read. If several can't be read, just one is named.
+- A build is the files that all its arguments had at one moment, early in the run, so one that's added later isn't searched. Folders that change while they're listed are listed again. After 16 tries, the build is one that keeps changing, even if files were only being added, since that looks the same as a move.
+- A file that's removed, renamed or replaced by another between that moment and its search is one that can't be read. If several can't be read, just one is named.
 - A folder with no files is refused only with `--rules`, and only if no other argument has a file. An empty file counts as a file, and so does a device such as `/dev/null`, unless it comes as `-`. For `--since`, a folder with no files or an empty pipe makes every text new.
 - The list is read before any other file. An `allow` line is refused for the same reasons as a `forbid` line. Spaces at either end of a TEXT are part of it. A line of only blanks is refused, and so are a byte-order mark and a CR with no LF after it, unless that's in a comment.
 - A wide hit includes the zero after its last character, as a wide string does.

@@ -50,7 +50,7 @@ With several arguments, a folder or `--rules`, each line begins with its file's 
 |-|-|
 | 0 | `--rules` left no line, even before `--max-length`, or wasn't given |
 | 1 | `--rules` left a line, even if `--max-length` then left it out |
-| 2 | an option or the list is wrong, the list forbids nothing or has no file to check, `--since` holds what's to be checked, a pipe to be checked is empty, or a file or folder can't be read or keeps changing. There's no report |
+| 2 | an option or the list is wrong, the list forbids nothing or has no file to check, `--since` holds what's to be checked, a pipe to be checked is empty, or a file or folder can't be read, was moved or replaced before its turn, or keeps changing. There's no report |
 | 3 | the report couldn't be written |
 | 141 | the report's reader has gone, as after `head`. There's no message |
 
@@ -117,6 +117,7 @@ Only tested:
 - Finding the hits, excusing them, and the exit code. A check's report and code are compared with those of a plain version that tries each line of the list at each offset. The built program is run on 50,000 files and 2 GB, with a list of 500 lines.
 - That `--max-length` is refused below the minimum, becomes the report's ceiling, and never changes a check's exit code.
 - Which files a folder has, their names, escapes and order, and that one which can't be read stops the report.
+- That a file or folder which is renamed, moved or swapped during a run, in either build, is searched or else stops the report.
 - That scoring a section at once gives the plain version's scores and kinds, and that `--kind` leaves out no string of a kind that was asked for. `--kind path` is compared with the paths in the full report.
 - That a file which changes during the search, in either build, is searched again, so that its lines don't mix two versions. A change can be missed if it's made through a memory mapping, or if the file also grows and its time is put back, and a check may then pass wrongly (REVIEWS.md).
 - That the scores tell messages and paths from noise.

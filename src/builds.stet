@@ -3,6 +3,8 @@ import io
 import system
 import ./input { Input }
 import ./rules { Refusal }
+import ./trees { Tree }
+import ./versions { Version }
 
 // A file or a folder, how the command line spelled it, and whether --rules is to check it.
 pub data Argument { text: Text, path: Path, is_checked: Bool = false }
@@ -14,7 +16,7 @@ pub type Build = one(Input) | many(List<Listed>)
 // `below` is its path under the argument, if that's a folder.
 pub type Listed {
   pub readonly name: List<u8>,
-  pub readonly size: Int,
+  pub readonly stat: io.Stat,
   argument: Path,
   below: Text?,
   needs_bytes: Bool = false,
@@ -27,27 +29,19 @@ fn refuse_if_empty(take file: Input, name: Str, needs_bytes: Bool) -> Input {
 }
 
 pub fn Listed.open(self) -> Input {
-  // A Folder follows no link, even one that has been put there since it was listed.
-  if @below is some(below) {
-    return input.of_file(io.Folder.open_to_read(@argument).open(below))
+  file = match @below {
+    // A Folder follows no link, even one that has been put there since it was listed.
+    some(below) => io.Folder.open_to_read(@argument).open(below)
+    none => io.open(@argument)
   }
 
-  refuse_if_empty(input.open(@argument), system.decode_file_name(@name), @needs_bytes)
-}
-
-fn files_under(folder: Argument) -> List<Listed> {
-  slash = if folder.text.ends_with("/") { "" } else { "/" }
-  entries = io.Folder.open_to_read(folder.path).walk(enter: _ => true)
-  entries.filter(entry => entry.stat.kind is :file).map(entry => Listed {
-    name: system.raw_name_bytes("{folder.text}{slash}{entry.name}"),
-    size: entry.stat.size,
-    argument: folder.path,
-    below: entry.name,
-  })
+  // If another file has the name now, the listed one may have moved to where nothing will look.
+  if not file.stat().is_same_file(@stat) { fail file.error(:changed) }
+  refuse_if_empty(input.of_file(file), system.decode_file_name(@name), @needs_bytes)
 }
 
 // If there's nothing there, opening it says why.
-fn Argument.stat(self) -> io.Stat { io.stat(@path) else io.open(@path).stat() }
+fn Argument.version(self) -> Version { versions.at(@path) else versions.of(io.open(@path)) }
 
 // It has none if it's missing, if it's a pipe from the shell, or if it's open but has been removed.
 fn Argument.has_real_path(self) -> Bool {
@@ -64,17 +58,53 @@ pub fn Argument.is_within(self, other: Argument) -> Bool {
 
 fn Argument.needs_bytes(self, stat: io.Stat) -> Bool { @is_checked and stat.kind is :pipe }
 
-fn files_of(argument: Argument) -> List<Listed> {
-  stat = argument.stat()
-  if stat.kind is :folder { return files_under(argument) }
-  (name, needs_bytes) = (system.raw_name_bytes(argument.text), argument.needs_bytes(stat))
-  [Listed { name, size: stat.size, argument: argument.path, below: none, needs_bytes }]
+// What an argument led to at the last look. The tree is only for a folder.
+type Survey { version: Version, tree: Tree }
+
+// Looks again, and returns the name of something that may have moved since the last look.
+fn Survey.refresh(edit self, argument: Argument) -> Text? {
+  before = replace(edit @version, argument.version())
+  if @version.stat.kind is :folder { return @tree.refresh(io.Folder.open_to_read(argument.path)) }
+  if @version.may_have_moved_since(before) { copy argument.text } else { none }
 }
 
-// Returns the files by name in byte order, with each name once.
+fn Survey.files(self, argument: Argument) -> List<Listed> {
+  stat = @version.stat
+  if stat.kind is not :folder {
+    (name, needs_bytes) = (system.raw_name_bytes(argument.text), argument.needs_bytes(stat))
+    return [Listed { name, stat, argument: argument.path, below: none, needs_bytes }]
+  }
+
+  slash = if argument.text.ends_with("/") { "" } else { "/" }
+  @tree.files().map(entry => Listed {
+    name: system.raw_name_bytes("{argument.text}{slash}{entry.name}"),
+    stat: entry.stat,
+    argument: argument.path,
+    below: entry.name,
+  })
+}
+
+// A build that has changed at each of this many looks is one that keeps changing.
+const max_looks = 16
+
+// A file may move from one argument to another, so all of them have to hold still at once.
+fn survey(arguments: [Argument]) -> List<Survey> {
+  var surveys = arguments.map(argument => Survey { version: argument.version(), tree: Tree.new() })
+  var looks = 0
+  loop {
+    var changed: Text? = none
+    for i, argument in arguments { changed = surveys[i].refresh(argument) else changed }
+
+    path = changed else return surveys
+    looks += 1
+    if looks == max_looks { fail io.Error { path, reason: :changed } }
+  }
+}
+
+// Returns the files that were there at one moment, by name in byte order, with each name once.
 fn list(arguments: [Argument]) -> List<Listed> {
   var files = List<Listed>()
-  for argument in arguments { files.append(files_of(argument)) }
+  for i, found in survey(arguments) { files.append(found.files(arguments[i])) }
 
   files.sort_by(file => file.name[..])
   files.dedup_by(file => file.name[..])
@@ -83,7 +113,7 @@ fn list(arguments: [Argument]) -> List<Listed> {
 
 pub fn find(arguments: [Argument]) -> Build {
   [only] = arguments else return :many(list(arguments))
-  stat = only.stat()
+  stat = only.version().stat
   if stat.kind is :folder { return :many(list(arguments)) }
   :one(refuse_if_empty(input.open(only.path), only.text, only.needs_bytes(stat)))
 }

@@ -63,3 +63,10 @@ test "a file that's removed or swapped for a link after it was listed can't be o
   file_details.make_symlink("../secret", "dist/app")
   expect files[0].open() fails io.Error { path: "dist/app", reason: :link, .. }
 }
+
+test "a file that another has replaced after it was listed can't be opened" {
+  make_files(["dist/app", "other"])
+  files = list([argument(each("dist", "dist/app"))])
+  expect io.swap("dist/app", "other")
+  expect files[0].open() fails io.Error { path: "dist/app", reason: :changed, .. }
+}

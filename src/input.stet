@@ -1,19 +1,11 @@
 // A file to search, which is read a section at a time if it's large and has offsets to read at.
-import file_details
 import io
-import system { FileTime }
 import ./sections { SectionSize }
 import ./spans { copy_step }
+import ./versions { Version }
 
 // The version from before the first read shows whether the file has changed since.
 pub type Input = loaded(List<u8>) | on_disk(io.File, Version)
-
-// A writer can put back the time in a stat, as `cp -p` does, but not the time of the last change.
-pub type Version { stat: io.Stat, changed: FileTime }
-
-fn version_of(file: io.File) -> Version {
-  Version { stat: file.stat(), changed: file_details.metadata_of(file).changed }
-}
 
 // A file that changes during this many reads in a row is one that keeps changing.
 const max_reads = 8
@@ -23,9 +15,9 @@ const max_reads = 8
 fn read_one_version(file: io.File) -> List<u8> {
   if file.stat().kind is not :file { return file.read_all() }
   for _ in 0..max_reads {
-    before = version_of(file)
+    before = versions.of(file)
     bytes = file.read_all()
-    after = version_of(file)
+    after = versions.of(file)
 
     // A log may never stop growing, and `read_all` has checked that it was only added to.
     if after == before or after.stat.size > before.stat.size { return bytes }
@@ -43,7 +35,7 @@ fn is_read_in_sections(stat: io.Stat) -> Bool {
 }
 
 pub fn in_sections(take file: io.File) -> Input {
-  version = version_of(file)
+  version = versions.of(file)
   :on_disk(file, version)
 }
 
@@ -72,7 +64,7 @@ pub fn Input.load(edit self) {
 
 // Fails with `changed` if the sections that were read may be from different versions of the file.
 pub fn Input.check_unchanged(self) {
-  if self is :on_disk(file, version) and version_of(file) != version { fail file.error(:changed) }
+  if self is :on_disk(file, version) and versions.of(file) != version { fail file.error(:changed) }
 }
 
 pub fn Input.section_count(self, size: SectionSize) -> Size {

@@ -787,3 +787,20 @@ test "however a build's files move about, each is searched or the change is name
     }
   })
 }
+
+test "a file that's added or added to at any point of a check doesn't stop it" with scenarios {
+  with_files([("list.txt", "forbid debug:\n"), ("dist/a/log", clean), ("log", clean)], () => {
+    (operation, name) = (each(1..=100), each("dist/a/new", "dist/a/log", "log"))
+    (result, addition) = sim.pause_at_file_operation(
+      operation,
+      1m,
+      () => run_command("dist log --rules list.txt"),
+      _ => scenarios.main_host().run_function(() => {
+        io.Folder.open_to_edit(".").open_to_write(name).add("one more line")
+      }),
+    )
+
+    if operation == 100 { expect addition is none }  // So no operation was left out.
+    expect result == CommandResult {}
+  })
+}

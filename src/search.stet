@@ -49,7 +49,9 @@ type Job = sections(read Input, Size) | small_files([Listed])
 // Below about this many sections, a file isn't worth starting the cores for.
 const sections_in_small_file = 32
 
-fn is_small(file: Listed, size: SectionSize) -> Bool { file.size / size < sections_in_small_file }
+fn is_small(file: Listed, size: SectionSize) -> Bool {
+  file.stat.size / size < sections_in_small_file
+}
 
 // Passes `visit` each section that falls to this core, as `Input.with_section` does.
 inline fn Job.each_section(self, size: SectionSize, visit: fn(Origin, edit [u8])) {
