@@ -71,7 +71,7 @@ The score is a guess, and knows English and x86-64 best. Short abbreviations suc
 - A long table, such as `0123456789` fifty times over, may outrank a short message.
 - The flags `-I` and `-L` don't hide a root, and `\\?\` doesn't hide a drive (NOTES.md has the rule). After any other prefix, a path with one name or very short names may be missed, as `#/tmp` and `kD:\a\1\s` are.
 - `--rules` sees a file's own bytes, so it misses what's compressed, as in a .zip or a .jar.
-- A tree that's over 2,000 folders deep is slow to list: 2,400 take 20 s.
+- A tree that's over 2,000 folders deep may be slow to list: 2,400 levels with two folders in each take 30 s.
 
 ## Speed
 These times are on four cores, for 1.9 GB of real programs with 17.8 million strings, which scripts/make_load.py joined. The files were in the system's cache, and the report went to /dev/null.

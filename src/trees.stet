@@ -22,13 +22,26 @@ fn join(folder: Str, name: Str) -> Text {
   if folder == "" { name } else { "{folder}/{name}" }
 }
 
+type Opened { path: Text, folder: io.Folder }
+
+// A very deep folder is slow to reach from the top, so this goes on from the last one if it can.
+fn open(top: io.Folder, path: Str, last: Opened?) -> Opened {
+  if last is some(above) and path.strip_prefix("{above.path}/") is some(rest) {
+    return Opened { path, folder: above.folder.subfolder(rest) }
+  }
+
+  Opened { path, folder: top.subfolder(path) }
+}
+
 // Walks the tree, and lists each folder that's new or has changed since the last walk. Returns the
 // name of one of those. If there's none, the tree is just what was there when this walk began.
 pub fn Tree.refresh(edit self, top: io.Folder) -> Text? {
   var earlier = replace(edit @folders, Map()), pending: List<Text> = [""], changed: Text? = none
+  var last: Opened? = none
   while pending.pop() is some(path) {
     contents = {
-      folder = if path == "" { top } else { top.subfolder(path) }
+      if path != "" { last = open(top, path, last) }
+      folder = if last is some(opened) { opened.folder } else { top }
       match take earlier.swap_remove(path) {
         some(known) if known.is_current(folder) => Contents { ..known, is_confirmed: true }
         else => Contents { version: versions.of(folder), entries: folder.list() }
