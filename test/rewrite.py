@@ -28,3 +28,32 @@ for size in [400_000, 12_000_000, 40_000_000]:
         # The file never had an end that was newer than its start.
         versions = dict(line.split(b"\t")[-1].split() for line in lines)
         assert versions[b"start"] >= versions[b"end"], (size, versions)
+
+# From here on, the file has a hit at every moment.
+END = 12_000_000
+with open("list", "w") as rules:
+    rules.write("forbid debug:\n")
+
+
+def put(at, text):
+    os.pwrite(file, text, at)
+    os.utime(file, (1, 1))
+
+
+def start_check(name="dist", **how):
+    command = [os.environ["PROGRAM"], name, "--rules", "list"]
+    return subprocess.Popen(command, stdout=subprocess.DEVNULL, stderr=subprocess.DEVNULL, **how)
+
+
+# It grows, and then its hit moves.
+for number in range(100):
+    os.ftruncate(file, 0)
+    put(END, b"DEBUG: x")
+    check = start_check()
+    time.sleep(number // 10 / 1000)
+    put(0, b"version 2")
+    put(END + 8, b"\0")
+    time.sleep(number % 10 / 1000)
+    put(0, b"DEBUG: x")
+    put(END, b"all fine")
+    assert check.wait(60) == 1, number
