@@ -1,4 +1,5 @@
 import file_details
+import random
 import system { FakeDisk }
 import tasks
 import ./helpers { Piece, file_of }
@@ -52,4 +53,70 @@ test "a rewrite is noticed though it keeps the size and puts the time back, as c
   io.open_to_write("app").write_at(0, "other")
   file_details.set_times("app", modified, modified)
   expect input.check_unchanged() fails io.Error { reason: :changed, .. }
+}
+
+type Edit = write_start | write_end | add | cut
+
+// Each read takes 2 ms, in which a writer may act.
+const size_of_two_reads = 300_000
+
+// Makes one change, which leaves its number in the file.
+fn Edit.make(self, number: u8, keeps_time: Bool) {
+  // The disk's clock ticks every 10 ms, and no time shows a second change within one tick.
+  Fs.time += 10_000_000
+  file = io.open_to_write("app", durable: false)
+  before = file.stat()
+  match self {
+    :write_start => file.write_at(0, [number])
+    :write_end => file.write_at(before.size - 1, [number])
+    :add => file.add([number])
+    :cut => file.resize(before.size - 1)
+  }
+
+  if keeps_time {
+    file_details.set_times("app", before.modified, before.modified)
+  }
+}
+
+fn load_by_name() -> Input {
+  var input = open("app")
+  input.load()
+  input
+}
+
+test "whatever a writer does meanwhile, what's read is a version that the file had" (seed: u64) {
+  var rng = random.new(seed), had: List<List<u8>> = [List.filled(size_of_two_reads, u8(0))]
+  edits = List.filled_by(rng.below(24), _ => (Edit.all[rng.below(4)], 100us * (1 + rng.below(40))))
+  keeps_time = each(false, true)
+  io.save("app", had[0])
+  (_, input) = tasks.all(
+    () => for i, (change, pause) in edits {
+      _ = tasks.sleep(pause)
+      change.make(u8(i + 1), keeps_time)
+      had.push(Fs.files.get("app") else panic("it was saved"))
+    },
+    () => some(load_by_name()) catch io.Error { reason: :changed, .. } { none },
+  )
+
+  expect match input {
+    some(found) => found is :loaded(bytes) and had.has(bytes)
+    none => edits.count(((change, _)) => change is not :add) >= max_reads
+  }
+}
+
+test "a log that never stops growing is read, even if its time is put back" {
+  io.save("app", List.filled(size_of_two_reads, u8(0)))
+  keeps_time = each(false, true)
+  (input, _) = tasks.all(
+    () => load_by_name(),
+    () => for _ in 0..200 {
+      Edit.add.make(1, keeps_time)
+      _ = tasks.sleep(3ms)
+    },
+  )
+
+  log = io.read("app")
+  expect input is :loaded(bytes)
+    and size_of_two_reads < bytes.size < log.size
+    and log.starts_with(bytes)
 }

@@ -57,3 +57,30 @@ for number in range(100):
     put(0, b"DEBUG: x")
     put(END, b"all fine")
     assert check.wait(60) == 1, number
+
+
+def check_during(write, count, start=start_check):
+    """Returns the exit codes of checks that ran while `write` was being called over and over."""
+    codes = set()
+    for _ in range(count):
+        check = start()
+        while check.poll() is None:
+            write()
+        codes.add(check.returncode)
+    return codes
+
+
+def add():
+    put(os.fstat(file).st_size, b"one more line\n")
+
+
+def add_and_move():
+    for first, second in [(END, 0), (0, END)]:
+        add()
+        put(first, b"DEBUG: x")
+        put(second, b"all fine")
+
+
+# Two reads can agree on a mix if the hit goes back and forth, and the file never stops growing.
+assert check_during(add_and_move, 50) <= {1, 2}
+assert check_during(add, 10) == {1}
