@@ -71,6 +71,8 @@ The score is a guess, and knows English and x86-64 best. Short abbreviations suc
 - A long table, such as `0123456789` fifty times over, may outrank a short message.
 - The flags `-I` and `-L` don't hide a root, and `\\?\` doesn't hide a drive (NOTES.md has the rule). After any other prefix, a path with one name or very short names may be missed, as `#/tmp` and `kD:\a\1\s` are.
 - `--rules` sees a file's own bytes, so it misses what's compressed, as in a .zip or a .jar.
+- A change to a file is known by its size and times, and a rename by its folder's times and names. A check may pass wrongly if those don't show it: a write through a memory mapping, a single write that had already begun, or changes within one tick of the disk's clock.
+- No time shows whether a file that never stops growing was also rewritten, so it's compared with what was read 16 times, in random orders. That misses only bytes that are changed and changed back between every two looks. A log of 1 GB then takes 5 s.
 - A tree that's over 2,000 folders deep may be slow to list: 2,400 levels with two folders in each take 30 s.
 
 ## Speed
@@ -119,7 +121,7 @@ Only tested:
 - Which files a folder has, their names, escapes and order, and that one which can't be read stops the report.
 - That a file or folder which is renamed, moved or swapped during a run, in either build, is searched or else stops the report.
 - That scoring a section at once gives the plain version's scores and kinds, and that `--kind` leaves out no string of a kind that was asked for. `--kind path` is compared with the paths in the full report.
-- That a file which changes during the search, in either build, is searched again, so that its lines don't mix two versions. A change can be missed if it's made through a memory mapping, or if the file also grows and its time is put back, and a check may then pass wrongly (REVIEWS.md).
+- That a file which changes during the search, in either build, is searched again, so that its lines don't mix two versions. And that a log which is only added to is still searched.
 - That the scores tell messages and paths from noise.
 - What makes a path: each root, each character that may come before one, and each size of extension.
 - That a path behind `-I`, `-L` or `\\?\` earns what it would after a space, and that prefixes which are only like those don't count.

@@ -1,5 +1,6 @@
 // A file to search, which is read a section at a time if it's large and has offsets to read at.
 import io
+import random
 import ./sections { SectionSize }
 import ./spans { copy_step }
 import ./versions { Version }
@@ -10,21 +11,60 @@ pub type Input = loaded(List<u8>) | on_disk(io.File, Version)
 // A file that changes during this many reads in a row is one that keeps changing.
 const max_reads = 8
 
+const piece_size = 64 * 1024
+
+// Compares the pieces in a random order, so that it can't keep in step with a writer's loop.
+fn begins_with(file: io.File, bytes: [u8]) -> Bool {
+  var starts = List.filled_by(bytes.size.ceil_div(piece_size), number => number * piece_size)
+  var rng = random.new(Random.bytes(8).load_le64(0)), buffer = List.filled(piece_size, u8(0))
+  rng.shuffle(edit starts)
+  for start in starts {
+    piece = bytes[start..].first_items(piece_size)
+    count = file.read_at(start, edit buffer[..piece.size])
+    if buffer[..count] != piece { return false }
+  }
+
+  true
+}
+
+// A log may never hold still, and its size and times can't show that it was only added to. Nor can
+// a second read, since two may agree on a mix if some bytes go back and forth. So it takes this
+// many.
+const comparisons_of_log = 16
+
+// Adds what the file has gained to `bytes`, and returns whether they're then a version of it.
+fn catch_up(file: io.File, edit bytes: List<u8>) -> Bool {
+  first_size = bytes.size
+  for _ in 0..comparisons_of_log {
+    before = versions.of(file)
+
+    // Following a very fast log any further would make each comparison longer than the last.
+    if bytes.size <= 2 * first_size {
+      while file.read_more(bytes.size, edit bytes) {}
+    }
+
+    if not begins_with(file, bytes) { return false }
+    if versions.of(file) == before { return true }
+  }
+
+  bytes.size > first_size
+}
+
 // `read_all` starts again if a file's size or stated time changes, but misses a writer who puts
 // that time back.
 fn read_one_version(file: io.File) -> List<u8> {
   if file.stat().kind is not :file { return file.read_all() }
   for _ in 0..max_reads {
     before = versions.of(file)
-    bytes = file.read_all()
-    after = versions.of(file)
-
-    // A log may never stop growing, and `read_all` has checked that it was only added to.
-    if after == before or after.stat.size > before.stat.size { return bytes }
+    var bytes = file.read_all()
+    if versions.of(file) == before or catch_up(file, edit bytes) { return bytes }
   }
 
   fail file.error(:changed)
 }
+
+// Unlike `io.read`, this never takes it on trust that a file which has grown was only added to.
+pub fn read_whole(path: Path) -> List<u8> { read_one_version(io.open(path)) }
 
 // How much to read on each side of a section's stretch. Its last break is nearly always that close.
 const margin = 1024
@@ -43,12 +83,7 @@ pub fn of_file(take file: io.File) -> Input {
   if is_read_in_sections(file.stat()) { in_sections(file) } else { :loaded(read_one_version(file)) }
 }
 
-pub fn open(path: Path) -> Input {
-  // A named pipe can only be opened once, so look first. Reading reports whatever is wrong.
-  stat = io.stat(path) catch _ { none }
-  if stat is some(found) and found.kind is :file { return of_file(io.open(path)) }
-  :loaded(io.read(path))
-}
+pub fn open(path: Path) -> Input { of_file(io.open(path)) }
 
 pub fn open_stdin() -> Input {
   match take io.open_stdin() {

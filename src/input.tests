@@ -120,3 +120,16 @@ test "a log that never stops growing is read, even if its time is put back" {
     and size_of_two_reads < bytes.size < log.size
     and log.starts_with(bytes)
 }
+
+test "a file that never stops being rewritten is refused, whether or not it grows" {
+  io.save("app", List.filled(size_of_two_reads, u8(0)))
+  is_growing = each(false, true)
+  _ = tasks.all(
+    () => expect load_by_name() fails io.Error { path: "app", reason: :changed, .. },
+    () => for number in 0..250 {
+      Edit.write_start.make(u8(number), true)
+      if is_growing { Edit.add.make(1, true) }
+      _ = tasks.sleep(3ms)
+    },
+  )
+}

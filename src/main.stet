@@ -5,6 +5,7 @@ import io
 import system
 import ./builds { Argument, Build }
 import ./hits { Checker }
+import ./input
 import ./ranking { Ranking }
 import ./rating { Kind }
 import ./report { NameColumn }
@@ -67,7 +68,7 @@ fn name_columns(build: Build, options: Options) -> List<NameColumn> {
 }
 
 fn read_list(file: cli.File, min_length: MinLength) -> Checker {
-  Checker.new(rules.parse(io.read(file.path()), min_length))
+  Checker.new(rules.parse(input.read_whole(file.path()), min_length))
 }
 
 fn search_files(options: Options) -> (Ranking, List<NameColumn>) {

@@ -66,6 +66,7 @@ def check_during(write, count, start=start_check):
         check = start()
         while check.poll() is None:
             write()
+            time.sleep(0.0002)
         codes.add(check.returncode)
     return codes
 
