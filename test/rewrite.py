@@ -85,3 +85,14 @@ def add_and_move():
 # Two reads can agree on a mix if the hit goes back and forth, and the file never stops growing.
 assert check_during(add_and_move, 50) <= {1, 2}
 assert check_during(add, 10) == {1}
+
+# Standard input is open for writing too, and the hit moves.
+for number in range(50):
+    os.ftruncate(file, 0)
+    put(END, b"DEBUG: x")
+    with open("dist/app", "r+b") as stdin:
+        check = start_check("-", stdin=stdin)
+    time.sleep(number / 5000)
+    put(0, b"DEBUG: x")
+    put(END, b"all fine")
+    assert check.wait(60) == 1, number
