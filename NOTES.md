@@ -12,7 +12,7 @@
 9. `--kind path` shows exactly the lines that the full report calls paths.
 10. Without `--kind` or `--since`, a release with an unexcused hit never exits with 0, and one with none never exits with 1. Without `--rules`, nothing exits with 1.
 11. Apart from the name and the list's line number, every line is one that its file's own full report has.
-12. No file's lines mix two versions of it, even if it's rewritten during the check, and whether or not it grew.
+12. No file's lines mix two versions of it, even if it's rewritten during the check, however it was opened and whether or not it grew.
 13. A line that's shown with `--max-length` is exactly a line that the same command shows without it.
 14. `--max-length N` never leaves out a string of N characters or fewer.
 15. `--max-length` never changes a check's exit code, and standard error says so when it leaves out every line.
@@ -36,6 +36,7 @@
 - `--since` takes the previous build itself, as a file or a folder, and scans it with the same minimum length. It compares whole texts, with case, and ignores offsets, encodings and how often a text appears. So a string is new if a different printable byte now adjoins it, as often happens in Go and Rust programs, whose strings have no zeros between them.
 - A file that changes during its search, in either build, is read whole and searched again, so that a report doesn't mix two versions of it. Different files may be read at different moments. A change is known by the file's size and times, so one that comes within a tick of the disk's clock, through a memory mapping, or by a single write that had already begun, may be missed.
 - A file that never holds still is searched only if it's growing, as a log does, and 16 more reads all begin with what was read. What it gains after that isn't searched. The list is read in the same way.
+- Standard input is read from where it stands, and its offsets count from there, even if it has to be read again.
 - A link or a pipe that's named as an argument is read, even if it's also under a folder that's named. Only those that are found under a folder are skipped.
 - Names are compared as they're spelled, so `app` and `./app` are both searched, and `app app` counts as several arguments. A name's bytes are printed as they are, apart from the three escapes, even if they aren't UTF-8.
 - A build is the files that all its arguments had at one moment, early in the run, so one that's added later isn't searched. Folders that change while they're listed are listed again. After 16 tries, the build is one that keeps changing, even if files were only being added, since that looks the same as a move.

@@ -72,6 +72,7 @@ The score is a guess, and knows English and x86-64 best. Short abbreviations suc
 - The flags `-I` and `-L` don't hide a root, and `\\?\` doesn't hide a drive (NOTES.md has the rule). After any other prefix, a path with one name or very short names may be missed, as `#/tmp` and `kD:\a\1\s` are.
 - `--rules` sees a file's own bytes, so it misses what's compressed, as in a .zip or a .jar.
 - A change to a file is known by its size and times, and a rename by its folder's times and names. A check may pass wrongly if those don't show it: a write through a memory mapping, a single write that had already begun, or changes within one tick of the disk's clock.
+- If standard input is a file that's open for writing too, or has been partly read, a change to it is known by `/dev/stdin`. On a system that doesn't show the file there, such as Windows or a Linux without /proc, the change is missed, and a check may pass wrongly. Reading it again takes Linux's /proc and the right to open the file, so otherwise a change gives 2.
 - No time shows whether a file that never stops growing was also rewritten, so it's compared with what was read 16 times, in random orders. That misses only bytes that are changed and changed back between every two looks. A log of 1 GB then takes 5 s.
 - A tree that's over 2,000 folders deep may be slow to list: 2,400 levels with two folders in each take 30 s.
 
@@ -86,7 +87,7 @@ These times are on four cores, for 1.9 GB of real programs with 17.8 million str
 
 With 2 GB of programs cut into 50,000 files, checking a list of 500 lines takes 1.3 s and 30 MB, and the full report 1 s and 460 MB.
 
-Memory goes to the texts that are reported or that `--max-length` leaves out, to the previous build's texts, and to the list, at about 550 bytes for each of its characters. A large file isn't held in memory unless it changes during its search, but whatever comes from a pipe is. So is each string while it's searched, and twice over with `--rules`. A string of over 4 MB is scored by the plain version on one core, so a file that's one string of 200 MB takes 1 to 3 s.
+Memory goes to the texts that are reported or that `--max-length` leaves out, to the previous build's texts, and to the list, at about 550 bytes for each of its characters. A large file isn't held in memory unless it changes during its search, but whatever comes from a pipe is, and so is standard input that's open for writing too or partly read. So is each string while it's searched, and twice over with `--rules`. A string of over 4 MB is scored by the plain version on one core, so a file that's one string of 200 MB takes 1 to 3 s.
 
 ## What's proved, and what's tested
 The proofs are about the code that ships, vectors included. The lemmas are in src/proofs/. Each proof covers one part of the command, and the code that joins the parts is only tested. So are the scores, that the command never panics, and **whether a check with `--rules` passes or fails**.

@@ -85,10 +85,42 @@ pub fn of_file(take file: io.File) -> Input {
 
 pub fn open(path: Path) -> Input { of_file(io.open(path)) }
 
+// Returns none if standard input isn't a regular file, or if the system doesn't say what it is.
+fn stdin_version() -> Version? {
+  version = try (versions.at("/dev/stdin") catch io.Error { reason: :denied, .. } { none })
+  if version.stat.kind is :file { version } else { none }
+}
+
+// Returns where standard input stands in its file, or none if the system doesn't say.
+fn stdin_position() -> Size? {
+  details = io.open("/proc/self/fdinfo/0") catch io.Error { reason: :missing | :denied, .. } {
+    return none
+  }
+
+  line = try details.read_all().split('\n').first_where(line => line.starts_with("pos:"))
+  Size.of(try line["pos:".size..].trim().to_int())
+}
+
+// Standard input only comes in order if it's open for writing too or has been partly read. It may
+// still be a file that changes, and then that's opened anew, to read it again.
+fn read_rest_of_stdin() -> List<u8> {
+  before = stdin_version() else return io.read_stdin()
+  position = stdin_position()
+  var bytes = io.read_stdin()
+  if stdin_version() == before { return bytes }
+
+  name = "standard input"
+  start = position else fail io.Error { path: name, reason: :changed }
+  bytes = []  // So that two copies aren't held at once.
+  bytes = read_one_version(io.File.of(io.open("/dev/stdin").into_handle(), name))
+  bytes.remove_range(0, min(start, bytes.size))
+  bytes
+}
+
 pub fn open_stdin() -> Input {
   match take io.open_stdin() {
     some(file) => of_file(file)
-    none => :loaded(io.read_stdin())
+    none => :loaded(read_rest_of_stdin())
   }
 }
 

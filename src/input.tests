@@ -177,3 +177,17 @@ test "a file that never stops being rewritten is refused, whether or not it grow
     },
   )
 }
+
+test "standard input that changes is refused if the system doesn't say where it stood" {
+  io.save("app", List.filled(size_of_two_reads, u8(0)))
+  describe_stdin(0)
+  _ = Fs.files.swap_remove("/proc/self/fdinfo/0")
+  expect Way.stdin.load() is :loaded(bytes) and bytes.size == size_of_two_reads
+  _ = tasks.all(
+    () => expect Way.stdin.load() fails io.Error { path: "standard input", reason: :changed, .. },
+    () => {
+      _ = tasks.sleep(3ms)
+      Edit.write_start.make(1, true)
+    },
+  )
+}

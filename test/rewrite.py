@@ -86,13 +86,25 @@ def add_and_move():
 assert check_during(add_and_move, 50) <= {1, 2}
 assert check_during(add, 10) == {1}
 
-# Standard input is open for writing too, and the hit moves.
-for number in range(50):
-    os.ftruncate(file, 0)
-    put(END, b"DEBUG: x")
+# Standard input is open for writing too, or has been partly read, and the hit moves.
+for mode, position in [("r+b", 0), ("rb", 100)]:
+    for number in range(50):
+        os.ftruncate(file, 0)
+        put(END, b"DEBUG: x")
+        with open("dist/app", mode) as stdin:
+            stdin.seek(position)
+            check = start_check("-", stdin=stdin)
+        time.sleep(number / 5000)
+        put(position, b"DEBUG: x")
+        put(END, b"all fine")
+        assert check.wait(60) == 1, (mode, number)
+
+
+def start_after_hit():
     with open("dist/app", "r+b") as stdin:
-        check = start_check("-", stdin=stdin)
-    time.sleep(number / 5000)
-    put(0, b"DEBUG: x")
-    put(END, b"all fine")
-    assert check.wait(60) == 1, number
+        stdin.seek(200)
+        return start_check("-", stdin=stdin)
+
+
+# A log is still read from where standard input stood.
+assert check_during(add, 10, start_after_hit) == {0}
