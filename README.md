@@ -118,11 +118,12 @@ Checked at run time:
 Only tested:
 - The code that joins the parts: reading the options, searching each section of both builds just once and at its right offset, and writing the lines out in order. The whole report is compared with that of a plain version of the command (src/helpers.tests), which shares only the plain score with it. The built program is compared with regular expressions on 35 MB.
 - Finding the hits, excusing them, and the exit code. A check's report and code are compared with those of a plain version that tries each line of the list at each offset. The built program is run on 50,000 files and 2 GB, with a list of 500 lines.
+- That a check is refused if `--since` names or holds a FILE, by any spelling, or if a pipe is empty.
 - That `--max-length` is refused below the minimum, becomes the report's ceiling, and never changes a check's exit code.
 - Which files a folder has, their names, escapes and order, and that one which can't be read stops the report.
 - That a file or folder which is renamed, moved or swapped during a run, in either build, is searched or else stops the report.
 - That scoring a section at once gives the plain version's scores and kinds, and that `--kind` leaves out no string of a kind that was asked for. `--kind path` is compared with the paths in the full report.
-- That a file which changes during the search, in either build, is searched again, so that its lines don't mix two versions. And that a log which is only added to is still searched.
+- That a file which changes during the search, in either build, is searched again, so that its lines don't mix two versions, whether it's named or is standard input, and that a log which is only added to is still searched. Limits, above, names the changes that can be missed.
 - That the scores tell messages and paths from noise.
 - What makes a path: each root, each character that may come before one, and each size of extension.
 - That a path behind `-I`, `-L` or `\\?\` earns what it would after a space, and that prefixes which are only like those don't count.

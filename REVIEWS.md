@@ -1,4 +1,5 @@
 # Reviews
+The three bugs below have since been fixed, and their scripts are in test/rewrite.py and test/rename.py in a shorter form. A check is now refused if `--since` holds the release or a pipe is empty, and a link that's pointed at another release once that's been listed gives 2.
 
 ## 2027-01-07, at 03f9728
 One bug was found.
