@@ -8,16 +8,12 @@
 5. Real messages and paths are listed above accidental runs.
 6. Comparing with the previous build never hides a string whose text it didn't have, and never shows one whose text it had, wherever that was.
 7. A path that begins with a root is still a path with `-I` or `-L` in front of it, and one that begins with a drive is still a path with `\\?\` in front of it.
-8. The rule for those prefixes changes neither the score nor the kind of a text that has none of them.
-9. `--kind path` shows exactly the lines that the full report calls paths.
-10. Without `--kind` or `--since`, a release with an unexcused hit never exits with 0, and one with none never exits with 1. Without `--rules`, nothing exits with 1.
-11. Apart from the name and the list's line number, every line is one that its file's own full report has.
+8. `--kind path` shows exactly the lines that the full report calls paths.
+9. Apart from the name and the list's line number, every line is one that its file's own full report has.
+10. `--max-length N` only leaves lines out, and never that of a string of N characters or fewer.
+11. A check's exit code can be trusted. Without `--kind` or `--since`, a release with an unexcused hit never exits with 0, and one with none never exits with 1. No check passes because `--since` named or held the release, or because a pipe was empty. `--max-length` never changes the code, and standard error says so when it leaves out every line. Without `--rules`, nothing exits with 1.
 12. No file's lines mix two versions of it, even if it's rewritten during the check, however it was opened and whether or not it grew.
-13. A line that's shown with `--max-length` is exactly a line that the same command shows without it.
-14. `--max-length N` never leaves out a string of N characters or fewer.
-15. `--max-length` never changes a check's exit code, and standard error says so when it leaves out every line.
-16. A check never passes because `--since` named or held the release, or because a pipe was empty.
-17. Renaming or moving a file within a build never leaves it out silently.
+13. Renaming or moving a file within a build never leaves it out silently.
 
 ## Other rules
 - Any byte but printable ASCII or a tab ends a run, including a newline or a letter outside ASCII. So `/home/josé/src` is reported as `/home/jos` and `/src`.
