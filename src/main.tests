@@ -42,6 +42,19 @@ test "lists narrow and wide strings above noise" with scenarios {
   })
 }
 
+test "a string may have two characters or a tab, and a letter outside ASCII ends it"
+    with scenarios {
+  with_app("\0ok\0\0\0n\0o\0\0\0x\0\0\0name\tvalue\0/home/josé/src\0", () => {
+    expect run_command("app --min-length 2") == printing([
+      "0x0000001b\t9\t60\tpath\tnarrow\t/home/jos",
+      "0x00000010\t10\t49\twords\tnarrow\tname\tvalue",
+      "0x00000006\t4\t12\twords\twide\tno",
+      "0x00000001\t2\t3\tnoise\tnarrow\tok",
+      "0x00000026\t4\t0\tnoise\tnarrow\t/src",
+    ])
+  })
+}
+
 test "equal scores are listed in the order of the file" with scenarios {
   with_app("x$9^k\0miss cache\0D$HH\0cache miss", () => {
     expect texts("app") == ["miss cache", "cache miss", "x$9^k", "D$HH"]
@@ -54,6 +67,16 @@ test "--kind chooses what to show" with scenarios {
     expect texts("app -k words -k path") == ["/home/ann/src/main.c", "cache miss"]
     expect texts("app -k noise") == ["D$HH"]
     expect run_command("app -k wide").exit_code == 2
+  })
+}
+
+test "--kind may be given twice, and a path of very short names is noise" with scenarios {
+  with_app(between_zeros(["AWAVAUATUSH", "cache miss", "/home/ann/src", "/b/f/w"]), () => {
+    expect run_command("app --kind noise --kind words") == printing([
+      "0x0000000d\t10\t58\twords\tnarrow\tcache miss",
+      "0x00000001\t11\t0\tnoise\tnarrow\tAWAVAUATUSH",
+      "0x00000026\t6\t0\tnoise\tnarrow\t/b/f/w",
+    ])
   })
 }
 
@@ -321,6 +344,21 @@ test "a folder or a repeated name gives lines with names, though there's one fil
   })
 }
 
+test "equal scores go by the bytes of the names, and each spelling of a file counts"
+    with scenarios {
+  names = ["dist/a/z", "dist/a.txt", "dist/B", `dist/a\b`]
+  with_files(names.map(name => (name, "\0cannot open file\0")), () => {
+    line = "0x00000001\t16\t79\twords\tnarrow\tcannot open file"
+    expect run_command("dist ./dist/a.txt") == printing([
+      "./dist/a.txt\t{line}",
+      "dist/B\t{line}",
+      "dist/a.txt\t{line}",
+      "dist/a/z\t{line}",
+      "dist/a\\\\b\t{line}",
+    ])
+  })
+}
+
 test "--since may name a folder, and a renamed file shows nothing new" with scenarios {
   files = [
     ("old/bin/app", "cache miss"),
@@ -386,6 +424,21 @@ test "standard input is named -, and noise and both parts of a split hit are sho
   })
 }
 
+test "a check takes its texts literally, and misses one with four bytes a character"
+    with scenarios {
+  list = "forbid C:\\Users\\\nforbid /home/\nforbid debug:\nallow /home/user/\n"
+  app = between_zeros([
+    `C:\\Users\\ann`,
+    "/home/user/../ann\0\0",
+    wide_text(wide_text("DEBUG: x")) + "\0\0\0",
+    "/home/users",
+  ])
+  with_files([("list.txt", list), ("app.bin", app)], () => {
+    expect run_command("app.bin --rules list.txt")
+      == failing_with(["app.bin\t2\t0x00000048\t11\t103\tpath\tnarrow\t/home/users"])
+  })
+}
+
 test "--since drops the hits that the previous release had" with scenarios {
   with_files(
     [
@@ -419,6 +472,7 @@ test "a check that could miss something is refused, with no report" with scenari
       ("list.txt", our_list),
       ("accent.txt", "forbid debug:\n\nforbid /home/josé\n"),
       ("empty", ""),
+      ("allows.txt", "# forbid debug:\nallow /home/user/\n"),
       ("app.bin", "\0DEBUG: cache miss\0"),
     ],
     () => {
@@ -427,6 +481,7 @@ test "a check that could miss something is refused, with no report" with scenari
       expect run_command("app.bin --rules list.txt -n 7")
         == refused("line 2 of the list: the text is shorter than the minimum length")
       expect run_command("app.bin --rules empty") == refused("the list forbids nothing")
+      expect run_command("app.bin --rules allows.txt") == refused("the list forbids nothing")
       expect run_command("app.bin --rules gone") == refused(`"gone": no such file or folder`)
       expect run_command("app.bin gone.bin --rules list.txt")
         == refused(`"gone.bin": no such file or folder`)
@@ -439,6 +494,7 @@ test "a folder with no files is refused only in a check, and an empty file isn't
     scenarios.main_host().edit_disk(disk => { disk.folders["dist"] = true })
     expect run_command("dist --rules list.txt") == refused("there's no file to check")
     expect run_command("dist empty --rules list.txt") == CommandResult {}
+    expect run_command("empty --rules list.txt") == CommandResult {}
     expect run_command("dist --since dist") == CommandResult {}
   })
 }
@@ -590,6 +646,15 @@ test "--max-length keeps a check's short lines, and never makes it pass" with sc
     write_file("old/app", app)
     expect run_command("{check} 12 --since old") == CommandResult {}
   })
+}
+
+test "a check fails though --max-length leaves only a string with no hit" with scenarios {
+  with_files(
+    [("list.txt", "forbid debug:\n"), ("app", "\0DEBUG: cache miss\0cache miss\0")],
+    () => {
+      expect run_command("app --rules list.txt --max-length 16") == failing_with_no_line
+    },
+  )
 }
 
 test "--max-length prints what the plain version does" (

@@ -79,6 +79,8 @@ save("leak", b"DEBUG: x")
 check = run(["leak", "/dev/stdin", "--rules", "list"], pipe(b""))
 assert (check.returncode, check.stdout) == (2, ""), check
 
-# An empty regular file is still a file, and an empty previous build only makes every text new.
+# An empty regular file or device is still a file, and an empty previous build only makes every text new.
 assert run(["blank", "--rules", "list"], pipe(b"")).returncode == 0
+assert run(["/dev/null", "--rules", "list"], pipe(b"")).returncode == 0
+assert run(["clean", "/dev/null", "--rules", "list"], pipe(b"")).returncode == 0
 assert run(["leak", "--since", "/dev/stdin", "--rules", "list"], pipe(b"")).returncode == 1
