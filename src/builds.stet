@@ -2,15 +2,17 @@
 import io
 import system
 import ./input { Input }
-import ./rules { Refusal }
 import ./trees { Tree }
 import ./versions { Version }
 
-// A file or a folder, how the command line spelled it, and whether --rules is to check it.
-pub data Argument { text: Text, path: Path, is_checked: Bool = false }
+// A file or a folder, and how the command line spelled it.
+pub data Argument { text: Text, path: Path }
 
 // One file that was named alone, or else any number of them, in the order of their names.
-pub type Build = one(Input) | many(List<Listed>)
+pub type Build = one(OpenFile) | many(List<Listed>)
+
+// A stream is a pipe, or standard input of any kind.
+pub data OpenFile { name: Text, input: Input, is_stream: Bool = false }
 
 // A file that's only opened when its turn comes, since a build may have too many to keep open.
 // `below` is its path under the argument, if that's a folder.
@@ -19,16 +21,9 @@ pub type Listed {
   pub readonly stat: io.Stat,
   argument: Path,
   below: Text?,
-  needs_bytes: Bool = false,
 }
 
-// A stream is empty if the command that should have filled it has failed, so no check may pass it.
-fn refuse_if_empty(take file: Input, name: Str, needs_bytes: Bool) -> Input {
-  if needs_bytes and file is :loaded([]) { fail Refusal.empty_stream(name) }
-  file
-}
-
-pub fn Listed.open(self) -> Input {
+pub fn Listed.open(self) -> OpenFile {
   file = match @below {
     // A Folder follows no link, even one that has been put there since it was listed.
     some(below) => io.Folder.open_to_read(@argument).open(below)
@@ -37,26 +32,12 @@ pub fn Listed.open(self) -> Input {
 
   // If another file has the name now, the listed one may have moved to where nothing will look.
   if not file.stat().is_same_file(@stat) { fail file.error(:changed) }
-  refuse_if_empty(input.of_file(file), system.decode_file_name(@name), @needs_bytes)
+  name = system.decode_file_name(@name)
+  OpenFile { name, input: input.of_file(file), is_stream: @stat.kind is :pipe }
 }
 
 // If there's nothing there, opening it says why.
 fn Argument.version(self) -> Version { versions.at(@path) else versions.of(io.open(@path)) }
-
-// It has none if it's missing, if it's a pipe from the shell, or if it's open but has been removed.
-fn Argument.has_real_path(self) -> Bool {
-  _ = io.real_path(@path) catch io.Error { reason: :missing, .. } { return false }
-  true
-}
-
-// Whether it leads to the same place as `other`, or to one below that. A hard link is another
-// place.
-pub fn Argument.is_within(self, other: Argument) -> Bool {
-  if @has_real_path() and other.has_real_path() { return io.is_within(@path, other.path) }
-  io.is_same_file(@path, other.path)
-}
-
-fn Argument.needs_bytes(self, stat: io.Stat) -> Bool { @is_checked and stat.kind is :pipe }
 
 // What an argument led to at the last look. The tree is only for a folder.
 type Survey { version: Version, tree: Tree }
@@ -71,8 +52,8 @@ fn Survey.refresh(edit self, argument: Argument) -> Text? {
 fn Survey.files(self, argument: Argument) -> List<Listed> {
   stat = @version.stat
   if stat.kind is not :folder {
-    (name, needs_bytes) = (system.raw_name_bytes(argument.text), argument.needs_bytes(stat))
-    return [Listed { name, stat, argument: argument.path, below: none, needs_bytes }]
+    name = system.raw_name_bytes(argument.text)
+    return [Listed { name, stat, argument: argument.path, below: none }]
   }
 
   slash = if argument.text.ends_with("/") { "" } else { "/" }
@@ -111,13 +92,14 @@ fn list(arguments: [Argument]) -> List<Listed> {
   files
 }
 
+// No arguments at all stand for standard input.
 pub fn find(arguments: [Argument]) -> Build {
-  [only] = arguments else return :many(list(arguments))
-  stat = only.version().stat
-  if stat.kind is :folder { return :many(list(arguments)) }
-  :one(refuse_if_empty(input.open(only.path), only.text, only.needs_bytes(stat)))
-}
+  if arguments.is_empty() {
+    return :one(OpenFile { name: "-", input: input.open_stdin(), is_stream: true })
+  }
 
-pub fn of_stdin(is_checked: Bool) -> Build {
-  :one(refuse_if_empty(input.open_stdin(), "-", is_checked))
+  [only] = arguments else return :many(list(arguments))
+  kind = only.version().stat.kind
+  if kind is :folder { return :many(list(arguments)) }
+  :one(OpenFile { name: only.text, input: input.open(only.path), is_stream: kind is :pipe })
 }

@@ -4,12 +4,10 @@ import cores
 import io
 import system
 import ./builds { Argument, Build }
-import ./hits { Checker }
-import ./input
+import ./checks
 import ./ranking { Ranking }
 import ./rating { Kind }
 import ./report { NameColumn }
-import ./rules
 import ./runs { MinLength }
 import ./search
 import ./sections
@@ -42,42 +40,23 @@ Options is cli.Cli {
   rules as "--rules LIST"
 }
 
-fn argument_of(file: cli.File, is_checked: Bool = false) -> Argument {
-  Argument { text: file.text(), path: file.path(), is_checked }
-}
+fn argument_of(file: cli.File) -> Argument { Argument { text: file.text(), path: file.path() } }
 
-fn find_build(options: Options) -> Build {
-  is_checked = options.rules is not none
-  named = options.files.filter_map(file => file.file()).map(file => argument_of(file, is_checked))
-  if is_checked and options.since is some(since) {
-    previous = argument_of(since)
-    for argument in named {
-      if argument.is_within(previous) { fail rules.Refusal.within_previous(argument.text) }
-    }
-  }
-
-  if named.is_empty() { builds.of_stdin(is_checked) } else { builds.find(named) }
-}
-
-fn name_columns(build: Build, options: Options) -> List<NameColumn> {
+fn name_columns(build: Build, is_check: Bool) -> List<NameColumn> {
   match build {
-    :one(_) if options.rules is none => [[]]
-    :one(_) => [report.name_column(system.raw_name_bytes(options.files[0].text()))]
+    :one(_) if not is_check => [[]]
+    :one(file) => [report.name_column(system.raw_name_bytes(file.name))]
     :many(files) => files.map(file => report.name_column(file.name))
   }
 }
 
-fn read_list(file: cli.File, min_length: MinLength) -> Checker {
-  Checker.new(rules.parse(input.read_whole(file.path()), min_length))
-}
-
 fn search_files(options: Options) -> (Ranking, List<NameColumn>) {
-  checker = options.rules.map(file => read_list(file, options.min_length))
-  build = find_build(options)
-  if checker is not none and build is :many([]) { fail rules.Refusal.nothing_to_check }
-
-  names = name_columns(build, options)
-  previous_build = options.since.map(previous => builds.find([argument_of(previous)]))
+  checker = options.rules.map(list => checks.read_list(list.path(), options.min_length))
+  named = options.files.filter_map(file => file.file()).map(argument_of)
+  since = options.since.map(argument_of)
+  build = if checker is none { builds.find(named) } else { checks.find_release(named, since) }
+  names = name_columns(build, checker is not none)
+  previous_build = since.map(previous => builds.find([previous]))
   ranked = search.search(build, previous_build, search.Query {
     min_length: options.min_length,
     kinds: if options.kinds.is_empty() { copy Kind.all } else { copy options.kinds },

@@ -15,22 +15,14 @@ pub table Fault | message: LogLine {
   too_short     | "the text is shorter than the minimum length"
 }
 
-// Why a check could pass without having looked for what was meant.
-pub type Refusal =
-  | line(LineNumber, Fault)
-  | nothing_forbidden
-  | nothing_to_check
-  | within_previous(Text)
-  | empty_stream(Text)
+// Why a list can't be used.
+pub type Mistake = line(LineNumber, Fault) | nothing_forbidden
 
-pub Refusal is Shown {
+pub Mistake is Shown {
   fn text(self) -> LogLine {
     match self {
       :line(number, fault) => "line {number} of the list: {fault.message}"
       :nothing_forbidden => "the list forbids nothing"
-      :nothing_to_check => "there's no file to check"
-      :within_previous(name) => "--since names or holds {name}, so nothing in that could be new"
-      :empty_stream(name) => "{name} is empty, so there's nothing to check"
     }
   }
 }
@@ -43,10 +35,10 @@ pub spec fn Rule.can_be_found(self, min_length: Int) -> Bool {
 fn parse_rule(line: [u8], number: LineNumber, min_length: MinLength) -> Rule {
   claim if succeeds { result.line == number and result.can_be_found(min_length) }
 
-  (word, some(text)) = line.cut(' ') else fail Refusal.line(number, :no_rule)
-  verb = Verb.from_name(word.utf8_lossy()) else fail Refusal.line(number, :no_rule)
-  if not text.all(is_printable) { fail Refusal.line(number, :unprintable) }
-  if text.size < min_length { fail Refusal.line(number, :too_short) }
+  (word, some(text)) = line.cut(' ') else fail Mistake.line(number, :no_rule)
+  verb = Verb.from_name(word.utf8_lossy()) else fail Mistake.line(number, :no_rule)
+  if not text.all(is_printable) { fail Mistake.line(number, :unprintable) }
+  if text.size < min_length { fail Mistake.line(number, :too_short) }
   Rule { line: number, verb, text: text.lower_ascii() }
 }
 
@@ -66,6 +58,6 @@ pub fn parse(list: [u8], min_length: MinLength) -> List<Rule> {
     found.push(parse_rule(line, number, min_length))
   }
 
-  if not found.any(rule => rule.verb is :forbid) { fail Refusal.nothing_forbidden }
+  if not found.any(rule => rule.verb is :forbid) { fail Mistake.nothing_forbidden }
   found
 }

@@ -2,12 +2,12 @@
 import cores
 import io
 import ./builds { Build, Listed }
+import ./checks { Refusal }
 import ./comparison { Collector, Known }
 import ./hits { Checker }
 import ./input { Input }
 import ./ranking { Origin, Packer, Ranking }
 import ./rating { Kind }
-import ./rules { Refusal }
 import ./runs { MinLength }
 import ./scanner { Scanner }
 import ./searcher { Searcher }
@@ -53,8 +53,14 @@ fn is_small(file: Listed, size: SectionSize) -> Bool {
   file.stat.size / size < sections_in_small_file
 }
 
-// Passes `visit` each section that falls to this core, as `Input.with_section` does.
-inline fn Job.each_section(self, size: SectionSize, visit: fn(Origin, edit [u8])) {
+// Passes `visit` each section that falls to this core, as `Input.with_section` does. `is_checked`
+// says whether this is a build that --rules is checking.
+inline fn Job.each_section(
+  self,
+  size: SectionSize,
+  is_checked: Bool,
+  visit: fn(Origin, edit [u8]),
+) {
   var buffer = List<u8>()
   while Turns.next() is some(turn) {
     match self {
@@ -65,11 +71,14 @@ inline fn Job.each_section(self, size: SectionSize, visit: fn(Origin, edit [u8])
         (offset, edit section) => { visit(Origin { file: number, offset }, edit section) },
       )
       :small_files(files) => if is_small(files[turn], size) {
-        // It's read whole, since what a core has found can't be taken back if the file changes.
+        // A pipe states next to no size, so it always comes this way.
         var file = files[turn].open()
-        file.load()
-        for number in 0..file.section_count(size) {
-          file.with_section(number, size, edit buffer, (offset, edit section) => {
+        if is_checked { checks.refuse_if_empty_stream(file) }
+
+        // It's read whole, since what a core has found can't be taken back if the file changes.
+        file.input.load()
+        for number in 0..file.input.section_count(size) {
+          file.input.with_section(number, size, edit buffer, (offset, edit section) => {
             visit(Origin { file: turn, offset }, edit section)
           })
         }
@@ -103,12 +112,12 @@ fn work_on_build<T: Copy + Owned>(
   work: concurrent fn(Job) -> T fails io.Error | Refusal,
 ) -> List<T> {
   match take build {
-    :one(file) => work_on_file(file, 0, size, work)
+    :one(file) => work_on_file(file.input, 0, size, work)
     :many(files) => {
       var results = share_out(files.size, () => work(:small_files(files)))
       for number, file in files {
         if not is_small(file, size) {
-          results.append(work_on_file(file.open(), number, size, work))
+          results.append(work_on_file(file.open().input, number, size, work))
         }
       }
 
@@ -121,7 +130,8 @@ fn work_on_build<T: Copy + Owned>(
 const sections_for_huge_pages = 256
 
 fn known_texts(take previous: Build, query: Query) -> Known {
-  if previous is :one(file) and file.section_count(query.section_size) >= sections_for_huge_pages {
+  if previous is :one(file)
+      and file.input.section_count(query.section_size) >= sections_for_huge_pages {
     cores.use_huge_pages()
   }
 
@@ -133,7 +143,7 @@ fn known_texts(take previous: Build, query: Query) -> Known {
 
 fn collect_sections(job: Job, query: Query, seed: u64) -> Collector {
   var collector = Collector.new(seed), scanner = Scanner.new()
-  job.each_section(query.section_size, (_, edit section) => {
+  job.each_section(query.section_size, is_checked: false, (_, edit section) => {
     searcher.collect_texts(edit section, query.min_length, edit scanner, edit collector)
   })
 
@@ -142,7 +152,8 @@ fn collect_sections(job: Job, query: Query, seed: u64) -> Collector {
 
 fn search_sections(job: Job, known: Known?, query: Query) -> Packer {
   var worker = Searcher.new(), packer = Packer.new()
-  job.each_section(query.section_size, (origin, edit section) => {
+  is_checked = query.checker is not none
+  job.each_section(query.section_size, is_checked, (origin, edit section) => {
     worker.search(
       origin,
       edit section,

@@ -1,7 +1,7 @@
 import random
 import system { FakeDisk }
 import tasks
-import ./builds { Argument }
+import ./builds { Argument, OpenFile }
 import ./helpers {
   NamedFile, Piece, ShortLength, file_of, plain_release_report, plain_report, wide,
 }
@@ -13,6 +13,8 @@ fn report_of(ranked: Ranking, names: [NameColumn] = [[]]) -> List<u8> {
   report.batches(ranked).flat_map(batch => report.format(ranked, batch, names, none))
 }
 
+fn in_memory(bytes: [u8]) -> Build { :one(OpenFile { name: "app", input: :loaded(bytes) }) }
+
 test "the size of the sections doesn't change the report" (
   pieces: List<Piece>,
   previous_pieces: List<Piece>,
@@ -22,7 +24,7 @@ test "the size of the sections doesn't change the report" (
 ) {
   (file, previous) = (file_of(pieces), file_of(previous_pieces))
   query = Query { min_length, kinds, section_size: Int(size) + 1 }
-  expect report_of(search(:one(:loaded(file)), some(:one(:loaded(previous))), query))
+  expect report_of(search(in_memory(file), in_memory(previous), query))
     == plain_report(file, previous, min_length, kinds).bytes
 }
 
@@ -39,7 +41,7 @@ test "a file that's rewritten after it was opened is searched as it is now" {
 // Opens a file to be read in sections, however small it is.
 fn on_disk(name: Path, bytes: [u8]) -> Build {
   io.save(name, bytes)
-  :one(input.in_sections(io.open(name)))
+  :one(OpenFile { name: name.display(), input: input.in_sections(io.open(name)) })
 }
 
 const small_sections = Query { min_length: 4, kinds: [:words, :path, :noise], section_size: 8 }
@@ -86,8 +88,7 @@ test "cores that collect the same texts at once lose none, and make none up" {
   query = Query { min_length: 4, kinds: copy Kind.all, section_size: 200 }
   expected = plain_report(file, previous, 4, Kind.all)
   simulate(() => {
-    expect report_of(search(:one(:loaded(file)), some(:one(:loaded(previous))), query))
-      == expected.bytes
+    expect report_of(search(in_memory(file), in_memory(previous), query)) == expected.bytes
   })
 }
 
