@@ -3,9 +3,9 @@
 import io
 import ./builds { Argument, Build, OpenFile }
 import ./hits { Checker }
-import ./input
 import ./rules
 import ./runs { MinLength }
+import ./snapshots
 
 pub type Refusal = within_previous(Text) | nothing_to_check | empty_stream(Text)
 
@@ -20,7 +20,7 @@ pub Refusal is Shown {
 }
 
 pub fn read_list(path: Path, min_length: MinLength) -> Checker {
-  Checker.new(rules.parse(input.read_whole(path), min_length))
+  Checker.new(rules.parse(snapshots.read(io.open(path)), min_length))
 }
 
 // A path has none if it's missing, if it's a pipe from the shell, or if it's open but has been
