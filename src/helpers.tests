@@ -60,15 +60,20 @@ pub fn plain_strings(file: [u8], min_length: Int) -> List<Run> {
   found.filter(run => plain_text(file, run).size >= min_length)
 }
 
-// Returns each place where the file has a text with this verb, as its start, its end and the line.
-fn plain_places(file: [u8], list: Str, verb: Str) -> List<(Int, Int, Int)> {
-  var places = List<(Int, Int, Int)>()
+// The bytes of a file that have the text on one of the list's lines.
+pub data Place { start: Int, end: Int, list_line: Int }
+
+// Returns each place where the file has a text with this verb.
+fn plain_places(file: [u8], list: Str, verb: Str) -> List<Place> {
+  var places = List<Place>()
   for index, line in list.lines() {
     text = line.strip_prefix("{verb} ") else continue
     for bytes in [copy text.bytes, wide(text)] {
       for end in bytes.size..=file.size {
         start = end - bytes.size
-        if file[start..end].equals_no_case_ascii(bytes) { places.push((start, end, index + 1)) }
+        if file[start..end].equals_no_case_ascii(bytes) {
+          places.push(Place { start, end, list_line: index + 1 })
+        }
       }
     }
   }
@@ -77,17 +82,19 @@ fn plain_places(file: [u8], list: Str, verb: Str) -> List<(Int, Int, Int)> {
 }
 
 // Tries each line of the list at each offset, and returns the unexcused hits.
-pub fn plain_hits(file: [u8], list: Str) -> List<(Int, Int, Int)> {
+pub fn plain_hits(file: [u8], list: Str) -> List<Place> {
   allowed = plain_places(file, list, "allow")
   plain_places(file, list, "forbid")
-    .filter(hit => not allowed.any(place => place.0 <= hit.0 and hit.1 <= place.1))
+    .filter(hit => not allowed.any(place => place.start <= hit.start and hit.end <= place.end))
 }
 
 // Returns the strings that hold a byte of one of those, with the first such line.
 pub fn plain_hit_strings(file: [u8], list: Str, min_length: Int) -> List<(Run, Int)> {
   hits = plain_hits(file, list)
   plain_strings(file, min_length).filter_map(run => {
-    hits.first_where(hit => hit.0 < run.end and run.start < hit.1).map(hit => (run, hit.2))
+    hits
+      .first_where(hit => hit.start < run.end and run.start < hit.end)
+      .map(hit => (run, hit.list_line))
   })
 }
 

@@ -3,10 +3,10 @@ import system { FakeDisk }
 import tasks
 import ./helpers { Piece, file_of }
 
-// Opens a file to be read in sections, however small it is.
-fn on_disk(bytes: [u8]) -> Input {
-  io.save("app", bytes)
-  in_sections(io.open("app"))
+// Saves a file, and opens it to be read in sections, however small it is.
+pub fn on_disk(name: Path, bytes: [u8]) -> Input {
+  io.save(name, bytes)
+  in_sections(io.open(name))
 }
 
 fn all_sections(input: Input, size: SectionSize) -> List<(Size, List<u8>)> {
@@ -28,11 +28,12 @@ test "a file on disk has the sections that it would have in memory" (
   size: u8,
 ) {
   file = concat([file_of(pieces), "a".repeat(long_size % (4 * margin)), file_of(pieces)])
-  expect all_sections(on_disk(file), 64 + Int(size)) == all_sections(:loaded(file), 64 + Int(size))
+  expect all_sections(on_disk("app", file), 64 + Int(size))
+    == all_sections(:loaded(file), 64 + Int(size))
 }
 
 test "a file that changes meanwhile is noticed, and can then be loaded" {
-  var input = on_disk("first message")
+  var input = on_disk("app", "first message")
   input.check_unchanged()
   io.open_to_write("app").resize(5)
   expect all_sections(input, 4) fails io.Error { reason: :changed, .. }

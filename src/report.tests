@@ -1,12 +1,11 @@
 import ./ranking { Origin, Packer }
 import ./spans { Span }
 
-fn whole_report(
-  take packers: List<Packer>,
+pub fn whole_report(
+  ranked: Ranking,
   names: [NameColumn] = [[]],
   max_length: Int? = none,
 ) -> List<u8> {
-  ranked = Ranking.new(packers)
   batches(ranked).flat_map(batch => format(ranked, batch, names, max_length))
 }
 
@@ -28,7 +27,7 @@ test "the lines stay whole and in order across batches" {
     expected.add("0x{i.hex(8)}\t2\t{scores[i]}\twords\tnarrow\t{file[i..i + 2].utf8_lossy()}\n")
   }
 
-  expect whole_report([packed(0, file, strings, scores)]) == expected.bytes
+  expect whole_report(Ranking([packed(0, file, strings, scores)])) == expected.bytes
 }
 
 test "a line is right on each side of every size at which it's stored or printed another way" {
@@ -39,7 +38,7 @@ test "a line is right on each side of every size at which it's stored or printed
       for size in [2, 9, 10, 32, 33, 99, 100, 999, 1000, 1022, 1023, 1024] {
         packer = packed(offset, section, [Span { start, size }], [1 << 56])
         place = "0x{(offset + start).hex(8)}\t{size}"
-        expect whole_report([packer])
+        expect whole_report(Ranking([packer]))
           == "{place}\t{1 << 56}\twords\tnarrow\t{"a".repeat(size)}\n".bytes
       }
     }
@@ -62,7 +61,7 @@ test "equal scores are in the order of the file, within a section and across the
     }
   }
 
-  expect whole_report(sections)
+  expect whole_report(Ranking(sections))
     == lines.sorted_by(line => -line.0).map(line => copy line.1).join("").bytes
 }
 
@@ -71,7 +70,7 @@ test "there's room for a group whose lines are all as long as they can be" {
   section = List.filled(100 + count + size + copy_step, u8('a'))
   strings = List.filled_by(count, i => Span { start: 100 + i, size, style: 1 })
   line_end = "\t{2 * size}\t12\twords\twide\t{"a".repeat(size)}\n"
-  expect whole_report([packed(offset, section, strings, List.filled(count, 12))])
+  expect whole_report(Ranking([packed(offset, section, strings, List.filled(count, 12))]))
     == strings.map(span => "0x{(offset + span.start).hex(8)}{line_end}").join("").bytes
 }
 
@@ -83,7 +82,7 @@ test "lines begin with their files' names, and equal scores go by file and then 
   }
 
   long_name = "z".repeat(5000)
-  expect whole_report([packer], [name_column("a"), name_column(long_name)]) == concat([
+  expect whole_report(Ranking([packer]), [name_column("a"), name_column(long_name)]) == concat([
     "{long_name}\t0x00000007\t2\t6\tnoise\tnarrow\tab\n",
     "a\t0x00000003\t2\t5\tnoise\tnarrow\tab\n",
     "a\t0x00000009\t2\t5\tnoise\tnarrow\tab\n",
@@ -100,7 +99,7 @@ test "a string's rule comes after its file's name, and there's room for the long
   (offset, count, rule) = ((1 << 56) - 1000, 300, each(u32(1), 500, u32.max_value()))
   strings = List.filled_by(count, i => Span { start: i, size: 2, rule })
   packer = packed(offset, "a".repeat(count + copy_step), strings, List.filled(count, 0))
-  expect whole_report([packer], [name_column("app")])
+  expect whole_report(Ranking([packer]), [name_column("app")])
     == strings
       .map(span => "app\t{rule}\t0x{(offset + span.start).hex(8)}\t2\t0\tnoise\tnarrow\taa\n")
       .join("").bytes
@@ -111,7 +110,7 @@ test "a ceiling drops just the longer strings of a group, whichever way they're 
   sizes: List<Size> = [1024, 2, 33, 1023, 32, 1022, 3]
   strings = List.filled_by(sizes.size, i => Span { start: i, size: sizes[i], style: 1 })
   packer = packed(0, "a".repeat(2000), strings, List.filled(sizes.size, 0))
-  expect whole_report([packer], [copy name.bytes], max_length)
+  expect whole_report(Ranking([packer]), [copy name.bytes], max_length)
     == strings
       .filter(span => span.size <= max_length)
       .map(span => {

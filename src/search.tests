@@ -5,15 +5,14 @@ import ./builds { Argument, OpenFile }
 import ./helpers {
   NamedFile, Piece, ShortLength, file_of, plain_release_report, plain_report, wide,
 }
-import ./report { NameColumn }
+import ./input { on_disk }
+import ./report { NameColumn, whole_report }
 
 with Fs, Disk, FileInfo, FileControl = FakeDisk.new()
 
-fn report_of(ranked: Ranking, names: [NameColumn] = [[]]) -> List<u8> {
-  report.batches(ranked).flat_map(batch => report.format(ranked, batch, names, none))
-}
+const small_sections = Query { min_length: 4, kinds: [:words, :path, :noise], section_size: 8 }
 
-fn in_memory(bytes: [u8]) -> Build { :one(OpenFile { name: "app", input: :loaded(bytes) }) }
+fn alone(take file: Input) -> Build { :one(OpenFile { name: "app", input: file }) }
 
 test "the size of the sections doesn't change the report" (
   pieces: List<Piece>,
@@ -24,37 +23,29 @@ test "the size of the sections doesn't change the report" (
 ) {
   (file, previous) = (file_of(pieces), file_of(previous_pieces))
   query = Query { min_length, kinds, section_size: Int(size) + 1 }
-  expect report_of(search(in_memory(file), in_memory(previous), query))
+  expect whole_report(search(alone(:loaded(file)), alone(:loaded(previous)), query))
     == plain_report(file, previous, min_length, kinds).bytes
 }
 
 test "a file that's rewritten after it was opened is searched as it is now" {
-  file = on_disk("app", "first message")
+  file = alone(on_disk("app", "first message"))
   now = each("short", "first message, and a second")
   io.open_to_write("app").resize(0)
   io.open_to_write("app").add(now)
 
-  query = Query { min_length: 4, kinds: copy Kind.all, section_size: 8 }
-  expect report_of(search(file, none, query)) == plain_report(now, [], 4, Kind.all).bytes
+  expect whole_report(search(file, none, small_sections))
+    == plain_report(now, [], 4, Kind.all).bytes
 }
-
-// Opens a file to be read in sections, however small it is.
-fn on_disk(name: Path, bytes: [u8]) -> Build {
-  io.save(name, bytes)
-  :one(OpenFile { name: name.display(), input: input.in_sections(io.open(name)) })
-}
-
-const small_sections = Query { min_length: 4, kinds: [:words, :path, :noise], section_size: 8 }
 
 test "a previous build that's rewritten after it was opened is searched as it is now" {
   app = "first message\0other message\0and a second\0short"
-  previous = on_disk("old", "first message")
+  previous = alone(on_disk("old", "first message"))
   now = each("short", "other message", "other message\0and a second")
   _ = tasks.sleep(1s)
   io.open_to_write("old").resize(0)
   io.open_to_write("old").add(now)
 
-  expect report_of(search(on_disk("app", app), some(previous), small_sections))
+  expect whole_report(search(alone(on_disk("app", app)), some(previous), small_sections))
     == plain_report(app, now, 4, Kind.all).bytes
 }
 
@@ -68,12 +59,12 @@ test "a file that's rewritten during the search gives the report of one version,
   })
 
   simulate(only: [], () => {
-    var file: Build? = on_disk("app", if is_previous { other } else { versions[0] })
-    var previous: Build? = on_disk("old", if is_previous { versions[0] } else { "two text" })
+    var file: Build? = alone(on_disk("app", if is_previous { other } else { versions[0] }))
+    var previous: Build? = alone(on_disk("old", if is_previous { versions[0] } else { "two text" }))
     writer = io.open_to_write(if is_previous { "old" } else { "app" })
     _ = tasks.sleep(1s)
     (found, _) = tasks.all(
-      () => report_of(
+      () => whole_report(
         search(file.take() else panic("it runs once"), previous.take(), small_sections)
       ),
       () => writer.write_at(0, versions[1]),
@@ -88,7 +79,8 @@ test "cores that collect the same texts at once lose none, and make none up" {
   query = Query { min_length: 4, kinds: copy Kind.all, section_size: 200 }
   expected = plain_report(file, previous, 4, Kind.all)
   simulate(() => {
-    expect report_of(search(in_memory(file), in_memory(previous), query)) == expected.bytes
+    expect whole_report(search(alone(:loaded(file)), alone(:loaded(previous)), query))
+      == expected.bytes
   })
 }
 
@@ -129,7 +121,7 @@ test "small and large files make the plain version's report" (
   (files, previous) = (pieces.map(file_of), previous_pieces.map(file_of))
   query = Query { ..small_sections, section_size: Int(size) % 16 + 4 }
   ranked = search(in_folder("new", files), in_folder("old", previous), query)
-  expect report_of(ranked, numbers(files.size))
+  expect whole_report(ranked, numbers(files.size))
     == plain_release_report(numbered(files), previous, 4, Kind.all).bytes
 }
 
@@ -145,7 +137,7 @@ test "a folder's file that's rewritten during the search has the lines of one ve
     writer = io.open_to_write("new/001")
     _ = tasks.sleep(1s)
     (found, _) = tasks.all(
-      () => report_of(
+      () => whole_report(
         search(build.take() else panic("it runs once"), none, small_sections),
         numbers(3),
       ),
