@@ -9,9 +9,17 @@ import ./helpers {
   plain_release_report, plain_report, plain_scan, wide,
 }
 
-// Runs a test's commands on a machine whose file "app" has these bytes.
-fn with_app(bytes: [u8], scene: fn()) {
+// Runs a test's commands on a machine that has these files.
+fn with_files(files: [(Str, Str)], scene: fn()) {
   scenarios.run(main, autostart: false, () => {
+    for (name, contents) in files { write_file(name, contents) }
+    scene()
+  })
+}
+
+// The same, with just the file "app", which needn't be text.
+fn with_app(bytes: [u8], scene: fn()) {
+  with_files([], () => {
     write_file("app", bytes)
     scene()
   })
@@ -26,17 +34,26 @@ fn texts(arguments: Str) -> List<Text> {
 
 fn between_zeros(strings: [Str]) -> Text { "\0" + strings.join("\0") + "\0" }
 
+fn wide_text(text: Str) -> Text { wide(text).utf8_lossy() }
+
 // The result of a command that succeeds, and prints just these lines.
 fn printing(lines: [Str]) -> CommandResult { CommandResult { stdout: lines.join("\n") + "\n" } }
 
+// The result of a check that finds just these lines.
+fn failing_with(lines: [Str]) -> CommandResult { CommandResult { ..printing(lines), exit_code: 1 } }
+
+// The result of a command that stops with this message, and gives no report.
+fn refused(message: Str) -> CommandResult {
+  CommandResult { exit_code: 2, stderr: "readable: {message}\n" }
+}
+
 test "lists narrow and wide strings above noise" with scenarios {
   with_app(concat(["D$HH\0first message\0\0", wide("second one"), "\0ok"]), () => {
-    lines = [
-      "0x00000005\t13\t62\twords\tnarrow\tfirst message\n",
-      "0x00000014\t20\t52\twords\twide\tsecond one\n",
-      "0x00000000\t4\t0\tnoise\tnarrow\tD$HH\n",
-    ]
-    expect run_command("app") == CommandResult { stdout: lines.join("") }
+    expect run_command("app") == printing([
+      "0x00000005\t13\t62\twords\tnarrow\tfirst message",
+      "0x00000014\t20\t52\twords\twide\tsecond one",
+      "0x00000000\t4\t0\tnoise\tnarrow\tD$HH",
+    ])
     expect texts("app -n 11") == ["first message"]
     expect texts("app -n 2").has("ok")
   })
@@ -227,23 +244,21 @@ test "--since shows what's new, and not what has moved, changed width or gone" w
 
 test "a previous build that can't be read is an error, and not an empty one" with scenarios {
   with_app("message", () => {
-    expect run_command("app --since x")
-      == CommandResult { exit_code: 2, stderr: "readable: \"x\": no such file or folder\n" }
+    expect run_command("app --since x") == refused(`"x": no such file or folder`)
   })
 }
 
 test "reads standard input, and has nothing to say of an empty file" with scenarios {
   with_app([], () => {
-    expect run_command("-", input: "message").stdout
-      == "0x00000000\t7\t36\twords\tnarrow\tmessage\n"
+    expect run_command("-", input: "message")
+      == printing(["0x00000000\t7\t36\twords\tnarrow\tmessage"])
     expect run_command("app") == CommandResult {}
   })
 }
 
 test "a wrong command line or a missing file ends with 2" with scenarios {
   with_app([], () => {
-    expect run_command("x")
-      == CommandResult { exit_code: 2, stderr: "readable: \"x\": no such file or folder\n" }
+    expect run_command("x") == refused(`"x": no such file or folder`)
     expect run_command("").exit_code == 2
     too_short = run_command("app -n 1")
     expect too_short.exit_code == 2 and too_short.stderr.contains("must be at least 2")
@@ -302,16 +317,6 @@ test "prints what the plain version does" (
       == plain_report(file, previous, length, Kind.all)
   })
 }
-
-// Runs a test's commands on a machine that has these files.
-fn with_files(files: [(Str, Str)], scene: fn()) {
-  scenarios.run(main, autostart: false, () => {
-    for (name, contents) in files { write_file(name, contents) }
-    scene()
-  })
-}
-
-fn wide_text(text: Str) -> Text { wide(text).utf8_lossy() }
 
 test "several files and folders make one report, and no string spans two" with scenarios {
   library = "UG\0\0{wide_text("cannot open file")}\0\0/home/ann/src\0"
@@ -374,8 +379,7 @@ test "--since may name a folder, and a renamed file shows nothing new" with scen
 
 test "one missing file among several, or - beside another, gives no report" with scenarios {
   with_app("message", () => {
-    expect run_command("app gone")
-      == CommandResult { exit_code: 2, stderr: "readable: \"gone\": no such file or folder\n" }
+    expect run_command("app gone") == refused(`"gone": no such file or folder`)
     for arguments in ["app -", "- app", "- -"] {
       result = run_command(arguments)
       expect result.exit_code == 2 and result.stdout == "" and result.stderr.contains("beside")
@@ -384,9 +388,6 @@ test "one missing file among several, or - beside another, gives no report" with
 }
 
 const our_list = "# Nothing of ours may ship.\nforbid debug:\nforbid /home/\nforbid C:\\Users\\\n\nallow /home/user/\n"
-
-// The result of a check that finds just these lines.
-fn failing_with(lines: [Str]) -> CommandResult { CommandResult { ..printing(lines), exit_code: 1 } }
 
 test "--rules keeps the strings with an unexcused hit, and exits with 1" with scenarios {
   app = between_zeros([
@@ -460,10 +461,6 @@ test "a check exits with 0 if --kind leaves no line" with scenarios {
   with_files([("list.txt", our_list), ("app.bin", app)], () => {
     expect run_command("app.bin --kind path --rules list.txt") == CommandResult {}
   })
-}
-
-fn refused(message: Str) -> CommandResult {
-  CommandResult { exit_code: 2, stderr: "readable: {message}\n" }
 }
 
 test "a check that could miss something is refused, with no report" with scenarios {
