@@ -1,9 +1,9 @@
 #!/usr/bin/env python3
 """Runs the built program on large files, and checks its report against regular expressions."""
-import os
 import random
 import re
-import subprocess
+
+from helpers import output, save
 
 MESSAGE = b"DEBUG: remove this message before the release"
 PATH = rb"C:\Users\ann\private\app.pdb"
@@ -14,11 +14,8 @@ def wide(text):
 
 
 def report(file, *options):
-    with open("app", "wb") as out:
-        out.write(file)
-    command = [os.environ["PROGRAM"], "app", *options]
-    lines = subprocess.run(command, stdout=subprocess.PIPE, check=True, timeout=60).stdout
-    rows = (line.split(b"\t", 5) for line in lines.splitlines())
+    save("app", file)
+    rows = (line.split(b"\t", 5) for line in output("app", *options).splitlines())
     return [(int(at, 16), int(size), int(score), *rest) for at, size, score, *rest in rows]
 
 
@@ -51,14 +48,13 @@ rng = random.Random(1)
 before, after = rng.randbytes(16_000_001) + b"\1\1", b"\1\1" + rng.randbytes(16_000_000)
 planted = before + MESSAGE + b"\0" + wide(PATH) + after
 assert {row[5] for row in check(planted)[:2]} == {MESSAGE, PATH}
-with open("old", "wb") as old:
-    old.write(after + before)
+save("old", after + before)
 assert {row[5] for row in report(planted, "--since", "old")} == {MESSAGE, PATH}
 
 # A file is read in sections and a pipe all at once, but the report is the same.
 with open("app", "rb") as app:
     ways = [({}, "app"), ({"stdin": app}, "-"), ({"input": planted}, "-")]
-    assert len({subprocess.check_output([os.environ["PROGRAM"], name], **how) for how, name in ways}) == 1
+    assert len({output(name, **how) for how, name in ways}) == 1
 
 # Letters and zeros at random are dense with wide runs and overlaps.
 check(bytes(rng.choices(b"\0\0\0\0eatn/ \1", k=3_000_000)))
@@ -72,8 +68,7 @@ for most in [4, 10, len(PATH)]:
 names = [b"%x" % rng.getrandbits(16) * rng.randrange(1, 30) for _ in range(100_000)]
 previous, current = (b"\n".join(rng.choices(names, k=150_000)) for _ in range(2))
 known = set(previous.split())
-with open("old", "wb") as old:
-    old.write(previous)
+save("old", previous)
 assert report(current, "--since", "old") == [row for row in report(current) if row[5] not in known]
 
 # One string of 8 MB must not take quadratic time, whatever it's made of.
@@ -92,5 +87,5 @@ with open("app", "wb") as app:
     for at in [0, (1 << 32) - 10, (1 << 32) + 1000]:
         app.seek(at)
         app.write(MESSAGE)
-lines = subprocess.check_output([os.environ["PROGRAM"], "app"], timeout=60).splitlines()
+lines = output("app").splitlines()
 assert [line.split()[0] for line in lines] == [b"0x00000000", b"0xfffffff6", b"0x1000003e8"]

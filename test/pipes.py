@@ -5,13 +5,10 @@ import os
 import socket
 import subprocess
 
+from helpers import run, save
+
 # What's sent, and the exit code of a check that has seen it.
 CONTENTS = [(b"", 2), (b"\0", 0), (b"DEBUG: x", 1)]
-
-
-def save(name, data):
-    with open(name, "wb") as file:
-        file.write(data)
 
 
 def pipe(data):
@@ -35,16 +32,15 @@ def redirected(data, mode=os.O_RDONLY, already_read=b""):
     return file
 
 
-def run(arguments, stdin):
-    command = [os.environ["PROGRAM"], *arguments]
-    result = subprocess.run(command, stdin=stdin, capture_output=True, text=True, timeout=60)
+def run_on(arguments, stdin):
+    result = run(*arguments, stdin=stdin, text=True)
     os.close(stdin)
     return result
 
 
 def run_on_named_pipe(arguments, data):
     writer = subprocess.Popen(["timeout", "60", "sh", "-c", "cat > fifo"], stdin=pipe(data))
-    result = run(arguments, pipe(b""))
+    result = run_on(arguments, pipe(b""))
     writer.wait()
     return result
 
@@ -59,10 +55,10 @@ os.symlink("fifo", "link")
 # Each is the stream's name, the arguments beside it, and a way to run the program on it.
 stdins = [pipe, connection, redirected, lambda data: redirected(data, os.O_RDWR)]
 stdins += [lambda data: redirected(data, already_read=b"header")]
-ways = [("-", [], lambda arguments, data, stdin=stdin: run(arguments, stdin(data))) for stdin in stdins]
+ways = [("-", [], lambda arguments, data, stdin=stdin: run_on(arguments, stdin(data))) for stdin in stdins]
 for others in [[], ["clean"]]:
     for name in ["/dev/stdin", "/dev/fd/0"]:
-        ways.append((name, others, lambda arguments, data: run(arguments, pipe(data))))
+        ways.append((name, others, lambda arguments, data: run_on(arguments, pipe(data))))
     ways += [(name, others, run_on_named_pipe) for name in ["fifo", "link"]]
 
 for (name, others, start), (data, code) in itertools.product(ways, CONTENTS):
@@ -76,11 +72,11 @@ for (name, others, start), (data, code) in itertools.product(ways, CONTENTS):
 
 # An empty pipe stops the report of the other files too.
 save("leak", b"DEBUG: x")
-check = run(["leak", "/dev/stdin", "--rules", "list"], pipe(b""))
+check = run_on(["leak", "/dev/stdin", "--rules", "list"], pipe(b""))
 assert (check.returncode, check.stdout) == (2, ""), check
 
 # An empty regular file or device is still a file, and an empty previous build only makes every text new.
-assert run(["blank", "--rules", "list"], pipe(b"")).returncode == 0
-assert run(["/dev/null", "--rules", "list"], pipe(b"")).returncode == 0
-assert run(["clean", "/dev/null", "--rules", "list"], pipe(b"")).returncode == 0
-assert run(["leak", "--since", "/dev/stdin", "--rules", "list"], pipe(b"")).returncode == 1
+assert run_on(["blank", "--rules", "list"], pipe(b"")).returncode == 0
+assert run_on(["/dev/null", "--rules", "list"], pipe(b"")).returncode == 0
+assert run_on(["clean", "/dev/null", "--rules", "list"], pipe(b"")).returncode == 0
+assert run_on(["leak", "--since", "/dev/stdin", "--rules", "list"], pipe(b"")).returncode == 1

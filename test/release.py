@@ -3,16 +3,15 @@
 import os
 import random
 import resource
-import subprocess
+
+from helpers import run, save
 
 
 def check(name, lines):
-    with open("list", "w") as out:
-        out.write("\n".join(lines))
-    command = [os.environ["PROGRAM"], name, "--rules", "list"]
-    result = subprocess.run(command, stdout=subprocess.PIPE, text=True, timeout=60)
+    save("list", "\n".join(lines).encode())
+    result = run(name, "--rules", "list", text=True)
     rows = [line.split("\t") for line in result.stdout.splitlines()]
-    assert result.returncode == (1 if rows else 0)
+    assert result.returncode == (1 if rows else 0), result.stderr
     assert rows == sorted(rows, key=lambda row: (-int(row[4]), row[0], int(row[2], 16))), "not ranked"
     return sorted((row[0], int(row[1]), int(row[2], 16), row[7]) for row in rows)
 
@@ -53,12 +52,10 @@ assert check("dist", lines) == sorted(expected)
 nested = ["forbid " + "a" * size for size in range(4, 503)]
 text = "a" * 8_000_000
 for encoding in ["ascii", "utf-16-le"]:
-    with open("app", "wb") as file:
-        file.write(text.encode(encoding))
+    save("app", text.encode(encoding))
     assert check("app", nested + ["allow " + "a" * 502]) == []
     assert check("app", nested + ["allow " + "a" * 501]) == [("app", 499, 0, text)]
 
     # Leaving that string out doesn't make the check pass.
-    command = [os.environ["PROGRAM"], "app", "--rules", "list", "--max-length", str(len(text) - 1)]
-    result = subprocess.run(command, capture_output=True, timeout=60)
+    result = run("app", "--rules", "list", "--max-length", str(len(text) - 1))
     assert (result.returncode, result.stdout) == (1, b"") and b"--max-length" in result.stderr

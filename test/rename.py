@@ -1,14 +1,9 @@
 #!/usr/bin/env python3
 """Moves a hit about a release without a pause, while the built program checks it."""
 import os
-import subprocess
 import threading
 
-
-def save(name, text):
-    os.makedirs(os.path.dirname(name), exist_ok=True)
-    with open(name, "w") as file:
-        file.write(text)
+from helpers import run, save
 
 
 def check_during(renames, arguments):
@@ -24,8 +19,7 @@ def check_during(renames, arguments):
     mover.start()
     try:
         for _ in range(100):
-            command = [os.environ["PROGRAM"], *arguments, "--rules", "list"]
-            check = subprocess.run(command, capture_output=True, timeout=60)
+            check = run(*arguments, "--rules", "list")
             is_named = check.returncode == 2 and b'"dist' in check.stderr and not check.stdout
             assert check.returncode == 1 or is_named, (renames, check)
     finally:
@@ -41,13 +35,13 @@ def swap(first, second):
     return [(first, "dist/z/spare"), (second, first), ("dist/z/spare", second)] * 2
 
 
-save("./list", "forbid debug:\n")
-save("dist/z/app", "DEBUG: x")
-save("dist/a/app", "all fine")
+save("list", b"forbid debug:\n")
+save("dist/z/app", b"DEBUG: x")
+save("dist/a/app", b"all fine")
 
 # The system lists this many names in several pieces.
 for number in range(2000):
-    save(f"dist/many/{number}", "all fine")
+    save(f"dist/many/{number}", b"all fine")
 
 check_during(there_and_back("dist/z", "dist/bin"), ["dist"])
 check_during(there_and_back("dist/z/app", "dist/a/moved"), ["dist"])
