@@ -1,69 +1,51 @@
 #!/usr/bin/env python3
-"""Rewrites a release's file while the built program reads it, which a fake disk can't do in mid-read."""
+"""Rewrites a release's file while the built program reads it.
+
+src/snapshots.tests does that on a fake disk. These have a real disk's times, real cores and a real
+standard input. Each experiment begins with a new file.
+"""
 import os
 import subprocess
 import time
 
+from helpers import TIMEOUT_SECONDS, save, start
 
-def write_version(file, size, number):
-    """Writes the start and then the end, and puts the file's time back as `cp -p` does."""
-    for at, word in [(0, b"start"), (size - 20, b"end")]:
-        os.pwrite(file, b"%s %04d" % (word, number), at)
-        os.utime(file, (1, 1))
-
-
-os.mkdir("dist")
-
-# These are one section, a file that one core reads whole, and one that all cores share.
-for size in [400_000, 12_000_000, 40_000_000]:
-    file = os.open("dist/app", os.O_WRONLY | os.O_CREAT | os.O_TRUNC)
-    write_version(file, size, 0)
-    for number in range(1, 60):
-        check = subprocess.Popen([os.environ["PROGRAM"], "dist"], stdout=subprocess.PIPE)
-        time.sleep(number / 5000)
-        write_version(file, size, number)
-        lines = check.communicate(timeout=60)[0].splitlines()
-        assert check.returncode == 0
-
-        # The file never had an end that was newer than its start.
-        versions = dict(line.split(b"\t")[-1].split() for line in lines)
-        assert versions[b"start"] >= versions[b"end"], (size, versions)
-
-# From here on, the file has a hit at every moment.
+APP = "dist/app"
 END = 12_000_000
-with open("list", "w") as rules:
-    rules.write("forbid debug:\n")
+HIT, CLEAN = b"DEBUG: x", b"all fine"
 
 
-def put(at, text):
+def put(file, at, text):
+    """Writes the text, and puts the file's time back as `cp -p` does."""
     os.pwrite(file, text, at)
     os.utime(file, (1, 1))
 
 
+def add_line(file):
+    put(file, os.fstat(file).st_size, b"one more line\n")
+
+
+def move_hit(file, old, new):
+    """The file has a hit at every moment, so no check may pass it."""
+    put(file, new, HIT)
+    put(file, old, CLEAN)
+
+
 def start_check(name="dist", **how):
-    command = [os.environ["PROGRAM"], name, "--rules", "list"]
-    return subprocess.Popen(command, stdout=subprocess.DEVNULL, stderr=subprocess.DEVNULL, **how)
+    return start(name, "--rules", "list", stdout=subprocess.DEVNULL, stderr=subprocess.DEVNULL, **how)
 
 
-# It grows, and then its hit moves.
-for number in range(100):
-    os.ftruncate(file, 0)
-    put(END, b"DEBUG: x")
-    check = start_check()
-    time.sleep(number // 10 / 1000)
-    put(0, b"version 2")
-    put(END + 8, b"\0")
-    time.sleep(number % 10 / 1000)
-    put(0, b"DEBUG: x")
-    put(END, b"all fine")
-    assert check.wait(60) == 1, number
+def start_check_of_stdin(mode, position):
+    with open(APP, mode) as stdin:
+        stdin.seek(position)
+        return start_check("-", stdin=stdin)
 
 
-def check_during(write, count, start=start_check):
+def codes_during(write, count, start_one=start_check):
     """Returns the exit codes of checks that ran while `write` was being called over and over."""
     codes = set()
     for _ in range(count):
-        check = start()
+        check = start_one()
         while check.poll() is None:
             write()
             time.sleep(0.0002)
@@ -71,40 +53,86 @@ def check_during(write, count, start=start_check):
     return codes
 
 
-def add():
-    put(os.fstat(file).st_size, b"one more line\n")
+def report_has_one_version(file, size):
+    def write_version(number):
+        put(file, 0, b"start %04d" % number)
+        put(file, size - 20, b"end %04d" % number)
+
+    write_version(0)
+    for number in range(1, 60):
+        report = start("dist", stdout=subprocess.PIPE)
+        time.sleep(number / 5000)
+        write_version(number)
+        lines = report.communicate(timeout=TIMEOUT_SECONDS)[0].splitlines()
+        assert report.returncode == 0
+
+        # The file never had an end that was newer than its start.
+        versions = dict(line.split(b"\t")[-1].split() for line in lines)
+        assert versions[b"start"] >= versions[b"end"], (size, versions)
 
 
-def add_and_move():
-    for first, second in [(END, 0), (0, END)]:
-        add()
-        put(first, b"DEBUG: x")
-        put(second, b"all fine")
+def hit_moves_after_file_grows(file):
+    for number in range(100):
+        os.ftruncate(file, 0)
+        put(file, END, HIT)
+        check = start_check()
+        time.sleep(number // 10 / 1000)
+        put(file, 0, b"version 2")
+        put(file, END + len(HIT), b"\0")
+        time.sleep(number % 10 / 1000)
+        move_hit(file, END, 0)
+        assert check.wait(TIMEOUT_SECONDS) == 1, number
 
 
-# Two reads can agree on a mix if the hit goes back and forth, and the file never stops growing.
-assert check_during(add_and_move, 50) <= {1, 2}
-assert check_during(add, 10) == {1}
+def hit_goes_back_and_forth_in_log(file):
+    """Two reads can agree on a mix of versions here, and the file never stops growing."""
 
-# Standard input is open for writing too, or has been partly read, and the hit moves.
-for mode, position in [("r+b", 0), ("rb", 100)]:
+    def add_and_move():
+        for old, new in [(0, END), (END, 0)]:
+            add_line(file)
+            move_hit(file, old, new)
+
+    put(file, 0, HIT)
+    put(file, END, CLEAN)
+    assert codes_during(add_and_move, 50) <= {1, 2}
+
+
+def log_is_searched(file):
+    put(file, 0, HIT)
+    put(file, END, CLEAN)
+    assert codes_during(lambda: add_line(file), 10) == {1}
+
+
+def hit_moves_in_stdin(file, mode, position):
     for number in range(50):
         os.ftruncate(file, 0)
-        put(END, b"DEBUG: x")
-        with open("dist/app", mode) as stdin:
-            stdin.seek(position)
-            check = start_check("-", stdin=stdin)
+        put(file, END, HIT)
+        check = start_check_of_stdin(mode, position)
         time.sleep(number / 5000)
-        put(position, b"DEBUG: x")
-        put(END, b"all fine")
-        assert check.wait(60) == 1, (mode, number)
+        move_hit(file, END, position)
+        assert check.wait(TIMEOUT_SECONDS) == 1, (mode, number)
 
 
-def start_after_hit():
-    with open("dist/app", "r+b") as stdin:
-        stdin.seek(200)
-        return start_check("-", stdin=stdin)
+def log_is_read_from_where_stdin_stood(file):
+    put(file, 100, HIT)
+    put(file, END, CLEAN)
+    assert codes_during(lambda: add_line(file), 10, lambda: start_check_of_stdin("r+b", 200)) == {0}
 
 
-# A log is still read from where standard input stood.
-assert check_during(add, 10, start_after_hit) == {0}
+save("list", b"forbid debug:\n")
+os.mkdir("dist")
+for experiment, *arguments in [
+    (report_has_one_version, 400_000),  # This is one section.
+    (report_has_one_version, 12_000_000),  # One core reads this whole.
+    (report_has_one_version, 40_000_000),  # All cores share this.
+    (hit_moves_after_file_grows,),
+    (hit_goes_back_and_forth_in_log,),
+    (log_is_searched,),
+    (hit_moves_in_stdin, "r+b", 0),  # It's open for writing too.
+    (hit_moves_in_stdin, "rb", 100),  # It has been partly read.
+    (log_is_read_from_where_stdin_stood,),
+]:
+    app = os.open(APP, os.O_WRONLY | os.O_CREAT | os.O_EXCL)
+    experiment(app, *arguments)
+    os.close(app)
+    os.remove(APP)
