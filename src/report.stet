@@ -1,40 +1,11 @@
 // Formats the report: a line for each string, with a tab between its columns.
-//
-// Each column is stored at a fixed size, and the next one overwrites what it didn't need.
 part proofs/report
 
+import ./columns { Label, OffsetPrefix, hex, middle_of }
 import ./ranking { Finding, Group, Ranking, findings_in, records_of }
 import ./records
-import ./spans { Style, copy_step }
+import ./spans { copy_step }
 import ./tables
-
-// The number in hex, with zeros in front if it has fewer digits than this.
-spec fn hex(number: Int, min_digits: Int) -> [u8] {
-  opaque
-
-  decreases max(number, 0) + max(min_digits, 0)
-
-  if number <= 0 and min_digits <= 0 { return [] }
-  rest = max(number, 0)
-  hex(rest / 16, min_digits - 1) + [hex_digit(rest % 16)]
-}
-
-// So a reader gets the offset back from its digits.
-pub proof fn hex_reads_back(number: Int, min_digits: Int) {
-  require number >= 0
-  claim value_of_digits(hex(number, min_digits), 16) == number
-  decreases number + max(min_digits, 0)
-
-  if number > 0 or min_digits > 0 { hex_reads_back(number / 16, min_digits - 1) }
-}
-
-spec fn middle_of(score: Int, style: Style) -> [u8] {
-  opaque
-
-  kind = if style >= 2 { "path" } else if score < 12 { "noise" } else { "words" }
-  encoding = if style % 2 == 1 { "wide" } else { "narrow" }
-  "\t".bytes + signed_decimal(score) + "\t{kind}\t{encoding}\t".bytes
-}
 
 // What each of a file's lines begins with. It's empty if the report names no files.
 pub type NameColumn = List<u8>
@@ -84,139 +55,10 @@ pub spec fn lines_of(findings: [Finding], names: [NameColumn], max_length: Int?)
 // Lines are formatted on all cores, a batch at a time, so the whole report is never in memory.
 const record_bytes_per_batch = 96 * 1024
 
-// Some columns of a line, which are copied as a whole `bytes` and then cut to `size`.
-const max_label_size = 32
-type Label { bytes: [u8; max_label_size], size: Int } where 0 <= size <= max_label_size
-
-spec fn Label.text(self) -> [u8] { @bytes[..@size] }
-
-fn Label.new(text: Str) -> Label {
-  claim result.text() == text.bytes
-
-  var bytes = [u8(0); max_label_size]
-  bytes[..text.size].copy_from(text)
-  Label { bytes, size: text.size }
-}
-
-// The columns between the length and the text, with their tabs. A Size has at most 17 digits.
-fn middle_columns(score: Size, style: Style) -> Label {
-  claim result.text() == middle_of(score, style)
-
-  Label("\t{score}\t{spans.kind_of(style, score).name}\t{spans.encoding_of(style).name}\t")
-}
-
-// An offset's last six digits come from a table. Those before them seldom change from line to line.
-const low_offset_bits = 24
-
-type OffsetPrefix { high: Int, label: Label }
-  claim @label.text() == "0x".bytes + hex(@high, 2)
-
-fn hex_digit(value: Int) -> u8 {
-  require 0 <= value < 16
-
-  u8(if value < 10 { '0' + value } else { 'a' + value - 10 })
-}
-
-fn OffsetPrefix.new(high: Int) -> OffsetPrefix {
-  proved require 0 <= high < 1 << 40
-  claim result.high == high
-
-  var bytes = [u8(0); max_label_size]
-  size = 2 + max(u64(high).bit_width().ceil_div(4), 2)
-  bytes[..2].copy_from("0x")
-  proof digits_fit(high, size - 2)
-  var rest = high
-  for at in reverse 2..size {
-    invariant rest >= 0
-      and bytes[..2] == "0x".bytes
-      and hex(high, 2) == fixed_hex(rest, at - 2) + bytes[at..size]
-
-    bytes[at] = hex_digit(rest & 15)
-    rest >>= 4
-  }
-
-  OffsetPrefix { high, label: Label { bytes, size } }
-}
-
-// Three hex digits and a tab, with the first lowest.
-const hex_triples: [u32; 1 << 12] = tables.filled_by(n => hex_triple(n))
-
-fn hex_triple(n: Int) -> u32 {
-  u32(hex_digit((n >> 8) & 15))
-    | (u32(hex_digit((n >> 4) & 15)) << 8)
-    | (u32(hex_digit(n & 15)) << 16)
-    | (u32('\t') << 24)
-}
-
-// The digits of each small number, with the first lowest, and how many they are in the top byte.
-const decimals: [u32; 1000] = tables.filled_by(n => small_decimal(n))
-
-fn small_decimal(n: Int) -> u32 {
-  require 0 <= n < 1000
-  claim never panics
-
-  (ones, tens, hundreds) = ('0' + n % 10, '0' + n / 10 % 10, '0' + n / 100)
-  if n < 10 { return u32(ones + (1 << 24)) }
-  if n < 100 { return u32(tens + ones * 256 + (2 << 24)) }
-  u32(hundreds + tens * 256 + ones * 65_536 + (3 << 24))
-}
-
-fn large_decimal(number: Int) -> Label {
-  claim result.text() == signed_decimal(number)
-
-  Label("{number}")
-}
-
-// Room to store the prefix, the rest of the offset, the length and the middle columns.
-const columns_room = 3 * max_label_size + 7
-
 // A line is at most this much longer than its record, apart from its middle columns. It has an
 // offset, a tab, a length and a newline in place of the header. A rule, and a length of more than
 // four digits, take no more room than their long header did.
 const max_growth = 17 + 1 + 4 + 1 - records.header_size
-
-// Writes a line's columns before its text, and returns their size.
-inline fn write_columns(
-  prefix: Label,
-  offset: Int,
-  byte_count: Int,
-  middle: Label,
-  edit columns: [u8],
-) -> Size {
-  require columns.size == columns_room
-  proved require offset >= 0
-    and byte_count >= 0
-    and prefix.text() == "0x".bytes + hex(offset >> low_offset_bits, 2)
-  claim result <= columns.size
-    and columns[..result]
-      == "0x".bytes + hex(offset, 8) + "\t".bytes + signed_decimal(byte_count) + middle.text()
-
-  columns[..max_label_size].copy_from(prefix.bytes)
-  columns.store_le32(prefix.size, hex_triples[(offset >> 12) & 0xfff])
-  columns.store_le32(prefix.size + 3, hex_triples[offset & 0xfff])
-  var at = prefix.size + 7
-  proof low_digits(offset)
-  prove columns[..at]
-      == prefix.text()
-        + fixed_hex((offset >> 12) & 0xfff, 3)
-        + fixed_hex(offset & 0xfff, 3)
-        + "\t".bytes by {
-    triple_has_digits((offset >> 12) & 0xfff)
-  }
-
-  if byte_count < decimals.size {
-    proof decimal_has_digits(byte_count)
-    columns.store_le32(at, decimals[byte_count])
-    at += Int(decimals[byte_count] >> 24) & 3
-  } else {
-    length = large_decimal(byte_count)
-    columns[at..at + max_label_size].copy_from(length.bytes)
-    at += length.size
-  }
-
-  columns[at..at + max_label_size].copy_from(middle.bytes)
-  at + middle.size
-}
 
 // Returns where the bytes end.
 inline fn write_bytes(bytes: [u8], edit out: [u8], at: Size) -> Size {
@@ -318,14 +160,10 @@ inline fn write_lines_with(
     if max_length is some(most) and header.char_count > most { continue }
 
     offset = base + header.start
-    if (offset >> low_offset_bits) != prefix.high {
-      prefix = OffsetPrefix(offset >> low_offset_bits)
-    }
-
     if not name.is_empty() { at = write_name_and_rule(name, header.rule, edit out, at) }
     byte_count = spans.byte_count(header.char_count, header.style)
     middle = middles[header.style]
-    at += write_columns(prefix.label, offset, byte_count, middle, edit out[at..at + columns_room])
+    at += columns.write(edit prefix, offset, byte_count, middle, edit out[at..at + columns.room])
     prove out[..at]
       == before
         + name_and_rule(name, finding.rule)
@@ -377,7 +215,9 @@ pub fn format(ranked: Ranking, batch: [Group], names: [NameColumn], max_length: 
 
   var out = List<u8>(), at: Size = 0, prefix = OffsetPrefix(0)
   out.reserve_exact(
-    batch.sum(group => max_size(ranked, group, names, max_label_size)) + columns_room + copy_step
+    batch.sum(group => max_size(ranked, group, names, columns.max_label_size))
+      + columns.room
+      + copy_step
   )
   chunks = batch.chunks_by(group => group.score)
   for number, groups in chunks {
@@ -386,7 +226,8 @@ pub fn format(ranked: Ranking, batch: [Group], names: [NameColumn], max_length: 
         == lines_of(findings_in(chunks[..number].flat_map(chunk => chunk)), names, max_length)
 
     spec earlier = chunks[..number].flat_map(chunk => chunk)
-    middles: [Label; 4] = tables.filled_by(style => middle_columns(groups[0].score, u8(style)))
+    middles: [Label; 4] =
+      tables.filled_by(style => columns.middle_label(groups[0].score, u8(style)))
     middle_size = max(max(middles[0].size, middles[1].size), max(middles[2].size, middles[3].size))
     for i, group in groups {
       invariant at <= out.size
@@ -400,7 +241,7 @@ pub fn format(ranked: Ranking, batch: [Group], names: [NameColumn], max_length: 
         for line in 0..min(upcoming.size, 1024) by 64 { upcoming.prefetch(line) }
       }
 
-      out.grow_to(at + max_size(ranked, group, names, middle_size) + columns_room + copy_step, 0)
+      out.grow_to(at + max_size(ranked, group, names, middle_size) + columns.room + copy_step, 0)
       at = write_lines(ranked, group, names, max_length, middles, edit prefix, edit out, at)
     }
   }
