@@ -7,7 +7,7 @@ import ./builds { Argument, Build }
 import ./checks
 import ./ranking { Ranking }
 import ./rating { Kind }
-import ./report { NameColumn }
+import ./report { Layout, NameColumn }
 import ./runs { MinLength }
 import ./search
 import ./sections
@@ -42,15 +42,15 @@ Options is cli.Cli {
 
 fn argument_of(file: cli.File) -> Argument { Argument { text: file.text(), path: file.path() } }
 
-fn name_columns(build: Build, is_check: Bool) -> List<NameColumn> {
+fn name_columns(build: Build, is_check: Bool) -> List<NameColumn>? {
   match build {
-    :one(_) if not is_check => [[]]
+    :one(_) if not is_check => none
     :one(file) => [report.name_column(system.raw_name_bytes(file.name))]
     :many(files) => files.map(file => report.name_column(file.name))
   }
 }
 
-fn search_files(options: Options) -> (Ranking, List<NameColumn>) {
+fn search_files(options: Options) -> (Ranking, Layout) {
   checker = options.rules.map(list => checks.read_list(list.path(), options.min_length))
   named = options.files.filter_map(file => file.file()).map(argument_of)
   since = options.since.map(argument_of)
@@ -64,16 +64,16 @@ fn search_files(options: Options) -> (Ranking, List<NameColumn>) {
     checker,
   })
 
-  (ranked, names)
+  (ranked, Layout { names, max_length: options.max_length })
 }
 
 // Returns the report's size. Each batch is written while the next ones are being formatted.
-fn print_report(ranked: Ranking, names: [NameColumn], max_length: Int?) -> Int {
+fn print_report(ranked: Ranking, layout: Layout) -> Int {
   cores.fold(
     report.batches(ranked),
     :in_order,
     0,
-    batch => report.format(ranked, batch, names, max_length),
+    batch => report.format(ranked, batch, layout),
     (edit size, take lines) => {
       io.write_stdout(lines)
       size += lines.size
@@ -83,8 +83,8 @@ fn print_report(ranked: Ranking, names: [NameColumn], max_length: Int?) -> Int {
 
 fn main() -> u8 {
   options = cli.read<Options>("readable") catch e { return cli.report(e) }
-  (ranked, names) = search_files(options) catch e { return io.report(2, "readable: {e}") }
-  report_size = print_report(ranked, names, options.max_length) catch e {
+  (ranked, layout) = search_files(options) catch e { return io.report(2, "readable: {e}") }
+  report_size = print_report(ranked, layout) catch e {
     if e.reason is :closed { return closed_pipe_code }
     return io.report(3, "readable: the report is incomplete: {e}")
   }

@@ -7,7 +7,7 @@ import ./records
 import ./spans { copy_step }
 import ./tables
 
-// What each of a file's lines begins with. It's empty if the report names no files.
+// What each of a file's lines begins with.
 pub type NameColumn = List<u8>
 
 pub fn name_column(name: [u8]) -> NameColumn {
@@ -28,14 +28,23 @@ pub fn name_column(name: [u8]) -> NameColumn {
   column
 }
 
+// `names` has a column for each file, if the lines begin with names. A string of more than
+// `max_length` characters has no line.
+pub data Layout { names: List<NameColumn>? = none, max_length: Int? = none }
+
+inline fn Layout.name_of(self, file: Size) -> [u8] {
+  if @names is some(names) { names[file] } else { [] }
+}
+
 // The list's line comes after the name, which every line of a check has.
 spec fn name_and_rule(name: [u8], rule: Int) -> [u8] {
   if name.is_empty() or rule == 0 { name } else { name + signed_decimal(rule) + "\t".bytes }
 }
 
-// What the report has for one string. `names` has a column for each file.
-spec fn line_of(finding: Finding, names: [NameColumn]) -> [u8] {
-  name_and_rule(names.get(finding.file) else [], finding.rule)
+// What the report has for one string.
+spec fn line_of(finding: Finding, layout: Layout) -> [u8] {
+  name = if layout.names is some(names) { names.get(finding.file) else [] } else { [] }
+  name_and_rule(name, finding.rule)
     + "0x".bytes
     + hex(finding.offset, 8)
     + "\t".bytes
@@ -46,9 +55,13 @@ spec fn line_of(finding: Finding, names: [NameColumn]) -> [u8] {
 }
 
 // A string has its whole line, or else none if it has more than `max_length` characters.
-pub spec fn lines_of(findings: [Finding], names: [NameColumn], max_length: Int?) -> [u8] {
+pub spec fn lines_of(findings: [Finding], layout: Layout) -> [u8] {
   findings.flat_map(finding => {
-    if max_length is some(most) and finding.text.size > most { [] } else { line_of(finding, names) }
+    if layout.max_length is some(most) and finding.text.size > most {
+      []
+    } else {
+      line_of(finding, layout)
+    }
   })
 }
 
@@ -81,8 +94,7 @@ fn write_name_and_rule(name: [u8], rule: u32, edit out: [u8], at: Size) -> Size 
 simd fn write_lines(
   ranked: Ranking,
   group: Group,
-  names: [NameColumn],
-  max_length: Int?,
+  layout: Layout,
   middles: [Label; 4],
   edit prefix: OffsetPrefix,
   edit out: [u8],
@@ -90,61 +102,37 @@ simd fn write_lines(
 ) -> Size {
   proved require group.is_stored(ranked.sections, ranked.pages) and from <= out.size
   proved require every style in 0..4 { middles[style].text() == middle_of(group.score, u8(style)) }
-  claim result <= out.size
-    and out[..result] == (old out)[..from] + lines_of(group.findings, names, max_length)
+  claim result <= out.size and out[..result] == (old out)[..from] + lines_of(group.findings, layout)
 
-  // Lines with no name and no ceiling get their own copy of the loop, which is faster.
-  name = names[ranked.origin_of(group).file]
-  if name.is_empty() and max_length is none {
-    write_lines_with(
-      [],
-      ranked,
-      group,
-      proof_only(names),
-      none,
-      middles,
-      edit prefix,
-      edit out,
-      from,
-    )
+  // Lines with no name and no ceiling get their own copy of the loop, which is faster. Choosing
+  // once for a whole batch would lose that, since the loop would then be part of `format`.
+  if layout.names is none and layout.max_length is none {
+    write_each_line(ranked, group, Layout {}, middles, edit prefix, edit out, from)
   } else {
-    write_lines_with(
-      name,
-      ranked,
-      group,
-      proof_only(names),
-      max_length,
-      middles,
-      edit prefix,
-      edit out,
-      from,
-    )
+    write_each_line(ranked, group, layout, middles, edit prefix, edit out, from)
   }
 }
 
-inline fn write_lines_with(
-  name: [u8],
+inline fn write_each_line(
   ranked: Ranking,
   group: Group,
-  names: ProofOnly<List<NameColumn>>,
-  max_length: Int?,
+  layout: Layout,
   middles: [Label; 4],
   edit prefix: OffsetPrefix,
   edit out: [u8],
   from: Size,
 ) -> Size {
   proved require group.is_stored(ranked.sections, ranked.pages) and from <= out.size
-  proved require names.get(ranked.sections[group.section].origin.file) is some(own) and own == name
   proved require every style in 0..4 { middles[style].text() == middle_of(group.score, u8(style)) }
-  claim result <= out.size
-    and out[..result] == (old out)[..from] + lines_of(group.findings, names, max_length)
+  claim result <= out.size and out[..result] == (old out)[..from] + lines_of(group.findings, layout)
 
   (base, page, end) = (ranked.origin_of(group).offset, ranked.page_of(group), group.end)
+  (name, max_length) = (layout.name_of(ranked.origin_of(group).file), layout.max_length)
   var at = from, next = group.start
   spec var done = 0
   while next < end {
     invariant page[next..end] == records_of(group.findings[done..], base)
-    invariant out[..at] == (old out)[..from] + lines_of(group.findings[..done], names, max_length)
+    invariant out[..at] == (old out)[..from] + lines_of(group.findings[..done], layout)
 
     proof first_record(page, next, end, group.findings, done, base)
     spec finding = group.findings[done]
@@ -175,7 +163,7 @@ inline fn write_lines_with(
     spans.copy_in_steps(page, header.text_at, header.char_count, edit out, at)
     out[at + header.char_count] = '\n'
     at += header.char_count + 1
-    prove out[..at] == before + line_of(finding, names)
+    prove out[..at] == before + line_of(finding, layout)
   }
 
   at
@@ -204,36 +192,34 @@ pub fn batches(ranked: Ranking) -> List<[Group]> {
 }
 
 // Returns the most bytes that a group's lines can take, if their middle columns have this size.
-fn max_size(ranked: Ranking, group: Group, names: [NameColumn], middle_size: Int) -> Int {
-  name_size = names[ranked.origin_of(group).file].size
+fn max_size(ranked: Ranking, group: Group, layout: Layout, middle_size: Int) -> Int {
+  name_size = layout.name_of(ranked.origin_of(group).file).size
   group.end - group.start + Int(group.count) * (name_size + max_growth + middle_size)
 }
 
-pub fn format(ranked: Ranking, batch: [Group], names: [NameColumn], max_length: Int?) -> List<u8> {
+pub fn format(ranked: Ranking, batch: [Group], layout: Layout) -> List<u8> {
   proved require every group in batch { group.is_stored(ranked.sections, ranked.pages) }
-  claim result == lines_of(findings_in(batch), names, max_length)
+  claim result == lines_of(findings_in(batch), layout)
 
   var out = List<u8>(), at: Size = 0, prefix = OffsetPrefix(0)
   out.reserve_exact(
-    batch.sum(group => max_size(ranked, group, names, columns.max_label_size))
+    batch.sum(group => max_size(ranked, group, layout, columns.max_label_size))
       + columns.room
       + copy_step
   )
   chunks = batch.chunks_by(group => group.score)
   for number, groups in chunks {
     invariant at <= out.size
-      and out[..at]
-        == lines_of(findings_in(chunks[..number].flat_map(chunk => chunk)), names, max_length)
+      and out[..at] == lines_of(findings_in(chunks[..number].flat_map(chunk => chunk)), layout)
 
     spec earlier = chunks[..number].flat_map(chunk => chunk)
     middles: [Label; 4] =
       tables.filled_by(style => columns.middle_label(groups[0].score, u8(style)))
     middle_size = max(max(middles[0].size, middles[1].size), max(middles[2].size, middles[3].size))
     for i, group in groups {
-      invariant at <= out.size
-        and out[..at] == lines_of(findings_in(earlier + groups[..i]), names, max_length)
+      invariant at <= out.size and out[..at] == lines_of(findings_in(earlier + groups[..i]), layout)
 
-      proof one_more_group(earlier + groups[..i], group, names, max_length)
+      proof one_more_group(earlier + groups[..i], group, layout)
 
       // Most groups are small, and each is somewhere else in memory.
       if groups.get(i + 3) is some(later) {
@@ -241,8 +227,8 @@ pub fn format(ranked: Ranking, batch: [Group], names: [NameColumn], max_length: 
         for line in 0..min(upcoming.size, 1024) by 64 { upcoming.prefetch(line) }
       }
 
-      out.grow_to(at + max_size(ranked, group, names, middle_size) + columns.room + copy_step, 0)
-      at = write_lines(ranked, group, names, max_length, middles, edit prefix, edit out, at)
+      out.grow_to(at + max_size(ranked, group, layout, middle_size) + columns.room + copy_step, 0)
+      at = write_lines(ranked, group, layout, middles, edit prefix, edit out, at)
     }
   }
 

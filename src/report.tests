@@ -1,12 +1,8 @@
 import ./ranking { Origin, Packer }
 import ./spans { Span }
 
-pub fn whole_report(
-  ranked: Ranking,
-  names: [NameColumn] = [[]],
-  max_length: Int? = none,
-) -> List<u8> {
-  batches(ranked).flat_map(batch => format(ranked, batch, names, max_length))
+pub fn whole_report(ranked: Ranking, layout: Layout = Layout {}) -> List<u8> {
+  batches(ranked).flat_map(batch => format(ranked, batch, layout))
 }
 
 fn packed(offset: Size, bytes: [u8], strings: [Span], scores: [Size]) -> Packer {
@@ -82,7 +78,8 @@ test "lines begin with their files' names, and equal scores go by file and then 
   }
 
   long_name = "z".repeat(5000)
-  expect whole_report(Ranking([packer]), [name_column("a"), name_column(long_name)]) == concat([
+  layout = Layout { names: [name_column("a"), name_column(long_name)] }
+  expect whole_report(Ranking([packer]), layout) == concat([
     "{long_name}\t0x00000007\t2\t6\tnoise\tnarrow\tab\n",
     "a\t0x00000003\t2\t5\tnoise\tnarrow\tab\n",
     "a\t0x00000009\t2\t5\tnoise\tnarrow\tab\n",
@@ -99,7 +96,7 @@ test "a string's rule comes after its file's name, and there's room for the long
   (offset, count, rule) = ((1 << 56) - 1000, 300, each(u32(1), 500, u32.max_value()))
   strings = List.filled_by(count, i => Span { start: i, size: 2, rule })
   packer = packed(offset, "a".repeat(count + copy_step), strings, List.filled(count, 0))
-  expect whole_report(Ranking([packer]), [name_column("app")])
+  expect whole_report(Ranking([packer]), Layout { names: [name_column("app")] })
     == strings
       .map(span => "app\t{rule}\t0x{(offset + span.start).hex(8)}\t2\t0\tnoise\tnarrow\taa\n")
       .join("").bytes
@@ -110,7 +107,8 @@ test "a ceiling drops just the longer strings of a group, whichever way they're 
   sizes: List<Size> = [1024, 2, 33, 1023, 32, 1022, 3]
   strings = List.filled_by(sizes.size, i => Span { start: i, size: sizes[i], style: 1 })
   packer = packed(0, "a".repeat(2000), strings, List.filled(sizes.size, 0))
-  expect whole_report(Ranking([packer]), [copy name.bytes], max_length)
+  layout = Layout { names: if name == "" { none } else { [copy name.bytes] }, max_length }
+  expect whole_report(Ranking([packer]), layout)
     == strings
       .filter(span => span.size <= max_length)
       .map(span => {

@@ -6,7 +6,7 @@ import ./helpers {
   NamedFile, Piece, ShortLength, file_of, plain_release_report, plain_report, wide,
 }
 import ./input { on_disk }
-import ./report { NameColumn, whole_report }
+import ./report { Layout, whole_report }
 
 with Fs, Disk, FileInfo, FileControl = FakeDisk.new()
 
@@ -109,8 +109,8 @@ fn numbered(files: [List<u8>]) -> List<NamedFile> {
   List.filled_by(files.size, number => NamedFile { column: "{number}\t", bytes: files[number] })
 }
 
-fn numbers(count: Size) -> List<NameColumn> {
-  List.filled_by(count, number => report.name_column("{number}"))
+fn numbers(count: Size) -> Layout {
+  Layout { names: List.filled_by(count, number => report.name_column("{number}")) }
 }
 
 test "small and large files make the plain version's report" (

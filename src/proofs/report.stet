@@ -18,8 +18,7 @@ proof fn first_record(page: [u8], next: Int, end: Int, findings: [Finding], done
   claim page[next + first.size..end] == records_of(findings[done + 1..], base)
 }
 
-proof fn one_more_group(groups: [Group], group: Group, names: [NameColumn], max_length: Int?) {
-  claim lines_of(findings_in(groups + [group]), names, max_length)
-    == lines_of(findings_in(groups), names, max_length)
-      + lines_of(group.findings, names, max_length)
+proof fn one_more_group(groups: [Group], group: Group, layout: Layout) {
+  claim lines_of(findings_in(groups + [group]), layout)
+    == lines_of(findings_in(groups), layout) + lines_of(group.findings, layout)
 }
