@@ -500,14 +500,14 @@ inline fn Known.has_long(self, bytes: [u8], span: Span, entry: LongText) -> Bool
       or @search_pages(span.text(bytes)))
 }
 
-// Compares strings with one `Known`, on one core. Its recent keys are all known ones.
-pub type Filter { recent: List<u64> = List.filled(recent_count, 0) }
+// The keys that one core has lately found in one `Known`, so that it needn't look them up again.
+pub type KeyCache { recent: List<u64> = List.filled(recent_count, 0) }
 
-pub spec fn Filter.is_for(self, known: Known) -> Bool {
+pub spec fn KeyCache.is_for(self, known: Known) -> Bool {
   are_known_keys(@recent, known.texts, known.seed)
 }
 
-pub fn Filter.new() -> Filter { Filter {} }
+pub fn KeyCache.new() -> KeyCache { KeyCache {} }
 
 // Works out the keys of a batch's long strings.
 inline fn Known.long_keys(
@@ -558,7 +558,7 @@ inline fn Known.find_long(
 }
 
 // Returns a mask of the `unseen` keys that aren't known, and remembers those that are.
-inline fn Filter.new_short(edit self, unseen: u64, keys: [u64; batch_size], known: Known) -> u64 {
+inline fn KeyCache.new_short(edit self, unseen: u64, keys: [u64; batch_size], known: Known) -> u64 {
   proved require @is_for(known) and every k in 0..64 {
     if has_bit(unseen, k) { keys[k] != 0 }
   }
@@ -625,7 +625,7 @@ inline fn Known.new_long(
 //
 // Nearly every lookup of a long text misses the cache twice. So each step is done for a whole
 // batch, and prefetches what a later step needs.
-inline fn Filter.mark_new(
+inline fn KeyCache.mark_new(
   edit self,
   bytes: [u8],
   batch: [Span],
@@ -669,7 +669,7 @@ pub spec fn Known.new_among(self, bytes: [u8], strings: [Span]) -> [Span] {
 }
 
 // Returns the strings whose text isn't known.
-pub simd fn Filter.only_new(edit self, bytes: [u8], strings: [Span], known: Known) -> List<Span> {
+pub simd fn KeyCache.only_new(edit self, bytes: [u8], strings: [Span], known: Known) -> List<Span> {
   proved require are_texts(bytes, strings) and @is_for(known)
   claim result == known.new_among(bytes, strings) and @is_for(known)
 

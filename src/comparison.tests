@@ -34,7 +34,7 @@ test "texts whose keys really are the same are told apart" {
 
   bytes = texts.join("") + " ".repeat(copy_step)
   strings = List.filled_by(3, i => Span { start: 32 * i, size: 32 })
-  var collector = Collector.new(seed), filter = Filter.new()
+  var collector = Collector.new(seed), cache = KeyCache.new()
   collector.add(bytes, strings[..2])
-  expect filter.only_new(bytes, strings, Known.new([collector], seed)) == strings[2..]
+  expect cache.only_new(bytes, strings, Known.new([collector], seed)) == strings[2..]
 }

@@ -70,31 +70,20 @@ pub proof fn candidates_are_apart(a: Run, b: Run, file: [u8], min_length: Int) {
   claim a == b or a.end < b.start
 }
 
-// Appends the run's characters to `out`, a byte for each.
-pub fn Run.copy_text(self, file: [u8], edit out: List<u8>) {
+// Returns the run's characters, a byte for each.
+pub fn Run.text(self, file: [u8]) -> List<u8> {
   require @start <= @end <= file.size
-  claim out.size == old out.size + @char_count() and (old out).is_prefix_of(out)
-  claim every i in 0..@char_count() { out[old out.size + i] == file[@start + i * @encoding.width] }
+  claim result == @text_in(file)
 
   bytes = file[@start..@end]
   match @encoding {
-    :narrow => out.extend(bytes)
-    :wide => for i in 0..bytes.size / 2 { out.push(bytes[2 * i]) }
+    :narrow => copy bytes
+    :wide => List.filled_by(bytes.size / 2, i => bytes[2 * i])
   }
-}
-
-pub fn Run.text(self, file: [u8]) -> List<u8> {
-  claim result == @text_in(file)
-
-  var text = List<u8>()
-  @copy_text(file, edit text)
-  text
 }
 
 test "a run's text leaves out the zeros of wide characters" {
   file = "ab\0c\0d\0".bytes
-  var text = List<u8>()
-  Run { start: 0, end: 2, encoding: :narrow }.copy_text(file, edit text)
-  Run { start: 3, end: 7, encoding: :wide }.copy_text(file, edit text)
-  expect text == "abcd".bytes
+  expect Run { start: 0, end: 2, encoding: :narrow }.text(file) == "ab".bytes
+  expect Run { start: 3, end: 7, encoding: :wide }.text(file) == "cd".bytes
 }

@@ -22,8 +22,8 @@ const room_per_slab = slab_size + bit_lists.step
 // Pads the last block. It's neither printable nor zero, so it ends every run.
 const padding: u8 = 0xff
 
-// The masks leave out the runs that have fewer characters than this, or than the minimum length.
-type Filter = Int where 2 <= it <= 4
+// How many characters in a row the masks look for. They leave out the runs that have fewer.
+type RowLength = Int where 2 <= it <= 4
 
 // A mask for each block of a slab, after one for the block before the slab.
 type Masks = [u64; blocks_per_slab + 1]
@@ -31,7 +31,7 @@ type Masks = [u64; blocks_per_slab + 1]
 // One encoding's runs, in the order of the file. Only the first `edge_count` edges are in use.
 pub type Candidates {
   encoding: Encoding,
-  filter: Filter = 4,
+  row_length: RowLength = 4,
   edges: List<Size> = [],
   edge_count: Size = 0,
 }
@@ -47,7 +47,7 @@ pub inline fn Candidates.size(self) -> Size {
 pub spec fn Candidates.runs(self) -> [Run] {
   opaque
 
-  runs_of(@edges[..min(@edge_count, @edges.size)], @encoding, @filter)
+  runs_of(@edges[..min(@edge_count, @edges.size)], @encoding, @row_length)
 }
 
 // The list has all of the file's candidates in this encoding, in order, and nothing else.
@@ -69,13 +69,17 @@ pub spec fn are_all_candidates(
 }
 
 // A character is marked at its last byte. So a run's first edge is at the last byte of its first
-// `filter` characters, and its second is at the last byte of the character that would come next.
+// `row_length` characters, and its second at the last byte of the character that would come next.
 pub inline fn Candidates.run(self, number: Size) -> Run {
   claim result == @runs()[number]
   proved require number < @size()
 
   (pair, width) = (@edges[2 * number..2 * number + 2], @encoding.width)
-  Run { start: pair[0] - (@filter * width - 1), end: pair[1] - (width - 1), encoding: @encoding }
+  Run {
+    start: pair[0] - (@row_length * width - 1),
+    end: pair[1] - (width - 1),
+    encoding: @encoding,
+  }
 }
 
 fn Candidates.drop_shorter(edit self, min_length: MinLength) {
@@ -86,7 +90,7 @@ fn Candidates.drop_shorter(edit self, min_length: MinLength) {
   for number in 0..@size() {
     invariant kept % 2 == 0 and kept <= 2 * number and @edges.size == (old @edges).size
     invariant every i in 2 * number..@edges.size { @edges[i] == (old @edges)[i] }
-    invariant runs_of(@edges[..kept], @encoding, @filter)
+    invariant runs_of(@edges[..kept], @encoding, @row_length)
       == all[..number].filter(run => run.is_long(min_length))
 
     is_long_enough = @run(number).char_count() >= min_length
@@ -175,12 +179,12 @@ inline fn behind(previous_mask: u64, mask: u64, distance: Int) -> u64 {
   (mask <<% distance) | (previous_mask >> (64 - distance))
 }
 
-// An edge is where the answer changes to "do `filter` characters in a row end here?".
-inline fn edges_of(previous_mask: u64, mask: u64, width: Width, filter: Filter) -> u64 {
+// An edge is where the answer changes to "do `row_length` characters in a row end here?".
+inline fn edges_of(previous_mask: u64, mask: u64, width: Width, row_length: RowLength) -> u64 {
   behind(previous_mask, mask, width)
-    & behind(previous_mask, mask, min(2, filter - 1) * width)
-    & behind(previous_mask, mask, (filter - 1) * width)
-    & (behind(previous_mask, mask, filter * width) ^ mask)
+    & behind(previous_mask, mask, min(2, row_length - 1) * width)
+    & behind(previous_mask, mask, (row_length - 1) * width)
+    & (behind(previous_mask, mask, row_length * width) ^ mask)
 }
 
 // Adds the edges in the slab that starts at `slab_start`. `edges` is scratch space.
@@ -193,16 +197,16 @@ inline fn Candidates.add_slab(
   file: ProofOnly<List<u8>>,
 ) {
   proved require width == @encoding.width and marks_slab(characters, file, @encoding, slab_start)
-  proved require @edges[..@edge_count] == edges_in(file, @encoding, @filter, 0, slab_start)
-  claim @edges[..@edge_count] == edges_in(file, @encoding, @filter, 0, slab_start + slab_size)
-  claim @encoding == old @encoding and @filter == old @filter
+  proved require @edges[..@edge_count] == edges_in(file, @encoding, @row_length, 0, slab_start)
+  claim @edges[..@edge_count] == edges_in(file, @encoding, @row_length, 0, slab_start + slab_size)
+  claim @encoding == old @encoding and @row_length == old @row_length
 
-  filter = @filter
+  row_length = @row_length
   spec encoding = @encoding
   var any_edge: u64 = 0
   for block in 0..blocks_per_slab {
     invariant every b in 0..block {
-      marks_edges(edges[b], file, encoding, filter, slab_start + b * block_size)
+      marks_edges(edges[b], file, encoding, row_length, slab_start + b * block_size)
     }
 
     invariant if any_edge == 0 {
@@ -214,15 +218,15 @@ inline fn Candidates.add_slab(
       characters[block + 1],
       file,
       encoding,
-      filter,
+      row_length,
       slab_start + block * block_size,
     )
-    edges[block] = edges_of(characters[block], characters[block + 1], width, filter)
+    edges[block] = edges_of(characters[block], characters[block + 1], width, row_length)
     any_edge |= edges[block]
   }
 
-  proof edges_join(file, encoding, filter, 0, slab_start, slab_start + slab_size)
-  proof offsets_are_edges(edges, file, encoding, filter, slab_start, blocks_per_slab)
+  proof edges_join(file, encoding, row_length, 0, slab_start, slab_start + slab_size)
+  proof offsets_are_edges(edges, file, encoding, row_length, slab_start, blocks_per_slab)
   proof if any_edge == 0 { skip_idle(edges, slab_start, 0, blocks_per_slab) }
   if any_edge == 0 { return }
   if @edges.size < @edge_count + room_per_slab {
@@ -276,9 +280,9 @@ pub simd fn Scanner.scan(edit self, file: [u8], min_length: MinLength) {
   claim are_all_candidates(@narrow.runs(), file, :narrow, min_length)
   claim are_all_candidates(@wide.runs(), file, :wide, min_length)
 
-  filter = min(min_length, 4)
-  @narrow = Candidates { encoding: :narrow, filter, edges: @narrow.edges.take() }
-  @wide = Candidates { encoding: :wide, filter, edges: @wide.edges.take() }
+  row_length = min(min_length, 4)
+  @narrow = Candidates { encoding: :narrow, row_length, edges: @narrow.edges.take() }
+  @wide = Candidates { encoding: :wide, row_length, edges: @wide.edges.take() }
   var narrow: Masks = [0; blocks_per_slab + 1], wide: Masks = [0; blocks_per_slab + 1]
   var edges = [u64(0); blocks_per_slab]
 
@@ -295,19 +299,19 @@ pub simd fn Scanner.scan(edit self, file: [u8], min_length: MinLength) {
     @narrow.edges[..@narrow.edge_count],
     file,
     :narrow,
-    filter,
+    row_length,
     slab_count * slab_size,
   )
   proof edges_give_candidates(
     @wide.edges[..@wide.edge_count],
     file,
     :wide,
-    filter,
+    row_length,
     slab_count * slab_size,
   )
-  proof long_ones_are_all(@narrow.runs(), file, :narrow, filter, min_length)
-  proof long_ones_are_all(@wide.runs(), file, :wide, filter, min_length)
-  if min_length > filter {
+  proof long_ones_are_all(@narrow.runs(), file, :narrow, row_length, min_length)
+  proof long_ones_are_all(@wide.runs(), file, :wide, row_length, min_length)
+  if min_length > row_length {
     @narrow.drop_shorter(min_length)
     @wide.drop_shorter(min_length)
   }

@@ -2,7 +2,7 @@
 // the report.
 part proofs/searcher
 
-import ./comparison { Collector, Filter, Known, are_texts, texts_of }
+import ./comparison { Collector, KeyCache, Known, are_texts, texts_of }
 import ./findings { is_string, runs_of }
 import ./hits { Checker }
 import ./ranking { Finding, Origin, Packer, findings_of }
@@ -12,7 +12,7 @@ import ./runs { MinLength, Run }
 import ./scanner { Scanner }
 import ./spans { Span, copy_step }
 
-// The finding has the file, origin, length and encoding of this run of the section at `origin`.
+// The finding has the file, offset, length and encoding of this run of the section at `origin`.
 spec fn is_at(finding: Finding, run: Run, origin: Origin) -> Bool {
   finding.file == origin.file
     and finding.offset == origin.offset + run.start
@@ -31,14 +31,14 @@ spec fn is_new(text: [u8], known: Known?) -> Bool {
 }
 
 // One core's scratch space.
-pub type Searcher { scanner: Scanner, filter: Filter, rater: Rater }
+pub type Searcher { scanner: Scanner, cache: KeyCache, rater: Rater }
 
 pub fn Searcher.new() -> Searcher {
-  Searcher { scanner: Scanner.new(), filter: Filter.new(), rater: Rater.new() }
+  Searcher { scanner: Scanner.new(), cache: KeyCache.new(), rater: Rater.new() }
 }
 
 pub spec fn Searcher.is_for(self, known: Known?) -> Bool {
-  known is not some(previous) or @filter.is_for(previous)
+  known is not some(previous) or @cache.is_for(previous)
 }
 
 // Packs the wanted strings of the section that's at `origin`. `bytes` is that section and then
@@ -94,7 +94,7 @@ pub fn Searcher.search(
   var strings = findings.find_strings(edit @scanner, edit bytes, min_length)
   spec all = strings
   proof strings_are_texts(all, bytes, section, min_length)
-  if known is some(previous) { strings = @filter.only_new(bytes, strings, previous) }
+  if known is some(previous) { strings = @cache.only_new(bytes, strings, previous) }
   spec new = strings
   prove every span in new { all.has(span) and is_new(span.text_in(bytes), known) }
   if checker is some(list) { strings = list.only_hit(original, @scanner, strings) }

@@ -51,37 +51,44 @@ proof fn wide_from_zeros(previous: u64, narrow: u64, zeros: u64, file: [u8], bas
   claim marks_chars(zeros & behind(previous, narrow, 1), file, :wide, base)
 }
 
-// `filter` characters in a row end at `at`.
-spec fn ends_row(file: [u8], encoding: Encoding, filter: Filter, at: Int) -> Bool {
+// `row_length` characters in a row end at `at`.
+spec fn ends_row(file: [u8], encoding: Encoding, row_length: RowLength, at: Int) -> Bool {
   ends_char(file, encoding, at)
     and ends_char(file, encoding, at - encoding.width)
-    and (filter < 3 or ends_char(file, encoding, at - 2 * encoding.width))
-    and (filter < 4 or ends_char(file, encoding, at - 3 * encoding.width))
+    and (row_length < 3 or ends_char(file, encoding, at - 2 * encoding.width))
+    and (row_length < 4 or ends_char(file, encoding, at - 3 * encoding.width))
 }
 
-spec fn is_edge(file: [u8], encoding: Encoding, filter: Filter, at: Int) -> Bool {
+spec fn is_edge(file: [u8], encoding: Encoding, row_length: RowLength, at: Int) -> Bool {
   opaque
 
-  ends_row(file, encoding, filter, at) != ends_row(file, encoding, filter, at - encoding.width)
+  ends_row(file, encoding, row_length, at)
+    != ends_row(file, encoding, row_length, at - encoding.width)
 }
 
-spec fn marks_edges(mask: u64, file: [u8], encoding: Encoding, filter: Filter, base: Int) -> Bool {
+spec fn marks_edges(
+  mask: u64,
+  file: [u8],
+  encoding: Encoding,
+  row_length: RowLength,
+  base: Int,
+) -> Bool {
   opaque
 
   every k in 0..64 {
-    has_bit(mask, k) == is_edge(file, encoding, filter, base + k)
+    has_bit(mask, k) == is_edge(file, encoding, row_length, base + k)
   }
 }
 
-proof fn edge_bit(previous: u64, mask: u64, width: Width, filter: Filter, k: Int) {
+proof fn edge_bit(previous: u64, mask: u64, width: Width, row_length: RowLength, k: Int) {
   require 0 <= k < 64
-  claim has_bit(edges_of(previous, mask, width, filter), k)
+  claim has_bit(edges_of(previous, mask, width, row_length), k)
     == (has_bit(behind(previous, mask, width), k)
-      and has_bit(behind(previous, mask, min(2, filter - 1) * width), k)
-      and has_bit(behind(previous, mask, (filter - 1) * width), k)
-      and has_bit(behind(previous, mask, filter * width), k) != has_bit(mask, k))
+      and has_bit(behind(previous, mask, min(2, row_length - 1) * width), k)
+      and has_bit(behind(previous, mask, (row_length - 1) * width), k)
+      and has_bit(behind(previous, mask, row_length * width), k) != has_bit(mask, k))
 
-  cases width, filter
+  cases width, row_length
 }
 
 proof fn edges_from_chars(
@@ -89,38 +96,52 @@ proof fn edges_from_chars(
   mask: u64,
   file: [u8],
   encoding: Encoding,
-  filter: Filter,
+  row_length: RowLength,
   base: Int,
 ) {
   require marks_chars(previous, file, encoding, base - 64), marks_chars(mask, file, encoding, base)
-  claim marks_edges(edges_of(previous, mask, encoding.width, filter), file, encoding, filter, base)
+  claim marks_edges(
+    edges_of(previous, mask, encoding.width, row_length),
+    file,
+    encoding,
+    row_length,
+    base,
+  )
 
   width = encoding.width
   prove every k in 0..64 {
-    has_bit(edges_of(previous, mask, width, filter), k) == is_edge(file, encoding, filter, base + k)
+    has_bit(edges_of(previous, mask, width, row_length), k)
+      == is_edge(file, encoding, row_length, base + k)
   } by {
-    edge_bit(previous, mask, width, filter, k)
-    chars_behind(previous, mask, file, encoding, base, (filter - 1) * width, k)
+    edge_bit(previous, mask, width, row_length, k)
+    chars_behind(previous, mask, file, encoding, base, (row_length - 1) * width, k)
   }
 }
 
-spec fn edges_in(file: [u8], encoding: Encoding, filter: Filter, from: Int, to: Int) -> [Int] {
+spec fn edges_in(
+  file: [u8],
+  encoding: Encoding,
+  row_length: RowLength,
+  from: Int,
+  to: Int,
+) -> [Int] {
   opaque
 
-  range_list(from, to).filter(at => is_edge(file, encoding, filter, at))
+  range_list(from, to).filter(at => is_edge(file, encoding, row_length, at))
 }
 
 proof fn edges_join(
   file: [u8],
   encoding: Encoding,
-  filter: Filter,
+  row_length: RowLength,
   from: Int,
   middle: Int,
   to: Int,
 ) {
   require from <= middle <= to
-  claim edges_in(file, encoding, filter, from, to)
-    == edges_in(file, encoding, filter, from, middle) + edges_in(file, encoding, filter, middle, to)
+  claim edges_in(file, encoding, row_length, from, to)
+    == edges_in(file, encoding, row_length, from, middle)
+      + edges_in(file, encoding, row_length, middle, to)
 
   prove range_list(from, to) == range_list(from, middle) + range_list(middle, to)
 }
@@ -144,113 +165,126 @@ proof fn offsets_are_edges(
   edges: [u64],
   file: [u8],
   encoding: Encoding,
-  filter: Filter,
+  row_length: RowLength,
   slab_start: Int,
   count: Int,
 ) {
   require 0 <= count <= edges.size
   require every b in 0..count {
-    marks_edges(edges[b], file, encoding, filter, slab_start + b * block_size)
+    marks_edges(edges[b], file, encoding, row_length, slab_start + b * block_size)
   }
 
   claim offsets_of(edges, slab_start, count)
-    == edges_in(file, encoding, filter, slab_start, slab_start + count * block_size)
+    == edges_in(file, encoding, row_length, slab_start, slab_start + count * block_size)
 
   if count > 0 {
     start = slab_start + (count - 1) * block_size
-    offsets_are_edges(edges, file, encoding, filter, slab_start, count - 1)
+    offsets_are_edges(edges, file, encoding, row_length, slab_start, count - 1)
     bit_lists.positions_are_a_filter(
       edges[count - 1],
       start,
-      at => is_edge(file, encoding, filter, at),
+      at => is_edge(file, encoding, row_length, at),
     )
-    edges_join(file, encoding, filter, slab_start, start, start + block_size)
+    edges_join(file, encoding, row_length, slab_start, start, start + block_size)
   }
 }
 
 // The run between two edges. The limits only make it a Run for any numbers.
-spec fn run_between(first: Int, second: Int, encoding: Encoding, filter: Filter) -> Run {
+spec fn run_between(first: Int, second: Int, encoding: Encoding, row_length: RowLength) -> Run {
   Run {
-    start: min(max(first - (filter * encoding.width - 1), 0), 1 << 56),
+    start: min(max(first - (row_length * encoding.width - 1), 0), 1 << 56),
     end: min(max(second - (encoding.width - 1), 0), 1 << 56),
     encoding,
   }
 }
 
-spec fn runs_of(edges: [Int], encoding: Encoding, filter: Filter) -> [Run] {
+spec fn runs_of(edges: [Int], encoding: Encoding, row_length: RowLength) -> [Run] {
   claim result.size == edges.size / 2
   claim every i in 0..result.size {
-    result[i] == run_between(edges[2 * i], edges[2 * i + 1], encoding, filter)
+    result[i] == run_between(edges[2 * i], edges[2 * i + 1], encoding, row_length)
   }
 
   range_list(0, edges.size / 2)
-    .map(i => run_between(edges[2 * i], edges[2 * i + 1], encoding, filter))
+    .map(i => run_between(edges[2 * i], edges[2 * i + 1], encoding, row_length))
 }
 
 // A row of characters ends in the character's width before `at`, so the next edge closes a run.
-spec fn is_open(file: [u8], encoding: Encoding, filter: Filter, at: Int) -> Bool {
-  ends_row(file, encoding, filter, at - 1) or ends_row(file, encoding, filter, at - encoding.width)
+spec fn is_open(file: [u8], encoding: Encoding, row_length: RowLength, at: Int) -> Bool {
+  ends_row(file, encoding, row_length, at - 1)
+    or ends_row(file, encoding, row_length, at - encoding.width)
 }
 
 // The run has whole characters, and none just before it.
-spec fn begins_candidate(run: Run, file: [u8], filter: Filter) -> Bool {
+spec fn begins_candidate(run: Run, file: [u8], row_length: RowLength) -> Bool {
   run.is_text_in(file)
-    and run.end - run.start >= filter * run.encoding.width
+    and run.end - run.start >= row_length * run.encoding.width
     and not has_char_at(file, run.start - run.encoding.width, run.encoding)
 }
 
 // What the edges before `at` say, and nothing later can change.
-spec fn is_scanned(edges: [Int], file: [u8], encoding: Encoding, filter: Filter, at: Int) -> Bool {
+spec fn is_scanned(
+  edges: [Int],
+  file: [u8],
+  encoding: Encoding,
+  row_length: RowLength,
+  at: Int,
+) -> Bool {
   opaque
 
   (every edge in edges { encoding.width <= edge < at })
     and (every i in 0..edges.size / 2 {
-      edges[2 * i] >= filter * encoding.width - 1
-        and run_between(edges[2 * i], edges[2 * i + 1], encoding, filter)
-          .is_candidate_in(file, filter)
+      edges[2 * i] >= row_length * encoding.width - 1
+        and run_between(edges[2 * i], edges[2 * i + 1], encoding, row_length)
+          .is_candidate_in(file, row_length)
     })
     and (every j in 0..edges.size, i in 0..j { edges[i] < edges[j] })
-    and (edges.size % 2 == 1) == is_open(file, encoding, filter, at)
-    and (edges.size % 2 == 0 or is_opened(edges[edges.size - 1], file, encoding, filter, at))
+    and (edges.size % 2 == 1) == is_open(file, encoding, row_length, at)
+    and (edges.size % 2 == 0 or is_opened(edges[edges.size - 1], file, encoding, row_length, at))
 }
 
 // The run that this edge opens goes on as far as the scan has got.
-spec fn is_opened(edge: Int, file: [u8], encoding: Encoding, filter: Filter, at: Int) -> Bool {
-  next = if ends_row(file, encoding, filter, at - encoding.width) { at } else { at + 1 }
-  edge >= filter * encoding.width - 1
-    and begins_candidate(run_between(edge, next, encoding, filter), file, filter)
+spec fn is_opened(
+  edge: Int,
+  file: [u8],
+  encoding: Encoding,
+  row_length: RowLength,
+  at: Int,
+) -> Bool {
+  next = if ends_row(file, encoding, row_length, at - encoding.width) { at } else { at + 1 }
+  edge >= row_length * encoding.width - 1
+    and begins_candidate(run_between(edge, next, encoding, row_length), file, row_length)
 }
 
-proof fn scanned_so_far(file: [u8], encoding: Encoding, filter: Filter, at: Int) {
+proof fn scanned_so_far(file: [u8], encoding: Encoding, row_length: RowLength, at: Int) {
   require file.size <= 1 << 48, at >= 0
-  claim is_scanned(edges_in(file, encoding, filter, 0, at), file, encoding, filter, at)
+  claim is_scanned(edges_in(file, encoding, row_length, 0, at), file, encoding, row_length, at)
 
   if at > 0 {
-    scanned_so_far(file, encoding, filter, at - 1)
-    edges_join(file, encoding, filter, 0, at - 1, at)
+    scanned_so_far(file, encoding, row_length, at - 1)
+    edges_join(file, encoding, row_length, 0, at - 1, at)
     prove range_list(at - 1, at) == [at - 1]
   }
 }
 
-proof fn candidate_has_an_edge(run: Run, file: [u8], filter: Filter) {
-  require run.is_candidate_in(file, filter)
-  claim is_edge(file, run.encoding, filter, run.start + filter * run.encoding.width - 1)
-  claim ends_char(file, run.encoding, run.start + filter * run.encoding.width - 1)
+proof fn candidate_has_an_edge(run: Run, file: [u8], row_length: RowLength) {
+  require run.is_candidate_in(file, row_length)
+  claim is_edge(file, run.encoding, row_length, run.start + row_length * run.encoding.width - 1)
+  claim ends_char(file, run.encoding, run.start + row_length * run.encoding.width - 1)
 }
 
-proof fn candidate_is_listed(edges: [Int], file: [u8], filter: Filter, at: Int, run: Run) {
-  require file.size <= 1 << 48, at >= file.size + 2, run.is_candidate_in(file, filter)
-  require edges == edges_in(file, run.encoding, filter, 0, at),
-    is_scanned(edges, file, run.encoding, filter, at)
-  claim runs_of(edges, run.encoding, filter).has(run)
+proof fn candidate_is_listed(edges: [Int], file: [u8], row_length: RowLength, at: Int, run: Run) {
+  require file.size <= 1 << 48, at >= file.size + 2, run.is_candidate_in(file, row_length)
+  require edges == edges_in(file, run.encoding, row_length, 0, at),
+    is_scanned(edges, file, run.encoding, row_length, at)
+  claim runs_of(edges, run.encoding, row_length).has(run)
 
   encoding = run.encoding
-  edge = run.start + filter * encoding.width - 1
-  candidate_has_an_edge(run, file, filter)
+  edge = run.start + row_length * encoding.width - 1
+  candidate_has_an_edge(run, file, row_length)
   prove range_list(0, at)[edge] == edge
   if edges.find(edge) is some(i) {
-    found = runs_of(edges, encoding, filter)[i / 2]
-    prove found.is_candidate_in(file, filter) and found.encoding == encoding
+    found = runs_of(edges, encoding, row_length)[i / 2]
+    prove found.is_candidate_in(file, row_length) and found.encoding == encoding
   }
 }
 
@@ -258,24 +292,24 @@ proof fn edges_give_candidates(
   edges: [Int],
   file: [u8],
   encoding: Encoding,
-  filter: Filter,
+  row_length: RowLength,
   at: Int,
 ) {
   require file.size <= 1 << 48,
     at >= file.size + 2,
-    edges == edges_in(file, encoding, filter, 0, at)
-  claim are_all_candidates(runs_of(edges, encoding, filter), file, encoding, filter)
+    edges == edges_in(file, encoding, row_length, 0, at)
+  claim are_all_candidates(runs_of(edges, encoding, row_length), file, encoding, row_length)
 
-  scanned_so_far(file, encoding, filter, at)
-  found = runs_of(edges, encoding, filter)
+  scanned_so_far(file, encoding, row_length, at)
+  found = runs_of(edges, encoding, row_length)
   prove every run: Run {
-    if run.encoding == encoding and run.is_candidate_in(file, filter) { found.has(run) }
+    if run.encoding == encoding and run.is_candidate_in(file, row_length) { found.has(run) }
   } by {
-    candidate_is_listed(edges, file, filter, at, run)
+    candidate_is_listed(edges, file, row_length, at, run)
   }
 
   prove every j in 0..found.size, i in 0..j { found[i].end < found[j].start } by {
-    runs.candidates_are_apart(found[i], found[j], file, filter)
+    runs.candidates_are_apart(found[i], found[j], file, row_length)
   }
 }
 
@@ -283,10 +317,10 @@ proof fn long_ones_are_all(
   found: [Run],
   file: [u8],
   encoding: Encoding,
-  filter: Filter,
+  row_length: RowLength,
   min_length: Int,
 ) {
-  require are_all_candidates(found, file, encoding, filter), min_length >= filter
+  require are_all_candidates(found, file, encoding, row_length), min_length >= row_length
   claim are_all_candidates(found.filter(run => run.is_long(min_length)), file, encoding, min_length)
 
   filter_is(found, run => run.is_long(min_length))
