@@ -74,7 +74,7 @@ pub simd fn find_strings(
 
   // Each string reads back at its offset and length.
   claim every span in result {
-    span.reads_back(bytes, file) and not span.is_path() and span.rule == 0
+    span.reads_back(bytes, file) and not span.is_path() and span.list_line is none
   }
 
   // None is made up or lost, and the better reading wins each overlap.

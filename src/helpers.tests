@@ -121,12 +121,12 @@ pub fn plain_release_report(
       none => plain_strings(file.bytes, min_length).map(run => (run, Text()))
     }
 
-    for (run, rule) in strings {
+    for (run, list_line) in strings {
       text = plain_text(file.bytes, run)
       (score, kind) = (rating.rate(text).score, rating.rate(text).kind)
       if known.has(text) or not kinds.has(kind) { continue }
       if max_length is some(most) and text.size > most { continue }
-      place = "{file.column}{rule}0x{run.start.hex(8)}\t{run.end - run.start}"
+      place = "{file.column}{list_line}0x{run.start.hex(8)}\t{run.end - run.start}"
       line = "{place}\t{score}\t{kind.name}\t{run.encoding.name}\t{text.utf8_lossy()}\n"
       lines.push((score, line))
     }

@@ -5,7 +5,8 @@ fn hit_strings(file: [u8], list: Str, min_length: Int = 4) -> List<(Int, Int)> {
   var bytes = concat([file, List.filled(spans.copy_step, u8(0))]), scanner = Scanner.new()
   strings = findings.find_strings(edit scanner, edit bytes, min_length)
   checker = Checker.new(rules.parse(list, min_length))
-  checker.only_hit(file, scanner, strings).map(span => (Int(span.start), Int(span.rule)))
+  checker.only_hit(file, scanner, strings)
+    .map(span => (Int(span.start), Int(span.list_line else panic("it has a hit"))))
 }
 
 test "a string has the list's first line, wherever its hit is and whatever its case" {

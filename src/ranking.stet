@@ -8,6 +8,7 @@ import masks
 import ./bit_lists
 import ./pages { Pages }
 import ./records { record, write_record }
+import ./rules { LineNumber }
 import ./spans { Span, Style }
 
 // Scores below this are sorted by counting. Higher ones are rare, and are left to `rank`.
@@ -26,7 +27,7 @@ pub spec data Finding {
   offset: Int,
   score: Size,
   style: Style,
-  rule: u32,
+  list_line: LineNumber?,
   text: List<u8>,
 }
 
@@ -53,7 +54,7 @@ spec fn finding_at(
     offset: origin.offset + span.start,
     score: scores.get(i) else 0,
     style: span.style,
-    rule: span.rule,
+    list_line: span.list_line,
     text: span.text_in(bytes),
   }
 }
@@ -86,7 +87,7 @@ pub data Section { origin: Origin, page: Size, findings: ProofOnly<List<Finding>
 // The records of a section that's at this offset.
 pub spec fn records_of(findings: [Finding], offset: Int) -> [u8] {
   findings.flat_map(
-    finding => record(finding.offset - offset, finding.style, finding.rule, finding.text)
+    finding => record(finding.offset - offset, finding.style, finding.list_line, finding.text)
   )
 }
 

@@ -1,6 +1,7 @@
 // The compact form in which a string is kept until it's printed.
 part proofs/records
 
+import ./rules { LineNumber }
 import ./spans { Span, Style }
 
 // A record is a 32-bit header and then the text, with a byte for each character. From its lowest
@@ -10,53 +11,60 @@ const style_shift = 10
 const start_shift = 12
 const max_start = (1 << (32 - start_shift)) - 1
 
-// As a number of characters, this says that the start, the number and the rule follow, in 64 bits
-// each.
+// As a number of characters, this says that the start, the number and the list's line follow, in 64
+// bits each. The last is 0 if there's none.
 const long_form = (1 << style_shift) - 1
 const long_header_size = header_size + 24
 
-pub data Header { start: Size, char_count: Size, style: Style, rule: u32 = 0, text_at: Size }
+pub data Header {
+  start: Size,
+  char_count: Size,
+  style: Style,
+  list_line: LineNumber? = none,
+  text_at: Size,
+}
 
 // The record of a string that's at `start` in its section.
-pub spec fn record(start: Int, style: Style, rule: u32, text: [u8]) -> [u8] {
+pub spec fn record(start: Int, style: Style, list_line: LineNumber?, text: [u8]) -> [u8] {
   opaque
 
   claim result.size
-    == text.size + if is_long(start, text.size, rule) { long_header_size } else { header_size }
+    == text.size + if is_long(start, text.size, list_line) { long_header_size } else { header_size }
 
-  if is_long(start, text.size, rule) {
+  if is_long(start, text.size, list_line) {
     return low_first(style * 1024 + long_form, 4)
       + low_first(start, 8)
       + low_first(text.size, 8)
-      + low_first(rule, 8)
+      + low_first(list_line else 0, 8)
       + text
   }
 
   low_first(start * 4096 + style * 1024 + text.size, 4) + text
 }
 
-spec fn is_long(start: Int, char_count: Int, rule: Int) -> Bool {
-  char_count >= long_form or start > max_start or rule != 0
+spec fn is_long(start: Int, char_count: Int, list_line: LineNumber?) -> Bool {
+  char_count >= long_form or start > max_start or list_line is not none
 }
 
 pub spec fn size_of(span: Span) -> Int {
-  span.size + if is_long(span.start, span.size, span.rule) { long_header_size } else { header_size }
+  span.size
+    + if is_long(span.start, span.size, span.list_line) { long_header_size } else { header_size }
 }
 
 // Reads the header of the record at `at`.
 pub inline fn read_header(records: [u8], at: Size) -> Header {
   // A record reads back as what it was made from.
-  claim every start: Size, style: Style, rule: u32, text: List<u8> {
-    if appears_at(records, record(start, style, rule, text), at) {
+  claim every start: Size, style: Style, list_line: LineNumber?, text: List<u8> {
+    if appears_at(records, record(start, style, list_line, text), at) {
       result.start == start
         and result.style == style
-        and result.rule == rule
+        and result.list_line == list_line
         and result.char_count == text.size
-        and result.text_at + text.size == at + record(start, style, rule, text).size
+        and result.text_at + text.size == at + record(start, style, list_line, text).size
         and appears_at(records, text, result.text_at)
     }
   } by {
-    record_has_fields(records, at, start, style, rule, text)
+    record_has_fields(records, at, start, style, list_line, text)
   }
 
   bits = Int(records.load_le32(at))
@@ -70,13 +78,13 @@ pub inline fn read_header(records: [u8], at: Size) -> Header {
     start: Int(records.load_le64(at + header_size)),
     char_count: Int(records.load_le64(at + header_size + 8)),
     style,
-    rule: u32(records.load_le64(at + header_size + 16)),
+    list_line: LineNumber.of(u32(records.load_le64(at + header_size + 16))),
     text_at: at + long_header_size,
   }
 }
 
 inline fn has_long_form(span: Span) -> Bool {
-  span.size >= long_form or span.start > max_start or span.rule != 0
+  span.size >= long_form or span.start > max_start or span.list_line is not none
 }
 
 // Writes a record at `at`, and returns where it ends.
@@ -85,16 +93,16 @@ pub inline fn write_record(bytes: [u8], span: Span, edit records: [u8], at: Size
     and result == at + size_of(span)
     and result <= records.size
   claim records[..result]
-    == (old records)[..at] + record(span.start, span.style, span.rule, span.text(bytes))
+    == (old records)[..at] + record(span.start, span.style, span.list_line, span.text(bytes))
 
   style = Int(span.style) << style_shift
   if has_long_form(span) {
     records.store_le32(at, u32(style | long_form))
     records.store_le64(at + header_size, u64(span.start))
     records.store_le64(at + header_size + 8, u64(span.size))
-    records.store_le64(at + header_size + 16, u64(span.rule))
+    records.store_le64(at + header_size + 16, u64(span.list_line else 0))
     records[at + long_header_size..][..span.size].copy_from(span.text(bytes))
-    proof fields_make_record(records, at, span.start, span.style, span.rule, span.text(bytes))
+    proof fields_make_record(records, at, span.start, span.style, span.list_line, span.text(bytes))
     return at + long_header_size + span.size
   }
 

@@ -4,6 +4,7 @@ part proofs/report
 import ./columns { Label, OffsetPrefix, hex, middle_of }
 import ./ranking { Finding, Group, Ranking, findings_in, records_of }
 import ./records
+import ./rules { LineNumber }
 import ./spans { copy_step }
 import ./tables
 
@@ -37,14 +38,18 @@ inline fn Layout.name_of(self, file: Size) -> [u8] {
 }
 
 // The list's line comes after the name, which every line of a check has.
-spec fn name_and_rule(name: [u8], rule: Int) -> [u8] {
-  if name.is_empty() or rule == 0 { name } else { name + signed_decimal(rule) + "\t".bytes }
+spec fn name_and_list_line(name: [u8], list_line: LineNumber?) -> [u8] {
+  if not name.is_empty() and list_line is some(number) {
+    name + signed_decimal(number) + "\t".bytes
+  } else {
+    name
+  }
 }
 
 // What the report has for one string.
 spec fn line_of(finding: Finding, layout: Layout) -> [u8] {
   name = if layout.names is some(names) { names.get(finding.file) else [] } else { [] }
-  name_and_rule(name, finding.rule)
+  name_and_list_line(name, finding.list_line)
     + "0x".bytes
     + hex(finding.offset, 8)
     + "\t".bytes
@@ -69,8 +74,8 @@ pub spec fn lines_of(findings: [Finding], layout: Layout) -> [u8] {
 const record_bytes_per_batch = 96 * 1024
 
 // A line is at most this much longer than its record, apart from its middle columns. It has an
-// offset, a tab, a length and a newline in place of the header. A rule, and a length of more than
-// four digits, take no more room than their long header did.
+// offset, a tab, a length and a newline in place of the header. The list's line, and a length of
+// more than four digits, take no more room than their long header did.
 const max_growth = 17 + 1 + 4 + 1 - records.header_size
 
 // Returns where the bytes end.
@@ -81,12 +86,13 @@ inline fn write_bytes(bytes: [u8], edit out: [u8], at: Size) -> Size {
   at + bytes.size
 }
 
-fn write_name_and_rule(name: [u8], rule: u32, edit out: [u8], at: Size) -> Size {
+fn write_name_and_list_line(name: [u8], list_line: LineNumber?, edit out: [u8], at: Size) -> Size {
   proved require not name.is_empty()
-  claim result <= out.size and out[..result] == (old out)[..at] + name_and_rule(name, rule)
+  claim result <= out.size
+    and out[..result] == (old out)[..at] + name_and_list_line(name, list_line)
 
   end = write_bytes(name, edit out, at)
-  if rule == 0 { end } else { write_bytes("{Int(rule)}\t", edit out, end) }
+  if list_line is some(number) { write_bytes("{Int(number)}\t", edit out, end) } else { end }
 }
 
 // Writes a group's lines at `from`, and returns where they end. The text comes last, since it may
@@ -140,7 +146,7 @@ inline fn write_each_line(
     header = records.read_header(page, next)
     prove header.start == finding.offset - base
       and header.style == finding.style
-      and header.rule == finding.rule
+      and header.list_line == finding.list_line
       and header.char_count == finding.text.size
     prove page[header.text_at..header.text_at + header.char_count] == finding.text
     next = header.text_at + header.char_count
@@ -148,13 +154,16 @@ inline fn write_each_line(
     if max_length is some(most) and header.char_count > most { continue }
 
     offset = base + header.start
-    if not name.is_empty() { at = write_name_and_rule(name, header.rule, edit out, at) }
+    if not name.is_empty() {
+      at = write_name_and_list_line(name, header.list_line, edit out, at)
+    }
+
     byte_count = spans.byte_count(header.char_count, header.style)
     middle = middles[header.style]
     at += columns.write(edit prefix, offset, byte_count, middle, edit out[at..at + columns.room])
     prove out[..at]
       == before
-        + name_and_rule(name, finding.rule)
+        + name_and_list_line(name, finding.list_line)
         + "0x".bytes
         + hex(offset, 8)
         + "\t".bytes

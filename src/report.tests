@@ -92,13 +92,13 @@ test "only a tab, a newline and a backslash are escaped in a name" {
   expect name_column([0xff]) == [0xff, '\t']
 }
 
-test "a string's rule comes after its file's name, and there's room for the longest" {
-  (offset, count, rule) = ((1 << 56) - 1000, 300, each(u32(1), 500, u32.max_value()))
-  strings = List.filled_by(count, i => Span { start: i, size: 2, rule })
+test "the list's line comes after the file's name, and there's room for the longest" {
+  (offset, count, line) = ((1 << 56) - 1000, 300, each(u32(1), 500, u32.max_value()))
+  strings = List.filled_by(count, i => Span { start: i, size: 2, list_line: line })
   packer = packed(offset, "a".repeat(count + copy_step), strings, List.filled(count, 0))
   expect whole_report(Ranking([packer]), Layout { names: [name_column("app")] })
     == strings
-      .map(span => "app\t{rule}\t0x{(offset + span.start).hex(8)}\t2\t0\tnoise\tnarrow\taa\n")
+      .map(span => "app\t{line}\t0x{(offset + span.start).hex(8)}\t2\t0\tnoise\tnarrow\taa\n")
       .join("").bytes
 }
 

@@ -3,7 +3,7 @@ import ./runs { MinLength, is_printable }
 
 pub type Verb = forbid | allow
 
-// Counts from 1, so that 0 can stand for no line.
+// A line of the list, counted from 1.
 pub type LineNumber = u32 where it > 0
 
 // The text is in lower case.

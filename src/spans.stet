@@ -1,6 +1,7 @@
 // A span is a string whose text has been made narrow where it lies, so that later steps needn't
 // ask about its encoding. The bytes that spans refer to have `copy_step` spare ones at their end.
 import ./rating { Kind }
+import ./rules { LineNumber }
 import ./runs { Encoding, Run }
 
 // Two bits that, with the score, give a string's kind and encoding.
@@ -22,8 +23,8 @@ pub fn kind_of(style: Style, score: Size) -> Kind {
   if (style & path_style) != 0 { :path } else { rating.kind_unless_path(score) }
 }
 
-// `size` is the number of characters. `rule` is the line of the list that the string breaks, or 0.
-pub data Span { start: Size, size: Size, style: Style = 0, rule: u32 = 0 }
+// `size` is the number of characters. In a check, `list_line` is the first line that forbids it.
+pub data Span { start: Size, size: Size, style: Style = 0, list_line: LineNumber? = none }
 
 pub inline fn Span.text(self, bytes: [u8]) -> [u8] { bytes[@start..@start + @size] }
 
@@ -61,7 +62,7 @@ pub inline fn of_narrow(run: Run) -> Span { Span { start: run.start, size: run.b
 pub inline fn of_run(edit bytes: [u8], run: Run) -> Span {
   proved require run.start <= run.end <= bytes.size
     and (run.end - run.start) % run.encoding.width == 0
-  claim result.run() == run and not result.is_path() and result.rule == 0
+  claim result.run() == run and not result.is_path() and result.list_line is none
   claim result.text(bytes) == run.text_in(old bytes)
   claim every at in 0..bytes.size { run.start <= at < run.end or bytes[at] == (old bytes)[at] }
 

@@ -9,7 +9,7 @@ spec fn all_read_back(strings: [Span], bytes: [u8], file: [u8], done: Int) -> Bo
     and (every span in strings {
       span.reads_back(bytes, file)
         and not span.is_path()
-        and span.rule == 0
+        and span.list_line is none
         and span.run().end <= done
     })
     and every at in done..file.size { bytes[at] == file[at] }

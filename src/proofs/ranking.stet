@@ -161,7 +161,7 @@ spec fn records_at(bytes: [u8], strings: [Span], indexes: [Int]) -> [u8] {
     i => record(
       span_at(strings, i).start,
       span_at(strings, i).style,
-      span_at(strings, i).rule,
+      span_at(strings, i).list_line,
       span_at(strings, i).text_in(bytes),
     )
   )

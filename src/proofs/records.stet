@@ -34,17 +34,17 @@ spec fn has_fields(
   at: Int,
   start: Int,
   style: Style,
-  rule: u32,
+  list_line: LineNumber?,
   text: [u8],
 ) -> Bool {
   0 <= at
     and records.size <= Size.max_items()
-    and if is_long(start, text.size, rule) {
+    and if is_long(start, text.size, list_line) {
       at + long_header_size + text.size <= records.size
         and records.load_le32(at) == style * 1024 + long_form
         and records.load_le64(at + 4) == start
         and records.load_le64(at + 12) == text.size
-        and records.load_le64(at + 20) == rule
+        and records.load_le64(at + 20) == (list_line else 0)
         and records[at + long_header_size..at + long_header_size + text.size] == text
     } else {
       at + header_size + text.size <= records.size
@@ -58,15 +58,16 @@ proof fn fields_make_record(
   at: Int,
   start: Int,
   style: Style,
-  rule: u32,
+  list_line: LineNumber?,
   text: [u8],
 ) {
-  require has_fields(records, at, start, style, rule, text)
-  claim records[at..at + record(start, style, rule, text).size] == record(start, style, rule, text)
+  require has_fields(records, at, start, style, list_line, text)
+  claim records[at..at + record(start, style, list_line, text).size]
+    == record(start, style, list_line, text)
 
   loads_32(records, at)
   bytes_read_back(records[at..at + 4])
-  if is_long(start, text.size, rule) {
+  if is_long(start, text.size, list_line) {
     bytes_read_back(records[at + 4..at + 12])
     bytes_read_back(records[at + 12..at + 20])
     bytes_read_back(records[at + 20..at + 28])
@@ -78,19 +79,19 @@ proof fn record_has_fields(
   at: Int,
   start: Size,
   style: Style,
-  rule: u32,
+  list_line: LineNumber?,
   text: [u8],
 ) {
   require records.size <= Size.max_items(), at >= 0
-  claim if appears_at(records, record(start, style, rule, text), at) {
-    has_fields(records, at, start, style, rule, text)
+  claim if appears_at(records, record(start, style, list_line, text), at) {
+    has_fields(records, at, start, style, list_line, text)
   }
 
-  if appears_at(records, record(start, style, rule, text), at) {
-    whole = record(start, style, rule, text)
+  if appears_at(records, record(start, style, list_line, text), at) {
+    whole = record(start, style, list_line, text)
     prove records[at..at + 4] == whole[..4]
     loads_32(records, at)
-    if is_long(start, text.size, rule) {
+    if is_long(start, text.size, list_line) {
       prove whole[..4] == low_first(style * 1024 + long_form, 4)
       loads_64(records, at + 4)
       loads_64(records, at + 12)

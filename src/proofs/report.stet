@@ -11,7 +11,7 @@ proof fn first_record(page: [u8], next: Int, end: Int, findings: [Finding], done
   spec first = records.record(
     findings[done].offset - base,
     findings[done].style,
-    findings[done].rule,
+    findings[done].list_line,
     findings[done].text,
   )
   claim next < next + first.size <= end and appears_at(page, first, next)
