@@ -16,11 +16,10 @@
 13. Renaming or moving a file within a build never leaves it out silently.
 
 ## Other rules
-- Any byte but printable ASCII or a tab ends a run, including a newline or a letter outside ASCII. So `/home/josé/src` is reported as `/home/jos` and `/src`.
-- Wide text is little-endian (a printable byte and then a zero), at an even or an odd offset. So big-endian text is found one byte in, and has its last character only if a zero follows it.
-- The minimum length is at least 2, since each wide character is also a narrow run of one.
+- Any byte but printable ASCII or a tab ends a run, including a newline.
+- Big-endian text is read as little-endian, one byte in, so its string has its last character only if a zero follows it.
 - A text is printed exactly as it is, so the last column may have tabs of its own. A closing zero isn't part of a string's length.
-- A score goes on growing with a string's length, and only patterns of up to four characters are discounted.
+- A score discounts a repeating pattern only if that has at most four characters.
 - A narrow string's last character and its closing zero may also begin a wide run. A reading of that overlap is one way to share out the byte. It scores the total of its two strings, in which noise counts for nothing. If the narrow run isn't noise, the reading in which it keeps the byte earns 8 more points, because that run then ends in a zero. A tie goes to the narrow run, unless that's noise and the wide run scores more.
 - A wide string gets no favor over noise just before it. The scores decide, so one that scores more without its first character loses it to the noise, and `y-MM-dd` becomes `-MM-dd`.
 - A run that's too short doesn't compete in an overlap. So a wide string after `ok` and a zero begins with a stray `k`, and `--since` takes it for new if it had no such neighbor before.
@@ -29,16 +28,14 @@
 - The roots are `/`, `./`, `../`, `~/`, `\\`, `.\`, `..\` and a drive, which is a letter, a colon and either slash, as in `C:\` or `d:/`.
 - An extension is what follows the last dot in a path's last name, if that dot doesn't begin the name. It has one to five characters, and begins with a letter. So `acme/Main.class` is a path, and `acme/app.config` and `and/or.5` aren't.
 - Two kinds of prefix don't hide a path. One is `-I` or `-L` directly before any root, if the flag begins the text or follows a blank, a quote or one of `=:,;([`. The other is `\\?\` directly before a drive, anywhere in the text. The text earns the path points that it would with a space between the prefix and the root, and its own points as words. No other prefix counts, so `-I/--head` is a path and `-v/--verbose` is words.
-- `--since` takes the previous build itself, as a file or a folder, and scans it with the same minimum length. It compares whole texts, with case, and ignores offsets, encodings and how often a text appears. So a string is new if a different printable byte now adjoins it, as often happens in Go and Rust programs, whose strings have no zeros between them.
-- A file that changes during its search, in either build, is read whole and searched again, so that a report doesn't mix two versions of it. Different files may be read at different moments. A change is known by the file's size and times, so one that comes within a tick of the disk's clock, through a memory mapping, or by a single write that had already begun, may be missed.
-- A file that never holds still is searched only if it's growing, as a log does, and 16 more reads all begin with what was read. What it gains after that isn't searched. The list is read in the same way.
-- Standard input is read from where it stands, and its offsets count from there, even if it has to be read again.
-- A link or a pipe that's named as an argument is read, even if it's also under a folder that's named. Only those that are found under a folder are skipped.
+- `--since` scans the previous build with the same minimum length. It compares whole texts, with case, and ignores offsets, encodings and how often a text appears. So a string is new if a different printable byte now adjoins it, as often happens in Go and Rust programs, whose strings have no zeros between them.
+- A file that changes during its search, in either build, is read whole and searched again. One that never holds still is searched only if it's growing, as a log does. The list is read in the same way. Different files may be read at different moments.
+- Standard input's offsets count from where it stood, even if it has to be read again. If it's open for writing too or was partly read, reading it again takes Linux's /proc and the right to open the file. Without those, a change gives 2.
+- A link or a pipe that's named as an argument is read, even if it's also under a folder that's named.
 - Names are compared as they're spelled, so `app` and `./app` are both searched, and `app app` counts as several arguments. A name's bytes are printed as they are, apart from the three escapes, even if they aren't UTF-8.
-- A build is the files that all its arguments had at one moment, early in the run, so one that's added later isn't searched. Folders that change while they're listed are listed again. After 16 tries, the build is one that keeps changing, even if files were only being added, since that looks the same as a move.
-- A file that's removed, renamed or replaced by another between that moment and its search is one that can't be read. If several can't be read, just one is named.
-- A folder with no files is refused only with `--rules`, and only if no other argument has a file. An empty file counts as a file, and so does a device such as `/dev/null`, unless it comes as `-`. For `--since`, a folder with no files or an empty pipe makes every text new.
-- The list is read before any other file. An `allow` line is refused for the same reasons as a `forbid` line. Spaces at either end of a TEXT are part of it. A line of only blanks is refused, and so are a byte-order mark and a CR with no LF after it, unless that's in a comment.
-- A wide hit includes the zero after its last character, as a wide string does.
+- A build is the files that all its arguments had at one moment. Folders that change while they're listed are listed again. After 16 tries, the build is one that keeps changing, even if files were only being added, since that looks the same as a move.
+- If several files can't be read, just one is named.
+- Without `--rules`, a folder with no files or an empty pipe isn't refused. For `--since`, either one makes every text new. A check refuses a `-` with no bytes even if it comes from an empty file or `/dev/null`.
+- The list is read before any other file. A line of only blanks is refused, and so are a byte-order mark and a CR with no LF after it, unless that's in a comment.
 - The list is searched like any other file if it's in the release. If `--rules` is given twice, the last one counts, as with `--since`.
-- `--max-length` goes by the text that the report would have shown, after any overlap is settled. It only drops lines, so a long run still competes in an overlap. If it's given twice, the last one counts, and only that one is compared with the minimum length. Like the minimum, it has to fit in a signed 64-bit number.
+- `--max-length` goes by the text that the report would have shown, after any overlap is settled. So a long run still competes in an overlap. If it's given twice, the last one counts, and only that one is compared with the minimum length. Like the minimum, it has to fit in a signed 64-bit number.
